@@ -1,0 +1,100 @@
+// What counts as a climb. The code that sets and solves routes only proposes moves, and nothing is
+// shown until it has been accepted here.
+import ./figure { Figure, Limb, Limbs, Torso, each_limb }
+import ./point { Point }
+
+// A hold keeps its id when it's dragged.
+pub data Hold { key id: Size, at: Point }
+
+// The climber at rest, with every limb on a hold. `station` says how far along the line that is.
+pub data Stance { torso: Torso, grips: Limbs<Hold>, station: Size }
+
+pub fn Stance.tips(self) -> Limbs<Point> { each_limb(limb => @grips.get(limb).at) }
+
+pub fn Stance.is_in_reach(self, figure: Figure) -> Bool {
+  claim result == every limb: Limb { figure.reaches(@torso, limb, @grips.get(limb).at) }
+
+  Limb.all.all(limb => figure.reaches(@torso, limb, @grips.get(limb).at))
+}
+
+fn Stance.is_on(self, holds: [Hold]) -> Bool {
+  claim result == every limb: Limb { holds.has(@grips.get(limb)) }
+
+  Limb.all.all(limb => holds.has(@grips.get(limb)))
+}
+
+pub type Style = delicate | steady | swing
+
+// In a swing, `limb` is the hand that catches.
+pub data Move { from: Stance, to: Stance, limb: Limb, style: Style }
+
+pub fn Move.source(self) -> Hold { @from.grips.get(@limb) }
+pub fn Move.target(self) -> Hold { @to.grips.get(@limb) }
+pub fn Move.distance(self) -> Int { @source().at.distance_to(@target().at) }
+
+// Whether `limb` goes to another hold, while the other three stay on theirs.
+pub fn Move.shifts_one_limb(self) -> Bool {
+  claim result == every limb: Limb {
+    (@from.grips.get(limb) == @to.grips.get(limb)) == (limb != @limb)
+  }
+
+  @source() != @target() and @to.grips == @from.grips.replacing(@limb, @target())
+}
+
+fn Move.is_allowed(self, figure: Figure, holds: [Hold]) -> Bool {
+  (@style == :swing or @shifts_one_limb())
+    and @from.is_in_reach(figure)
+    and @to.is_in_reach(figure)
+    and @to.is_on(holds)
+}
+
+pub type Climb {
+  pub readonly figure: Figure,
+  pub readonly holds: List<Hold>,
+  pub readonly start: Stance,
+  pub readonly moves: List<Move>,
+}
+  // Outside marked swings, exactly three limbs stay on their holds while the fourth moves.
+  claim every move in @moves { move.style == :swing or move.shifts_one_limb() }
+  // No limb is stretched beyond its length.
+  claim @start.is_in_reach(@figure)
+  claim every move in @moves {
+    move.from.is_in_reach(@figure) and move.to.is_in_reach(@figure)
+  }
+  // The climber never hangs from a hold that has been removed, or from where one used to be.
+  claim @start.is_on(@holds) and every move in @moves { move.to.is_on(@holds) }
+  // Nor do they jump from place to place between moves.
+  claim every i, move in @moves {
+    move.from == if i == 0 { @start } else { @moves[i - 1].to }
+  }
+
+// The climb that goes as far as the proposed moves keep the rules.
+pub fn Climb.of(figure: Figure, holds: [Hold], start: Stance, proposed: [Move]) -> Climb? {
+  claim (result is not none) == (start.is_in_reach(figure) and start.is_on(holds))
+  claim if result is some(climb) {
+    climb.figure == figure and climb.holds == holds and climb.start == start
+  }
+
+  if not start.is_in_reach(figure) or not start.is_on(holds) { return none }
+  var climb = Climb { figure, holds, start, moves: [] }
+  for move in proposed {
+    invariant climb.figure == figure and climb.holds == holds and climb.start == start
+
+    if not climb.add(move) { break }
+  }
+
+  climb
+}
+
+fn Climb.add(edit self, move: Move) -> Bool {
+  claim result == (move.from == old @finish() and move.is_allowed(@figure, @holds))
+  claim @moves == if result { old @moves + [move] } else { old @moves }
+  claim identical(self, Climb { ..old self, moves: @moves })
+
+  if move.from != @finish() or not move.is_allowed(@figure, @holds) { return false }
+  @moves.push(move)
+  true
+}
+
+pub fn Climb.finish(self) -> Stance { @moves.last()?.to else @start }
+pub fn Climb.stances(self) -> List<Stance> { [@start] + @moves.map(move => move.to) }

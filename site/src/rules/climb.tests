@@ -1,0 +1,56 @@
+const climber = Figure { height: 200 }
+
+const holds: List<Hold> = [
+  Hold { id: 0, at: Point { x: -300, y: 1700 } },
+  Hold { id: 1, at: Point { x: 300, y: 1700 } },
+  Hold { id: 2, at: Point { x: -200, y: 200 } },
+  Hold { id: 3, at: Point { x: 200, y: 200 } },
+  Hold { id: 4, at: Point { x: 190, y: 2240 } },  // The right hand just reaches this.
+  Hold { id: 5, at: Point { x: 190, y: 2241 } },
+  Hold { id: 6, at: Point { x: -300, y: 500 } },
+]
+
+fn stance(left_hand: Int, right_hand: Int, left_foot: Int, right_foot: Int) -> Stance {
+  ids = Limbs { left_hand, right_hand, left_foot, right_foot }
+  Stance {
+    torso: Torso { center: Point { x: 0, y: 1200 } },
+    grips: each_limb(limb => holds[ids.get(limb)]),
+    station: 0,
+  }
+}
+
+const start = stance(0, 1, 2, 3)
+
+fn right_hand_to(to: Stance, style: Style = :steady) -> Move {
+  Move { from: start, to, limb: :right_hand, style }
+}
+
+fn accepted(proposed: [Move], on_wall: [Hold] = holds) -> Int? {
+  Climb.of(climber, on_wall, start, proposed)?.moves.size
+}
+
+test "a hand may go to the very end of its reach, and no further" {
+  expect accepted([right_hand_to(stance(0, 4, 2, 3))]) == 1
+  expect accepted([right_hand_to(stance(0, 5, 2, 3))]) == 0
+  expect accepted([right_hand_to(stance(0, 5, 2, 3), style: :swing)]) == 0
+}
+
+test "two limbs move at once only in a swing" {
+  expect accepted([right_hand_to(stance(0, 4, 6, 3))]) == 0
+  expect accepted([right_hand_to(stance(0, 4, 6, 3), style: :swing)]) == 1
+}
+
+test "the limb that's named has to be the one that moves" {
+  expect accepted([right_hand_to(start)]) == 0
+  expect accepted([right_hand_to(stance(0, 1, 6, 3))]) == 0
+}
+
+test "a move starts where the last one ended" {
+  move = right_hand_to(stance(0, 4, 2, 3))
+  expect accepted([move, move]) == 1
+}
+
+test "a hold that isn't on the wall can't be used" {
+  expect accepted([right_hand_to(stance(0, 4, 2, 3))], on_wall: holds[..4]) == 0
+  expect accepted([], on_wall: holds[1..]) is none
+}
