@@ -1,0 +1,97 @@
+// The line that a person draws, and how fast they drew each part of it.
+import ./climb { Style }
+import ./point { Point }
+
+pub const wall_width = 8000
+pub const wall_height = 8400
+
+// The chalk runs out after 30 meters, which bounds the work that any line can cause.
+pub const longest_line = 30_000
+
+// Anything shorter is taken for a click or a slip.
+pub const shortest_line = 600
+
+// The distance between the points that `trace` gives.
+pub const spacing = 30
+
+const least_gap = 80
+
+// In tenths of a meter a second, measured on the wall.
+pub const top_speed = 250
+pub type Speed = Int where 0 <= it <= top_speed
+
+pub data Mark { at: Point, speed: Speed }
+
+pub table style_for(speed: Speed) -> Style {
+  0..=27   => :delicate
+  28..=119 => :steady
+  else     => :swing
+}
+
+// The nearest place that's on the wall.
+pub fn onto_wall(place: Point) -> Point {
+  Point { x: place.x.clamp(0, wall_width), y: place.y.clamp(0, wall_height) }
+}
+
+pub fn length_of(marks: [Mark]) -> Int {
+  var total = 0
+  for i in 1..marks.size { total += marks[i - 1].at.distance_to(marks[i].at) }
+  total
+}
+
+// A stroke in progress. Times are in milliseconds.
+pub type Pen { pub readonly marks: List<Mark>, marked_at: Int, pub readonly is_empty: Bool = false }
+
+pub fn Pen.new(place: Point, time: Int) -> Pen {
+  Pen { marks: [Mark { at: onto_wall(place), speed: 0 }], marked_at: time }
+}
+
+pub fn Pen.move_to(edit self, place: Point, time: Int) {
+  at = onto_wall(place)
+  gap = @marks[@marks.size - 1].at.distance_to(at)
+  if gap < least_gap or @is_empty { return }
+  if length_of(@marks) + gap > longest_line {
+    @is_empty = true
+    return
+  }
+
+  speed = min(10 * gap / max(time - @marked_at, 1), top_speed)
+  @marks.push(Mark { at, speed })
+  @marked_at = time
+}
+
+// The stroke as evenly spaced points, with the hand's tremor taken out. One that was drawn downward
+// is turned round, since it's there to be climbed.
+pub fn trace(marks: [Mark]) -> List<Mark> {
+  points = smoothed(resampled(marks))
+  (some(first), some(last)) = (marks.first(), marks.last()) else return []
+  if last.at.y < first.at.y - 2 * shortest_line { points.reversed() } else { points }
+}
+
+// Points at every `spacing` along the marks. A mark's speed is that of the part leading up to it.
+pub fn resampled(marks: [Mark]) -> List<Mark> {
+  var points = List<Mark>(), along = 0
+  for i in 1..marks.size {
+    (from, to) = (marks[i - 1], marks[i])
+    gap = from.at.distance_to(to.at)
+    while along < gap {
+      points.push(Mark { at: from.at.toward(to.at, along, gap), speed: to.speed })
+      along += spacing
+    }
+
+    along -= gap
+  }
+
+  if marks.last() is some(last) { points.push(last) }
+  points
+}
+
+// Each point becomes the average of its neighbors. It has fewer near the ends, which stay put.
+fn smoothed(points: [Mark]) -> List<Mark> {
+  List.filled_by(points.size, i => {
+    radius = min(5, min(i, points.size - 1 - i))
+    near = points[i - radius..=i + radius]
+    total = Point { x: near.sum(point => point.at.x), y: near.sum(point => point.at.y) }
+    Mark { at: total.scaled(1, near.size), speed: near.sum(point => Int(point.speed)) / near.size }
+  })
+}

@@ -1,0 +1,58 @@
+// The way that the climber's torso goes. That's the line, brought down to the ground and kept far
+// enough from the edges for every limb to find rock.
+import ./climb { Style }
+import ./figure { Figure, Torso }
+import ./line { Mark, Speed }
+import ./point { Point }
+
+// The speed that's given to the part between the ground and a line that starts in mid-air.
+const approach_speed = 60
+
+// A station is a position in `points`.
+pub type Track { points: List<Mark> }
+  claim @points.size > 0
+
+pub fn Track.of(marks: [Mark], figure: Figure) -> Track? {
+  if line.length_of(marks) < line.shortest_line { return none }
+  margin = figure.share(480)
+  floor = figure.share(620)
+  inset = line.trace(marks).map(point => {
+    x = point.at.x.clamp(margin, line.wall_width - margin)
+    y = point.at.y.clamp(floor, line.wall_height - margin)
+    Mark { ..point, at: Point { x, y } }
+  })
+
+  first = try inset.first()
+  approach =
+    [Point { x: first.at.x, y: floor }, first.at].map(at => Mark { at, speed: approach_speed })
+  points = line.resampled(approach + inset)
+  if points.is_empty() { none } else { Track { points } }
+}
+
+pub fn Track.top(self) -> Size { @points.size - 1 }
+
+// Stations beyond either end count as that end.
+fn Track.point(self, station: Int) -> Mark { @points[station.clamp(0, @top())] }
+
+pub fn Track.place(self, station: Int) -> Point { @point(station).at }
+pub fn Track.speed(self, station: Int) -> Speed { @point(station).speed }
+pub fn Track.style(self, station: Int) -> Style { line.style_for(@speed(station)) }
+
+// The torso leans a little into the way that the line is going.
+pub fn Track.torso(self, station: Int) -> Torso {
+  Torso { center: @place(station), lean: (@place(station + 15).x - @place(station - 15).x) / 6 }
+}
+
+// Only nearby stations are tried, so that a line which crosses itself can't be cut short.
+pub fn Track.station_near(self, place: Point, around: Size) -> Size {
+  var best = min(around, @top()), least = Int.max_value()
+  for station in max(around - 16, 0)..=min(around + 16, @top()) {
+    gap = @points[station].at.minus(place)
+    if gap.dot(gap) < least {
+      best = station
+      least = gap.dot(gap)
+    }
+  }
+
+  best
+}
