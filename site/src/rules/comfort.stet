@@ -1,0 +1,34 @@
+// Where a hand or a foot can usefully be. Reach alone would allow a foot behind an ear.
+import ./climb { Stance }
+import ./figure { Figure, Limb, Torso }
+import ./point { Point }
+
+// These are percentages of the limb's length, measured from its shoulder or hip. `inward` is how
+// far it may cross toward the other side. A hand may be `hand_drop` below the shoulder at most, and
+// a foot has to be `foot_drop` below the hip at least.
+pub table Ease | longest: Int | shortest: Int | inward: Int | hand_drop: Int | foot_drop: Int {
+  comfortable  | 90           | 35            | 20          | 25             | 25
+  bearable     | 99           | 20            | 50          | 55             | 8
+}
+
+pub fn Ease.allows(self, figure: Figure, torso: Torso, limb: Limb, place: Point) -> Bool {
+  length = figure.length(limb)
+  joint = figure.joint(torso, limb)
+  outward = 100 * (place.x - joint.x) * limb.side
+  drop = 100 * (joint.y - place.y)
+
+  place.is_within(length * @longest / 100, joint)
+    and not place.is_within(length * @shortest / 100, joint)
+    and outward >= -length * @inward
+    and if limb.is_hand { drop <= length * @hand_drop } else { drop >= length * @foot_drop }
+}
+
+pub fn is_bearable(figure: Figure, stance: Stance) -> Bool {
+  Limb.all.all(limb => Ease.bearable.allows(figure, stance.torso, limb, stance.grips.get(limb).at))
+}
+
+// Where the limb would be if the climber could choose.
+pub fn rest_place(figure: Figure, torso: Torso, limb: Limb) -> Point {
+  percent = Point { x: 34 * limb.side, y: if limb.is_hand { 42 } else { -62 } }
+  figure.joint(torso, limb).plus(percent.scaled(figure.length(limb), 100))
+}

@@ -1,0 +1,51 @@
+// The wall while a route is being set. This is the only place where a hold is made.
+import ./climb { Hold }
+import ./comfort { Ease }
+import ./figure { Figure, Limb, Torso }
+import ./point { Point }
+
+// A limb that needs a hold. It's leaving `from`, and would like one at `spot`. The other limbs are
+// on `taken`.
+pub data Reach {
+  figure: Figure,
+  torso: Torso,
+  limb: Limb,
+  from: Point,
+  spot: Point,
+  taken: List<Hold>,
+}
+
+// A hold is within comfortable reach if it's free, it lies the way that the limb is going, and
+// taking it neither stretches nor cramps the climber.
+pub fn Reach.is_comfortable(self, hold: Hold) -> Bool {
+  not @taken.has(hold)
+    and hold.at.minus(@from).dot(@spot.minus(@from)) > 0
+    and Ease.comfortable.allows(@figure, @torso, @limb, hold.at)
+}
+
+// `reasons` has the reach that each hold was made for.
+pub type Rock { pub readonly holds: List<Hold> = [], reasons: List<Reach> = [] }
+  claim @reasons.size == @holds.size and every i, hold in @holds { hold.id == i }
+  // When a hold was added, none of the older ones was within comfortable reach.
+  claim every newer, reach in @reasons {
+    every older in 0..newer { not reach.is_comfortable(@holds[older]) }
+  }
+
+pub fn Rock.new() -> Rock { Rock {} }
+
+pub fn Rock.hold_for(edit self, reach: Reach) -> Hold {
+  spec can_reuse = any hold in old @holds { reach.is_comfortable(hold) }
+  claim if can_reuse {
+    @holds == old @holds and @holds.has(result) and reach.is_comfortable(result)
+  }
+
+  claim if not can_reuse { @holds == old @holds + [result] and result.at == reach.spot }
+
+  usable = @holds.filter(hold => reach.is_comfortable(hold))
+  if usable.min_by(hold => hold.at.distance_to(reach.spot)) is some(nearest) { return nearest }
+
+  hold = Hold { id: @holds.size, at: reach.spot }
+  @holds.push(hold)
+  @reasons.push(reach)
+  hold
+}
