@@ -29,6 +29,6 @@ pub fn is_bearable(figure: Figure, stance: Stance) -> Bool {
 
 // Where the limb would be if the climber could choose.
 pub fn rest_place(figure: Figure, torso: Torso, limb: Limb) -> Point {
-  percent = Point { x: 34 * limb.side, y: if limb.is_hand { 42 } else { -62 } }
+  percent = Point { x: 29 * limb.side, y: if limb.is_hand { 42 } else { -62 } }
   figure.joint(torso, limb).plus(percent.scaled(figure.length(limb), 100))
 }

@@ -1,4 +1,5 @@
 // Strokes for the tests to share.
+import random
 import ./line { Mark, Speed }
 import ./point { Point }
 
@@ -12,3 +13,33 @@ pub fn stroke(corners: [(Int, Int, Int)]) -> List<Mark> {
 }
 
 pub fn straight_up(speed: Speed) -> List<Mark> { stroke([(4000, 0, speed), (4000, 7000, speed)]) }
+
+// A corner of a generated stroke, which can be anywhere on the wall.
+pub data Corner { x: u8, y: u8, speed: u8 }
+
+pub fn scribble(corners: [Corner]) -> List<Mark> {
+  var marks = stroke(corners.map(it => (Int(it.x) * 31, Int(it.y) * 32, Int(it.speed) % 251)))
+  while line.length_of(marks) > line.longest_line { _ = marks.pop() }
+  marks
+}
+
+// Curves of every tightness, as a hand would draw them, with the speed changing as they go.
+pub fn doodle(seed: Int) -> List<Mark> {
+  var rng = random.new(seed)
+  var at = Point { x: rng.below(8000), y: rng.below(3000) }
+  var marks = List<Mark>(), heading = 1.5, turn = 0.0, speed = brisk
+  for _ in 0..rng.between(20, 160) {
+    if rng.chance(0.15) { turn = (rng.float() - 0.5) * rng.float() * 2.0 }
+    if rng.chance(0.08) { speed = rng.below(180) }
+    heading += turn
+    step = Point {
+      x: (120.0 * heading.cos()).to_int_clamped(),
+      y: (120.0 * heading.sin()).to_int_clamped(),
+    }
+
+    at = line.onto_wall(at.plus(step))
+    marks.push(Mark { at, speed })
+  }
+
+  marks
+}
