@@ -1,0 +1,134 @@
+// The climber's pose at every instant of a move, and not only at its ends.
+import math { pi }
+import ./climb { Climb, Move }
+import ./figure { Figure, Limb, Limbs, Pose, Torso, each_limb }
+import ./point { Point }
+
+// `progress` runs from 0 to 1 over the move.
+pub fn pose_during(climb: Climb, index: Size, progress: F64) -> Pose {
+  require index < climb.moves.size
+  spec move = climb.moves[index]
+  claim result.figure == climb.figure
+
+  // However far a move has got, the other three limbs are right on their holds.
+  claim every limb: Limb {
+    if move.style != :swing and limb != move.limb {
+      result.tips.get(limb) == move.from.grips.get(limb).at
+    }
+  }
+
+  current = climb.moves[index]
+  if current.style == :swing {
+    swinging(climb.figure, current, progress)
+  } else {
+    stepping(climb.figure, current, progress)
+  }
+}
+
+pub fn pose_at_finish(climb: Climb) -> Pose {
+  claim result.tips == climb.finish().tips()
+
+  climb.figure.pose(climb.finish().torso, climb.finish().tips())
+}
+
+fn stepping(figure: Figure, move: Move, progress: F64) -> Pose {
+  // The weight shifts onto the other side while the limb is in the air, if there's slack for it.
+  plain = move.from.torso.toward(move.to.torso, eased(progress, 0.0, 1.0), 1000)
+  sway = Point { x: -move.limb.side * figure.share(18) }.scaled(arch(progress, 0.0, 1.0), 1000)
+  torso = as_far_as_held(figure, move, plain, Torso { ..plain, center: plain.center.plus(sway) })
+
+  bow = Point { x: move.limb.side * move.distance() / 7 }.scaled(arch(progress, 0.05, 0.9), 1000)
+  tip = move.source().at.toward(move.target().at, eased(progress, 0.05, 0.9), 1000).plus(bow)
+  figure.pose(torso, move.from.tips().replacing(move.limb, tip))
+}
+
+// The torso that's nearest to `bold`, on the way from `plain`, from which the three resting limbs
+// still reach their holds. If there's none, the torso stays where the move began.
+fn as_far_as_held(figure: Figure, move: Move, plain: Torso, bold: Torso) -> Torso {
+  claim result == move.from.torso or keeps_hold(figure, move, result)
+
+  for eighths in reverse 0..=8 {
+    torso = plain.toward(bold, eighths, 8)
+    if keeps_hold(figure, move, torso) { return torso }
+  }
+
+  move.from.torso
+}
+
+fn keeps_hold(figure: Figure, move: Move, torso: Torso) -> Bool {
+  Limb.all.all(
+    limb => limb == move.limb or figure.reaches(torso, limb, move.from.grips.get(limb).at)
+  )
+}
+
+// A swing is a wind-up, a flight, and a pendulum under the hand that caught. These are the moments
+// at which the flight begins and ends.
+const launch = 0.25
+const catch_moment = 0.55
+
+fn swinging(figure: Figure, move: Move, progress: F64) -> Pose {
+  torso = swinging_torso(figure, move, progress)
+  figure.pose(torso, each_limb(limb => {
+    (from, to) = (move.from.grips.get(limb).at, move.to.grips.get(limb).at)
+    if limb == move.limb {
+      from.toward(to, eased(progress, launch, catch_moment - 0.1), 1000)
+    } else {
+      let_go =
+        from.toward(flung(figure, torso, limb), eased(progress, launch + 0.05, catch_moment), 1000)
+      let_go.toward(to, eased(progress, if limb.is_hand { 0.68 } else { 0.82 }, 1.0), 1000)
+    }
+  }))
+}
+
+fn swinging_torso(figure: Figure, move: Move, progress: F64) -> Torso {
+  (from, to) = (move.from.torso, move.to.torso)
+  flight = to.center.minus(from.center)
+  way = -move.limb.side * (250 + 250 * flight.x.abs() / max(flight.length(), 1))
+
+  if progress < launch {
+    crouch = flight.with_length(-figure.share(90)).scaled(arch(progress, 0.0, launch), 1000)
+    as_far_as_held(figure, move, from, Torso { ..from, center: from.center.plus(crouch) })
+  } else if progress < catch_moment {
+    flying = from.toward(
+      hanging(figure, move, -way),
+      eased(progress, 2.0 * launch - catch_moment, catch_moment) * 2 - 1000,
+      1000,
+    )
+    dip = Point { y: -flight.x.abs() / 9 }.scaled(arch(progress, launch, catch_moment), 1000)
+    Torso { ..flying, center: flying.center.plus(dip) }
+  } else {
+    since = (progress - catch_moment) / (1.0 - catch_moment)
+    tilt = F64(-way) * (1.0 - since) * (2.5 * pi * since).cos()
+    hanging(figure, move, tilt.to_int_clamped())
+  }
+}
+
+// The landing's torso, turned about the grip. The arm that caught keeps its length.
+fn hanging(figure: Figure, move: Move, tilt: Int) -> Torso {
+  grip = move.target().at
+  shoulder = figure.joint(move.to.torso, move.limb).minus(grip)
+  swung = Torso { center: grip, lean: tilt }.point_at(shoulder.x, shoulder.y)
+  lean = (move.to.torso.lean + tilt).clamp(-800, 800)
+  Torso { center: swung.minus(figure.joint(Torso { center: Point {}, lean }, move.limb)), lean }
+}
+
+// Where a limb that has let go is thrown.
+fn flung(figure: Figure, torso: Torso, limb: Limb) -> Point {
+  if limb.is_hand {
+    torso.point_at(limb.side * figure.share(400), figure.share(120))
+  } else {
+    torso.point_at(limb.side * figure.share(130), -figure.share(590))
+  }
+}
+
+// Rises smoothly from 0 to 1000 as `progress` goes from `start` to `end`.
+fn eased(progress: F64, start: F64, end: F64) -> Int {
+  part = ((progress - start) / (end - start)).clamp(0.0, 1.0)
+  (1000.0 * part * part * (3.0 - 2.0 * part)).round().to_int_clamped()
+}
+
+// Rises from 0 to 1000 and falls back as `progress` goes from `start` to `end`.
+fn arch(progress: F64, start: F64, end: F64) -> Int {
+  part = eased(progress, start, end)
+  4 * part * (1000 - part) / 1000
+}
