@@ -6,6 +6,11 @@
   --font-heading: "Iowan Old Style", "Palatino Linotype", Palatino, Georgia, serif;
   --paper: light-dark(#fbf6ec, #1b1a24);
   --meadow: light-dark(#587b4e, #1c302e);
+  --chalk: light-dark(#fffdf7, #e8e6f5);
+  --hand: light-dark(#d5402a, #ff7a5e);
+  --foot: light-dark(#0f7f86, #45cfd0);
+  --swing: light-dark(#7b3fc9, #cba4ff);
+  --unused: light-dark(#9d8f82, #918b9e);
 }
 
 body { background: var(--paper) }
@@ -19,6 +24,12 @@ body { background: var(--paper) }
 .crag { display: flex; flex-direction: column; min-height: 0; background: var(--meadow) }
 .stage { position: relative; flex: 1; overflow: hidden; user-select: none }
 .stage > svg { position: absolute; inset: 0; width: 100%; height: 100% }
+
+.wall { cursor: crosshair; touch-action: none }
+
+.line { fill: none; stroke: var(--chalk); stroke-width: 46; stroke-linecap: round; stroke-linejoin: round; opacity: 0.85 }
+.line.delicate { stroke-width: 66; stroke-dasharray: 0 110 }
+.line.swing { stroke: var(--swing); stroke-width: 30; opacity: 0.6 }
 
 .notebook {
   display: flex;

@@ -1,9 +1,11 @@
+import widgets/toasts
 import ./scene/scenery { Scenery }
+import ./scene/wall { Wall }
 
 view Page() {
   <main class="page">
     <section class="crag" aria-label="The cliff">
-      <div class="stage"><Scenery/></div>
+      <div class="stage"><Scenery/><Wall/></div>
     </section>
     <aside class="notebook">
       <header>
@@ -11,5 +13,6 @@ view Page() {
         <p>"Draw a line up the cliff. It sprouts holds, and the climber shows that they go."</p>
       </header>
     </aside>
+    <toasts.ToastList/>
   </main>
 }

@@ -1,0 +1,71 @@
+import test_tabs { css, open_tab, wait }
+import ./visitor {
+  begin_line, briskly, draw, draw_straight_up, hold_count, hold_places, in_a_flick, slowly, wall,
+}
+
+with test_tabs
+
+test "holds sprout beside the line while it's still being drawn" {
+  tab = open_tab("/")
+  begin_line(tab, [(6800, 300, briskly), (6800, 5000, briskly)])
+  sprouted = hold_places(tab)
+  expect sprouted.size > 12 and sprouted.all(at => 6100 < at.x < 7500 and 0 < at.y < 5900)
+  expect sprouted.any(at => at.y > 5000)
+  tab.pointer_up()
+  expect hold_places(tab) == sprouted
+}
+
+test "the line lies under the pointer, whatever shape the window is" {
+  for (width, height) in [(1500, 600), (800, 1100), (390, 800)] {
+    tab = open_tab("/")
+    tab.resize(width, height)
+    draw(tab, [(7000, 500, briskly), (6000, 4500, briskly)])
+    drawn = visitor.places_in(tab, ".chalk path", "d")
+    expect (drawn[0].x - 7000).abs() < 30 and (drawn[0].y - 500).abs() < 30
+    expect (drawn[drawn.size - 1].x - 6000).abs() < 30
+      and (drawn[drawn.size - 1].y - 4500).abs() < 30
+  }
+}
+
+test "the chalk shows how fast each part was drawn" {
+  tab = open_tab("/")
+  draw(tab, [
+    (6800, 300, slowly),
+    (6800, 2000, slowly),
+    (6800, 4000, briskly),
+    (6800, 6000, in_a_flick),
+  ])
+  for (style, start) in [("delicate", 300), ("steady", 2000), ("swing", 4000)] {
+    expect (visitor.places_in(tab, ".chalk .{style}", "d")[0].y - start).abs() < 120
+  }
+}
+
+test "a click or a slip doesn't replace the route" {
+  tab = open_tab("/")
+  draw_straight_up(tab)
+  before = hold_places(tab)
+  draw(tab, [(1000, 1000, briskly)])
+  expect tab.count(css(".toast")) == 0
+  draw(tab, [(1000, 1000, briskly), (1000, 1400, briskly)])
+  expect tab.has_text(css(".toast"), "too short") and hold_places(tab) == before
+}
+
+test "a line stops when the chalk runs out" {
+  tab = open_tab("/")
+  draw(tab, List.filled_by(6, i => (300 + 7000 * (i % 2), 7000 + 100 * i, in_a_flick)))
+  expect tab.has_text(css(".toast"), "The chalk ran out") and hold_count(tab) > 0
+}
+
+test "a second finger is ignored, and an interrupted touch leaves the wall as it was" {
+  tab = open_tab("/")
+  draw_straight_up(tab)
+  before = hold_places(tab)
+  tab.finger_down(css(wall), 1000.0, -6000.0)
+  tab.finger_move(css(wall), 1000.0, -7500.0)
+  tab.finger_down(css(wall), 4000.0, -7000.0, finger: 2)
+  tab.finger_move(css(wall), 5000.0, -7000.0, finger: 2)
+  tab.finger_up(finger: 2)
+  expect hold_count(tab) > 0 and hold_places(tab).all(at => at.x < 1800)
+  tab.cancel_touch()
+  expect hold_places(tab) == before
+}

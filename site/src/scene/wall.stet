@@ -1,0 +1,22 @@
+// Everything on the cliff that changes, and the surface that takes the pointer.
+import ../gestures
+import ../studio
+import ./chalk { Chalk }
+import ./frame
+import ./holds { Holds }
+
+pub view Wall() {
+  <svg
+    class="wall"
+    viewBox={frame.view_box}
+    role="group"
+    aria-label="The wall"
+    on.pointerdown={gestures.press(event)}
+    on.pointermove={gestures.move(event)}
+    on.pointerup={gestures.release(event)}
+    on.pointercancel={gestures.interrupt(event)}
+  >
+    <Chalk marks={studio.marks}/>
+    <Holds/>
+  </svg>
+}

@@ -1,0 +1,52 @@
+// What a visitor does and sees, for the page tests to share. Places are in the wall's millimeters.
+import test_tabs { BrowserTab, css, wait }
+import ./rules/point { Point }
+
+pub const wall = ".wall"
+
+// These are meters a second.
+pub const slowly = 1
+pub const briskly = 6
+pub const in_a_flick = 20
+
+pub fn point_at(tab: BrowserTab, x: Int, y: Int) { tab.point_at(css(wall), F64(x), F64(-y)) }
+
+// Presses at the first corner and goes through the others, each at its speed, without letting go.
+pub fn begin_line(tab: BrowserTab, corners: [(Int, Int, Int)]) {
+  var at = Point { x: corners[0].0, y: corners[0].1 }
+  point_at(tab, at.x, at.y)
+  tab.pointer_down()
+  for (x, y, speed) in corners[1..] {
+    wait(Duration.from_ms(at.distance_to(Point { x, y }) / speed))
+    point_at(tab, x, y)
+    at = Point { x, y }
+  }
+}
+
+pub fn draw(tab: BrowserTab, corners: [(Int, Int, Int)]) {
+  begin_line(tab, corners)
+  tab.pointer_up()
+}
+
+pub fn draw_straight_up(tab: BrowserTab, speed: Int = briskly) {
+  draw(tab, [(6800, 300, speed), (6800, 5000, speed)])
+}
+
+// Every place in an attribute such as "M10,-20 30,-40" or "translate(10,-20)".
+pub fn places_in(tab: BrowserTab, selector: Str, attribute: Str) -> List<Point> {
+  text = tab.attribute(css(selector), attribute) else panic("{selector} has no {attribute}")
+  text.replace("translate(", "").replace(")", "").replace("M", "").words().list().map(pair => {
+    (x, y) = pair.cut(',')
+    Point { x: x.to_int() else panic("no x"), y: -(y?.to_int() else panic("no y")) }
+  })
+}
+
+pub fn hold_place(tab: BrowserTab, number: Int) -> Point {
+  places_in(tab, "#hold-{number}", "transform")[0]
+}
+
+pub fn hold_count(tab: BrowserTab) -> Int { tab.count(css(".hold")) }
+
+pub fn hold_places(tab: BrowserTab) -> List<Point> {
+  List.filled_by(hold_count(tab), i => hold_place(tab, i + 1))
+}
