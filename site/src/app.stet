@@ -1,4 +1,5 @@
 import widgets/toasts
+import ./panels/transport { Transport }
 import ./scene/scenery { Scenery }
 import ./scene/wall { Wall }
 
@@ -6,6 +7,7 @@ view Page() {
   <main class="page">
     <section class="crag" aria-label="The cliff">
       <div class="stage"><Scenery/><Wall/></div>
+      <Transport/>
     </section>
     <aside class="notebook">
       <header>

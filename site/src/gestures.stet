@@ -1,6 +1,7 @@
 // What the pointer does on the wall. Nothing is saved until a gesture ends, so one that's
 // interrupted leaves the wall as it was.
 import widgets/toasts
+import ./playback
 import ./rules/line { Pen }
 import ./scene/frame
 import ./studio
@@ -24,7 +25,10 @@ pub fn move(event: PointerEvent) {
   if event.id != @pointer { return }
   if edit @gesture is :drawing(pen) {
     pen.move_to(frame.place_of(event), time_of(event))
-    if pen.marks.size > 1 { studio.preview(studio.saved.with_line(pen.marks)) }
+    if pen.marks.size > 1 {
+      studio.preview(studio.saved.with_line(pen.marks))
+      playback.seek(0)
+    }
   }
 }
 
@@ -55,6 +59,7 @@ task cancel_on_blur {
 fn finish_line(pen: Pen) {
   if line.length_of(pen.marks) >= line.shortest_line {
     studio.change(studio.saved.with_line(pen.marks))
+    playback.start_from(0)
   } else if pen.marks.size > 1 {
     toasts.show("That line is too short to climb. Draw a longer one.")
   }

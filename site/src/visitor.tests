@@ -50,3 +50,20 @@ pub fn hold_count(tab: BrowserTab) -> Int { tab.count(css(".hold")) }
 pub fn hold_places(tab: BrowserTab) -> List<Point> {
   List.filled_by(hold_count(tab), i => hold_place(tab, i + 1))
 }
+
+// The shoulder or hip, the elbow or knee, and the hand or foot, as they're drawn.
+pub fn limb_places(tab: BrowserTab, limb: Str) -> List<Point> {
+  places_in(tab, ".climber .{limb}", "d")
+}
+
+pub const limbs: List<Text> = ["left_hand", "right_hand", "left_foot", "right_foot"]
+
+pub fn tips(tab: BrowserTab) -> List<Point> { limbs.map(limb => limb_places(tab, limb)[2]) }
+
+// The move that the climber is on, and how many there are.
+pub fn progress(tab: BrowserTab) -> (Int, Int) {
+  (at, total) = tab.texts(css(".count"))[0].cut('/')
+  (at.trim().to_int() else panic("no move"), total?.trim().to_int() else panic("no total"))
+}
+
+pub fn skip_to_end(tab: BrowserTab) { tab.type("Moves made", "{progress(tab).1}") }

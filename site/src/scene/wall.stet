@@ -1,7 +1,9 @@
 // Everything on the cliff that changes, and the surface that takes the pointer.
 import ../gestures
+import ../playback
 import ../studio
 import ./chalk { Chalk }
+import ./climber { Climber }
 import ./frame
 import ./holds { Holds }
 
@@ -18,5 +20,6 @@ pub view Wall() {
   >
     <Chalk marks={studio.marks}/>
     <Holds/>
+    <Climber pose={playback.pose}/>
   </svg>
 }

@@ -1,0 +1,85 @@
+// How far the climber has got. A position counts moves, so 2.5 is halfway through the third.
+import ./rules/climb { Move, Style }
+import ./rules/figure { Pose }
+import ./rules/motion
+import ./rules/skeleton
+import ./studio
+
+const waiting_place = 1500
+
+var position = 0.0
+
+// The climber goes on until they reach this position.
+var goal = 0.0
+
+pub var speed = 1
+
+pub live moves: List<Move> = studio.route?.moves else []
+live end = F64(@moves.size)
+pub live is_playing = @position < min(@goal, @end)
+pub live moves_done = min(@position.floor().to_int_clamped(0), @moves.size)
+pub live is_at_start = @position == 0.0
+pub live is_at_end = @position >= @end
+
+// The move that's being made, or else the one that was made last.
+pub live current: Size? = Size.of(min(@position.ceil().to_int_clamped(0), @moves.size) - 1)
+
+pub live pose: Pose = match studio.route {
+  none => skeleton.standing(studio.climber, waiting_place)
+  some(route) if @moves_done >= route.moves.size => motion.pose_at_finish(route)
+  some(route) => motion.pose_during(route, @moves_done, @position - F64(@moves_done))
+}
+
+table milliseconds_for(style: Style) -> F64 {
+  :delicate => 400.0
+  :steady   => 440.0
+  :swing    => 2000.0
+}
+
+task climb_on {
+  run while @is_playing
+
+  var last_frame = await Window.next_frame()
+  loop {
+    now = await Window.next_frame()
+
+    // A hidden tab gets no frames, so a long gap counts as a short one.
+    elapsed = min(now - last_frame, 100.0) * F64(@speed)
+    last_frame = now
+    move = @moves.get(@moves_done) else return
+    @position = min(@position + elapsed / milliseconds_for(move.style), min(@goal, @end))
+  }
+}
+
+// Stops with that many moves done.
+pub fn seek(done: Int) {
+  @position = F64(done.clamp(0, @moves.size))
+  @goal = @position
+}
+
+// Climbs on from there, unless the person would rather that things didn't move by themselves.
+pub fn start_from(done: Int) {
+  seek(done)
+  if not Window.matches_media("(prefers-reduced-motion: reduce)") { @goal = @end }
+}
+
+pub fn toggle() {
+  if @is_playing {
+    @goal = @position
+  } else {
+    if @is_at_end { @position = 0.0 }
+    @goal = @end
+  }
+}
+
+// A second press while a single move is being made finishes it, and makes the next.
+pub fn step_forward() {
+  if @is_playing and @goal == F64(@moves_done + 1) { @position = @goal }
+  @goal = F64(@moves_done + 1)
+}
+
+pub fn step_back() { seek(@current else 0) }
+
+pub fn change_speed() {
+  @speed = if @speed == 4 { 1 } else { @speed * 2 }
+}

@@ -1,0 +1,76 @@
+import test_tabs { becomes_true, css, open_tab, wait }
+import ./visitor { draw_straight_up, hold_places, limb_places, limbs, progress, tips }
+
+with test_tabs
+
+test "as drawn, three limbs are always on holds, and no limb is longer than it should be" {
+  tab = open_tab("/")
+  tab.set_frame_rate(12)
+  draw_straight_up(tab)
+  holds = hold_places(tab)
+  var times_on_three = 0
+  for _ in 0..25 {
+    wait(170ms)
+    on_holds = tips(tab).count(tip => holds.has(tip))
+    expect on_holds >= 3
+    if on_holds == 3 { times_on_three += 1 }
+
+    // At 170 cm, an arm is 646 mm and a leg is 833.
+    for limb in limbs {
+      [joint, bend, tip] = limb_places(tab, limb) else panic("a limb has three points")
+      expect joint.distance_to(bend) + bend.distance_to(tip)
+        <= if limb.ends_with("hand") { 646 } else { 833 }
+    }
+  }
+
+  expect times_on_three > 15
+}
+
+test "the climber goes to the end of the line, and can go again" {
+  tab = open_tab("/")
+  tab.set_frame_rate(12)
+  draw_straight_up(tab)
+  tab.click("Speed: 1×")
+  tab.click("Speed: 2×")
+  expect becomes_true(4s, () => tab.is_visible("Climb again"))
+  expect progress(tab).0 == progress(tab).1
+    and tips(tab)[0].y > 5000
+    and tab.is_disabled("Next move")
+  tab.click("Climb again")
+  expect progress(tab).0 <= 1 and tab.is_visible("Pause")
+}
+
+test "a pause holds the pose, and the step buttons make and take back one move" {
+  tab = open_tab("/")
+  draw_straight_up(tab)
+  wait(600ms)
+  tab.click("Pause")
+  paused = tips(tab)
+  wait(500ms)
+  expect tips(tab) == paused
+
+  tab.type("Moves made", "5")
+  before = tips(tab)
+  tab.click("Next move")
+  wait(1s)
+  after = tips(tab)
+  expect progress(tab).0 == 6 and [0, 1, 2, 3].count(i => before[i] != after[i]) == 1
+  tab.click("Previous move")
+  expect progress(tab).0 == 5 and tips(tab) == before
+
+  tab.click("Next move")
+  tab.click("Next move")
+  wait(1s)
+  expect progress(tab).0 == 7
+}
+
+test "with reduced motion, the climber waits to be asked" {
+  tab = open_tab("/")
+  tab.set_reduced_motion(true)
+  draw_straight_up(tab)
+  wait(500ms)
+  expect progress(tab).0 == 0
+  tab.click("Play")
+  wait(600ms)
+  expect progress(tab).0 == 2
+}
