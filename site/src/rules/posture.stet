@@ -95,11 +95,11 @@ pub fn landing(figure: Figure, track: Track, holds: [Hold], station: Size) -> St
   none
 }
 
-// The two holds that would suit the limb best.
+// The three holds that would suit the limb best.
 fn likely_holds(figure: Figure, torso: Torso, limb: Limb, holds: [Hold]) -> List<Hold> {
   rest = comfort.rest_place(figure, torso, limb)
   var near = holds.filter(hold => hold.at.is_within(figure.length(limb), rest))
   near.sort_by(hold => hold.at.distance_to(rest))
-  near.truncate(2)
+  near.truncate(3)
   near
 }

@@ -1,0 +1,220 @@
+// Searches for a way round a place where the route no longer works. It's an A* search over stances,
+// whose costs favor the moves that the route already had.
+import ./climb { Hold, Move, Stance, Style }
+import ./figure { Limb, Limbs, each_limb }
+import ./guide { Guide }
+import ./posture
+
+// The search gives up after trying this many stances, so that dragging a hold stays smooth.
+const patience = 300
+
+// A detour that hasn't rejoined the route stops after this many stations, and another takes over.
+const horizon = 60
+
+// A swing, or a search that runs out of patience, has to gain this many stations to be worthwhile.
+const least_gain = 8
+
+// What the search would rather avoid. The aim is to change as little of the sequence as possible.
+table Cost      | points: Int {
+  familiar_move | 4
+  skipped_move  | 5
+  new_move      | 13
+  matching      | 8
+  flicked_swing | 15
+  made_up_swing | 80
+  not_rejoining | 40
+}
+
+// `rejoined` has the index of one of the guide's stances.
+pub type Ending = rejoined(Size) | topped | further | stuck
+
+// The moves begin at the stance that's at index `source` of those that were offered.
+pub data Detour { source: Size, moves: List<Move>, ending: Ending }
+
+// `pointer` is the index of the guide's move that would come next.
+data Node { stance: Stance, cost: Int, pointer: Size, origin: Origin }
+type Origin = source(Size) | after(parent: Size, limb: Limb, style: Style)
+
+type Search {
+  guide: read Guide,
+  base: Size,
+  goals: List<(Size, Stance)>,
+  landings: List<Stance>,
+  nodes: List<Node> = [],
+  queue: Heap<(Int, Int)> = Heap(),
+  cheapest: Map<(Int, Int, Int, Int), Int> = Map(),
+  best: (Int, Size, Ending)? = none,
+}
+
+// Finds a way on from one of `sources`, of which the last is the best to start from. It may rejoin
+// the guide at its stance `first_goal`, or at any later one.
+pub fn find(route: Guide, sources: [Stance], first_goal: Size) -> Detour {
+  base = sources[sources.size - 1].station
+  var search = Search {
+    guide: route,
+    base,
+    goals: goals_ahead(route, base, first_goal),
+    landings: landings_ahead(route, base),
+  }
+
+  for i, stance in sources {
+    given_up = sources.size - 1 - i
+    search.add(Node {
+      stance,
+      cost: given_up * Cost.familiar_move.points,
+      pointer: max(first_goal - 1 - given_up, 0),
+      origin: :source(i),
+    })
+  }
+
+  for _ in 0..patience {
+    (estimate, newest) = search.queue.pop((a, b) => a < b) else break
+    if search.best is some((cost, _, _)) and cost <= estimate { break }
+    search.expand(-newest)
+  }
+
+  if search.best is some((_, index, ending)) { return search.detour_to(index, ending) }
+  high_point = search.high_point()
+  has_gained = search.nodes[high_point].stance.station >= base + least_gain
+  search.detour_to(high_point, if has_gained { :further } else { :stuck })
+}
+
+fn goals_ahead(route: Guide, base: Size, first: Size) -> List<(Size, Stance)> {
+  var goals = List<(Size, Stance)>()
+  for index in first..route.stances.size {
+    stance = route.stances[index] else continue
+    if base - 10 <= stance.station <= base + 2 * horizon { goals.push((index, stance)) }
+  }
+
+  goals
+}
+
+fn landings_ahead(route: Guide, base: Size) -> List<Stance> {
+  List
+    .filled_by(20, i => min(base + least_gain + 5 * i, route.track.top()))
+    .filter_map(station => posture.landing(route.figure, route.track, route.holds, station))
+}
+
+fn Search.expand(edit self, index: Size) {
+  node = @nodes[index]
+  for limb in Limb.all {
+    joint = @guide.figure.joint(node.stance.torso, limb)
+    range = @guide.figure.length(limb) + @guide.figure.share(200)
+    for hold in @guide.holds {
+      if hold.at.is_within(range, joint) and hold != node.stance.grips.get(limb) {
+        @try_step(index, limb, hold)
+      }
+    }
+  }
+
+  for stance in @goals.map(goal => goal.1) + @landings { @try_swing(index, stance) }
+}
+
+fn Search.try_step(edit self, parent: Size, limb: Limb, hold: Hold) {
+  node = @nodes[parent]
+  grips = node.stance.grips.replacing(limb, hold)
+  upcoming =
+    @guide.moves[min(node.pointer, @guide.moves.size)..min(node.pointer + 12, @guide.moves.size)]
+  skipped = upcoming.find_where(move => move.limb == limb and move.target().id == hold.id)
+  cost = node.cost + step_cost(skipped, grips)
+  if not @is_cheaper(grips, cost) { return }
+
+  stance = posture.fit(@guide.figure, @guide.track, grips, node.stance.station) else {
+    @cheapest[key_of(grips)] = 0
+    return
+  }
+
+  style: Style = if @guide.track.style(stance.station) == :delicate { :delicate } else { :steady }
+  pointer = node.pointer + (skipped.map(count => count + 1) else 0)
+  @add(Node { stance, cost, pointer, origin: :after(parent, limb, style) })
+}
+
+// `skipped` is how many of the guide's moves come before this one, if it's one of them at all.
+fn step_cost(skipped: Size?, grips: Limbs<Hold>) -> Int {
+  plain = skipped.map(count => Cost.familiar_move.points + count * Cost.skipped_move.points)
+    else Cost.new_move.points
+  if posture.has_match(grips) { plain + Cost.matching.points } else { plain }
+}
+
+fn Search.try_swing(edit self, parent: Size, to: Stance) {
+  node = @nodes[parent]
+  from = node.stance
+  limb: Limb = if to.torso.center.x < from.torso.center.x { :left_hand } else { :right_hand }
+  if to.station < from.station + least_gain or to.grips.get(limb) == from.grips.get(limb) { return }
+  if not @is_cheaper(to.grips, node.cost + Cost.flicked_swing.points) { return }
+  if not @guide.can_swing(from, to) { return }
+
+  kind: Cost = if @guide.is_flicked(from, to) { :flicked_swing } else { :made_up_swing }
+  cost = node.cost + kind.points + (to.station - from.station)
+  if @is_cheaper(to.grips, cost) {
+    @add(Node { ..node, stance: to, cost, origin: :after(parent, limb, :swing) })
+  }
+}
+
+fn key_of(grips: Limbs<Hold>) -> (Int, Int, Int, Int) {
+  (grips.left_hand.id, grips.right_hand.id, grips.left_foot.id, grips.right_foot.id)
+}
+
+fn Search.is_cheaper(self, grips: Limbs<Hold>, cost: Int) -> Bool {
+  cost < (@cheapest.get(key_of(grips)) else Int.max_value())
+}
+
+fn Search.add(edit self, take node: Node) {
+  index = @nodes.size
+  @cheapest[key_of(node.stance.grips)] = node.cost
+  if @goals.first_where(((_, goal)) => goal.grips == node.stance.grips) is some((at, goal)) {
+    if node.origin is :after(_, _, _) { node.stance = goal }
+    @offer(node.cost + max(at - node.pointer, 0) * Cost.skipped_move.points, index, :rejoined(at))
+  } else if guide.is_at_top(node.stance, @guide.track) {
+    @offer(
+      node.cost + if @goals.is_empty() { 0 } else { Cost.not_rejoining.points },
+      index,
+      :topped,
+    )
+  } else if node.stance.station >= @base + horizon {
+    @offer(node.cost + Cost.not_rejoining.points, index, :further)
+  }
+
+  // Of two nodes that look equally good, the newer is tried first, since it's further on.
+  @queue.push((node.cost + @estimate(node.stance), -index), (a, b) => a < b)
+  @nodes.push(node)
+}
+
+fn Search.offer(edit self, cost: Int, index: Size, ending: Ending) {
+  if @best is some((least, _, _)) and least <= cost { return }
+  @best = (cost, index, ending)
+}
+
+// A guess at what it will cost to get from this stance to an ending.
+fn Search.estimate(self, stance: Stance) -> Int {
+  var least = 2 * max(min(@base + horizon, @guide.track.top()) - stance.station, 0)
+    + Cost.not_rejoining.points
+  for (_, goal) in @goals {
+    misplaced = Limb.all.count(limb => goal.grips.get(limb).id != stance.grips.get(limb).id)
+    least = min(
+      least,
+      max(Cost.skipped_move.points * misplaced, 2 * (goal.station - stance.station).abs()),
+    )
+  }
+
+  least
+}
+
+// The furthest stance that was reached without a lot of shuffling.
+fn Search.high_point(self) -> Size {
+  scores = @nodes.map(node => 4 * node.stance.station - node.cost)
+  scores.find(scores.max() else 0) else panic("there's always a source")
+}
+
+fn Search.detour_to(self, index: Size, ending: Ending) -> Detour {
+  var moves = List<Move>(), node = @nodes[index]
+  loop {
+    match node.origin {
+      :source(source) => return Detour { source, moves: moves.reversed(), ending }
+      :after(parent, limb, style) => {
+        moves.push(Move { from: @nodes[parent].stance, to: node.stance, limb, style })
+        node = @nodes[parent]
+      }
+    }
+  }
+}

@@ -1,0 +1,51 @@
+// The route as it was set, seen against the holds that are there now.
+import ./climb { Climb, Hold, Move, Stance }
+import ./comfort
+import ./figure { Figure, Limb, each_limb }
+import ./posture
+import ./track { Track }
+
+// `stances` has one entry for each of the original's, which is none if it no longer works.
+pub data Guide {
+  track: Track,
+  figure: Figure,
+  holds: List<Hold>,
+  moves: List<Move>,
+  stances: List<Stance?>,
+}
+
+pub fn Guide.of(original: Climb, track: Track, figure: Figure, holds: [Hold]) -> Guide {
+  by_id = Map.of(holds, hold => (hold.id, hold))
+  stances = original.stances().map(stance => carried_over(stance, track, figure, by_id))
+  Guide { track, figure, holds, moves: original.moves, stances }
+}
+
+fn carried_over(stance: Stance, track: Track, figure: Figure, by_id: Map<Size, Hold>) -> Stance? {
+  if Limb.all.any(limb => not by_id.has(stance.grips.get(limb).id)) { return none }
+  grips = each_limb(limb => by_id.get(stance.grips.get(limb).id) else panic("it was just found"))
+  if comfort.is_bearable(figure, Stance { ..stance, grips }) { return Stance { ..stance, grips } }
+  Stance { ..try posture.fit(figure, track, grips, stance.station), station: stance.station }
+}
+
+// The original move at `index`, if it can still be made.
+pub fn Guide.move(self, index: Size) -> Move? {
+  original = try @moves.get(index)
+  move = Move { ..original, from: try @stances[index], to: try @stances[index + 1] }
+  if move.style == :swing and not @can_swing(move.from, move.to) { none } else { move }
+}
+
+// A swing that the line asked for may be far longer than one that's made up to cross a gap.
+pub fn Guide.can_swing(self, from: Stance, to: Stance) -> Bool {
+  limit = @figure.share(if @is_flicked(from, to) { 1450 } else { 750 })
+  to.torso.center.is_within(limit, from.torso.center)
+}
+
+pub fn Guide.is_flicked(self, from: Stance, to: Stance) -> Bool {
+  @moves.any(
+    move => move.style == :swing
+      and from.station < (move.from.station + move.to.station) / 2 < to.station
+  )
+}
+
+// The last 30 cm of the line needn't be climbed.
+pub fn is_at_top(stance: Stance, track: Track) -> Bool { stance.station + 10 >= track.top() }

@@ -1,0 +1,93 @@
+import ./comfort
+import ./figure { Height }
+import ./line { Mark }
+import ./point { Point }
+import ./setter
+import ./strokes { brisk, doodle, flick, slow, straight_up }
+
+data Route { way: Track, original: Climb }
+
+fn route_for(marks: [Mark], height: Height = 170) -> Route {
+  way = Track.of(marks, Figure { height }) else panic("the line is too short")
+  Route { way, original: setter.set_route(way, Figure { height }) }
+}
+
+fn Route.keeping(self, is_kept: fn(Hold) -> Bool) -> Climb? {
+  solve(@original, @way, @original.figure, @original.holds.filter(is_kept))
+}
+
+fn Route.with_gap(self, gap: Int) -> Climb? {
+  @keeping(hold => not (3000 < hold.at.y < 3000 + gap))
+}
+
+fn Route.is_topped_by(self, attempt: Climb?) -> Bool {
+  attempt is some(found) and guide.is_at_top(found.finish(), @way)
+}
+
+fn swings(attempt: Climb?) -> Int { attempt?.moves.count(move => move.style == :swing) else 0 }
+
+test "with every hold in place, the sequence is the one that was set" (seed: u16, height: Height) {
+  if Track.of(doodle(seed), Figure { height }) is none { return }
+  route = route_for(doodle(seed), height)
+  expect route.keeping(_ => true)?.moves == route.original.moves
+}
+
+test "any one hold can go, and the moves that are far from it stay as they were" {
+  for speed in [slow, brisk] {
+    route = route_for(straight_up(speed))
+    for gone in route.original.holds {
+      found = route.keeping(hold => hold != gone)
+      expect route.is_topped_by(found)
+      distant =
+        route.original.moves.filter(move => not move.to.torso.center.is_within(1900, gone.at))
+      expect distant.all(move => found?.moves.has(move) == true)
+    }
+  }
+}
+
+test "a small gap is climbed, a larger one is swung across, and a huge one stops the climber" {
+  route = route_for(straight_up(brisk))
+  (small, large, huge) = (route.with_gap(400), route.with_gap(900), route.with_gap(2400))
+  expect route.is_topped_by(small) and swings(small) == 0
+  expect route.is_topped_by(large) and swings(large) > 0
+  expect not route.is_topped_by(huge) and 2000 < (huge?.finish().torso.center.y else 0) < 3000
+}
+
+test "a swing whose grip has gone is caught on another" {
+  route = route_for(straight_up(flick))
+  found = route.keeping(hold => hold != route.original.moves[0].target())
+  expect route.is_topped_by(found) and swings(found) == 3
+}
+
+test "with no holds near the ground, there's no climb" {
+  expect route_for(straight_up(brisk)).keeping(hold => hold.at.y > 2000) is none
+}
+
+test "a short climber has to find another way on a tall climber's holds" {
+  route = route_for(straight_up(brisk), height: 200)
+  found = solve(route.original, route.way, Figure { height: 140 }, route.original.holds)
+  expect found is some(attempt) and attempt.moves != route.original.moves and attempt.moves.size > 0
+}
+
+data Meddling { hold: u8, x: i8, y: i8, is_removed: Bool }
+
+test "whatever is done to the holds, every move that the solver proposes keeps the rules" (
+  seed: u16,
+  height: Height,
+  meddlings: List<Meddling>,
+) {
+  if Track.of(doodle(seed), Figure { height: 170 }) is none { return }
+  route = route_for(doodle(seed))
+  var holds = copy route.original.holds
+  for meddling in meddlings {
+    if holds.is_empty() { break }
+    at = Int(meddling.hold) % holds.size
+    holds[at].at = holds[at].at.plus(Point { x: meddling.x, y: meddling.y }.scaled(6, 1))
+    if meddling.is_removed { _ = holds.remove(at) }
+  }
+
+  climber = Figure { height }
+  found = solve(route.original, route.way, climber, holds) else return
+  expect found.moves == moves_from(found.start, Guide.of(route.original, route.way, climber, holds))
+  expect found.stances().all(stance => comfort.is_bearable(climber, stance))
+}
