@@ -26,6 +26,7 @@ body { background: var(--paper) }
 .stage > svg { position: absolute; inset: 0; width: 100%; height: 100% }
 
 .wall { cursor: crosshair; touch-action: none }
+.wall.dragging { cursor: grabbing }
 
 .line { fill: none; stroke: var(--chalk); stroke-width: 46; stroke-linecap: round; stroke-linejoin: round; opacity: 0.85 }
 .line.delicate { stroke-width: 66; stroke-dasharray: 0 110 }

@@ -1,4 +1,5 @@
 import widgets/toasts
+import ./panels/banner { Banner }
 import ./panels/transport { Transport }
 import ./scene/scenery { Scenery }
 import ./scene/wall { Wall }
@@ -6,7 +7,7 @@ import ./scene/wall { Wall }
 view Page() {
   <main class="page">
     <section class="crag" aria-label="The cliff">
-      <div class="stage"><Scenery/><Wall/></div>
+      <div class="stage"><Scenery/><Wall/><Banner/></div>
       <Transport/>
     </section>
     <aside class="notebook">

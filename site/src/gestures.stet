@@ -1,42 +1,59 @@
 // What the pointer does on the wall. Nothing is saved until a gesture ends, so one that's
 // interrupted leaves the wall as it was.
 import widgets/toasts
+import ./editor
 import ./playback
+import ./rules/climb { Hold }
 import ./rules/line { Pen }
+import ./rules/point { Point }
 import ./scene/frame
 import ./studio
 
-type Gesture = idle | drawing(pen: Pen)
+// A hold that's under the pointer. It has no `place` until it has been moved on purpose.
+data Drag { hold: Hold, pressed_at: Point, place: Point? = none }
+
+type Gesture = idle | drawing(pen: Pen) | dragging(drag: Drag)
 
 var gesture = Gesture.idle
 
 // Only the pointer that began a gesture can go on with it.
 var pointer = 0
 
-pub live is_drawing = @gesture is :drawing(_)
+pub live is_drawing = @gesture is :drawing(pen) and pen.marks.size > 1
+pub live is_dragging = @gesture is :dragging(drag) and drag.place is not none
 
 pub fn press(event: PointerEvent) {
   if event.button != 0 or @gesture is not :idle { return }
   @pointer = event.id
-  @gesture = :drawing(Pen(frame.place_of(event), time_of(event)))
+  place = frame.place_of(event)
+  hold = hold_under(event)
+  studio.select(hold?.id)
+  @gesture = match hold {
+    some(held) => :dragging(Drag { hold: held, pressed_at: place })
+    none => :drawing(Pen(place, time_of(event)))
+  }
 }
 
 pub fn move(event: PointerEvent) {
   if event.id != @pointer { return }
-  if edit @gesture is :drawing(pen) {
-    pen.move_to(frame.place_of(event), time_of(event))
-    if pen.marks.size > 1 {
-      studio.preview(studio.saved.with_line(pen.marks))
-      playback.seek(0)
-    }
+  match @gesture {
+    :idle => return
+    :drawing(pen) => go_on_drawing(pen, event)
+    :dragging(drag) => go_on_dragging(drag, event)
   }
 }
 
 pub fn release(event: PointerEvent) {
   if event.id != @pointer { return }
-  ended = @gesture
+  match @gesture {
+    :idle => return
+    :drawing(pen) => finish_line(pen)
+    :dragging(drag) => if drag.place is some(place) {
+      editor.tweak_hold(drag.hold.id, :moved(place))
+    }
+  }
+
   cancel()
-  if ended is :drawing(pen) { finish_line(pen) }
 }
 
 pub fn interrupt(event: PointerEvent) {
@@ -56,10 +73,39 @@ task cancel_on_blur {
   }
 }
 
+// Holds are small, so a press that's merely near one counts. A removed hold can be picked too.
+fn hold_under(event: PointerEvent) -> Hold? {
+  place = frame.place_of(event)
+  radius = max(150, pixels(if event.touch { 16.0 } else { 9.0 }, event))
+  near = (studio.holds + studio.removed_holds).filter(hold => hold.at.is_within(radius, place))
+  near.min_by(hold => hold.at.distance_to(place))
+}
+
+fn go_on_drawing(take pen: Pen, event: PointerEvent) {
+  pen.move_to(frame.place_of(event), time_of(event))
+  if pen.marks.size > 1 {
+    studio.preview(studio.saved.with_line(pen.marks))
+    playback.seek(0)
+  }
+
+  @gesture = :drawing(pen)
+}
+
+fn go_on_dragging(drag: Drag, event: PointerEvent) {
+  shift = frame.place_of(event).minus(drag.pressed_at)
+  if drag.place is none and shift.length() < pixels(if event.touch { 8.0 } else { 4.0 }, event) {
+    return
+  }
+
+  place = line.onto_wall(drag.hold.at.plus(shift))
+  studio.preview(studio.saved.with_tweak(drag.hold.id, :moved(place)))
+  playback.seek(editor.moves_to_reach(drag.hold.id))
+  @gesture = :dragging(Drag { ..drag, place })
+}
+
 fn finish_line(pen: Pen) {
   if line.length_of(pen.marks) >= line.shortest_line {
-    studio.change(studio.saved.with_line(pen.marks))
-    playback.start_from(0)
+    editor.draw(pen.marks)
   } else if pen.marks.size > 1 {
     toasts.show("That line is too short to climb. Draw a longer one.")
   }
@@ -67,6 +113,10 @@ fn finish_line(pen: Pen) {
   if pen.is_empty {
     toasts.show("The chalk ran out. A line can be {line.longest_line / 1000} meters long.")
   }
+}
+
+fn pixels(count: F64, event: PointerEvent) -> Int {
+  frame.whole(count * frame.millimeters_per_pixel(event))
 }
 
 fn time_of(event: PointerEvent) -> Int { event.time_stamp.round().to_int_clamped() }

@@ -1,24 +1,47 @@
 // The sketch that's on the wall, and the route that follows from it.
 import ./rules/climb { Climb, Hold }
 import ./rules/figure { Figure }
+import ./rules/guide
 import ./rules/setter
 import ./rules/sketch { Sketch }
+import ./rules/solver
 import ./rules/track { Track }
+import ./rules/usage { Use }
 
 pub var saved = Sketch {}
 
 // What the sketch would become if the gesture that's under way ended now.
 var draft: Sketch? = none
 
+// The id of the hold that was picked last, which may since have been removed.
+pub var selected: Size? = none
+
 pub live shown = @draft else @saved
 pub live marks = @shown.marks
 pub live climber = Figure { height: @shown.height }
 
 live way = Track.of(@marks, @climber)
-pub live route: Climb? = @way.map(it => setter.set_route(it, @climber))
-pub live holds: List<Hold> = @route?.holds else []
+pub live as_set: Climb? = @way.map(it => setter.set_route(it, @climber))
+pub live holds_as_set: List<Hold> = @as_set?.holds else []
+pub live holds = @shown.holds(@holds_as_set)
+pub live removed_holds = @holds_as_set.filter(hold => @shown.tweaks.get(hold.id) == some(:removed))
+
+pub live is_altered = not @shown.tweaks.is_empty()
+pub live route: Climb? = if @is_altered { solved() } else { @as_set }
+pub live uses = @route.map(it => usage.uses(it)) else Map<Size, Use>()
+
+pub type Outcome = blank | grounded | stuck | topped
+
+pub live outcome: Outcome = match (@way, @route) {
+  (none, _) => :blank
+  (_, none) => :grounded
+  (some(way), some(route)) => if guide.is_at_top(route.finish(), way) { :topped } else { :stuck }
+}
+
+fn solved() -> Climb? { solver.solve(try @as_set, try @way, @climber, @holds) }
 
 pub fn preview(next: Sketch?) { @draft = next }
+pub fn select(id: Size?) { @selected = id }
 
 pub fn change(next: Sketch) {
   @draft = none

@@ -67,3 +67,33 @@ pub fn progress(tab: BrowserTab) -> (Int, Int) {
 }
 
 pub fn skip_to_end(tab: BrowserTab) { tab.type("Moves made", "{progress(tab).1}") }
+
+pub fn pick(tab: BrowserTab, at: Point) {
+  point_at(tab, at.x, at.y)
+  tab.pointer_down()
+  tab.pointer_up()
+}
+
+pub fn remove_hold(tab: BrowserTab, number: Int) {
+  pick(tab, hold_place(tab, number))
+  tab.click("Remove")
+}
+
+// Takes hold of it and moves it by that much, without letting go.
+pub fn begin_drag(tab: BrowserTab, number: Int, right: Int, up: Int) {
+  at = hold_place(tab, number)
+  point_at(tab, at.x, at.y)
+  tab.pointer_down()
+  point_at(tab, at.x + right, at.y + up)
+}
+
+// Every place where a hand or a foot rests, over the whole climb.
+pub fn places_touched(tab: BrowserTab) -> List<Point> {
+  var touched = List<Point>()
+  for done in 0..=progress(tab).1 {
+    tab.type("Moves made", "{done}")
+    touched.extend(tips(tab))
+  }
+
+  touched
+}

@@ -1,7 +1,32 @@
 // Everything that a person has chosen. The holds and the climb are worked out from this.
+import ./climb { Hold }
 import ./figure { Height }
 import ./line { Mark }
+import ./point { Point }
 
-pub data Sketch { marks: List<Mark> = [], height: Height = 170 }
+pub type Tweak = moved(to: Point) | removed
+
+// `tweaks` says what has been done to the holds since they were set, by their ids.
+pub data Sketch { marks: List<Mark> = [], height: Height = 170, tweaks: Map<Size, Tweak> = Map() }
 
 pub fn Sketch.with_line(self, marks: [Mark]) -> Sketch { Sketch { marks, height: @height } }
+
+// A tweak of none puts the hold back where it was set.
+pub fn Sketch.with_tweak(self, id: Size, tweak: Tweak?) -> Sketch {
+  var next = self
+  if tweak is some(change) { next.tweaks[id] = change } else { _ = next.tweaks.swap_remove(id) }
+  next
+}
+
+pub fn Sketch.untweaked(self) -> Sketch { Sketch { ..self, tweaks: Map() } }
+
+// The holds that are on the wall now, given those that were set.
+pub fn Sketch.holds(self, as_set: [Hold]) -> List<Hold> {
+  claim every hold in result { @tweaks.get(hold.id) != some(:removed) }
+
+  as_set.filter_map(hold => match @tweaks.get(hold.id) {
+    none => some(hold)
+    some(:moved(at)) => some(Hold { ..hold, at })
+    some(:removed) => none
+  })
+}

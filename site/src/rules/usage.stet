@@ -1,5 +1,5 @@
 // What each hold is used for.
-import ./climb { Climb, Hold }
+import ./climb { Climb, Hold, Stance }
 import ./figure { Limb }
 
 pub table Use | label: Str {
@@ -27,4 +27,17 @@ pub fn uses(climb: Climb) -> Map<Size, Use> {
   }
 
   found
+}
+
+// How many moves of `attempt` bring the climber to the hold. If it isn't used there, they bring
+// the climber to the place where `original` used it.
+pub fn moves_to_reach(id: Size, attempt: Climb, original: Climb) -> Size {
+  attempt.stances().find_where(stance => is_using(stance, id)) else {
+    station = original.stances().first_where(stance => is_using(stance, id))?.station else 0
+    return attempt.moves.count(move => move.to.station <= station)
+  }
+}
+
+fn is_using(stance: Stance, id: Size) -> Bool {
+  Limb.all.any(limb => stance.grips.get(limb).id == id)
 }

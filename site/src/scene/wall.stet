@@ -1,15 +1,17 @@
 // Everything on the cliff that changes, and the surface that takes the pointer.
+import ../editor
 import ../gestures
 import ../playback
 import ../studio
 import ./chalk { Chalk }
 import ./climber { Climber }
 import ./frame
-import ./holds { Holds }
+import ./holds { Holds, Selection }
 
 pub view Wall() {
   <svg
     class="wall"
+    class.dragging={gestures.is_dragging}
     viewBox={frame.view_box}
     role="group"
     aria-label="The wall"
@@ -17,9 +19,11 @@ pub view Wall() {
     on.pointermove={gestures.move(event)}
     on.pointerup={gestures.release(event)}
     on.pointercancel={gestures.interrupt(event)}
+    on.dblclick={editor.remove_selected()}
   >
     <Chalk marks={studio.marks}/>
     <Holds/>
     <Climber pose={playback.pose}/>
+    <Selection/>
   </svg>
 }

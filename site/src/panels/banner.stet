@@ -1,0 +1,46 @@
+// The strip across the sky. It has the buttons for the hold that's picked, or else a hint.
+import icons { Icon }
+import ../editor
+import ../gestures
+import ../studio
+
+live hint = if gestures.is_drawing {
+  "Go slowly for delicate moves. Flick for a swing."
+} else {
+  match studio.outcome {
+    :blank => "Draw a line up the cliff."
+    :grounded => "There's no way off the ground. Drag some holds down."
+    :stuck => "No way on was found. Drag a hold into the gap."
+    :topped => "Drag a hold, tap one to remove it, or draw a new line."
+  }
+}
+
+pub view Banner() {
+  <div class="banner">
+    if studio.selected is some(id) and not gestures.is_dragging {
+      <HoldTools id={id}/>
+    } else {
+      <p class="hint">{@hint}</p>
+    }
+  </div>
+}
+
+view HoldTools(id: Size) {
+  live tweak = studio.shown.tweaks.get(id)
+  live is_removed = @tweak is some(:removed)
+  live job = if @is_removed { "removed" } else { (studio.uses.get(id) else :unused).label }
+
+  <div class="tools" role="group" aria-label="The picked hold">
+    <p role="status"><strong>"Hold {id + 1}"</strong> ", {@job}"</p>
+    if @tweak is not none {
+      <button class="small" on.click={editor.restore_selected()}>
+        <Icon name={icons.undo_2}/>"Put back"
+      </button>
+    }
+    if not @is_removed {
+      <button class="small" on.click={editor.remove_selected()}>
+        <Icon name={icons.trash_2}/>"Remove"
+      </button>
+    }
+  </div>
+}
