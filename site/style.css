@@ -10,6 +10,7 @@
   --hand: light-dark(#d5402a, #ff7a5e);
   --foot: light-dark(#0f7f86, #45cfd0);
   --swing: light-dark(#7b3fc9, #cba4ff);
+  --change: light-dark(#1558d6, #8ab8ff);
   --unused: light-dark(#9d8f82, #918b9e);
 }
 

@@ -1,5 +1,6 @@
 import widgets/toasts
 import ./panels/banner { Banner }
+import ./panels/sequence { Sequence }
 import ./panels/transport { Transport }
 import ./scene/scenery { Scenery }
 import ./scene/wall { Wall }
@@ -15,6 +16,7 @@ view Page() {
         <h1>"A Line Worth Climbing"</h1>
         <p>"Draw a line up the cliff. It sprouts holds, and the climber shows that they go."</p>
       </header>
+      <Sequence/>
     </aside>
     <toasts.ToastList/>
   </main>

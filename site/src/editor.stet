@@ -26,6 +26,11 @@ pub fn restore_selected() {
   if studio.selected is some(id) { tweak_hold(id, none) }
 }
 
+pub fn restore_all() {
+  studio.change(studio.saved.untweaked())
+  playback.start_from(0)
+}
+
 pub fn moves_to_reach(id: Size) -> Size {
   (some(attempt), some(original)) = (studio.route, studio.as_set) else return 0
   usage.moves_to_reach(id, attempt, original)

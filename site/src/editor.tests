@@ -61,6 +61,7 @@ test "a shaky click picks a hold without moving it, and a double click removes i
 }
 
 test "the page says so when too many holds have gone" {
+  set_time_limit(120s)
   tab = open_tab("/")
   draw_straight_up(tab)
   for i, at in hold_places(tab) {

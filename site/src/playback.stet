@@ -78,6 +78,11 @@ pub fn step_forward() {
   @goal = F64(@moves_done + 1)
 }
 
+pub fn show_move(index: Size) {
+  seek(index)
+  step_forward()
+}
+
 pub fn step_back() { seek(@current else 0) }
 
 pub fn change_speed() {

@@ -1,5 +1,6 @@
 // The sketch that's on the wall, and the route that follows from it.
 import ./rules/climb { Climb, Hold }
+import ./rules/comparison
 import ./rules/figure { Figure }
 import ./rules/guide
 import ./rules/setter
@@ -24,10 +25,11 @@ live way = Track.of(@marks, @climber)
 pub live as_set: Climb? = @way.map(it => setter.set_route(it, @climber))
 pub live holds_as_set: List<Hold> = @as_set?.holds else []
 pub live holds = @shown.holds(@holds_as_set)
-pub live removed_holds = @holds_as_set.filter(hold => @shown.tweaks.get(hold.id) == some(:removed))
+pub live removed_holds = @holds_as_set.filter(hold => @shown.tweaks.get(hold.id) is some(:removed))
 
 pub live is_altered = not @shown.tweaks.is_empty()
 pub live route: Climb? = if @is_altered { solved() } else { @as_set }
+pub live rows = comparison.compare(@as_set?.moves else [], @route?.moves else [])
 pub live uses = @route.map(it => usage.uses(it)) else Map<Size, Use>()
 
 pub type Outcome = blank | grounded | stuck | topped

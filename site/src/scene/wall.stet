@@ -3,6 +3,7 @@ import ../editor
 import ../gestures
 import ../playback
 import ../studio
+import ./arrows { Arrows }
 import ./chalk { Chalk }
 import ./climber { Climber }
 import ./frame
@@ -22,6 +23,7 @@ pub view Wall() {
     on.dblclick={editor.remove_selected()}
   >
     <Chalk marks={studio.marks}/>
+    <Arrows/>
     <Holds/>
     <Climber pose={playback.pose}/>
     <Selection/>

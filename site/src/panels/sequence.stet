@@ -1,0 +1,76 @@
+// The moves, one to a row, with any changes from the sequence that was set.
+import icons { Icon }
+import ../editor
+import ../playback
+import ../rules/climb { Move }
+import ../rules/comparison { Row }
+import ../studio
+
+fn centimeters(move: Move) -> Int { (move.distance() + 5) / 10 }
+
+pub view Sequence() {
+  // The list follows the climber, and scrolls nothing but itself.
+  task follow {
+    restart on playback.current, studio.rows
+
+    await next_draw()
+    keep_in_view(playback.current else 0)
+  }
+
+  <section class="sequence" aria-label="The sequence">
+    if studio.is_altered {
+      <div class="changes">
+        <p role="status">{comparison.summary(studio.rows)}</p>
+        <button class="small ghost" on.click={editor.restore_all()}>
+          <Icon name={icons.undo_2}/>"Reset"
+        </button>
+      </div>
+    }
+    if studio.rows.is_empty() {
+      <p class="nothing">"The moves will be listed here."</p>
+    }
+    <ol id="moves">
+      for i, row in studio.rows key i { <Entry row={row}/> }
+    </ol>
+  </section>
+}
+
+fn keep_in_view(index: Size) {
+  position = studio.rows.find_where(row => row.index == index) else return
+  Window.scroll("moves", 0, max(position - 3, 0) * row_height)
+}
+
+// In pixels, as in sequence.css.
+const row_height = 32
+
+view Entry(row: Row) {
+  <li class.added={row.change == :added} class.altered={row.change is :altered(_)}>
+    if row.index is some(index) {
+      <button
+        class="plain entry"
+        aria-current={if playback.current == index { some("step") } else { none }}
+        on.click={playback.show_move(index)}
+      >
+        <span class="ordinal">{index + 1}</span>
+        <Words row={row}/>
+      </button>
+    } else {
+      <del class="entry"><span class="ordinal">"–"</span><Words row={row}/></del>
+    }
+  </li>
+}
+
+view Words(row: Row) {
+  move = row.move
+
+  <span class="dot" class.foot={not move.limb.is_hand}></span>
+  <span class="what">"{move.limb.label} to {move.target().id + 1}"</span>
+  if row.change == :added { <span class="tag new">"new"</span> }
+  if move.style != :steady {
+    <span class="tag {move.style.name}">{move.style.name}</span>
+  }
+  <span class="distance">
+    if row.change is :altered(was) { "{centimeters(was)} → " }
+    "{centimeters(move)} cm"
+  </span>
+}

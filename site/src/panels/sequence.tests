@@ -1,0 +1,93 @@
+import test_tabs { BrowserTab, css, open_tab, wait }
+import ../visitor {
+  begin_drag, briskly, draw, draw_straight_up, hold_place, in_a_flick, progress, remove_hold, tips,
+}
+
+with test_tabs
+
+const limb_names: List<Text> = ["Left hand", "Right hand", "Left foot", "Right foot"]
+
+// Steps through the climb, and checks each row against what the drawn climber does.
+fn expect_rows_to_match_climber(tab: BrowserTab) {
+  (names, distances) = (tab.texts(css("button .what")), tab.texts(css("button .distance")))
+  expect names.size == progress(tab).1 and names.size > 0
+  tab.type("Moves made", "0")
+  var before = tips(tab)
+  for i, name in names {
+    tab.type("Moves made", "{i + 1}")
+    after = tips(tab)
+    [limb] =
+      [0, 1, 2, 3].filter(it => before[it] != after[it]) else panic("just one limb should move")
+    number =
+      name.strip_prefix("{limb_names[limb]} to ")?.to_int() else panic("{name} names another limb")
+    expect hold_place(tab, number) == after[limb]
+    expect " {distances[i]}".ends_with(
+      " {(F64(before[limb].distance_to(after[limb])) / 10.0).to_fixed(0)} cm"
+    )
+    before = after
+  }
+}
+
+test "each row names the limb, the hold and the distance that the climber really takes" {
+  tab = open_tab("/")
+  draw_straight_up(tab)
+  expect_rows_to_match_climber(tab)
+  expect tab.count(css(".changes")) == 0 and tab.count(css(".arrows g")) == 0
+}
+
+test "removing a hold strikes out its moves, and shows what replaces them" {
+  tab = open_tab("/")
+  draw_straight_up(tab)
+  original = tab.texts(css(".what"))
+  remove_hold(tab, 11)
+  expect_rows_to_match_climber(tab)
+
+  expect tab.texts(css("li:not(.added) .what")) == original
+  expect tab.texts(css("del .what")).any(name => name.ends_with(" to 11"))
+  (added, altered, dropped) =
+    (tab.count(css("li.added")), tab.count(css("li.altered")), tab.count(css("del")))
+  expect tab.texts(css(".changes p"))
+    == ["Moves: {added} new, {altered} altered, {dropped} dropped"]
+  expect tab.count(css(".arrows .changed")) == added + altered
+  expect tab.count(css(".arrows .dropped")) == dropped
+
+  tab.click("Reset")
+  expect tab.texts(css(".what")) == original and tab.count(css(".scar")) == 0
+}
+
+test "the rows show the old and new distances while a hold is still being dragged" {
+  tab = open_tab("/")
+  draw_straight_up(tab)
+  original = tab.texts(css(".distance"))
+  begin_drag(tab, 11, 0, -90)
+  for i, distance in tab.texts(css(".distance")) {
+    expect distance == original[i] or distance.starts_with(original[i].replace("cm", "→"))
+  }
+
+  expect tab.count(css("li.altered .distance"), showing: "→") >= 2
+}
+
+test "a swing is marked on the wall and in the list" {
+  tab = open_tab("/")
+  draw(tab, [
+    (5000, 300, briskly),
+    (5000, 2500, briskly),
+    (6800, 3400, in_a_flick),
+    (6800, 5000, briskly),
+  ])
+  expect tab.texts(css(".arrows .swing")) == ["swing"]
+  expect tab.texts(css("li:has(.tag.swing) .what"))[0].starts_with("Right hand")
+}
+
+test "clicking a row plays just that move, and the list follows the climber" {
+  tab = open_tab("/")
+  draw_straight_up(tab, speed: 1)
+  tab.click(css("li:nth-child(3) button"))
+  wait(1s)
+  expect progress(tab).0 == 3 and tab.texts(css("[aria-current] .ordinal")) == ["3"]
+
+  tab.set_reduced_motion(true)
+  tab.type("Moves made", "40")
+  wait(200ms)
+  expect tab.bounding_box(css("[aria-current]")).overlaps(tab.bounding_box(css("#moves")))
+}
