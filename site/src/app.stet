@@ -1,6 +1,9 @@
 import widgets/toasts
+import widgets/tooltips
 import ./panels/banner { Banner }
+import ./panels/fitting { Fitting }
 import ./panels/sequence { Sequence }
+import ./panels/toolbar { Toolbar }
 import ./panels/transport { Transport }
 import ./scene/scenery { Scenery }
 import ./scene/wall { Wall }
@@ -16,8 +19,11 @@ view Page() {
         <h1>"A Line Worth Climbing"</h1>
         <p>"Draw a line up the cliff. It sprouts holds, and the climber shows that they go."</p>
       </header>
+      <Toolbar/>
+      <Fitting/>
       <Sequence/>
     </aside>
     <toasts.ToastList/>
+    <tooltips.Tooltips/>
   </main>
 }

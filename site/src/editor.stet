@@ -1,7 +1,9 @@
 // The changes that a person can make. Each also sends the climber to where its effect will show.
+import widgets/toasts
 import ./playback
+import ./rules/figure { Height }
 import ./rules/line { Mark }
-import ./rules/sketch { Tweak }
+import ./rules/sketch { Sketch, Tweak }
 import ./rules/usage
 import ./studio
 
@@ -26,9 +28,41 @@ pub fn restore_selected() {
   if studio.selected is some(id) { tweak_hold(id, none) }
 }
 
+// Goes back to the route as it was set, with the climber that it was set for.
 pub fn restore_all() {
-  studio.change(studio.saved.untweaked())
+  studio.change(Sketch { ..studio.saved.untweaked(), height: studio.saved.set_for() })
   playback.start_from(0)
+}
+
+pub fn set_height(height: Height) {
+  refit(studio.saved.with_height(height, studio.saved.kept_for), :height)
+}
+
+pub fn keep_holds(is_kept: Bool) {
+  height = studio.saved.height
+  refit(studio.saved.with_height(height, if is_kept { some(height) } else { none }), :single)
+}
+
+fn refit(next: Sketch, burst: studio.Burst) {
+  if next.tweaks.size < studio.saved.tweaks.size {
+    toasts.show("The holds were set afresh for this height. Undo brings your changes back.")
+  }
+
+  place = playback.place()
+  studio.change(next, burst: burst)
+  playback.return_to(place)
+}
+
+pub fn undo() {
+  place = playback.place()
+  studio.undo()
+  playback.return_to(place)
+}
+
+pub fn redo() {
+  place = playback.place()
+  studio.redo()
+  playback.return_to(place)
 }
 
 pub fn moves_to_reach(id: Size) -> Size {

@@ -73,6 +73,13 @@ task cancel_on_blur {
   }
 }
 
+// If the wall changes under a gesture, as with Undo, what it was holding may be gone.
+task cancel_on_change {
+  restart on studio.saved
+
+  cancel()
+}
+
 // Holds are small, so a press that's merely near one counts. A removed hold can be picked too.
 fn hold_under(event: PointerEvent) -> Hold? {
   place = frame.place_of(event)

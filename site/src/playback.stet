@@ -63,6 +63,19 @@ pub fn start_from(done: Int) {
   if not Window.matches_media("(prefers-reduced-motion: reduce)") { @goal = @end }
 }
 
+// How far along the line the climber is, which means the same after the moves have changed.
+pub data Place { station: Size, is_playing: Bool }
+
+pub fn place() -> Place {
+  station = @moves.get(@moves_done)?.from.station else @moves.last()?.to.station else 0
+  Place { station, is_playing: @is_playing }
+}
+
+pub fn return_to(earlier: Place) {
+  seek(@moves.find_where(move => move.from.station >= earlier.station) else @moves.size)
+  if earlier.is_playing { @goal = @end }
+}
+
 pub fn toggle() {
   if @is_playing {
     @goal = @position

@@ -1,4 +1,5 @@
 // The sketch that's on the wall, and the route that follows from it.
+import extra/undo { History }
 import ./rules/climb { Climb, Hold }
 import ./rules/comparison
 import ./rules/figure { Figure }
@@ -9,7 +10,15 @@ import ./rules/solver
 import ./rules/track { Track }
 import ./rules/usage { Use }
 
+// Changes that come in a burst, as from a slider or a held key, are undone together.
+pub type Burst = single | height | nudge(id: Size)
+
 pub var saved = Sketch {}
+var history = History<Sketch>.new(max_steps: 200)
+var last_burst = Burst.single
+
+pub live can_undo = @history.can_undo()
+pub live can_redo = @history.can_redo()
 
 // What the sketch would become if the gesture that's under way ended now.
 var draft: Sketch? = none
@@ -21,13 +30,14 @@ pub live shown = @draft else @saved
 pub live marks = @shown.marks
 pub live climber = Figure { height: @shown.height }
 
-live way = Track.of(@marks, @climber)
-pub live as_set: Climb? = @way.map(it => setter.set_route(it, @climber))
+live model = Figure { height: @shown.set_for() }
+live way = Track.of(@marks, @model)
+pub live as_set: Climb? = @way.map(it => setter.set_route(it, @model))
 pub live holds_as_set: List<Hold> = @as_set?.holds else []
 pub live holds = @shown.holds(@holds_as_set)
 pub live removed_holds = @holds_as_set.filter(hold => @shown.tweaks.get(hold.id) is some(:removed))
 
-pub live is_altered = not @shown.tweaks.is_empty()
+pub live is_altered = @climber != @model or not @shown.tweaks.is_empty()
 pub live route: Climb? = if @is_altered { solved() } else { @as_set }
 pub live rows = comparison.compare(@as_set?.moves else [], @route?.moves else [])
 pub live uses = @route.map(it => usage.uses(it)) else Map<Size, Use>()
@@ -45,7 +55,33 @@ fn solved() -> Climb? { solver.solve(try @as_set, try @way, @climber, @holds) }
 pub fn preview(next: Sketch?) { @draft = next }
 pub fn select(id: Size?) { @selected = id }
 
-pub fn change(next: Sketch) {
+pub fn end_burst() { @last_burst = :single }
+
+pub fn change(next: Sketch, burst: Burst = :single) {
+  if next != @saved {
+    if burst == :single or burst != @last_burst { @history.record(@saved) }
+    @last_burst = burst
+  }
+
+  put_up(next)
+}
+
+pub fn undo() {
+  var earlier = copy @saved
+  @history.undo(edit earlier)
+  end_burst()
+  put_up(earlier)
+}
+
+pub fn redo() {
+  var later = copy @saved
+  @history.redo(edit later)
+  end_burst()
+  put_up(later)
+}
+
+fn put_up(next: Sketch) {
+  if not next.is_set_like(@saved) { @selected = none }
   @draft = none
   @saved = next
 }

@@ -6,10 +6,32 @@ import ./point { Point }
 
 pub type Tweak = moved(to: Point) | removed
 
-// `tweaks` says what has been done to the holds since they were set, by their ids.
-pub data Sketch { marks: List<Mark> = [], height: Height = 170, tweaks: Map<Size, Tweak> = Map() }
+// `tweaks` says what has been done to the holds since they were set, by their ids. While there's a
+// `kept_for`, the holds stay as they were set for that height, whoever climbs them.
+pub data Sketch {
+  marks: List<Mark> = [],
+  height: Height = 170,
+  kept_for: Height? = none,
+  tweaks: Map<Size, Tweak> = Map(),
+}
 
 pub fn Sketch.with_line(self, marks: [Mark]) -> Sketch { Sketch { marks, height: @height } }
+
+pub fn Sketch.set_for(self) -> Height { @kept_for else @height }
+
+// Whether both sketches start from the same holds, so that an id means the same in each.
+pub fn Sketch.is_set_like(self, other: Sketch) -> Bool {
+  @marks == other.marks and @set_for() == other.set_for()
+}
+
+pub fn Sketch.with_height(self, height: Height, kept_for: Height?) -> Sketch {
+  // A tweak is never carried over to a different hold that happens to have the same id.
+  claim result.is_set_like(self) or result.tweaks.is_empty()
+  claim if result.is_set_like(self) { result.tweaks == @tweaks }
+
+  next = Sketch { ..self, height, kept_for }
+  if next.is_set_like(self) { next } else { next.untweaked() }
+}
 
 // A tweak of none puts the hold back where it was set.
 pub fn Sketch.with_tweak(self, id: Size, tweak: Tweak?) -> Sketch {

@@ -1,0 +1,38 @@
+import test_tabs { css, open_tab }
+import ../visitor { draw_straight_up, hold_count, hold_places, limb_places, remove_hold }
+
+with test_tabs
+
+test "a shorter climber is drawn smaller, and gets more holds" {
+  tab = open_tab("/")
+  draw_straight_up(tab)
+  tab.type("Height", "200")
+  expect tab.texts(css("output")) == ["200 cm 6 ft 7"]
+  few = hold_count(tab)
+  tall_shoulders = limb_places(tab, "left_hand")[0].distance_to(limb_places(tab, "right_hand")[0])
+  tab.type("Height", "120")
+  expect tab.texts(css("output")) == ["120 cm 3 ft 11"] and hold_count(tab) > few + 6
+  short_shoulders = limb_places(tab, "left_hand")[0].distance_to(limb_places(tab, "right_hand")[0])
+  expect 376 <= tall_shoulders <= 380 and 224 <= short_shoulders <= 228
+}
+
+test "kept holds stay put for another climber, who has to change the sequence" {
+  tab = open_tab("/")
+  draw_straight_up(tab)
+  before = hold_places(tab)
+  tab.click("Keep these holds, and try other heights")
+  tab.type("Height", "135")
+  expect hold_places(tab) == before and tab.count(css("del")) > 0
+  tab.click("Keep the holds that were set for 170 cm")
+  expect hold_count(tab) > before.size and tab.count(css(".changes")) == 0
+}
+
+test "a new height says that it has dropped the changes, and Undo brings them back" {
+  tab = open_tab("/")
+  draw_straight_up(tab)
+  remove_hold(tab, 11)
+  tab.type("Height", "150")
+  expect tab.count(css(".scar, .selection")) == 0 and tab.has_text(css(".toast"), "set afresh")
+  tab.click("Undo")
+  expect tab.count(css("#scar-11")) == 1 and tab.value("Height") == "170"
+}

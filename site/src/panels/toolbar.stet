@@ -1,0 +1,36 @@
+// The buttons that act on the whole wall.
+import icons { Icon }
+import ../editor
+import ../studio
+
+pub view Toolbar() {
+  <div class="toolbar" role="group" aria-label="Route">
+    <button
+      class="icon ghost"
+      aria-label="Undo"
+      data-tip="Undo"
+      disabled={not studio.can_undo}
+      on.click={editor.undo()}
+    >
+      <Icon name={icons.undo_2}/>
+    </button>
+    <button
+      class="icon ghost"
+      aria-label="Redo"
+      data-tip="Redo"
+      disabled={not studio.can_redo}
+      on.click={editor.redo()}
+    >
+      <Icon name={icons.redo_2}/>
+    </button>
+    <button
+      class="icon ghost"
+      aria-label="Clear the wall"
+      data-tip="Clear the wall"
+      disabled={studio.outcome == :blank}
+      on.click={editor.draw([])}
+    >
+      <Icon name={icons.eraser}/>
+    </button>
+  </div>
+}

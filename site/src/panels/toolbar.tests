@@ -1,0 +1,27 @@
+import test_tabs { css, open_tab }
+import ../visitor { begin_drag, draw_straight_up, hold_count, hold_places }
+
+with test_tabs
+
+test "a line, a drag and clearing the wall are one step each to undo and redo" {
+  tab = open_tab("/")
+  expect tab.is_disabled("Undo")
+  draw_straight_up(tab)
+  drawn = hold_places(tab)
+  begin_drag(tab, 11, 200, 0)
+  visitor.point_at(tab, 5000, 3000)
+  tab.pointer_up()
+  dragged = hold_places(tab)
+  tab.click("Clear the wall")
+  expect hold_count(tab) == 0 and tab.is_visible("Draw a line up the cliff.")
+  expect tab.is_disabled("Play") and tab.count(css(".selection")) == 0
+
+  tab.click("Undo")
+  expect hold_places(tab) == dragged
+  tab.click("Undo")
+  expect hold_places(tab) == drawn and drawn != dragged
+  tab.click("Redo")
+  expect hold_places(tab) == dragged
+  tab.click("Redo")
+  expect hold_count(tab) == 0 and tab.is_disabled("Redo")
+}
