@@ -6,6 +6,7 @@ import ../studio
 import ./arrows { Arrows }
 import ./chalk { Chalk }
 import ./climber { Climber }
+import ./cues { MoveCue, Thought }
 import ./frame
 import ./holds { Holds, Selection }
 
@@ -25,7 +26,9 @@ pub view Wall() {
     <Chalk marks={studio.marks}/>
     <Arrows/>
     <Holds/>
+    <MoveCue/>
     <Climber pose={playback.pose}/>
     <Selection/>
+    <Thought/>
   </svg>
 }

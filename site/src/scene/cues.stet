@@ -1,0 +1,54 @@
+// What's said on the wall about the climber: the move that they're on, and what they're thinking.
+import ../gestures
+import ../playback
+import ../rules/line { wall_width }
+import ../rules/point { Point }
+import ../studio
+import ./frame
+
+// The limb's whole reach, and the hold that it's going for, with the number that the list uses.
+pub view MoveCue() {
+  move = playback.current.map(index => playback.moves[index]) else return
+
+  if not playback.is_at_end {
+    <g class="cue" class.foot={not move.limb.is_hand}>
+      <circle
+        class="reach"
+        r={playback.pose.figure.length(move.limb)}
+        transform={frame.moved_to(playback.pose.figure.joint(playback.pose.torso, move.limb))}
+      />
+      <g class="goal" transform={frame.moved_to(move.target().at)}>
+        <circle r="150"/>
+        <text x={move.limb.side * 300} y="-90">{move.target().id + 1}</text>
+      </g>
+    </g>
+  }
+}
+
+live thought: Text? = match studio.outcome {
+  _ if gestures.is_drawing => none
+  :blank => "I wonder where it goes…"
+  :grounded => "Nothing to start on!"
+  :stuck if playback.is_at_end => "I'm stuck here!"
+  :topped if playback.is_at_end and not gestures.is_dragging => "It goes!"
+  else => none
+}
+
+// The bubble is on whichever side of the climber has more room.
+pub view Thought() {
+  words = @thought else return
+  head = playback.pose.torso.point_at(0, playback.pose.figure.share(260))
+  side = if head.x < wall_width / 2 { 1 } else { -1 }
+  half_width = 150 + 54 * words.char_count()
+
+  <g transform={frame.moved_to(head.plus(Point { x: side * 330, y: 60 }))}>
+    <g class="thought">
+      <circle r="35"/>
+      <circle cx={side * 130} cy="-60" r="55"/>
+      <g transform="translate({side * (half_width + 210)} -230)">
+        <rect x={-half_width} y="-210" width={2 * half_width} height="420" rx="210"/>
+        <text y="72">{words}</text>
+      </g>
+    </g>
+  </g>
+}

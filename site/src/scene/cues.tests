@@ -1,0 +1,25 @@
+import test_tabs { css, open_tab }
+import ../visitor { draw_straight_up, hold_place, limb_places, places_in, skip_to_end }
+
+with test_tabs
+
+test "the ring is on the hold that the list names, and the circle is that limb's reach" {
+  tab = open_tab("/")
+  draw_straight_up(tab)
+  tab.type("Moves made", "2")
+  expect tab.texts(css("[aria-current] .what")) == ["Right hand to 6"]
+  expect tab.texts(css(".goal")) == ["6"]
+    and places_in(tab, ".goal", "transform") == [hold_place(tab, 6)]
+  expect tab.attribute(css(".reach"), "r") == "646"
+  expect places_in(tab, ".reach", "transform")[0] == limb_places(tab, "right_hand")[0]
+}
+
+test "the climber cheers only at the top" {
+  tab = open_tab("/")
+  draw_straight_up(tab)
+  expect tab.count(css(".thought")) == 0
+  skip_to_end(tab)
+  expect tab.texts(css(".thought")) == ["It goes!"]
+  tab.click("Clear the wall")
+  expect tab.texts(css(".thought")) == ["I wonder where it goes…"]
+}
