@@ -15,6 +15,11 @@ pub fn draw(marks: [Mark]) {
   playback.start_from(0)
 }
 
+pub fn open(drawing: Sketch) {
+  studio.open(drawing)
+  playback.start_from(0)
+}
+
 pub fn tweak_hold(id: Size, tweak: Tweak?) {
   studio.change(studio.saved.with_tweak(id, tweak))
   playback.start_from(moves_to_reach(id) - run_up)

@@ -19,6 +19,7 @@ var last_burst = Burst.single
 
 pub live can_undo = @history.can_undo()
 pub live can_redo = @history.can_redo()
+pub live is_untouched = not @can_undo and not @can_redo
 
 // What the sketch would become if the gesture that's under way ended now.
 var draft: Sketch? = none
@@ -64,6 +65,11 @@ pub fn change(next: Sketch, burst: Burst = :single) {
   }
 
   put_up(next)
+}
+
+// The first sketch that's opened has nothing before it to go back to.
+pub fn open(next: Sketch) {
+  if @is_untouched and @saved.marks.is_empty() { put_up(next) } else { change(next) }
 }
 
 pub fn undo() {

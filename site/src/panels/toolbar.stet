@@ -1,5 +1,6 @@
 // The buttons that act on the whole wall.
 import icons { Icon }
+import ../address
 import ../editor
 import ../studio
 
@@ -31,6 +32,15 @@ pub view Toolbar() {
       on.click={editor.draw([])}
     >
       <Icon name={icons.eraser}/>
+    </button>
+    <button
+      class="icon ghost"
+      aria-label="Copy link"
+      data-tip="Copy link"
+      disabled={studio.outcome == :blank}
+      on.click={address.copy_link()}
+    >
+      <Icon name={icons.link}/>
     </button>
   </div>
 }

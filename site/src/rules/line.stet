@@ -14,7 +14,8 @@ pub const shortest_line = 600
 // The distance between the points that `trace` gives.
 pub const spacing = 30
 
-const least_gap = 80
+// The pen has to move this far to make another mark.
+pub const least_gap = 80
 
 // In tenths of a meter a second, measured on the wall.
 pub const top_speed = 250

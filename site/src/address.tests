@@ -1,0 +1,59 @@
+import test_tabs { css, open_tab, wait }
+import ./rules/figure { Figure }
+import ./rules/setter
+import ./rules/sketch { Sketch }
+import ./rules/strokes { doodle }
+import ./rules/track { Track }
+import ./visitor { begin_drag, draw_straight_up, hold_count, hold_places, remove_hold }
+
+with test_tabs
+
+test "a copied link gives a friend the same wall, and so does a reload" {
+  tab = open_tab("/")
+  draw_straight_up(tab)
+  tab.type("Height", "182")
+  begin_drag(tab, 5, 150, 0)
+  tab.pointer_up()
+  remove_hold(tab, 11)
+  tab.click("Pause")
+  moves = tab.texts(css(".entry"))
+  wait(300ms)
+  tab.reload()
+  expect tab.texts(css(".entry")) == moves and tab.is_disabled("Undo")
+
+  tab.click("Copy link")
+  (site, code) = (tab.copied() else "").cut('#')
+  expect site.starts_with("http")
+  friend = open_tab("/#{code else ""}", browser: "friend")
+  expect friend.texts(css(".entry")) == moves and friend.value("Height") == "182"
+}
+
+test "the page draws the very holds and moves that the rules give" {
+  for seed in 1..=4 {
+    climber = Figure { height: 110 + 20 * seed }
+    route = setter.set_route(Track.of(doodle(seed), climber) else panic("too short"), climber)
+    tab = open_tab("/#{link.write(Sketch { marks: doodle(seed), height: climber.height })}")
+    expect hold_places(tab) == route.holds.map(hold => hold.at)
+    expect tab.texts(css(".what"))
+      == route.moves.map(move => "{move.limb.label} to {move.target().id + 1}")
+    tab.close()
+  }
+}
+
+test "a link that's broken says so, and the page still works" {
+  tab = open_tab("/#04q--0010")
+  expect tab.has_text(css(".toast"), "couldn't be read")
+  draw_straight_up(tab)
+  expect hold_count(tab) > 12
+}
+
+test "a link that's opened over a route can be undone" {
+  tab = open_tab("/")
+  draw_straight_up(tab)
+  mine = hold_places(tab)
+  wait(300ms)
+  tab.visit("/#{link.write(Sketch { marks: doodle(1) })}")
+  expect hold_places(tab) != mine
+  tab.click("Undo")
+  expect hold_places(tab) == mine
+}

@@ -1,0 +1,77 @@
+// A sketch as text for an address. It has four parts with dashes between them: the height, the
+// height that the holds are kept for, the marks and the tweaks. Every number is three digits in
+// base 36.
+import ./figure { Height }
+import ./line { Mark, Speed }
+import ./point { Point }
+import ./sketch { Sketch, Tweak }
+
+const digits = 3
+
+// In place of a tweak's x, this says that the hold was removed.
+const removed_x = 9999
+
+// The pen makes no more marks than this before its chalk runs out.
+const most_marks = line.longest_line / line.least_gap + 1
+
+pub fn write(drawing: Sketch) -> Text {
+  marks = drawing.marks.flat_map(mark => [mark.at.x, mark.at.y, mark.speed])
+  var tweaks = List<Int>()
+  for id, tweak in drawing.tweaks {
+    tweaks.extend(match tweak {
+      :moved(to) => [id, to.x, to.y]
+      :removed => [id, removed_x, 0]
+    })
+  }
+
+  kept_for: List<Int> = if drawing.kept_for is some(height) { [height] } else { [] }
+  [text_of([drawing.height]), text_of(kept_for), text_of(marks), text_of(tweaks)].join("-")
+}
+
+// Anyone can write an address, so this refuses whatever the page couldn't have made.
+pub fn read_sketch(text: Str) -> Sketch? {
+  [heights, kept_for, marks, tweaks] = text.split('-').list() else return none
+  [height] = try numbers_in(heights) else return none
+  var drawing = Sketch { marks: try marks_in(try numbers_in(marks)), height: try Height.of(height) }
+  match try numbers_in(kept_for) {
+    [] => {}
+    [kept] => drawing.kept_for = try Height.of(kept)
+    else => return none
+  }
+
+  for triple in (try numbers_in(tweaks)).chunks(3) {
+    [id, x, y] = triple else return none
+    drawing.tweaks[try Size.of(id)] = if x == removed_x {
+      :removed
+    } else {
+      :moved(try on_wall(x, y))
+    }
+  }
+
+  drawing
+}
+
+fn marks_in(numbers: [Int]) -> List<Mark>? {
+  var marks = List<Mark>()
+  for triple in numbers.chunks(3) {
+    [x, y, speed] = triple else return none
+    marks.push(Mark { at: try on_wall(x, y), speed: try Speed.of(speed) })
+  }
+
+  if marks.size <= most_marks and line.length_of(marks) <= line.longest_line { marks } else { none }
+}
+
+fn on_wall(x: Int, y: Int) -> Point? {
+  if line.onto_wall(Point { x, y }) == Point { x, y } { Point { x, y } } else { none }
+}
+
+fn text_of(numbers: [Int]) -> Text {
+  numbers.map(number => number.to_radix(36, width: digits)).join("")
+}
+
+fn numbers_in(text: Str) -> List<Int>? {
+  if text.size % digits != 0 { return none }
+  var numbers = List<Int>()
+  for chunk in text.bytes.chunks(digits) { numbers.push(try (try chunk.utf8()).parse_digits(36)) }
+  numbers
+}

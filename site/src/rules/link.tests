@@ -1,0 +1,38 @@
+import ./strokes { doodle, stroke }
+
+test "a sketch reads back from its link" (
+  seed: u16,
+  height: Height,
+  kept_for: Height?,
+  tweaks: List<(u8, u16, Bool)>,
+) {
+  var drawing = Sketch { marks: doodle(seed), height, kept_for }
+  for (id, at, is_removed) in tweaks {
+    drawing.tweaks[id] = if is_removed {
+      :removed
+    } else {
+      :moved(line.onto_wall(Point { x: at, y: at / 7 }))
+    }
+  }
+
+  expect read_sketch(write(drawing)) == drawing
+}
+
+// Links that have been shared have to go on working.
+expect read_sketch("04q--00100200a0010rs01o-0057pr000")
+  == Sketch { marks: stroke([(1, 2, 10), (1, 1000, 60)]) }.with_tweak(5, :removed)
+
+test "a link is refused if it's cut short, out of range or too long" {
+  for text in [
+    "", "04q", "04q--001002-", "04q--00100-", "001---", "04q-001--", "04q--zzz00200a-",
+    "04q--001002zzz-", "04q---005zzz000", "04q--+0100200a-",
+  ] {
+    expect read_sketch(text) is none
+  }
+
+  expect read_sketch("04q--{"00000000a66800000a".repeat(2)}-") is not none
+  expect read_sketch("04q--{"00000000a66800000a".repeat(3)}-") is none
+  expect read_sketch("04q--{"00000000a".repeat(400)}-") is none
+}
+
+test "no text can make the reader panic" (text: Text) { _ = read_sketch("04q--{text}-{text}") }
