@@ -6,6 +6,9 @@ import ./editor
 import ./rules/link
 import ./studio
 
+// The daydream that greets someone who arrives without a link.
+const welcome_seed = 1
+
 // The last code that this page put in the address, which isn't news when it's heard back.
 var written = ""
 
@@ -13,7 +16,12 @@ task open_link {
   restart on router.fragment()
 
   code = router.fragment()
-  if code.is_empty() or code == @written { return }
+  if code.is_empty() {
+    if studio.is_untouched { editor.dream(welcome_seed) }
+    return
+  }
+
+  if code == @written { return }
   if link.read_sketch(code) is some(drawing) {
     editor.open(drawing)
   } else {

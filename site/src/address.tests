@@ -4,12 +4,12 @@ import ./rules/setter
 import ./rules/sketch { Sketch }
 import ./rules/strokes { doodle }
 import ./rules/track { Track }
-import ./visitor { begin_drag, draw_straight_up, hold_count, hold_places, remove_hold }
+import ./visitor { blank_wall, begin_drag, draw_straight_up, hold_count, hold_places, remove_hold }
 
 with test_tabs
 
 test "a copied link gives a friend the same wall, and so does a reload" {
-  tab = open_tab("/")
+  tab = blank_wall()
   draw_straight_up(tab)
   tab.type("Height", "182")
   begin_drag(tab, 5, 150, 0)
@@ -48,7 +48,7 @@ test "a link that's broken says so, and the page still works" {
 }
 
 test "a link that's opened over a route can be undone" {
-  tab = open_tab("/")
+  tab = blank_wall()
   draw_straight_up(tab)
   mine = hold_places(tab)
   wait(300ms)

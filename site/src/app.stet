@@ -4,6 +4,7 @@ import ./panels/banner { Banner }
 import ./panels/fitting { Fitting }
 import ./panels/sequence { Sequence }
 import ./panels/toolbar { Toolbar }
+import ./panels/topo { Topo }
 import ./panels/transport { Transport }
 import ./scene/scenery { Scenery }
 import ./scene/wall { Wall }
@@ -21,6 +22,7 @@ view Page() {
       </header>
       <Toolbar/>
       <Fitting/>
+      <Topo/>
       <Sequence/>
     </aside>
     <toasts.ToastList/>

@@ -1,6 +1,7 @@
 // The changes that a person can make. Each also sends the climber to where its effect will show.
 import widgets/toasts
 import ./playback
+import ./rules/daydream
 import ./rules/figure { Height }
 import ./rules/line { Mark }
 import ./rules/sketch { Sketch, Tweak }
@@ -19,6 +20,9 @@ pub fn open(drawing: Sketch) {
   studio.open(drawing)
   playback.start_from(0)
 }
+
+pub fn dream(seed: Int) { open(studio.saved.with_line(daydream.line_for(seed))) }
+pub fn dream_another() { dream(Random.below(1_000_000)) }
 
 pub fn tweak_hold(id: Size, tweak: Tweak?) {
   studio.change(studio.saved.with_tweak(id, tweak))

@@ -1,14 +1,14 @@
-import test_tabs { css, open_tab }
+import test_tabs { css }
 import ./rules/point { Point }
 import ./visitor {
-  begin_drag, draw_straight_up, hold_count, hold_place, hold_places, pick, places_touched, progress,
-  remove_hold, tips,
+  blank_wall, begin_drag, draw_straight_up, hold_count, hold_place, hold_places, pick,
+  places_touched, progress, remove_hold, tips,
 }
 
 with test_tabs
 
 test "a removed hold isn't touched, and no other takes its place" {
-  tab = open_tab("/")
+  tab = blank_wall()
   draw_straight_up(tab)
   (before, gone) = (hold_places(tab), hold_place(tab, 11))
   expect places_touched(tab).has(gone)
@@ -25,7 +25,7 @@ test "a removed hold isn't touched, and no other takes its place" {
 }
 
 test "the climber keeps hold of a hold that's being dragged, and then replays that part" {
-  tab = open_tab("/")
+  tab = blank_wall()
   draw_straight_up(tab)
   wanted = hold_place(tab, 11).plus(Point { x: 90, y: -60 })
   begin_drag(tab, 11, 90, -60)
@@ -38,7 +38,7 @@ test "the climber keeps hold of a hold that's being dragged, and then replays th
 }
 
 test "a hold that's dragged far away goes unused, and can't leave the wall" {
-  tab = open_tab("/")
+  tab = blank_wall()
   draw_straight_up(tab)
   begin_drag(tab, 11, -7300, 0)
   tab.pointer_up()
@@ -47,7 +47,7 @@ test "a hold that's dragged far away goes unused, and can't leave the wall" {
 }
 
 test "a shaky click picks a hold without moving it, and a double click removes it" {
-  tab = open_tab("/")
+  tab = blank_wall()
   draw_straight_up(tab)
   at = hold_place(tab, 3)
   begin_drag(tab, 3, 25, 0)
@@ -62,7 +62,7 @@ test "a shaky click picks a hold without moving it, and a double click removes i
 
 test "the page says so when too many holds have gone" {
   set_time_limit(120s)
-  tab = open_tab("/")
+  tab = blank_wall()
   draw_straight_up(tab)
   for i, at in hold_places(tab) {
     if 2200 < at.y < 4700 { remove_hold(tab, i + 1) }
@@ -75,7 +75,7 @@ test "the page says so when too many holds have gone" {
 }
 
 test "a new line starts with all of its holds" {
-  tab = open_tab("/")
+  tab = blank_wall()
   draw_straight_up(tab)
   remove_hold(tab, 11)
   visitor.draw(tab, [(2000, 300, 6), (2000, 5000, 6)])

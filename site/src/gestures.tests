@@ -1,12 +1,13 @@
-import test_tabs { css, open_tab, wait }
+import test_tabs { css, wait }
 import ./visitor {
-  begin_line, briskly, draw, draw_straight_up, hold_count, hold_places, in_a_flick, slowly, wall,
+  blank_wall, begin_line, briskly, draw, draw_straight_up, hold_count, hold_places, in_a_flick,
+  slowly, wall,
 }
 
 with test_tabs
 
 test "holds sprout beside the line while it's still being drawn" {
-  tab = open_tab("/")
+  tab = blank_wall()
   begin_line(tab, [(6800, 300, briskly), (6800, 5000, briskly)])
   sprouted = hold_places(tab)
   expect sprouted.size > 12 and sprouted.all(at => 6100 < at.x < 7500 and 0 < at.y < 5900)
@@ -17,7 +18,7 @@ test "holds sprout beside the line while it's still being drawn" {
 
 test "the line lies under the pointer, whatever shape the window is" {
   for (width, height) in [(1500, 600), (800, 1100), (390, 800)] {
-    tab = open_tab("/")
+    tab = blank_wall()
     tab.resize(width, height)
     draw(tab, [(7000, 500, briskly), (6000, 4500, briskly)])
     drawn = visitor.places_in(tab, ".chalk path", "d")
@@ -28,7 +29,7 @@ test "the line lies under the pointer, whatever shape the window is" {
 }
 
 test "the chalk shows how fast each part was drawn" {
-  tab = open_tab("/")
+  tab = blank_wall()
   draw(tab, [
     (6800, 300, slowly),
     (6800, 2000, slowly),
@@ -41,7 +42,7 @@ test "the chalk shows how fast each part was drawn" {
 }
 
 test "a click or a slip doesn't replace the route" {
-  tab = open_tab("/")
+  tab = blank_wall()
   draw_straight_up(tab)
   before = hold_places(tab)
   draw(tab, [(1000, 1000, briskly)])
@@ -51,13 +52,13 @@ test "a click or a slip doesn't replace the route" {
 }
 
 test "a line stops when the chalk runs out" {
-  tab = open_tab("/")
+  tab = blank_wall()
   draw(tab, List.filled_by(6, i => (300 + 7000 * (i % 2), 7000 + 100 * i, in_a_flick)))
   expect tab.has_text(css(".toast"), "The chalk ran out") and hold_count(tab) > 0
 }
 
 test "a second finger is ignored, and an interrupted touch leaves the wall as it was" {
-  tab = open_tab("/")
+  tab = blank_wall()
   draw_straight_up(tab)
   before = hold_places(tab)
   tab.finger_down(css(wall), 1000.0, -6000.0)

@@ -1,10 +1,10 @@
-import test_tabs { becomes_true, css, open_tab, wait }
-import ./visitor { draw_straight_up, hold_places, limb_places, limbs, progress, tips }
+import test_tabs { becomes_true, css, wait }
+import ./visitor { blank_wall, draw_straight_up, hold_places, limb_places, limbs, progress, tips }
 
 with test_tabs
 
 test "as drawn, three limbs are always on holds, and no limb is longer than it should be" {
-  tab = open_tab("/")
+  tab = blank_wall()
   tab.set_frame_rate(12)
   draw_straight_up(tab)
   holds = hold_places(tab)
@@ -27,7 +27,7 @@ test "as drawn, three limbs are always on holds, and no limb is longer than it s
 }
 
 test "the climber goes to the end of the line, and can go again" {
-  tab = open_tab("/")
+  tab = blank_wall()
   tab.set_frame_rate(12)
   draw_straight_up(tab)
   tab.click("Speed: 1×")
@@ -41,7 +41,7 @@ test "the climber goes to the end of the line, and can go again" {
 }
 
 test "a pause holds the pose, and the step buttons make and take back one move" {
-  tab = open_tab("/")
+  tab = blank_wall()
   draw_straight_up(tab)
   wait(600ms)
   tab.click("Pause")
@@ -65,7 +65,7 @@ test "a pause holds the pose, and the step buttons make and take back one move" 
 }
 
 test "with reduced motion, the climber waits to be asked" {
-  tab = open_tab("/")
+  tab = blank_wall()
   tab.set_reduced_motion(true)
   draw_straight_up(tab)
   wait(500ms)

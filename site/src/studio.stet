@@ -27,6 +27,10 @@ var draft: Sketch? = none
 // The id of the hold that was picked last, which may since have been removed.
 pub var selected: Size? = none
 
+// A route that arrives whole is revealed a hold at a time, from the ground up.
+pub var openings = 0
+pub var is_just_opened = false
+
 pub live shown = @draft else @saved
 pub live marks = @shown.marks
 pub live climber = Figure { height: @shown.height }
@@ -53,7 +57,11 @@ pub live outcome: Outcome = match (@way, @route) {
 
 fn solved() -> Climb? { solver.solve(try @as_set, try @way, @climber, @holds) }
 
-pub fn preview(next: Sketch?) { @draft = next }
+pub fn preview(next: Sketch?) {
+  @draft = next
+  if next is not none { @is_just_opened = false }
+}
+
 pub fn select(id: Size?) { @selected = id }
 
 pub fn end_burst() { @last_burst = :single }
@@ -69,7 +77,9 @@ pub fn change(next: Sketch, burst: Burst = :single) {
 
 // The first sketch that's opened has nothing before it to go back to.
 pub fn open(next: Sketch) {
+  @openings += 1
   if @is_untouched and @saved.marks.is_empty() { put_up(next) } else { change(next) }
+  @is_just_opened = true
 }
 
 pub fn undo() {
@@ -89,5 +99,6 @@ pub fn redo() {
 fn put_up(next: Sketch) {
   if not next.is_set_like(@saved) { @selected = none }
   @draft = none
+  @is_just_opened = false
   @saved = next
 }

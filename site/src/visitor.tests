@@ -1,5 +1,5 @@
 // What a visitor does and sees, for the page tests to share. Places are in the wall's millimeters.
-import test_tabs { BrowserTab, css, wait }
+import test_tabs { BrowserTab, css, open_tab, wait }
 import ./rules/point { Point }
 
 pub const wall = ".wall"
@@ -8,6 +8,9 @@ pub const wall = ".wall"
 pub const slowly = 1
 pub const briskly = 6
 pub const in_a_flick = 20
+
+// A first visit has a route on the wall already, so this opens a link to an empty one.
+pub fn blank_wall() -> BrowserTab { open_tab("/#04q---") }
 
 pub fn point_at(tab: BrowserTab, x: Int, y: Int) { tab.point_at(css(wall), F64(x), F64(-y)) }
 

@@ -1,10 +1,12 @@
-import test_tabs { css, open_tab }
-import ../visitor { draw_straight_up, hold_count, hold_places, limb_places, remove_hold }
+import test_tabs { css }
+import ../visitor {
+  blank_wall, draw_straight_up, hold_count, hold_places, limb_places, remove_hold,
+}
 
 with test_tabs
 
 test "a shorter climber is drawn smaller, and gets more holds" {
-  tab = open_tab("/")
+  tab = blank_wall()
   draw_straight_up(tab)
   tab.type("Height", "200")
   expect tab.texts(css("output")) == ["200 cm 6 ft 7"]
@@ -17,7 +19,7 @@ test "a shorter climber is drawn smaller, and gets more holds" {
 }
 
 test "kept holds stay put for another climber, who has to change the sequence" {
-  tab = open_tab("/")
+  tab = blank_wall()
   draw_straight_up(tab)
   before = hold_places(tab)
   tab.click("Keep these holds, and try other heights")
@@ -28,7 +30,7 @@ test "kept holds stay put for another climber, who has to change the sequence" {
 }
 
 test "a new height says that it has dropped the changes, and Undo brings them back" {
-  tab = open_tab("/")
+  tab = blank_wall()
   draw_straight_up(tab)
   remove_hold(tab, 11)
   tab.type("Height", "150")

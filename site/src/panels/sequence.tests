@@ -1,6 +1,7 @@
-import test_tabs { BrowserTab, css, open_tab, wait }
+import test_tabs { BrowserTab, css, wait }
 import ../visitor {
-  begin_drag, briskly, draw, draw_straight_up, hold_place, in_a_flick, progress, remove_hold, tips,
+  blank_wall, begin_drag, briskly, draw, draw_straight_up, hold_place, in_a_flick, progress,
+  remove_hold, tips,
 }
 
 with test_tabs
@@ -29,14 +30,14 @@ fn expect_rows_to_match_climber(tab: BrowserTab) {
 }
 
 test "each row names the limb, the hold and the distance that the climber really takes" {
-  tab = open_tab("/")
+  tab = blank_wall()
   draw_straight_up(tab)
   expect_rows_to_match_climber(tab)
   expect tab.count(css(".changes")) == 0 and tab.count(css(".arrows g")) == 0
 }
 
 test "removing a hold strikes out its moves, and shows what replaces them" {
-  tab = open_tab("/")
+  tab = blank_wall()
   draw_straight_up(tab)
   original = tab.texts(css(".what"))
   remove_hold(tab, 11)
@@ -56,7 +57,7 @@ test "removing a hold strikes out its moves, and shows what replaces them" {
 }
 
 test "the rows show the old and new distances while a hold is still being dragged" {
-  tab = open_tab("/")
+  tab = blank_wall()
   draw_straight_up(tab)
   original = tab.texts(css(".distance"))
   begin_drag(tab, 11, 0, -90)
@@ -68,7 +69,7 @@ test "the rows show the old and new distances while a hold is still being dragge
 }
 
 test "a swing is marked on the wall and in the list" {
-  tab = open_tab("/")
+  tab = blank_wall()
   draw(tab, [
     (5000, 300, briskly),
     (5000, 2500, briskly),
@@ -80,7 +81,7 @@ test "a swing is marked on the wall and in the list" {
 }
 
 test "clicking a row plays just that move, and the list follows the climber" {
-  tab = open_tab("/")
+  tab = blank_wall()
   draw_straight_up(tab, speed: 1)
   tab.click(css("li:nth-child(3) button"))
   wait(1s)

@@ -7,6 +7,13 @@ import ../studio
 pub view Toolbar() {
   <div class="toolbar" role="group" aria-label="Route">
     <button
+      class="primary"
+      data-tip="Let the climber dream up a line"
+      on.click={editor.dream_another()}
+    >
+      <Icon name={icons.sparkles}/>"Daydream"
+    </button>
+    <button
       class="icon ghost"
       aria-label="Undo"
       data-tip="Undo"

@@ -1,10 +1,10 @@
-import test_tabs { css, open_tab }
-import ../visitor { begin_drag, draw_straight_up, hold_count, hold_places }
+import test_tabs { css }
+import ../visitor { blank_wall, begin_drag, draw_straight_up, hold_count, hold_places }
 
 with test_tabs
 
 test "a line, a drag and clearing the wall are one step each to undo and redo" {
-  tab = open_tab("/")
+  tab = blank_wall()
   expect tab.is_disabled("Undo")
   draw_straight_up(tab)
   drawn = hold_places(tab)

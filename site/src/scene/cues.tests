@@ -1,10 +1,10 @@
-import test_tabs { css, open_tab }
-import ../visitor { draw_straight_up, hold_place, limb_places, places_in, skip_to_end }
+import test_tabs { css }
+import ../visitor { blank_wall, draw_straight_up, hold_place, limb_places, places_in, skip_to_end }
 
 with test_tabs
 
 test "the ring is on the hold that the list names, and the circle is that limb's reach" {
-  tab = open_tab("/")
+  tab = blank_wall()
   draw_straight_up(tab)
   tab.type("Moves made", "2")
   expect tab.texts(css("[aria-current] .what")) == ["Right hand to 6"]
@@ -15,7 +15,7 @@ test "the ring is on the hold that the list names, and the circle is that limb's
 }
 
 test "the climber cheers only at the top" {
-  tab = open_tab("/")
+  tab = blank_wall()
   draw_straight_up(tab)
   expect tab.count(css(".thought")) == 0
   skip_to_end(tab)

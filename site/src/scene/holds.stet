@@ -29,7 +29,7 @@ live sizes: List<F64> =
   studio.as_set.map(route => route.holds.map(hold => size_of(hold, route))) else []
 
 pub view Holds() {
-  <g class="holds">
+  <g class="holds" key={studio.openings}>
     for hold in studio.removed_holds {
       <circle class="scar" id="scar-{hold.id + 1}" r="90" transform={frame.moved_to(hold.at)}/>
     }
@@ -44,11 +44,13 @@ pub view Holds() {
 }
 
 view Grip(hold: Hold, size: F64, use: Use) {
+  var delay = if studio.is_just_opened { 22 * hold.id } else { 0 }
+
   (outline, underside) = shapes[hold.id % shapes.size]
 
   <g class="hold {use.name}" id="hold-{hold.id + 1}" transform={frame.moved_to(hold.at)}>
     <circle class="target" r="150"/>
-    <g class="sprout">
+    <g class="sprout" style.animation-delay="{@delay}ms">
       <g transform="scale({size}) rotate({hold.id * 47 % 70 - 35})">
         <path class="shadow" d={outline} transform="translate(16 26)"/>
         <path class="upper" d={outline}/>

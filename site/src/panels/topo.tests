@@ -1,0 +1,36 @@
+import test_tabs { css, open_tab }
+import ../visitor {
+  blank_wall, briskly, draw, hold_count, hold_places, in_a_flick, progress, remove_hold,
+}
+
+with test_tabs
+
+test "the figures agree with the wall" {
+  tab = blank_wall()
+  expect tab.texts(css("dd")) == ["0", "0", "0", "0"] and tab.is_visible("A blank cliff")
+  draw(tab, [
+    (3000, 300, briskly),
+    (3000, 3500, briskly),
+    (4800, 4400, in_a_flick),
+    (4800, 5500, briskly),
+  ])
+
+  // Four limbs are placed at the start, one in each step, and four in the swing.
+  (holds, moves) = (hold_count(tab), progress(tab).1)
+  expect tab.texts(css("dd")) == ["{holds}", "{4 + moves + 3 - holds}", "{moves}", "1"]
+  expect tab.count(css(".hold.both")) > 0 and tab.count(css(".hold.unused")) == 0
+
+  title = tab.texts(css("h2"))
+  remove_hold(tab, 6)
+  expect tab.texts(css("dd"))[0] == "{holds - 1}" and tab.texts(css("h2")) == title
+}
+
+test "a first visit opens on a route being climbed, and Daydream makes another" {
+  tab = open_tab("/")
+  first = hold_places(tab)
+  expect first.size > 20 and tab.is_visible("Pause") and tab.is_disabled("Undo")
+  tab.click("Daydream")
+  expect hold_count(tab) > 20 and hold_places(tab) != first
+  tab.click("Undo")
+  expect hold_places(tab) == first
+}
