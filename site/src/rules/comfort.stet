@@ -7,7 +7,7 @@ import ./point { Point }
 // far it may cross toward the other side. A hand may be `hand_drop` below the shoulder at most, and
 // a foot has to be `foot_drop` below the hip at least.
 pub table Ease | longest: Int | shortest: Int | inward: Int | hand_drop: Int | foot_drop: Int {
-  comfortable  | 90           | 35            | 20          | 25             | 25
+  comfortable  | 90           | 30            | 38          | 40             | 18
   bearable     | 99           | 20            | 50          | 55             | 8
 }
 

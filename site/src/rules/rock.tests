@@ -28,5 +28,5 @@ test "a hold isn't reused if it's taken, behind the hand, cramped or across the 
   expect is_reused(190, 700) and not is_reused(190, 700, is_taken: true)
   expect not is_reused(800, 290)
   expect not is_reused(190, 500)
-  expect not is_reused(0, 700)
+  expect is_reused(-90, 700) and not is_reused(-110, 700)
 }

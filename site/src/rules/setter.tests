@@ -53,9 +53,9 @@ fn could_have_taken(route: Climb, move: Move, limb: Limb, hold: Hold) -> Bool {
 
   Limb.all.all(other => move.to.grips.get(other) != hold)
     and (hold.at.x - from.x) * (to.x - from.x) + (hold.at.y - from.y) * (to.y - from.y) > 0
-    and 0.35 * length + 3.0 < across.hypot(up) < 0.9 * length - 3.0
-    and across > -0.2 * length + 3.0
-    and if limb.is_hand { up > -0.25 * length + 3.0 } else { up < -0.25 * length - 3.0 }
+    and 0.3 * length + 3.0 < across.hypot(up) < 0.9 * length - 3.0
+    and across > -0.38 * length + 3.0
+    and if limb.is_hand { up > -0.4 * length + 3.0 } else { up < -0.18 * length - 3.0 }
 }
 
 fn expect_reuse(route: Climb) {
