@@ -6,15 +6,20 @@ import ../rules/climb { Move }
 import ../rules/comparison { Row }
 import ../studio
 
+// In pixels, as in sequence.css.
+const row_height = 32
+
+live current_row = studio.rows.find_where(row => row.index == (playback.current else 0)) else 0
+
 fn centimeters(move: Move) -> Int { (move.distance() + 5) / 10 }
 
 pub view Sequence() {
   // The list follows the climber, and scrolls nothing but itself.
   task follow {
-    restart on playback.current, studio.rows
+    restart on @current_row
 
     await next_draw()
-    keep_in_view(playback.current else 0)
+    Window.scroll("moves", 0, max(@current_row - 3, 0) * row_height)
   }
 
   <section class="sequence" aria-label="The sequence">
@@ -34,14 +39,6 @@ pub view Sequence() {
     </ol>
   </section>
 }
-
-fn keep_in_view(index: Size) {
-  position = studio.rows.find_where(row => row.index == index) else return
-  Window.scroll("moves", 0, max(position - 3, 0) * row_height)
-}
-
-// In pixels, as in sequence.css.
-const row_height = 32
 
 view Entry(row: Row) {
   <li class.added={row.change == :added} class.altered={row.change is :altered(_)}>

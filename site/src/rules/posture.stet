@@ -67,28 +67,20 @@ pub fn has_match(grips: Limbs<Hold>) -> Bool {
   grips.left_hand.id == grips.right_hand.id or grips.left_foot.id == grips.right_foot.id
 }
 
+// A hold, and how far it is from where a limb would rest.
+data Candidate { hold: Hold, strain: Int }
+
 // A stance from nothing, as at the start of a climb or the end of a swing.
 pub fn landing(figure: Figure, track: Track, holds: [Hold], station: Size) -> Stance? {
   torso = track.torso(station)
-  near = each_limb(limb => likely_holds(figure, torso, limb, holds))
-  var choices = List<Limbs<Hold>>()
-  for left_hand in near.left_hand {
-    for right_hand in near.right_hand {
-      for left_foot in near.left_foot {
-        choices.extend(near.right_foot.map(right_foot => Limbs {
-          left_hand,
-          right_hand,
-          left_foot,
-          right_foot,
-        }))
-      }
-    }
-  }
+  var choices = combinations(each_limb(limb => candidates(figure, torso, limb, holds)))
+    .map(choice => {
+      grips = each_limb(limb => choice.get(limb).hold)
+      (has_match(grips), Limb.all.sum(limb => choice.get(limb).strain), grips)
+    })
 
-  choices.sort_by(
-    grips => (has_match(grips), Limb.all.sum(limb => strain(figure, torso, grips, limb).length()))
-  )
-  for grips in choices {
+  choices.sort_by(((is_matched, total_strain, _)) => (is_matched, total_strain))
+  for (_, _, grips) in choices {
     if fit(figure, track, grips, station) is some(stance) { return stance }
   }
 
@@ -96,10 +88,28 @@ pub fn landing(figure: Figure, track: Track, holds: [Hold], station: Size) -> St
 }
 
 // The three holds that would suit the limb best.
-fn likely_holds(figure: Figure, torso: Torso, limb: Limb, holds: [Hold]) -> List<Hold> {
-  rest = comfort.rest_place(figure, torso, limb)
-  var near = holds.filter(hold => hold.at.is_within(figure.length(limb), rest))
-  near.sort_by(hold => hold.at.distance_to(rest))
+fn candidates(figure: Figure, torso: Torso, limb: Limb, holds: [Hold]) -> List<Candidate> {
+  (rest, length) = (comfort.rest_place(figure, torso, limb), figure.length(limb))
+  var near = holds
+    .filter(hold => hold.at.is_within(length, rest))
+    .map(hold => Candidate { hold, strain: hold.at.distance_to(rest) })
+  near.sort_by(candidate => candidate.strain)
   near.truncate(3)
   near
+}
+
+// Every way to take one candidate for each limb.
+fn combinations(options: Limbs<List<Candidate>>) -> List<Limbs<Candidate>> {
+  var found = List<Limbs<Candidate>>()
+  for left_hand in options.left_hand {
+    for right_hand in options.right_hand {
+      for left_foot in options.left_foot {
+        for right_foot in options.right_foot {
+          found.push(Limbs { left_hand, right_hand, left_foot, right_foot })
+        }
+      }
+    }
+  }
+
+  found
 }

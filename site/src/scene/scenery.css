@@ -1,3 +1,5 @@
+.scenery { will-change: transform }
+
 .zenith { stop-color: light-dark(#8cc2d8, #111831) }
 .horizon { stop-color: light-dark(#fbe3c0, #4b3c60) }
 .sunlit { stop-color: light-dark(#fff3d633, #b9c4ff14) }
