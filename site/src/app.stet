@@ -1,5 +1,6 @@
 import widgets/toasts
 import widgets/tooltips
+import ./keyboard
 import ./panels/banner { Banner }
 import ./panels/fitting { Fitting }
 import ./panels/sequence { Sequence }
@@ -10,7 +11,7 @@ import ./scene/scenery { Scenery }
 import ./scene/wall { Wall }
 
 view Page() {
-  <main class="page">
+  <main class="page" on.keydown={keyboard.press(event)}>
     <section class="crag" aria-label="The cliff">
       <div class="stage"><Scenery/><Wall/><Banner/></div>
       <Transport/>
@@ -25,6 +26,7 @@ view Page() {
       <Topo/>
       <Sequence/>
     </aside>
+    <keyboard.Help/>
     <toasts.ToastList/>
     <tooltips.Tooltips/>
   </main>

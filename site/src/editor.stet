@@ -4,6 +4,7 @@ import ./playback
 import ./rules/daydream
 import ./rules/figure { Height }
 import ./rules/line { Mark }
+import ./rules/point { Point }
 import ./rules/sketch { Sketch, Tweak }
 import ./rules/usage
 import ./studio
@@ -27,6 +28,23 @@ pub fn dream_another() { dream(Random.below(1_000_000)) }
 pub fn tweak_hold(id: Size, tweak: Tweak?) {
   studio.change(studio.saved.with_tweak(id, tweak))
   playback.start_from(moves_to_reach(id) - run_up)
+}
+
+// Picks the hold that was set just after this one, or with a `step` of -1, just before it.
+pub fn select_next(step: Int) {
+  count = studio.holds_as_set.size
+  if count == 0 { return }
+  from: Int = studio.selected.map(id => Int(id)) else if step > 0 { -1 } else { 0 }
+  id = (from + step).floor_mod(count)
+  studio.select(id)
+  playback.seek(moves_to_reach(id))
+}
+
+pub fn nudge_selected(shift: Point) {
+  hold = studio.holds.first_where(it => it.id == studio.selected) else return
+  place = line.onto_wall(hold.at.plus(shift))
+  studio.change(studio.saved.with_tweak(hold.id, :moved(place)), burst: :nudge(hold.id))
+  playback.seek(moves_to_reach(hold.id))
 }
 
 pub fn remove_selected() {

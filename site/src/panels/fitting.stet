@@ -1,5 +1,6 @@
 // The climber's height, and whether the holds are set again to suit it.
 import ../editor
+import ../keyboard
 import ../rules/figure { Height, shortest, tallest }
 import ../studio
 
@@ -22,6 +23,7 @@ pub view Fitting() {
         value={@height}
         on.input={if Height.of(value) is some(chosen) { editor.set_height(chosen) }}
         on.change={studio.end_burst()}
+        on.keydown={keyboard.keep_arrows(event)}
       />
       <output for="height">
         "{@height} cm " <small>{feet_and_inches(studio.shown.height)}</small>

@@ -2,6 +2,7 @@
 import icons { Icon }
 import ../address
 import ../editor
+import ../keyboard
 import ../studio
 
 pub view Toolbar() {
@@ -48,6 +49,14 @@ pub view Toolbar() {
       on.click={address.copy_link()}
     >
       <Icon name={icons.link}/>
+    </button>
+    <button
+      class="icon ghost wide-only"
+      aria-label="Keys"
+      data-tip="Keys"
+      on.click={keyboard.show_help()}
+    >
+      <Icon name={icons.keyboard}/>
     </button>
   </div>
 }

@@ -1,5 +1,6 @@
 // The controls for playing the climb, which sit on the grass below it.
 import icons { Icon }
+import ../keyboard
 import ../playback
 
 live play_label = if playback.is_playing {
@@ -52,6 +53,7 @@ pub view Transport() {
       disabled={not @has_moves}
       value={playback.moves_done}
       on.input={playback.seek(value)}
+      on.keydown={keyboard.keep_arrows(event)}
     />
     <span class="count">
       "{playback.current.map(index => index + 1) else 0} / {playback.moves.size}"

@@ -1,0 +1,78 @@
+import test_tabs { css, open_tab, role, wait }
+import ./rules/point { Point }
+import ./visitor {
+  begin_drag, begin_line, blank_wall, draw_straight_up, hold_count, hold_place, hold_places,
+  progress,
+}
+
+with test_tabs
+
+test "a hold can be picked, moved and removed with the keys alone" {
+  tab = open_tab("/")
+  (count, at) = (hold_count(tab), hold_place(tab, 2))
+  for key in ["p", "n", "n", "up", "up", "left"] { tab.press(key) }
+  expect hold_place(tab, 2) == at.plus(Point { x: -50, y: 100 })
+
+  tab.press("backspace")
+  tab.press("up")
+  expect hold_count(tab) == count - 1 and tab.is_visible("Hold 2, removed")
+
+  // The three nudges are one step.
+  tab.press("ctrl+z")
+  tab.press("ctrl+z")
+  expect hold_place(tab, 2) == at and tab.is_disabled("Undo")
+}
+
+test "a slider keeps its arrows, and a button keeps Space" {
+  tab = open_tab("/")
+  tab.press("space")
+  expect tab.is_visible("Play")
+  tab.press("n")
+  before = hold_places(tab)
+  tab.press_in("Moves made", "right")
+  expect hold_places(tab) == before and progress(tab).0 == 1
+  tab.press_in("Speed: 1×", "space")
+  expect tab.is_visible("Speed: 2×") and tab.is_visible("Play")
+}
+
+test "Space pauses after a line has been drawn" {
+  tab = open_tab("/")
+  tab.click("Clear the wall")
+  draw_straight_up(tab)
+  tab.press("space")
+  expect tab.is_visible("Play")
+}
+
+test "Escape cancels a stroke, and Undo ends a drag" {
+  tab = blank_wall()
+  draw_straight_up(tab)
+  before = hold_places(tab)
+  begin_line(tab, [(2000, 300, 6), (2000, 4000, 6)])
+  tab.press("escape")
+  visitor.point_at(tab, 2000, 5000)
+  tab.pointer_up()
+  expect hold_places(tab) == before
+
+  begin_drag(tab, 11, 300, 0)
+  tab.press("ctrl+z")
+  tab.pointer_up()
+  expect hold_count(tab) == 0
+  tab.click("Redo")
+  expect hold_places(tab) == before
+}
+
+test "the keys are listed, and none of them upsets a blank wall" {
+  tab = blank_wall()
+  for key in ["space", ".", ",", "n", "p", "up", "delete", "escape", "ctrl+z"] { tab.press(key) }
+  wait(500ms)
+  expect progress(tab) == (0, 0) and tab.is_disabled("Undo")
+  tab.click("Keys")
+  expect tab.has_text(role(:dialog), "Pick the next hold")
+  tab.click("Close")
+  expect tab.count(role(:dialog)) == 0
+}
+
+test "nothing that's done at random makes the page panic" {
+  set_time_limit(120s)
+  open_tab("/").run_random_steps(60)
+}
