@@ -31,6 +31,7 @@ body { background: var(--paper) }
 
 .line { fill: none; stroke: var(--chalk); stroke-width: 46; stroke-linecap: round; stroke-linejoin: round; opacity: 0.85 }
 .line.delicate { stroke-width: 66; stroke-dasharray: 0 110 }
+.line.approach { stroke-width: 24; stroke-dasharray: 120 120; opacity: 0.6 }
 .line.swing { stroke: var(--swing); stroke-width: 30; opacity: 0.6 }
 
 .notebook {

@@ -19,7 +19,9 @@ view Page() {
     <aside class="notebook">
       <header>
         <h1>"A Line Worth Climbing"</h1>
-        <p>"Draw a line up the cliff. It sprouts holds, and the climber shows that they go."</p>
+        <p>
+          "Draw a line up the cliff, and it sprouts holds. Go slowly for delicate moves, or flick for a swing."
+        </p>
       </header>
       <Toolbar/>
       <Fitting/>

@@ -70,6 +70,7 @@ test "the page says so when too many holds have gone" {
 
   pick(tab, Point { x: 1000, y: 1000 })
   expect tab.has_text(css(".hint"), "No way on was found")
+  expect tab.has_text(css(".changes"), "No way to the top was found")
   expect places_touched(tab).all(at => at.y <= 2200)
   expect tab.texts(css(".thought")) == ["I'm stuck here!"]
 }

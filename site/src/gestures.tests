@@ -41,6 +41,15 @@ test "the chalk shows how fast each part was drawn" {
   }
 }
 
+test "a line that starts in mid-air is joined to the ground, and climbed from there" {
+  tab = blank_wall()
+  draw(tab, [(3000, 4000, briskly), (3000, 6000, briskly)])
+  expect visitor.places_in(tab, ".approach", "d").all(at => (at.x - 3000).abs() < 30)
+  expect hold_places(tab).any(at => at.y < 600)
+  draw_straight_up(tab)
+  expect tab.count(css(".approach")) == 0
+}
+
 test "a click or a slip doesn't replace the route" {
   tab = blank_wall()
   draw_straight_up(tab)

@@ -11,7 +11,7 @@ live hint = if gestures.is_drawing {
     :blank => "Draw a line up the cliff."
     :grounded => "There's no way off the ground. Drag some holds down."
     :stuck => "No way on was found. Drag a hold into the gap."
-    :topped => "Drag a hold, tap one to remove it, or draw a new line."
+    :topped => "Draw your own line, or pick a hold to drag or remove."
   }
 }
 

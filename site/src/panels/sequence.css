@@ -46,7 +46,7 @@ del .dot { opacity: 0.35 }
 .added :is(.what, .distance), .altered .distance { color: var(--change); font-weight: 600 }
 
 .tag { padding: 0 0.4rem; border-radius: 1rem; font-size: 0.72rem; color: var(--paper) }
-.tag.delicate { padding: 0; color: var(--muted-foreground); font-style: italic }
+.tag.delicate { padding: 0; font-size: 0.8rem; line-height: 1; color: var(--muted-foreground); font-style: italic }
 .tag.swing { background: var(--swing) }
 .tag.new { background: var(--change) }
 

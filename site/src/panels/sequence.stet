@@ -25,7 +25,11 @@ pub view Sequence() {
   <section class="sequence" aria-label="The sequence">
     if studio.is_altered {
       <div class="changes">
-        <p role="status">{comparison.summary(studio.rows)}</p>
+        <p role="status">
+          {comparison.summary(studio.rows)} if studio.outcome != :topped {
+            ". No way to the top was found."
+          }
+        </p>
         <button class="small ghost" on.click={editor.restore_all()}>
           <Icon name={icons.undo_2}/>"Reset"
         </button>

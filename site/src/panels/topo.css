@@ -1,5 +1,5 @@
 .topo { display: grid; gap: 0.5rem; padding-block: 0.85rem; border-block: 1px solid var(--border) }
-h2 { margin: 0; font-size: 1.3rem; font-style: italic; font-weight: 500; color: var(--primary-text) }
+h2 { margin: 0; font-family: var(--font-heading); font-size: 1.4rem; font-style: italic; font-weight: 500; color: var(--primary-text) }
 
 dl { display: grid; grid-template-columns: repeat(4, 1fr); gap: 0; margin: 0 }
 dl div { display: flex; flex-direction: column-reverse; margin: 0 }

@@ -4,6 +4,8 @@ import ../rules/line { Mark }
 import ../rules/point { Point }
 import ./frame
 
+const head_height = 1500
+
 data Stretch { style: Style, places: List<Point> }
 
 fn stretches(marks: [Mark]) -> List<Stretch> {
@@ -18,8 +20,14 @@ fn stretches(marks: [Mark]) -> List<Stretch> {
 }
 
 pub view Chalk(marks: List<Mark>) {
+  drawn = stretches(marks)
+
   <g class="chalk">
-    for i, stretch in stretches(marks) key i {
+    // A line that starts in mid-air is joined to the ground, since the climb begins there.
+    if drawn.first()?.places[0] is some(start) and start.y > head_height {
+      <path class="line approach" d={frame.path_through([Point { x: start.x, y: 300 }, start])}/>
+    }
+    for i, stretch in drawn key i {
       <path class="line {stretch.style.name}" d={frame.path_through(stretch.places)}/>
     }
   </g>

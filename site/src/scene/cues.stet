@@ -34,12 +34,19 @@ live thought: Text? = match studio.outcome {
   else => none
 }
 
-// The bubble is on whichever side of the climber has more room.
+// The bubble keeps off the part of the route that a stuck climber can't reach, if there's room.
+fn bubble_side(head: Point, width: Int) -> Int {
+  unreached = studio.rows.find_last_where(row => row.index is not none).map(last => last + 1) else 0
+  goal = studio.rows.get(unreached)?.move.target().at else head
+  side = if goal.x > head.x { -1 } else { 1 }
+  if 0 <= head.x + side * width <= wall_width { side } else { -side }
+}
+
 pub view Thought() {
   words = @thought else return
   head = playback.pose.torso.point_at(0, playback.pose.figure.share(260))
-  side = if head.x < wall_width / 2 { 1 } else { -1 }
   half_width = 150 + 54 * words.char_count()
+  side = bubble_side(head, 2 * half_width + 540)
 
   <g transform={frame.moved_to(head.plus(Point { x: side * 330, y: 60 }))}>
     <g class="thought">
