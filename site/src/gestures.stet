@@ -117,7 +117,7 @@ fn finish_line(pen: Pen) {
     toasts.show("That line is too short to climb. Draw a longer one.")
   }
 
-  if pen.is_empty {
+  if pen.is_out_of_chalk {
     toasts.show("The chalk ran out. A line can be {line.longest_line / 1000} meters long.")
   }
 }

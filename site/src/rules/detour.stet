@@ -35,6 +35,11 @@ pub data Detour { source: Size, moves: List<Move>, ending: Ending }
 data Node { stance: Stance, cost: Int, pointer: Size, origin: Origin }
 type Origin = source(Size) | after(parent: Size, limb: Limb, style: Style)
 
+// An ending that the search could settle for, and the node that it's at.
+data Offer { cost: Int, index: Size, ending: Ending }
+
+// `base` is the station where the trouble began, and `goals` has the guide's stances beyond it,
+// with their indexes. `cheapest` has the lowest cost yet for each set of grips.
 type Search {
   guide: read Guide,
   base: Size,
@@ -43,7 +48,7 @@ type Search {
   nodes: List<Node> = [],
   queue: Heap<(Int, Int)> = Heap(),
   cheapest: Map<(Int, Int, Int, Int), Int> = Map(),
-  best: (Int, Size, Ending)? = none,
+  best: Offer? = none,
 }
 
 // Finds a way on from one of `sources`, of which the last is the best to start from. It may rejoin
@@ -69,11 +74,11 @@ pub fn find(route: Guide, sources: [Stance], first_goal: Size) -> Detour {
 
   for _ in 0..patience {
     (estimate, newest) = search.queue.pop((a, b) => a < b) else break
-    if search.best is some((cost, _, _)) and cost <= estimate { break }
+    if search.best is some(offer) and offer.cost <= estimate { break }
     search.expand(-newest)
   }
 
-  if search.best is some((_, index, ending)) { return search.detour_to(index, ending) }
+  if search.best is some(offer) { return search.detour_to(offer.index, offer.ending) }
   high_point = search.high_point()
   has_gained = search.nodes[high_point].stance.station >= base + least_gain
   search.detour_to(high_point, if has_gained { :further } else { :stuck })
@@ -120,11 +125,11 @@ fn Search.try_step(edit self, parent: Size, limb: Limb, hold: Hold) {
   if not @is_cheaper(grips, cost) { return }
 
   stance = posture.fit(@guide.figure, @guide.track, grips, node.stance.station) else {
-    @cheapest[key_of(grips)] = 0
+    @cheapest[key_of(grips)] = 0  // These grips don't fit, so they're never tried again.
     return
   }
 
-  style: Style = if @guide.track.style(stance.station) == :delicate { :delicate } else { :steady }
+  style = @guide.track.step_style(stance.station)
   pointer = node.pointer + (skipped.map(count => count + 1) else 0)
   @add(Node { stance, cost, pointer, origin: :after(parent, limb, style) })
 }
@@ -163,14 +168,12 @@ fn Search.add(edit self, take node: Node) {
   index = @nodes.size
   @cheapest[key_of(node.stance.grips)] = node.cost
   if @goals.first_where(((_, goal)) => goal.grips == node.stance.grips) is some((at, goal)) {
+    // A source has to stay as it is, since the move before it ends there.
     if node.origin is :after(_, _, _) { node.stance = goal }
     @offer(node.cost + max(at - node.pointer, 0) * Cost.skipped_move.points, index, :rejoined(at))
   } else if guide.is_at_top(node.stance, @guide.track) {
-    @offer(
-      node.cost + if @goals.is_empty() { 0 } else { Cost.not_rejoining.points },
-      index,
-      :topped,
-    )
+    penalty = if @goals.is_empty() { 0 } else { Cost.not_rejoining.points }
+    @offer(node.cost + penalty, index, :topped)
   } else if node.stance.station >= @base + horizon {
     @offer(node.cost + Cost.not_rejoining.points, index, :further)
   }
@@ -181,8 +184,8 @@ fn Search.add(edit self, take node: Node) {
 }
 
 fn Search.offer(edit self, cost: Int, index: Size, ending: Ending) {
-  if @best is some((least, _, _)) and least <= cost { return }
-  @best = (cost, index, ending)
+  if @best is some(best) and best.cost <= cost { return }
+  @best = Offer { cost, index, ending }
 }
 
 // A guess at what it will cost to get from this stance to an ending.
@@ -191,10 +194,8 @@ fn Search.estimate(self, stance: Stance) -> Int {
     + Cost.not_rejoining.points
   for (_, goal) in @goals {
     misplaced = Limb.all.count(limb => goal.grips.get(limb).id != stance.grips.get(limb).id)
-    least = min(
-      least,
-      max(Cost.skipped_move.points * misplaced, 2 * (goal.station - stance.station).abs()),
-    )
+    stations_away = (goal.station - stance.station).abs()
+    least = min(least, max(Cost.skipped_move.points * misplaced, 2 * stations_away))
   }
 
   least

@@ -41,7 +41,11 @@ pub fn length_of(marks: [Mark]) -> Int {
 }
 
 // A stroke in progress. Times are in milliseconds.
-pub type Pen { pub readonly marks: List<Mark>, marked_at: Int, pub readonly is_empty: Bool = false }
+pub type Pen {
+  pub readonly marks: List<Mark>,
+  marked_at: Int,
+  pub readonly is_out_of_chalk: Bool = false,
+}
 
 pub fn Pen.new(place: Point, time: Int) -> Pen {
   Pen { marks: [Mark { at: onto_wall(place), speed: 0 }], marked_at: time }
@@ -50,9 +54,9 @@ pub fn Pen.new(place: Point, time: Int) -> Pen {
 pub fn Pen.move_to(edit self, place: Point, time: Int) {
   at = onto_wall(place)
   gap = @marks[@marks.size - 1].at.distance_to(at)
-  if gap < least_gap or @is_empty { return }
+  if gap < least_gap or @is_out_of_chalk { return }
   if length_of(@marks) + gap > longest_line {
-    @is_empty = true
+    @is_out_of_chalk = true
     return
   }
 

@@ -20,7 +20,7 @@ test "once the chalk has run out, even a short stroke leaves no mark" {
   var pen = Pen(at(0, 0), 0)
   for i in 1..=4 { pen.move_to(at(8000 * (i % 2), 0), i * 1000) }
   pen.move_to(at(8000, 100), 9000)
-  expect pen.is_empty and length_of(pen.marks) == 24_000
+  expect pen.is_out_of_chalk and length_of(pen.marks) == 24_000
 }
 
 test "a trace is evenly spaced, and goes up whichever way it was drawn" (is_downward: Bool) {

@@ -81,24 +81,24 @@ fn swinging(figure: Figure, move: Move, progress: F64) -> Pose {
 }
 
 fn swinging_torso(figure: Figure, move: Move, progress: F64) -> Torso {
-  (from, to) = (move.from.torso, move.to.torso)
-  flight = to.center.minus(from.center)
-  way = -move.limb.side * (250 + 250 * flight.x.abs() / max(flight.length(), 1))
+  from = move.from.torso
+  flight = move.to.torso.center.minus(from.center)
+
+  // The more sideways the flight, the further the legs trail behind at the catch.
+  trail = move.limb.side * (250 + 250 * flight.x.abs() / max(flight.length(), 1))
 
   if progress < launch {
     crouch = flight.with_length(-figure.share(90)).scaled(arch(progress, 0.0, launch), 1000)
     as_far_as_held(figure, move, from, Torso { ..from, center: from.center.plus(crouch) })
   } else if progress < catch_moment {
-    flying = from.toward(
-      hanging(figure, move, -way),
-      eased(progress, 2.0 * launch - catch_moment, catch_moment) * 2 - 1000,
-      1000,
-    )
+    // This is the second half of an ease, so the body leaves at full speed and then slows.
+    flown = 2 * eased(progress, 2.0 * launch - catch_moment, catch_moment) - 1000
+    flying = from.toward(hanging(figure, move, trail), flown, 1000)
     dip = Point { y: -flight.x.abs() / 9 }.scaled(arch(progress, launch, catch_moment), 1000)
     Torso { ..flying, center: flying.center.plus(dip) }
   } else {
     since = (progress - catch_moment) / (1.0 - catch_moment)
-    tilt = F64(-way) * (1.0 - since) * (2.5 * pi * since).cos()
+    tilt = F64(trail) * (1.0 - since) * (2.5 * pi * since).cos()
     hanging(figure, move, tilt.to_int_clamped())
   }
 }

@@ -30,11 +30,8 @@ pub fn spot_near(wish: Point, figure: Figure, torso: Torso, limb: Limb, holds: [
 }
 
 fn crowding(place: Point, holds: [Hold]) -> Int {
-  holds.sum(hold => if hold.at.is_within(elbow_room, place) {
-    elbow_room - hold.at.distance_to(place)
-  } else {
-    0
-  })
+  too_near = holds.filter(hold => hold.at.is_within(elbow_room, place))
+  too_near.sum(hold => elbow_room - hold.at.distance_to(place))
 }
 
 // Up to 100 either way, so that a straight line doesn't get a ladder. It depends only on the

@@ -38,6 +38,11 @@ pub fn Track.place(self, station: Int) -> Point { @point(station).at }
 pub fn Track.speed(self, station: Int) -> Speed { @point(station).speed }
 pub fn Track.style(self, station: Int) -> Style { line.style_for(@speed(station)) }
 
+// The style of a move of one limb, which is never a swing, however fast the line was drawn.
+pub fn Track.step_style(self, station: Int) -> Style {
+  if @style(station) == :delicate { :delicate } else { :steady }
+}
+
 // The torso leans a little into the way that the line is going.
 pub fn Track.torso(self, station: Int) -> Torso {
   Torso { center: @place(station), lean: (@place(station + 15).x - @place(station - 15).x) / 6 }
