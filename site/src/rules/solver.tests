@@ -1,6 +1,7 @@
 import ./comfort
 import ./figure { Height }
 import ./line { Mark }
+import ./motion
 import ./point { Point }
 import ./setter
 import ./strokes { brisk, doodle, flick, slow, straight_up }
@@ -90,4 +91,15 @@ test "whatever is done to the holds, every move that the solver proposes keeps t
   found = solve(route.original, route.way, climber, holds) else return
   expect found.moves == moves_from(found.start, Guide.of(route.original, route.way, climber, holds))
   expect found.stances().all(stance => comfort.is_bearable(climber, stance))
+  expect_no_jumps(found)
+}
+
+// In a tenth of a step, the torso goes no more than a fifth of the way, give or take its sway.
+fn expect_no_jumps(found: Climb) {
+  for index, move in found.moves {
+    if move.style == :swing { continue }
+    limit = move.from.torso.center.distance_to(move.to.torso.center) / 5 + 50
+    centers = List.filled_by(11, i => motion.pose_during(found, index, F64(i) / 10.0).torso.center)
+    for i in 1..centers.size { expect centers[i].is_within(limit, centers[i - 1]) }
+  }
 }
