@@ -79,3 +79,12 @@ test "a second finger is ignored, and an interrupted touch leaves the wall as it
   tab.cancel_touch()
   expect hold_places(tab) == before
 }
+
+test "only the main button picks a hold" {
+  tab = blank_wall()
+  draw_straight_up(tab)
+  tab.right_click(css("#hold-11"))
+  expect tab.count(css(".selection")) == 0
+  tab.click(css("#hold-11"))
+  expect tab.count(css(".selection")) == 1
+}

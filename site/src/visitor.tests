@@ -38,10 +38,17 @@ pub fn draw_straight_up(tab: BrowserTab, speed: Int = briskly) {
 // Every place in an attribute such as "M10,-20 30,-40" or "translate(10,-20)".
 pub fn places_in(tab: BrowserTab, selector: Str, attribute: Str) -> List<Point> {
   text = tab.attribute(css(selector), attribute) else panic("{selector} has no {attribute}")
-  text.replace("translate(", "").replace(")", "").replace("M", "").words().list().map(pair => {
-    (x, y) = pair.cut(',')
-    Point { x: x.to_int() else panic("no x"), y: -(y?.to_int() else panic("no y")) }
-  })
+  text
+    .replace("translate(", "")
+    .replace(")", "")
+    .replace("M", "")
+    .replace("Q", "")
+    .words()
+    .list()
+    .map(pair => {
+      (x, y) = pair.cut(',')
+      Point { x: x.to_int() else panic("no x"), y: -(y?.to_int() else panic("no y")) }
+    })
 }
 
 pub fn hold_place(tab: BrowserTab, number: Int) -> Point {

@@ -38,3 +38,24 @@ test "a new height says that it has dropped the changes, and Undo brings them ba
   tab.click("Undo")
   expect tab.count(css("#scar-11")) == 1 and tab.value("Height") == "170"
 }
+
+test "Reset brings back the height that the kept holds were set for" {
+  tab = blank_wall()
+  draw_straight_up(tab)
+  tab.click("Keep these holds, and try other heights")
+  tab.type("Height", "135")
+  tab.click("Reset")
+  expect tab.value("Height") == "170" and tab.count(css(".changes")) == 0
+}
+
+test "a new height leaves the climber where they were, climbing or paused" {
+  tab = blank_wall()
+  draw_straight_up(tab)
+  tab.type("Height", "190")
+  expect tab.is_visible("Pause")
+
+  tab.type("Moves made", "12")
+  hip = limb_places(tab, "left_foot")[0]
+  tab.type("Height", "140")
+  expect tab.is_visible("Play") and limb_places(tab, "left_foot")[0].is_within(350, hip)
+}

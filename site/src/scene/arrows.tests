@@ -1,0 +1,24 @@
+import test_tabs { css }
+import ../visitor { blank_wall, briskly, draw, in_a_flick, places_in, tips }
+
+with test_tabs
+
+test "a swing's arrow runs from where the catching hand was to the grip that it catches" {
+  tab = blank_wall()
+  draw(tab, [
+    (5000, 300, briskly),
+    (5000, 2500, briskly),
+    (3200, 3400, in_a_flick),
+    (3200, 5000, briskly),
+  ])
+  number = tab.texts(css("li:has(.tag.swing) .ordinal"))[0].to_int() else panic("no swing")
+  tab.type("Moves made", "{number - 1}")
+  before = tips(tab)[0]
+  tab.type("Moves made", "{number}")
+  after = tips(tab)[0]
+
+  [tail, _, head] = places_in(tab, ".swing .shaft", "d") else panic("a curve has three points")
+  expect tail.is_within(120, before)
+    and head.is_within(230, after)
+    and not after.is_within(1500, before)
+}
