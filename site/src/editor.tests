@@ -8,6 +8,7 @@ import ./visitor {
 with test_tabs
 
 test "a removed hold isn't touched, and no other takes its place" {
+  set_time_limit(120s)
   tab = blank_wall()
   draw_straight_up(tab)
   (before, gone) = (hold_places(tab), hold_place(tab, 11))

@@ -18,7 +18,9 @@ pub view Arrows() {
           <g class="dropped"><Arrow move={row.move}/></g>
         }
       } else if row.move.style == :swing {
-        <g class="swing"><Arrow move={row.move}/><SwingLabel move={row.move}/></g>
+        <g class="swing" class.changed={row.change != :same}>
+          <Arrow move={row.move}/><SwingLabel move={row.move}/>
+        </g>
       } else if row.change != :same {
         <g class="changed"><Arrow move={row.move}/></g>
       }

@@ -21,4 +21,10 @@ test "a swing's arrow runs from where the catching hand was to the grip that it 
   expect tail.is_within(120, before)
     and head.is_within(230, after)
     and not after.is_within(1500, before)
+
+  // Once its grip has been moved, the swing counts as changed too.
+  expect tab.count(css(".swing.changed")) == 0
+  grip = visitor.hold_places(tab).find(after) else panic("the hand isn't on a hold")
+  visitor.begin_drag(tab, grip + 1, 0, -80)
+  expect tab.count(css(".swing.changed")) == 1
 }
