@@ -47,8 +47,9 @@ The setter and the solver only propose moves, and a proved check takes them for 
 the rules. So a climb that went nowhere would satisfy every claim. It's only tested, on generated
 lines and heights, that a new route reaches the end of its line with its holds near it, and that the
 check refuses none of the solver's moves. The solver's search is limited, so "stuck" means that it
-found no way, and not that there is none. The proofs are about calls that return, and everything
-that's drawn, listed or put in a link is only tested.
+found no way, and not that there is none. The proofs are about calls that return. That the page
+hands the rules the right holds and height is only tested, as is all that's drawn, listed or put in
+a link.
 
 ## The code
 
