@@ -35,6 +35,13 @@ pub fn Sketch.with_height(self, height: Height, kept_for: Height?) -> Sketch {
 
 // A tweak of none puts the hold back where it was set.
 pub fn Sketch.with_tweak(self, id: Size, tweak: Tweak?) -> Sketch {
+  claim result.tweaks.get(id) == tweak
+  claim every other: Size {
+    other == id or result.tweaks.get(other) == @tweaks.get(other)
+  }
+
+  claim identical(result, Sketch { ..self, tweaks: result.tweaks })
+
   var next = self
   if tweak is some(change) { next.tweaks[id] = change } else { _ = next.tweaks.swap_remove(id) }
   next
@@ -45,6 +52,15 @@ pub fn Sketch.untweaked(self) -> Sketch { Sketch { ..self, tweaks: Map() } }
 // The holds that are on the wall now, given those that were set.
 pub fn Sketch.holds(self, as_set: [Hold]) -> List<Hold> {
   claim every hold in result { @tweaks.get(hold.id) != some(:removed) }
+
+  // Every other hold is there, in its order, and none is added.
+  spec kept = as_set.filter(hold => @tweaks.get(hold.id) != some(:removed))
+  claim result.size == kept.size and every i, hold in result { hold.id == kept[i].id }
+
+  // A dragged hold is where it was dropped, and the rest are where they were set.
+  claim every i, hold in result {
+    hold.at == if @tweaks.get(hold.id) is some(:moved(to)) { to } else { kept[i].at }
+  }
 
   as_set.filter_map(hold => match @tweaks.get(hold.id) {
     none => some(hold)
