@@ -75,9 +75,19 @@ pub fn Climb.of(figure: Figure, holds: [Hold], start: Stance, proposed: [Move]) 
     climb.figure == figure and climb.holds == holds and climb.start == start
   }
 
+  // It keeps the proposed moves in order, and stops only at one that breaks a rule.
+  claim if result is some(climb) {
+    climb.moves.size <= proposed.size and climb.moves == proposed[..climb.moves.size]
+  }
+
+  claim if result is some(climb) and proposed.get(climb.moves.size) is some(refused) {
+    not may_follow(climb, refused)
+  }
+
   if not start.is_in_reach(figure) or not start.is_on(holds) { return none }
   var climb = Climb { figure, holds, start, moves: [] }
-  for move in proposed {
+  for i, move in proposed {
+    invariant climb.moves == proposed[..i]
     invariant climb.figure == figure and climb.holds == holds and climb.start == start
 
     if not climb.add(move) { break }
@@ -86,8 +96,16 @@ pub fn Climb.of(figure: Figure, holds: [Hold], start: Stance, proposed: [Move]) 
   climb
 }
 
+// All that's asked of a climb's next move.
+spec fn may_follow(climb: Climb, move: Move) -> Bool {
+  move.from == (climb.moves.last()?.to else climb.start)
+    and (move.style == :swing or move.shifts_one_limb())
+    and move.to.is_in_reach(climb.figure)
+    and move.to.is_on(climb.holds)
+}
+
 fn Climb.add(edit self, move: Move) -> Bool {
-  claim result == (move.from == old @finish() and move.is_allowed(@figure, @holds))
+  claim result == may_follow(old self, move)
   claim @moves == if result { old @moves + [move] } else { old @moves }
   claim identical(self, Climb { ..old self, moves: @moves })
 

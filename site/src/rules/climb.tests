@@ -54,3 +54,10 @@ test "a hold that isn't on the wall can't be used" {
   expect accepted([right_hand_to(stance(0, 4, 2, 3))], on_wall: holds[..4]) == 0
   expect accepted([], on_wall: holds[1..]) is none
 }
+
+test "good moves are kept up to the first bad one, and none after it" {
+  up = right_hand_to(stance(0, 4, 2, 3))
+  down = Move { ..up, from: up.to, to: start }
+  expect Climb.of(climber, holds, start, [up, down, up])?.moves == some([up, down, up])
+  expect Climb.of(climber, holds, start, [up, down, down, up])?.moves == some([up, down])
+}
