@@ -3,6 +3,9 @@
 import ./figure { Figure, Limb, Limbs, Torso, each_limb }
 import ./point { Point }
 
+// A limb that goes no further than this, in millimeters, isn't seen to move.
+const least_move = 50
+
 // A hold keeps its id when it's dragged.
 pub data Hold { key id: Size, at: Point }
 
@@ -32,13 +35,20 @@ pub fn Move.source(self) -> Hold { @from.grips.get(@limb) }
 pub fn Move.target(self) -> Hold { @to.grips.get(@limb) }
 pub fn Move.distance(self) -> Int { @source().at.distance_to(@target().at) }
 
-// Whether `limb` goes to another hold, while the other three stay on theirs.
+// Holds can be dragged on top of each other, so another hold isn't always another place.
+pub fn Hold.is_apart_from(self, other: Hold) -> Bool { not @at.is_within(least_move, other.at) }
+
+// Whether `limb` goes to a hold that's somewhere else, while the other three stay on theirs.
 pub fn Move.shifts_one_limb(self) -> Bool {
   claim result == every limb: Limb {
-    (@from.grips.get(limb) == @to.grips.get(limb)) == (limb != @limb)
+    if limb == @limb {
+      not @to.grips.get(limb).at.is_within(50, @from.grips.get(limb).at)
+    } else {
+      @to.grips.get(limb) == @from.grips.get(limb)
+    }
   }
 
-  @source() != @target() and @to.grips == @from.grips.replacing(@limb, @target())
+  @target().is_apart_from(@source()) and @to.grips == @from.grips.replacing(@limb, @target())
 }
 
 fn Move.is_allowed(self, figure: Figure, holds: [Hold]) -> Bool {

@@ -8,6 +8,9 @@ const holds: List<Hold> = [
   Hold { id: 4, at: Point { x: 190, y: 2240 } },  // The right hand just reaches this.
   Hold { id: 5, at: Point { x: 190, y: 2241 } },
   Hold { id: 6, at: Point { x: -300, y: 500 } },
+  Hold { id: 7, at: Point { x: 300, y: 1700 } },  // These are on top of hold 1, or nearly.
+  Hold { id: 8, at: Point { x: 300, y: 1750 } },
+  Hold { id: 9, at: Point { x: 300, y: 1751 } },
 ]
 
 fn stance(left_hand: Int, right_hand: Int, left_foot: Int, right_foot: Int) -> Stance {
@@ -43,6 +46,10 @@ test "two limbs move at once only in a swing" {
 test "the limb that's named has to be the one that moves" {
   expect accepted([right_hand_to(start)]) == 0
   expect accepted([right_hand_to(stance(0, 1, 6, 3))]) == 0
+}
+
+test "a limb has to go more than 5 cm, and not just to another hold" {
+  expect [7, 8, 9].map(id => accepted([right_hand_to(stance(0, id, 2, 3))]) else -1) == [0, 0, 1]
 }
 
 test "a move starts where the last one ended" {

@@ -106,7 +106,7 @@ fn Search.expand(edit self, index: Size) {
     joint = @guide.figure.joint(node.stance.torso, limb)
     range = @guide.figure.length(limb) + @guide.figure.share(200)
     for hold in @guide.holds {
-      if hold.at.is_within(range, joint) and hold != node.stance.grips.get(limb) {
+      if hold.at.is_within(range, joint) and hold.is_apart_from(node.stance.grips.get(limb)) {
         @try_step(index, limb, hold)
       }
     }

@@ -31,6 +31,7 @@ fn carried_over(stance: Stance, track: Track, figure: Figure, by_id: Map<Size, H
 pub fn Guide.move(self, index: Size) -> Move? {
   original = try @moves.get(index)
   move = Move { ..original, from: try @stances[index], to: try @stances[index + 1] }
+  if not move.target().is_apart_from(move.source()) { return none }
   if move.style == :swing and not @can_swing(move.from, move.to) { none } else { move }
 }
 

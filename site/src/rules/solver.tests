@@ -70,6 +70,19 @@ test "a short climber has to find another way on a tall climber's holds" {
   expect found is some(attempt) and attempt.moves != route.original.moves and attempt.moves.size > 0
 }
 
+test "a hold that's dragged onto a limb's last one, or nearly, makes no move that goes nowhere" {
+  route = route_for(straight_up(brisk))
+  for move in route.original.moves {
+    for offset in [0, 4, 50] {
+      var holds = copy route.original.holds
+      holds[move.target().id].at = move.source().at.plus(Point { y: offset })
+      found = solve(route.original, route.way, route.original.figure, holds)
+      expect route.is_topped_by(found)
+      expect found?.moves.all(it => it.distance() >= 50) == true
+    }
+  }
+}
+
 data Meddling { hold: u8, x: i8, y: i8, is_removed: Bool }
 
 test "whatever is done to the holds, every move that the solver proposes keeps the rules" (
