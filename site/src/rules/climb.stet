@@ -6,6 +6,10 @@ import ./point { Point }
 // A limb that goes no further than this, in millimeters, isn't seen to move.
 const least_move = 50
 
+// How far a swing may go, in thousandths of the climber's height.
+const least_flight = 200
+const most_flight = 1450
+
 // A hold keeps its id when it's dragged.
 pub data Hold { key id: Size, at: Point }
 
@@ -51,8 +55,31 @@ pub fn Move.shifts_one_limb(self) -> Bool {
   @target().is_apart_from(@source()) and @to.grips == @from.grips.replacing(@limb, @target())
 }
 
+// Whether a hand catches a grip that was out of its reach. That hand and the body each go more than
+// a fifth of the climber's height, and the body goes no more than 1.45 times that height.
+pub fn Move.is_fair_swing(self, figure: Figure) -> Bool {
+  spec millimeters = 10 * figure.height
+  spec grip = @to.grips.get(@limb).at
+  claim result
+    == (@limb is :left_hand | :right_hand
+      and not figure.reaches(@from.torso, @limb, grip)
+      and not grip.is_within(millimeters / 5, @from.grips.get(@limb).at)
+      and not @to.torso.center.is_within(millimeters / 5, @from.torso.center)
+      and @to.torso.center.is_within(millimeters * 145 / 100, @from.torso.center))
+
+  @limb.is_hand
+    and not figure.reaches(@from.torso, @limb, @target().at)
+    and not @target().at.is_within(figure.share(least_flight), @source().at)
+    and not @flies_within(figure.share(least_flight))
+    and @flies_within(figure.share(most_flight))
+}
+
+pub fn Move.flies_within(self, distance: Int) -> Bool {
+  @to.torso.center.is_within(distance, @from.torso.center)
+}
+
 fn Move.is_allowed(self, figure: Figure, holds: [Hold]) -> Bool {
-  (@style == :swing or @shifts_one_limb())
+  (if @style == :swing { @is_fair_swing(figure) } else { @shifts_one_limb() })
     and @from.is_in_reach(figure)
     and @to.is_in_reach(figure)
     and @to.is_on(holds)
@@ -66,6 +93,8 @@ pub type Climb {
 }
   // Outside marked swings, exactly three limbs stay on their holds while the fourth moves.
   claim every move in @moves { move.style == :swing or move.shifts_one_limb() }
+  // Marking a move as a swing doesn't let it go any distance, or nowhere.
+  claim every move in @moves { move.style != :swing or move.is_fair_swing(@figure) }
   // No limb is stretched beyond its length.
   claim @start.is_in_reach(@figure)
   claim every move in @moves {
@@ -110,6 +139,7 @@ pub fn Climb.of(figure: Figure, holds: [Hold], start: Stance, proposed: [Move]) 
 spec fn may_follow(climb: Climb, move: Move) -> Bool {
   move.from == (climb.moves.last()?.to else climb.start)
     and (move.style == :swing or move.shifts_one_limb())
+    and (move.style != :swing or move.is_fair_swing(climb.figure))
     and move.to.is_in_reach(climb.figure)
     and move.to.is_on(climb.holds)
 }

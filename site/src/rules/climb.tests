@@ -11,6 +11,7 @@ const holds: List<Hold> = [
   Hold { id: 7, at: Point { x: 300, y: 1700 } },  // These are on top of hold 1, or nearly.
   Hold { id: 8, at: Point { x: 300, y: 1750 } },
   Hold { id: 9, at: Point { x: 300, y: 1751 } },
+  Hold { id: 10, at: Point { x: 190, y: 1800 } },
 ]
 
 fn stance(left_hand: Int, right_hand: Int, left_foot: Int, right_foot: Int) -> Stance {
@@ -38,9 +39,41 @@ test "a hand may go to the very end of its reach, and no further" {
   expect accepted([right_hand_to(stance(0, 5, 2, 3), style: :swing)]) == 0
 }
 
+fn raised(from: Stance, rise: Int) -> Stance {
+  Stance {
+    torso: Torso { center: from.torso.center.plus(Point { y: rise }) },
+    grips: each_limb(limb => Hold {
+      id: 100 + Int(limb),
+      at: from.grips.get(limb).at.plus(Point { y: rise }),
+    }),
+    station: 0,
+  }
+}
+
+fn is_accepted(from: Stance, to: Stance, limb: Limb = :right_hand, style: Style = :swing) -> Bool {
+  on_wall = holds + Limb.all.map(it => to.grips.get(it))
+  Climb.of(climber, on_wall, from, [Move { from, to, limb, style }])?.moves.size == 1
+}
+
 test "two limbs move at once only in a swing" {
   expect accepted([right_hand_to(stance(0, 4, 6, 3))]) == 0
-  expect accepted([right_hand_to(stance(0, 4, 6, 3), style: :swing)]) == 1
+  expect is_accepted(start, raised(start, 1000))
+  expect not is_accepted(start, raised(start, 1000), style: :steady)
+}
+
+test "a swing carries a climber of two meters more than 40 cm, and no more than 290" {
+  high = stance(0, 4, 2, 3)
+  expect [0, 400, 401, 2900, 2901].map(rise => is_accepted(start, raised(high, rise)))
+    == [false, false, true, true, false]
+}
+
+test "a swing is caught by a hand, which goes more than 40 cm to a grip that it couldn't reach" {
+  expect not is_accepted(start, raised(start, 2000), limb: :right_foot)
+  expect not is_accepted(start, raised(start, 531)) and is_accepted(start, raised(start, 532))
+
+  high = stance(0, 4, 2, 3)
+  low = stance(0, 10, 2, 3)
+  expect not is_accepted(high, raised(low, 840)) and is_accepted(high, raised(low, 841))
 }
 
 test "the limb that's named has to be the one that moves" {

@@ -141,16 +141,19 @@ fn step_cost(skipped: Size?, grips: Limbs<Hold>) -> Int {
   if posture.has_match(grips) { plain + Cost.matching.points } else { plain }
 }
 
-fn Search.try_swing(edit self, parent: Size, to: Stance) {
+fn Search.try_swing(edit self, parent: Size, landing: Stance) {
   node = @nodes[parent]
   from = node.stance
+  if landing.station < from.station + least_gain { return }
+  if not @is_cheaper(landing.grips, node.cost + Cost.flicked_swing.points) { return }
+
+  // A swing onto a goal's grips ends in the goal's stance, so that's the one to measure.
+  to = @goal_on(landing.grips)?.1 else landing
   limb: Limb = if to.torso.center.x < from.torso.center.x { :left_hand } else { :right_hand }
-  if to.station < from.station + least_gain or to.grips.get(limb) == from.grips.get(limb) { return }
-  if not @is_cheaper(to.grips, node.cost + Cost.flicked_swing.points) { return }
-  if not @guide.can_swing(from, to) { return }
+  if not @guide.can_swing(Move { from, to, limb, style: :swing }) { return }
 
   kind: Cost = if @guide.is_flicked(from, to) { :flicked_swing } else { :made_up_swing }
-  cost = node.cost + kind.points + (to.station - from.station)
+  cost = node.cost + kind.points + (landing.station - from.station)
   if @is_cheaper(to.grips, cost) {
     @add(Node { ..node, stance: to, cost, origin: :after(parent, limb, :swing) })
   }
@@ -164,10 +167,14 @@ fn Search.is_cheaper(self, grips: Limbs<Hold>, cost: Int) -> Bool {
   cost < (@cheapest.get(key_of(grips)) else Int.max_value())
 }
 
+fn Search.goal_on(self, grips: Limbs<Hold>) -> (Size, Stance)? {
+  @goals.first_where(((_, goal)) => goal.grips == grips)
+}
+
 fn Search.add(edit self, take node: Node) {
   index = @nodes.size
   @cheapest[key_of(node.stance.grips)] = node.cost
-  if @goals.first_where(((_, goal)) => goal.grips == node.stance.grips) is some((at, goal)) {
+  if @goal_on(node.stance.grips) is some((at, goal)) {
     // A source has to stay as it is, since the move before it ends there.
     if node.origin is :after(_, _, _) { node.stance = goal }
     @offer(node.cost + max(at - node.pointer, 0) * Cost.skipped_move.points, index, :rejoined(at))

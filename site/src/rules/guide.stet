@@ -27,18 +27,17 @@ fn carried_over(stance: Stance, track: Track, figure: Figure, by_id: Map<Size, H
   Stance { ..try posture.fit(figure, track, grips, stance.station), station: stance.station }
 }
 
-// The original move at `index`, if it can still be made.
-pub fn Guide.move(self, index: Size) -> Move? {
-  original = try @moves.get(index)
-  move = Move { ..original, from: try @stances[index], to: try @stances[index + 1] }
-  if not move.target().is_apart_from(move.source()) { return none }
-  if move.style == :swing and not @can_swing(move.from, move.to) { none } else { move }
+// The original move at `index`, if it can still be made. `from` has that move's first grips.
+pub fn Guide.move(self, index: Size, from: Stance) -> Move? {
+  move = Move { ..try @moves.get(index), from, to: try @stances[index + 1] }
+  can_be_made = if move.style == :swing { @can_swing(move) } else { move.shifts_one_limb() }
+  if can_be_made { move } else { none }
 }
 
 // A swing that the line asked for may be far longer than one that's made up to cross a gap.
-pub fn Guide.can_swing(self, from: Stance, to: Stance) -> Bool {
-  limit = @figure.share(if @is_flicked(from, to) { 1450 } else { 750 })
-  to.torso.center.is_within(limit, from.torso.center)
+pub fn Guide.can_swing(self, move: Move) -> Bool {
+  move.is_fair_swing(@figure)
+    and (move.flies_within(@figure.share(750)) or @is_flicked(move.from, move.to))
 }
 
 pub fn Guide.is_flicked(self, from: Stance, to: Stance) -> Bool {

@@ -24,7 +24,10 @@ pub fn Reach.is_comfortable(self, hold: Hold) -> Bool {
 }
 
 // `reasons` has the reach that each hold was made for.
-pub type Rock { pub readonly holds: List<Hold> = [], reasons: List<Reach> = [] }
+pub type Rock {
+  pub readonly holds: List<Hold> = [],
+  reasons: ProofOnly<List<Reach>> = proof_only([]),
+}
   claim @reasons.size == @holds.size and every i, hold in @holds { hold.id == i }
   // When a hold was added, none of the older ones was within comfortable reach.
   claim every newer, reach in @reasons {
@@ -46,6 +49,6 @@ pub fn Rock.hold_for(edit self, reach: Reach) -> Hold {
 
   hold = Hold { id: @holds.size, at: reach.spot }
   @holds.push(hold)
-  @reasons.push(reach)
+  @reasons = proof_only(@reasons + [reach])
   hold
 }

@@ -92,7 +92,13 @@ fn Setter.swing(edit self, from: Stance) -> Move? {
   if flight.length() < @figure.share(shortest_swing) { return none }
 
   leader: Limb = if flight.x < 0 { :left_hand } else { :right_hand }
-  Move { from, to: @stance_at(station, from.tips(), leader), limb: leader, style: :swing }
+  untouched = @rock
+  move = Move { from, to: @stance_at(station, from.tips(), leader), limb: leader, style: :swing }
+  if move.is_fair_swing(@figure) { return move }
+
+  // A flick that curls back can end on a grip that's near, and then its holds aren't wanted.
+  @rock = untouched
+  none
 }
 
 // Finds a hold for every limb at once. The leading hand and the opposite foot go highest.

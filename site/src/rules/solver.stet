@@ -44,8 +44,8 @@ fn moves_from(start: Stance, route: Guide) -> List<Move> {
       :further => continue
       :rejoined(index) => {
         next_goal = index + 1
-        while route.move(next_goal - 1) is some(move) {
-          moves.push(Move { ..move, from: moves.last()?.to else start })
+        while route.move(next_goal - 1, moves.last()?.to else start) is some(move) {
+          moves.push(move)
           next_goal += 1
         }
 

@@ -60,6 +60,34 @@ test "a swing whose grip has gone is caught on another" {
   expect route.is_topped_by(found) and swings(found) == 3
 }
 
+test "a swing whose grip has been dragged back to the hand is caught on another" {
+  route = route_for(straight_up(flick))
+  swing = route.original.moves[0]
+  var holds = copy route.original.holds
+  holds[swing.target().id].at = swing.source().at
+  found = solve(route.original, route.way, route.original.figure, holds)
+  expect route.is_topped_by(found) and swings(found) == 3
+  expect found?.moves.all(move => move.style != :swing or move.distance() > 1000) == true
+}
+
+fn expect_short_swings(gap: Int, height: Height) {
+  found = route_for(straight_up(brisk), height).with_gap(gap) else panic("there's a way to start")
+  for move in found.moves {
+    expect move.from.torso.center.distance_to(move.to.torso.center) <= height * 15 / 2
+  }
+}
+
+test "a swing that the line didn't ask for carries the body 3/4 of its height at most" (
+  gap: u8,
+  height: Height,
+) {
+  expect_short_swings(500 + 6 * Int(gap), height)
+}
+
+test "that holds when the swing lands in one of the route's own stances" {
+  expect_short_swings(770, 146)
+}
+
 test "with no holds near the ground, there's no climb" {
   expect route_for(straight_up(brisk)).keeping(hold => hold.at.y > 2000) is none
 }
