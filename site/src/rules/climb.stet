@@ -16,7 +16,11 @@ pub data Hold { key id: Size, at: Point }
 // The climber at rest, with every limb on a hold. `station` says how far along the line that is.
 pub data Stance { torso: Torso, grips: Limbs<Hold>, station: Size }
 
-pub fn Stance.tips(self) -> Limbs<Point> { each_limb(limb => @grips.get(limb).at) }
+pub fn Stance.tips(self) -> Limbs<Point> {
+  claim every limb: Limb { result.get(limb) == @grips.get(limb).at }
+
+  each_limb(limb => @grips.get(limb).at)
+}
 
 pub fn Stance.is_in_reach(self, figure: Figure) -> Bool {
   claim result == every limb: Limb { figure.reaches(@torso, limb, @grips.get(limb).at) }

@@ -45,6 +45,8 @@ pub data Torso { center: Point, lean: Int = 0 }
 
 // The point that's `right` across the body from its center, and `up` along the spine.
 pub fn Torso.point_at(self, right: Int, up: Int) -> Point {
+  claim if @lean == 0 { result == Point { x: @center.x + right, y: @center.y + up } }
+
   cosine = (1_000_000 - @lean * @lean).isqrt()
   @center.plus(
     Point { x: right * cosine + up * @lean, y: up * cosine - right * @lean }.scaled(1, 1000)
@@ -52,6 +54,9 @@ pub fn Torso.point_at(self, right: Int, up: Int) -> Point {
 }
 
 pub fn Torso.toward(self, other: Torso, part: Int, whole: Int) -> Torso {
+  claim if part == 0 { result == self }
+  claim if part == whole { result == other }
+
   Torso {
     center: @center.toward(other.center, part, whole),
     lean: @lean + (other.lean - @lean) * part / whole,
@@ -65,6 +70,8 @@ pub fn Figure.share(self, thousandths: Int) -> Int { @height * thousandths / 100
 
 // From the shoulder to the grip, or from the hip to the toes.
 pub fn Figure.length(self, limb: Limb) -> Int {
+  claim result == 10 * @height * (if limb is :left_hand | :right_hand { 38 } else { 49 }) / 100
+
   @share(if limb.is_hand { 380 } else { 490 })
 }
 

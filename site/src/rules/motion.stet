@@ -17,6 +17,10 @@ pub fn pose_during(climb: Climb, index: Size, progress: F64) -> Pose {
     }
   }
 
+  // Every limb starts and ends on its holds, including the one that moves, and even in a swing.
+  claim if progress == 0.0 { result.tips == move.from.tips() }
+  claim if progress == 1.0 { result.tips == move.to.tips() }
+
   current = climb.moves[index]
   if current.style == :swing {
     swinging(climb.figure, current, progress)
@@ -32,9 +36,26 @@ pub fn pose_at_finish(climb: Climb) -> Pose {
 }
 
 fn stepping(figure: Figure, move: Move, progress: F64) -> Pose {
+  proved require move.from.is_in_reach(figure), move.to.is_in_reach(figure), move.shifts_one_limb()
+  claim result.figure == figure
+  claim every limb: Limb {
+    limb == move.limb or result.tips.get(limb) == move.from.grips.get(limb).at
+  }
+
+  claim if progress == 0.0 { result.tips == move.from.tips() }
+
+  claim if progress == 1.0 {
+    result.torso == move.to.torso and result.tips == move.to.tips()
+  }
+
   // The weight shifts onto the other side while the limb is in the air, if there's slack for it.
   plain = move.from.torso.toward(move.to.torso, eased(progress, 0.0, 1.0), 1000)
   sway = Point { x: -move.limb.side * figure.share(18) }.scaled(arch(progress, 0.0, 1.0), 1000)
+  prove if progress == 1.0 { plain == move.to.torso and sway == Point {} }
+  prove every limb: Limb {
+    limb == move.limb or figure.reaches(move.to.torso, limb, move.from.grips.get(limb).at)
+  }
+
   torso = as_far_as_held(figure, move, plain, Torso { ..plain, center: plain.center.plus(sway) })
 
   bow = Point { x: move.limb.side * move.distance() / 7 }.scaled(arch(progress, 0.05, 0.9), 1000)
@@ -46,6 +67,8 @@ fn stepping(figure: Figure, move: Move, progress: F64) -> Pose {
 // still reach their holds. If there's none, the torso stays where the move began.
 fn as_far_as_held(figure: Figure, move: Move, plain: Torso, bold: Torso) -> Torso {
   claim result == move.from.torso or keeps_hold(figure, move, result)
+  claim if keeps_hold(figure, move, bold) { result == bold }
+  claim if plain == bold == move.from.torso { result == bold }
 
   for eighths in reverse 0..=8 {
     torso = plain.toward(bold, eighths, 8)
@@ -56,6 +79,10 @@ fn as_far_as_held(figure: Figure, move: Move, plain: Torso, bold: Torso) -> Tors
 }
 
 fn keeps_hold(figure: Figure, move: Move, torso: Torso) -> Bool {
+  claim result == every limb: Limb {
+    limb == move.limb or figure.reaches(torso, limb, move.from.grips.get(limb).at)
+  }
+
   Limb.all.all(
     limb => limb == move.limb or figure.reaches(torso, limb, move.from.grips.get(limb).at)
   )
@@ -67,6 +94,11 @@ const launch = 0.25
 const catch_moment = 0.55
 
 fn swinging(figure: Figure, move: Move, progress: F64) -> Pose {
+  proved require move.from.is_in_reach(figure), move.to.is_in_reach(figure)
+  claim result.figure == figure
+  claim if progress == 0.0 { result.tips == move.from.tips() }
+  claim if progress == 1.0 { result.tips == move.to.tips() }
+
   torso = swinging_torso(figure, move, progress)
   figure.pose(torso, each_limb(limb => {
     (from, to) = (move.from.grips.get(limb).at, move.to.grips.get(limb).at)
@@ -81,6 +113,9 @@ fn swinging(figure: Figure, move: Move, progress: F64) -> Pose {
 }
 
 fn swinging_torso(figure: Figure, move: Move, progress: F64) -> Torso {
+  claim if progress == 0.0 { result == move.from.torso }
+  claim if progress == 1.0 { result == move.to.torso }
+
   from = move.from.torso
   flight = move.to.torso.center.minus(from.center)
 
@@ -98,17 +133,20 @@ fn swinging_torso(figure: Figure, move: Move, progress: F64) -> Torso {
     Torso { ..flying, center: flying.center.plus(dip) }
   } else {
     since = (progress - catch_moment) / (1.0 - catch_moment)
-    tilt = F64(trail) * (1.0 - since) * (2.5 * pi * since).cos()
-    hanging(figure, move, tilt.to_int_clamped())
+    tilt = (F64(trail) * (2.5 * pi * since).cos()).to_int_clamped()
+    hanging(figure, move, tilt * (1000 - thousandths(progress, catch_moment, 1.0)) / 1000)
   }
 }
 
 // The landing's torso, turned about the grip. The arm that caught keeps its length.
 fn hanging(figure: Figure, move: Move, tilt: Int) -> Torso {
+  claim if tilt == 0 { result == move.to.torso }
+
   grip = move.target().at
   shoulder = figure.joint(move.to.torso, move.limb).minus(grip)
   swung = Torso { center: grip, lean: tilt }.point_at(shoulder.x, shoulder.y)
-  lean = (move.to.torso.lean + tilt).clamp(-800, 800)
+  prove if tilt == 0 { swung == figure.joint(move.to.torso, move.limb) }
+  lean = move.to.torso.lean + tilt
   Torso { center: swung.minus(figure.joint(Torso { center: Point {}, lean }, move.limb)), lean }
 }
 
@@ -121,14 +159,27 @@ fn flung(figure: Figure, torso: Torso, limb: Limb) -> Point {
   }
 }
 
-// Rises smoothly from 0 to 1000 as `progress` goes from `start` to `end`.
+// Rises steadily from 0 to 1000 as `progress` goes from `start` to `end`.
+fn thousandths(progress: F64, start: F64, end: F64) -> Int {
+  claim if progress <= start { result == 0 } else if progress >= end { result == 1000 }
+
+  if progress <= start { return 0 }
+  if progress >= end { return 1000 }
+  (1000.0 * (progress - start) / (end - start)).round().to_int_clamped()
+}
+
+// The same, but it starts and stops smoothly.
 fn eased(progress: F64, start: F64, end: F64) -> Int {
-  part = ((progress - start) / (end - start)).clamp(0.0, 1.0)
-  (1000.0 * part * part * (3.0 - 2.0 * part)).round().to_int_clamped()
+  claim if progress <= start { result == 0 } else if progress >= end { result == 1000 }
+
+  part = thousandths(progress, start, end)
+  part * part * (3000 - 2 * part) / 1_000_000
 }
 
 // Rises from 0 to 1000 and falls back as `progress` goes from `start` to `end`.
 fn arch(progress: F64, start: F64, end: F64) -> Int {
+  claim if progress <= start or progress >= end { result == 0 }
+
   part = eased(progress, start, end)
   4 * part * (1000 - part) / 1000
 }

@@ -24,6 +24,18 @@ test "a move starts and ends on its holds, and the body never jumps on the way" 
   }
 }
 
+test "the fourth limb travels from one hold to the other, and doesn't jump there" (
+  seed: u16,
+  height: Height,
+) {
+  route = doodled(seed, height) else return
+  for index, move in route.moves {
+    if move.style == :swing { continue }
+    tips = List.filled_by(21, i => pose_during(route, index, F64(i) / 20.0).tips.get(move.limb))
+    for i in 1..tips.size { expect tips[i].is_within(move.distance() / 8, tips[i - 1]) }
+  }
+}
+
 test "halfway through a step, the fourth limb is off both its holds" (seed: u16, height: Height) {
   route = doodled(seed, height) else return
   for index, move in route.moves {

@@ -26,6 +26,9 @@ pub fn Point.with_length(self, length: Int) -> Point { @scaled(length, max(@leng
 
 // The point that's `part` out of `whole` of the way to `other`.
 pub fn Point.toward(self, other: Point, part: Int, whole: Int) -> Point {
+  claim if part == 0 { result == self }
+  claim if part == whole { result == other }
+
   @plus(other.minus(self).scaled(part, whole))
 }
 

@@ -133,6 +133,10 @@ test "whatever is done to the holds, every move that the solver proposes keeps t
   expect found.moves == moves_from(found.start, Guide.of(route.original, route.way, climber, holds))
   expect found.stances().all(stance => comfort.is_bearable(climber, stance))
   expect_no_jumps(found)
+  for index, move in found.moves {
+    tip = motion.pose_during(found, index, 0.5).tips.get(move.limb)
+    expect move.style == :swing or (tip != move.source().at and tip != move.target().at)
+  }
 }
 
 // In a tenth of a step, the torso goes no more than a fifth of the way, give or take its sway.
