@@ -6,7 +6,8 @@ import ./point { Point }
 // A limb that goes no further than this, in millimeters, isn't seen to move.
 const least_move = 50
 
-// How far a swing may go, in thousandths of the climber's height.
+// How far a delicate move and a swing may go, in thousandths of the climber's height.
+pub const close_range = 300
 const least_flight = 200
 const most_flight = 1450
 
@@ -59,6 +60,13 @@ pub fn Move.shifts_one_limb(self) -> Bool {
   @target().is_apart_from(@source()) and @to.grips == @from.grips.replacing(@limb, @target())
 }
 
+// Whether the limb goes no more than three tenths of the climber's height.
+pub fn Move.is_close(self, figure: Figure) -> Bool {
+  claim result == @to.grips.get(@limb).at.is_within(3 * figure.height, @from.grips.get(@limb).at)
+
+  @target().at.is_within(figure.share(close_range), @source().at)
+}
+
 // Whether a hand catches a grip that was out of its reach. That hand and the body each go more than
 // a fifth of the climber's height, and the body goes no more than 1.45 times that height.
 pub fn Move.is_fair_swing(self, figure: Figure) -> Bool {
@@ -84,6 +92,7 @@ pub fn Move.flies_within(self, distance: Int) -> Bool {
 
 fn Move.is_allowed(self, figure: Figure, holds: [Hold]) -> Bool {
   (if @style == :swing { @is_fair_swing(figure) } else { @shifts_one_limb() })
+    and (@style != :delicate or @is_close(figure))
     and @from.is_in_reach(figure)
     and @to.is_in_reach(figure)
     and @to.is_on(holds)
@@ -99,6 +108,8 @@ pub type Climb {
   claim every move in @moves { move.style == :swing or move.shifts_one_limb() }
   // Marking a move as a swing doesn't let it go any distance, or nowhere.
   claim every move in @moves { move.style != :swing or move.is_fair_swing(@figure) }
+  // A move that's marked as delicate is a close one.
+  claim every move in @moves { move.style != :delicate or move.is_close(@figure) }
   // No limb is stretched beyond its length.
   claim @start.is_in_reach(@figure)
   claim every move in @moves {
@@ -144,6 +155,7 @@ spec fn may_follow(climb: Climb, move: Move) -> Bool {
   move.from == (climb.moves.last()?.to else climb.start)
     and (move.style == :swing or move.shifts_one_limb())
     and (move.style != :swing or move.is_fair_swing(climb.figure))
+    and (move.style != :delicate or move.is_close(climb.figure))
     and move.to.is_in_reach(climb.figure)
     and move.to.is_on(climb.holds)
 }

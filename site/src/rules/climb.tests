@@ -12,6 +12,8 @@ const holds: List<Hold> = [
   Hold { id: 8, at: Point { x: 300, y: 1750 } },
   Hold { id: 9, at: Point { x: 300, y: 1751 } },
   Hold { id: 10, at: Point { x: 190, y: 1800 } },
+  Hold { id: 11, at: Point { x: 300, y: 1100 } },  // This is 60 cm below hold 1.
+  Hold { id: 12, at: Point { x: 300, y: 1099 } },
 ]
 
 fn stance(left_hand: Int, right_hand: Int, left_foot: Int, right_foot: Int) -> Stance {
@@ -83,6 +85,12 @@ test "the limb that's named has to be the one that moves" {
 
 test "a limb has to go more than 5 cm, and not just to another hold" {
   expect [7, 8, 9].map(id => accepted([right_hand_to(stance(0, id, 2, 3))]) else -1) == [0, 0, 1]
+}
+
+test "a delicate move goes 60 cm at most, for a climber of two meters" {
+  expect accepted([right_hand_to(stance(0, 11, 2, 3), style: :delicate)]) == 1
+  expect accepted([right_hand_to(stance(0, 12, 2, 3), style: :delicate)]) == 0
+  expect accepted([right_hand_to(stance(0, 12, 2, 3))]) == 1
 }
 
 test "a move starts where the last one ended" {

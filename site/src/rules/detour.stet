@@ -129,7 +129,7 @@ fn Search.try_step(edit self, parent: Size, limb: Limb, hold: Hold) {
     return
   }
 
-  style = @guide.track.step_style(stance.station)
+  style = @guide.track.step(@guide.figure, node.stance, stance, limb).style
   pointer = node.pointer + (skipped.map(count => count + 1) else 0)
   @add(Node { stance, cost, pointer, origin: :after(parent, limb, style) })
 }

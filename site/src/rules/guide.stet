@@ -30,8 +30,11 @@ fn carried_over(stance: Stance, track: Track, figure: Figure, by_id: Map<Size, H
 // The original move at `index`, if it can still be made. `from` has that move's first grips.
 pub fn Guide.move(self, index: Size, from: Stance) -> Move? {
   move = Move { ..try @moves.get(index), from, to: try @stances[index + 1] }
-  can_be_made = if move.style == :swing { @can_swing(move) } else { move.shifts_one_limb() }
-  if can_be_made { move } else { none }
+  if move.style == :swing {
+    return if @can_swing(move) { move } else { none }
+  }
+
+  if move.shifts_one_limb() { @track.step(@figure, from, move.to, move.limb) } else { none }
 }
 
 // A swing that the line asked for may be far longer than one that's made up to cross a gap.

@@ -46,7 +46,7 @@ fn Setter.step(edit self, from: Stance, last_moved: Limb?) -> Move {
   taken = Limb.all.map(other => from.grips.get(other))
   hold = @grip(torso, limb, from.grips.get(limb).at, @wish(limb, station), taken)
   to = Stance { torso, grips: from.grips.replacing(limb, hold), station }
-  Move { from, to, limb, style: @track.step_style(station) }
+  @track.step(@figure, from, to, limb)
 }
 
 // A limb that's stopping the torso goes first. Otherwise hands and feet tend to take turns.

@@ -111,6 +111,19 @@ test "a hold that's dragged onto a limb's last one, or nearly, makes no move tha
   }
 }
 
+test "a delicate move that a drag has stretched is still made, but isn't called delicate" {
+  route = route_for(straight_up(slow))
+  index = route.original.moves.find_where(move => move.limb == :left_hand and move.to.station > 40)
+    else panic("the left hand never moves")
+  move = route.original.moves[index]
+  var holds = copy route.original.holds
+  holds[move.target().id].at = move.source().at.plus(Point { x: -300, y: 420 })
+  found = solve(route.original, route.way, route.original.figure, holds) else panic("no start")
+  stretched = found.moves[index]
+  expect route.is_topped_by(found) and stretched.target().id == move.target().id
+  expect move.style == :delicate and stretched.style == :steady and stretched.distance() == 516
+}
+
 data Meddling { hold: u8, x: i8, y: i8, is_removed: Bool }
 
 test "whatever is done to the holds, every move that the solver proposes keeps the rules" (

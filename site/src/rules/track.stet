@@ -1,7 +1,7 @@
 // The way that the climber's torso goes. That's the line, brought down to the ground and kept far
 // enough from the edges for every limb to find rock.
-import ./climb { Style }
-import ./figure { Figure, Torso }
+import ./climb { Move, Stance, Style }
+import ./figure { Figure, Limb, Torso }
 import ./line { Mark, Speed }
 import ./point { Point }
 
@@ -38,9 +38,19 @@ pub fn Track.place(self, station: Int) -> Point { @point(station).at }
 pub fn Track.speed(self, station: Int) -> Speed { @point(station).speed }
 pub fn Track.style(self, station: Int) -> Style { line.style_for(@speed(station)) }
 
-// The style of a move of one limb, which is never a swing, however fast the line was drawn.
-pub fn Track.step_style(self, station: Int) -> Style {
-  if @style(station) == :delicate { :delicate } else { :steady }
+// A move of one limb, which is never a swing, however fast the line was drawn. It's delicate if
+// it's close, and the line is slow where it ends.
+pub fn Track.step(self, figure: Figure, from: Stance, to: Stance, limb: Limb) -> Move {
+  claim result.from == from and result.to == to and result.limb == limb
+  claim result.style
+    == if @speed(to.station) <= 27 and result.is_close(figure) { :delicate } else { :steady }
+
+  move = Move { from, to, limb, style: :delicate }
+  if @style(to.station) == :delicate and move.is_close(figure) {
+    move
+  } else {
+    Move { ..move, style: :steady }
+  }
 }
 
 // The torso leans a little into the way that the line is going.
