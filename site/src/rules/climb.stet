@@ -90,7 +90,7 @@ pub fn Move.flies_within(self, distance: Int) -> Bool {
   @to.torso.center.is_within(distance, @from.torso.center)
 }
 
-fn Move.is_allowed(self, figure: Figure, holds: [Hold]) -> Bool {
+pub fn Move.is_allowed(self, figure: Figure, holds: [Hold]) -> Bool {
   (if @style == :swing { @is_fair_swing(figure) } else { @shifts_one_limb() })
     and (@style != :delicate or @is_close(figure))
     and @from.is_in_reach(figure)

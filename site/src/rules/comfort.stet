@@ -12,8 +12,11 @@ pub table Ease | longest: Int | shortest: Int | inward: Int | hand_drop: Int | f
 }
 
 pub fn Ease.allows(self, figure: Figure, torso: Torso, limb: Limb, place: Point) -> Bool {
-  length = figure.length(limb)
-  joint = figure.joint(torso, limb)
+  @allows_from(figure.joint(torso, limb), figure.length(limb), limb, place)
+}
+
+// This spares a caller with many places to try from finding the joint for each.
+pub fn Ease.allows_from(self, joint: Point, length: Int, limb: Limb, place: Point) -> Bool {
   outward = 100 * (place.x - joint.x) * limb.side
   drop = 100 * (joint.y - place.y)
 

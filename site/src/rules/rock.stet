@@ -1,15 +1,15 @@
 // The wall while a route is being set. This is the only place where a hold is made.
 import ./climb { Hold }
 import ./comfort { Ease }
-import ./figure { Figure, Limb, Torso }
+import ./figure { Figure, Limb }
 import ./point { Point }
 
-// A limb that needs a hold. It's leaving `from`, and would like one at `spot`. The other limbs are
-// on `taken`.
+// A limb that needs a hold. It's leaving `from`, and would like one at `spot`. Its shoulder or hip
+// will then be at `joint`, and the other limbs are on `taken`.
 pub data Reach {
   figure: Figure,
-  torso: Torso,
   limb: Limb,
+  joint: Point,
   from: Point,
   spot: Point,
   taken: List<Hold>,
@@ -20,7 +20,7 @@ pub data Reach {
 pub fn Reach.is_comfortable(self, hold: Hold) -> Bool {
   not @taken.has(hold)
     and hold.at.minus(@from).dot(@spot.minus(@from)) > 0
-    and Ease.comfortable.allows(@figure, @torso, @limb, hold.at)
+    and Ease.comfortable.allows_from(@joint, @figure.length(@limb), @limb, hold.at)
 }
 
 // `reasons` has the reach that each hold was made for.

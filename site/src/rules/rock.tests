@@ -2,8 +2,8 @@
 fn reach_for(x: Int, y: Int, taken: List<Hold> = []) -> Reach {
   Reach {
     figure: Figure { height: 200 },
-    torso: Torso { center: Point {} },
     limb: :right_hand,
+    joint: Point { x: 190, y: 280 },
     from: Point { x: 190, y: 300 },
     spot: Point { x, y },
     taken,

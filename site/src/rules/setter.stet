@@ -1,6 +1,6 @@
 // Sets a route on a blank wall. The torso moves along the track a little at a time, and whichever
 // limb has been left furthest behind gets a hold ahead of it.
-import ./climb { Climb, Hold, Move, Stance }
+import ./climb { Climb, Hold, Move, Stance, close_range }
 import ./comfort { Ease }
 import ./figure { Figure, Limb, Limbs, Torso, each_limb }
 import ./line
@@ -15,53 +15,104 @@ const longest_stride = 400
 const shortest_swing = 550
 const longest_swing = 1300
 
-type Setter { track: Track, figure: Figure, rock: Rock = Rock() }
+type Setter { track: Track, figure: Figure }
+
+// A move, and the wall as it will be if the move is made. One that's dropped leaves no holds
+// behind.
+data Attempt { move: Move, rock: Rock }
 
 pub fn set_route(track: Track, figure: Figure) -> Climb {
-  var setter = Setter { track, figure }
-  start = setter.stance_at(0, each_limb(_ => Point { x: track.place(0).x }), leader: :left_hand)
+  setter = Setter { track, figure }
+  var rock = Rock()
+  start = setter.stance_at(
+    edit rock,
+    0,
+    each_limb(_ => Point { x: track.place(0).x }),
+    leader: :left_hand,
+  )
 
   // The limit is never reached in practice. It's there so that no line can hang the page.
   var moves = List<Move>(), stance = start
   while stance.station < track.top() and moves.size < 4 * track.top() {
-    move = setter.swing(stance) else setter.step(stance, moves.last()?.limb)
-    stance = move.to
-    moves.push(move)
+    next = setter.swing(rock, stance) else setter.step(rock, stance, moves.last()?.limb) else break
+    rock = next.rock
+    stance = next.move.to
+    moves.push(next.move)
   }
 
-  Climb.of(figure, setter.rock.holds, start, moves) else panic("the first stance is out of reach")
+  Climb.of(figure, rock.holds, start, moves) else panic("the first stance is out of reach")
 }
 
-// Moves one limb, and takes the torso as far along as the other three allow.
-fn Setter.step(edit self, from: Stance, last_moved: Limb?) -> Move {
-  limb = @next_limb(from, last_moved)
-  furthest = min(from.station + @stations(@stride(from.station) / 4) + 1, @track.top())
+// Moves the most urgent limb, and takes the torso as far along as the other three allow. Where the
+// line is slow, a shorter way or another limb is tried if that move isn't close. If each of them
+// has to reuse a hold that's further off, the first stands.
+fn Setter.step(self, rock: Rock, from: Stance, last_moved: Limb?) -> Attempt? {
+  var first: Attempt? = none
+  for rank, limb in @by_urgency(from, last_moved) {
+    furthest = @furthest(from, limb)
+
+    // Every choice but the first has to make headway, or two limbs could take turns for ever.
+    nearest = if rank == 0 { min(from.station + 1, furthest) } else { from.station + 1 }
+    for station in reverse nearest..=furthest {
+      attempt = @step_to(copy rock, from, limb, station) else continue
+      if attempt.move.style == :delicate or @track.style(station) != :delicate { return attempt }
+      if first is none { first = attempt }
+    }
+  }
+
+  first
+}
+
+// The last station that the torso can get to while that limb moves.
+fn Setter.furthest(self, from: Stance, limb: Limb) -> Size {
+  limit = min(from.station + @stations(@stride(from.station) / 4) + 1, @track.top())
   var station = from.station
-  while station < furthest
+  while station < limit
       and Limb.all.all(other => other == limb or @can_keep(from, other, station + 1)) {
     station += 1
   }
 
-  torso = @track.torso(station)
-  taken = Limb.all.map(other => from.grips.get(other))
-  hold = @grip(torso, limb, from.grips.get(limb).at, @wish(limb, station), taken)
+  station
+}
+
+fn Setter.step_to(self, take rock: Rock, from: Stance, limb: Limb, station: Size) -> Attempt? {
+  (torso, source) = (@track.torso(station), from.grips.get(limb).at)
+  range = if @track.style(station) == :delicate {
+    @figure.share(close_range)
+  } else {
+    line.longest_line
+  }
+
+  spot = try spots.spot_near(
+    @wish(limb, station),
+    @figure,
+    torso,
+    limb,
+    rock.holds,
+    source,
+    range: range,
+  )
+  (joint, taken) = (@figure.joint(torso, limb), Limb.all.map(other => from.grips.get(other)))
+  hold = rock.hold_for(Reach { figure: @figure, limb, joint, from: source, spot, taken })
+
   to = Stance { torso, grips: from.grips.replacing(limb, hold), station }
-  @track.step(@figure, from, to, limb)
+  move = @track.step(@figure, from, to, limb)
+  if move.is_allowed(@figure, rock.holds) { Attempt { move, rock } } else { none }
 }
 
 // A limb that's stopping the torso goes first. Otherwise hands and feet tend to take turns.
-fn Setter.next_limb(self, from: Stance, last_moved: Limb?) -> Limb {
-  urgency = each_limb(limb => {
+fn Setter.by_urgency(self, from: Stance, last_moved: Limb?) -> List<Limb> {
+  ease = each_limb(limb => {
     lag = from.grips.get(limb).at.distance_to(@wish(limb, from.station))
     has_turn = last_moved is some(last) and last.is_hand != limb.is_hand
     (
-      not @can_keep(from, limb, from.station + 1),
-      last_moved != limb,
-      if has_turn { lag * 5 / 4 } else { lag },
+      @can_keep(from, limb, from.station + 1),
+      last_moved == limb,
+      -if has_turn { lag * 5 / 4 } else { lag },
     )
   })
 
-  Limb.all.max_by(limb => urgency.get(limb)) else panic("there are four limbs")
+  Limb.all.sorted_by(limb => ease.get(limb))
 }
 
 fn Setter.can_keep(self, stance: Stance, limb: Limb, station: Int) -> Bool {
@@ -80,7 +131,7 @@ fn Setter.wish(self, limb: Limb, station: Int) -> Point {
 }
 
 // A swing, if a flick starts here and goes somewhere. A long flick becomes several equal swings.
-fn Setter.swing(edit self, from: Stance) -> Move? {
+fn Setter.swing(self, before: Rock, from: Stance) -> Attempt? {
   var end = from.station
   while end < @track.top() and @track.style(end + 1) == :swing { end += 1 }
   flick = end - from.station
@@ -92,39 +143,40 @@ fn Setter.swing(edit self, from: Stance) -> Move? {
   if flight.length() < @figure.share(shortest_swing) { return none }
 
   leader: Limb = if flight.x < 0 { :left_hand } else { :right_hand }
-  untouched = @rock
-  move = Move { from, to: @stance_at(station, from.tips(), leader), limb: leader, style: :swing }
-  if move.is_fair_swing(@figure) { return move }
+  var rock = before
+  move = Move {
+    from,
+    to: @stance_at(edit rock, station, from.tips(), leader),
+    limb: leader,
+    style: :swing,
+  }
 
-  // A flick that curls back can end on a grip that's near, and then its holds aren't wanted.
-  @rock = untouched
-  none
+  // A flick that curls back can end on a grip that's too near for a swing.
+  if move.is_allowed(@figure, rock.holds) { Attempt { move, rock } } else { none }
 }
 
 // Finds a hold for every limb at once. The leading hand and the opposite foot go highest.
-fn Setter.stance_at(edit self, station: Size, from: Limbs<Point>, leader: Limb) -> Stance {
+fn Setter.stance_at(
+  self,
+  edit rock: Rock,
+  station: Size,
+  from: Limbs<Point>,
+  leader: Limb,
+) -> Stance {
   torso = @track.torso(station)
   var taken = List<Hold>()
   for limb in Limb.all {
     is_high = (limb.side == leader.side) == limb.is_hand
     lift = Point { y: @figure.share(if is_high { 110 } else { -20 }) }
     wish = comfort.rest_place(@figure, torso, limb).plus(lift)
-    taken.push(@grip(torso, limb, from.get(limb), wish, taken))
+    (joint, source) = (@figure.joint(torso, limb), from.get(limb))
+    spot = spots.spot_near(wish, @figure, torso, limb, rock.holds, source)
+      else panic("a limb's rest place is always comfortable")
+    reach = Reach { figure: @figure, limb, joint, from: source, spot, taken: copy taken }
+    taken.push(rock.hold_for(reach))
   }
 
   Stance { torso, grips: each_limb(limb => taken[Int(limb)]), station }
-}
-
-fn Setter.grip(
-  edit self,
-  torso: Torso,
-  limb: Limb,
-  from: Point,
-  wish: Point,
-  taken: [Hold],
-) -> Hold {
-  spot = spots.spot_near(wish, @figure, torso, limb, @rock.holds)
-  @rock.hold_for(Reach { figure: @figure, torso, limb, from, spot, taken })
 }
 
 // How many stations cover that many thousandths of the climber's height.

@@ -1,6 +1,7 @@
+import ./daydream
 import ./figure { Height }
 import ./line { Mark }
-import ./strokes { Corner, brisk, doodle, flick, scribble, slow, straight_up, stroke }
+import ./strokes { Corner, brisk, doodle, flick, scribble, slow, straight_up, stroke, tangle }
 
 fn route(marks: [Mark], height: Height = 170) -> Climb {
   climber = Figure { height }
@@ -16,6 +17,22 @@ test "a slow line gets close, delicate moves" {
   expect delicate.moves.all(move => move.style == :delicate)
   expect steady.moves.all(move => move.style == :steady)
   expect mean_distance(delicate) < 380 and mean_distance(steady) > 520
+}
+
+test "where a curved line is slow, over nine moves in ten are close and delicate" {
+  for height in [120, 170, 210] {
+    var steps = List<Move>()
+    for seed in 0..40 {
+      for marks in [doodle(seed), daydream.line_for(seed)] {
+        way = Track.of(marks, Figure { height }) else continue
+        moves = set_route(way, Figure { height }).moves
+        steps.extend(moves.filter(move => move.style != :swing and way.speed(move.to.station) < 28))
+      }
+    }
+
+    close = steps.count(move => move.style == :delicate and move.distance() <= 3 * height)
+    expect steps.size > 500 and close > steps.size * 9 / 10
+  }
 }
 
 test "a flick becomes a swing to a grip that's out of reach" {
@@ -71,6 +88,20 @@ fn expect_reuse(route: Climb) {
   expect made == route.holds.size
 }
 
+// Only a hold that's already there can draw a limb further than three tenths of the height.
+fn expect_close_where_slow(route: Climb, way: Track) {
+  var made = 4
+  for move in route.moves {
+    is_slow = move.style != :swing and way.speed(move.to.station) < 28
+    if is_slow and move.style != :delicate {
+      expect move.target().id < made and move.distance() >= 3 * route.figure.height
+    }
+
+    expect move.style != :delicate or is_slow
+    for limb in Limb.all { made = max(made, move.to.grips.get(limb).id + 1) }
+  }
+}
+
 fn expect_good_route(marks: [Mark], height: Height) {
   climber = Figure { height }
   way = Track.of(marks, climber) else return
@@ -83,6 +114,7 @@ fn expect_good_route(marks: [Mark], height: Height) {
     hold => (way.top() + 1).any_below(i => way.place(i).is_within(6 * height + 100, hold.at))
   )
   expect_reuse(set)
+  expect_close_where_slow(set, way)
 }
 
 test "any zigzag is set to its end, with holds near it that are reused where they can be" (
@@ -93,3 +125,11 @@ test "any zigzag is set to its end, with holds near it that are reused where the
 }
 
 test "so is any doodle" (seed: u16, height: Height) { expect_good_route(doodle(seed), height) }
+
+test "so is any tangle" (seed: u16, height: Height) { expect_good_route(tangle(seed), height) }
+
+test "so is a slow bend that leaves a hand low across the body" {
+  for marks in [doodle(1333), doodle(2414), daydream.line_for(1353), tangle(2694)] {
+    expect_good_route(marks, 210)
+  }
+}

@@ -2,6 +2,7 @@
 import ./climb { Hold }
 import ./comfort { Ease }
 import ./figure { Figure, Limb, Torso }
+import ./line
 import ./point { Point }
 
 // Holds that are closer together than this look like one.
@@ -13,25 +14,68 @@ const sidesteps: List<Point> = [
   (-160, -160), (220, 0), (-220, 0),
 ].map(((x, y)) => Point { x, y })
 
-// A comfortable place near `wish`, clear of the other holds if there's room.
-pub fn spot_near(wish: Point, figure: Figure, torso: Torso, limb: Limb, holds: [Hold]) -> Point {
-  rest = comfort.rest_place(figure, torso, limb)
-  aim = wish.plus(scatter(holds.size).scaled(figure.share(38), 100))
+// A comfortable place near `wish`, clear of the other holds if there's room. It's within `range` of
+// where the limb comes `from`, and is none if no such place is found.
+pub fn spot_near(
+  wish: Point,
+  figure: Figure,
+  torso: Torso,
+  limb: Limb,
+  holds: [Hold],
+  from: Point,
+  range: Int = line.longest_line,
+) -> Point? {
+  claim if result is some(spot) { spot.is_within(range, from) }
+
+  (joint, length) = (figure.joint(torso, limb), figure.length(limb))
+  rest = comfort.rest_place(figure, torso, limb).pulled_within(range, from)
+  aim = wish.plus(scatter(holds.size).scaled(figure.share(38), 100)).pulled_within(range, from)
   neighbors = holds.filter(hold => hold.at.is_within(figure.height * 5, rest))
 
-  var places = [rest] + sidesteps.map(step => rest.plus(step))
-  for part in 0..4 {
-    places.extend(sidesteps.map(step => aim.toward(rest, part, 4).plus(step)))
+  // A hand that's low across the body may have to stop short, before its own shoulder is in the
+  // way.
+  for start in [aim, from] {
+    var places = places_between(start, rest)
+    places.retain(
+      place => place.is_within(range, from)
+        and Ease.comfortable.allows_from(joint, length, limb, place)
+    )
+    if best_of(places, aim, neighbors) is some(spot) { return spot }
   }
 
-  places.retain(place => Ease.comfortable.allows(figure, torso, limb, place))
-  places.min_by(place => place.distance_to(aim) + 8 * crowding(place, neighbors))
-    else panic("a limb's rest place is always comfortable")
+  none
+}
+
+fn places_between(start: Point, rest: Point) -> List<Point> {
+  var places = sidesteps.map(step => rest.plus(step))
+  for part in 0..4 {
+    places.extend(sidesteps.map(step => start.toward(rest, part, 4).plus(step)))
+  }
+
+  places
+}
+
+fn best_of(places: [Point], aim: Point, neighbors: [Hold]) -> Point? {
+  claim if result is some(best) { places.has(best) }
+
+  var best: Point? = none, least = Int.max_value()
+  for place in places {
+    // Crowding is slow to work out, so it's skipped for a place that's already too far to win.
+    miss = place.distance_to(aim)
+    if miss >= least { continue }
+    cost = miss + 8 * crowding(place, neighbors)
+    if cost < least { (best, least) = (place, cost) }
+  }
+
+  best
 }
 
 fn crowding(place: Point, holds: [Hold]) -> Int {
-  too_near = holds.filter(hold => hold.at.is_within(elbow_room, place))
-  too_near.sum(hold => elbow_room - hold.at.distance_to(place))
+  holds.sum(hold => if hold.at.is_within(elbow_room, place) {
+    elbow_room - hold.at.distance_to(place)
+  } else {
+    0
+  })
 }
 
 // Up to 100 either way, so that a straight line doesn't get a ladder. It depends only on the

@@ -43,3 +43,15 @@ pub fn doodle(seed: Int) -> List<Mark> {
 
   marks
 }
+
+// A line that goes back and forth over one small patch, where the holds get crowded.
+pub fn tangle(seed: Int) -> List<Mark> {
+  var rng = random.new(seed), marks = List<Mark>()
+  width = rng.between(100, 2500)
+  while marks.size < 300 and line.length_of(marks) < 26_000 {
+    at = Point { x: 3000 + rng.below(width), y: 1500 + rng.below(width) }
+    marks.push(Mark { at, speed: if seed % 2 == 0 { slow } else { rng.below(250) } })
+  }
+
+  marks
+}
