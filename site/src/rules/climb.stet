@@ -90,12 +90,12 @@ pub fn Move.flies_within(self, distance: Int) -> Bool {
   @to.torso.center.is_within(distance, @from.torso.center)
 }
 
-pub fn Move.is_allowed(self, figure: Figure, holds: [Hold]) -> Bool {
+// The rules for one move, whichever holds are on the wall.
+pub fn Move.is_allowed(self, figure: Figure) -> Bool {
   (if @style == :swing { @is_fair_swing(figure) } else { @shifts_one_limb() })
     and (@style != :delicate or @is_close(figure))
     and @from.is_in_reach(figure)
     and @to.is_in_reach(figure)
-    and @to.is_on(holds)
 }
 
 pub type Climb {
@@ -165,7 +165,10 @@ fn Climb.add(edit self, move: Move) -> Bool {
   claim @moves == if result { old @moves + [move] } else { old @moves }
   claim identical(self, Climb { ..old self, moves: @moves })
 
-  if move.from != @finish() or not move.is_allowed(@figure, @holds) { return false }
+  if move.from != @finish() or not move.is_allowed(@figure) or not move.to.is_on(@holds) {
+    return false
+  }
+
   @moves.push(move)
   true
 }

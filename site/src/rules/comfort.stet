@@ -26,6 +26,33 @@ pub fn Ease.allows_from(self, joint: Point, length: Int, limb: Limb, place: Poin
     and if limb.is_hand { drop <= length * @hand_drop } else { drop >= length * @foot_drop }
 }
 
+// Whether `place` is within comfortable reach of a limb that's going `from` one place `to` another,
+// and whose shoulder or hip ends at `joint`. This is README.md's wording, for the claims to use. It
+// has its own sums and numbers, so that a slip in the table or in the code can't change it too.
+pub spec fn is_in_comfortable_reach(
+  place: Point,
+  figure: Figure,
+  limb: Limb,
+  joint: Point,
+  from: Point,
+  to: Point,
+) -> Bool {
+  opaque
+
+  claim if place == from { not result }
+
+  is_hand = limb is :left_hand | :right_hand
+  length = 10 * figure.height * (if is_hand { 38 } else { 49 }) / 100
+  (shortest, longest) = (length * 3 / 10, length * 9 / 10)
+  (right, up) = (place.x - joint.x, place.y - joint.y)
+  across = if limb is :left_hand | :left_foot { right } else { -right }
+
+  (place.x - from.x) * (to.x - from.x) + (place.y - from.y) * (to.y - from.y) > 0
+    and shortest * shortest < right * right + up * up <= longest * longest
+    and 100 * across <= 38 * length
+    and if is_hand { 100 * up >= -40 * length } else { 100 * up <= -18 * length }
+}
+
 pub fn is_bearable(figure: Figure, stance: Stance) -> Bool {
   Limb.all.all(limb => Ease.bearable.allows(figure, stance.torso, limb, stance.grips.get(limb).at))
 }

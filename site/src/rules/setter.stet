@@ -5,6 +5,7 @@ import ./comfort { Ease }
 import ./figure { Figure, Limb, Limbs, Torso, each_limb }
 import ./line
 import ./point { Point }
+import ./reuse { held, reuses_first, touched }
 import ./rock { Reach, Rock }
 import ./spots
 import ./track { Track }
@@ -21,7 +22,24 @@ type Setter { track: Track, figure: Figure }
 // behind.
 data Attempt { move: Move, rock: Rock }
 
+// What the setter asks of each move, given the holds that were there `before` it.
+spec fn Attempt.is_sound(self, figure: Figure, before: [Hold], from: Stance) -> Bool {
+  @move.from == from
+    and @move.is_allowed(figure)
+    and reuses_first(figure, @move, before)
+    and (every hold in before + held(@move.to) { @rock.holds.has(hold) })
+    and every hold in @rock.holds { before.has(hold) or held(@move.to).has(hold) }
+}
+
 pub fn set_route(track: Track, figure: Figure) -> Climb {
+  claim result.figure == figure
+
+  // A hold is added only for a limb that takes it, and only if no earlier one would have done.
+  claim every hold in result.holds { touched(result.start, result.moves).has(hold) }
+  claim every i, move in result.moves {
+    reuses_first(figure, move, touched(result.start, result.moves[..i]))
+  }
+
   setter = Setter { track, figure }
   var rock = Rock()
   start = setter.stance_at(
@@ -34,19 +52,48 @@ pub fn set_route(track: Track, figure: Figure) -> Climb {
   // The limit is never reached in practice. It's there so that no line can hang the page.
   var moves = List<Move>(), stance = start
   while stance.station < track.top() and moves.size < 4 * track.top() {
+    invariant stance == (moves.last()?.to else start)
+    invariant every i, move in moves {
+      move.from == if i == 0 { start } else { moves[i - 1].to }
+    }
+
+    invariant every move in moves { move.is_allowed(figure) }
+    invariant every hold in rock.holds { touched(start, moves).has(hold) }
+    invariant every hold in touched(start, moves) { rock.holds.has(hold) }
+    invariant every i, move in moves { reuses_first(figure, move, touched(start, moves[..i])) }
+
     next = setter.swing(rock, stance) else setter.step(rock, stance, moves.last()?.limb) else break
     rock = next.rock
     stance = next.move.to
     moves.push(next.move)
   }
 
-  Climb.of(figure, rock.holds, start, moves) else panic("the first stance is out of reach")
+  route = Climb.of(figure, rock.holds, start, moves) else panic("the first stance is out of reach")
+
+  // The climb refuses none of the moves, so no hold is left over from one.
+  prove every move in moves {
+    every hold in held(move.to) { touched(start, moves).has(hold) }
+  }
+
+  prove every move in moves {
+    every limb: Limb { rock.holds.has(move.to.grips.get(limb)) }
+  }
+
+  prove if moves.get(route.moves.size) is some(move) {
+    move.from == (route.moves.last()?.to else start)
+  }
+
+  prove route.moves == moves
+  route
 }
 
 // Moves the most urgent limb, and takes the torso as far along as the other three allow. Where the
 // line is slow, a shorter way or another limb is tried if that move isn't close. If each of them
 // has to reuse a hold that's further off, the first stands.
 fn Setter.step(self, rock: Rock, from: Stance, last_moved: Limb?) -> Attempt? {
+  proved require every hold in held(from) { rock.holds.has(hold) }
+  claim if result is some(attempt) { attempt.is_sound(@figure, rock.holds, from) }
+
   var first: Attempt? = none
   for rank, limb in @by_urgency(from, last_moved) {
     furthest = @furthest(from, limb)
@@ -76,6 +123,9 @@ fn Setter.furthest(self, from: Stance, limb: Limb) -> Size {
 }
 
 fn Setter.step_to(self, take rock: Rock, from: Stance, limb: Limb, station: Size) -> Attempt? {
+  proved require every hold in held(from) { rock.holds.has(hold) }
+  claim if result is some(attempt) { attempt.is_sound(@figure, old rock.holds, from) }
+
   (torso, source) = (@track.torso(station), from.grips.get(limb).at)
   range = if @track.style(station) == :delicate {
     @figure.share(close_range)
@@ -93,11 +143,19 @@ fn Setter.step_to(self, take rock: Rock, from: Stance, limb: Limb, station: Size
     range: range,
   )
   (joint, taken) = (@figure.joint(torso, limb), Limb.all.map(other => from.grips.get(other)))
-  hold = rock.hold_for(Reach { figure: @figure, limb, joint, from: source, spot, taken })
+  reach = Reach { figure: @figure, limb, joint, from: source, spot, taken }
+  hold = rock.hold_for(reach)
 
   to = Stance { torso, grips: from.grips.replacing(limb, hold), station }
   move = @track.step(@figure, from, to, limb)
-  if move.is_allowed(@figure, rock.holds) { Attempt { move, rock } } else { none }
+  prove every other in reach.taken { other.at == source or held(to).has(other) }
+  prove every other in old rock.holds {
+    if reuse.could_have_taken(@figure, move, limb, other) and hold.at == spot {
+      reach.could_take(other)
+    }
+  }
+
+  if move.is_allowed(@figure) { Attempt { move, rock } } else { none }
 }
 
 // A limb that's stopping the torso goes first. Otherwise hands and feet tend to take turns.
@@ -132,6 +190,8 @@ fn Setter.wish(self, limb: Limb, station: Int) -> Point {
 
 // A swing, if a flick starts here and goes somewhere. A long flick becomes several equal swings.
 fn Setter.swing(self, before: Rock, from: Stance) -> Attempt? {
+  claim if result is some(attempt) { attempt.is_sound(@figure, before.holds, from) }
+
   var end = from.station
   while end < @track.top() and @track.style(end + 1) == :swing { end += 1 }
   flick = end - from.station
@@ -152,7 +212,7 @@ fn Setter.swing(self, before: Rock, from: Stance) -> Attempt? {
   }
 
   // A flick that curls back can end on a grip that's too near for a swing.
-  if move.is_allowed(@figure, rock.holds) { Attempt { move, rock } } else { none }
+  if move.is_allowed(@figure) { Attempt { move, rock } } else { none }
 }
 
 // Finds a hold for every limb at once. The leading hand and the opposite foot go highest.
@@ -163,6 +223,23 @@ fn Setter.stance_at(
   from: Limbs<Point>,
   leader: Limb,
 ) -> Stance {
+  claim every hold in old rock.holds { rock.holds.has(hold) }
+  claim every hold in held(result) { rock.holds.has(hold) }
+  claim every hold in rock.holds { old rock.holds.has(hold) or held(result).has(hold) }
+  claim every limb: Limb {
+    old rock.holds.has(result.grips.get(limb)) or every hold in old rock.holds {
+      held(result).has(hold)
+        or not comfort.is_in_comfortable_reach(
+          hold.at,
+          @figure,
+          limb,
+          @figure.joint(result.torso, limb),
+          from.get(limb),
+          result.grips.get(limb).at,
+        )
+    }
+  }
+
   torso = @track.torso(station)
   var taken = List<Hold>()
   for limb in Limb.all {

@@ -75,17 +75,23 @@ fn could_have_taken(route: Climb, move: Move, limb: Limb, hold: Hold) -> Bool {
     and if limb.is_hand { up > -0.4 * length + 3.0 } else { up < -0.18 * length - 3.0 }
 }
 
+// Builds the wall up again from nothing. The first four holds are taken from the ground.
 fn expect_reuse(route: Climb) {
-  var made = 4
-  for move in route.moves {
+  ground = Hold { id: route.holds.size, at: Point { x: route.start.torso.center.x } }
+  standing = Stance { ..route.start, grips: each_limb(_ => ground) }
+  getting_on = Move { from: standing, to: route.start, limb: :left_hand, style: :swing }
+
+  var existing = List<Hold>()
+  for move in [getting_on] + route.moves {
     for limb in Limb.all {
-      if move.to.grips.get(limb).id < made { continue }
-      expect not route.holds[..made].any(hold => could_have_taken(route, move, limb, hold))
-      made += 1
+      taken = move.to.grips.get(limb)
+      if existing.has(taken) { continue }
+      expect not existing.any(hold => could_have_taken(route, move, limb, hold))
+      existing.push(taken)
     }
   }
 
-  expect made == route.holds.size
+  expect existing == route.holds
 }
 
 // Only a hold that's already there can draw a limb further than three tenths of the height.

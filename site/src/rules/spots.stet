@@ -35,8 +35,7 @@ pub fn spot_near(
   // A hand that's low across the body may have to stop short, before its own shoulder is in the
   // way.
   for start in [aim, from] {
-    var places = places_between(start, rest)
-    places.retain(
+    places = places_between(start, rest).filter(
       place => place.is_within(range, from)
         and Ease.comfortable.allows_from(joint, length, limb, place)
     )
