@@ -22,11 +22,24 @@ type Setter { track: Track, figure: Figure }
 // behind.
 data Attempt { move: Move, rock: Rock }
 
+// Whether the move suits the speed of the line, given the holds that were there `before` it.
+spec fn suits(track: Track, figure: Figure, move: Move, before: [Hold]) -> Bool {
+  if move.style == :swing {
+    track.speed(move.from.station + 1) >= 120
+  } else if track.speed(move.to.station) <= 27 {
+    move.style == :delicate
+      or (before.has(move.to.grips.get(move.limb)) and not move.is_close(figure))
+  } else {
+    move.style == :steady
+  }
+}
+
 // What the setter asks of each move, given the holds that were there `before` it.
-spec fn Attempt.is_sound(self, figure: Figure, before: [Hold], from: Stance) -> Bool {
+spec fn Attempt.is_sound(self, track: Track, figure: Figure, before: [Hold], from: Stance) -> Bool {
   @move.from == from
     and @move.is_allowed(figure)
     and reuses_first(figure, @move, before)
+    and suits(track, figure, @move, before)
     and (every hold in before + held(@move.to) { @rock.holds.has(hold) })
     and every hold in @rock.holds { before.has(hold) or held(@move.to).has(hold) }
 }
@@ -38,6 +51,12 @@ pub fn set_route(track: Track, figure: Figure) -> Climb {
   claim every hold in result.holds { touched(result.start, result.moves).has(hold) }
   claim every i, move in result.moves {
     reuses_first(figure, move, touched(result.start, result.moves[..i]))
+  }
+
+  // A swing starts only at a flick. A step is delicate just where the line is slow, and there it
+  // always is, unless it goes to an earlier hold that's further off.
+  claim every i, move in result.moves {
+    suits(track, figure, move, touched(result.start, result.moves[..i]))
   }
 
   setter = Setter { track, figure }
@@ -61,6 +80,7 @@ pub fn set_route(track: Track, figure: Figure) -> Climb {
     invariant every hold in rock.holds { touched(start, moves).has(hold) }
     invariant every hold in touched(start, moves) { rock.holds.has(hold) }
     invariant every i, move in moves { reuses_first(figure, move, touched(start, moves[..i])) }
+    invariant every i, move in moves { suits(track, figure, move, touched(start, moves[..i])) }
 
     next = setter.swing(rock, stance) else setter.step(rock, stance, moves.last()?.limb) else break
     rock = next.rock
@@ -92,7 +112,7 @@ pub fn set_route(track: Track, figure: Figure) -> Climb {
 // has to reuse a hold that's further off, the first stands.
 fn Setter.step(self, rock: Rock, from: Stance, last_moved: Limb?) -> Attempt? {
   proved require every hold in held(from) { rock.holds.has(hold) }
-  claim if result is some(attempt) { attempt.is_sound(@figure, rock.holds, from) }
+  claim if result is some(attempt) { attempt.is_sound(@track, @figure, rock.holds, from) }
 
   var first: Attempt? = none
   for rank, limb in @by_urgency(from, last_moved) {
@@ -124,7 +144,7 @@ fn Setter.furthest(self, from: Stance, limb: Limb) -> Size {
 
 fn Setter.step_to(self, take rock: Rock, from: Stance, limb: Limb, station: Size) -> Attempt? {
   proved require every hold in held(from) { rock.holds.has(hold) }
-  claim if result is some(attempt) { attempt.is_sound(@figure, old rock.holds, from) }
+  claim if result is some(attempt) { attempt.is_sound(@track, @figure, old rock.holds, from) }
 
   (torso, source) = (@track.torso(station), from.grips.get(limb).at)
   range = if @track.style(station) == :delicate {
@@ -190,15 +210,30 @@ fn Setter.wish(self, limb: Limb, station: Int) -> Point {
 
 // A swing, if a flick starts here and goes somewhere. A long flick becomes several equal swings.
 fn Setter.swing(self, before: Rock, from: Stance) -> Attempt? {
-  claim if result is some(attempt) { attempt.is_sound(@figure, before.holds, from) }
+  claim if result is some(attempt) { attempt.is_sound(@track, @figure, before.holds, from) }
 
   var end = from.station
-  while end < @track.top() and @track.style(end + 1) == :swing { end += 1 }
+  while end < @track.top() and @track.style(end + 1) == :swing {
+    invariant end == from.station or @track.speed(from.station + 1) >= 120
+
+    end += 1
+  }
+
   flick = end - from.station
   if flick < @stations(shortest_swing / 2) { return none }
 
-  length = flick.ceil_div(flick.ceil_div(@stations(longest_swing)))
-  station = min(from.station + max(length, @stations(shortest_swing * 3 / 2)), @track.top())
+  exact = from.station + flick.ceil_div(flick.ceil_div(@stations(longest_swing)))
+  longer = min(max(exact, from.station + @stations(shortest_swing * 3 / 2)), @track.top())
+
+  // The last swing goes a little past the end of a short flick, unless the line turns back there.
+  (first, second) = if exact == end { (longer, exact) } else { (exact, longer) }
+  @swing_to(before, from, first) else @swing_to(before, from, second)
+}
+
+fn Setter.swing_to(self, before: Rock, from: Stance, station: Size) -> Attempt? {
+  proved require @track.speed(from.station + 1) >= 120
+  claim if result is some(attempt) { attempt.is_sound(@track, @figure, before.holds, from) }
+
   flight = @track.place(station).minus(from.torso.center)
   if flight.length() < @figure.share(shortest_swing) { return none }
 

@@ -44,6 +44,44 @@ test "a flick becomes a swing to a grip that's out of reach" {
   expect not flicked.figure.reaches(swing.from.torso, swing.limb, swing.target().at)
 }
 
+// A line that comes to the middle of the wall, flicks off at that angle, and then goes on.
+fn with_flick(degrees: Int, length: Int, speed: Int, pace: Int) -> List<Mark> {
+  angle = F64(degrees).to_radians()
+  (x, y) = (F64(length) * angle.cos(), F64(length) * angle.sin())
+  end = Point { x: 4000 + x.to_int_clamped(), y: 4300 + y.to_int_clamped() }
+  stroke([(4000, 0, pace), (4000, 4300, pace), (end.x, end.y, speed), (end.x, 7300, pace)])
+}
+
+type Degrees = Int where 0 <= it < 360
+type FlickSpeed = Int where 120 <= it <= line.top_speed
+type Pace = Int where 0 <= it < 120
+
+// A step may already have gone into the flick, and what's left at its end can be too short to
+// swing.
+test "a straight flick of any direction and speed is crossed by long swings" (
+  degrees: Degrees,
+  extra: u8,
+  speed: FlickSpeed,
+  pace: Pace,
+  height: Height,
+) {
+  // On the way down, the body has to go further before a grip is out of the hand's reach.
+  too_short = 300 + height * if degrees <= 180 { 7 } else { 9 }
+  length = too_short + 5 * Int(extra)
+  marks = with_flick(degrees, length, speed, pace)
+  swings = route(marks, height).moves.filter(move => move.style == :swing)
+  first = swings.first() else panic("there's no swing")
+  expect first.from.torso.center.is_within(500, marks[1].at)
+  expect swings.sum(move => 30 * (move.to.station - move.from.station)) > length - too_short
+  expect swings.all(move => move.from.torso.center.distance_to(move.to.torso.center) > 5 * height)
+}
+
+test "a flick that's followed by a sharp turn is still a swing" {
+  hooked = route(with_flick(270, 1450, flick, brisk))
+  expect hooked.moves.count(move => move.style == :swing) == 1
+  expect route(with_flick(201, 2635, 128, 84), 180).moves.count(move => move.style == :swing) == 2
+}
+
 test "a long flick becomes a chain of swings" {
   expect route(straight_up(flick)).moves.map(move => move.style) == [:swing, :swing, :swing]
 }
