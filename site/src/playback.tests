@@ -1,7 +1,15 @@
-import test_tabs { becomes_true, css, wait }
+import test_tabs { BrowserTab, becomes_true, css, wait }
 import ./visitor { blank_wall, draw_straight_up, hold_places, limb_places, limbs, progress, tips }
 
 with test_tabs
+
+fn expect_limbs_within(tab: BrowserTab, arm: Int, leg: Int) {
+  for limb in limbs {
+    [joint, bend, tip] = limb_places(tab, limb) else panic("a limb has three points")
+    expect joint.distance_to(bend) + bend.distance_to(tip)
+      <= if limb.ends_with("hand") { arm } else { leg }
+  }
+}
 
 test "as drawn, three limbs are always on holds, and no limb is longer than it should be" {
   tab = blank_wall()
@@ -14,16 +22,32 @@ test "as drawn, three limbs are always on holds, and no limb is longer than it s
     on_holds = tips(tab).count(tip => holds.has(tip))
     expect on_holds >= 3
     if on_holds == 3 { times_on_three += 1 }
-
-    // At 170 cm, an arm is 646 mm and a leg is 833.
-    for limb in limbs {
-      [joint, bend, tip] = limb_places(tab, limb) else panic("a limb has three points")
-      expect joint.distance_to(bend) + bend.distance_to(tip)
-        <= if limb.ends_with("hand") { 646 } else { 833 }
-    }
+    expect_limbs_within(tab, arm: 646, leg: 833)
   }
 
   expect times_on_three > 15
+}
+
+test "as drawn, no limb is too long in a swing either, for a climber on another's holds" {
+  tab = blank_wall()
+  tab.set_frame_rate(12)
+  visitor.draw(tab, [
+    (5000, 300, visitor.briskly),
+    (5000, 2500, visitor.briskly),
+    (6800, 3400, visitor.in_a_flick),
+  ])
+  tab.click("Keep these holds, and try other heights")
+  tab.type("Height", "160")
+  holds = hold_places(tab)
+  tab.click(css("button:has(.tag.swing)"))
+  var times_in_the_air = 0
+  for _ in 0..12 {
+    wait(170ms)
+    if tips(tab).count(tip => holds.has(tip)) < 3 { times_in_the_air += 1 }
+    expect_limbs_within(tab, arm: 608, leg: 784)
+  }
+
+  expect times_in_the_air > 4 and tips(tab).all(tip => holds.has(tip))
 }
 
 test "the climber goes to the end of the line, and can go again" {

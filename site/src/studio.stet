@@ -47,6 +47,9 @@ pub live route: Climb? = if @is_altered { solved() } else { @as_set }
 pub live rows = comparison.compare(@as_set?.moves else [], @route?.moves else [])
 pub live uses = @route.map(it => usage.uses(it)) else Map<Size, Use>()
 
+// The climb that's shown is this climber's, on the holds that are shown.
+tested claim if @route is some(route) { route.holds == @holds and route.figure == @climber }
+
 pub type Outcome = blank | grounded | stuck | topped
 
 pub live outcome: Outcome = match (@way, @route) {

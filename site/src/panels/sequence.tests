@@ -56,6 +56,26 @@ test "removing a hold strikes out its moves, and shows what replaces them" {
   expect tab.texts(css(".what")) == original and tab.count(css(".scar")) == 0
 }
 
+test "a hold that's dropped on the hand's last one gives no row in which nothing moves" {
+  tab = blank_wall()
+  draw_straight_up(tab)
+  [last, next, ..] = tab.texts(css(".what"))
+      .filter_map(name => name.strip_prefix("Left hand to ")?.to_int())
+    else panic("the left hand should move twice")
+  shift = hold_place(tab, last).minus(hold_place(tab, next))
+  begin_drag(tab, next, shift.x, shift.y)
+  tab.pointer_up()
+  expect hold_place(tab, next).is_within(15, hold_place(tab, last))
+
+  expect_rows_to_match_climber(tab)
+  for distance in tab.texts(css("button .distance")) {
+    words = distance.words().list()
+    expect (words[words.size - 2].to_int() else 0) >= 5
+  }
+
+  expect not tab.has_text(css(".changes"), "No way to the top")
+}
+
 test "the rows show the old and new distances while a hold is still being dragged" {
   tab = blank_wall()
   draw_straight_up(tab)
