@@ -1,4 +1,7 @@
+import ./figure { Figure }
+import ./setter
 import ./strokes { doodle, stroke }
+import ./track { Track }
 
 test "a sketch reads back from its link" (
   seed: u16,
@@ -21,6 +24,18 @@ test "a sketch reads back from its link" (
 // Links that have been shared have to go on working.
 expect read_sketch("04q--00100200a0010rs01o-0057pr000")
   == Sketch { marks: stroke([(1, 2, 10), (1, 1000, 60)]) }.with_tweak(5, :removed)
+
+// A link names the holds that it moves or removes by their numbers, so a change to the setter gives
+// it another meaning. These places are only what the setter gave when this test was written.
+test "a link's line keeps sprouting the same holds" {
+  marks =
+    stroke([(3000, 0, 10), (3600, 2600, 10), (3000, 4000, 60), (4500, 5200, 200), (4500, 6500, 10)])
+  climber = Figure { height: 170 }
+  holds = setter.set_route(Track.of(marks, climber) else panic("too short"), climber).holds
+  expect holds.size == 43
+  expect [5, 15, 25, 42].map(id => (holds[id].at.x, holds[id].at.y))
+    == [(2963, 1588), (3106, 1334), (2712, 3263), (4182, 7032)]
+}
 
 test "a link is refused if it's cut short, out of range or too long" {
   for text in [
