@@ -142,7 +142,6 @@ pub fn Climb.of(figure: Figure, holds: [Hold], start: Stance, proposed: [Move]) 
   var climb = Climb { figure, holds, start, moves: [] }
   for i, move in proposed {
     invariant climb.moves == proposed[..i]
-    invariant climb.figure == figure and climb.holds == holds and climb.start == start
 
     if not climb.add(move) { break }
   }

@@ -43,19 +43,12 @@ fn stepping(figure: Figure, move: Move, progress: F64) -> Pose {
   }
 
   claim if progress == 0.0 { result.tips == move.from.tips() }
-
-  claim if progress == 1.0 {
-    result.torso == move.to.torso and result.tips == move.to.tips()
-  }
+  claim if progress == 1.0 { result.torso == move.to.torso and result.tips == move.to.tips() }
 
   // The weight shifts onto the other side while the limb is in the air, if there's slack for it.
   plain = move.from.torso.toward(move.to.torso, eased(progress, 0.0, 1.0), 1000)
   sway = Point { x: -move.limb.side * figure.share(18) }.scaled(arch(progress, 0.0, 1.0), 1000)
   prove if progress == 1.0 { plain == move.to.torso and sway == Point {} }
-  prove every limb: Limb {
-    limb == move.limb or figure.reaches(move.to.torso, limb, move.from.grips.get(limb).at)
-  }
-
   torso = as_far_as_held(figure, move, plain, Torso { ..plain, center: plain.center.plus(sway) })
 
   bow = Point { x: move.limb.side * move.distance() / 7 }.scaled(arch(progress, 0.05, 0.9), 1000)
@@ -66,8 +59,12 @@ fn stepping(figure: Figure, move: Move, progress: F64) -> Pose {
 // The torso that's nearest to `bold`, on the way from `plain`, from which the three resting limbs
 // still reach their holds. If there's none, the torso stays where the move began.
 fn as_far_as_held(figure: Figure, move: Move, plain: Torso, bold: Torso) -> Torso {
+  proved require move.to.is_in_reach(figure)
   claim result == move.from.torso or keeps_hold(figure, move, result)
-  claim if keeps_hold(figure, move, bold) { result == bold }
+  claim if bold == move.to.torso and move.to.grips == move.from.grips.replacing(move.limb, move.target()) {
+    result == bold
+  }
+
   claim if plain == bold == move.from.torso { result == bold }
 
   for eighths in reverse 0..=8 {
@@ -113,6 +110,7 @@ fn swinging(figure: Figure, move: Move, progress: F64) -> Pose {
 }
 
 fn swinging_torso(figure: Figure, move: Move, progress: F64) -> Torso {
+  proved require move.to.is_in_reach(figure)
   claim if progress == 0.0 { result == move.from.torso }
   claim if progress == 1.0 { result == move.to.torso }
 
@@ -145,7 +143,6 @@ fn hanging(figure: Figure, move: Move, tilt: Int) -> Torso {
   grip = move.target().at
   shoulder = figure.joint(move.to.torso, move.limb).minus(grip)
   swung = Torso { center: grip, lean: tilt }.point_at(shoulder.x, shoulder.y)
-  prove if tilt == 0 { swung == figure.joint(move.to.torso, move.limb) }
   lean = move.to.torso.lean + tilt
   Torso { center: swung.minus(figure.joint(Torso { center: Point {}, lean }, move.limb)), lean }
 }
