@@ -30,32 +30,48 @@ start is climbed the other way.
 
 | Rule | Proved | Only tested |
 |-|-|-|
-| Outside marked swings, exactly three limbs stay on holds while the fourth moves. | Every move that isn't a swing takes one limb to a different hold, and the other three are right on their holds at every instant of it. | That the fourth is off both holds on the way, and that a swing is marked on the wall and in the list. |
-| No limb stretches beyond its length. | In every pose, swings included, each hand and foot is within its limb's length of the shoulder or hip. Every hold that's taken is within that reach. | The body's proportions, and that the drawn elbows and knees keep the bones' lengths, to the millimeter. |
-| A hold within comfortable reach is reused before a new one is added. | When a limb asks for a hold, it gets an existing comfortable one if there is one, and a new one is added only if there's none. | That the setter asks with the climber's true position, and what counts as comfortable. A separate test reads this rule off finished routes. |
+| Outside marked swings, exactly three limbs stay on holds while the fourth moves. | Every move that isn't a swing takes one limb to a hold that's more than 5 cm away. That limb starts on its old hold and ends on its new one, and the other three are right on theirs at every instant. | That the fourth is off both holds on the way and doesn't jump, and that a swing is marked on the wall and in the list. |
+| No limb stretches beyond its length. | In every pose, swings included, each hand and foot is within its limb's length of the shoulder or hip. That's 38% of the climber's height for an arm, and 49% for a leg. Every hold that's taken is within that reach. | Where the shoulders and hips are on the body, and that the drawn elbows and knees keep the bones' lengths, to the millimeter. |
+| A hold within comfortable reach is reused before a new one is added. | On a route as it's set, every hold is taken by some limb, and a limb takes a new one only if no earlier hold was within comfortable reach, as it's defined below. | Where the shoulders and hips are. A separate test reads this rule off finished routes. |
+| Slow parts become close, delicate moves. | A move that's marked delicate goes no more than three tenths of the climber's height, even after holds are changed. On a route as it's set, only a step that ends on a slow part is delicate, and every such step is, unless it reuses a hold that's further off. | That over nine in ten of those steps are delicate, taken over 80 curved lines at each of three heights, and how the speed of each part is measured and smoothed. |
+| Flicks become swings to distant grips. | A hand catches every swing, on a grip that was out of its reach. That hand and the body each go more than a fifth of the climber's height, and the body no more than 1.45 times it. Every limb starts and ends on its holds. On a route as it's set, a swing starts only at a flick. | That a flick does get a swing, on generated straight flicks of every direction and speed. That a swing which is made up to cross a gap carries the body no more than three quarters of its height. |
 
-A hold is *within comfortable reach* of the limb that's moving if no limb is on it, it lies the way
-that the limb is going, and it's between three and nine tenths of the limb's length from the
-shoulder or hip at the end of the move. It also mustn't be far across the body, far below the
-shoulder for a hand, or as high as the hip for a foot. The numbers are in `rules/comfort.stet`.
+A hold is *within comfortable reach* of the limb that's moving if no limb is on it at the end of the
+move, it lies the way that the limb is going, and it's then between three and nine tenths of the
+limb's length from the shoulder or hip. It also mustn't be more than 38% of that length across the
+body. A hand's can be at most 40% of it below the shoulder, and a foot's is at least 18% below the
+hip. The claims have their own copy of this definition, and the code is proved to agree with it.
 
-It's also proved that a climb uses only the holds that it was given, that a removed hold is never
-among those, that each move starts where the last one ended, and that a change to a hold isn't
-carried over to another when the height changes.
+Reuse comes before closeness. So about one step in twenty on a slow curve is a long one, to a hold
+that was already there, and isn't marked delicate. A part is slow below 2.8 m/s on the wall, and a
+flick from 12 m/s. The tested flicks are at least 30 cm longer than seven tenths of the climber's
+height, or nine tenths if they go down. One that's shorter, or that curls back, may be climbed in
+steps.
 
-The setter and the solver only propose moves, and a proved check takes them for as long as they keep
-the rules. So a climb that went nowhere would satisfy every claim. It's only tested, on generated
-lines and heights, that a new route reaches the end of its line with its holds near it, and that the
-check refuses none of the solver's moves. The solver's search is limited, so "stuck" means that it
-found no way, and not that there is none. The proofs are about calls that return. That the page
-hands the rules the right holds and height is only tested, as is all that's drawn, listed or put in
-a link.
+It's also proved that:
+
+- After changes, a dragged hold is where it was dropped, a removed one is gone, the rest are where
+  they were set, and none is added. Changing one hold changes no other, and a change isn't carried
+  over to another hold when the height changes.
+- A climb uses only the holds that it was given, and each move starts where the last one ended.
+
+The setter and the solver only propose moves. A proved check keeps them in order, and stops only at
+one that breaks a rule. It's proved to keep all of the setter's, since the setter tests each move
+before it makes it, and ends the route if none passes. So a climb that stopped short would satisfy
+every claim. It's only tested, on generated lines and heights, that a new route reaches the end of
+its line with its holds near it, and that the check refuses none of the solver's moves. The solver's
+search is limited, so "stuck" means that it found no way, and not that there is none.
+
+The proofs are about calls that return, and so don't rule out a panic. That the page hands the rules
+the right holds and height is only tested, after every event of every page test. All that's drawn,
+listed or put in a link is only tested too. A link names holds by their numbers, so a change to the
+setter alters what it means, and a test pins the holds of one line to catch that.
 
 ## The code
 
 | In site/src | |
 |-|-|
-| `rules/` | Plain functions on whole millimeters. `figure`, `climb`, `rock` and `motion` have the main claims. `setter` places the holds, and `solver` and `detour` climb changed ones. |
+| `rules/` | Plain functions on whole millimeters. `figure`, `climb`, `setter`, `sketch` and `motion` have the main claims, and `reuse` has the rule on reuse in their terms. `setter` places the holds, and `solver` and `detour` climb changed ones. |
 | `studio`, `editor`, `playback`, `gestures`, `keyboard`, `address` | The page's state, and what changes it. |
 | `scene/` and `panels/` | The SVG and the HTML. |
 
