@@ -152,6 +152,20 @@ test "whatever is done to the holds, every move that the solver proposes keeps t
   }
 }
 
+test "so does every swing that it makes up to cross a bare patch" (
+  seed: u16,
+  height: Height,
+  station: u8,
+  radius: u8,
+) {
+  if Track.of(doodle(seed), Figure { height }) is none { return }
+  route = route_for(doodle(seed), height)
+  center = route.way.place(Int(station) % (route.way.top() + 1))
+  found = route.keeping(hold => not hold.at.is_within(400 + 3 * Int(radius), center)) else return
+  expect found.moves
+    == moves_from(found.start, Guide.of(route.original, route.way, found.figure, found.holds))
+}
+
 // In a tenth of a step, the torso goes no more than a fifth of the way, give or take its sway.
 fn expect_no_jumps(found: Climb) {
   for index, move in found.moves {
