@@ -43,7 +43,9 @@ fn stepping(figure: Figure, move: Move, progress: F64) -> Pose {
   }
 
   claim if progress == 0.0 { result.tips == move.from.tips() }
-  claim if progress == 1.0 { result.torso == move.to.torso and result.tips == move.to.tips() }
+  claim if progress == 1.0 {
+    result.torso == move.to.torso and result.tips == move.to.tips()
+  }
 
   // The weight shifts onto the other side while the limb is in the air, if there's slack for it.
   plain = move.from.torso.toward(move.to.torso, eased(progress, 0.0, 1.0), 1000)
@@ -61,7 +63,8 @@ fn stepping(figure: Figure, move: Move, progress: F64) -> Pose {
 fn as_far_as_held(figure: Figure, move: Move, plain: Torso, bold: Torso) -> Torso {
   proved require move.to.is_in_reach(figure)
   claim result == move.from.torso or keeps_hold(figure, move, result)
-  claim if bold == move.to.torso and move.to.grips == move.from.grips.replacing(move.limb, move.target()) {
+  claim if bold == move.to.torso
+      and move.to.grips == move.from.grips.replacing(move.limb, move.target()) {
     result == bold
   }
 
