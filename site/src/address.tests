@@ -1,4 +1,4 @@
-import test_tabs { css, open_tab, wait }
+import test_tabs { BrowserTab, css, open_tab, wait }
 import ./rules/figure { Figure }
 import ./rules/setter
 import ./rules/sketch { Sketch }
@@ -56,4 +56,37 @@ test "a link that's opened over a route can be undone" {
   expect hold_places(tab) != mine
   tab.click("Undo")
   expect hold_places(tab) == mine
+}
+
+fn expect_reload_to_keep_wall(tab: BrowserTab) {
+  wait(300ms)
+  before = wall_and_height(tab)
+  tab.reload()
+  expect wall_and_height(tab) == before
+}
+
+fn wall_and_height(tab: BrowserTab) -> (List<Text>, Text) {
+  (tab.texts(css("h2, dd, .what")), tab.value("Height"))
+}
+
+test "a reload keeps a line that was daydreamed on a blank wall" {
+  tab = blank_wall()
+  tab.click("Daydream")
+  expect_reload_to_keep_wall(tab)
+}
+
+test "a reload keeps a route that a broken link was opened over" {
+  tab = open_tab("/")
+  tab.click("Daydream")
+  wait(300ms)
+  tab.visit("/#04q--0010")
+  expect_reload_to_keep_wall(tab)
+}
+
+test "a reload keeps the wall after Back has gone to the address with no route in it" {
+  tab = open_tab("/")
+  tab.visit("/#{link.write(Sketch { marks: doodle(1) })}")
+  wait(300ms)
+  tab.back()
+  expect_reload_to_keep_wall(tab)
 }
