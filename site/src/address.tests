@@ -90,3 +90,46 @@ test "a reload keeps the wall after Back has gone to the address with no route i
   tab.back()
   expect_reload_to_keep_wall(tab)
 }
+
+type Address = bare | blank | broken | route(seed: u8)
+
+fn url_of(address: Address) -> Text {
+  match address {
+    :bare => "/#"
+    :blank => "/#04q---"
+    :broken => "/#04q--0010"
+    :route(seed) => "/#{link.write(Sketch { marks: doodle(seed)[..20] })}"
+  }
+}
+
+type Step = daydream | remove_a_hold | undo | redo | grow | visit(Address) | peek_at(Address)
+
+test "wherever a visit starts and whatever is done in it, a reload keeps the wall" (
+  start: Address,
+  first: Step,
+  second: Step?,
+  third: Step?,
+) {
+  set_time_limit(120s)
+  tab = open_tab(url_of(start))
+  tab.set_frame_rate(4)
+  for step in [some(first), second, third].filter_map(it => it) {
+    match step {
+      :daydream => tab.click("Daydream")
+      :remove_a_hold => for key in ["n", "delete"] { tab.press(key) }
+      :undo => tab.press("ctrl+z")
+      :redo => tab.press("ctrl+shift+z")
+      :grow => tab.type("Height", "190")
+      :visit(address) => tab.visit(url_of(address))
+      :peek_at(address) => if not tab.address().ends_with(url_of(address)[1..]) {
+        tab.visit(url_of(address))
+        wait(300ms)
+        tab.back()
+      }
+    }
+
+    wait(300ms)
+  }
+
+  expect_reload_to_keep_wall(tab)
+}
