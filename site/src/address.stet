@@ -3,26 +3,29 @@ import browser
 import router
 import widgets/toasts
 import ./editor
+import ./rules/daydream
 import ./rules/link
+import ./rules/sketch { Sketch }
 import ./studio
 
 // The daydream that greets someone who arrives without a link.
 const welcome_seed = 1
 
-// The last code that this page put in the address, which isn't news when it's heard back.
-var written = ""
+// What an address with this code stands for. It's none if the link is broken.
+fn sketch_for(code: Str) -> Sketch? {
+  if code.is_empty() {
+    Sketch { marks: daydream.line_for(welcome_seed) }
+  } else {
+    link.read_sketch(code)
+  }
+}
 
 task open_link {
   restart on router.fragment()
 
-  code = router.fragment()
-  if code.is_empty() {
-    if studio.is_untouched { editor.dream(welcome_seed) }
-    return
-  }
-
-  if code == @written { return }
-  if link.read_sketch(code) is some(drawing) {
+  // What this page put in the address isn't news.
+  if router.arrival == :replaced { return }
+  if sketch_for(router.fragment()) is some(drawing) {
     editor.open(drawing)
   } else {
     toasts.show("That link's route couldn't be read.", kind: :warning)
@@ -31,17 +34,14 @@ task open_link {
 
 // Browsers limit how often an address may change, so this waits for a burst of changes to end.
 task write_link {
-  restart on studio.saved
+  restart on studio.saved, router.fragment()
 
-  if studio.is_untouched { return }
   await sleep(200ms)
-  write_address()
+  after_reload = sketch_for(router.fragment()) else Sketch {}
+  if after_reload != studio.saved { write_address() }
 }
 
-fn write_address() {
-  @written = link.write(studio.saved)
-  router.replace("#{@written}")
-}
+fn write_address() { router.replace("#{link.write(studio.saved)}") }
 
 pub action copy_link() {
   skip if running

@@ -91,14 +91,28 @@ test "a reload keeps the wall after Back has gone to the address with no route i
   expect_reload_to_keep_wall(tab)
 }
 
+test "Back and Forward each bring back the route that was at that address" {
+  tab = open_tab("/")
+  tab.click("Daydream")
+  wait(300ms)
+  mine = wall_and_height(tab)
+  tab.visit("/#{link.write(Sketch { marks: doodle(1), height: 150 })}")
+  wait(300ms)
+  theirs = wall_and_height(tab)
+  tab.back()
+  expect wall_and_height(tab) == mine and theirs != mine
+  tab.forward()
+  expect wall_and_height(tab) == theirs
+}
+
 type Address = bare | blank | broken | route(seed: u8)
 
-fn url_of(address: Address) -> Text {
+fn code_of(address: Address) -> Text {
   match address {
-    :bare => "/#"
-    :blank => "/#04q---"
-    :broken => "/#04q--0010"
-    :route(seed) => "/#{link.write(Sketch { marks: doodle(seed)[..20] })}"
+    :bare => ""
+    :blank => "04q---"
+    :broken => "04q--0010"
+    :route(seed) => link.write(Sketch { marks: doodle(seed)[..20] })
   }
 }
 
@@ -111,7 +125,7 @@ test "wherever a visit starts and whatever is done in it, a reload keeps the wal
   third: Step?,
 ) {
   set_time_limit(120s)
-  tab = open_tab(url_of(start))
+  tab = open_tab("/#{code_of(start)}")
   tab.set_frame_rate(4)
   for step in [some(first), second, third].filter_map(it => it) {
     match step {
@@ -120,9 +134,10 @@ test "wherever a visit starts and whatever is done in it, a reload keeps the wal
       :undo => tab.press("ctrl+z")
       :redo => tab.press("ctrl+shift+z")
       :grow => tab.type("Height", "190")
-      :visit(address) => tab.visit(url_of(address))
-      :peek_at(address) => if not tab.address().ends_with(url_of(address)[1..]) {
-        tab.visit(url_of(address))
+      :visit(address) => tab.visit("/#{code_of(address)}")
+      // A visit to the present address adds nothing to go back from.
+      :peek_at(address) => if (tab.address().cut('#').1 else "") != code_of(address) {
+        tab.visit("/#{code_of(address)}")
         wait(300ms)
         tab.back()
       }

@@ -19,7 +19,7 @@ var last_burst = Burst.single
 
 pub live can_undo = @history.can_undo()
 pub live can_redo = @history.can_redo()
-pub live is_untouched = not @can_undo and not @can_redo
+live is_untouched = not @can_undo and not @can_redo
 
 // What the sketch would become if the gesture that's under way ended now.
 var draft: Sketch? = none
