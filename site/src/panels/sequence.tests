@@ -1,4 +1,7 @@
-import test_tabs { BrowserTab, css, wait }
+import test_tabs { BrowserTab, css, open_tab, wait }
+import ../rules/link
+import ../rules/sketch { Sketch }
+import ../rules/strokes { flick, straight_up }
 import ../visitor {
   blank_wall, begin_drag, briskly, draw, draw_straight_up, hold_place, in_a_flick, progress,
   remove_hold, tips,
@@ -111,4 +114,12 @@ test "clicking a row plays just that move, and the list follows the climber" {
   tab.type("Moves made", "40")
   wait(200ms)
   expect tab.bounding_box(css("[aria-current]")).overlaps(tab.bounding_box(css("#moves")))
+}
+
+test "a swing whose foothold has been moved is shown as changed" {
+  tab = open_tab("/#{link.write(Sketch { marks: straight_up(flick) })}")
+  for key in ["p", "left"] { tab.press(key) }
+  expect tab.is_visible("Hold 16, foothold")
+  expect tab.texts(css(".changes p")) == ["Moves: 1 altered"]
+  expect tab.count(css("li.altered")) == 1 and tab.count(css(".arrows .swing.changed")) == 1
 }
