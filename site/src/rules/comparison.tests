@@ -1,6 +1,10 @@
 import ./climb { Hold, Stance }
-import ./figure { Limb, Torso, each_limb }
+import ./daydream
+import ./figure { Figure, Limb, Torso, each_limb }
 import ./point { Point }
+import ./setter
+import ./solver
+import ./track { Track }
 
 fn stance_on(id: Size, y: Int) -> Stance {
   Stance {
@@ -31,4 +35,31 @@ test "a step that becomes a swing is a new move" {
   step = go(:left_hand, 1)
   expect summary(compare([step], [Move { ..step, style: :swing }])) == "Moves: 1 new, 1 dropped"
   expect summary(compare([step], [step])) == "The same moves still work"
+}
+
+// Each limb that goes anywhere in the move, with the holds that it leaves and takes.
+fn journeys(move: Move) -> List<(Limb, Hold, Hold)> {
+  Limb.all
+    .map(limb => (limb, move.from.grips.get(limb), move.to.grips.get(limb)))
+    .filter(((_, from, to)) => from != to)
+}
+
+test "whichever hold is changed, a move is called the same only if every limb goes as it did" (
+  seed: u16,
+  shift: i8?,
+) {
+  climber = Figure { height: 170 }
+  way = Track.of(daydream.line_for(seed), climber) else panic("a daydream is long enough")
+  original = setter.set_route(way, climber)
+  for id in Int(seed) % 8..original.holds.size by 8 {
+    var holds = copy original.holds
+    if shift is some(x) { holds[id].at.x += x } else { _ = holds.remove(id) }
+    present = solver.solve(original, way, climber, holds)?.moves else []
+    rows = compare(original.moves, present)
+
+    expect rows.filter(row => row.index is not none).map(row => row.move) == present
+    for i, row in rows.filter(row => row.change != :added) {
+      expect row.change != :same or journeys(row.move) == journeys(original.moves[i])
+    }
+  }
 }
