@@ -63,15 +63,18 @@ view Entry(row: Row) {
 
 view Words(row: Row) {
   move = row.move
+  earlier = if row.change is :altered(was) { centimeters(was) } else { centimeters(move) }
+  is_as_long = earlier == centimeters(move)
 
   <span class="dot" class.foot={not move.limb.is_hand}></span>
   <span class="what">"{move.limb.label} to {move.target().id + 1}"</span>
   if row.change == :added { <span class="tag new">"new"</span> }
+  if row.change is :altered(_) and is_as_long { <span class="tag new">"altered"</span> }
   if move.style != :steady {
     <span class="tag {move.style.name}">{move.style.name}</span>
   }
   <span class="distance">
-    if row.change is :altered(was) { "{centimeters(was)} → " }
+    if not is_as_long { "{earlier} → " }
     "{centimeters(move)} cm"
   </span>
 }

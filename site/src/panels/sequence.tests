@@ -122,4 +122,6 @@ test "a swing whose foothold has been moved is shown as changed" {
   expect tab.is_visible("Hold 16, foothold")
   expect tab.texts(css(".changes p")) == ["Moves: 1 altered"]
   expect tab.count(css("li.altered")) == 1 and tab.count(css(".arrows .swing.changed")) == 1
+  expect tab.texts(css("li.altered .tag")) == ["altered", "swing"]
+  expect not tab.has_text(css("li.altered"), "→")
 }

@@ -3,6 +3,7 @@ import diff
 import ./climb { Move }
 
 // An `altered` move takes the same limb to the same hold, but one of its ends is somewhere else.
+// In a swing every limb moves, so the ends of all four count.
 pub type Change = same | altered(was: Move) | added | dropped
 
 // `index` is the move's place in the present climb, which a dropped move hasn't got.
@@ -24,7 +25,13 @@ pub fn compare(original: [Move], present: [Move]) -> List<Row> {
 fn gist(move: Move) -> (Int, Int, Bool) { (Int(move.limb), move.target().id, move.style == :swing) }
 
 fn change_in(was: Move, now: Move) -> Change {
-  if was.source() == now.source() and was.target() == now.target() { :same } else { :altered(was) }
+  is_same = if now.style == :swing {
+    was.from.grips == now.from.grips and was.to.grips == now.to.grips
+  } else {
+    was.source() == now.source() and was.target() == now.target()
+  }
+
+  if is_same { :same } else { :altered(was) }
 }
 
 // For example, "Moves: 2 new, 1 altered, 3 dropped".
