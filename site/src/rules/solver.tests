@@ -92,6 +92,10 @@ test "with no holds near the ground, there's no climb" {
   expect route_for(straight_up(brisk)).keeping(hold => hold.at.y > 2000) is none
 }
 
+test "nor is there one when the lowest hold is at chest height" {
+  expect route_for(straight_up(brisk)).keeping(hold => hold.at.y > 1100) is none
+}
+
 test "a short climber has to find another way on a tall climber's holds" {
   route = route_for(straight_up(brisk), height: 200)
   found = solve(route.original, route.way, Figure { height: 140 }, route.original.holds)
