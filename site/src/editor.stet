@@ -22,7 +22,9 @@ pub fn open(drawing: Sketch) {
   playback.start_from(0)
 }
 
-pub fn dream_another() { open(studio.saved.with_line(daydream.line_for(Random.below(1_000_000)))) }
+pub fn dream_another() {
+  open(studio.saved.with_line(daydream.line_for(Random.below(1_000_000))))
+}
 
 pub fn tweak_hold(id: Size, tweak: Tweak?) {
   studio.change(studio.saved.with_tweak(id, tweak))

@@ -117,7 +117,11 @@ pub type Climb {
   }
   // The climber never hangs from a hold that has been removed, or from where one used to be.
   claim @start.is_on(@holds) and every move in @moves { move.to.is_on(@holds) }
-  // Nor do they jump from place to place between moves.
+  // They get on from the ground. From there, a foot can step up 49% of their height, and a hand
+  // can reach 115% of it.
+  claim 10 * min(@start.grips.left_foot.at.y, @start.grips.right_foot.at.y) <= 49 * @figure.height
+    or 10 * min(@start.grips.left_hand.at.y, @start.grips.right_hand.at.y) <= 115 * @figure.height
+  // They never jump from place to place between moves.
   claim every i, move in @moves {
     move.from == if i == 0 { @start } else { @moves[i - 1].to }
   }
