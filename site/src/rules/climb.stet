@@ -11,6 +11,9 @@ pub const close_range = 300
 const least_flight = 200
 const most_flight = 1450
 
+// How high a hand reaches from the ground, likewise. A foot can step up by the length of its leg.
+const standing_reach = 1150
+
 // A hold keeps its id when it's dragged.
 pub data Hold { key id: Size, at: Point }
 
@@ -33,6 +36,14 @@ fn Stance.is_on(self, holds: [Hold]) -> Bool {
   claim result == every limb: Limb { holds.has(@grips.get(limb)) }
 
   Limb.all.all(limb => holds.has(@grips.get(limb)))
+}
+
+// Whether someone who's standing on the ground can get a hand or a foot onto its hold.
+pub fn Stance.is_near_ground(self, figure: Figure) -> Bool {
+  Limb.all.any(limb => {
+    highest = if limb.is_hand { figure.share(standing_reach) } else { figure.length(limb) }
+    @grips.get(limb).at.y <= highest
+  })
 }
 
 pub type Style = delicate | steady | swing
@@ -128,7 +139,8 @@ pub type Climb {
 
 // The climb that goes as far as the proposed moves keep the rules.
 pub fn Climb.of(figure: Figure, holds: [Hold], start: Stance, proposed: [Move]) -> Climb? {
-  claim (result is not none) == (start.is_in_reach(figure) and start.is_on(holds))
+  claim (result is not none)
+    == (start.is_in_reach(figure) and start.is_on(holds) and start.is_near_ground(figure))
   claim if result is some(climb) {
     climb.figure == figure and climb.holds == holds and climb.start == start
   }
@@ -143,6 +155,7 @@ pub fn Climb.of(figure: Figure, holds: [Hold], start: Stance, proposed: [Move]) 
   }
 
   if not start.is_in_reach(figure) or not start.is_on(holds) { return none }
+  if not start.is_near_ground(figure) { return none }
   var climb = Climb { figure, holds, start, moves: [] }
   for i, move in proposed {
     invariant climb.moves == proposed[..i]

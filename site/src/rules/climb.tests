@@ -57,6 +57,20 @@ fn is_accepted(from: Stance, to: Stance, limb: Limb = :right_hand, style: Style 
   Climb.of(climber, on_wall, from, [Move { from, to, limb, style }])?.moves.size == 1
 }
 
+test "a climber of two meters gets on by a foothold up to 98 cm high, or a handhold up to 230" {
+  crouched = stance(0, 1, 6, 6)
+  for (from, rise, can_start) in [
+    (start, 780, true),
+    (start, 781, false),
+    (crouched, 600, true),
+    (crouched, 601, false),
+  ] {
+    high = raised(from, rise)
+    on_wall = Limb.all.map(limb => high.grips.get(limb))
+    expect (Climb.of(climber, on_wall, high, []) is not none) == can_start
+  }
+}
+
 test "two limbs move at once only in a swing" {
   expect accepted([right_hand_to(stance(0, 4, 6, 3))]) == 0
   expect is_accepted(start, raised(start, 1000))

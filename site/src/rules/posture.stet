@@ -3,7 +3,7 @@ import ./climb { Hold, Stance }
 import ./comfort { Ease }
 import ./figure { Figure, Limb, Limbs, Torso, each_limb }
 import ./point { Point }
-import ./track { Track }
+import ./track { Track, lowest_torso }
 
 // How far the torso may stray from the line, in thousandths of the climber's height.
 const corridor = 450
@@ -70,9 +70,33 @@ pub fn has_match(grips: Limbs<Hold>) -> Bool {
 // A hold, and how far it is from where a limb would rest.
 data Candidate { hold: Hold, strain: Int }
 
-// A stance from nothing, as at the start of a climb or the end of a swing.
+// A stance from nothing, as at the end of a swing.
 pub fn landing(figure: Figure, track: Track, holds: [Hold], station: Size) -> Stance? {
-  torso = track.torso(station)
+  stance_near(figure, track, holds, station, track.torso(station), _ => true)
+}
+
+// A stance to take from the ground. A route that was set for someone taller may start too high for
+// that, so the climber looks lower down last.
+pub fn getting_on(figure: Figure, track: Track, holds: [Hold]) -> Stance? {
+  on_the_line = [0, 4, 8, 12, 16].filter(it => it <= track.top()).map(it => (it, track.torso(it)))
+  low = Torso { center: Point { x: track.place(0).x, y: figure.share(lowest_torso) } }
+  for (station, torso) in on_the_line + [(0, low)] {
+    found = stance_near(figure, track, holds, station, torso, it => it.is_near_ground(figure))
+    if found is not none { return found }
+  }
+
+  none
+}
+
+// Of the stances that are wanted, the one whose holds suit that torso best.
+fn stance_near(
+  figure: Figure,
+  track: Track,
+  holds: [Hold],
+  station: Size,
+  torso: Torso,
+  is_wanted: fn(Stance) -> Bool,
+) -> Stance? {
   var choices = combinations(each_limb(limb => candidates(figure, torso, limb, holds)))
     .map(choice => {
       grips = each_limb(limb => choice.get(limb).hold)
@@ -81,7 +105,7 @@ pub fn landing(figure: Figure, track: Track, holds: [Hold], station: Size) -> St
 
   choices.sort_by(((is_matched, total_strain, _)) => (is_matched, total_strain))
   for (_, _, grips) in choices {
-    if fit(figure, track, grips, station) is some(stance) { return stance }
+    if fit(figure, track, grips, station) is some(stance) and is_wanted(stance) { return stance }
   }
 
   none

@@ -88,7 +88,8 @@ pub fn set_route(track: Track, figure: Figure) -> Climb {
     moves.push(next.move)
   }
 
-  route = Climb.of(figure, rock.holds, start, moves) else panic("the first stance is out of reach")
+  route = Climb.of(figure, rock.holds, start, moves)
+    else panic("the first stance is always in reach, and near the ground")
 
   // The climb refuses none of the moves, so no hold is left over from one.
   prove every move in moves {

@@ -20,14 +20,8 @@ pub fn solve(original: Climb, track: Track, figure: Figure, holds: [Hold]) -> Cl
 }
 
 fn first_stance(route: Guide) -> Stance? {
-  if route.stances[0] is some(stance) { return stance }
-  for station in 0..=min(16, route.track.top()) by 4 {
-    if posture.landing(route.figure, route.track, route.holds, station) is some(stance) {
-      return stance
-    }
-  }
-
-  none
+  if route.stances[0] is some(stance) and stance.is_near_ground(route.figure) { return stance }
+  posture.getting_on(route.figure, route.track, route.holds)
 }
 
 fn moves_from(start: Stance, route: Guide) -> List<Move> {

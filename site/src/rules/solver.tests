@@ -96,6 +96,17 @@ test "nor is there one when the lowest hold is at chest height" {
   expect route_for(straight_up(brisk)).keeping(hold => hold.at.y > 1100) is none
 }
 
+test "a climber who can reach a handhold gets on, though the lowest footholds have gone" {
+  route = route_for(straight_up(brisk))
+  expect route.is_topped_by(route.keeping(hold => hold.at.y > 700))
+}
+
+test "the shortest climber gets on lower down than the tallest did" {
+  route = route_for(straight_up(slow), height: 210)
+  found = solve(route.original, route.way, Figure { height: 120 }, route.original.holds)
+  expect found is some(attempt) and attempt.start.grips != route.original.start.grips
+}
+
 test "a short climber has to find another way on a tall climber's holds" {
   route = route_for(straight_up(brisk), height: 200)
   found = solve(route.original, route.way, Figure { height: 140 }, route.original.holds)

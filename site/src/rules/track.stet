@@ -8,6 +8,9 @@ import ./point { Point }
 // The speed that's given to the part between the ground and a line that starts in mid-air.
 const approach_speed = 60
 
+// How high the torso starts, in thousandths of the climber's height.
+pub const lowest_torso = 620
+
 // A station is a position in `points`.
 pub type Track { points: List<Mark> }
   claim @points.size > 0
@@ -15,7 +18,7 @@ pub type Track { points: List<Mark> }
 pub fn Track.of(marks: [Mark], figure: Figure) -> Track? {
   if line.length_of(marks) < line.shortest_line { return none }
   margin = figure.share(480)
-  floor = figure.share(620)
+  floor = figure.share(lowest_torso)
   inset = line.trace(marks).map(point => {
     x = point.at.x.clamp(margin, line.wall_width - margin)
     y = point.at.y.clamp(floor, line.wall_height - margin)
