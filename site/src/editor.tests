@@ -83,3 +83,14 @@ test "a new line starts with all of its holds" {
   visitor.draw(tab, [(2000, 300, 6), (2000, 5000, 6)])
   expect tab.count(css(".scar")) == 0 and tab.count(css("#hold-11")) == 1
 }
+
+// A browser counts a press that soon follows a click as a double click, however far it then goes.
+test "a hold that's clicked and then dragged at once is moved, and not removed" {
+  tab = blank_wall()
+  draw_straight_up(tab)
+  pick(tab, hold_place(tab, 11))
+  begin_drag(tab, 11, 400, 0)
+  tab.pointer_up()
+  tab.fire_event(css(visitor.wall), "dblclick")
+  expect tab.count(css("#hold-11")) == 1
+}
