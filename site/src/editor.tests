@@ -94,3 +94,22 @@ test "a hold that's clicked and then dragged at once is moved, and not removed" 
   tab.fire_event(css(visitor.wall), "dblclick")
   expect tab.count(css("#hold-11")) == 1
 }
+
+test "no drag of a hold or a scar removes one, whatever the browser takes it for" {
+  set_time_limit(120s)
+  tab = blank_wall()
+  draw_straight_up(tab)
+  (count, at) = (hold_count(tab), hold_place(tab, 11))
+  for is_scar in [false, true] {
+    for shifts in [[100, 100], [-900, -3000], [400, 0]] {
+      if is_scar { remove_hold(tab, 11) }
+      pick(tab, at)
+      tab.pointer_down()
+      for shift in shifts { visitor.point_at(tab, at.x + shift, at.y) }
+      tab.pointer_up()
+      tab.fire_event(css(visitor.wall), "dblclick")
+      expect hold_count(tab) == count
+      tab.click("Put back")
+    }
+  }
+}
