@@ -19,12 +19,16 @@ var gesture = Gesture.idle
 // Only the pointer that began a gesture can go on with it.
 var pointer = 0
 
+// Whether the last press has dragged a hold.
+var has_dragged = false
+
 pub live is_drawing = @gesture is :drawing(pen) and pen.marks.size > 1
 pub live is_dragging = @gesture is :dragging(drag) and drag.place is not none
 
 pub fn press(event: PointerEvent) {
   if event.button != 0 or @gesture is not :idle { return }
   @pointer = event.id
+  @has_dragged = false
   place = frame.place_of(event)
   hold = hold_under(event)
   studio.select(hold?.id)
@@ -54,6 +58,11 @@ pub fn release(event: PointerEvent) {
   }
 
   cancel()
+}
+
+// A browser also reports one after a click that's soon followed by a drag.
+pub fn double_click() {
+  if not @has_dragged { editor.remove_selected() }
 }
 
 pub fn interrupt(event: PointerEvent) {
@@ -108,6 +117,7 @@ fn go_on_dragging(drag: Drag, event: PointerEvent) {
   studio.preview(studio.saved.with_tweak(drag.hold.id, :moved(place)))
   playback.seek(editor.moves_to_reach(drag.hold.id))
   @gesture = :dragging(Drag { ..drag, place })
+  @has_dragged = true
 }
 
 fn finish_line(pen: Pen) {

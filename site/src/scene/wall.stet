@@ -1,5 +1,4 @@
 // Everything on the cliff that changes, and the surface that takes the pointer.
-import ../editor
 import ../gestures
 import ../playback
 import ../studio
@@ -21,7 +20,7 @@ pub view Wall() {
     on.pointermove={gestures.move(event)}
     on.pointerup={gestures.release(event)}
     on.pointercancel={gestures.interrupt(event)}
-    on.dblclick={editor.remove_selected()}
+    on.dblclick={gestures.double_click()}
   >
     <Chalk marks={studio.marks}/>
     <Arrows/>
