@@ -61,6 +61,24 @@ test "Escape cancels a stroke, and Undo ends a drag" {
   expect hold_places(tab) == before
 }
 
+test "keys that are pressed during a stroke change no hold of the route before it" {
+  tab = blank_wall()
+  draw_straight_up(tab)
+  before = hold_places(tab)
+  begin_line(tab, [(1000, 300, 6), (1000, 8000, 6)])
+  for key in ["n", "up", "delete", "escape"] { tab.press(key) }
+  tab.pointer_up()
+  expect hold_places(tab) == before
+
+  // This time the hold is picked after the press, but before the line has begun.
+  begin_line(tab, [(1000, 300, 6)])
+  tab.press("n")
+  visitor.point_at(tab, 1000, 8000)
+  for key in ["up", "delete", "escape"] { tab.press(key) }
+  tab.pointer_up()
+  expect hold_places(tab) == before
+}
+
 test "the keys are listed, and none of them upsets a blank wall" {
   tab = blank_wall()
   for key in ["space", ".", ",", "n", "p", "up", "delete", "escape", "ctrl+z"] { tab.press(key) }
