@@ -50,6 +50,9 @@ pub live uses = @route.map(it => usage.uses(it)) else Map<Size, Use>()
 // The climb that's shown is this climber's, on the holds that are shown.
 tested claim if @route is some(route) { route.holds == @holds and route.figure == @climber }
 
+// Changes go to the saved sketch, so the hold that's picked is always one of its own.
+tested claim if @selected is some(id) { @shown.is_set_like(@saved) and id < @holds_as_set.size }
+
 pub type Outcome = blank | grounded | stuck | topped
 
 pub live outcome: Outcome = match (@way, @route) {
