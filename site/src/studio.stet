@@ -66,9 +66,11 @@ fn solved() -> Climb? { solver.solve(try @as_set, try @way, @climber, @holds) }
 pub fn preview(next: Sketch?) {
   @draft = next
   if next is not none { @is_just_opened = false }
+  select(@selected)
 }
 
-pub fn select(id: Size?) { @selected = id }
+// The holds of a line that's still being drawn can't be picked.
+pub fn select(id: Size?) { @selected = if @shown.is_set_like(@saved) { id } else { none } }
 
 pub fn end_burst() { @last_burst = :single }
 
