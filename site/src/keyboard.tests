@@ -1,4 +1,4 @@
-import test_tabs { css, open_tab, role, wait }
+import test_tabs { BrowserTab, css, open_tab, role, wait }
 import ./rules/point { Point }
 import ./visitor {
   begin_drag, begin_line, blank_wall, draw_straight_up, hold_count, hold_place, hold_places,
@@ -76,6 +76,31 @@ test "keys that are pressed during a stroke change no hold of the route before i
   visitor.point_at(tab, 1000, 8000)
   for key in ["up", "delete", "escape"] { tab.press(key) }
   tab.pointer_up()
+  expect hold_places(tab) == before
+}
+
+fn hold_down(tab: BrowserTab, key: Str) {
+  tab.key_down(key)
+  for _ in 0..5 { tab.key_repeat(key) }
+  tab.key_up(key)
+}
+
+test "Undo brings changes back, as promised, after an arrow is held on the height" {
+  tab = open_tab("/")
+  for key in ["n", "delete"] { tab.press(key) }
+  tab.focus("Height")
+  hold_down(tab, "right")
+  expect tab.value("Height") == "176" and tab.has_text(css(".toast"), "Undo brings")
+  tab.click("Undo")
+  expect tab.value("Height") == "170" and tab.count(css("#scar-1")) == 1
+}
+
+test "leaning on D doesn't bury the route under daydreams" {
+  tab = open_tab("/")
+  before = hold_places(tab)
+  hold_down(tab, "d")
+  expect hold_places(tab) != before
+  tab.click("Undo")
   expect hold_places(tab) == before
 }
 
