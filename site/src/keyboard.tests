@@ -104,6 +104,23 @@ test "leaning on D doesn't bury the route under daydreams" {
   expect hold_places(tab) == before
 }
 
+test "any key that's held down is one step to undo at most, with or without a slider in focus" {
+  set_time_limit(120s)
+  for focus in [css(".play"), "Height"] {
+    tab = open_tab("/")
+    for key in Shortcut.all.map(it => it.keys).filter(keys => not keys.has('+')) {
+      tab.focus(focus)
+      tab.press("n")
+      hold_down(tab, key)
+      tab.press("escape")
+      if not tab.is_disabled("Undo") { tab.click("Undo") }
+      expect tab.is_disabled("Undo")
+    }
+
+    tab.close()
+  }
+}
+
 test "the keys are listed, and none of them upsets a blank wall" {
   tab = blank_wall()
   for key in ["space", ".", ",", "n", "p", "up", "delete", "escape", "ctrl+z"] { tab.press(key) }
