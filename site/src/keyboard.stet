@@ -44,7 +44,11 @@ var shows_help = false
 pub fn press(event: KeyEvent) {
   // Space belongs to whichever control has the focus.
   if event.key == " " and not event.target_is_self { return }
-  if @listener.press(event, @commands) is some(id) { run(id) }
+  id = @listener.press(event, @commands) else return
+
+  // Each daydream is a step to undo, and a held key would soon push out all the others.
+  if id == :daydream and event.repeat { return }
+  run(id)
 }
 
 // A slider calls this to keep the arrow keys for itself.

@@ -22,7 +22,7 @@ pub view Fitting() {
         max={tallest}
         value={@height}
         on.input={if Height.of(value) is some(chosen) { editor.set_height(chosen) }}
-        on.change={studio.end_burst()}
+        on.pointerdown={studio.end_burst()}
         on.keydown={keyboard.keep_arrows(event)}
       />
       <output for="height">

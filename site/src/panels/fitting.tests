@@ -39,6 +39,15 @@ test "a new height says that it has dropped the changes, and Undo brings them ba
   expect tab.count(css("#scar-11")) == 1 and tab.value("Height") == "170"
 }
 
+test "each press of the pointer on the height is a step of its own" {
+  tab = blank_wall()
+  tab.type("Height", "200")
+  tab.click("Height")
+  expect tab.value("Height") == "165"
+  tab.click("Undo")
+  expect tab.value("Height") == "200"
+}
+
 test "Reset brings back the height that the kept holds were set for" {
   tab = blank_wall()
   draw_straight_up(tab)
