@@ -70,7 +70,9 @@ pub fn preview(next: Sketch?) {
 }
 
 // The holds of a line that's still being drawn can't be picked.
-pub fn select(id: Size?) { @selected = if @shown.is_set_like(@saved) { id } else { none } }
+pub fn select(id: Size?) {
+  @selected = if @shown.is_set_like(@saved) { id } else { none }
+}
 
 pub fn end_burst() { @last_burst = :single }
 

@@ -25,9 +25,11 @@ pub fn Sketch.is_set_like(self, other: Sketch) -> Bool {
 }
 
 pub fn Sketch.with_height(self, height: Height, kept_for: Height?) -> Sketch {
+  claim result.marks == @marks and result.height == height and result.kept_for == kept_for
+
   // A tweak is never carried over to a different hold that happens to have the same id.
-  claim result.is_set_like(self) or result.tweaks.is_empty()
-  claim if result.is_set_like(self) { result.tweaks == @tweaks }
+  spec has_same_holds = (kept_for else height) == (@kept_for else @height)
+  claim if has_same_holds { result.tweaks == @tweaks } else { result.tweaks.is_empty() }
 
   next = Sketch { ..self, height, kept_for }
   if next.is_set_like(self) { next } else { next.untweaked() }
