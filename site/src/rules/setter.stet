@@ -22,6 +22,11 @@ type Setter { track: Track, figure: Figure }
 // behind.
 data Attempt { move: Move, rock: Rock }
 
+// Whether the body is on the line, at the very station that the stance names.
+spec fn is_on_line(track: Track, stance: Stance) -> Bool {
+  stance.torso.center == track.place(stance.station)
+}
+
 // Whether the move suits the speed of the line, given the holds that were there `before` it.
 spec fn suits(track: Track, figure: Figure, move: Move, before: [Hold]) -> Bool {
   if move.style == :swing {
@@ -39,6 +44,7 @@ spec fn Attempt.is_sound(self, track: Track, figure: Figure, before: [Hold], fro
   @move.from == from
     and @move.is_allowed(figure)
     and reuses_first(figure, @move, before)
+    and is_on_line(track, @move.to)
     and suits(track, figure, @move, before)
     and (every hold in before + held(@move.to) { @rock.holds.has(hold) })
     and every hold in @rock.holds { before.has(hold) or held(@move.to).has(hold) }
@@ -46,6 +52,10 @@ spec fn Attempt.is_sound(self, track: Track, figure: Figure, before: [Hold], fro
 
 pub fn set_route(track: Track, figure: Figure) -> Climb {
   claim result.figure == figure
+
+  // The body starts where the line does, and is on the line after every move.
+  claim result.start.station == 0 and is_on_line(track, result.start)
+  claim every move in result.moves { is_on_line(track, move.to) }
 
   // A hold is added only for a limb that takes it, and only if no earlier one would have done.
   claim every hold in result.holds { touched(result.start, result.moves).has(hold) }
@@ -76,7 +86,7 @@ pub fn set_route(track: Track, figure: Figure) -> Climb {
       move.from == if i == 0 { start } else { moves[i - 1].to }
     }
 
-    invariant every move in moves { move.is_allowed(figure) }
+    invariant every move in moves { move.is_allowed(figure) and is_on_line(track, move.to) }
     invariant every hold in rock.holds { touched(start, moves).has(hold) }
     invariant every hold in touched(start, moves) { rock.holds.has(hold) }
     invariant every i, move in moves { reuses_first(figure, move, touched(start, moves[..i])) }
@@ -259,6 +269,7 @@ fn Setter.stance_at(
   from: Limbs<Point>,
   leader: Limb,
 ) -> Stance {
+  claim result.station == station and is_on_line(@track, result)
   claim every hold in old rock.holds { rock.holds.has(hold) }
   claim every hold in held(result) { rock.holds.has(hold) }
   claim every hold in rock.holds { old rock.holds.has(hold) or held(result).has(hold) }

@@ -38,7 +38,13 @@ pub fn Track.top(self) -> Size { @points.size - 1 }
 fn Track.point(self, station: Int) -> Mark { @points[station.clamp(0, @top())] }
 
 pub fn Track.place(self, station: Int) -> Point { @point(station).at }
-pub fn Track.speed(self, station: Int) -> Speed { @point(station).speed }
+
+pub fn Track.speed(self, station: Int) -> Speed {
+  claim any point in @points { point.at == @place(station) and point.speed == result }
+
+  @point(station).speed
+}
+
 pub fn Track.style(self, station: Int) -> Style { line.style_for(@speed(station)) }
 
 // A move of one limb, which is never a swing, however fast the line was drawn. It's delicate if
