@@ -47,10 +47,30 @@ pub data Torso { center: Point, lean: Int = 0 }
 pub fn Torso.point_at(self, right: Int, up: Int) -> Point {
   claim if @lean == 0 { result == Point { x: @center.x + right, y: @center.y + up } }
 
+  // Leaning never takes a point further from the center.
+  spec x = result.x - @center.x
+  spec y = result.y - @center.y
+  claim x * x + y * y <= right * right + up * up
+
   cosine = (1_000_000 - @lean * @lean).isqrt()
-  @center.plus(
-    Point { x: right * cosine + up * @lean, y: up * cosine - right * @lean }.scaled(1, 1000)
-  )
+  turned = Point { x: right * cosine + up * @lean, y: up * cosine - right * @lean }
+  offset = turned.scaled(1, 1000)
+  prove cosine * cosine + @lean * @lean <= 1_000_000
+  prove turned.x * turned.x + turned.y * turned.y
+    == (right * right + up * up) * (cosine * cosine + @lean * @lean)
+  prove turned.x * turned.x + turned.y * turned.y <= (right * right + up * up) * 1_000_000
+  proof rounds_inward(turned.x, offset.x)
+  proof rounds_inward(turned.y, offset.y)
+  @center.plus(offset)
+}
+
+proof fn rounds_inward(exact: Int, thousands: Int) {
+  require thousands == exact / 1000
+  claim 1_000_000 * thousands * thousands <= exact * exact
+
+  spec rest = exact - 1000 * thousands
+  prove thousands * rest >= 0
+  prove exact * exact == 1_000_000 * thousands * thousands + 2000 * thousands * rest + rest * rest
 }
 
 pub fn Torso.toward(self, other: Torso, part: Int, whole: Int) -> Torso {
@@ -77,6 +97,9 @@ pub fn Figure.length(self, limb: Limb) -> Int {
 
 // The shoulder or the hip.
 pub fn Figure.joint(self, torso: Torso, limb: Limb) -> Point {
+  // Reach is measured from here, so a joint that left the body would hide a stretched limb.
+  claim result.is_within(18 * @height / 10, torso.center)
+
   if limb.is_hand {
     torso.point_at(limb.side * @share(95), @share(140))
   } else {
