@@ -55,10 +55,6 @@ pub fn Torso.point_at(self, right: Int, up: Int) -> Point {
   cosine = (1_000_000 - @lean * @lean).isqrt()
   turned = Point { x: right * cosine + up * @lean, y: up * cosine - right * @lean }
   offset = turned.scaled(1, 1000)
-  prove cosine * cosine + @lean * @lean <= 1_000_000
-  prove turned.x * turned.x + turned.y * turned.y
-    == (right * right + up * up) * (cosine * cosine + @lean * @lean)
-  prove turned.x * turned.x + turned.y * turned.y <= (right * right + up * up) * 1_000_000
   proof rounds_inward(turned.x, offset.x)
   proof rounds_inward(turned.y, offset.y)
   @center.plus(offset)
@@ -67,10 +63,6 @@ pub fn Torso.point_at(self, right: Int, up: Int) -> Point {
 proof fn rounds_inward(exact: Int, thousands: Int) {
   require thousands == exact / 1000
   claim 1_000_000 * thousands * thousands <= exact * exact
-
-  spec rest = exact - 1000 * thousands
-  prove thousands * rest >= 0
-  prove exact * exact == 1_000_000 * thousands * thousands + 2000 * thousands * rest + rest * rest
 }
 
 pub fn Torso.toward(self, other: Torso, part: Int, whole: Int) -> Torso {

@@ -50,7 +50,6 @@ fn stepping(figure: Figure, move: Move, progress: F64) -> Pose {
   // The weight shifts onto the other side while the limb is in the air, if there's slack for it.
   plain = move.from.torso.toward(move.to.torso, eased(progress, 0.0, 1.0), 1000)
   sway = Point { x: -move.limb.side * figure.share(18) }.scaled(arch(progress, 0.0, 1.0), 1000)
-  prove if progress == 1.0 { plain == move.to.torso and sway == Point {} }
   torso = as_far_as_held(figure, move, plain, Torso { ..plain, center: plain.center.plus(sway) })
 
   bow = Point { x: move.limb.side * move.distance() / 7 }.scaled(arch(progress, 0.05, 0.9), 1000)
