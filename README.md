@@ -9,30 +9,48 @@ experimental, and this one has been tried only in Chromium.
     stet prove
     stet release        # writes the site to site/dist
 
+## Open questions for the owner
+
+- **Should the keys be able to draw a line?** Now they can only ask for a daydream.
+- **Is this the reach that reuse should go by?** It's judged from where the body ends the move, and
+  only in the way that the limb is going. About one new hold in twenty has a free one in comfortable
+  reach that lies another way, and as many have one that was in such reach as the move began.
+- **Should reuse win over closeness?** It does, so about 6% of the steps on slow curves are long
+  ones, of up to 1.2 m at 170 cm. Otherwise the rule on reuse would need an exception.
+- **Should a short flick that ends the line be a swing?** At 170 cm it takes about a meter there,
+  and 60 cm elsewhere. A longer swing would carry the climber off the end of the line.
+- **Should links have a version?** Without one, an old link's drags and removals land on other
+  holds if the setter has changed. With one, the page could drop them and say so.
+
 ## Using it
 
 - **Draw** anywhere on the rock. Slow parts become close, delicate moves, and flicks become swings.
   **Daydream** draws a line for you.
 - **Drag a hold,** or pick it and **Remove** it. The climber finds another way on the holds that are
   left, and none is added. New and altered moves turn blue, on the wall and in the list, and dropped
-  ones are struck out. A gap may take a swing, and a big one leaves the climber stuck.
+  ones are struck out. A swing is altered if any of the holds that it leaves or lands on is. A gap
+  may take a swing, and a big one leaves the climber stuck.
 - **Height** sets the route afresh for a climber of 120 to 210 cm. Turn on **Keep these holds** to
   see how someone of another height gets up the same ones.
 - Pause, step or scrub through the climb, or click a move in the list to see it.
-- The address holds the whole route, so a reload keeps it and **Copy link** shares it. Nothing else
-  is stored or sent. Press `?` for the keys.
+- The address holds the whole route from a fifth of a second after each change, so a reload keeps it
+  and **Copy link** shares it. Nothing else is stored or sent. **Undo** goes back up to 200 steps,
+  until the page is reloaded.
+- Press `?` for the keys. They can do everything but draw a line.
 
 The wall is 8 m wide and 8.4 m high, and a line can be from 60 cm to 30 m long. A climb always
 starts at the ground, so a line that starts higher is joined to it, and one that ends well below its
-start is climbed the other way.
+start is climbed the other way. To get on, a hand's first hold has to be within 115% of the climber's
+height of the ground, or a foot's within 49%. The body keeps 48% of that height from the top and the
+sides, and 62% from the ground, so a line that's drawn nearer an edge is climbed further in.
 
 ## The rules, and how far they're proved
 
 | Rule | Proved | Only tested |
 |-|-|-|
 | Outside marked swings, exactly three limbs stay on holds while the fourth moves. | Every move that isn't a swing takes one limb to a hold that's more than 5 cm away. That limb starts on its old hold and ends on its new one, and the other three are right on theirs at every instant. | That the fourth is off both holds on the way and doesn't jump, and that a swing is marked on the wall and in the list. |
-| No limb stretches beyond its length. | In every pose, swings included, each hand and foot is within its limb's length of the shoulder or hip. That's 38% of the climber's height for an arm, and 49% for a leg. Every hold that's taken is within that reach. | Where the shoulders and hips are on the body, and that the drawn elbows and knees keep the bones' lengths, to the millimeter. |
-| A hold within comfortable reach is reused before a new one is added. | On a route as it's set, every hold is taken by some limb, and a limb takes a new one only if no earlier hold was within comfortable reach, as it's defined below. | Where the shoulders and hips are. A separate test reads this rule off finished routes. |
+| No limb stretches beyond its length. | In every pose, swings included, each hand and foot is within its limb's length of the shoulder or hip. That's 38% of the climber's height for an arm, and 49% for a leg. Every hold that's taken is within that reach, and the shoulders and hips are within 18% of the height of the body's center. | Just where the shoulders and hips are, and that the drawn elbows and knees keep the bones' lengths, to the millimeter. |
+| A hold within comfortable reach is reused before a new one is added. | On a route as it's set, every hold is taken by some limb, and a limb takes a new one only if no earlier hold was within comfortable reach, as it's defined below. | Just where the shoulders and hips are. A separate test reads this rule off finished routes. |
 | Slow parts become close, delicate moves. | A move that's marked delicate goes no more than three tenths of the climber's height, even after holds are changed. On a route as it's set, only a step that ends on a slow part is delicate, and every such step is, unless it reuses a hold that's further off. | That over nine in ten of those steps are delicate, taken over 80 curved lines at each of three heights, and how the speed of each part is measured and smoothed. |
 | Flicks become swings to distant grips. | A hand catches every swing, on a grip that was out of its reach. That hand and the body each go more than a fifth of the climber's height, and the body no more than 1.45 times it. Every limb starts and ends on its holds. On a route as it's set, a swing starts only at a flick. | That a flick does get a swing, on generated straight flicks of every direction and speed. That a swing which is made up to cross a gap carries the body no more than three quarters of its height. |
 
@@ -45,15 +63,19 @@ hip. The claims have their own copy of this definition, and the code is proved t
 Reuse comes before closeness. So about one step in twenty on a slow curve is a long one, to a hold
 that was already there, and isn't marked delicate. A part is slow below 2.8 m/s on the wall, and a
 flick from 12 m/s. The tested flicks are at least 30 cm longer than seven tenths of the climber's
-height, or nine tenths if they go down. One that's shorter, or that curls back, may be climbed in
-steps.
+height, or nine tenths if they go down, and are away from the edges. One that's shorter, or that
+curls back, may be climbed in steps. A swing may also go on past the end of a short flick, even over
+a slow part.
 
 It's also proved that:
 
 - After changes, a dragged hold is where it was dropped, a removed one is gone, the rest are where
   they were set, and none is added. Changing one hold changes no other, and a change isn't carried
   over to another hold when the height changes.
-- A climb uses only the holds that it was given, and each move starts where the last one ended.
+- A climb starts with a hand or a foot on a hold that's in reach from the ground. It uses only the
+  holds that it was given, and each move starts where the last one ended.
+- On a route as it's set, the body is on the line after every move. That's the line once it has been
+  smoothed, joined to the ground and kept from the edges, all of which is only tested.
 
 The setter and the solver only propose moves. A proved check keeps them in order, and stops only at
 one that breaks a rule. It's proved to keep all of the setter's, since the setter tests each move
@@ -63,9 +85,10 @@ its line with its holds near it, and that the check refuses none of the solver's
 search is limited, so "stuck" means that it found no way, and not that there is none.
 
 The proofs are about calls that return, and so don't rule out a panic. That the page hands the rules
-the right holds and height is only tested, after every event of every page test. All that's drawn,
-listed or put in a link is only tested too. A link names holds by their numbers, so a change to the
-setter alters what it means, and a test pins the holds of one line to catch that.
+the right holds and height, and that the picked hold is one of the saved route's, is only tested,
+after every event of every page test. All that's drawn, listed or put in a link is only tested too.
+A link names holds by their numbers, so a change to the setter alters what it means, and a test pins
+the holds of one line to catch that.
 
 ## The code
 

@@ -28,7 +28,8 @@ pub fn write(drawing: Sketch) -> Text {
   [text_of([drawing.height]), text_of(kept_for), text_of(marks), text_of(tweaks)].join("-")
 }
 
-// Anyone can write an address, so this refuses whatever the page couldn't have made.
+// Anyone can write an address, so this refuses numbers that are out of range, and a line that's
+// longer or has more marks than the pen could make.
 pub fn read_sketch(text: Str) -> Sketch? {
   [heights, kept_for, marks, tweaks] = text.split('-').list() else return none
   [height] = try numbers_in(heights) else return none
