@@ -9,30 +9,19 @@ experimental, and this one has been tried only in Chromium.
     stet prove
     stet release        # writes the site to site/dist
 
-## Open questions for the owner
-
-- **Should the keys be able to draw a line?** Now they can only ask for a daydream.
-- **Is this the reach that reuse should go by?** It's judged from where the body ends the move, and
-  only in the way that the limb is going. About one new hold in twenty has a free one in comfortable
-  reach that lies another way, and as many have one that was in such reach as the move began.
-- **Should reuse win over closeness?** It does, so about 6% of the steps on slow curves are long
-  ones, of up to 1.2 m at 170 cm. Otherwise the rule on reuse would need an exception.
-- **Should a short flick that ends the line be a swing?** At 170 cm it takes about a meter there,
-  and 60 cm elsewhere. A longer swing would carry the climber off the end of the line.
-- **Should links have a version?** Without one, an old link's drags and removals land on other
-  holds if the setter has changed. With one, the page could drop them and say so.
-
 ## Using it
 
 - **Draw** anywhere on the rock. Slow parts become close, delicate moves, and flicks become swings.
-  **Daydream** draws a line for you.
+  **Daydream** draws a line for you. Once you've drawn one, the hint is about the holds, until the
+  page is reloaded.
 - **Drag a hold,** or pick it and **Remove** it. The climber finds another way on the holds that are
   left, and none is added. New and altered moves turn blue, on the wall and in the list, and dropped
   ones are struck out. A swing is altered if any of the holds that it leaves or lands on is. A gap
-  may take a swing, and a big one leaves the climber stuck.
+  may take a swing, and a big one leaves the climber stuck. Holds that the climb doesn't use are gray.
 - **Height** sets the route afresh for a climber of 120 to 210 cm. Turn on **Keep these holds** to
   see how someone of another height gets up the same ones.
-- Pause, step or scrub through the climb, or click a move in the list to see it.
+- Pause, step or scrub through the climb, or click a move in the list to see it. A swing's row says
+  where all four limbs land. On the wall, the word "swing" moves aside from any hold.
 - The address holds the whole route from a fifth of a second after each change, so a reload keeps it
   and **Copy link** shares it. Nothing else is stored or sent. **Undo** goes back up to 200 steps,
   until the page is reloaded.
@@ -43,6 +32,21 @@ starts at the ground, so a line that starts higher is joined to it, and one that
 start is climbed the other way. To get on, a hand's first hold has to be within 115% of the climber's
 height of the ground, or a foot's within 49%. The body keeps 48% of that height from the top and the
 sides, and 62% from the ground, so a line that's drawn nearer an edge is climbed further in.
+
+A level or rising flick that would be a swing in mid-line is also one at or near the line's end, if
+the body has at least 45% of the climber's height still to go from where the flick starts. That's
+measured on the line as it's climbed, once it's kept from the edges. With less to go, it may be
+climbed in steps. A swing never goes past the line's end.
+
+### Links
+
+A link names holds by their numbers, so every link that the page writes has a version, which is now
+`v2`. A link never puts a drag or a removal on any hold but the one that it was made on.
+
+- A link with no version is from before finishing swings. If its line still gets the very same holds,
+  it opens with its drags and removals. Otherwise it opens with just its line and heights, and the
+  page says so if that drops anything.
+- A link with any other version is treated as a broken one.
 
 ## The rules, and how far they're proved
 
@@ -58,7 +62,8 @@ A hold is *within comfortable reach* of the limb that's moving if no limb is on 
 move, it lies the way that the limb is going, and it's then between three and nine tenths of the
 limb's length from the shoulder or hip. It also mustn't be more than 38% of that length across the
 body. A hand's can be at most 40% of it below the shoulder, and a foot's is at least 18% below the
-hip. The claims have their own copy of this definition, and the code is proved to agree with it.
+hip. So a hold that lies another way, or that was in such reach only as the move began, needn't be
+reused. The claims have their own copy of this definition, and the code is proved to agree with it.
 
 Reuse comes before closeness. So about one step in twenty on a slow curve is a long one, to a hold
 that was already there, and isn't marked delicate. A part is slow below 2.8 m/s on the wall, and a
