@@ -47,6 +47,16 @@ test "a link that's broken says so, and the page still works" {
   expect hold_count(tab) > 12
 }
 
+test "a link whose version isn't known is treated as a broken one" {
+  tab = open_tab("/")
+  tab.click("Daydream")
+  wait(300ms)
+  expect tab.address().starts_with("/#v2-")
+  friend = open_tab(tab.address().replace("#v2-", "#v3-"), browser: "friend")
+  expect friend.has_text(css(".toast"), "That link's route couldn't be read.")
+  expect hold_count(friend) == 0
+}
+
 test "a link that's opened over a route can be undone" {
   tab = blank_wall()
   draw_straight_up(tab)

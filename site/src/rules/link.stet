@@ -1,10 +1,13 @@
-// A sketch as text for an address. It has four parts with dashes between them: the height, the
-// height that the holds are kept for, the marks and the tweaks. Every number is three digits in
-// base 36.
+// A sketch as text for an address. It has five parts with dashes between them: the version, the
+// height, the height that the holds are kept for, the marks and the tweaks. Every number is three
+// digits in base 36. The first links had no version.
 import ./figure { Height }
 import ./line { Mark, Speed }
 import ./point { Point }
 import ./sketch { Sketch, Tweak }
+
+// This comes first, so that a link which is cut short can't pass for one that has no version.
+const version = "v2-"
 
 const digits = 3
 
@@ -25,13 +28,15 @@ pub fn write(drawing: Sketch) -> Text {
   }
 
   kept_for: List<Int> = if drawing.kept_for is some(height) { [height] } else { [] }
-  [text_of([drawing.height]), text_of(kept_for), text_of(marks), text_of(tweaks)].join("-")
+  parts = [text_of([drawing.height]), text_of(kept_for), text_of(marks), text_of(tweaks)]
+  "{version}{parts.join("-")}"
 }
 
 // Anyone can write an address, so this refuses numbers that are out of range, and a line that's
 // longer or has more marks than the pen could make.
 pub fn read_sketch(text: Str) -> Sketch? {
-  [heights, kept_for, marks, tweaks] = text.split('-').list() else return none
+  parts = text.strip_prefix(version) else text
+  [heights, kept_for, marks, tweaks] = parts.split('-').list() else return none
   [height] = try numbers_in(heights) else return none
   var drawing = Sketch { marks: try marks_in(try numbers_in(marks)), height: try Height.of(height) }
   match try numbers_in(kept_for) {

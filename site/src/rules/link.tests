@@ -50,4 +50,15 @@ test "a link is refused if it's cut short, out of range or too long" {
   expect read_sketch("04q--{"00000000a".repeat(400)}-") is none
 }
 
+test "a link is written with its version, and is refused with any other" {
+  expect write(Sketch { marks: stroke([(1, 2, 10)]) }) == "v2-04q--00100200a-"
+  for other in ["v1", "v3", "v20", "V2", "2", "002", "04q", "", "v2-v2"] {
+    expect read_sketch("{other}-04q--00100200a-") is none
+  }
+}
+
+test "a link that has lost its last part isn't taken for one with no version" {
+  expect read_sketch("v2-04q--00100200a") is none
+}
+
 test "no text can make the reader panic" (text: Text) { _ = read_sketch("04q--{text}-{text}") }
