@@ -1,3 +1,4 @@
+import ./daydream
 import ./figure { Figure }
 import ./setter
 import ./strokes { doodle, stroke }
@@ -36,6 +37,25 @@ test "a link's line keeps sprouting the same holds" {
   expect [5, 15, 25, 42].map(id => (holds[id].at.x, holds[id].at.y))
     == [(2963, 1588), (3106, 1334), (2712, 3263), (4182, 7032)]
 }
+
+// One number for all the holds and moves of 182 lines, two at each height.
+fn fingerprint() -> Int {
+  var numbers = List<Int>()
+  for seed in 0..=90 {
+    climber = Figure { height: 120 + seed }
+    for marks in [doodle(seed), daydream.line_for(seed)] {
+      route = setter.set_route(Track.of(marks, climber) else continue, climber)
+      numbers.extend(route.holds.flat_map(hold => [hold.at.x, hold.at.y]))
+      numbers.extend(route.moves.flat_map(move => [Int(move.limb), move.target().id]))
+    }
+  }
+
+  var mixed = 0
+  for number in numbers { mixed = (31 * mixed + number) % 1_000_000_007 }
+  mixed
+}
+
+test "so do the lines of many other links" { expect fingerprint() == 886_824_302 }
 
 test "a link is refused if it's cut short, out of range or too long" {
   for text in [
