@@ -103,6 +103,15 @@ test "a swing is marked on the wall and in the list" {
   expect tab.texts(css("li:has(.tag.swing) .what"))[0].starts_with("Right hand")
 }
 
+test "so is one that finishes the line, and the climber gets to the top" {
+  tab = blank_wall()
+  draw(tab, [(4000, 200, 4), (4000, 6700, 4), (4000, 8300, 17)])
+  expect tab.texts(css(".arrows .swing")) == ["swing"]
+  expect tab.count(css(".tag.swing")) == 1 and tab.count(css("li:last-child .tag.swing")) == 1
+  visitor.skip_to_end(tab)
+  expect tab.texts(css(".thought")) == ["It goes!"]
+}
+
 test "clicking a row plays just that move, and the list follows the climber" {
   tab = blank_wall()
   draw_straight_up(tab, speed: 1)

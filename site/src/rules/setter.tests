@@ -86,6 +86,37 @@ test "a long flick becomes a chain of swings" {
   expect route(straight_up(flick)).moves.map(move => move.style) == [:swing, :swing, :swing]
 }
 
+// A line that goes steadily up from near the ground to `y`, and then through the other corners.
+fn steady_to(y: Int, corners: [(Int, Int, Int)]) -> List<Mark> {
+  stroke([(4000, 200, 45), (4000, y, 45)] + corners)
+}
+
+fn swings(route: Climb) -> Int { route.moves.count(move => move.style == :swing) }
+
+test "a flick to the top of the wall is a swing to the end of the line" {
+  for (height, start, end) in [(170, 6700, 7584), (210, 6300, 7392)] {
+    flicked = route(steady_to(start, [(4000, 8300, 170)]), height)
+    expect swings(flicked) == 1 and flicked.moves.last()?.style == :swing
+    expect flicked.finish().torso.center == Point { x: 4000, y: end }
+  }
+}
+
+test "a short flick at or near the line's end is a swing that stops there" {
+  for marks in [
+    steady_to(5000, [(4000, 5800, 170)]),
+    steady_to(5000, [(4000, 5700, 170), (4000, 5800, 45)]),
+    steady_to(5000, [(5000, 5000, 170)]),
+  ] {
+    flicked = route(marks)
+    expect swings(flicked) == 1 and flicked.finish().torso.center == marks.last()?.at
+  }
+}
+
+test "a flick of 30 cm at the line's end is climbed in steps" {
+  flicked = route(steady_to(5000, [(4000, 5300, 170)]))
+  expect (flicked.holds.size, flicked.moves.size, swings(flicked)) == (24, 29, 0)
+}
+
 test "a taller climber needs fewer holds" {
   expect route(straight_up(brisk), height: 210).holds.size + 8
     < route(straight_up(brisk), height: 120).holds.size
