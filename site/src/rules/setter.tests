@@ -1,3 +1,4 @@
+import random
 import ./daydream
 import ./figure { Height }
 import ./line { Mark }
@@ -44,12 +45,17 @@ test "a flick becomes a swing to a grip that's out of reach" {
   expect not flicked.figure.reaches(swing.from.torso, swing.limb, swing.target().at)
 }
 
-// A line that comes to the middle of the wall, flicks off at that angle, and then goes on.
-fn with_flick(degrees: Int, length: Int, speed: Int, pace: Int) -> List<Mark> {
+fn extended(marks: [Mark], degrees: Int, length: Int, speed: Int) -> List<Mark> {
   angle = F64(degrees).to_radians()
   (x, y) = (F64(length) * angle.cos(), F64(length) * angle.sin())
-  end = Point { x: 4000 + x.to_int_clamped(), y: 4300 + y.to_int_clamped() }
-  stroke([(4000, 0, pace), (4000, 4300, pace), (end.x, end.y, speed), (end.x, 7300, pace)])
+  end = marks[marks.size - 1].at.plus(Point { x: x.to_int_clamped(), y: y.to_int_clamped() })
+  marks + [Mark { at: line.onto_wall(end), speed }]
+}
+
+// A line that comes to the middle of the wall, flicks off at that angle, and then goes on.
+fn with_flick(degrees: Int, length: Int, speed: Int, pace: Int) -> List<Mark> {
+  marks = extended(stroke([(4000, 0, pace), (4000, 4300, pace)]), degrees, length, speed)
+  marks + stroke([(marks[2].at.x, 7300, pace)])
 }
 
 type Degrees = Int where 0 <= it < 360
@@ -115,6 +121,37 @@ test "a short flick at or near the line's end is a swing that stops there" {
 test "a flick of 30 cm at the line's end is climbed in steps" {
   flicked = route(steady_to(5000, [(4000, 5300, 170)]))
   expect (flicked.holds.size, flicked.moves.size, swings(flicked)) == (24, 29, 0)
+}
+
+// The flick can be anywhere on the wall, can run into an edge, and can double back over the holds
+// before it. The line ends with it, or up to 80 cm later in any direction.
+fn expect_finish_to_swing(seed: Int, height: Height) {
+  var rng = random.new(seed)
+  (x, pace, climber) = (rng.below(8000), rng.below(120), Figure { height })
+  upright = stroke([(x, 200, pace), (x, rng.between(1500, 7500), pace)])
+  lead = extended(upright, rng.below(360), rng.below(1500), pace)
+  degrees = if rng.chance(0.3) { 90 * rng.below(3) } else { rng.between(0, 180) }
+  flicked = extended(lead, degrees, rng.between(300, 1600), rng.between(120, line.top_speed))
+  marks = if rng.chance(0.5) {
+    flicked
+  } else {
+    extended(flicked, rng.below(360), rng.below(800), pace)
+  }
+
+  (some(before), some(way)) = (Track.of(lead, climber), Track.of(marks, climber)) else return
+  if 30 * (way.top() - before.top()) < height * 45 / 10 { return }
+  carried_on = extended(marks, rng.between(0, 180), 2500, pace)
+  if swings(route(carried_on, height)) == 0 { return }
+
+  expect swings(route(marks, height)) > 0
+  expect_good_route(marks, height)
+}
+
+test "a level or rising flick that swings in mid-line swings at the end, with 45% of the height to go" (
+  seed: u32,
+  height: Height,
+) {
+  for i in 0..8 { expect_finish_to_swing(8 * Int(seed) + i, height) }
 }
 
 test "a taller climber needs fewer holds" {
