@@ -8,7 +8,7 @@ const least_move = 50
 
 // How far a delicate move and a swing may go, in thousandths of the climber's height.
 pub const close_range = 300
-const least_flight = 200
+pub const least_flight = 200
 const most_flight = 1450
 
 // How high a hand reaches from the ground, likewise. A foot can step up by the length of its leg.

@@ -39,12 +39,12 @@ test "a link's line keeps sprouting the same holds" {
 }
 
 // One number for all the holds and moves of 182 lines, two at each height.
-fn fingerprint() -> Int {
+fn fingerprint(edition: setter.Edition) -> Int {
   var numbers = List<Int>()
   for seed in 0..=90 {
     climber = Figure { height: 120 + seed }
     for marks in [doodle(seed), daydream.line_for(seed)] {
-      route = setter.set_route(Track.of(marks, climber) else continue, climber)
+      route = setter.set_route(Track.of(marks, climber) else continue, climber, edition: edition)
       numbers.extend(route.holds.flat_map(hold => [hold.at.x, hold.at.y]))
       numbers.extend(route.moves.flat_map(move => [Int(move.limb), move.target().id]))
     }
@@ -55,7 +55,11 @@ fn fingerprint() -> Int {
   mixed
 }
 
-test "so do the lines of many other links" { expect fingerprint() == 886_824_302 }
+// If one of these changes, the setter needs a new edition, and links need a new version.
+test "so do the lines of many other links, of either version" {
+  expect fingerprint(:first) == 886_824_302
+  expect fingerprint(:second) == 215_702_619
+}
 
 test "a link is refused if it's cut short, out of range or too long" {
   for text in [

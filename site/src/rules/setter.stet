@@ -1,6 +1,6 @@
 // Sets a route on a blank wall. The torso moves along the track a little at a time, and whichever
 // limb has been left furthest behind gets a hold ahead of it.
-import ./climb { Climb, Hold, Move, Stance, close_range }
+import ./climb { Climb, Hold, Move, Stance, close_range, least_flight }
 import ./comfort { Ease }
 import ./figure { Figure, Limb, Limbs, Torso, each_limb }
 import ./line
@@ -16,7 +16,15 @@ const longest_stride = 400
 const shortest_swing = 550
 const longest_swing = 1300
 
-type Setter { track: Track, figure: Figure }
+// A flick this short can be a swing, since the body flies on past its end, up to `full_swing`.
+const shortest_flick = shortest_swing / 2
+const full_swing = shortest_swing * 3 / 2
+
+// Links name holds by their numbers, so each way that routes have been set is kept. The first
+// edition had no finishing swings.
+pub type Edition = first | second
+
+type Setter { track: Track, figure: Figure, edition: Edition }
 
 // A move, and the wall as it will be if the move is made. One that's dropped leaves no holds
 // behind.
@@ -50,7 +58,7 @@ spec fn Attempt.is_sound(self, track: Track, figure: Figure, before: [Hold], fro
     and every hold in @rock.holds { before.has(hold) or held(@move.to).has(hold) }
 }
 
-pub fn set_route(track: Track, figure: Figure) -> Climb {
+pub fn set_route(track: Track, figure: Figure, edition: Edition = :second) -> Climb {
   claim result.figure == figure
 
   // The body starts where the line does, and is on the line after every move.
@@ -69,7 +77,7 @@ pub fn set_route(track: Track, figure: Figure) -> Climb {
     suits(track, figure, move, touched(result.start, result.moves[..i]))
   }
 
-  setter = Setter { track, figure }
+  setter = Setter { track, figure, edition }
   var rock = Rock()
   start = setter.stance_at(
     edit rock,
@@ -120,7 +128,8 @@ pub fn set_route(track: Track, figure: Figure) -> Climb {
 
 // Moves the most urgent limb, and takes the torso as far along as the other three allow. Where the
 // line is slow, a shorter way or another limb is tried if that move isn't close. If each of them
-// has to reuse a hold that's further off, the first stands.
+// has to reuse a hold that's further off, the first stands. It stops short of a finishing flick if
+// the swing needs all of that.
 fn Setter.step(self, rock: Rock, from: Stance, last_moved: Limb?) -> Attempt? {
   proved require every hold in held(from) { rock.holds.has(hold) }
   claim if result is some(attempt) { attempt.is_sound(@track, @figure, rock.holds, from) }
@@ -133,6 +142,7 @@ fn Setter.step(self, rock: Rock, from: Stance, last_moved: Limb?) -> Attempt? {
     nearest = if rank == 0 { min(from.station + 1, furthest) } else { from.station + 1 }
     for station in reverse nearest..=furthest {
       attempt = @step_to(copy rock, from, limb, station) else continue
+      if @spoils_finish(attempt) { continue }
       if attempt.move.style == :delicate or @track.style(station) != :delicate { return attempt }
       if first is none { first = attempt }
     }
@@ -219,36 +229,83 @@ fn Setter.wish(self, limb: Limb, station: Int) -> Point {
   comfort.rest_place(@figure, @track.torso(station + @stations(@stride(station) * 3 / 8)), limb)
 }
 
-// A swing, if a flick starts here and goes somewhere. A long flick becomes several equal swings.
+// A swing, if a flick starts here and goes somewhere.
 fn Setter.swing(self, before: Rock, from: Stance) -> Attempt? {
   claim if result is some(attempt) { attempt.is_sound(@track, @figure, before.holds, from) }
 
-  var end = from.station
-  while end < @track.top() and @track.style(end + 1) == :swing {
-    invariant end == from.station or @track.speed(from.station + 1) >= 120
-
-    end += 1
-  }
-
-  flick = end - from.station
-  if flick < @stations(shortest_swing / 2) { return none }
-
-  exact = from.station + flick.ceil_div(flick.ceil_div(@stations(longest_swing)))
-  longer = min(max(exact, from.station + @stations(shortest_swing * 3 / 2)), @track.top())
-
-  // The last swing goes a little past the end of a short flick, unless the line turns back there.
-  (first, second) = if exact == end { (longer, exact) } else { (exact, longer) }
-  @swing_to(before, from, first) else @swing_to(before, from, second)
+  if @track.style(from.station + 1) != :swing { return none }
+  @long_swing(before, from) else @finishing_swing(before, from)
 }
 
-fn Setter.swing_to(self, before: Rock, from: Stance, station: Size) -> Attempt? {
+// A long flick becomes several equal swings.
+fn Setter.long_swing(self, before: Rock, from: Stance) -> Attempt? {
   proved require @track.speed(from.station + 1) >= 120
   claim if result is some(attempt) { attempt.is_sound(@track, @figure, before.holds, from) }
 
-  flight = @track.place(station).minus(from.torso.center)
-  if flight.length() < @figure.share(shortest_swing) { return none }
+  end = @track.flick_end(from.station)
+  flick = end - from.station
+  if flick < @stations(shortest_flick) { return none }
 
-  leader: Limb = if flight.x < 0 { :left_hand } else { :right_hand }
+  exact = from.station + flick.ceil_div(flick.ceil_div(@stations(longest_swing)))
+  longer = min(max(exact, from.station + @stations(full_swing)), @track.top())
+
+  // The last swing goes a little past the end of a short flick, unless the line turns back there.
+  (first, second) = if exact == end { (longer, exact) } else { (exact, longer) }
+  for station in [first, second] {
+    flight = @track.place(station).minus(from.torso.center)
+    if flight.length() < @figure.share(shortest_swing) { continue }
+    if @swing_to(before, from, station, hands_for(flight)[0]) is some(attempt) { return attempt }
+  }
+
+  none
+}
+
+// Where the line's end leaves no room for a long swing, a shorter one goes as far as it can. The
+// leading hand may have to reuse a hold that it could already reach, and then the other one
+// catches.
+fn Setter.finishing_swing(self, before: Rock, from: Stance) -> Attempt? {
+  proved require @track.speed(from.station + 1) >= 120
+  claim if result is some(attempt) { attempt.is_sound(@track, @figure, before.holds, from) }
+
+  if not @is_finishing(from.station) { return none }
+  for station in reverse from.station..=@track.top() {
+    flight = @track.place(station).minus(from.torso.center)
+    if flight.length() < @figure.share(least_flight) { continue }
+    for hand in hands_for(flight) {
+      if @swing_to(before, from, station, hand) is some(attempt) { return attempt }
+    }
+  }
+
+  none
+}
+
+// Whether the line goes on from here in a flick, and ends before a full swing would. The whole
+// flick counts, with any part that the body has already passed.
+fn Setter.is_finishing(self, station: Size) -> Bool {
+  @edition != :first
+    and station + @stations(full_swing) >= @track.top()
+    and @track.style(station + 1) == :swing
+    and @track.flick_end(station) - @track.flick_start(station) >= @stations(shortest_flick)
+}
+
+// Whether a step goes so far into a finishing flick that no swing is left.
+fn Setter.spoils_finish(self, step: Attempt) -> Bool {
+  (from, to) = (step.move.from, step.move.to)
+  to.station > from.station
+    and @is_finishing(to.station - 1)
+    and not @is_finishing(from.station)
+    and @swing(step.rock, to) is none
+}
+
+// The hand on the side that the body flies to comes first.
+fn hands_for(flight: Point) -> [Limb; 2] {
+  if flight.x < 0 { [:left_hand, :right_hand] } else { [:right_hand, :left_hand] }
+}
+
+fn Setter.swing_to(self, before: Rock, from: Stance, station: Size, leader: Limb) -> Attempt? {
+  proved require @track.speed(from.station + 1) >= 120
+  claim if result is some(attempt) { attempt.is_sound(@track, @figure, before.holds, from) }
+
   var rock = before
   move = Move {
     from,

@@ -154,6 +154,19 @@ test "a level or rising flick that swings in mid-line swings at the end, with 45
   for i in 0..8 { expect_finish_to_swing(8 * Int(seed) + i, height) }
 }
 
+test "a route with no flick in its last body length is set as the first edition set it" (
+  seed: u16,
+  height: Height,
+) {
+  climber = Figure { height }
+  for marks in [doodle(seed), daydream.line_for(seed)] {
+    way = Track.of(marks, climber) else continue
+    if (height / 3).any_below(back => way.speed(way.top() - back) >= 120) { continue }
+    (now, then) = (set_route(way, climber), set_route(way, climber, edition: :first))
+    expect now.holds == then.holds and now.moves == then.moves
+  }
+}
+
 test "a taller climber needs fewer holds" {
   expect route(straight_up(brisk), height: 210).holds.size + 8
     < route(straight_up(brisk), height: 120).holds.size

@@ -47,6 +47,19 @@ pub fn Track.speed(self, station: Int) -> Speed {
 
 pub fn Track.style(self, station: Int) -> Style { line.style_for(@speed(station)) }
 
+// How far back and how far on from that station the line is a flick without a break.
+pub fn Track.flick_start(self, station: Size) -> Size {
+  var start = station
+  while start > 0 and @style(start) == :swing { start -= 1 }
+  start
+}
+
+pub fn Track.flick_end(self, station: Size) -> Size {
+  var end = station
+  while end < @top() and @style(end + 1) == :swing { end += 1 }
+  end
+}
+
 // A move of one limb, which is never a swing, however fast the line was drawn. It's delicate if
 // it's close, and the line is slow where it ends.
 pub fn Track.step(self, figure: Figure, from: Stance, to: Stance, limb: Limb) -> Move {
