@@ -4,7 +4,7 @@ import router
 import widgets/toasts
 import ./editor
 import ./rules/daydream
-import ./rules/link
+import ./rules/link { Opened }
 import ./rules/sketch { Sketch }
 import ./studio
 
@@ -12,11 +12,11 @@ import ./studio
 const welcome_seed = 1
 
 // What an address with this code stands for. It's none if the link is broken.
-fn sketch_for(code: Str) -> Sketch? {
+fn opened_by(code: Str) -> Opened? {
   if code.is_empty() {
-    Sketch { marks: daydream.line_for(welcome_seed) }
+    Opened { sketch: Sketch { marks: daydream.line_for(welcome_seed) } }
   } else {
-    link.read_sketch(code)
+    link.open(code)
   }
 }
 
@@ -25,8 +25,15 @@ task open_link {
 
   // What this page put in the address isn't news.
   if router.arrival == :replaced { return }
-  if sketch_for(router.fragment()) is some(drawing) {
-    editor.open(drawing)
+  if opened_by(router.fragment()) is some(opened) {
+    editor.open(opened.sketch)
+    if opened.has_lost_tweaks {
+      toasts.show(
+        "That link's changes were dropped, because its holds are now set differently.",
+        kind: :warning,
+        duration: 10s,
+      )
+    }
   } else {
     toasts.show("That link's route couldn't be read.", kind: :warning)
   }
@@ -37,8 +44,8 @@ task write_link {
   restart on studio.saved, router.fragment()
 
   await sleep(200ms)
-  after_reload = sketch_for(router.fragment()) else Sketch {}
-  if after_reload != studio.saved { write_address() }
+  after_reload = opened_by(router.fragment()) else Opened { sketch: Sketch {} }
+  if after_reload != Opened { sketch: studio.saved } { write_address() }
 }
 
 fn write_address() { router.replace("#{link.write(studio.saved)}") }

@@ -1,10 +1,13 @@
 import test_tabs { BrowserTab, css, open_tab, wait }
 import ./rules/figure { Figure }
+import ./rules/point { Point }
 import ./rules/setter
 import ./rules/sketch { Sketch }
 import ./rules/strokes { doodle }
 import ./rules/track { Track }
-import ./visitor { blank_wall, begin_drag, draw_straight_up, hold_count, hold_places, remove_hold }
+import ./visitor {
+  blank_wall, begin_drag, draw, draw_straight_up, hold_count, hold_places, remove_hold,
+}
 
 with test_tabs
 
@@ -55,6 +58,47 @@ test "a link whose version isn't known is treated as a broken one" {
   friend = open_tab(tab.address().replace("#v2-", "#v3-"), browser: "friend")
   expect friend.has_text(css(".toast"), "That link's route couldn't be read.")
   expect hold_count(friend) == 0
+}
+
+// How many holds, moves and swings there are.
+fn figures(tab: BrowserTab) -> List<Text> { tab.texts(css("dl div:not(:nth-child(2)) dd")) }
+
+test "an older link whose holds are set as they were opens with its changes" {
+  tab = open_tab("/#04q--33405k0193342bc0193343h004q3345eg019-0087pr00000j3h04bk")
+  expect figures(tab)[..2] == ["27", "31"] and tab.count(css(".toast")) == 0
+  expect tab.texts(css(".changes p")) == ["Moves: 2 new, 6 altered, 3 dropped"]
+  expect tab.count(css("#scar-9")) == 1
+    and visitor.hold_place(tab, 20) == Point { x: 4500, y: 5600 }
+
+  tab.click("Copy link")
+  code = (tab.copied() else "").cut('#').1 else ""
+  friend = open_tab("/#{code}", browser: "friend")
+  expect code.starts_with("v2-") and friend.count(css(".toast")) == 0
+  expect friend.texts(css(".entry")) == tab.texts(css(".entry"))
+}
+
+test "an older link whose holds are set differently says that its changes were dropped" {
+  unchanged = open_tab("/#04q--33405k0193345640193346ek04q-", browser: "friend")
+  expect figures(unchanged)[2] == "1" and unchanged.count(css(".toast")) == 0
+
+  tab = open_tab("/#04q--33405k0193345640193346ek04q-00s7pr000")
+  expect tab.has_text(css(".toast"), "That link's changes were dropped")
+  expect hold_places(tab) == hold_places(unchanged) and tab.count(css(".scar, .changes")) == 0
+  expect_reload_to_keep_wall(tab)
+  expect tab.count(css(".toast")) == 0
+}
+
+test "a reload keeps a hold that was removed from a route that finishes with a swing" {
+  set_time_limit(120s)
+  tab = blank_wall()
+  draw(tab, [(4000, 200, 4), (4000, 6700, 4), (4000, 8300, 17)])
+  at = visitor.hold_place(tab, 29)
+  remove_hold(tab, 29)
+  expect_reload_to_keep_wall(tab)
+  expect visitor.places_in(tab, "#scar-29", "transform") == [at]
+
+  // The swing landed on that hold, so it's struck out.
+  expect tab.count(css("del .tag.swing")) == 1 and tab.count(css(".toast")) == 0
 }
 
 test "a link that's opened over a route can be undone" {

@@ -14,5 +14,5 @@ test "every daydream nears the top, has delicate moves and a swing, and can be s
   expect route.finish().torso.center.y > 7000
   expect route.moves.any(move => move.style == :delicate)
     and route.moves.any(move => move.style == :swing)
-  expect link.read_sketch(link.write(Sketch { marks })) == Sketch { marks }
+  expect link.open(link.write(Sketch { marks }))?.sketch == Sketch { marks }
 }

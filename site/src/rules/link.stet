@@ -1,10 +1,13 @@
 // A sketch as text for an address. It has five parts with dashes between them: the version, the
 // height, the height that the holds are kept for, the marks and the tweaks. Every number is three
-// digits in base 36. The first links had no version.
-import ./figure { Height }
+// digits in base 36. A link with no version was made on the setter's first edition.
+import ./climb { Hold }
+import ./figure { Figure, Height }
 import ./line { Mark, Speed }
 import ./point { Point }
+import ./setter { Edition }
 import ./sketch { Sketch, Tweak }
+import ./track { Track }
 
 // This comes first, so that a link which is cut short can't pass for one that has no version.
 const version = "v2-"
@@ -32,10 +35,41 @@ pub fn write(drawing: Sketch) -> Text {
   "{version}{parts.join("-")}"
 }
 
+pub data Opened { sketch: Sketch, has_lost_tweaks: Bool = false }
+
+// What the link puts on the wall. It's none if the link is broken, or its version isn't known.
+pub fn open(text: Str) -> Opened? {
+  if text.strip_prefix(version) is some(parts) { return Opened { sketch: try read_sketch(parts) } }
+  brought_up_to_date(try read_sketch(text))
+}
+
+fn brought_up_to_date(older: Sketch) -> Opened {
+  // A tweak never lands on any hold but the one that it was made on.
+  claim every id, _ in result.sketch.tweaks {
+    holds_set(result.sketch, :second).get(id) == holds_set(older, :first).get(id)
+  }
+
+  // The tweaks are all that can be lost, only where the holds differ, and never without a word.
+  claim result.sketch == if result.has_lost_tweaks { older.untweaked() } else { older }
+  claim result.has_lost_tweaks
+    == (older.tweaks.size > 0 and holds_set(older, :first) != holds_set(older, :second))
+
+  if older.tweaks.is_empty() or holds_set(older, :first) == holds_set(older, :second) {
+    Opened { sketch: older }
+  } else {
+    Opened { sketch: older.untweaked(), has_lost_tweaks: true }
+  }
+}
+
+fn holds_set(drawing: Sketch, edition: Edition) -> List<Hold> {
+  model = Figure { height: drawing.set_for() }
+  way = Track.of(drawing.marks, model) else return []
+  setter.set_route(way, model, edition: edition).holds
+}
+
 // Anyone can write an address, so this refuses numbers that are out of range, and a line that's
 // longer or has more marks than the pen could make.
-pub fn read_sketch(text: Str) -> Sketch? {
-  parts = text.strip_prefix(version) else text
+fn read_sketch(parts: Str) -> Sketch? {
   [heights, kept_for, marks, tweaks] = parts.split('-').list() else return none
   [height] = try numbers_in(heights) else return none
   var drawing = Sketch { marks: try marks_in(try numbers_in(marks)), height: try Height.of(height) }

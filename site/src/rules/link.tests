@@ -1,8 +1,5 @@
 import ./daydream
-import ./figure { Figure }
-import ./setter
 import ./strokes { doodle, stroke }
-import ./track { Track }
 
 test "a sketch reads back from its link" (
   seed: u16,
@@ -19,11 +16,11 @@ test "a sketch reads back from its link" (
     }
   }
 
-  expect read_sketch(write(drawing)) == drawing
+  expect open(write(drawing)) == Opened { sketch: drawing }
 }
 
 // Links that have been shared have to go on working.
-expect read_sketch("04q--00100200a0010rs01o-0057pr000")
+expect open("04q--00100200a0010rs01o-0057pr000")?.sketch
   == Sketch { marks: stroke([(1, 2, 10), (1, 1000, 60)]) }.with_tweak(5, :removed)
 
 // A link names the holds that it moves or removes by their numbers, so a change to the setter gives
@@ -39,7 +36,7 @@ test "a link's line keeps sprouting the same holds" {
 }
 
 // One number for all the holds and moves of 182 lines, two at each height.
-fn fingerprint(edition: setter.Edition) -> Int {
+fn fingerprint(edition: Edition) -> Int {
   var numbers = List<Int>()
   for seed in 0..=90 {
     climber = Figure { height: 120 + seed }
@@ -66,23 +63,56 @@ test "a link is refused if it's cut short, out of range or too long" {
     "", "04q", "04q--001002-", "04q--00100-", "001---", "04q-001--", "04q--zzz00200a-",
     "04q--001002zzz-", "04q---005zzz000", "04q--+0100200a-",
   ] {
-    expect read_sketch(text) is none
+    expect open(text) is none and open("v2-{text}") is none
   }
 
-  expect read_sketch("04q--{"00000000a66800000a".repeat(2)}-") is not none
-  expect read_sketch("04q--{"00000000a66800000a".repeat(3)}-") is none
-  expect read_sketch("04q--{"00000000a".repeat(400)}-") is none
+  expect open("04q--{"00000000a66800000a".repeat(2)}-") is not none
+  expect open("04q--{"00000000a66800000a".repeat(3)}-") is none
+  expect open("04q--{"00000000a".repeat(400)}-") is none
 }
 
 test "a link is written with its version, and is refused with any other" {
   expect write(Sketch { marks: stroke([(1, 2, 10)]) }) == "v2-04q--00100200a-"
   for other in ["v1", "v3", "v20", "V2", "2", "002", "04q", "", "v2-v2"] {
-    expect read_sketch("{other}-04q--00100200a-") is none
+    expect open("{other}-04q--00100200a-") is none
+  }
+}
+
+// The marks of a line that goes steadily up to 6.7 m, and is flicked to the top.
+const flick_to_the_top = "33405k0193345640193346ek04q"
+
+test "an older link whose holds have changed keeps just its line and heights" {
+  opened = open("04q--{flick_to_the_top}-00s7pr000") else panic("it's a good link")
+  marks = stroke([(4000, 200, 45), (4000, 6700, 45), (4000, 8300, 170)])
+  expect opened == Opened { sketch: Sketch { marks }, has_lost_tweaks: true }
+  expect open("04q--{flick_to_the_top}-") == Opened { sketch: Sketch { marks } }
+}
+
+// The old setter had room to swing there for someone of 120 cm, but not of 170.
+test "it's the height that the holds were set for that counts" {
+  expect open("04q-03c-{flick_to_the_top}-0057pr000")?.has_lost_tweaks == false
+  expect open("03c-04q-{flick_to_the_top}-0057pr000")?.has_lost_tweaks == true
+}
+
+test "an older link keeps its tweaks just where its holds are as they were" (
+  seed: u16,
+  height: Height,
+  kept_for: Height?,
+  id: u8,
+) {
+  drawing = Sketch { marks: doodle(seed), height, kept_for }.with_tweak(id % 8, :removed)
+  model = Figure { height: kept_for else height }
+  way = Track.of(drawing.marks, model) else return
+  opened = open(write(drawing).replace("v2-", "")) else panic("it's a good link")
+  if setter.set_route(way, model).holds == setter.set_route(way, model, edition: :first).holds {
+    expect opened == Opened { sketch: drawing }
+  } else {
+    expect opened == Opened { sketch: drawing.untweaked(), has_lost_tweaks: true }
   }
 }
 
 test "a link that has lost its last part isn't taken for one with no version" {
-  expect read_sketch("v2-04q--00100200a") is none
+  expect open("v2-04q--00100200a") is none
 }
 
-test "no text can make the reader panic" (text: Text) { _ = read_sketch("04q--{text}-{text}") }
+test "no text can make the reader panic" (text: Text) { _ = open("04q--{text}-{text}") }
