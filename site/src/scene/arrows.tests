@@ -1,4 +1,4 @@
-import test_tabs { css }
+import test_tabs { BrowserTab, css, open_tab, wait }
 import ../visitor { blank_wall, briskly, draw, in_a_flick, places_in, tips }
 
 with test_tabs
@@ -27,4 +27,17 @@ test "a swing's arrow runs from where the catching hand was to the grip that it 
   grip = visitor.hold_places(tab).find(after) else panic("the hand isn't on a hold")
   visitor.begin_drag(tab, grip + 1, 0, -80)
   expect tab.count(css(".swing.changed")) == 1
+}
+
+fn expect_words_clear_of_holds(tab: BrowserTab) {
+  holds = tab.bounding_boxes(css(".hold .upper, .scar"))
+  words = tab.bounding_boxes(css(".swing rect"))
+  expect words.size > 0 and holds.size > 0
+  expect words.all(word => not holds.any(hold => hold.overlaps(word)))
+}
+
+test "no hold of the welcome route is on the word that marks a swing" {
+  tab = open_tab("/")
+  wait(2s)
+  expect_words_clear_of_holds(tab)
 }
