@@ -1,4 +1,8 @@
 import test_tabs { BrowserTab, css, open_tab, wait }
+import ../rules/daydream
+import ../rules/link
+import ../rules/sketch { Sketch }
+import ../rules/strokes { doodle, flick, straight_up, tangle }
 import ../visitor { blank_wall, briskly, draw, in_a_flick, places_in, tips }
 
 with test_tabs
@@ -34,10 +38,37 @@ fn expect_words_clear_of_holds(tab: BrowserTab) {
   words = tab.bounding_boxes(css(".swing rect"))
   expect words.size > 0 and holds.size > 0
   expect words.all(word => not holds.any(hold => hold.overlaps(word)))
+  expect words.all(word => words.count(other => other.overlaps(word)) == 1)
 }
 
 test "no hold of the welcome route is on the word that marks a swing" {
   tab = open_tab("/")
   wait(2s)
   expect_words_clear_of_holds(tab)
+}
+
+test "on any line, each word is clear of the holds and the other words, wherever a hold is dragged" {
+  set_time_limit(120s)
+  tab = blank_wall()
+  tab.set_reduced_motion(true)
+  for marks in [
+    straight_up(flick),
+    daydream.line_for(2),
+    doodle(3),
+    doodle(8),
+    tangle(1),
+    tangle(5),
+  ] {
+    tab.visit("/#{link.write(Sketch { marks })}")
+    expect_words_clear_of_holds(tab)
+  }
+
+  tab.visit("/#{link.write(Sketch { marks: daydream.line_for(3) })}")
+  for _ in 0..3 {
+    word = places_in(tab, "g:nth-child(1 of .swing) g:has(> rect)", "transform")[0]
+    shift = word.minus(visitor.hold_place(tab, 7))
+    visitor.begin_drag(tab, 7, shift.x, shift.y)
+    tab.pointer_up()
+    expect_words_clear_of_holds(tab)
+  }
 }
