@@ -99,14 +99,14 @@ test "a swing is marked on the wall and in the list" {
     (6800, 3400, in_a_flick),
     (6800, 5000, briskly),
   ])
-  expect tab.texts(css(".arrows .swing")) == ["swing"]
+  expect tab.count(css(".arrows .swing")) == 1 and tab.texts(css(".label")) == ["swing"]
   expect tab.texts(css("li:has(.tag.swing) .what"))[0].starts_with("Right hand")
 }
 
 test "so is one that finishes the line, and the climber gets to the top" {
   tab = blank_wall()
   draw(tab, [(4000, 200, 4), (4000, 6700, 4), (4000, 8300, 17)])
-  expect tab.texts(css(".arrows .swing")) == ["swing"]
+  expect tab.count(css(".arrows .swing")) == 1 and tab.texts(css(".label")) == ["swing"]
   expect tab.count(css(".tag.swing")) == 1 and tab.count(css("li:last-child .tag.swing")) == 1
   visitor.skip_to_end(tab)
   expect tab.texts(css(".thought")) == ["It goes!"]

@@ -1,7 +1,9 @@
 // Arrows on the wall, which mark each swing, and each move that a change to the holds has affected.
 import ../rules/climb { Move }
+import ../rules/labels
 import ../rules/point { Point }
 import ../studio
+import ./cues
 import ./frame
 
 // An arrow stops this far short of the holds at its ends.
@@ -18,9 +20,7 @@ pub view Arrows() {
           <g class="dropped"><Arrow move={row.move}/></g>
         }
       } else if row.move.style == :swing {
-        <g class="swing" class.changed={row.change != :same}>
-          <Arrow move={row.move}/><SwingLabel move={row.move}/>
-        </g>
+        <g class="swing" class.changed={row.change != :same}><Arrow move={row.move}/></g>
       } else if row.change != :same {
         <g class="changed"><Arrow move={row.move}/></g>
       }
@@ -50,11 +50,30 @@ view Arrow(move: Move) {
   />
 }
 
-view SwingLabel(move: Move) {
-  middle = move.source().at.toward(move.target().at, 1, 2).toward(bow_of(move), 1, 2)
+fn middle_of(move: Move) -> Point {
+  move.source().at.toward(move.target().at, 1, 2).toward(bow_of(move), 1, 2)
+}
 
-  <g transform={frame.moved_to(middle)}>
-    <rect x="-290" y="-115" width="580" height="230" rx="115"/>
-    <text y="46">"swing"</text>
+// Each word is as near to its arrow's middle as it can be without hiding anything that stays there.
+pub view SwingLabels() {
+  live swings = studio.rows.filter(row => row.change != :dropped and row.move.style == :swing)
+  live taken = (studio.holds + studio.removed_holds).map(hold => labels.hold_at(hold.at))
+    + (studio.route.map(route => cues.room_at_finish(route)) else [])
+  live areas = labels.place(@swings.map(row => middle_of(row.move)), @taken)
+
+  <g class="labels">
+    for i, row in @swings key i {
+      area = @areas[i]
+      <g class="label" class.changed={row.change != :same} transform={frame.moved_to(area.center)}>
+        <rect
+          x={-area.across}
+          y={-area.up}
+          width={2 * area.across}
+          height={2 * area.up}
+          rx={area.up}
+        />
+        <text y="46">"swing"</text>
+      </g>
+    }
   </g>
 }

@@ -2,7 +2,7 @@ import test_tabs { BrowserTab, css, open_tab, wait }
 import ../rules/daydream
 import ../rules/link
 import ../rules/sketch { Sketch }
-import ../rules/strokes { doodle, flick, straight_up, tangle }
+import ../rules/strokes { doodle, flick, straight_up, stroke, tangle }
 import ../visitor { blank_wall, briskly, draw, in_a_flick, places_in, tips }
 
 with test_tabs
@@ -30,12 +30,12 @@ test "a swing's arrow runs from where the catching hand was to the grip that it 
   expect tab.count(css(".swing.changed")) == 0
   grip = visitor.hold_places(tab).find(after) else panic("the hand isn't on a hold")
   visitor.begin_drag(tab, grip + 1, 0, -80)
-  expect tab.count(css(".swing.changed")) == 1
+  expect tab.count(css(".swing.changed")) == 1 and tab.count(css(".label.changed")) == 1
 }
 
 fn expect_words_clear_of_holds(tab: BrowserTab) {
   holds = tab.bounding_boxes(css(".hold .upper, .scar"))
-  words = tab.bounding_boxes(css(".swing rect"))
+  words = tab.bounding_boxes(css(".label rect"))
   expect words.size > 0 and holds.size > 0
   expect words.all(word => not holds.any(hold => hold.overlaps(word)))
   expect words.all(word => words.count(other => other.overlaps(word)) == 1)
@@ -54,10 +54,10 @@ test "on any line, each word is clear of the holds and the other words, wherever
   for marks in [
     straight_up(flick),
     daydream.line_for(2),
-    doodle(3),
+    doodle(5),
     doodle(8),
     tangle(1),
-    tangle(5),
+    tangle(7),
   ] {
     tab.visit("/#{link.write(Sketch { marks })}")
     expect_words_clear_of_holds(tab)
@@ -65,10 +65,23 @@ test "on any line, each word is clear of the holds and the other words, wherever
 
   tab.visit("/#{link.write(Sketch { marks: daydream.line_for(3) })}")
   for _ in 0..3 {
-    word = places_in(tab, "g:nth-child(1 of .swing) g:has(> rect)", "transform")[0]
+    word = places_in(tab, ".label:first-child", "transform")[0]
     shift = word.minus(visitor.hold_place(tab, 7))
     visitor.begin_drag(tab, 7, shift.x, shift.y)
     tab.pointer_up()
     expect_words_clear_of_holds(tab)
+  }
+}
+
+test "the word of a finishing swing is clear of the climber who has landed, and of their cheer" {
+  tab = blank_wall()
+  tab.set_reduced_motion(true)
+  for (x, y) in [(4000, 5800), (5000, 5000), (3000, 5000), (2200, 5300)] {
+    marks = stroke([(4000, 200, 45), (4000, 5000, 45), (x, y, flick)])
+    tab.visit("/#{link.write(Sketch { marks })}")
+    visitor.skip_to_end(tab)
+    word = tab.bounding_box(css(".label rect"))
+    expect not tab.bounding_boxes(css(".shirt, .helmet, .thought rect"))
+      .any(it => it.overlaps(word))
   }
 }

@@ -1,6 +1,8 @@
 // What's said on the wall about the climber: the move that they're on, and what they're thinking.
 import ../gestures
 import ../playback
+import ../rules/climb { Climb }
+import ../rules/labels { Area }
 import ../rules/line { wall_width }
 import ../rules/point { Point }
 import ../studio
@@ -40,6 +42,15 @@ fn bubble_side(head: Point, width: Int) -> Int {
   goal = studio.rows.get(unreached)?.move.target().at else head
   side = if goal.x > head.x { -1 } else { 1 }
   if 0 <= head.x + side * width <= wall_width { side } else { -side }
+}
+
+// Where the climber comes to rest, and where their bubble may then be, on either side.
+pub fn room_at_finish(route: Climb) -> List<Area> {
+  (torso, figure) = (route.finish().torso, route.figure)
+  [
+    Area { center: torso.center, across: figure.share(200), up: figure.share(350) },
+    Area { center: torso.point_at(0, figure.share(260)).plus(Point { y: 290 }), across: 2500, up: 210 },
+  ]
 }
 
 pub view Thought() {

@@ -2,7 +2,7 @@
 import ../gestures
 import ../playback
 import ../studio
-import ./arrows { Arrows }
+import ./arrows { Arrows, SwingLabels }
 import ./chalk { Chalk }
 import ./climber { Climber }
 import ./cues { MoveCue, Thought }
@@ -27,6 +27,7 @@ pub view Wall() {
     <Holds/>
     <MoveCue/>
     <Climber pose={playback.pose}/>
+    <SwingLabels/>
     <Selection/>
     <Thought/>
   </svg>
