@@ -33,10 +33,13 @@ li { margin: 0; padding: 0 }
   font-variant-numeric: tabular-nums;
 }
 
+.entry:has(.landing) { flex-wrap: wrap; align-content: center; row-gap: 0; height: auto; min-height: 50px }
+.landing { flex: 100%; padding-left: 2rem; font-size: 0.78rem; line-height: 1.3; text-align: left; white-space: normal }
+
 button.entry:hover { background: #8881 }
 button.entry[aria-current] { background: #ffc53155 }
 del.entry { color: var(--muted-foreground); text-decoration: none }
-del .what, del .distance { text-decoration: line-through }
+del :is(.what, .distance, .landing) { text-decoration: line-through }
 del .dot { opacity: 0.35 }
 
 .ordinal { min-width: 1.5rem; text-align: right; color: var(--muted-foreground) }

@@ -4,14 +4,25 @@ import ../editor
 import ../playback
 import ../rules/climb { Move }
 import ../rules/comparison { Row }
+import ../rules/figure { Limb }
 import ../studio
 
 // In pixels, as in sequence.css.
-const row_height = 32
+fn height_of(row: Row) -> Int {
+  if row.move.style == :swing { 50 } else { 32 }
+}
 
 live current_row = studio.rows.find_where(row => row.index == (playback.current else 0)) else 0
 
 fn centimeters(move: Move) -> Int { (move.distance() + 5) / 10 }
+
+// Where a swing leaves the three limbs that don't catch it.
+fn landing_of(move: Move) -> Text {
+  Limb.all
+    .filter(limb => limb != move.limb)
+    .map(limb => "{limb.label.lower_ascii()} to {move.to.grips.get(limb).id + 1}")
+    .join(", ")
+}
 
 pub view Sequence() {
   // The list follows the climber, and scrolls nothing but itself.
@@ -19,7 +30,7 @@ pub view Sequence() {
     restart on @current_row
 
     await next_draw()
-    Window.scroll("moves", 0, max(@current_row - 3, 0) * row_height)
+    Window.scroll("moves", 0, studio.rows[..max(@current_row - 3, 0)].sum(height_of))
   }
 
   <section class="sequence" aria-label="The sequence">
@@ -77,4 +88,5 @@ view Words(row: Row) {
     if not is_as_long { "{earlier} → " }
     "{centimeters(move)} cm"
   </span>
+  if move.style == :swing { <span class="landing">{landing_of(move)}</span> }
 }

@@ -1,7 +1,7 @@
 import test_tabs { BrowserTab, css, open_tab, wait }
 import ../rules/link
 import ../rules/sketch { Sketch }
-import ../rules/strokes { flick, straight_up }
+import ../rules/strokes { flick, straight_up, stroke }
 import ../visitor {
   blank_wall, begin_drag, briskly, draw, draw_straight_up, hold_place, in_a_flick, progress,
   remove_hold, tips,
@@ -110,6 +110,41 @@ test "so is one that finishes the line, and the climber gets to the top" {
   expect tab.count(css(".tag.swing")) == 1 and tab.count(css("li:last-child .tag.swing")) == 1
   visitor.skip_to_end(tab)
   expect tab.texts(css(".thought")) == ["It goes!"]
+}
+
+test "a swing's row says where the other three limbs land, on a phone too" {
+  tab = open_tab("/#04q--33405k0193342bc0193343h004q3345eg019-")
+  expect tab.texts(css("dd"))[0] == "28" and progress(tab).1 == 32
+  expect tab.texts(css("li:nth-child(14) button > span:not(.dot)")) == [
+    "14",
+    "Right hand to 15",
+    "swing",
+    "187 cm",
+    "left hand to 14, left foot to 13, right foot to 16",
+  ]
+  expect tab.count(css(".landing")) == 1
+  tab.type("Moves made", "14")
+  expect tips(tab) == [14, 15, 13, 16].map(number => hold_place(tab, number))
+
+  for width in [1280, 360, 320] {
+    tab.resize(width, 740)
+    (row, words) = (tab.bounding_box(css("[aria-current]")), tab.bounding_box(css(".landing")))
+    expect words.y + words.height <= row.y + row.height
+    expect not tab.overflows_horizontally(css("#moves"))
+  }
+}
+
+test "the list follows the climber past the taller rows of many swings" {
+  zigzag = stroke(List.filled_by(5, i => (500 + 7000 * (i % 2), 1000 + 1500 * i, flick)))
+  tab = open_tab("/#{link.write(Sketch { marks: zigzag })}")
+  tab.set_reduced_motion(true)
+  tab.resize(360, 740)
+  tab.type("Moves made", "9")
+  wait(200ms)
+  expect tab.count(css(".landing")) > 11
+  expect (
+    tab.bounding_box(css("li:nth-child(6) button")).y - tab.bounding_box(css("#moves")).y
+  ).abs() < 2.0
 }
 
 test "clicking a row plays just that move, and the list follows the climber" {
