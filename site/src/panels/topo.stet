@@ -29,6 +29,7 @@ pub view Topo() {
       <li><span class="swatch hands"></span>"Hand"</li>
       <li><span class="swatch feet"></span>"Foot"</li>
       <li><span class="swatch both"></span>"Both"</li>
+      <li><span class="swatch unused"></span>"Unused"</li>
       <li><span class="stroke slow"></span>"Slow"</li>
       <li><span class="stroke flick"></span>"Flick"</li>
     </ul>

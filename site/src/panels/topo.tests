@@ -1,4 +1,5 @@
 import test_tabs { css, open_tab }
+import ../rules/usage { Use }
 import ../visitor {
   blank_wall, briskly, draw, hold_count, hold_places, in_a_flick, progress, remove_hold,
 }
@@ -23,6 +24,12 @@ test "the figures agree with the wall" {
   title = tab.texts(css("h2"))
   remove_hold(tab, 6)
   expect tab.texts(css("dd"))[0] == "{holds - 1}" and tab.texts(css("h2")) == title
+}
+
+test "the key has every color of hold, and both kinds of line" {
+  tab = open_tab("/")
+  expect tab.texts(css(".topo li")) == ["Hand", "Foot", "Both", "Unused", "Slow", "Flick"]
+  for use in Use.all { expect tab.count(css(".swatch.{use.name}")) == 1 }
 }
 
 test "a first visit opens on a route being climbed, and Daydream makes another" {
