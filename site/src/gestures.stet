@@ -22,6 +22,9 @@ var pointer = 0
 // Whether the last press has dragged a hold.
 var has_dragged = false
 
+// Whether a line has been drawn by hand since the page was loaded.
+pub var has_drawn = false
+
 pub live is_drawing = @gesture is :drawing(pen) and pen.marks.size > 1
 pub live is_dragging = @gesture is :dragging(drag) and drag.place is not none
 
@@ -123,6 +126,7 @@ fn go_on_dragging(drag: Drag, event: PointerEvent) {
 fn finish_line(pen: Pen) {
   if line.length_of(pen.marks) >= line.shortest_line {
     editor.draw(pen.marks)
+    @has_drawn = true
   } else if pen.marks.size > 1 {
     toasts.show("That line is too short to climb. Draw a longer one.")
   }

@@ -11,6 +11,7 @@ live hint = if gestures.is_drawing {
     :blank => "Draw a line up the cliff."
     :grounded => "There's no way off the ground. Drag some holds down."
     :stuck => "No way on was found. Drag a hold into the gap."
+    :topped if gestures.has_drawn => "Drag a hold to move it, or pick one to remove it."
     :topped => "Draw your own line, or pick a hold to drag or remove."
   }
 }
