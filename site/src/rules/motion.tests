@@ -1,6 +1,6 @@
 import ./figure { Height }
 import ./setter
-import ./strokes { doodle }
+import ./strokes { doodle, flick, stroke }
 import ./track { Track }
 
 fn doodled(seed: Int, height: Height) -> Climb? {
@@ -57,5 +57,34 @@ test "once a swing is caught, that hand stays on the grip while the feet hang fr
     }
 
     expect pose_during(route, index, 0.6).tips.left_foot != move.to.grips.left_foot.at
+  }
+}
+
+type Degrees = Int where 0 <= it <= 180
+
+test "at no instant of a finishing swing is the body past the line's end" (
+  degrees: Degrees,
+  extra: u8,
+  tail: u8,
+  height: Height,
+) {
+  angle = F64(degrees).to_radians()
+  way = Point {
+    x: (1000.0 * angle.cos()).to_int_clamped(),
+    y: (1000.0 * angle.sin()).to_int_clamped(),
+  }
+
+  (start, length) = (Point { x: 4000, y: 3500 }, 5 * height + 6 * Int(extra))
+  (turn, end) = (start.plus(way.scaled(length, 1000)), start.plus(way.scaled(length + tail, 1000)))
+  marks =
+    stroke([(4000, 200, 45), (start.x, start.y, 45), (turn.x, turn.y, flick), (end.x, end.y, 45)])
+  climber = Figure { height }
+  route = setter.set_route(Track.of(marks, climber) else panic("too short"), climber)
+  index = route.moves.find_last_where(move => move.style == :swing) else panic("there's no swing")
+
+  // This leaves 5 mm for rounding.
+  for percent in 0..=100 {
+    body = pose_during(route, index, F64(percent) / 100.0).torso.center
+    expect body.minus(end).dot(way) / 1000 <= 5
   }
 }
