@@ -23,7 +23,9 @@ pub fn pose_during(climb: Climb, index: Size, progress: F64) -> Pose {
 
   current = climb.moves[index]
   if current.style == :swing {
-    swinging(climb.figure, current, progress)
+    room = climb.figure.share(room_to_swing)
+    is_finishing = current.to.torso.center.is_within(room, climb.finish().torso.center)
+    swinging(climb.figure, current, progress, is_finishing)
   } else {
     stepping(climb.figure, current, progress)
   }
@@ -92,13 +94,16 @@ fn keeps_hold(figure: Figure, move: Move, torso: Torso) -> Bool {
 const launch = 0.25
 const catch_moment = 0.55
 
-fn swinging(figure: Figure, move: Move, progress: F64) -> Pose {
+// The pendulum takes the body less than this past its landing, in thousandths of the height.
+const room_to_swing = 200
+
+fn swinging(figure: Figure, move: Move, progress: F64, is_finishing: Bool) -> Pose {
   proved require move.from.is_in_reach(figure), move.to.is_in_reach(figure)
   claim result.figure == figure
   claim if progress == 0.0 { result.tips == move.from.tips() }
   claim if progress == 1.0 { result.tips == move.to.tips() }
 
-  torso = swinging_torso(figure, move, progress)
+  torso = swinging_torso(figure, move, progress, is_finishing)
   figure.pose(torso, each_limb(limb => {
     (from, to) = (move.from.grips.get(limb).at, move.to.grips.get(limb).at)
     if limb == move.limb {
@@ -111,7 +116,8 @@ fn swinging(figure: Figure, move: Move, progress: F64) -> Pose {
   }))
 }
 
-fn swinging_torso(figure: Figure, move: Move, progress: F64) -> Torso {
+// A finishing swing mustn't pass the line's end, so the body just settles in from behind.
+fn swinging_torso(figure: Figure, move: Move, progress: F64, is_finishing: Bool) -> Torso {
   proved require move.to.is_in_reach(figure)
   claim if progress == 0.0 { result == move.from.torso }
   claim if progress == 1.0 { result == move.to.torso }
@@ -120,7 +126,11 @@ fn swinging_torso(figure: Figure, move: Move, progress: F64) -> Torso {
   flight = move.to.torso.center.minus(from.center)
 
   // The more sideways the flight, the further the legs trail behind at the catch.
-  trail = move.limb.side * (250 + 250 * flight.x.abs() / max(flight.length(), 1))
+  var trail = move.limb.side * (250 + 250 * flight.x.abs() / max(flight.length(), 1))
+  if is_finishing
+      and hanging(figure, move, trail).center.minus(move.to.torso.center).dot(flight) > 0 {
+    trail = 0
+  }
 
   if progress < launch {
     crouch = flight.with_length(-figure.share(90)).scaled(arch(progress, 0.0, launch), 1000)
@@ -133,7 +143,8 @@ fn swinging_torso(figure: Figure, move: Move, progress: F64) -> Torso {
     Torso { ..flying, center: flying.center.plus(dip) }
   } else {
     since = (progress - catch_moment) / (1.0 - catch_moment)
-    tilt = (F64(trail) * (2.5 * pi * since).cos()).to_int_clamped()
+    turns = if is_finishing { 0.5 } else { 2.5 }
+    tilt = (F64(trail) * (turns * pi * since).cos()).to_int_clamped()
     hanging(figure, move, tilt * (1000 - thousandths(progress, catch_moment, 1.0)) / 1000)
   }
 }
