@@ -100,7 +100,8 @@ pub fn set_route(track: Track, figure: Figure, edition: Edition = :second) -> Cl
     invariant every i, move in moves { reuses_first(figure, move, touched(start, moves[..i])) }
     invariant every i, move in moves { suits(track, figure, move, touched(start, moves[..i])) }
 
-    next = setter.swing(rock, stance) else setter.step(rock, stance, moves.last()?.limb) else break
+    next =
+      setter.swing(rock, stance) else setter.run_up(rock, stance, moves.last()?.limb) else break
     rock = next.rock
     stance = next.move.to
     moves.push(next.move)
@@ -126,10 +127,30 @@ pub fn set_route(track: Track, figure: Figure, edition: Edition = :second) -> Cl
   route
 }
 
+// The usual step, unless that goes into a finishing flick and leaves no swing, where another would.
+fn Setter.run_up(self, rock: Rock, from: Stance, last_moved: Limb?) -> Attempt? {
+  proved require every hold in held(from) { rock.holds.has(hold) }
+  claim if result is some(attempt) { attempt.is_sound(@track, @figure, rock.holds, from) }
+
+  usual = try @step(rock, from, last_moved)
+  if not @is_finishing(usual.move.to.station) or @can_swing_after(usual) { return usual }
+  for limb in @by_urgency(from, last_moved) {
+    for station in reverse from.station..=@furthest(from, limb) {
+      attempt = @step_to(copy rock, from, limb, station) else continue
+      if @can_swing_after(attempt) { return attempt }
+    }
+  }
+
+  usual
+}
+
+fn Setter.can_swing_after(self, step: Attempt) -> Bool {
+  @swing(step.rock, step.move.to) is not none
+}
+
 // Moves the most urgent limb, and takes the torso as far along as the other three allow. Where the
 // line is slow, a shorter way or another limb is tried if that move isn't close. If each of them
-// has to reuse a hold that's further off, the first stands. It stops short of a finishing flick if
-// the swing needs all of that.
+// has to reuse a hold that's further off, the first stands.
 fn Setter.step(self, rock: Rock, from: Stance, last_moved: Limb?) -> Attempt? {
   proved require every hold in held(from) { rock.holds.has(hold) }
   claim if result is some(attempt) { attempt.is_sound(@track, @figure, rock.holds, from) }
@@ -142,7 +163,6 @@ fn Setter.step(self, rock: Rock, from: Stance, last_moved: Limb?) -> Attempt? {
     nearest = if rank == 0 { min(from.station + 1, furthest) } else { from.station + 1 }
     for station in reverse nearest..=furthest {
       attempt = @step_to(copy rock, from, limb, station) else continue
-      if @spoils_finish(attempt) { continue }
       if attempt.move.style == :delicate or @track.style(station) != :delicate { return attempt }
       if first is none { first = attempt }
     }
@@ -286,15 +306,6 @@ fn Setter.is_finishing(self, station: Size) -> Bool {
     and station + @stations(full_swing) >= @track.top()
     and @track.style(station + 1) == :swing
     and @track.flick_end(station) - @track.flick_start(station) >= @stations(shortest_flick)
-}
-
-// Whether a step goes so far into a finishing flick that no swing is left.
-fn Setter.spoils_finish(self, step: Attempt) -> Bool {
-  (from, to) = (step.move.from, step.move.to)
-  to.station > from.station
-    and @is_finishing(to.station - 1)
-    and not @is_finishing(from.station)
-    and @swing(step.rock, to) is none
 }
 
 // The hand on the side that the body flies to comes first.

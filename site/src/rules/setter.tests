@@ -140,6 +140,15 @@ fn expect_finish_to_swing(seed: Int, height: Height) {
 
   (some(before), some(way)) = (Track.of(lead, climber), Track.of(marks, climber)) else return
   if 30 * (way.top() - before.top()) < height * 45 / 10 { return }
+
+  // A swing has to carry the body more than a fifth of its height, and a tight hook has no room.
+  start = way.place(before.top())
+  if not (way.top() + 1).any_below(
+    i => i > before.top() and not way.place(i).is_within(2 * height, start)
+  ) {
+    return
+  }
+
   carried_on = extended(marks, rng.between(0, 180), 2500, pace)
   if swings(route(carried_on, height)) == 0 { return }
 
@@ -152,6 +161,24 @@ test "a level or rising flick that swings in mid-line swings at the end, with 45
   height: Height,
 ) {
   for i in 0..8 { expect_finish_to_swing(8 * Int(seed) + i, height) }
+}
+
+test "a finishing flick that doubles back over the holds before it is still a swing" {
+  for (height, corners) in [
+    (186, [(955, 200, 26), (955, 2451, 26), (0, 1756, 26), (0, 2774, 234), (0, 2436, 26)]),
+    (124, [(3638, 200, 104), (3638, 4131, 104), (3300, 2867, 104), (3831, 3149, 174), (3685, 2968, 104)]),
+    (181, [(4000, 200, 108), (4000, 4000, 108), (3790, 3354, 108), (3790, 4371, 224)]),
+  ] {
+    expect swings(route(stroke(corners), height)) == 1
+    expect_good_route(stroke(corners), height)
+  }
+}
+
+test "one that the edge folds into too tight a hook for any swing is climbed in steps" {
+  marks =
+    stroke([(1629, 200, 119), (1629, 2928, 119), (1148, 2673, 119), (172, 3067, 153), (151, 2451, 119)])
+  expect swings(route(marks, 204)) == 0
+  expect_good_route(marks, 204)
 }
 
 test "a route with no flick in its last body length is set as the first edition set it" (
