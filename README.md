@@ -36,7 +36,9 @@ sides, and 62% from the ground, so a line that's drawn nearer an edge is climbed
 A level or rising flick that would be a swing in mid-line is also one at or near the line's end, if
 the body has at least 45% of the climber's height still to go from where the flick starts. That's
 measured on the line as it's climbed, once it's kept from the edges. With less to go, it may be
-climbed in steps. A swing never goes past the line's end.
+climbed in steps. The body stops at the line's end, and settles there without swinging past it. The
+limits on swings and the rule on reuse come first, so a flick that hooks back within about a third
+of the height may still get none. That happened to 2 of 545,000 generated endings.
 
 ### Links
 
@@ -48,6 +50,9 @@ A link names holds by their numbers, so every link that the page writes has a ve
   page says so if that drops anything.
 - A link with any other version is treated as a broken one.
 
+A change to where holds are set needs a new `Edition` of the setter, and a new version. A test pins
+the routes of 182 lines in each edition to catch that.
+
 ## The rules, and how far they're proved
 
 | Rule | Proved | Only tested |
@@ -56,7 +61,7 @@ A link names holds by their numbers, so every link that the page writes has a ve
 | No limb stretches beyond its length. | In every pose, swings included, each hand and foot is within its limb's length of the shoulder or hip. That's 38% of the climber's height for an arm, and 49% for a leg. Every hold that's taken is within that reach, and the shoulders and hips are within 18% of the height of the body's center. | Just where the shoulders and hips are, and that the drawn elbows and knees keep the bones' lengths, to the millimeter. |
 | A hold within comfortable reach is reused before a new one is added. | On a route as it's set, every hold is taken by some limb, and a limb takes a new one only if no earlier hold was within comfortable reach, as it's defined below. | Just where the shoulders and hips are. A separate test reads this rule off finished routes. |
 | Slow parts become close, delicate moves. | A move that's marked delicate goes no more than three tenths of the climber's height, even after holds are changed. On a route as it's set, only a step that ends on a slow part is delicate, and every such step is, unless it reuses a hold that's further off. | That over nine in ten of those steps are delicate, taken over 80 curved lines at each of three heights, and how the speed of each part is measured and smoothed. |
-| Flicks become swings to distant grips. | A hand catches every swing, on a grip that was out of its reach. That hand and the body each go more than a fifth of the climber's height, and the body no more than 1.45 times it. Every limb starts and ends on its holds. On a route as it's set, a swing starts only at a flick. | That a flick does get a swing, on generated straight flicks of every direction and speed. That a swing which is made up to cross a gap carries the body no more than three quarters of its height. |
+| Flicks become swings to distant grips. | A hand catches every swing, on a grip that was out of its reach. That hand and the body each go more than a fifth of the climber's height, and the body no more than 1.45 times it. Every limb starts and ends on its holds. On a route as it's set, a swing starts only at a flick. | That a flick does get a swing, on generated straight flicks of every direction and speed, and on level and rising ones that finish a line. That the body doesn't pass the line's end during a swing. That a swing which is made up to cross a gap carries the body no more than three quarters of its height. |
 
 A hold is *within comfortable reach* of the limb that's moving if no limb is on it at the end of the
 move, it lies the way that the limb is going, and it's then between three and nine tenths of the
@@ -67,7 +72,7 @@ reused. The claims have their own copy of this definition, and the code is prove
 
 Reuse comes before closeness. So about one step in twenty on a slow curve is a long one, to a hold
 that was already there, and isn't marked delicate. A part is slow below 2.8 m/s on the wall, and a
-flick from 12 m/s. The tested flicks are at least 30 cm longer than seven tenths of the climber's
+flick from 12 m/s. The tested flicks in mid-line are at least 30 cm longer than seven tenths of the climber's
 height, or nine tenths if they go down, and are away from the edges. One that's shorter, or that
 curls back, may be climbed in steps. A swing may also go on past the end of a short flick, even over
 a slow part.
@@ -77,6 +82,10 @@ It's also proved that:
 - After changes, a dragged hold is where it was dropped, a removed one is gone, the rest are where
   they were set, and none is added. Changing one hold changes no other, and a change isn't carried
   over to another hold when the height changes.
+- Once a link with no version has been read, it keeps its drags and removals just when both editions
+  of the setter give it the same holds, and is marked as having lost them otherwise. It keeps its
+  line and heights. That the first edition sets holds as the old page did is only tested, and so are
+  reading the link and showing the notice.
 - A climb starts with a hand or a foot on a hold that's in reach from the ground. It uses only the
   holds that it was given, and each move starts where the last one ended.
 - On a route as it's set, the body is on the line after every move. That's the line once it has been
@@ -92,14 +101,13 @@ search is limited, so "stuck" means that it found no way, and not that there is 
 The proofs are about calls that return, and so don't rule out a panic. That the page hands the rules
 the right holds and height, and that the picked hold is one of the saved route's, is only tested,
 after every event of every page test. All that's drawn, listed or put in a link is only tested too.
-A link names holds by their numbers, so a change to the setter alters what it means, and a test pins
-the holds of one line to catch that.
+That includes finding room for the word "swing", which stays on its arrow if the wall has none.
 
 ## The code
 
 | In site/src | |
 |-|-|
-| `rules/` | Plain functions on whole millimeters. `figure`, `climb`, `setter`, `sketch` and `motion` have the main claims, and `reuse` has the rule on reuse in their terms. `setter` places the holds, and `solver` and `detour` climb changed ones. |
+| `rules/` | Plain functions on whole millimeters. `figure`, `climb`, `setter`, `sketch` and `motion` have the main claims, and `reuse` has the rule on reuse in their terms. `setter` places the holds, and `solver` and `detour` climb changed ones. `link` reads and writes addresses. |
 | `studio`, `editor`, `playback`, `gestures`, `keyboard`, `address` | The page's state, and what changes it. |
 | `scene/` and `panels/` | The SVG and the HTML. |
 
