@@ -12,12 +12,12 @@ experimental, and this one has been tried only in Chromium.
 ## Using it
 
 - **Draw** anywhere on the rock. Slow parts become close, delicate moves, and flicks become swings.
-  **Daydream** draws a line for you. Once you've drawn one, the hint is about the holds, until the
-  page is reloaded.
+  **Daydream** draws a line for you. Once you've drawn your own, the hint is about the holds, until
+  the page is reloaded.
 - **Drag a hold,** or pick it and **Remove** it. The climber finds another way on the holds that are
   left, and none is added. New and altered moves turn blue, on the wall and in the list, and dropped
   ones are struck out. A swing is altered if any of the holds that it leaves or lands on is. A gap
-  may take a swing, and a big one leaves the climber stuck. Holds that the climb doesn't use are gray.
+  may take a swing, and a big one leaves the climber stuck. Unused holds are gray.
 - **Height** sets the route afresh for a climber of 120 to 210 cm. Turn on **Keep these holds** to
   see how someone of another height gets up the same ones.
 - Pause, step or scrub through the climb, or click a move in the list to see it. A swing's row says
@@ -72,10 +72,10 @@ reused. The claims have their own copy of this definition, and the code is prove
 
 Reuse comes before closeness. So about one step in twenty on a slow curve is a long one, to a hold
 that was already there, and isn't marked delicate. A part is slow below 2.8 m/s on the wall, and a
-flick from 12 m/s. The tested flicks in mid-line are at least 30 cm longer than seven tenths of the climber's
-height, or nine tenths if they go down, and are away from the edges. One that's shorter, or that
-curls back, may be climbed in steps. A swing may also go on past the end of a short flick, even over
-a slow part.
+flick from 12 m/s. The flicks that are tested in mid-line are at least 30 cm longer than seven tenths
+of the climber's height, or nine tenths if they go down, and are away from the edges. One that's
+shorter, or that curls back, may be climbed in steps. A swing may also go on past the end of a short
+flick, even over a slow part.
 
 It's also proved that:
 
