@@ -166,7 +166,13 @@ test "a level or rising flick that swings in mid-line swings at the end, with 45
 test "a finishing flick that doubles back over the holds before it is still a swing" {
   for (height, corners) in [
     (186, [(955, 200, 26), (955, 2451, 26), (0, 1756, 26), (0, 2774, 234), (0, 2436, 26)]),
-    (124, [(3638, 200, 104), (3638, 4131, 104), (3300, 2867, 104), (3831, 3149, 174), (3685, 2968, 104)]),
+    (
+      124,
+      [
+        (3638, 200, 104), (3638, 4131, 104), (3300, 2867, 104), (3831, 3149, 174),
+        (3685, 2968, 104),
+      ],
+    ),
     (181, [(4000, 200, 108), (4000, 4000, 108), (3790, 3354, 108), (3790, 4371, 224)]),
   ] {
     expect swings(route(stroke(corners), height)) == 1
@@ -175,8 +181,9 @@ test "a finishing flick that doubles back over the holds before it is still a sw
 }
 
 test "one that the edge folds into too tight a hook for any swing is climbed in steps" {
-  marks =
-    stroke([(1629, 200, 119), (1629, 2928, 119), (1148, 2673, 119), (172, 3067, 153), (151, 2451, 119)])
+  marks = stroke([
+    (1629, 200, 119), (1629, 2928, 119), (1148, 2673, 119), (172, 3067, 153), (151, 2451, 119),
+  ])
   expect swings(route(marks, 204)) == 0
   expect_good_route(marks, 204)
 }

@@ -49,7 +49,11 @@ pub fn room_at_finish(route: Climb) -> List<Area> {
   (torso, figure) = (route.finish().torso, route.figure)
   [
     Area { center: torso.center, across: figure.share(200), up: figure.share(350) },
-    Area { center: torso.point_at(0, figure.share(260)).plus(Point { y: 290 }), across: 2500, up: 210 },
+    Area {
+      center: torso.point_at(0, figure.share(260)).plus(Point { y: 290 }),
+      across: 2500,
+      up: 210,
+    },
   ]
 }
 
