@@ -40,10 +40,28 @@ climbed in steps. The body stops at the line's end, and settles there without sw
 limits on swings and the rule on reuse come first, so a flick that hooks back within about a third
 of the height may still get none. That happened to 2 of 545,000 generated endings.
 
+### Drawing on
+
+A handle shows where the body ends the climb, even a stuck one. While the climber is paused earlier,
+a second shows on their body, and wins where the two overlap. In mid-move, it stands for the last
+finished move. A stroke from a handle draws on, and any other starts a new route. A press near both
+a handle and a hold goes to the nearer.
+
+- The start and the moves up to the handle stay as they're climbed now, and the holds that they use
+  stay where they now are, numbered from 1 in their old order. The other holds and the rest of the
+  line go. The result is the route as it's set, for the climber on the wall, and is one step of Undo.
+- The stroke is climbed from the handle to its end, the way that it was drawn, by the rules of any
+  new route. Every kept hold counts for reuse. The climb then plays on from the handle.
+- A stroke under 60 cm, or under 20 cm once it's kept from the edges, changes nothing, and the page
+  says why. The kept line and the stroke share the 30 m of chalk.
+- **Height** sets the whole joined line afresh, in the direction that it's climbed, and says that
+  Undo brings the route back. **Keep these holds** keeps them all.
+
 ### Links
 
-A link names holds by their numbers, so every link that the page writes has a version, which is now
-`v2`. A link never puts a drag or a removal on any hold but the one that it was made on.
+A link gives back the very route that it was copied from. It names holds by their numbers, so every
+link that the page writes has a version. That's `v2` for a line of one stroke, and `v3` for one that
+has been drawn on. A link never puts a drag or a removal on any hold but the one that it was made on.
 
 - A link with no version is from before finishing swings. If its line still gets the very same holds,
   it opens with its drags and removals. Otherwise it opens with just its line and heights, and the
