@@ -1,4 +1,5 @@
 import ./daydream
+import ./solver
 import ./strokes { doodle, stroke }
 
 test "a sketch reads back from its link" (
@@ -47,9 +48,13 @@ fn fingerprint(edition: Edition) -> Int {
     }
   }
 
-  var mixed = 0
-  for number in numbers { mixed = (31 * mixed + number) % 1_000_000_007 }
-  mixed
+  mixed(numbers)
+}
+
+fn mixed(numbers: [Int]) -> Int {
+  var total = 0
+  for number in numbers { total = (31 * total + number) % 1_000_000_007 }
+  total
 }
 
 // If one of these changes, the setter needs a new edition, and links need a new version.
@@ -116,3 +121,29 @@ test "a link that has lost its last part isn't taken for one with no version" {
 }
 
 test "no text can make the reader panic" (text: Text) { _ = open("04q--{text}-{text}") }
+
+// One number for how 60 routes are climbed after a drag and a removal, half of them by someone
+// else.
+fn fingerprint_of_changes() -> Int {
+  var numbers = List<Int>()
+  for seed in 0..60 {
+    model = Figure { height: 120 + seed }
+    way = Track.of(if seed % 3 == 0 { daydream.line_for(seed) } else { doodle(seed) }, model)
+      else continue
+    original = setter.set_route(way, model)
+    var holds = copy original.holds
+    holds[seed % holds.size].at.x += 250
+    _ = holds.remove(7 * seed % holds.size)
+    climber = Figure { height: model.height + 15 * (seed % 2) }
+    for move in solver.solve(original, way, climber, holds)?.moves else [] {
+      center = move.to.torso.center
+      numbers.extend([Int(move.limb), Int(move.style), move.target().id, center.x, center.y])
+    }
+  }
+
+  mixed(numbers)
+}
+
+test "a link's drags and removals go on giving the same moves" {
+  expect fingerprint_of_changes() == 948_225_534
+}
