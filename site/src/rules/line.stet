@@ -68,9 +68,41 @@ pub fn Pen.move_to(edit self, place: Point, time: Int) {
 // The stroke as evenly spaced points, with the hand's tremor taken out. One that was drawn downward
 // is turned round, since it's there to be climbed.
 pub fn trace(marks: [Mark]) -> List<Mark> {
-  points = smoothed(resampled(marks))
-  (some(first), some(last)) = (marks.first(), marks.last()) else return []
-  if last.at.y < first.at.y - 2 * shortest_line { points.reversed() } else { points }
+  points = trace_as_drawn(marks)
+  if is_downward(marks) { points.reversed() } else { points }
+}
+
+pub fn trace_as_drawn(marks: [Mark]) -> List<Mark> { smoothed(resampled(marks)) }
+
+fn is_downward(marks: [Mark]) -> Bool {
+  (some(first), some(last)) = (marks.first(), marks.last()) else return false
+  last.at.y < first.at.y - 2 * shortest_line
+}
+
+// The marks in the order of their `trace`. Each part keeps its speed.
+pub fn as_climbed(marks: [Mark]) -> List<Mark> {
+  if not is_downward(marks) { return marks }
+  last = marks.size - 1
+  List.filled_by(marks.size, i => Mark {
+    ..marks[last - i],
+    speed: marks[min(last - i + 1, last)].speed,
+  })
+}
+
+// As much of the line as that length of chalk would draw.
+pub fn cut(marks: [Mark], length: Size) -> List<Mark> {
+  var left = Int(length)
+  for i in 1..marks.size {
+    (from, to) = (marks[i - 1], marks[i])
+    gap = from.at.distance_to(to.at)
+    if gap > left {
+      return marks[..i] + [Mark { ..to, at: from.at.toward(to.at, left, gap) }]
+    }
+
+    left -= gap
+  }
+
+  marks
 }
 
 // Points at every `spacing` along the marks. A mark's speed is that of the part leading up to it.

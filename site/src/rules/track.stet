@@ -11,25 +11,88 @@ const approach_speed = 60
 // How high the torso starts, in thousandths of the climber's height.
 pub const lowest_torso = 620
 
-// A station is a position in `points`.
-pub type Track { points: List<Mark> }
+// A station is a position in `points`. For each point of the line's trace, `reached` has the
+// station where the body gets to it.
+pub type Track { points: List<Mark>, reached: List<Size> }
   claim @points.size > 0
 
 pub fn Track.of(marks: [Mark], figure: Figure) -> Track? {
   if line.length_of(marks) < line.shortest_line { return none }
+  Track.from_ground(kept_from_edges(line.trace(marks), figure), figure)
+}
+
+// A line that has been drawn on is climbed in the order of its marks, wherever it ends.
+pub fn Track.of_joined(marks: [Mark], figure: Figure) -> Track? {
+  Track.from_ground(inset(marks, figure), figure)
+}
+
+// The same, but it ends at `body`, even if that's nearer an edge than a line is ever climbed.
+pub fn Track.up_to(marks: [Mark], body: Point, figure: Figure) -> Track? {
+  way = inset(marks, figure)
+  Track.from_ground(way + [Mark { ..try way.last(), at: body }], figure)
+}
+
+fn Track.from_ground(way: [Mark], figure: Figure) -> Track? {
+  first = try way.first()
+  ground = Point { x: first.at.x, y: figure.share(lowest_torso) }
+  whole = [ground, first.at].map(at => Mark { at, speed: approach_speed }) + way
+  points = line.resampled(whole)
+  if points.is_empty() { none } else { Track { points, reached: stations_of(whole)[2..] } }
+}
+
+// This track, and then a stroke that starts at its top. The stroke is smoothed by itself, so that
+// it leaves that very point at its own speed.
+pub fn Track.followed_by(self, stroke: [Mark], figure: Figure) -> Track {
+  way = [@point(@top())] + inset(stroke, figure)
+  onward = line.resampled(way)
+  if onward.is_empty() { panic("the way has a point") }
+  reached = stations_of(way)[min(2, way.size)..].map(station => Size(@top() + station))
+  Track {
+    points: @points[..@top()] + onward,
+    reached: @reached[..max(@reached.size - 1, 0)] + reached,
+  }
+}
+
+// Where the body goes to follow those marks in their order.
+pub fn inset(marks: [Mark], figure: Figure) -> List<Mark> {
+  kept_from_edges(line.trace_as_drawn(marks), figure)
+}
+
+fn kept_from_edges(points: [Mark], figure: Figure) -> List<Mark> {
   margin = figure.share(480)
-  floor = figure.share(lowest_torso)
-  inset = line.trace(marks).map(point => {
+  points.map(point => {
     x = point.at.x.clamp(margin, line.wall_width - margin)
-    y = point.at.y.clamp(floor, line.wall_height - margin)
+    y = point.at.y.clamp(figure.share(lowest_torso), line.wall_height - margin)
     Mark { ..point, at: Point { x, y } }
   })
+}
 
-  first = try inset.first()
-  approach =
-    [Point { x: first.at.x, y: floor }, first.at].map(at => Mark { at, speed: approach_speed })
-  points = line.resampled(approach + inset)
-  if points.is_empty() { none } else { Track { points } }
+// The station that each of these points has once they're resampled.
+fn stations_of(way: [Mark]) -> List<Size> {
+  var stations = List<Size>(), length = 0
+  for i, point in way {
+    length += way[max(i - 1, 0)].at.distance_to(point.at)
+    stations.push(length.ceil_div(line.spacing))
+  }
+
+  stations
+}
+
+// How much of the line has been climbed on first getting to that station, in millimeters. It's
+// negative on the way up from the ground. Unlike a station, it means the same for any climber.
+pub fn Track.along(self, station: Size) -> Int {
+  short_of_line = station - (@reached.first() else 0)
+  if short_of_line < 0 { return line.spacing * short_of_line }
+  line.spacing * @reached.count(earlier => earlier < station)
+}
+
+pub fn Track.station_at(self, along: Int) -> Size {
+  index = along / line.spacing
+  if index < 0 {
+    max((@reached.first() else 0) + index, 0)
+  } else {
+    @reached.get(index) else @top()
+  }
 }
 
 pub fn Track.top(self) -> Size { @points.size - 1 }

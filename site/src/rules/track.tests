@@ -24,3 +24,35 @@ test "where a line crosses itself, the nearest station is on the same pass" {
 }
 
 expect Track.of(stroke([(10, 10, slow), (10, 609, slow)]), Figure { height: 170 }) is none
+
+const tall = Figure { height: 200 }
+
+test "a joined line isn't turned round, though it ends well below its start" {
+  marks = stroke([(4000, 5000, brisk), (4000, 7000, brisk), (6000, 2000, brisk)])
+  track = Track.of_joined(marks, tall) else panic("it has marks")
+  expect track.place(0) == Point { x: 4000, y: 1240 }
+  expect track.place(track.top()) == Point { x: 6000, y: 2000 }
+}
+
+test "a stroke leaves the body at its own speed, and is then kept from the edges" {
+  body = Point { x: 700, y: 4000 }
+  kept =
+    Track.up_to(stroke([(700, 0, slow), (700, 4000, slow)]), body, tall) else panic("it has marks")
+  track = kept.followed_by(stroke([(700, 4000, slow), (0, 2000, flick)]), tall)
+  expect kept.place(kept.top()) == body and track.place(kept.top()) == body
+  expect track.style(kept.top() - 1) == :delicate and track.style(kept.top() + 1) == :swing
+  expect track.place(track.top()) == Point { x: 960, y: 2000 }
+  expect (track.along(track.top()) - 6119).abs() <= 60
+}
+
+test "a place along the line is at a different station for each climber" {
+  marks = stroke([(4000, 3000, brisk), (4000, 8400, brisk)])
+  (some(long), some(short)) = (Track.of(marks, tall), Track.of(marks, Figure { height: 120 }))
+    else panic("the line is too short")
+  for station in 0..=long.top() {
+    expect short.place(short.station_at(long.along(station))).is_within(60, long.place(station))
+  }
+
+  // The body gets to its top long before the line does.
+  expect long.along(0) == -1770 and long.along(long.top()) == 4440
+}
