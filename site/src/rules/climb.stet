@@ -32,6 +32,12 @@ pub fn Stance.is_in_reach(self, figure: Figure) -> Bool {
   Limb.all.all(limb => figure.reaches(@torso, limb, @grips.get(limb).at))
 }
 
+pub fn Stance.has_hold(self, hold: Hold) -> Bool {
+  claim result == any limb: Limb { @grips.get(limb) == hold }
+
+  Limb.all.any(limb => @grips.get(limb) == hold)
+}
+
 fn Stance.is_on(self, holds: [Hold]) -> Bool {
   claim result == every limb: Limb { holds.has(@grips.get(limb)) }
 
