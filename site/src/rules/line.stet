@@ -34,6 +34,8 @@ pub fn onto_wall(place: Point) -> Point {
   Point { x: place.x.clamp(0, wall_width), y: place.y.clamp(0, wall_height) }
 }
 
+pub fn is_on_wall(place: Point) -> Bool { onto_wall(place) == place }
+
 pub fn length_of(marks: [Mark]) -> Int {
   var total = 0
   for i in 1..marks.size { total += marks[i - 1].at.distance_to(marks[i].at) }

@@ -2,6 +2,7 @@
 import ./climb { Hold }
 import ./comfort { Ease, is_in_comfortable_reach }
 import ./figure { Figure, Limb }
+import ./kept { Kept }
 import ./point { Point }
 
 // A limb that needs a hold. It's leaving `from`, and would like one at `spot`. Its shoulder or hip
@@ -29,18 +30,26 @@ pub fn Reach.is_comfortable(self, hold: Hold) -> Bool {
     and Ease.comfortable.allows_from(@joint, @figure.length(@limb), @limb, hold.at)
 }
 
-// `reasons` has the reach that each hold was made for.
+// `reasons` has the reach that each hold was made for, or none if it was kept from another route.
 pub type Rock {
   pub readonly holds: List<Hold> = [],
-  reasons: ProofOnly<List<Reach>> = proof_only([]),
+  reasons: ProofOnly<List<Reach?>> = proof_only([]),
 }
   claim @reasons.size == @holds.size and every i, hold in @holds { hold.id == i }
   // When a hold was added, none of the older ones was within comfortable reach.
-  claim every newer, reach in @reasons {
-    every older in 0..newer { not reach.could_take(@holds[older]) }
+  claim every newer, reason in @reasons {
+    if reason is some(reach) {
+      every older in 0..newer { not reach.could_take(@holds[older]) }
+    }
   }
 
 pub fn Rock.new() -> Rock { Rock {} }
+
+pub fn Rock.of(kept: Kept) -> Rock {
+  claim result.holds == kept.climb.holds
+
+  Rock { holds: kept.climb.holds, reasons: proof_only(kept.climb.holds.map(_ => none)) }
+}
 
 pub fn Rock.hold_for(edit self, reach: Reach) -> Hold {
   spec can_reuse = any hold in old @holds { reach.could_take(hold) }
@@ -57,6 +66,6 @@ pub fn Rock.hold_for(edit self, reach: Reach) -> Hold {
 
   hold = Hold { id: @holds.size, at: reach.spot }
   @holds.push(hold)
-  @reasons = proof_only(@reasons + [reach])
+  @reasons = proof_only(@reasons + [some(reach)])
   hold
 }

@@ -3,6 +3,7 @@
 import ./climb { Climb, Hold, Move, Stance, close_range, least_flight }
 import ./comfort { Ease }
 import ./figure { Figure, Limb, Limbs, Torso, each_limb }
+import ./kept { Kept }
 import ./line
 import ./point { Point }
 import ./reuse { held, reuses_first, touched }
@@ -24,7 +25,9 @@ const full_swing = shortest_swing * 3 / 2
 // edition had no finishing swings.
 pub type Edition = first | second
 
-type Setter { track: Track, figure: Figure, edition: Edition }
+// A kept climb can end nearer an edge than a line is ever climbed, where a new hold could miss the
+// rock. So a setter that goes on from one `minds_edges`.
+type Setter { track: Track, figure: Figure, edition: Edition, minds_edges: Bool = false }
 
 // A move, and the wall as it will be if the move is made. One that's dropped leaves no holds
 // behind.
@@ -54,6 +57,7 @@ spec fn Attempt.is_sound(self, track: Track, figure: Figure, before: [Hold], fro
     and reuses_first(figure, @move, before)
     and is_on_line(track, @move.to)
     and suits(track, figure, @move, before)
+    and @rock.holds.starts_with(before)
     and (every hold in before + held(@move.to) { @rock.holds.has(hold) })
     and every hold in @rock.holds { before.has(hold) or held(@move.to).has(hold) }
 }
@@ -86,22 +90,61 @@ pub fn set_route(track: Track, figure: Figure, edition: Edition = :second) -> Cl
     leader: :left_hand,
   )
 
+  so_far = Climb.of(figure, rock.holds, start, [])
+    else panic("the first stance is always in reach, and near the ground")
+  setter.climb_on(so_far, rock)
+}
+
+// Sets the rest of the track, from where the kept climb ends.
+pub fn set_onward(track: Track, kept: Kept) -> Climb {
+  claim goes_on_from(kept.climb, result, track)
+
+  setter = Setter { track, figure: kept.climb.figure, edition: :second, minds_edges: true }
+  setter.climb_on(kept.climb, Rock.of(kept))
+}
+
+// Whether `route` is `so_far`, and then moves that keep every rule of a newly set route.
+pub spec fn goes_on_from(so_far: Climb, route: Climb, track: Track) -> Bool {
+  route.figure == so_far.figure
+    and route.start == so_far.start
+    and route.moves.starts_with(so_far.moves)
+    and route.holds.starts_with(so_far.holds)
+    and (every hold in route.holds { touched(route.start, route.moves).has(hold) })
+    and every i in so_far.moves.size..route.moves.size {
+      is_well_set(track, route.figure, route.moves[i], touched(route.start, route.moves[..i]))
+    }
+}
+
+spec fn is_well_set(track: Track, figure: Figure, move: Move, before: [Hold]) -> Bool {
+  is_on_line(track, move.to)
+    and reuses_first(figure, move, before)
+    and suits(track, figure, move, before)
+}
+
+fn Setter.climb_on(self, so_far: Climb, take rock: Rock) -> Climb {
+  proved require so_far.figure == @figure, rock.holds == so_far.holds
+  proved require every hold in so_far.holds { touched(so_far.start, so_far.moves).has(hold) }
+  claim goes_on_from(so_far, result, @track)
+
+  (track, figure, start) = (@track, @figure, so_far.start)
+  var moves = copy so_far.moves, stance = so_far.finish()
+
   // The limit is never reached in practice. It's there so that no line can hang the page.
-  var moves = List<Move>(), stance = start
-  while stance.station < track.top() and moves.size < 4 * track.top() {
+  while stance.station < track.top() and moves.size - so_far.moves.size < 4 * track.top() {
     invariant stance == (moves.last()?.to else start)
     invariant every i, move in moves {
       move.from == if i == 0 { start } else { moves[i - 1].to }
     }
 
-    invariant every move in moves { move.is_allowed(figure) and is_on_line(track, move.to) }
+    invariant moves.starts_with(so_far.moves) and rock.holds.starts_with(so_far.holds)
+    invariant every move in moves { move.is_allowed(figure) }
     invariant every hold in rock.holds { touched(start, moves).has(hold) }
     invariant every hold in touched(start, moves) { rock.holds.has(hold) }
-    invariant every i, move in moves { reuses_first(figure, move, touched(start, moves[..i])) }
-    invariant every i, move in moves { suits(track, figure, move, touched(start, moves[..i])) }
+    invariant every i in so_far.moves.size..moves.size {
+      is_well_set(track, figure, moves[i], touched(start, moves[..i]))
+    }
 
-    next =
-      setter.swing(rock, stance) else setter.run_up(rock, stance, moves.last()?.limb) else break
+    next = @swing(rock, stance) else @run_up(rock, stance, moves.last()?.limb) else break
     rock = next.rock
     stance = next.move.to
     moves.push(next.move)
@@ -187,7 +230,10 @@ fn Setter.step_to(self, take rock: Rock, from: Stance, limb: Limb, station: Size
   proved require every hold in held(from) { rock.holds.has(hold) }
   claim if result is some(attempt) { attempt.is_sound(@track, @figure, old rock.holds, from) }
 
-  (torso, source) = (@track.torso(station), from.grips.get(limb).at)
+  // A kept stance may not lean as the track does, and only keeps its holds if it stays as it is.
+  var torso = @track.torso(station)
+  if station == from.station { torso.lean = from.torso.lean }
+  source = from.grips.get(limb).at
   range = if @track.style(station) == :delicate {
     @figure.share(close_range)
   } else {
@@ -202,6 +248,7 @@ fn Setter.step_to(self, take rock: Rock, from: Stance, limb: Limb, station: Size
     rock.holds,
     source,
     range: range,
+    minds_edges: @minds_edges,
   )
   (joint, taken) = (@figure.joint(torso, limb), Limb.all.map(other => from.grips.get(other)))
   reach = Reach { figure: @figure, limb, joint, from: source, spot, taken }
@@ -325,6 +372,10 @@ fn Setter.swing_to(self, before: Rock, from: Stance, station: Size, leader: Limb
     style: :swing,
   }
 
+  if @minds_edges and rock.holds[before.holds.size..].any(hold => not line.is_on_wall(hold.at)) {
+    return none
+  }
+
   // A flick that curls back can end on a grip that's too near for a swing.
   if move.is_allowed(@figure) { Attempt { move, rock } } else { none }
 }
@@ -338,6 +389,7 @@ fn Setter.stance_at(
   leader: Limb,
 ) -> Stance {
   claim result.station == station and is_on_line(@track, result)
+  claim rock.holds.starts_with(old rock.holds)
   claim every hold in old rock.holds { rock.holds.has(hold) }
   claim every hold in held(result) { rock.holds.has(hold) }
   claim every hold in rock.holds { old rock.holds.has(hold) or held(result).has(hold) }

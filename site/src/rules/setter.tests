@@ -45,7 +45,7 @@ test "a flick becomes a swing to a grip that's out of reach" {
   expect not flicked.figure.reaches(swing.from.torso, swing.limb, swing.target().at)
 }
 
-fn extended(marks: [Mark], degrees: Int, length: Int, speed: Int) -> List<Mark> {
+pub fn extended(marks: [Mark], degrees: Int, length: Int, speed: Int) -> List<Mark> {
   angle = F64(degrees).to_radians()
   (x, y) = (F64(length) * angle.cos(), F64(length) * angle.sin())
   end = marks[marks.size - 1].at.plus(Point { x: x.to_int_clamped(), y: y.to_int_clamped() })
@@ -233,9 +233,12 @@ fn expect_reuse(route: Climb) {
   ground = Hold { id: route.holds.size, at: Point { x: route.start.torso.center.x } }
   standing = Stance { ..route.start, grips: each_limb(_ => ground) }
   getting_on = Move { from: standing, to: route.start, limb: :left_hand, style: :swing }
+  expect holds_after(route, [], [getting_on] + route.moves) == route.holds
+}
 
-  var existing = List<Hold>()
-  for move in [getting_on] + route.moves {
+// Adds the holds that those moves take, and expects each to have been needed.
+pub fn holds_after(route: Climb, take existing: List<Hold>, moves: [Move]) -> List<Hold> {
+  for move in moves {
     for limb in Limb.all {
       taken = move.to.grips.get(limb)
       if existing.has(taken) { continue }
@@ -244,13 +247,12 @@ fn expect_reuse(route: Climb) {
     }
   }
 
-  expect existing == route.holds
+  existing
 }
 
 // Only a hold that's already there can draw a limb further than three tenths of the height.
-fn expect_close_where_slow(route: Climb, way: Track) {
-  var made = 4
-  for move in route.moves {
+pub fn expect_close_where_slow(route: Climb, way: Track, from: Size = 0, take made: Int = 4) {
+  for move in route.moves[from..] {
     is_slow = move.style != :swing and way.speed(move.to.station) < 28
     if is_slow and move.style != :delicate {
       expect move.target().id < made and move.distance() >= 3 * route.figure.height

@@ -1,6 +1,7 @@
 // Everything that a person has chosen. The holds and the climb are worked out from this.
 import ./climb { Hold }
 import ./figure { Height }
+import ./joining { Joining }
 import ./line { Mark }
 import ./point { Point }
 
@@ -10,6 +11,7 @@ pub type Tweak = moved(to: Point) | removed
 // `kept_for`, the holds stay as they were set for that height, whoever climbs them.
 pub data Sketch {
   marks: List<Mark> = [],
+  joining: Joining = :single,
   height: Height = 170,
   kept_for: Height? = none,
   tweaks: Map<Size, Tweak> = Map(),
@@ -21,7 +23,7 @@ pub fn Sketch.set_for(self) -> Height { @kept_for else @height }
 
 // Whether both sketches start from the same holds, so that an id means the same in each.
 pub fn Sketch.is_set_like(self, other: Sketch) -> Bool {
-  @marks == other.marks and @set_for() == other.set_for()
+  @marks == other.marks and @joining == other.joining and @set_for() == other.set_for()
 }
 
 pub fn Sketch.with_height(self, height: Height, kept_for: Height?) -> Sketch {
@@ -31,8 +33,12 @@ pub fn Sketch.with_height(self, height: Height, kept_for: Height?) -> Sketch {
   spec has_same_holds = (kept_for else height) == (@kept_for else @height)
   claim if has_same_holds { result.tweaks == @tweaks } else { result.tweaks.is_empty() }
 
+  // A kept climb stays with its holds. Without them, a joined line is still climbed as it was.
+  claim result.joining == if has_same_holds or @joining == :single { @joining } else { :joined }
+
   next = Sketch { ..self, height, kept_for }
-  if next.is_set_like(self) { next } else { next.untweaked() }
+  if next.is_set_like(self) { return next }
+  Sketch { ..next.untweaked(), joining: if @joining is :single { :single } else { :joined } }
 }
 
 // A tweak of none puts the hold back where it was set.

@@ -24,6 +24,7 @@ pub fn spot_near(
   holds: [Hold],
   from: Point,
   range: Int = line.longest_line,
+  minds_edges: Bool = false,
 ) -> Point? {
   claim if result is some(spot) { spot.is_within(range, from) }
 
@@ -38,6 +39,7 @@ pub fn spot_near(
     places = places_between(start, rest).filter(
       place => place.is_within(range, from)
         and Ease.comfortable.allows_from(joint, length, limb, place)
+        and (not minds_edges or line.is_on_wall(place))
     )
     if best_of(places, aim, neighbors) is some(spot) { return spot }
   }

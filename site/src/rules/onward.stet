@@ -1,0 +1,57 @@
+// Drawing on from the climber. The sketch is first cut at a handle, and then gets the stroke.
+import ./climb { Climb }
+import ./figure { Figure }
+import ./kept { Kept }
+import ./line { Mark }
+import ./sketch { Sketch }
+import ./track { Track }
+
+// What stays of a sketch. Its `line` ends at the handle.
+pub data Stump { line: List<Mark>, kept: Kept, keeps_holds: Bool }
+
+// `route` is how the sketch is climbed now, and `way` is its track.
+pub fn Stump.of(drawing: Sketch, way: Track, route: Climb, done: Size) -> Stump {
+  require done <= route.moves.size
+
+  handle = route.stances()[done]
+  along = way.along(handle.station)
+
+  // The cut is just short of the handle, so that the line doesn't overshoot it and hook back. On
+  // the way up from the ground, none of the line has been climbed.
+  behind = if along < 0 {
+    [Mark { at: line.onto_wall(way.place(handle.station)), speed: way.speed(handle.station) }]
+  } else {
+    climbed = if drawing.joining is :single {
+      line.as_climbed(drawing.marks)
+    } else {
+      drawing.marks
+    }
+
+    line.cut(climbed, max(along - line.spacing, 0))
+  }
+
+  marks = behind + [Mark { ..behind[behind.size - 1], at: line.onto_wall(handle.torso.center) }]
+  new_way = Track.up_to(marks, handle.torso.center, route.figure) else panic("there are marks")
+  kept = Kept.up_to(route, done, station => if station >= handle.station {
+    new_way.top()
+  } else {
+    new_way.station_at(way.along(station) - min(along, 0))
+  })
+
+  Stump { line: marks, kept, keeps_holds: drawing.kept_for is not none }
+}
+
+// How much of the chalk is left for the stroke.
+pub fn Stump.chalk(self) -> Int { line.longest_line - line.length_of(@line) }
+
+// `stroke` has the marks that come after the handle.
+pub fn Stump.drawn_on(self, stroke: [Mark]) -> Sketch {
+  height = @kept.climb.figure.height
+  onward = line.cut([@line[@line.size - 1]] + stroke, max(@chalk(), 0))
+  Sketch {
+    marks: @line + onward[1..],
+    joining: :drawn_on(@kept, @line.size - 1),
+    height,
+    kept_for: if @keeps_holds { height } else { none },
+  }
+}

@@ -1,0 +1,206 @@
+import random
+import ./comfort
+import ./daydream
+import ./climb { Stance }
+import ./figure { Height, Limb, Limbs, Torso }
+import ./point { Point }
+import ./setter
+import ./solver
+import ./strokes { doodle, stroke, tangle }
+
+// All that the page works out from a sketch.
+pub data Worked { drawing: Sketch, way: Track, as_set: Climb, route: Climb }
+
+pub fn worked_out(drawing: Sketch) -> Worked? {
+  (model, climber) = (Figure { height: drawing.set_for() }, Figure { height: drawing.height })
+  way = try drawing.joining.track(drawing.marks, model)
+  as_set = drawing.joining.set_route(way, model)
+  route = if model == climber and drawing.tweaks.is_empty() {
+    as_set
+  } else {
+    try solver.solve(as_set, way, climber, drawing.holds(as_set.holds))
+  }
+
+  Worked { drawing, way, as_set, route }
+}
+
+pub fn Worked.stump(self, done: Size) -> Stump { Stump.of(@drawing, @way, @route, done) }
+
+fn any_height(edit rng: random.Rng) -> Height { 120 + rng.below(91) }
+
+// Drags and removes some holds, and may put another climber on them.
+fn meddled(before: Worked, edit rng: random.Rng) -> Worked {
+  var drawing = copy before.drawing
+  for _ in 0..rng.below(12) {
+    hold = before.as_set.holds[rng.below(before.as_set.holds.size)]
+    shift = Point { x: rng.between(-500, 500), y: rng.between(-500, 500) }
+    drawing.tweaks[hold.id] = if rng.chance(0.4) {
+      :removed
+    } else {
+      :moved(line.onto_wall(hold.at.plus(shift)))
+    }
+  }
+
+  if rng.chance(0.4) {
+    drawing = drawing.with_height(any_height(edit rng), drawing.set_for())
+  }
+
+  worked_out(drawing) else before
+}
+
+// A few straight parts, each in any direction and at any speed.
+fn any_stroke(from: Point, edit rng: random.Rng) -> List<Mark> {
+  var marks = List<Mark>(), at = from
+  for _ in 0..=rng.below(3) {
+    at = line.onto_wall(at.plus(Point { x: rng.between(-2000, 2000), y: rng.between(-2000, 2000) }))
+    marks.push(Mark { at, speed: [rng.below(28), rng.below(120), rng.below(251)][rng.below(3)] })
+  }
+
+  marks
+}
+
+// A route, as it's climbed before and after it's drawn on from move `done`.
+pub data Join { before: Worked, done: Size, after: Worked }
+
+// Up to three joins in a row, with meddling before each.
+pub fn joins(seed: Int) -> List<Join> {
+  var rng = random.new(seed), found = List<Join>()
+  marks = match seed % 8 {
+    0 => tangle(seed)[..12]
+    1 | 2 => daydream.line_for(seed)
+    else => doodle(seed)
+  }
+
+  var latest = worked_out(Sketch { marks, height: any_height(edit rng) }) else return []
+  for _ in 0..3 {
+    before = meddled(latest, edit rng)
+    done = if rng.chance(0.3) {
+      before.route.moves.size
+    } else {
+      rng.below(before.route.moves.size + 1)
+    }
+
+    drawing =
+      before.stump(done).drawn_on(any_stroke(before.route.stances()[done].torso.center, edit rng))
+    latest = worked_out(drawing) else panic("a kept climb has a start")
+    found.push(Join { before, done, after: latest })
+  }
+
+  found
+}
+
+// The very holds that the climber is on are dragged, on a line that may hug any edge.
+fn awkward_join(seed: Int) -> Join? {
+  var rng = random.new(seed)
+  (x, speed) = ([0, 4000, 8000][rng.below(3)], rng.below(120))
+  marks = stroke([(x, 0, speed), (x, 8400, speed), (4000, 8400, speed)])
+  var drawing = Sketch { marks, height: any_height(edit rng) }
+  as_set = (try worked_out(drawing)).as_set
+  stance = as_set.stances()[rng.below(as_set.moves.size + 1)]
+  for limb in Limb.all {
+    hold = stance.grips.get(limb)
+    shift = Point { x: rng.between(-450, 450), y: rng.between(-450, 450) }
+    drawing.tweaks[hold.id] = :moved(line.onto_wall(hold.at.plus(shift)))
+  }
+
+  if rng.chance(0.5) {
+    drawing = drawing.with_height(any_height(edit rng), drawing.height)
+  }
+
+  before = try worked_out(drawing)
+  done = before.route.moves.count(move => move.to.station <= stance.station)
+  onward = any_stroke(before.route.stances()[done].torso.center, edit rng)
+  Join { before, done, after: try worked_out(before.stump(done).drawn_on(onward)) }
+}
+
+fn places(stance: Stance) -> (Torso, Limbs<Point>) { (stance.torso, stance.tips()) }
+
+fn expect_good_join(join: Join) {
+  (was, now, way) = (join.before.route, join.after.route, join.after.way)
+  kept = was.stances()[..=join.done]
+  expect now.figure == was.figure and now.stances()[..=join.done].map(places) == kept.map(places)
+  expect now.moves[..join.done].map(move => (move.limb, move.style))
+    == was.moves[..join.done].map(move => (move.limb, move.style))
+
+  staying = was.holds.filter(hold => kept.any(stance => stance.has_hold(hold)))
+  expect now.holds[..staying.size].map(hold => hold.at) == staying.map(hold => hold.at)
+  expect now.holds[staying.size..].all(hold => line.is_on_wall(hold.at))
+
+  marks = join.after.drawing.marks
+  expect line.length_of(marks) <= line.longest_line
+  expect now.finish().torso.center == track.inset(marks, now.figure).last()?.at
+  expect now.stances().all(stance => comfort.is_bearable(now.figure, stance))
+  expect setter.holds_after(now, now.holds[..staying.size], now.moves[join.done..]) == now.holds
+  setter.expect_close_where_slow(now, way, from: join.done, made: staying.size)
+
+  // Each kept stance's station is still at its part of the line, give or take the edges.
+  for i, stance in kept {
+    place = way.place(now.stances()[i].station)
+    expect stance.station >= kept[join.done].station
+      or place.is_within(700, join.before.way.place(stance.station))
+  }
+}
+
+test "drawing on keeps the climb so far, and sets the stroke to its end by every rule" (seed: u32) {
+  set_time_limit(120s)
+  for join in joins(seed) { expect_good_join(join) }
+}
+
+test "so it does from an awkward stance" (seed: u32) {
+  if awkward_join(seed) is some(join) { expect_good_join(join) }
+}
+
+test "so it does from nearer the top than a line is ever climbed" {
+  for seed in [28_506, 29_308, 38_018] {
+    expect_good_join(awkward_join(seed) else panic("there's a start"))
+  }
+}
+
+test "a level or rising flick from a handle is a swing, whether or not the stroke goes on" (
+  seed: u32,
+  is_last: Bool,
+) {
+  var rng = random.new(seed)
+  Join { before, done, .. } = awkward_join(seed) else return
+  (climber, from) = (before.route.figure, before.route.stances()[done].torso.center)
+  length = (if is_last { climber.share(450) } else { 300 + climber.share(700) }) + rng.below(1200)
+  flick = setter.extended(
+    [Mark { at: from, speed: 0 }],
+    rng.between(0, 180),
+    length,
+    rng.between(120, 250),
+  )
+  if track.inset(flick, climber) != line.trace_as_drawn(flick) { return }
+
+  marks = if is_last { flick } else { setter.extended(flick, rng.between(0, 180), 1500, 45) }
+  after = worked_out(before.stump(done).drawn_on(marks[1..])) else panic("a kept climb has a start")
+  expect after.route.moves[done..].any(move => move.style == :swing)
+}
+
+fn set_on(corners: [(Int, Int, Int)]) -> Worked {
+  worked_out(Sketch { marks: stroke(corners) }) else panic("the line is too short")
+}
+
+fn Worked.line_at_end(self) -> List<Mark> { @stump(@route.moves.size).line }
+
+test "the line is kept as far as the body went, in the order that it's climbed" {
+  expect set_on([(4000, 200, 45), (4000, 8300, 45)]).line_at_end()
+    == stroke([(4000, 200, 45), (4000, 7550, 45), (4000, 7584, 45)])
+  expect set_on([(4000, 7000, 0), (4000, 5000, 10), (4000, 2000, 60)]).line_at_end()
+    == stroke([(4000, 2000, 60), (4000, 5000, 60), (4000, 6980, 10), (4000, 7000, 10)])
+}
+
+test "none of it is kept from a handle on the way up from the ground" {
+  high = set_on([(4000, 5000, 10), (4000, 7000, 10)])
+  expect high.stump(6).line.all(mark => mark.at == high.route.moves[5].to.torso.center)
+}
+
+test "the kept line and the stroke share the chalk" {
+  long = set_on([
+    (1000, 2000, 60), (7000, 2000, 60), (1000, 2000, 60), (7000, 2000, 60), (1000, 2000, 60),
+    (1000, 4000, 60),
+  ])
+  drawing = long.stump(long.route.moves.size).drawn_on(stroke([(7000, 4000, 60)]))
+  expect line.length_of(drawing.marks) == 30_000
+  expect drawing.marks.last()?.at.is_within(5, Point { x: 5000, y: 4000 }) == true
+}
