@@ -9,6 +9,7 @@ import ./track { Track }
 pub data Guide {
   track: Track,
   figure: Figure,
+  set_for: Figure,
   holds: List<Hold>,
   moves: List<Move>,
   stances: List<Stance?>,
@@ -17,7 +18,7 @@ pub data Guide {
 pub fn Guide.of(original: Climb, track: Track, figure: Figure, holds: [Hold]) -> Guide {
   by_id = Map.of(holds, hold => (hold.id, hold))
   stances = original.stances().map(stance => carried_over(stance, track, figure, by_id))
-  Guide { track, figure, holds, moves: original.moves, stances }
+  Guide { track, figure, set_for: original.figure, holds, moves: original.moves, stances }
 }
 
 fn carried_over(stance: Stance, track: Track, figure: Figure, by_id: Map<Size, Hold>) -> Stance? {
@@ -30,6 +31,9 @@ fn carried_over(stance: Stance, track: Track, figure: Figure, by_id: Map<Size, H
 // The original move at `index`, if it can still be made. `from` has that move's first grips.
 pub fn Guide.move(self, index: Size, from: Stance) -> Move? {
   move = Move { ..try @moves.get(index), from, to: try @stances[index + 1] }
+
+  // A kept move has its marks from the line that it was set on, which may not be quite this one.
+  if @figure == @set_for and move == @moves[index] { return move }
   if move.style == :swing {
     return if @can_swing(move) { move } else { none }
   }

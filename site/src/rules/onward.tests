@@ -204,3 +204,23 @@ test "the kept line and the stroke share the chalk" {
   expect line.length_of(drawing.marks) == 30_000
   expect drawing.marks.last()?.at.is_within(5, Point { x: 5000, y: 4000 }) == true
 }
+
+fn expect_solver_to_follow(joined: Worked) {
+  route = joined.as_set
+  expect solver.solve(route, joined.way, route.figure, route.holds)?.moves == route.moves
+}
+
+test "with every hold in place, a route that was drawn on is solved as it was set" (seed: u32) {
+  set_time_limit(120s)
+  for join in joins(seed) { expect_solver_to_follow(join.after) }
+}
+
+test "a kept step isn't marked delicate because the stroke that starts there is slow" {
+  before = set_on([(4000, 200, 30), (4000, 4000, 30)])
+  done = before.route.moves.size
+  after = worked_out(before.stump(done).drawn_on(stroke([(6000, 4000, 10)])))
+    else panic("a kept climb has a start")
+  last = after.route.moves[done - 1]
+  expect last.style == :steady and last.is_close(after.route.figure)
+  expect_solver_to_follow(after)
+}
