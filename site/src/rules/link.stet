@@ -1,8 +1,13 @@
 // A sketch as text for an address. It has five parts with dashes between them: the version, the
 // height, the height that the holds are kept for, the marks and the tweaks. Every number is three
 // digits in base 36. A link with no version was made on the setter's first edition.
+//
+// A joined line has its own version, and three more parts before the tweaks: the index of the join,
+// and the kept holds and moves. They're empty if the line has been set afresh.
 import ./climb { Hold }
 import ./figure { Figure, Height }
+import ./joining { Joining }
+import ./kept_numbers
 import ./line { Mark, Speed }
 import ./point { Point }
 import ./setter { Edition }
@@ -11,6 +16,7 @@ import ./track { Track }
 
 // This comes first, so that a link which is cut short can't pass for one that has no version.
 const version = "v2-"
+const joined_version = "v3-"
 
 const digits = 3
 
@@ -31,8 +37,14 @@ pub fn write(drawing: Sketch) -> Text {
   }
 
   kept_for: List<Int> = if drawing.kept_for is some(height) { [height] } else { [] }
-  parts = [text_of([drawing.height]), text_of(kept_for), text_of(marks), text_of(tweaks)]
-  "{version}{parts.join("-")}"
+  joining: List<List<Int>> = match drawing.joining {
+    :single => []
+    :joined => [[], [], []]
+    :drawn_on(kept, join) => [[join], kept_numbers.holds_of(kept), kept_numbers.moves_of(kept)]
+  }
+
+  parts: List<List<Int>> = [[drawing.height], kept_for, marks] + joining + [tweaks]
+  "{if joining.is_empty() { version } else { joined_version }}{parts.map(it => text_of(it)).join("-")}"
 }
 
 pub data Opened { sketch: Sketch, has_lost_tweaks: Bool = false }
@@ -40,6 +52,10 @@ pub data Opened { sketch: Sketch, has_lost_tweaks: Bool = false }
 // What the link puts on the wall. It's none if the link is broken, or its version isn't known.
 pub fn open(text: Str) -> Opened? {
   if text.strip_prefix(version) is some(parts) { return Opened { sketch: try read_sketch(parts) } }
+  if text.strip_prefix(joined_version) is some(parts) {
+    return Opened { sketch: try read_joined(parts) }
+  }
+
   brought_up_to_date(try read_sketch(text))
 }
 
@@ -71,6 +87,28 @@ fn holds_set(drawing: Sketch, edition: Edition) -> List<Hold> {
 // longer or has more marks than the pen could make.
 fn read_sketch(parts: Str) -> Sketch? {
   [heights, kept_for, marks, tweaks] = parts.split('-').list() else return none
+  drawing = try sketch_in(heights, kept_for, marks, tweaks)
+  if drawing.marks.size <= most_marks { drawing } else { none }
+}
+
+// Each join adds marks that take no chalk, so only the line's length is limited.
+fn read_joined(parts: Str) -> Sketch? {
+  [heights, kept_for, marks, joins, holds, moves, tweaks] = parts.split('-').list() else return none
+  drawing = try sketch_in(heights, kept_for, marks, tweaks)
+  joining: Joining = match try numbers_in(joins) {
+    [] if holds.is_empty() and moves.is_empty() => :joined
+    [join] if join < drawing.marks.size => {
+      model = Figure { height: drawing.set_for() }
+      kept = try kept_numbers.read(model, try numbers_in(holds), try numbers_in(moves))
+      :drawn_on(kept, try Size.of(join))
+    }
+    else => return none
+  }
+
+  Sketch { ..drawing, joining }
+}
+
+fn sketch_in(heights: Str, kept_for: Str, marks: Str, tweaks: Str) -> Sketch? {
   [height] = try numbers_in(heights) else return none
   var drawing = Sketch { marks: try marks_in(try numbers_in(marks)), height: try Height.of(height) }
   match try numbers_in(kept_for) {
@@ -98,7 +136,7 @@ fn marks_in(numbers: [Int]) -> List<Mark>? {
     marks.push(Mark { at: try on_wall(x, y), speed: try Speed.of(speed) })
   }
 
-  if marks.size <= most_marks and line.length_of(marks) <= line.longest_line { marks } else { none }
+  if line.length_of(marks) <= line.longest_line { marks } else { none }
 }
 
 fn on_wall(x: Int, y: Int) -> Point? {

@@ -1,4 +1,5 @@
 import ./daydream
+import ./onward
 import ./solver
 import ./strokes { doodle, stroke }
 
@@ -78,7 +79,7 @@ test "a link is refused if it's cut short, out of range or too long" {
 
 test "a link is written with its version, and is refused with any other" {
   expect write(Sketch { marks: stroke([(1, 2, 10)]) }) == "v2-04q--00100200a-"
-  for other in ["v1", "v3", "v20", "V2", "2", "002", "04q", "", "v2-v2"] {
+  for other in ["v1", "v3", "v4", "v20", "V2", "2", "002", "04q", "", "v2-v2"] {
     expect open("{other}-04q--00100200a-") is none
   }
 }
@@ -146,4 +147,87 @@ fn fingerprint_of_changes() -> Int {
 
 test "a link's drags and removals go on giving the same moves" {
   expect fingerprint_of_changes() == 948_225_534
+}
+
+test "a route that was drawn on reads back from its link, as it does once it's set afresh" (
+  seed: u32,
+  height: Height,
+) {
+  set_time_limit(120s)
+  for join in onward.joins(seed) + [onward.awkward_join(seed)].filter_map(it => it) {
+    drawing = join.after.drawing
+    for each in [join.before.drawing, drawing, drawing.with_height(height, none)] {
+      expect open(write(each)) == Opened { sketch: each }
+    }
+  }
+}
+
+// Two moves up a line from (4, 0.2), and then a stroke to (5, 2).
+fn short_join() -> Text {
+  drawing = Sketch { marks: stroke([(4000, 200, 45), (4000, 7000, 45)]) }
+  before = onward.worked_out(drawing) else panic("the line is too short")
+  write(before.stump(2).drawn_on(stroke([(5000, 2000, 45)])))
+}
+
+test "a joined link is written as it always was" {
+  expect short_join().split('-').list().map(it => Text(it)) == [
+    "v3", "04q", "", "33405k01933410e01933411m0193uw1jk019", "002",
+    "6mk56m78551n6pg41j75c48u6pv4d178z5g6",
+    "6y04o606y0000000010020030020016y04sc06y0050000010040030010016y04wi06y00a000005004003", "",
+  ]
+}
+
+// The link, with the number at `index` of one of its parts replaced.
+fn tampered(text: Str, part: Size, index: Size, number: Size) -> Text {
+  var parts = text.split('-').list().map(it => Text(it))
+  var numbers = numbers_in(parts[part]) else panic("it has numbers")
+  numbers[index % numbers.size] = number
+  parts[part] = text_of(numbers)
+  parts.join("-")
+}
+
+test "a joined link is refused if it's cut short, or if its kept climb breaks a rule" {
+  good = short_join()
+  for size in 0..good.size { expect open(good[..size]) is none }
+  for (part, index, number) in [
+    (1, 0, 120),    // The climber is too short to reach the holds.
+    (4, 0, 4),      // The join is past the last mark.
+    (5, 0, 0),      // A hold is far off the wall.
+    (6, 2, 501),    // The body leans too far.
+    (6, 4, 6),      // A hand is on a hold that isn't there.
+    (6, 8, 4),      // There's no fifth limb.
+    (6, 9, 2),      // A step is marked as a swing.
+    (6, 21, 9000),  // The body is out of reach of its holds.
+  ] {
+    expect open(tampered(good, part, index, number)) is none
+  }
+}
+
+test "whatever number is changed in a joined link, one that opens can be climbed and drawn on" (
+  part: u8,
+  index: u8,
+  number: u16,
+) {
+  opened = open(tampered(short_join(), 3 + Int(part) % 4, index, Int(number) % 46_656)) else return
+  before = onward.worked_out(opened.sketch) else panic("a kept climb has a start")
+  drawing =
+    before.stump(Int(index) % (before.route.moves.size + 1)).drawn_on(stroke([(2000, 3000, 45)]))
+  expect open(write(drawing)) == Opened { sketch: drawing }
+}
+
+// A link has the kept moves, and those of its last stroke are set again when it's opened.
+test "the strokes of joined links keep sprouting the same holds" {
+  var numbers = List<Int>()
+  for seed in 0..40 {
+    for join in onward.joins(seed) {
+      afresh =
+        onward.worked_out(join.after.drawing.with_height(165, none)) else panic("it has marks")
+      for route in [join.after.route, afresh.route] {
+        numbers.extend(route.holds.flat_map(hold => [hold.at.x, hold.at.y]))
+        numbers.extend(route.moves.flat_map(move => [Int(move.limb), move.target().id]))
+      }
+    }
+  }
+
+  expect mixed(numbers) == 168_780_595
 }

@@ -90,7 +90,7 @@ pub fn joins(seed: Int) -> List<Join> {
 }
 
 // The very holds that the climber is on are dragged, on a line that may hug any edge.
-fn awkward_join(seed: Int) -> Join? {
+pub fn awkward_join(seed: Int) -> Join? {
   var rng = random.new(seed)
   (x, speed) = ([0, 4000, 8000][rng.below(3)], rng.below(120))
   marks = stroke([(x, 0, speed), (x, 8400, speed), (4000, 8400, speed)])
