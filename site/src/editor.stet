@@ -72,7 +72,9 @@ pub fn keep_holds(is_kept: Bool) {
 }
 
 fn refit(next: Sketch, burst: studio.Burst) {
-  if next.tweaks.size < studio.saved.tweaks.size {
+  if next.joining != studio.saved.joining {
+    toasts.show("The holds were set afresh for this height. Undo brings your route back.")
+  } else if next.tweaks.size < studio.saved.tweaks.size {
     toasts.show("The holds were set afresh for this height. Undo brings your changes back.")
   }
 

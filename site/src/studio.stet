@@ -4,10 +4,8 @@ import ./rules/climb { Climb, Hold }
 import ./rules/comparison
 import ./rules/figure { Figure }
 import ./rules/guide
-import ./rules/setter
 import ./rules/sketch { Sketch }
 import ./rules/solver
-import ./rules/track { Track }
 import ./rules/usage { Use }
 
 // Changes that come in a burst, as from a slider or a held key, are undone together.
@@ -33,11 +31,12 @@ pub var is_just_opened = false
 
 pub live shown = @draft else @saved
 pub live marks = @shown.marks
+pub live joining = @shown.joining
 pub live climber = Figure { height: @shown.height }
 
 live model = Figure { height: @shown.set_for() }
-live way = Track.of(@marks, @model)
-pub live as_set: Climb? = @way.map(it => setter.set_route(it, @model))
+live way = @joining.track(@marks, @model)
+pub live as_set: Climb? = @way.map(it => @joining.set_route(it, @model))
 pub live holds_as_set: List<Hold> = @as_set?.holds else []
 pub live holds = @shown.holds(@holds_as_set)
 pub live removed_holds = @holds_as_set.filter(hold => @shown.tweaks.get(hold.id) is some(:removed))

@@ -1,4 +1,8 @@
-import test_tabs { css }
+import test_tabs { BrowserTab, css, open_tab }
+import ../rules/link
+import ../rules/onward
+import ../rules/sketch { Sketch }
+import ../rules/strokes { stroke }
 import ../visitor {
   blank_wall, draw_straight_up, hold_count, hold_places, limb_places, remove_hold,
 }
@@ -67,4 +71,29 @@ test "a new height leaves the climber where they were, climbing or paused" {
   hip = limb_places(tab, "left_foot")[0]
   tab.type("Height", "140")
   expect tab.is_visible("Play") and limb_places(tab, "left_foot")[0].is_within(350, hip)
+}
+
+// A line from (4, 5) up to (4, 7), drawn on down to (6, 2).
+fn open_joined_route() -> BrowserTab {
+  before = onward.worked_out(Sketch { marks: stroke([(4000, 5000, 45), (4000, 7000, 45)]) })
+    else panic("the line is too short")
+  open_tab(
+    "/#{link.write(before.stump(before.route.moves.size).drawn_on(stroke([(6000, 2000, 45)])))}"
+  )
+}
+
+test "a joined route's holds can be kept for another climber, until that's turned off" {
+  tab = open_joined_route()
+  (before, moves) = (hold_places(tab), tab.texts(css(".entry")))
+  tab.click("Keep these holds, and try other heights")
+  tab.type("Height", "160")
+  expect hold_places(tab) == before and tab.count(css(".toast")) == 0
+  tab.click("Reset")
+  expect tab.texts(css(".entry")) == moves
+
+  tab.type("Height", "160")
+  tab.click("Keep the holds that were set for 170 cm")
+  expect hold_places(tab) != before and tab.has_text(css(".toast"), "Undo brings your route back")
+  tab.click("Undo")
+  expect hold_places(tab) == before
 }

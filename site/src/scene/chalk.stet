@@ -1,5 +1,6 @@
 // The line as it was drawn, with each stretch in the style of the moves that it asks for.
 import ../rules/climb { Style }
+import ../rules/joining { Joining }
 import ../rules/line { Mark }
 import ../rules/point { Point }
 import ./frame
@@ -8,9 +9,9 @@ const head_height = 1500
 
 data Stretch { style: Style, places: List<Point> }
 
-fn stretches(marks: [Mark]) -> List<Stretch> {
+fn stretches(trace: [Mark]) -> List<Stretch> {
   var found = List<Stretch>()
-  for point in line.trace(marks) {
+  for point in trace {
     style = line.style_for(point.speed)
     if found.size > 0 { found[found.size - 1].places.push(point.at) }
     if found.last()?.style != style { found.push(Stretch { style, places: [point.at] }) }
@@ -19,8 +20,8 @@ fn stretches(marks: [Mark]) -> List<Stretch> {
   found
 }
 
-pub view Chalk(marks: List<Mark>) {
-  drawn = stretches(marks)
+pub view Chalk(marks: List<Mark>, joining: Joining) {
+  drawn = stretches(joining.trace(marks))
 
   <g class="chalk">
     // A line that starts in mid-air is joined to the ground, since the climb begins there.

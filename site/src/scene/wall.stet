@@ -22,7 +22,7 @@ pub view Wall() {
     on.pointercancel={gestures.interrupt(event)}
     on.dblclick={gestures.double_click()}
   >
-    <Chalk marks={studio.marks}/>
+    <Chalk marks={studio.marks} joining={studio.joining}/>
     <Arrows/>
     <Holds/>
     <MoveCue/>
