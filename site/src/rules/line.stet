@@ -17,6 +17,9 @@ pub const spacing = 30
 // The pen has to move this far to make another mark.
 pub const least_gap = 80
 
+// How often a moving pointer is reported, at the slowest, in milliseconds.
+const frame_time = 20
+
 // In tenths of a meter a second, measured on the wall.
 pub const top_speed = 250
 pub type Speed = Int where 0 <= it <= top_speed
@@ -42,20 +45,22 @@ pub fn length_of(marks: [Mark]) -> Int {
   total
 }
 
-// A stroke in progress. Times are in milliseconds.
+// A stroke in progress. Times are in milliseconds. The `tip` may be a little past the last mark.
 pub type Pen {
   pub readonly marks: List<Mark>,
   marked_at: Int,
+  tip: Point,
   pub readonly is_out_of_chalk: Bool = false,
 }
 
 pub fn Pen.new(place: Point, time: Int) -> Pen {
-  Pen { marks: [Mark { at: onto_wall(place), speed: 0 }], marked_at: time }
+  Pen { marks: [Mark { at: onto_wall(place), speed: 0 }], marked_at: time, tip: onto_wall(place) }
 }
 
 pub fn Pen.move_to(edit self, place: Point, time: Int) {
   at = onto_wall(place)
   gap = @marks[@marks.size - 1].at.distance_to(at)
+  @tip = at
   if gap < least_gap or @is_out_of_chalk { return }
   if length_of(@marks) + gap > longest_line {
     @is_out_of_chalk = true
@@ -65,6 +70,27 @@ pub fn Pen.move_to(edit self, place: Point, time: Int) {
   speed = min(10 * gap / max(time - @marked_at, 1), top_speed)
   @marks.push(Mark { at, speed })
   @marked_at = time
+}
+
+// The marks, and the last little way that was too short to make one.
+pub fn Pen.whole_stroke(self) -> List<Mark> {
+  last = @marks[@marks.size - 1]
+  if @tip == last.at or @is_out_of_chalk { @marks } else { @marks + [Mark { ..last, at: @tip }] }
+}
+
+// The marks that follow on from a handle. The press may have been to one side of it, so those that
+// are no further from it than that are left out.
+pub fn Pen.marks_after(self, handle: Point) -> List<Mark> {
+  var marks = @whole_stroke()
+
+  // A pen can rest on the handle before it sets off. So if its next speed would have taken it to
+  // its first mark within a frame, that's taken to be how fast it went.
+  if marks.size > 2 and length_of(marks[..2]) <= Int(marks[2].speed) * frame_time / 10 {
+    marks[1].speed = max(marks[1].speed, marks[2].speed)
+  }
+
+  offset = handle.distance_to(marks[0].at)
+  marks[(marks.find_where(mark => handle.distance_to(mark.at) > offset) else marks.size)..]
 }
 
 // The stroke as evenly spaced points, with the hand's tremor taken out. One that was drawn downward

@@ -48,3 +48,25 @@ test "a downward line's marks are turned round, and each part keeps its speed" {
   expect as_climbed(marks) == stroke([(0, 1000, 10), (0, 4000, 10), (0, 5000, 200)])
   expect as_climbed(marks[..2]) == marks[..2]
 }
+
+test "a stroke from a handle goes right to where the pen is" {
+  var pen = Pen(at(1000, 1000), 0)
+  pen.move_to(at(1000, 1450), 100)
+  pen.move_to(at(1000, 1525), 117)
+  expect pen.marks_after(at(1000, 1000)) == stroke([(1000, 1450, 45), (1000, 1525, 45)])
+}
+
+test "a stroke that's begun behind a handle doesn't make the line go back first" {
+  var pen = Pen(at(1000, 750), 0)
+  for i in 1..=7 { pen.move_to(at(1000, 750 + 100 * i), 100 * i) }
+  expect pen.marks_after(at(1000, 1000)) == stroke([(1000, 1350, 10), (1000, 1450, 10)])
+}
+
+test "a rest on the handle doesn't slow a flick, but a slow start stays slow" {
+  for (first, speed) in [(280, 175), (400, 8)] {
+    var pen = Pen(at(0, 0), 0)
+    pen.move_to(at(first, 0), 500)
+    pen.move_to(at(first + 280, 0), 516)
+    expect pen.marks_after(at(0, 0)).map(mark => Int(mark.speed)) == [speed, 175]
+  }
+}

@@ -1,10 +1,12 @@
 // Drawing on from the climber. The sketch is first cut at a handle, and then gets the stroke.
 import ./climb { Climb }
-import ./figure { Figure }
 import ./kept { Kept }
 import ./line { Mark }
 import ./sketch { Sketch }
 import ./track { Track }
+
+// The body has to have this far to go, once the stroke is kept from the edges.
+const shortest_climb = 200
 
 // What stays of a sketch. Its `line` ends at the handle.
 pub data Stump { line: List<Mark>, kept: Kept, keeps_holds: Bool }
@@ -42,14 +44,35 @@ pub fn Stump.of(drawing: Sketch, way: Track, route: Climb, done: Size) -> Stump 
 }
 
 // How much of the chalk is left for the stroke.
-pub fn Stump.chalk(self) -> Int { line.longest_line - line.length_of(@line) }
+fn Stump.chalk(self) -> Size { max(line.longest_line - line.length_of(@line), 0) }
+
+fn Stump.handle(self) -> Mark { @line[@line.size - 1] }
+
+pub fn Stump.runs_out_of_chalk(self, stroke: [Mark]) -> Bool {
+  line.length_of([@handle()] + stroke) > @chalk()
+}
+
+// The handle, and as much of the stroke as there's chalk for.
+fn Stump.onward(self, stroke: [Mark]) -> List<Mark> { line.cut([@handle()] + stroke, @chalk()) }
+
+pub type Refusal = too_short | no_chalk | no_room
+
+// `drawn` is how far the pen went, which leaves out any gap between the handle and the press.
+pub fn Stump.refusal(self, stroke: [Mark], drawn: Int) -> Refusal? {
+  if drawn < line.shortest_line { return :too_short }
+  if @chalk() < line.shortest_line { return :no_chalk }
+  if line.length_of(track.inset(@onward(stroke), @kept.climb.figure)) < shortest_climb {
+    return :no_room
+  }
+
+  none
+}
 
 // `stroke` has the marks that come after the handle.
 pub fn Stump.drawn_on(self, stroke: [Mark]) -> Sketch {
   height = @kept.climb.figure.height
-  onward = line.cut([@line[@line.size - 1]] + stroke, max(@chalk(), 0))
   Sketch {
-    marks: @line + onward[1..],
+    marks: @line + @onward(stroke)[1..],
     joining: :drawn_on(@kept, @line.size - 1),
     height,
     kept_for: if @keeps_holds { height } else { none },

@@ -2,7 +2,7 @@ import random
 import ./comfort
 import ./daydream
 import ./climb { Stance }
-import ./figure { Height, Limb, Limbs, Torso }
+import ./figure { Figure, Height, Limb, Limbs, Torso }
 import ./point { Point }
 import ./setter
 import ./solver
@@ -223,4 +223,27 @@ test "a kept step isn't marked delicate because the stroke that starts there is 
   last = after.route.moves[done - 1]
   expect last.style == :steady and last.is_close(after.route.figure)
   expect_solver_to_follow(after)
+}
+
+fn refusal_at_end(corners: [(Int, Int, Int)], x: Int, y: Int) -> Refusal? {
+  before = set_on(corners)
+  drawn = before.route.finish().torso.center.distance_to(Point { x, y })
+  before.stump(before.route.moves.size).refusal(stroke([(x, y, 45)]), drawn)
+}
+
+test "a stroke needs 60 cm, of which 20 cm are clear of the edges" {
+  low = stroke_up_to(4000)
+  expect refusal_at_end(low, 4000, 4599) == :too_short and refusal_at_end(low, 4000, 4600) is none
+
+  // The body goes no higher than 7.584 m.
+  expect refusal_at_end(stroke_up_to(7385), 4000, 8400) == :no_room
+  expect refusal_at_end(stroke_up_to(7384), 4000, 8400) is none
+}
+
+fn stroke_up_to(y: Int) -> List<(Int, Int, Int)> { [(4000, 200, 45), (4000, y, 45)] }
+
+test "it needs 60 cm of chalk too" {
+  laps = List.filled_by(5, i => (1000 + 6000 * (i % 2), 2000, 60))
+  expect refusal_at_end(laps + [(1000, 7450, 60)], 3000, 7000) == :no_chalk
+  expect refusal_at_end(laps + [(1000, 7350, 60)], 3000, 7000) is none
 }
