@@ -4,6 +4,7 @@ import ./playback
 import ./rules/daydream
 import ./rules/figure { Height }
 import ./rules/line { Mark }
+import ./rules/onward { Stump }
 import ./rules/point { Point }
 import ./rules/sketch { Sketch, Tweak }
 import ./rules/usage
@@ -15,6 +16,11 @@ const run_up = 4
 pub fn draw(marks: [Mark]) {
   studio.change(studio.saved.with_line(marks))
   playback.start_from(0)
+}
+
+pub fn draw_on(stump: Stump, stroke: [Mark]) {
+  studio.change(stump.drawn_on(stroke))
+  playback.start_from(stump.kept.climb.moves.size)
 }
 
 pub fn open(drawing: Sketch) {

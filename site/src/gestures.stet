@@ -2,9 +2,11 @@
 // interrupted leaves the wall as it was.
 import widgets/toasts
 import ./editor
-import ./playback
+import ./playback { Bookmark }
 import ./rules/climb { Hold }
+import ./rules/handles { Handle }
 import ./rules/line { Pen }
+import ./rules/onward { Refusal, Stump }
 import ./rules/point { Point }
 import ./scene/frame
 import ./studio
@@ -12,7 +14,10 @@ import ./studio
 // A hold that's under the pointer. It has no `place` until it has been moved on purpose.
 data Drag { hold: Hold, pressed_at: Point, place: Point? = none }
 
-type Gesture = idle | drawing(pen: Pen) | dragging(drag: Drag)
+// A stroke from a handle. Once it has called the climber there, `left` is where they were.
+data Onward { pen: Pen, handle: Handle, stump: Stump, left: Bookmark? = none }
+
+type Gesture = idle | drawing(pen: Pen) | drawing_on(stroke: Onward) | dragging(drag: Drag)
 
 var gesture = Gesture.idle
 
@@ -25,7 +30,12 @@ var has_dragged = false
 // Whether a line has been drawn by hand since the page was loaded.
 pub var has_drawn = false
 
-pub live is_drawing = @gesture is :drawing(pen) and pen.marks.size > 1
+pub live is_drawing = match @gesture {
+  :drawing(pen) => pen.marks.size > 1
+  :drawing_on(stroke) => stroke.pen.marks.size > 1
+  else => false
+}
+
 pub live is_dragging = @gesture is :dragging(drag) and drag.place is not none
 
 pub fn press(event: PointerEvent) {
@@ -34,6 +44,12 @@ pub fn press(event: PointerEvent) {
   @has_dragged = false
   place = frame.place_of(event)
   hold = hold_under(event)
+  if handle_under(event, hold) is some(handle) and studio.stump_after(handle.done) is some(stump) {
+    studio.select(none)
+    @gesture = :drawing_on(Onward { pen: Pen(place, time_of(event)), handle, stump })
+    return
+  }
+
   studio.select(hold?.id)
   @gesture = match hold {
     some(held) => :dragging(Drag { hold: held, pressed_at: place })
@@ -46,6 +62,7 @@ pub fn move(event: PointerEvent) {
   match @gesture {
     :idle => return
     :drawing(pen) => go_on_drawing(pen, event)
+    :drawing_on(stroke) => go_on_drawing_on(stroke, event)
     :dragging(drag) => go_on_dragging(drag, event)
   }
 }
@@ -55,12 +72,13 @@ pub fn release(event: PointerEvent) {
   match @gesture {
     :idle => return
     :drawing(pen) => finish_line(pen)
+    :drawing_on(stroke) => finish_onward(stroke)
     :dragging(drag) => if drag.place is some(place) {
       editor.tweak_hold(drag.hold.id, :moved(place))
     }
   }
 
-  cancel()
+  let_go()
 }
 
 // A browser also reports one after a click that's soon followed by a drag.
@@ -73,6 +91,11 @@ pub fn interrupt(event: PointerEvent) {
 }
 
 pub fn cancel() {
+  if @gesture is :drawing_on(stroke) and stroke.left is some(earlier) { playback.resume(earlier) }
+  let_go()
+}
+
+fn let_go() {
   @gesture = :idle
   studio.preview(none)
 }
@@ -89,7 +112,7 @@ task cancel_on_blur {
 task cancel_on_change {
   restart on studio.saved
 
-  cancel()
+  let_go()
 }
 
 // Holds are small, so a press that's merely near one counts. A removed hold can be picked too.
@@ -100,6 +123,12 @@ fn hold_under(event: PointerEvent) -> Hold? {
   near.min_by(hold => hold.at.distance_to(place))
 }
 
+// A finger gets a target that's 44 pixels across.
+fn handle_under(event: PointerEvent, hold: Hold?) -> Handle? {
+  radius = max(200, pixels(if event.touch { 22.0 } else { 14.0 }, event))
+  handles.pressed(playback.handles, frame.place_of(event), radius, hold)
+}
+
 fn go_on_drawing(take pen: Pen, event: PointerEvent) {
   pen.move_to(frame.place_of(event), time_of(event))
   if pen.marks.size > 1 {
@@ -108,6 +137,17 @@ fn go_on_drawing(take pen: Pen, event: PointerEvent) {
   }
 
   @gesture = :drawing(pen)
+}
+
+fn go_on_drawing_on(take stroke: Onward, event: PointerEvent) {
+  stroke.pen.move_to(frame.place_of(event), time_of(event))
+  if stroke.pen.marks.size > 1 {
+    stroke.left = stroke.left else playback.bookmark()
+    studio.preview(stroke.stump.drawn_on(stroke.pen.marks_after(stroke.handle.at)))
+    playback.seek(stroke.handle.done)
+  }
+
+  @gesture = :drawing_on(stroke)
 }
 
 fn go_on_dragging(drag: Drag, event: PointerEvent) {
@@ -128,11 +168,32 @@ fn finish_line(pen: Pen) {
     editor.draw(pen.marks)
     @has_drawn = true
   } else if pen.marks.size > 1 {
-    toasts.show("That line is too short to climb. Draw a longer one.")
+    toasts.show(reason_for(:too_short))
   }
 
-  if pen.is_out_of_chalk {
-    toasts.show("The chalk ran out. A line can be {line.longest_line / 1000} meters long.")
+  if pen.is_out_of_chalk { toasts.show(reason_for(:no_chalk)) }
+}
+
+fn finish_onward(stroke: Onward) {
+  Onward { pen, handle, stump, .. } = stroke
+  if pen.marks.size == 1 { return }
+  marks = pen.marks_after(handle.at)
+  if stump.refusal(marks, line.length_of(pen.whole_stroke())) is some(refusal) {
+    toasts.show(reason_for(refusal))
+    cancel()
+    return
+  }
+
+  editor.draw_on(stump, marks)
+  @has_drawn = true
+  if pen.is_out_of_chalk or stump.runs_out_of_chalk(marks) { toasts.show(reason_for(:no_chalk)) }
+}
+
+fn reason_for(refusal: Refusal) -> Text {
+  match refusal {
+    :too_short => "That line is too short to climb. Draw a longer one."
+    :no_chalk => "The chalk ran out. A line can be {line.longest_line / 1000} meters long."
+    :no_room => "That line is too near the edge for the climber to get anywhere. Draw another way."
   }
 }
 

@@ -1,6 +1,7 @@
 // How far the climber has got. A position counts moves, so 2.5 is halfway through the third.
 import ./rules/climb { Move, Style }
 import ./rules/figure { Pose }
+import ./rules/handles { Handle }
 import ./rules/motion
 import ./rules/skeleton
 import ./studio
@@ -28,6 +29,16 @@ pub live pose: Pose = match studio.route {
   none => skeleton.standing(studio.climber, waiting_place)
   some(route) if @moves_done >= route.moves.size => motion.pose_at_finish(route)
   some(route) => motion.pose_during(route, @moves_done, @position - F64(@moves_done))
+}
+
+// One on the body comes first, since it wins where they overlap.
+pub live handles: List<Handle> = match studio.route {
+  none => []
+  some(route) => {
+    at_end = Handle { at: route.finish().torso.center, done: route.moves.size }
+    on_body = Handle { at: @pose.torso.center, done: @moves_done }
+    if @is_playing or @is_at_end { [at_end] } else { [on_body, at_end] }
+  }
 }
 
 table milliseconds_for(style: Style) -> F64 {
@@ -74,6 +85,16 @@ pub fn place() -> Place {
 pub fn return_to(earlier: Place) {
   seek(@moves.find_where(move => move.from.station >= earlier.station) else @moves.size)
   if earlier.is_playing { @goal = @end }
+}
+
+// Just where the climber is, for as long as the moves stay the same.
+pub type Bookmark { position: F64, goal: F64 }
+
+pub fn bookmark() -> Bookmark { Bookmark { position: @position, goal: @goal } }
+
+pub fn resume(earlier: Bookmark) {
+  @position = earlier.position
+  @goal = earlier.goal
 }
 
 pub fn toggle() {

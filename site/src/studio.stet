@@ -4,6 +4,7 @@ import ./rules/climb { Climb, Hold }
 import ./rules/comparison
 import ./rules/figure { Figure }
 import ./rules/guide
+import ./rules/onward { Stump }
 import ./rules/sketch { Sketch }
 import ./rules/solver
 import ./rules/usage { Use }
@@ -61,6 +62,9 @@ pub live outcome: Outcome = match (@way, @route) {
 }
 
 fn solved() -> Climb? { solver.solve(try @as_set, try @way, @climber, @holds) }
+
+// What would stay if the line were drawn on from that many moves into the climb.
+pub fn stump_after(done: Size) -> Stump? { Stump.of(@shown, try @way, try @route, done) }
 
 pub fn preview(next: Sketch?) {
   @draft = next

@@ -45,10 +45,12 @@ pub fn places_in(tab: BrowserTab, selector: Str, attribute: Str) -> List<Point> 
     .replace("Q", "")
     .words()
     .list()
-    .map(pair => {
-      (x, y) = pair.cut(',')
-      Point { x: x.to_int() else panic("no x"), y: -(y?.to_int() else panic("no y")) }
-    })
+    .map(point_in)
+}
+
+fn point_in(pair: Str) -> Point {
+  (x, y) = pair.cut(',')
+  Point { x: x.to_int() else panic("no x"), y: -(y?.to_int() else panic("no y")) }
 }
 
 pub fn hold_place(tab: BrowserTab, number: Int) -> Point {
@@ -106,4 +108,9 @@ pub fn places_touched(tab: BrowserTab) -> List<Point> {
   }
 
   touched
+}
+
+pub fn body_place(tab: BrowserTab) -> Point {
+  transform = tab.attribute(css(".climber .body"), "transform") else panic("there's no body")
+  point_in(transform.cut(')').0.replace("translate(", ""))
 }

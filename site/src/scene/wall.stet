@@ -7,6 +7,7 @@ import ./chalk { Chalk }
 import ./climber { Climber }
 import ./cues { MoveCue, Thought }
 import ./frame
+import ./handles { Handles }
 import ./holds { Holds, Selection }
 
 pub view Wall() {
@@ -28,6 +29,7 @@ pub view Wall() {
     <MoveCue/>
     <Climber pose={playback.pose}/>
     <SwingLabels/>
+    <Handles/>
     <Selection/>
     <Thought/>
   </svg>
