@@ -4,15 +4,18 @@ import ../editor
 import ../gestures
 import ../studio
 
+const handles_hint = "Draw on from the ⊕ handle, or pause for one on the climber."
+
 live hint = if gestures.is_drawing {
   "Go slowly for delicate moves. Flick for a swing."
 } else {
   match studio.outcome {
     :blank => "Draw a line up the cliff."
     :grounded => "There's no way off the ground. Drag some holds down."
-    :stuck => "No way on was found. Drag a hold into the gap."
-    :topped if gestures.has_drawn => "Drag a hold to move it, or pick one to remove it."
-    :topped => "Draw your own line, or pick a hold to drag or remove."
+    :stuck => "No way on was found. Drag a hold into the gap, or draw on from a ⊕ handle."
+    :topped if gestures.has_drawn =>
+      "Drag a hold to move it, or pick one to remove it. {handles_hint}"
+    :topped => "Draw your own line, or pick a hold to drag or remove. {handles_hint}"
   }
 }
 
