@@ -231,3 +231,25 @@ test "the strokes of joined links keep sprouting the same holds" {
 
   expect mixed(numbers) == 168_780_595
 }
+
+test "the links that were shared before lines could be drawn on open as they did" {
+  a = "33405k0193342bc0193343h004q3345eg019"
+  gap = List.filled_by(8, i => text_of([14 + i, removed_x, 0])).join("")
+  var counts = List<(Int, Int)>(), numbers = List<Int>()
+  for code in [
+    "04q--{a}-", "04q--{a}-0087pr00000j3h04bk", "04q--33405k0193345eg019-{gap}", "046-04q-{a}-",
+    "04q--3343uw0193345eg019-", "04q--33405k0193346ek019-",
+  ] {
+    drawing = open("v2-{code}")?.sketch else panic("it's a good link")
+    expect write(drawing) == "v2-{code}"
+    route = onward.worked_out(drawing)?.route else panic("there's a start")
+    counts.push((route.holds.size, route.moves.size))
+    numbers.extend(route.holds.flat_map(hold => [hold.id, hold.at.x, hold.at.y]))
+    for move in route.moves {
+      numbers.extend([Int(move.limb), Int(move.style), move.target().id, move.to.torso.center.y])
+    }
+  }
+
+  expect counts == [(28, 32), (27, 31), (22, 17), (28, 34), (30, 39), (32, 46)]
+  expect mixed(numbers) == 154_940_891
+}
