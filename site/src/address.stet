@@ -20,6 +20,9 @@ fn opened_by(code: Str) -> Opened? {
   }
 }
 
+// A link gives back the very sketch that it was copied from.
+tested claim link.open(link.write(studio.saved)) == Opened { sketch: studio.saved }
+
 task open_link {
   restart on router.fragment()
 

@@ -173,7 +173,7 @@ pub fn Climb.of(figure: Figure, holds: [Hold], start: Stance, proposed: [Move]) 
 }
 
 // All that's asked of a climb's next move.
-spec fn may_follow(climb: Climb, move: Move) -> Bool {
+pub spec fn may_follow(climb: Climb, move: Move) -> Bool {
   move.from == (climb.moves.last()?.to else climb.start)
     and (move.style == :swing or move.shifts_one_limb())
     and (move.style != :swing or move.is_fair_swing(climb.figure))
@@ -193,6 +193,18 @@ fn Climb.add(edit self, move: Move) -> Bool {
 
   @moves.push(move)
   true
+}
+
+// Adds a move that's known to keep the rules, on a wall that may have gained holds for it.
+pub fn Climb.extend(edit self, move: Move, holds: [Hold]) {
+  proved require move.from == @finish(), move.is_allowed(@figure)
+  proved require every hold in @holds { holds.has(hold) }
+  proved require every limb: Limb { holds.has(move.to.grips.get(limb)) }
+  claim @figure == old @figure and @start == old @start
+  claim @holds == holds and @moves == old @moves + [move]
+
+  @holds = holds
+  @moves.push(move)
 }
 
 pub fn Climb.finish(self) -> Stance { @moves.last()?.to else @start }

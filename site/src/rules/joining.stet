@@ -28,5 +28,9 @@ pub fn Joining.track(self, marks: [Mark], figure: Figure) -> Track? {
 pub fn Joining.set_route(self, track: Track, figure: Figure) -> Climb {
   claim if self is :drawn_on(kept, _) { setter.goes_on_from(kept.climb, result, track) }
 
-  if self is :drawn_on(kept, _) { setter.set_onward(track, kept) } else { setter.set_route(track, figure) }
+  if self is :drawn_on(kept, _) {
+    setter.set_onward(track, kept)
+  } else {
+    setter.set_route(track, figure)
+  }
 }

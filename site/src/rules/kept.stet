@@ -1,5 +1,5 @@
 // The part of a climb that stays when its line is drawn on.
-import ./climb { Climb, Hold, Move, Stance }
+import ./climb { Climb, Hold, Move, Stance, may_follow }
 import ./figure { Limb, each_limb }
 import ./reuse { touched }
 
@@ -60,10 +60,53 @@ pub fn Kept.up_to(route: Climb, done: Size, station_for: fn(Size) -> Size) -> Ke
     to: renumbered(move.to, used, station_for(move.to.station)),
   })
 
-  Kept { climb: Climb.of(route.figure, holds, start, moves) else panic("the start is as it was") }
+  prove every move in moves {
+    every limb: Limb {
+      holds.get(move.to.grips.get(limb).id) == move.to.grips.get(limb)
+    }
+  }
+
+  Kept.of(copy_of(route, holds, start, moves)) else panic("no hold is on the wall twice")
+}
+
+// New numbers break no rule, so none of the moves is refused.
+fn copy_of(route: Climb, holds: [Hold], start: Stance, moves: [Move]) -> Climb {
+  proved require moves.size <= route.moves.size
+  proved require every i, move in moves { is_same_move(move, route.moves[i]) }
+  proved require every i, move in moves {
+    move.from == if i == 0 { start } else { moves[i - 1].to }
+  }
+
+  proved require every move in moves {
+    every limb: Limb { holds.has(move.to.grips.get(limb)) }
+  }
+
+  proved require every i, move in moves {
+    every limb: Limb {
+      if route.moves[i].to.grips.get(limb) == route.moves[i].from.grips.get(limb) {
+        move.to.grips.get(limb) == move.from.grips.get(limb)
+      }
+    }
+  }
+
+  claim result.figure == route.figure and result.holds == holds and result.start == start
+  claim result.moves == moves
+
+  climb = Climb.of(route.figure, holds, start, moves) else panic("the start is as it was")
+  spec next = climb.moves.size
+  prove if next < moves.size { is_same_move(moves[next], route.moves[next]) }
+  prove if next < moves.size { moves[next].from == (climb.moves.last()?.to else start) }
+  prove if next < moves.size { not may_follow(climb, moves[next]) }
+  prove next == moves.size
+  climb
 }
 
 fn renumbered(stance: Stance, used: [Hold], station: Size) -> Stance {
+  claim is_same_stance(result, stance) and result.station == station
+  claim every limb: Limb {
+    used.find(stance.grips.get(limb)) == result.grips.get(limb).id
+  }
+
   grips = each_limb(limb => {
     hold = stance.grips.get(limb)
     Hold { ..hold, id: used.find(hold) else panic("a kept move's holds are kept") }

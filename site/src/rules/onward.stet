@@ -1,6 +1,6 @@
 // Drawing on from the climber. The sketch is first cut at a handle, and then gets the stroke.
 import ./climb { Climb }
-import ./kept { Kept }
+import ./kept { Kept, is_same_move, is_same_stance }
 import ./line { Mark }
 import ./sketch { Sketch }
 import ./track { Track }
@@ -14,6 +14,8 @@ pub data Stump { line: List<Mark>, kept: Kept, keeps_holds: Bool }
 // `route` is how the sketch is climbed now, and `way` is its track.
 pub fn Stump.of(drawing: Sketch, way: Track, route: Climb, done: Size) -> Stump {
   require done <= route.moves.size
+  claim keeps_up_to(route, done, result.kept.climb)
+  claim result.kept.climb.moves.size == done
 
   handle = route.stances()[done]
   along = way.along(handle.station)
@@ -43,6 +45,32 @@ pub fn Stump.of(drawing: Sketch, way: Track, route: Climb, done: Size) -> Stump 
   Stump { line: marks, kept, keeps_holds: drawing.kept_for is not none }
 }
 
+// Whether `now` has the start and the first `done` moves of `was`, for the same climber.
+spec fn keeps_up_to(was: Climb, done: Size, now: Climb) -> Bool {
+  now.figure == was.figure
+    and is_same_stance(now.start, was.start)
+    and now.moves.size >= done
+    and every i in 0..done { is_same_move(now.moves[i], was.moves[i]) }
+}
+
+// Drawing on never changes a move before the handle, or moves a hold that one of them uses.
+pub proof fn keeps_the_climb(
+  drawing: Sketch,
+  way: Track,
+  route: Climb,
+  done: Size,
+  stroke: [Mark],
+  new_way: Track,
+) {
+  require done <= route.moves.size
+
+  claim if Stump.of(drawing, way, route, done) returns stump {
+    if stump.drawn_on(stroke) returns next {
+      if next.joining.set_route(new_way, route.figure) returns now { keeps_up_to(route, done, now) }
+    }
+  }
+}
+
 // How much of the chalk is left for the stroke.
 fn Stump.chalk(self) -> Size { max(line.longest_line - line.length_of(@line), 0) }
 
@@ -70,6 +98,12 @@ pub fn Stump.refusal(self, stroke: [Mark], drawn: Int) -> Refusal? {
 
 // `stroke` has the marks that come after the handle.
 pub fn Stump.drawn_on(self, stroke: [Mark]) -> Sketch {
+  claim result.joining is :drawn_on(kept, _) and kept == @kept
+
+  // It's the route as it's set, for the climber that it was kept for.
+  claim result.tweaks.is_empty() and result.height == @kept.climb.figure.height
+  claim result.kept_for == if @keeps_holds { some(result.height) } else { none }
+
   height = @kept.climb.figure.height
   Sketch {
     marks: @line + @onward(stroke)[1..],

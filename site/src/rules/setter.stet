@@ -126,47 +126,42 @@ fn Setter.climb_on(self, so_far: Climb, take rock: Rock) -> Climb {
   proved require every hold in so_far.holds { touched(so_far.start, so_far.moves).has(hold) }
   claim goes_on_from(so_far, result, @track)
 
-  (track, figure, start) = (@track, @figure, so_far.start)
-  var moves = copy so_far.moves, stance = so_far.finish()
+  var route = copy so_far
 
   // The limit is never reached in practice. It's there so that no line can hang the page.
-  while stance.station < track.top() and moves.size - so_far.moves.size < 4 * track.top() {
-    invariant stance == (moves.last()?.to else start)
-    invariant every i, move in moves {
-      move.from == if i == 0 { start } else { moves[i - 1].to }
+  for _ in 0..4 * @track.top() {
+    invariant route.figure == @figure and route.start == so_far.start and rock.holds == route.holds
+    invariant route.moves.starts_with(so_far.moves) and route.holds.starts_with(so_far.holds)
+    invariant every hold in rock.holds { touched(route.start, route.moves).has(hold) }
+    invariant every hold in touched(route.start, route.moves) { rock.holds.has(hold) }
+    invariant every i in so_far.moves.size..route.moves.size {
+      is_on_line(@track, route.moves[i].to)
     }
 
-    invariant moves.starts_with(so_far.moves) and rock.holds.starts_with(so_far.holds)
-    invariant every move in moves { move.is_allowed(figure) }
-    invariant every hold in rock.holds { touched(start, moves).has(hold) }
-    invariant every hold in touched(start, moves) { rock.holds.has(hold) }
-    invariant every i in so_far.moves.size..moves.size {
-      is_well_set(track, figure, moves[i], touched(start, moves[..i]))
+    invariant every i in so_far.moves.size..route.moves.size {
+      reuses_first(@figure, route.moves[i], touched(route.start, route.moves[..i]))
     }
 
-    next = @swing(rock, stance) else @run_up(rock, stance, moves.last()?.limb) else break
+    invariant every i in so_far.moves.size..route.moves.size {
+      suits(@track, @figure, route.moves[i], touched(route.start, route.moves[..i]))
+    }
+
+    stance = route.finish()
+    if stance.station >= @track.top() { break }
+    next = @swing(rock, stance) else @run_up(rock, stance, route.moves.last()?.limb) else break
+    spec earlier = route.moves
+    spec before = touched(route.start, route.moves)
+    prove reuses_first(@figure, next.move, before)
+    prove suits(@track, @figure, next.move, before)
     rock = next.rock
-    stance = next.move.to
-    moves.push(next.move)
+    route.extend(next.move, rock.holds)
+    prove touched(route.start, route.moves) == before + held(route.finish())
+    prove route.moves[..earlier.size] == earlier
+    prove every i in 0..earlier.size {
+      route.moves[..i] == earlier[..i] and route.moves[i] == earlier[i]
+    }
   }
 
-  route = Climb.of(figure, rock.holds, start, moves)
-    else panic("the first stance is always in reach, and near the ground")
-
-  // The climb refuses none of the moves, so no hold is left over from one.
-  prove every move in moves {
-    every hold in held(move.to) { touched(start, moves).has(hold) }
-  }
-
-  prove every move in moves {
-    every limb: Limb { rock.holds.has(move.to.grips.get(limb)) }
-  }
-
-  prove if moves.get(route.moves.size) is some(move) {
-    move.from == (route.moves.last()?.to else start)
-  }
-
-  prove route.moves == moves
   route
 }
 
