@@ -54,8 +54,9 @@ pub fn Stance.is_near_ground(self, figure: Figure) -> Bool {
 
 pub type Style = delicate | steady | swing
 
-// In a swing, `limb` is the hand that catches.
-pub data Move { from: Stance, to: Stance, limb: Limb, style: Style }
+// In a swing, `limb` is the hand that catches. A move that's kept from another climb says whether
+// it `was_finishing` there, since a swing at the end is made differently.
+pub data Move { from: Stance, to: Stance, limb: Limb, style: Style, was_finishing: Bool? = none }
 
 pub fn Move.source(self) -> Hold { @from.grips.get(@limb) }
 pub fn Move.target(self) -> Hold { @to.grips.get(@limb) }
@@ -173,7 +174,7 @@ pub fn Climb.of(figure: Figure, holds: [Hold], start: Stance, proposed: [Move]) 
 }
 
 // All that's asked of a climb's next move.
-pub spec fn may_follow(climb: Climb, move: Move) -> Bool {
+spec fn may_follow(climb: Climb, move: Move) -> Bool {
   move.from == (climb.moves.last()?.to else climb.start)
     and (move.style == :swing or move.shifts_one_limb())
     and (move.style != :swing or move.is_fair_swing(climb.figure))
@@ -182,7 +183,7 @@ pub spec fn may_follow(climb: Climb, move: Move) -> Bool {
     and move.to.is_on(climb.holds)
 }
 
-fn Climb.add(edit self, move: Move) -> Bool {
+pub fn Climb.add(edit self, move: Move) -> Bool {
   claim result == may_follow(old self, move)
   claim @moves == if result { old @moves + [move] } else { old @moves }
   claim identical(self, Climb { ..old self, moves: @moves })

@@ -1,6 +1,7 @@
 // The part of a climb that stays when its line is drawn on.
-import ./climb { Climb, Hold, Move, Stance, may_follow }
+import ./climb { Climb, Hold, Move, Stance }
 import ./figure { Limb, each_limb }
+import ./motion
 import ./reuse { touched }
 
 // It uses every one of its holds. They're numbered from 0 with no gaps, so new ones can follow.
@@ -56,6 +57,7 @@ pub fn Kept.up_to(route: Climb, done: Size, station_for: fn(Size) -> Size) -> Ke
   start = renumbered(route.start, used, station_for(route.start.station))
   moves = route.moves[..done].map(move => Move {
     ..move,
+    was_finishing: motion.finishes(route, move),
     from: renumbered(move.from, used, station_for(move.from.station)),
     to: renumbered(move.to, used, station_for(move.to.station)),
   })
@@ -92,12 +94,15 @@ fn copy_of(route: Climb, holds: [Hold], start: Stance, moves: [Move]) -> Climb {
   claim result.figure == route.figure and result.holds == holds and result.start == start
   claim result.moves == moves
 
-  climb = Climb.of(route.figure, holds, start, moves) else panic("the start is as it was")
-  spec next = climb.moves.size
-  prove if next < moves.size { is_same_move(moves[next], route.moves[next]) }
-  prove if next < moves.size { moves[next].from == (climb.moves.last()?.to else start) }
-  prove if next < moves.size { not may_follow(climb, moves[next]) }
-  prove next == moves.size
+  var climb = Climb.of(route.figure, holds, start, []) else panic("the start is as it was")
+  for i, move in moves {
+    invariant climb.figure == route.figure and climb.holds == holds and climb.start == start
+    invariant climb.moves == moves[..i]
+
+    prove is_same_move(move, route.moves[i])
+    _ = climb.add(move)
+  }
+
   climb
 }
 

@@ -13,16 +13,20 @@ const most_lean = 250
 // The setter can leave a hold a few millimeters over an edge.
 const most_overhang = 500
 
-// A stance is its body's x, y and lean, its station and its four holds. A move is its limb and
-// style, and then the stance that it ends in.
+// A stance is its body's x, y and lean, its station and its four holds. A move is its limb, its
+// style and whether it was finishing, and then the stance that it ends in.
 const stance_size = 8
-const move_size = 2 + stance_size
+const move_size = 3 + stance_size
 
 pub fn holds_of(kept: Kept) -> List<Int> { kept.climb.holds.flat_map(hold => of_place(hold.at)) }
 
 pub fn moves_of(kept: Kept) -> List<Int> {
-  of_stance(kept.climb.start)
-    + kept.climb.moves.flat_map(move => [Int(move.limb), Int(move.style)] + of_stance(move.to))
+  of_stance(kept.climb.start) + kept.climb.moves.flat_map(of_move)
+}
+
+fn of_move(move: Move) -> List<Int> {
+  [Int(move.limb), Int(move.style), if move.was_finishing == true { 1 } else { 0 }]
+    + of_stance(move.to)
 }
 
 fn of_place(place: Point) -> List<Int> { [place.x + shift.x, place.y + shift.y] }
@@ -40,12 +44,13 @@ pub fn read(figure: Figure, hold_numbers: [Int], move_numbers: [Int]) -> Kept? {
   start = try stance_in(move_numbers[..stance_size], holds)
   var moves = List<Move>()
   for numbers in move_numbers[stance_size..].chunks(move_size) {
-    [limb, style, ..] = numbers else return none
+    [limb, style, finishing, ..] = numbers else return none
     moves.push(Move {
       from: moves.last()?.to else start,
-      to: try stance_in(numbers[2..], holds),
+      to: try stance_in(numbers[3..], holds),
       limb: try Limb.all.get(limb),
       style: try Style.all.get(style),
+      was_finishing: try [false, true].get(finishing),
     })
   }
 

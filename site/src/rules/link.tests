@@ -173,7 +173,8 @@ test "a joined link is written as it always was" {
   expect short_join().split('-').list().map(it => Text(it)) == [
     "v3", "04q", "", "33405k01933410e01933411m0193uw1jk019", "002",
     "6mk56m78551n6pg41j75c48u6pv4d178z5g6",
-    "6y04o606y0000000010020030020016y04sc06y0050000010040030010016y04wi06y00a000005004003", "",
+    "6y04o606y0000000010020030020010006y04sc06y0050000010040030010010006y04wi06y00a000005004003",
+    "",
   ]
 }
 
@@ -197,7 +198,7 @@ test "a joined link is refused if it's cut short, or if its kept climb breaks a 
     (6, 4, 6),      // A hand is on a hold that isn't there.
     (6, 8, 4),      // There's no fifth limb.
     (6, 9, 2),      // A step is marked as a swing.
-    (6, 21, 9000),  // The body is out of reach of its holds.
+    (6, 23, 9000),  // The body is out of reach of its holds.
   ] {
     expect open(tampered(good, part, index, number)) is none
   }

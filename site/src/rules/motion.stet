@@ -23,12 +23,15 @@ pub fn pose_during(climb: Climb, index: Size, progress: F64) -> Pose {
 
   current = climb.moves[index]
   if current.style == :swing {
-    room = climb.figure.share(room_to_swing)
-    is_finishing = current.to.torso.center.is_within(room, climb.finish().torso.center)
-    swinging(climb.figure, current, progress, is_finishing)
+    swinging(climb.figure, current, progress, finishes(climb, current))
   } else {
     stepping(climb.figure, current, progress)
   }
+}
+
+pub fn finishes(climb: Climb, move: Move) -> Bool {
+  room = climb.figure.share(room_to_swing)
+  move.was_finishing else move.to.torso.center.is_within(room, climb.finish().torso.center)
 }
 
 pub fn pose_at_finish(climb: Climb) -> Pose {

@@ -3,6 +3,7 @@ import ./comfort
 import ./daydream
 import ./climb { Stance }
 import ./figure { Figure, Height, Limb, Limbs, Torso }
+import ./motion
 import ./point { Point }
 import ./setter
 import ./solver
@@ -122,6 +123,10 @@ fn expect_good_join(join: Join) {
   expect now.moves[..join.done].map(move => (move.limb, move.style))
     == was.moves[..join.done].map(move => (move.limb, move.style))
 
+  for index in 0..join.done {
+    expect motion.pose_during(now, index, 0.7) == motion.pose_during(was, index, 0.7)
+  }
+
   staying = was.holds.filter(hold => kept.any(stance => stance.has_hold(hold)))
   expect now.holds[..staying.size].map(hold => hold.at) == staying.map(hold => hold.at)
   expect now.holds[staying.size..].all(hold => line.is_on_wall(hold.at))
@@ -188,6 +193,15 @@ test "the line is kept as far as the body went, in the order that it's climbed" 
     == stroke([(4000, 200, 45), (4000, 7550, 45), (4000, 7584, 45)])
   expect set_on([(4000, 7000, 0), (4000, 5000, 10), (4000, 2000, 60)]).line_at_end()
     == stroke([(4000, 2000, 60), (4000, 5000, 60), (4000, 6980, 10), (4000, 7000, 10)])
+}
+
+test "a finishing swing that's kept still settles without swinging past its landing" {
+  before = set_on([(4000, 200, 45), (4000, 5000, 45), (5200, 5000, 170)])
+  done = before.route.moves.size
+  after = worked_out(before.stump(done).drawn_on(stroke([(5200, 7000, 45)])))
+    else panic("a kept climb has a start")
+  expect before.route.moves[done - 1].style == :swing
+  expect_good_join(Join { before, done, after })
 }
 
 test "none of it is kept from a handle on the way up from the ground" {
