@@ -100,7 +100,9 @@ fn copy_of(route: Climb, holds: [Hold], start: Stance, moves: [Move]) -> Climb {
     invariant climb.moves == moves[..i]
 
     prove is_same_move(move, route.moves[i])
-    _ = climb.add(move)
+    prove move.from == (climb.moves.last()?.to else start)
+    is_added = climb.add(move)
+    prove is_added
   }
 
   climb
