@@ -12,8 +12,9 @@ experimental, and this one has been tried only in Chromium.
 ## Using it
 
 - **Draw** anywhere on the rock. Slow parts become close, delicate moves, and flicks become swings.
-  **Daydream** draws a line for you. Once you've drawn your own, the hint is about the holds, until
-  the page is reloaded.
+  **Daydream** draws a line for you. Once you've drawn your own, the hint is about the holds and
+  handles, until the page is reloaded.
+- **Draw on** from a ⊕ handle, to keep the climb so far and go another way from there.
 - **Drag a hold,** or pick it and **Remove** it. The climber finds another way on the holds that are
   left, and none is added. New and altered moves turn blue, on the wall and in the list, and dropped
   ones are struck out. A swing is altered if any of the holds that it leaves or lands on is. A gap
@@ -28,10 +29,11 @@ experimental, and this one has been tried only in Chromium.
 - Press `?` for the keys. They can do everything but draw a line.
 
 The wall is 8 m wide and 8.4 m high, and a line can be from 60 cm to 30 m long. A climb always
-starts at the ground, so a line that starts higher is joined to it, and one that ends well below its
-start is climbed the other way. To get on, a hand's first hold has to be within 115% of the climber's
-height of the ground, or a foot's within 49%. The body keeps 48% of that height from the top and the
-sides, and 62% from the ground, so a line that's drawn nearer an edge is climbed further in.
+starts at the ground, so a line that starts higher is joined to it, and a first stroke that ends
+well below its start is climbed the other way. To get on, a hand's first hold has to be within 115%
+of the climber's height of the ground, or a foot's within 49%. The body keeps 48% of that height
+from the top and the sides, and 62% from the ground, so a line that's drawn nearer an edge is
+climbed further in.
 
 A level or rising flick that would be a swing in mid-line is also one at or near the line's end, if
 the body has at least 45% of the climber's height still to go from where the flick starts. That's
@@ -49,7 +51,8 @@ a handle and a hold goes to the nearer.
 
 - The start and the moves up to the handle stay as they're climbed now, and the holds that they use
   stay where they now are, numbered from 1 in their old order. The other holds and the rest of the
-  line go. The result is the route as it's set, for the climber on the wall, and is one step of Undo.
+  line go. The result is the route as it's set, for the climber on the wall, and is one step of
+  Undo.
 - The stroke is climbed from the handle to its end, the way that it was drawn, by the rules of any
   new route. Every kept hold counts for reuse. The climb then plays on from the handle.
 - A stroke under 60 cm, or under 20 cm once it's kept from the edges, changes nothing, and the page
@@ -57,19 +60,34 @@ a handle and a hold goes to the nearer.
 - **Height** sets the whole joined line afresh, in the direction that it's climbed, and says that
   Undo brings the route back. **Keep these holds** keeps them all.
 
+A press is on a handle within 20 cm of it, or 22 pixels for a finger and 14 for a mouse if that's
+more. The 60 cm are what the pen drew. If the body is off the line, the kept line is led across to
+it, which takes chalk too. A stroke needs 60 cm of chalk, and stops where the chalk does. Resting on
+the handle before a flick doesn't slow the flick. After a stroke that's refused or interrupted, the
+climber goes back to where they were.
+
+The climber gets stuck on a new stroke only if no limb that has to move finds a hold that the rules
+allow. That could happen where drags, or holds kept from a shorter climber, have left the body right
+at an edge, since no hold is put off the rock. It happened in none of 128,000 generated joins. As on
+any route, the last 30 cm needn't be climbed.
+
 ### Links
 
 A link gives back the very route that it was copied from. It names holds by their numbers, so every
 link that the page writes has a version. That's `v2` for a line of one stroke, and `v3` for one that
-has been drawn on. A link never puts a drag or a removal on any hold but the one that it was made on.
+has been drawn on. A link never puts a drag or a removal on any hold but the one that it was made
+on.
 
-- A link with no version is from before finishing swings. If its line still gets the very same holds,
-  it opens with its drags and removals. Otherwise it opens with just its line and heights, and the
-  page says so if that drops anything.
+- A link with no version is from before finishing swings. If its line still gets the very same
+  holds, it opens with its drags and removals. Otherwise it opens with just its line and heights,
+  and the page says so if that drops anything.
+- A `v3` link has the kept holds and moves written out, so it's longer, at about 17 KB for the
+  longest route. It's treated as broken if they break a rule of a climb. Its last stroke is set
+  again.
 - A link with any other version is treated as a broken one.
 
 A change to where holds are set needs a new `Edition` of the setter, and a new version. A test pins
-the routes of 182 lines in each edition to catch that.
+the routes of 182 lines in each edition to catch that, and another pins about 120 joins.
 
 ## The rules, and how far they're proved
 
@@ -90,13 +108,23 @@ reused. The claims have their own copy of this definition, and the code is prove
 
 Reuse comes before closeness. So about one step in twenty on a slow curve is a long one, to a hold
 that was already there, and isn't marked delicate. A part is slow below 2.8 m/s on the wall, and a
-flick from 12 m/s. The flicks that are tested in mid-line are at least 30 cm longer than seven tenths
-of the climber's height, or nine tenths if they go down, and are away from the edges. One that's
-shorter, or that curls back, may be climbed in steps. A swing may also go on past the end of a short
-flick, even over a slow part.
+flick from 12 m/s. The flicks that are tested in mid-line are at least 30 cm longer than seven
+tenths of the climber's height, or nine tenths if they go down, and are away from the edges. One
+that's shorter, or that curls back, may be climbed in steps. A swing may also go on past the end of
+a short flick, even over a slow part.
+
+In that table, "a route as it's set" leaves out any moves that were kept by drawing on, which
+needn't meet the rules for setting again. The rest of it holds for kept moves too, and across every
+join. For each new move, every kept hold counts as an earlier one.
 
 It's also proved that:
 
+- Drawing on keeps the start and every move up to the handle, with the same limb, the same mark, and
+  the body and all four limbs in the same places. The holds that they use stay where they are, in
+  their order, numbered with no gaps and ahead of the new ones, and no other hold stays. The result
+  has no drags or removals, and is for the same climber. Finding the handle that was pressed,
+  cutting the line, sharing the chalk, refusing a stroke and playing a kept move as before are only
+  tested.
 - After changes, a dragged hold is where it was dropped, a removed one is gone, the rest are where
   they were set, and none is added. Changing one hold changes no other, and a change isn't carried
   over to another hold when the height changes.
@@ -106,26 +134,27 @@ It's also proved that:
   reading the link and showing the notice.
 - A climb starts with a hand or a foot on a hold that's in reach from the ground. It uses only the
   holds that it was given, and each move starts where the last one ended.
-- On a route as it's set, the body is on the line after every move. That's the line once it has been
-  smoothed, joined to the ground and kept from the edges, all of which is only tested.
+- On a route as it's set, the body is on the line after every new move. That's the line once it has
+  been smoothed, joined to the ground and kept from the edges, all of which is only tested.
 
-The setter and the solver only propose moves. A proved check keeps them in order, and stops only at
-one that breaks a rule. It's proved to keep all of the setter's, since the setter tests each move
-before it makes it, and ends the route if none passes. So a climb that stopped short would satisfy
-every claim. It's only tested, on generated lines and heights, that a new route reaches the end of
-its line with its holds near it, and that the check refuses none of the solver's moves. The solver's
-search is limited, so "stuck" means that it found no way, and not that there is none.
+The solver and a link only propose moves. A proved check keeps them in order, and stops only at one
+that breaks a rule. The setter tests each move before it makes it, and ends the route if none
+passes. So a climb that stopped short would satisfy every claim. It's only tested, on generated
+lines and heights, that a new route reaches the end of its line with its holds near it, that a
+stroke which draws on is climbed to its end, and that the check refuses none of the solver's moves.
+The solver's search is limited, so "stuck" means that it found no way, and not that there is none.
 
 The proofs are about calls that return, and so don't rule out a panic. That the page hands the rules
-the right holds and height, and that the picked hold is one of the saved route's, is only tested,
-after every event of every page test. All that's drawn, listed or put in a link is only tested too.
+the right holds and height, that the picked hold is one of the saved route's, and that a link gives
+back the route that it was made from, is only tested, after every event of every page test. Links
+are also tested on generated routes. All that's drawn, listed or put in a link is only tested too.
 That includes finding room for the word "swing", which stays on its arrow if the wall has none.
 
 ## The code
 
 | In site/src | |
 |-|-|
-| `rules/` | Plain functions on whole millimeters. `figure`, `climb`, `setter`, `sketch` and `motion` have the main claims, and `reuse` has the rule on reuse in their terms. `setter` places the holds, and `solver` and `detour` climb changed ones. `link` reads and writes addresses. |
+| `rules/` | Plain functions on whole millimeters. `figure`, `climb`, `setter`, `sketch` and `motion` have the main claims, and `reuse` has the rule on reuse in their terms. `setter` places the holds, and `solver` and `detour` climb changed ones. `onward` cuts a route at a handle, `kept` has the climb that stays, and `joining` says how a joined line is climbed. `link` reads and writes addresses. |
 | `studio`, `editor`, `playback`, `gestures`, `keyboard`, `address` | The page's state, and what changes it. |
 | `scene/` and `panels/` | The SVG and the HTML. |
 
