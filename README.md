@@ -42,6 +42,23 @@ climbed in steps. The body stops at the line's end, and settles there without sw
 limits on swings and the rule on reuse come first, so a flick that hooks back within about a third
 of the height may still get none. That happened to 2 of 545,000 generated endings.
 
+### The finish
+
+Once the climber has got to the end of the line, the higher of their hands' two holds is the finish
+hold, or on a tie the one with the lower number. The wall labels it "finish" from the start. The
+other hand then joins it, in a last move that's tagged "match" and is never a swing or delicate.
+"It goes!" is shown only with both hands on that hold.
+
+- The finish adds no hold, and changes no other move. It's chosen again after a drag, a removal or
+  another height, and the match turns blue or is struck out as other moves do. A climber who's stuck
+  or can't get on has neither a finish hold nor a match.
+- No move is added if both hands are on the finish hold already. A hand counts as on it within 5 cm,
+  as when one hold has been dragged onto the other, since no move is that short.
+- The body stays as it is if the hand can reach. Otherwise it leans, and if that's not enough it
+  shifts off the line. The feet stay on their holds.
+- If no position is found from which both hands and both feet reach, there's no match, since no limb
+  may stretch. The hold is still labeled, and the page says that the climber can't match it.
+
 ### Drawing on
 
 A handle shows where the body ends the climb, even a stuck one. While the climber is paused earlier,
@@ -55,6 +72,8 @@ a handle and a hold goes to the nearer.
   Undo.
 - The stroke is climbed from the handle to its end, the way that it was drawn, by the rules of any
   new route. Every kept hold counts for reuse. The climb then plays on from the handle.
+- A match is never kept. The handle at the end stands for the stance before it, so a route has one
+  finish, however many strokes it took.
 - A stroke under 60 cm, or under 20 cm once it's kept from the edges, changes nothing, and the page
   says why. The kept line and the stroke share the 30 m of chalk.
 - **Height** sets the whole joined line afresh, in the direction that it's climbed, and says that
@@ -76,7 +95,7 @@ any route, the last 30 cm needn't be climbed.
 A link gives back the very route that it was copied from. It names holds by their numbers, so every
 link that the page writes has a version. That's `v2` for a line of one stroke, and `v3` for one that
 has been drawn on. A link never puts a drag or a removal on any hold but the one that it was made
-on.
+on. The finish isn't in a link. It's worked out from the climb, so older links get one too.
 
 - A link with no version is from before finishing swings. If its line still gets the very same
   holds, it opens with its drags and removals. Otherwise it opens with just its line and heights,
