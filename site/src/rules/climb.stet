@@ -55,8 +55,16 @@ pub fn Stance.is_near_ground(self, figure: Figure) -> Bool {
 pub type Style = delicate | steady | swing
 
 // In a swing, `limb` is the hand that catches. A move that's kept from another climb says whether
-// it `was_finishing` there, since a swing at the end is made differently.
-pub data Move { from: Stance, to: Stance, limb: Limb, style: Style, was_finishing: Bool? = none }
+// it `was_finishing` there, since a swing at the end is made differently. The step that brings the
+// second hand to the finish hold `is_match`.
+pub data Move {
+  from: Stance,
+  to: Stance,
+  limb: Limb,
+  style: Style,
+  was_finishing: Bool? = none,
+  is_match: Bool = false,
+}
 
 pub fn Move.source(self) -> Hold { @from.grips.get(@limb) }
 pub fn Move.target(self) -> Hold { @to.grips.get(@limb) }
@@ -210,3 +218,8 @@ pub fn Climb.extend(edit self, move: Move, holds: [Hold]) {
 
 pub fn Climb.finish(self) -> Stance { @moves.last()?.to else @start }
 pub fn Climb.stances(self) -> List<Stance> { [@start] + @moves.map(move => move.to) }
+
+// Where the line leaves the climber. A match may then take the body a little way off it.
+pub fn Climb.before_match(self) -> Stance {
+  if @moves.last() is some(last) and last.is_match { last.from } else { @finish() }
+}

@@ -3,6 +3,7 @@ import math { pi }
 import ./climb { Climb, Move }
 import ./figure { Figure, Limb, Limbs, Pose, Torso, each_limb }
 import ./point { Point }
+import ./tether
 
 // `progress` runs from 0 to 1 over the move.
 pub fn pose_during(climb: Climb, index: Size, progress: F64) -> Pose {
@@ -31,7 +32,7 @@ pub fn pose_during(climb: Climb, index: Size, progress: F64) -> Pose {
 
 pub fn finishes(climb: Climb, move: Move) -> Bool {
   room = climb.figure.share(room_to_swing)
-  move.was_finishing else move.to.torso.center.is_within(room, climb.finish().torso.center)
+  move.was_finishing else move.to.torso.center.is_within(room, climb.before_match().torso.center)
 }
 
 pub fn pose_at_finish(climb: Climb) -> Pose {
@@ -53,13 +54,21 @@ fn stepping(figure: Figure, move: Move, progress: F64) -> Pose {
   }
 
   // The weight shifts onto the other side while the limb is in the air, if there's slack for it.
-  plain = move.from.torso.toward(move.to.torso, eased(progress, 0.0, 1.0), 1000)
+  plain = torso_on_the_way(figure, move, eased(progress, 0.0, 1.0))
   sway = Point { x: -move.limb.side * figure.share(18) }.scaled(arch(progress, 0.0, 1.0), 1000)
   torso = as_far_as_held(figure, move, plain, Torso { ..plain, center: plain.center.plus(sway) })
 
   bow = Point { x: move.limb.side * move.distance() / 7 }.scaled(arch(progress, 0.05, 0.9), 1000)
   tip = move.source().at.toward(move.target().at, eased(progress, 0.05, 0.9), 1000).plus(bow)
   figure.pose(torso, move.from.tips().replacing(move.limb, tip))
+}
+
+// A match can turn the body at full stretch, where the straight way would pull a limb off its hold.
+fn torso_on_the_way(figure: Figure, move: Move, part: Int) -> Torso {
+  straight = move.from.torso.toward(move.to.torso, part, 1000)
+  if not move.is_match or keeps_hold(figure, move, straight) { return straight }
+  resting = Limb.all.filter(limb => limb != move.limb)
+  tether.drawn_in(figure, straight, move.from.grips, resting) else straight
 }
 
 // The torso that's nearest to `bold`, on the way from `plain`, from which the three resting limbs

@@ -1,0 +1,125 @@
+import ./daydream
+import ./figure { Height }
+import ./link
+import ./motion
+import ./onward { Worked }
+import ./point { Point }
+import ./sketch { Sketch }
+import ./strokes { doodle }
+
+// It ends with the left hand on hold 28, at (3642, 7535), and the right on 27.
+fn route_a_with_27_at(x: Int, y: Int) -> Worked {
+  drawing = link.open("v2-04q--33405k0193342bc0193343h004q3345eg019-")?.sketch
+    else panic("the link is broken")
+  onward.worked_out(drawing.with_tweak(26, :moved(Point { x, y }))) else panic("there's a start")
+}
+
+fn ascent_of(worked: Worked) -> Ascent { Ascent.of(worked.route, worked.way) }
+
+test "the higher hold is the finish, and the lower number wins a tie" {
+  for (y, id, limb) in [
+    (7534, 27, Limb.right_hand),
+    (7535, 26, :left_hand),
+    (7536, 26, :left_hand),
+  ] {
+    ascent = ascent_of(route_a_with_27_at(4200, y))
+    expect ascent.finish_hold?.id == id and ascent.climb.moves[32].limb == limb and ascent.goes()
+  }
+}
+
+test "the body stays if the hand can reach, and then leans, and only then leaves the line" {
+  line_end = Point { x: 4000, y: 7000 }
+  [near, further, far] = [4200, 4450, 4800].map(
+    x => ascent_of(route_a_with_27_at(x, 7600)).climb.moves[32].to.torso
+  ) else panic("there are three")
+  expect near == Torso { center: line_end }
+  expect further.center == line_end and 0 < further.lean <= 300
+  expect far.center.x > 4200 and far.lean == 300
+}
+
+test "there's no match on a hold that both hands can't reach with the feet on theirs" {
+  worked = route_a_with_27_at(4400, 8000)
+  ascent = ascent_of(worked)
+  expect ascent.finish_hold?.id == 26 and ascent.climb == worked.route and not ascent.goes()
+}
+
+test "a hand that's within 5 cm of the finish hold is on it already" {
+  for (gap, added) in [(0, 0), (50, 0), (51, 1)] {
+    worked = route_a_with_27_at(3900, 7500)
+    drawing = worked.drawing.with_tweak(27, :moved(Point { x: 3900 - gap, y: 7500 }))
+    close = onward.worked_out(drawing) else panic("there's a start")
+    ascent = ascent_of(close)
+    expect close.route.finish().grips.left_hand.id != close.route.finish().grips.right_hand.id
+    expect ascent.climb.moves.size == close.route.moves.size + added and ascent.goes()
+  }
+}
+
+// Tries a grid of places and leans for one where every limb has 5 mm to spare.
+fn could_match(route: Climb, hold: Hold) -> Bool {
+  (figure, stance) = (route.figure, route.finish())
+  tips = stance.tips().replacing(:left_hand, hold.at).replacing(:right_hand, hold.at)
+  for lean in -950..=950 by 50 {
+    for x in -600..=600 by 30 {
+      for y in -600..=600 by 30 {
+        torso = Torso { center: stance.torso.center.plus(Point { x, y }), lean }
+        if Limb.all.all(
+          limb => tips.get(limb).is_within(figure.length(limb) - 5, figure.joint(torso, limb))
+        ) {
+          return true
+        }
+      }
+    }
+  }
+
+  false
+}
+
+fn expect_good_finish(worked: Worked) {
+  (route, ascent) = (worked.route, ascent_of(worked))
+  for index in 0..route.moves.size {
+    expect motion.pose_during(ascent.climb, index, 0.7) == motion.pose_during(route, index, 0.7)
+  }
+
+  hold = ascent.finish_hold else return
+  expect ascent.goes() or not could_match(route, hold)
+  if ascent.climb == route { return }
+
+  poses = List.filled_by(41, i => motion.pose_during(ascent.climb, route.moves.size, F64(i) / 40.0))
+  for i in 1..poses.size {
+    expect poses[i].torso.point_at(0, 400).is_within(50, poses[i - 1].torso.point_at(0, 400))
+  }
+}
+
+test "a new route is matched" (seed: u16, height: Height) {
+  for marks in [doodle(seed), daydream.line_for(seed)] {
+    worked = onward.worked_out(Sketch { marks, height }) else continue
+    expect ascent_of(worked).goes()
+    expect_good_finish(worked)
+  }
+}
+
+fn expect_good_finishes(seed: Int) {
+  for join in onward.joins(seed) {
+    expect_good_finish(join.before)
+    expect_good_finish(join.after)
+  }
+}
+
+test "so is a changed or joined one, wherever it can be" (seed: u32) {
+  set_time_limit(120s)
+  expect_good_finishes(seed)
+}
+
+test "so is one whose last hold is dragged to the end of the climber's reach" {
+  for x in 4300..=4800 by 100 {
+    for y in 7600..=8000 by 100 { expect_good_finish(route_a_with_27_at(x, y)) }
+  }
+}
+
+test "a swing near the end plays as it did, though the match then shifts the body" {
+  for seed in [138, 182] { expect_good_finishes(seed) }
+}
+
+test "the body doesn't jump as it turns at full stretch" {
+  for seed in [297, 307, 1011] { expect_good_finishes(seed) }
+}
