@@ -1,4 +1,5 @@
 import test_tabs { BrowserTab, css, open_tab, wait }
+import ./rules/ascent { Ascent }
 import ./rules/figure { Figure }
 import ./rules/point { Point }
 import ./rules/setter
@@ -34,7 +35,8 @@ test "a copied link gives a friend the same wall, and so does a reload" {
 test "the page draws the very holds and moves that the rules give" {
   for seed in 1..=4 {
     climber = Figure { height: 110 + 20 * seed }
-    route = setter.set_route(Track.of(doodle(seed), climber) else panic("too short"), climber)
+    way = Track.of(doodle(seed), climber) else panic("too short")
+    route = Ascent.of(setter.set_route(way, climber), way).climb
     tab = open_tab("/#{link.write(Sketch { marks: doodle(seed), height: climber.height })}")
     expect hold_places(tab) == route.holds.map(hold => hold.at)
     expect tab.texts(css(".what"))
@@ -65,7 +67,7 @@ fn figures(tab: BrowserTab) -> List<Text> { tab.texts(css("dl div:not(:nth-child
 
 test "an older link whose holds are set as they were opens with its changes" {
   tab = open_tab("/#04q--33405k0193342bc0193343h004q3345eg019-0087pr00000j3h04bk")
-  expect figures(tab)[..2] == ["27", "31"] and tab.count(css(".toast")) == 0
+  expect figures(tab)[..2] == ["27", "32"] and tab.count(css(".toast")) == 0
   expect tab.texts(css(".changes p")) == ["Moves: 2 new, 6 altered, 3 dropped"]
   expect tab.count(css("#scar-9")) == 1
     and visitor.hold_place(tab, 20) == Point { x: 4500, y: 5600 }

@@ -1,5 +1,5 @@
 // How far the climber has got. A position counts moves, so 2.5 is halfway through the third.
-import ./rules/climb { Move, Style }
+import ./rules/climb { Climb, Move, Style }
 import ./rules/figure { Pose }
 import ./rules/handles { Handle }
 import ./rules/motion
@@ -15,7 +15,8 @@ var goal = 0.0
 
 pub var speed = 1
 
-pub live moves: List<Move> = studio.route?.moves else []
+live climb: Climb? = studio.ascent?.climb
+pub live moves: List<Move> = @climb?.moves else []
 live end = F64(@moves.size)
 pub live is_playing = @position < min(@goal, @end)
 pub live moves_done = min(@position.floor().to_int_clamped(0), @moves.size)
@@ -25,19 +26,20 @@ pub live is_at_end = @position >= @end
 // The move that's being made, or else the one that was made last.
 pub live current: Size? = Size.of(min(@position.ceil().to_int_clamped(0), @moves.size) - 1)
 
-pub live pose: Pose = match studio.route {
+pub live pose: Pose = match @climb {
   none => skeleton.standing(studio.climber, waiting_place)
   some(route) if @moves_done >= route.moves.size => motion.pose_at_finish(route)
   some(route) => motion.pose_during(route, @moves_done, @position - F64(@moves_done))
 }
 
-// One on the body comes first, since it wins where they overlap.
-pub live handles: List<Handle> = match studio.route {
+// One on the body comes first, since it wins where they overlap. Neither keeps the match.
+pub live handles: List<Handle> = match @climb {
   none => []
   some(route) => {
-    at_end = Handle { at: route.finish().torso.center, done: route.moves.size }
+    done = route.moves.count(move => not move.is_match)
+    at_end = Handle { at: route.finish().torso.center, done }
     on_body = Handle { at: @pose.torso.center, done: @moves_done }
-    if @is_playing or @is_at_end { [at_end] } else { [on_body, at_end] }
+    if @is_playing or @is_at_end or on_body == at_end { [at_end] } else { [on_body, at_end] }
   }
 }
 
@@ -75,15 +77,19 @@ pub fn start_from(done: Int) {
 }
 
 // How far along the line the climber is, which means the same after the moves have changed.
-pub data Place { station: Size, is_playing: Bool }
+pub data Place { station: Size, is_playing: Bool, is_at_end: Bool }
 
 pub fn place() -> Place {
   station = @moves.get(@moves_done)?.from.station else @moves.last()?.to.station else 0
-  Place { station, is_playing: @is_playing }
+  Place { station, is_playing: @is_playing, is_at_end: @is_at_end }
 }
 
+// A match starts at the last station, but isn't ahead of a climber who had finished.
 pub fn return_to(earlier: Place) {
-  seek(@moves.find_where(move => move.from.station >= earlier.station) else @moves.size)
+  ahead = @moves.find_where(
+    move => move.from.station >= earlier.station and not (move.is_match and earlier.is_at_end)
+  )
+  seek(ahead else @moves.size)
   if earlier.is_playing { @goal = @end }
 }
 

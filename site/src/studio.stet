@@ -1,9 +1,9 @@
 // The sketch that's on the wall, and the route that follows from it.
 import extra/undo { History }
+import ./rules/ascent { Ascent }
 import ./rules/climb { Climb, Hold }
 import ./rules/comparison
 import ./rules/figure { Figure }
-import ./rules/guide
 import ./rules/onward { Stump }
 import ./rules/sketch { Sketch }
 import ./rules/solver
@@ -44,7 +44,15 @@ pub live removed_holds = @holds_as_set.filter(hold => @shown.tweaks.get(hold.id)
 
 pub live is_altered = @climber != @model or not @shown.tweaks.is_empty()
 pub live route: Climb? = if @is_altered { solved() } else { @as_set }
-pub live rows = comparison.compare(@as_set?.moves else [], @route?.moves else [])
+
+// The route stops short of the match, and the ascent has it.
+live ascent_as_set: Ascent? = with_finish(@as_set)
+pub live ascent: Ascent? = if @is_altered { with_finish(@route) } else { @ascent_as_set }
+pub live finish_hold: Hold? = @ascent?.finish_hold
+
+pub live rows =
+  comparison.compare(@ascent_as_set?.climb.moves else [], @ascent?.climb.moves else [])
+
 pub live uses = @route.map(it => usage.uses(it)) else Map<Size, Use>()
 
 // The climb that's shown is this climber's, on the holds that are shown.
@@ -53,13 +61,16 @@ tested claim if @route is some(route) { route.holds == @holds and route.figure =
 // Changes go to the saved sketch, so the hold that's picked is always one of its own.
 tested claim if @selected is some(id) { @shown.is_set_like(@saved) and id < @holds_as_set.size }
 
-pub type Outcome = blank | grounded | stuck | topped
+pub type Outcome = blank | grounded | stuck | unmatched | topped
 
-pub live outcome: Outcome = match (@way, @route) {
+pub live outcome: Outcome = match (@way, @ascent) {
   (none, _) => :blank
   (_, none) => :grounded
-  (some(way), some(route)) => if guide.is_at_top(route.finish(), way) { :topped } else { :stuck }
+  (_, some(ascent)) if ascent.goes() => :topped
+  else => if @finish_hold is none { :stuck } else { :unmatched }
 }
+
+fn with_finish(climb: Climb?) -> Ascent? { Ascent.of(try climb, try @way) }
 
 fn solved() -> Climb? { solver.solve(try @as_set, try @way, @climber, @holds) }
 

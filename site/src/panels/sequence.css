@@ -51,6 +51,7 @@ del .dot { opacity: 0.35 }
 .tag { padding: 0 0.4rem; border-radius: 1rem; font-size: 0.72rem; color: var(--paper) }
 .tag.delicate { padding: 0; font-size: 0.8rem; line-height: 1; color: var(--muted-foreground); font-style: italic }
 .tag.swing { background: var(--swing) }
+.tag.match { background: var(--foreground) }
 .tag.new { background: var(--change) }
 
 @media (max-width: 760px) {

@@ -37,7 +37,9 @@ pub view Sequence() {
     if studio.is_altered {
       <div class="changes">
         <p role="status">
-          {comparison.summary(studio.rows)} if studio.outcome != :topped {
+          {comparison.summary(studio.rows)} if studio.outcome == :unmatched {
+            ". No way to match the finish hold was found."
+          } else if studio.outcome != :topped {
             ". No way to the top was found."
           }
         </p>
@@ -84,6 +86,7 @@ view Words(row: Row) {
   if move.style != :steady {
     <span class="tag {move.style.name}">{move.style.name}</span>
   }
+  if move.is_match { <span class="tag match">"match"</span> }
   <span class="distance">
     if not is_as_long { "{earlier} → " }
     "{centimeters(move)} cm"

@@ -107,14 +107,15 @@ test "so is one that finishes the line, and the climber gets to the top" {
   tab = blank_wall()
   draw(tab, [(4000, 200, 4), (4000, 6700, 4), (4000, 8300, 17)])
   expect tab.count(css(".arrows .swing")) == 1 and tab.texts(css(".label")) == ["swing"]
-  expect tab.count(css(".tag.swing")) == 1 and tab.count(css("li:last-child .tag.swing")) == 1
+  expect tab.count(css(".tag.swing")) == 1
+    and tab.count(css("li:nth-last-child(2) .tag.swing")) == 1
   visitor.skip_to_end(tab)
   expect tab.texts(css(".thought")) == ["It goes!"]
 }
 
 test "a swing's row says where the other three limbs land, on a phone too" {
   tab = open_tab("/#04q--33405k0193342bc0193343h004q3345eg019-")
-  expect tab.texts(css("dd"))[0] == "28" and progress(tab).1 == 32
+  expect tab.texts(css("dd"))[0] == "28" and progress(tab).1 == 33
   expect tab.texts(css("li:nth-child(14) button > span:not(.dot)")) == [
     "14",
     "Right hand to 15",

@@ -14,7 +14,7 @@ live name = if gestures.is_drawing {
 }
 
 // How many times a limb takes a hold that has already been used.
-live reuses = (studio.route.map(route => usage.placements(route).size) else 0) - studio.uses.size
+live reuses = (studio.ascent.map(it => usage.placements(it.climb).size) else 0) - studio.uses.size
 
 pub view Topo() {
   <section class="topo" aria-label="The route">

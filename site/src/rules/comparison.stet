@@ -9,14 +9,21 @@ pub type Change = same | altered(was: Move) | added | dropped
 // `index` is the move's place in the present climb, which a dropped move hasn't got.
 pub data Row { move: Move, index: Size?, change: Change }
 
-// Every move of both sequences, in order.
+// Every move of both sequences, in order. The matches are compared by themselves, so that they
+// can't change how the other moves pair up.
 pub fn compare(original: [Move], present: [Move]) -> List<Row> {
+  (was, now) = (original.count(move => not move.is_match), present.count(move => not move.is_match))
+  rows_for(original[..was], present[..now], 0) + rows_for(original[was..], present[now..], now)
+}
+
+// `first` is the index that `present` starts at in its climb.
+fn rows_for(original: [Move], present: [Move], first: Size) -> List<Row> {
   diff.items(original.map(gist), present.map(gist)).map(item => match item {
     :removed(before) => Row { move: original[before], index: none, change: :dropped }
-    :added(after) => Row { move: present[after], index: after, change: :added }
+    :added(after) => Row { move: present[after], index: first + after, change: :added }
     :same(before, after) => Row {
       move: present[after],
-      index: after,
+      index: first + after,
       change: change_in(original[before], present[after]),
     }
   })

@@ -37,6 +37,16 @@ test "a step that becomes a swing is a new move" {
   expect summary(compare([step], [step])) == "The same moves still work"
 }
 
+test "a match is compared only with a match, and comes last" {
+  (step, matching) = (go(:left_hand, 1), Move { ..go(:left_hand, 1), is_match: true })
+  rows = compare([step, Move { ..go(:right_hand, 1), is_match: true }], [matching])
+  expect rows.map(row => (row.change, row.index else -1))
+    == [(:dropped, -1), (:dropped, -1), (:added, 0)]
+  expect compare([matching], [go(:left_foot, 2), matching])
+      .map(row => (row.change, row.index else -1))
+    == [(:added, 0), (:same, 1)]
+}
+
 // Each limb that goes anywhere in the move, with the holds that it leaves and takes.
 fn journeys(move: Move) -> List<(Limb, Hold, Hold)> {
   Limb.all

@@ -16,7 +16,7 @@ pub view Arrows() {
   <g class="arrows">
     for i, row in studio.rows key i {
       if row.change == :dropped {
-        if i < @last or studio.outcome == :topped {
+        if i < @last or studio.finish_hold is not none {
           <g class="dropped"><Arrow move={row.move}/></g>
         }
       } else if row.move.style == :swing {
@@ -58,7 +58,7 @@ fn middle_of(move: Move) -> Point {
 pub view SwingLabels() {
   live swings = studio.rows.filter(row => row.change != :dropped and row.move.style == :swing)
   live taken = (studio.holds + studio.removed_holds).map(hold => labels.hold_at(hold.at))
-    + (studio.route.map(route => cues.room_at_finish(route)) else [])
+    + (studio.ascent.map(ascent => cues.room_at_finish(ascent.climb)) else [])
   live areas = labels.place(@swings.map(row => middle_of(row.move)), @taken)
 
   <g class="labels">

@@ -32,6 +32,7 @@ live thought: Text? = match studio.outcome {
   :blank => "I wonder where it goes…"
   :grounded => "Nothing to start on!"
   :stuck if playback.is_at_end => "I'm stuck here!"
+  :unmatched if playback.is_at_end => "I can't match it!"
   :topped if playback.is_at_end and not gestures.is_dragging => "It goes!"
   else => none
 }

@@ -6,10 +6,10 @@ import ./frame
 pub view Handles() {
   if gestures.is_drawing or gestures.is_dragging { return }
 
-  for handle in playback.handles.reversed() key handle.done {
+  for i, handle in playback.handles.reversed() key i {
     <g
       class="handle"
-      class.end={handle.done == playback.moves.size}
+      class.end={i == 0}
       role="img"
       aria-label="Handle, to draw on after {handle.done.with_noun("move", "moves")}"
       transform={frame.moved_to(handle.at)}

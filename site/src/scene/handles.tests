@@ -12,7 +12,7 @@ with test_tabs
 const steadily = 45
 const in_a_flick = 170
 
-// It goes from (4, 0.2) to (4, 7), with 28 holds and 32 moves, and move 14 is its one swing.
+// It goes from (4, 0.2) to (4, 7), with 28 holds, 32 moves and a match. Move 14 is its one swing.
 const route_a = "/#v2-04q--33405k0193342bc0193343h004q3345eg019-"
 
 fn pause_after(tab: BrowserTab, moves: Int) { tab.type("Moves made", "{moves}") }
@@ -43,8 +43,11 @@ test "there's a handle at the end, and another on a climber who's paused before 
   expect tab.count(css(".handle")) == 1 and end_handle(tab) == Point { x: 4000, y: 7000 }
   pause_after(tab, 14)
   expect places_in(tab, ".handle:not(.end)", "transform") == [body_place(tab)]
-  pause_after(tab, 32)
-  expect tab.count(css(".handle")) == 1
+  for done in [32, 33] {
+    pause_after(tab, done)
+    expect tab.count(css(".handle")) == 1
+  }
+
   tab.click("Clear the wall")
   expect tab.count(css(".handle")) == 0
 }
@@ -76,7 +79,7 @@ test "a flick from the end is a second swing, while the climber is still near th
   tab = open_tab(route_a)
   (holds, moves) = (hold_places(tab), rows(tab))
   draw_from(tab, end_handle(tab), 5500, 7000, speed: in_a_flick)
-  expect hold_places(tab)[..28] == holds and rows(tab)[..32] == moves and swings(tab) == 2
+  expect hold_places(tab)[..28] == holds and rows(tab)[..32] == moves[..32] and swings(tab) == 2
   expect progress(tab).0 >= 32
   expect_to_end_at(tab, 5500, 7000)
 }
@@ -85,8 +88,8 @@ test "a stroke down from the end is climbed down, mostly on the holds that are t
   tab = open_tab(route_a)
   (holds, moves) = (hold_places(tab), rows(tab))
   draw_from(tab, end_handle(tab), 4000, 3000)
-  expect hold_places(tab)[..28] == holds and rows(tab)[..32] == moves
-  expect hold_count(tab) - 28 < (rows(tab).size - 32) / 2
+  expect hold_places(tab)[..28] == holds and rows(tab)[..32] == moves[..32]
+  expect hold_count(tab) - 28 < (rows(tab).size - 33) / 2
   expect_to_end_at(tab, 4000, 3000)
 }
 
@@ -96,7 +99,7 @@ test "a stroke that's too short changes nothing, and one from elsewhere starts a
   moves = rows(tab)
   draw_from(tab, end_handle(tab), 4400, 7000)
   expect tab.has_text(css(".toast"), "too short") and tab.is_disabled("Undo")
-  expect rows(tab) == moves and progress(tab) == (5, 32)
+  expect rows(tab) == moves and progress(tab) == (5, 33)
   draw_from(tab, Point { x: 1000, y: 1000 }, 1000, 4000)
   expect hold_places(tab).all(at => at.x < 2000)
 }
