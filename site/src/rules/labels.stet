@@ -1,4 +1,4 @@
-// Finding room on the wall for the word that marks a swing.
+// Finding room on the wall for the words that mark a swing and the finish.
 import ./line { wall_height, wall_width }
 import ./point { Point }
 

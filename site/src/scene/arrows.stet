@@ -54,13 +54,19 @@ fn middle_of(move: Move) -> Point {
   move.source().at.toward(move.target().at, 1, 2).toward(bow_of(move), 1, 2)
 }
 
-// Each word is as near to its arrow's middle as it can be without hiding anything that stays there.
-pub view SwingLabels() {
-  live swings = studio.rows.filter(row => row.change != :dropped and row.move.style == :swing)
-  live taken = (studio.holds + studio.removed_holds).map(hold => labels.hold_at(hold.at))
-    + (studio.ascent.map(ascent => cues.room_at_finish(ascent.climb)) else [])
-  live areas = labels.place(@swings.map(row => middle_of(row.move)), @taken)
+live swings = studio.rows.filter(row => row.change != :dropped and row.move.style == :swing)
+live hold_areas = (studio.holds + studio.removed_holds).map(hold => labels.hold_at(hold.at))
 
+// Each word is as near to its arrow's middle as it can be without hiding anything that stays there.
+live areas = labels.place(
+  @swings.map(row => middle_of(row.move)),
+  @hold_areas + (studio.ascent.map(ascent => cues.room_at_finish(ascent.climb)) else []),
+)
+
+// What another label has to keep clear of.
+pub live taken = @hold_areas + @areas
+
+pub view SwingLabels() {
   <g class="labels">
     for i, row in @swings key i {
       area = @areas[i]

@@ -2,6 +2,7 @@
 import ../gestures
 import ../playback
 import ../rules/climb { Climb }
+import ../rules/figure { Figure, Torso }
 import ../rules/labels { Area }
 import ../rules/line { wall_width }
 import ../rules/point { Point }
@@ -27,50 +28,63 @@ pub view MoveCue() {
   }
 }
 
-live thought: Text? = match studio.outcome {
-  _ if gestures.is_drawing => none
+live last_words: Text = match studio.outcome {
   :blank => "I wonder where it goes…"
   :grounded => "Nothing to start on!"
-  :stuck if playback.is_at_end => "I'm stuck here!"
-  :unmatched if playback.is_at_end => "I can't match it!"
-  :topped if playback.is_at_end and not gestures.is_dragging => "It goes!"
-  else => none
+  :stuck => "I'm stuck here!"
+  :unmatched => "I can't match it!"
+  :topped => "It goes!"
 }
 
-// The bubble keeps off the part of the route that a stuck climber can't reach, if there's room.
-fn bubble_side(head: Point, width: Int) -> Int {
+live is_thinking = playback.is_at_end
+  and not gestures.is_drawing
+  and not (studio.outcome == :topped and gestures.is_dragging)
+
+live half_width = 150 + 54 * @last_words.char_count()
+
+// The bubble keeps off the finish hold, or the part of the route that a stuck climber can't reach,
+// if there's room.
+fn bubble_side(head: Point) -> Int {
+  width = 2 * @half_width + 540
   unreached = studio.rows.find_last_where(row => row.index is not none).map(last => last + 1) else 0
-  goal = studio.rows.get(unreached)?.move.target().at else head
+  goal = studio.finish_hold?.at else studio.rows.get(unreached)?.move.target().at else head
   side = if goal.x > head.x { -1 } else { 1 }
   if 0 <= head.x + side * width <= wall_width { side } else { -side }
 }
 
+fn head_of(torso: Torso, figure: Figure) -> Point { torso.point_at(0, figure.share(260)) }
+
+fn body_at_finish(route: Climb) -> Area {
+  figure = route.figure
+  Area { center: route.finish().torso.center, across: figure.share(200), up: figure.share(350) }
+}
+
 // Where the climber comes to rest, and where their bubble may then be, on either side.
 pub fn room_at_finish(route: Climb) -> List<Area> {
-  (torso, figure) = (route.finish().torso, route.figure)
-  [
-    Area { center: torso.center, across: figure.share(200), up: figure.share(350) },
-    Area {
-      center: torso.point_at(0, figure.share(260)).plus(Point { y: 290 }),
-      across: 2500,
-      up: 210,
-    },
-  ]
+  head = head_of(route.finish().torso, route.figure)
+  [body_at_finish(route), Area { center: head.plus(Point { y: 290 }), across: 2500, up: 210 }]
+}
+
+// The same, with just the side that the bubble will be on.
+pub fn room_used_at_finish(route: Climb) -> List<Area> {
+  head = head_of(route.finish().torso, route.figure)
+  center = head.plus(Point { x: bubble_side(head) * (@half_width + 420), y: 265 })
+  [body_at_finish(route), Area { center, across: @half_width + 125, up: 240 }]
 }
 
 pub view Thought() {
-  words = @thought else return
-  head = playback.pose.torso.point_at(0, playback.pose.figure.share(260))
-  half_width = 150 + 54 * words.char_count()
-  side = bubble_side(head, 2 * half_width + 540)
+  if not @is_thinking { return }
+
+  head = head_of(playback.pose.torso, playback.pose.figure)
+  side = bubble_side(head)
 
   <g transform={frame.moved_to(head.plus(Point { x: side * 330, y: 60 }))}>
     <g class="thought">
       <circle r="35"/>
       <circle cx={side * 130} cy="-60" r="55"/>
-      <g transform="translate({side * (half_width + 210)} -230)">
-        <rect x={-half_width} y="-210" width={2 * half_width} height="420" rx="210"/>
-        <text y="72">{words}</text>
+      <g transform="translate({side * (@half_width + 210)} -230)">
+        <rect x={-@half_width} y="-210" width={2 * @half_width} height="420" rx="210"/>
+        <text y="72">{@last_words}</text>
       </g>
     </g>
   </g>

@@ -1,6 +1,10 @@
 // The finish, as a visitor sees it.
 import test_tabs { BrowserTab, becomes_true, css, open_tab, wait }
+import ../rules/daydream
+import ../rules/link
 import ../rules/point { Point }
+import ../rules/sketch { Sketch }
+import ../rules/strokes { doodle, flick, straight_up, stroke, tangle }
 import ../visitor {
   body_place, hold_count, hold_place, places_in, point_at, progress, remove_hold, skip_to_end, tips,
 }
@@ -17,7 +21,14 @@ fn rows(tab: BrowserTab) -> List<Text> { tab.texts(css(".entry")) }
 fn thoughts(tab: BrowserTab) -> List<Text> { tab.texts(css(".thought")) }
 fn matches(tab: BrowserTab) -> List<Text> { tab.texts(css("button.entry:has(.tag.match)")) }
 
+fn expect_label_on(tab: BrowserTab, number: Int) {
+  expect tab.texts(css(".finish")) == ["finish"]
+    and places_in(tab, ".finish .tape", "d")[0] == hold_place(tab, number)
+}
+
 fn expect_to_finish_on(tab: BrowserTab, number: Int) {
+  tab.type("Moves made", "0")
+  expect_label_on(tab, number)
   tab.type("Moves made", "{progress(tab).1 - 1}")
   expect thoughts(tab).is_empty()
   skip_to_end(tab)
@@ -85,18 +96,25 @@ test "a match on a slow line isn't delicate" {
   expect rows(tab)[34] == "35 Left hand to 27 match 60 cm"
 }
 
-test "a climber who's stuck has no match" {
+test "a climber who's stuck has no match, and no finish hold" {
   tab = open_tab(
     "/#v2-04q--33405k0193345eg019-00e7pr00000f7pr00000g7pr00000h7pr00000i7pr00000j7pr00000k7pr00000l7pr000"
   )
   expect progress(tab).1 == 17 and matches(tab).is_empty() and tab.count(css("del .tag.match")) == 1
   skip_to_end(tab)
-  expect thoughts(tab) == ["I'm stuck here!"]
+  expect thoughts(tab) == ["I'm stuck here!"] and tab.count(css(".finish")) == 0
 }
 
-test "nor has one who can't reach the finish hold with both hands, and the page says so" {
+test "nor has one who can't get on" {
+  tab = open_tab(route_a + List.filled_by(8, id => "00{id}7pr000").join(""))
+  expect thoughts(tab) == ["Nothing to start on!"]
+  expect matches(tab).is_empty() and tab.count(css(".finish")) == 0
+}
+
+test "there's no match if both hands can't reach the finish hold, and the page says so" {
   tab = open_tab("{route_a}00q3e8668")
   expect progress(tab).1 == 32 and matches(tab).is_empty()
+  expect_label_on(tab, 27)
   skip_to_end(tab)
   expect thoughts(tab) == ["I can't match it!"]
     and tab.has_text(css(".hint"), "Drag it or a foothold")
@@ -122,6 +140,8 @@ test "drawing on from the end leaves the old finish out" {
   expect joined[..32] == before[..32]
     and joined.size > 34
     and matches(tab) == joined[joined.size - 1..]
+
+  expect places_in(tab, ".finish .tape", "d")[0].x > 5000
 
   wait(300ms)
   friend = open_tab(tab.address(), browser: "friend")
@@ -164,4 +184,39 @@ test "another climber on kept holds matches too, and stays before the match or a
   tab.click("Previous move")
   tab.click("Undo")
   expect progress(tab) == (32, 33)
+}
+
+// Lines that end in the open, in a crowd of holds, after a swing, and in each top corner.
+fn open_each_ending(check: fn(BrowserTab)) {
+  tab = open_tab(route_a)
+  tab.set_reduced_motion(true)
+  corners = [0, 8000].map(x => stroke([(4000, 200, 45), (x, 8400, 45)]))
+  for marks in corners + [straight_up(flick), daydream.line_for(2), doodle(5), tangle(2)] {
+    tab.visit("/#{link.write(Sketch { marks })}")
+    skip_to_end(tab)
+    check(tab)
+  }
+}
+
+test "the label is clear of the holds, the other words, the handle and the climber's cheer" {
+  set_time_limit(120s)
+  open_each_ending(tab => {
+    word = tab.bounding_box(css(".finish rect"))
+    others = css(".hold .upper, .label rect, .handle, .helmet, .thought :is(rect, circle)")
+    expect not tab.bounding_boxes(others).any(other => other.overlaps(word))
+  })
+}
+
+test "a hold can be dragged to where the label is, and from there, and the label makes way" {
+  tab = open_tab(route_a)
+  word = places_in(tab, ".finish .word", "transform")[0]
+  expect word == hold_place(tab, 28).plus(Point { y: 310 })
+  shift = word.minus(hold_place(tab, 9))
+  visitor.begin_drag(tab, 9, shift.x, shift.y)
+  tab.pointer_up()
+  expect not tab.bounding_box(css(".finish rect")).overlaps(tab.bounding_box(css("#hold-9 .upper")))
+
+  visitor.begin_drag(tab, 28, 100, 0)
+  expect hold_place(tab, 28).x > 3720
+  expect_label_on(tab, 28)
 }

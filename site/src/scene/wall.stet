@@ -6,6 +6,7 @@ import ./arrows { Arrows, SwingLabels }
 import ./chalk { Chalk }
 import ./climber { Climber }
 import ./cues { MoveCue, Thought }
+import ./finish { FinishLabel }
 import ./frame
 import ./handles { Handles }
 import ./holds { Holds, Selection }
@@ -25,6 +26,7 @@ pub view Wall() {
   >
     <Chalk marks={studio.marks} joining={studio.joining}/>
     <Arrows/>
+    <FinishLabel/>
     <Holds/>
     <MoveCue/>
     <Climber pose={playback.pose}/>
