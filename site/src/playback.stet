@@ -26,6 +26,9 @@ pub live is_at_end = @position >= @end
 // The move that's being made, or else the one that was made last.
 pub live current: Size? = Size.of(min(@position.ceil().to_int_clamped(0), @moves.size) - 1)
 
+// Whether that's the last move of a climb that goes, or there are none.
+pub live is_finishing = studio.outcome == :topped and (@is_at_end or @current == @moves.size - 1)
+
 pub live pose: Pose = match @climb {
   none => skeleton.standing(studio.climber, waiting_place)
   some(route) if @moves_done >= route.moves.size => motion.pose_at_finish(route)

@@ -13,7 +13,7 @@ live hint = if gestures.is_drawing {
     :blank => "Draw a line up the cliff."
     :grounded => "There's no way off the ground. Drag some holds down."
     :stuck => "No way on was found. Drag a hold into the gap, or draw on from a ⊕ handle."
-    :unmatched => "Both hands can't reach the finish hold. Drag it or a foothold nearer, or draw on from a ⊕ handle."
+    :unmatched => "The other hand can't reach the finish hold. Drag it or a foothold nearer, or draw on from a ⊕ handle."
     :topped if gestures.has_drawn =>
       "Drag a hold to move it, or pick one to remove it. {handles_hint}"
     :topped => "Draw your own line, or pick a hold to drag or remove. {handles_hint}"

@@ -16,6 +16,15 @@ pub fn bend_of(pose: Pose, limb: Limb) -> Point {
   joint.toward(tip, 1, 2).plus(sideways.scaled(bulge * 3, 4 * (span.length() + 1)))
 }
 
+// Where a hand of that radius is drawn so that it can't hide the other. As the two come together,
+// each moves to its own side.
+pub fn hand_beside_other(pose: Pose, limb: Limb, radius: Int) -> Point {
+  (left, right) = (pose.tips.left_hand, pose.tips.right_hand)
+  beside = left.toward(right, 1, 2).plus(Point { x: limb.side * radius })
+  nearness = (4 * radius - left.distance_to(right)).clamp(0, 2 * radius)
+  pose.tips.get(limb).toward(beside, nearness, 2 * radius)
+}
+
 // On the ground, with one hand shading their eyes.
 pub fn standing(figure: Figure, x: Int) -> Pose {
   torso = Torso { center: Point { x, y: figure.share(630) - 90 }, lean: -30 }

@@ -1,5 +1,6 @@
 // The climber, seen from behind.
 import ../rules/figure { Limb, Pose }
+import ../rules/point { Point }
 import ../rules/skeleton
 import ./frame
 
@@ -9,12 +10,18 @@ fn body_transform(pose: Pose) -> Text {
   "{frame.moved_to(pose.torso.center)} rotate({degrees.to_fixed(1)}) scale({F64(pose.figure.height) / 100.0})"
 }
 
-pub view Climber(pose: Pose) {
+// A climber who `is_finishing` has their hands drawn last and side by side, so that both show.
+pub view Climber(pose: Pose, is_finishing: Bool) {
+  hand_radius = pose.figure.share(30)
+  hands = [Limb.left_hand, Limb.right_hand]
+
   <g class="climber" role="img" aria-label="The climber">
     <Leg pose={pose} limb={:left_foot}/>
     <Leg pose={pose} limb={:right_foot}/>
-    <Arm pose={pose} limb={:left_hand}/>
-    <Arm pose={pose} limb={:right_hand}/>
+    for limb in hands {
+      <Arm pose={pose} limb={limb}/>
+      if not is_finishing { <Hand at={pose.tips.get(limb)} radius={hand_radius}/> }
+    }
     <g class="body" transform={body_transform(pose)}>
       <path class="neck" d="M-22,-215H22V-150H-22Z"/>
       <path class="seat" d="M-78,85H78L90,160Q60,205 0,190Q-60,205 -90,160Z"/>
@@ -29,7 +36,14 @@ pub view Climber(pose: Pose) {
       <path class="helmet" d="M-72,-250A72,78 0 0 1 72,-250Q0,-228 -72,-250Z"/>
       <path class="vents" d="M-26,-296v24M0,-302v30M26,-296v24"/>
     </g>
+    for limb in hands if is_finishing {
+      <Hand at={skeleton.hand_beside_other(pose, limb, hand_radius)} radius={hand_radius}/>
+    }
   </g>
+}
+
+view Hand(at: Point, radius: Int) {
+  <circle class="hand" transform={frame.moved_to(at)} r={radius}/>
 }
 
 view Arm(pose: Pose, limb: Limb) {
@@ -46,7 +60,6 @@ view Arm(pose: Pose, limb: Limb) {
     d={frame.path_through([shoulder, shoulder.toward(elbow, 2, 5)])}
     stroke-width={pose.figure.share(64)}
   />
-  <circle class="hand" transform={frame.moved_to(hand)} r={pose.figure.share(30)}/>
 }
 
 view Leg(pose: Pose, limb: Limb) {

@@ -40,6 +40,13 @@ live is_thinking = playback.is_at_end
   and not gestures.is_drawing
   and not (studio.outcome == :topped and gestures.is_dragging)
 
+// The climber cheers only with both hands on the finish hold, as they're drawn.
+tested claim if @is_thinking and @last_words == "It goes!" {
+  studio.finish_hold is some(hold)
+    and playback.pose.tips.left_hand.is_within(50, hold.at)
+    and playback.pose.tips.right_hand.is_within(50, hold.at)
+}
+
 live half_width = 150 + 54 * @last_words.char_count()
 
 // The bubble keeps off the finish hold, or the part of the route that a stuck climber can't reach,

@@ -220,3 +220,25 @@ test "a hold can be dragged to where the label is, and from there, and the label
   expect hold_place(tab, 28).x > 3720
   expect_label_on(tab, 28)
 }
+
+test "both hands show on the finish hold, side by side, and nothing is drawn over them" {
+  set_time_limit(120s)
+  open_each_ending(tab => {
+    [left, right] = tab.bounding_boxes(css(".body ~ .hand")) else panic("there are two hands")
+    expect left.x + 0.8 * left.width < right.x and tab.count(css(".hand")) == 2
+    expect tab.count(css(".climber ~ * .thought")) == 0
+    expect not tab.bounding_boxes(css(".label rect, .handle"))
+      .any(it => it.overlaps(left) or it.overlaps(right))
+    hold = places_in(tab, ".finish .tape", "d")[0]
+    expect places_in(tab, ".hand:last-child", "transform")[0].is_within(51, hold)
+      and places_in(tab, ".body + .hand", "transform")[0].is_within(51, hold)
+  })
+}
+
+test "no move is added for a hand that's on the finish hold already" {
+  // Hold 27 has been dragged onto hold 28.
+  tab = open_tab("{route_a}00q2t65tb")
+  expect hold_place(tab, 27) == hold_place(tab, 28) and matches(tab).is_empty()
+  skip_to_end(tab)
+  expect thoughts(tab) == ["It goes!"] and tab.count(css(".body ~ .hand")) == 2
+}

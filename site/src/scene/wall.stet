@@ -29,10 +29,10 @@ pub view Wall() {
     <FinishLabel/>
     <Holds/>
     <MoveCue/>
-    <Climber pose={playback.pose}/>
+    <Thought/>
+    <Climber pose={playback.pose} is_finishing={playback.is_finishing}/>
     <SwingLabels/>
     <Handles/>
     <Selection/>
-    <Thought/>
   </svg>
 }
