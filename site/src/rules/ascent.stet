@@ -1,7 +1,7 @@
 // A climb with its finish. That's worked out last, so the setter, the solver, a kept climb and a
 // link never see a match.
 import ./climb { Climb, Hold, Move, Stance }
-import ./figure { Figure, Limb, Torso }
+import ./figure { Figure, Limb, Limbs, Torso }
 import ./guide
 import ./tether
 import ./track { Track }
@@ -14,6 +14,33 @@ const all_leans = List.filled_by(101, i => 20 * i - 1000)
 pub type Ascent { pub readonly climb: Climb, pub readonly finish_hold: Hold? }
 
 pub fn Ascent.of(route: Climb, track: Track) -> Ascent {
+  spec last = route.finish()
+  spec now = result.climb
+
+  // The finish adds no hold, changes no move, and adds one at most.
+  claim now.figure == route.figure and now.holds == route.holds and now.start == route.start
+  claim now.moves.starts_with(route.moves) and now.moves.size <= route.moves.size + 1
+
+  // There's a finish hold just when the climber is within ten stations of the line's end.
+  claim (result.finish_hold is not none) == (last.station + 10 >= track.top())
+  claim if result.finish_hold is some(hold) { is_highest(hold, last) }
+
+  // The added move is a plain step, in which a hand joins the other there and the feet stay.
+  claim if now.moves.get(route.moves.size) is some(added) {
+    result.finish_hold is some(hold)
+      and added.is_match
+      and added.style == :steady
+      and added.limb is :left_hand | :right_hand
+      and added.to.grips == Limbs { ..last.grips, left_hand: hold, right_hand: hold }
+  }
+
+  // If both hands can reach it as the climber stands, the climb goes, and the body doesn't move.
+  claim if result.finish_hold is some(hold)
+      and route.figure.reaches(last.torso, :left_hand, hold.at)
+      and route.figure.reaches(last.torso, :right_hand, hold.at) {
+    result.goes() and now.finish().torso == last.torso
+  }
+
   stance = route.finish()
   if not guide.is_at_top(stance, track) { return Ascent { climb: route, finish_hold: none } }
 
@@ -24,14 +51,33 @@ pub fn Ascent.of(route: Climb, track: Track) -> Ascent {
   if left.is_apart_from(right)
       and within_reach(route.figure, Stance { ..stance, grips: stance.grips.replacing(limb, hold) })
         is some(to) {
-    _ = matched.add(Move { from: stance, to, limb, style: :steady, is_match: true })
+    move = Move { from: stance, to, limb, style: :steady, is_match: true }
+    prove every other: Limb { route.holds.has(stance.grips.get(other)) }
+    prove every other: Limb { route.holds.has(to.grips.get(other)) }
+    prove move.shifts_one_limb()
+    _ = matched.add(move)
   }
 
   Ascent { climb: matched, finish_hold: hold }
 }
 
+// Whether a hand is on that hold, and neither is on one that's higher, or level with a lower
+// number.
+spec fn is_highest(hold: Hold, stance: Stance) -> Bool {
+  hands = [stance.grips.left_hand, stance.grips.right_hand]
+  hands.has(hold) and every other in hands {
+    other.at.y < hold.at.y or (other.at.y == hold.at.y and other.id >= hold.id)
+  }
+}
+
 // Whether the climb ends with both hands on the finish hold.
 pub fn Ascent.goes(self) -> Bool {
+  spec tips = @climb.finish().tips()
+  claim result
+    == (@finish_hold is some(goal)
+      and tips.left_hand.is_within(50, goal.at)
+      and tips.right_hand.is_within(50, goal.at))
+
   hold = @finish_hold else return false
   grips = @climb.finish().grips
   not grips.left_hand.is_apart_from(hold) and not grips.right_hand.is_apart_from(hold)
@@ -39,6 +85,9 @@ pub fn Ascent.goes(self) -> Bool {
 
 // The same grips, with the body where it reaches them all, if such a place is found.
 fn within_reach(figure: Figure, wanted: Stance) -> Stance? {
+  claim if result is some(found) { found.grips == wanted.grips }
+  claim if wanted.is_in_reach(figure) { result == wanted }
+
   if wanted.is_in_reach(figure) { return wanted }
   nearest_in_reach(figure, wanted, easy_leans) else nearest_in_reach(figure, wanted, all_leans)
 }
