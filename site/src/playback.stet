@@ -1,5 +1,5 @@
 // How far the climber has got. A position counts moves, so 2.5 is halfway through the third.
-import ./rules/climb { Climb, Move, Style }
+import ./rules/climb { Move, Style }
 import ./rules/figure { Pose }
 import ./rules/handles { Handle }
 import ./rules/motion
@@ -15,8 +15,7 @@ var goal = 0.0
 
 pub var speed = 1
 
-live climb: Climb? = studio.ascent?.climb
-pub live moves: List<Move> = @climb?.moves else []
+pub live moves: List<Move> = studio.ascent?.climb.moves else []
 live end = F64(@moves.size)
 pub live is_playing = @position < min(@goal, @end)
 pub live moves_done = min(@position.floor().to_int_clamped(0), @moves.size)
@@ -29,14 +28,14 @@ pub live current: Size? = Size.of(min(@position.ceil().to_int_clamped(0), @moves
 // Whether that's the last move of a climb that goes, or there are none.
 pub live is_finishing = studio.outcome == :topped and (@is_at_end or @current == @moves.size - 1)
 
-pub live pose: Pose = match @climb {
+pub live pose: Pose = match studio.ascent?.climb {
   none => skeleton.standing(studio.climber, waiting_place)
   some(route) if @moves_done >= route.moves.size => motion.pose_at_finish(route)
   some(route) => motion.pose_during(route, @moves_done, @position - F64(@moves_done))
 }
 
 // One on the body comes first, since it wins where they overlap. Neither keeps the match.
-pub live handles: List<Handle> = match @climb {
+pub live handles: List<Handle> = match studio.ascent?.climb {
   none => []
   some(route) => {
     done = route.moves.count(move => not move.is_match)
