@@ -55,9 +55,11 @@ other hand then joins it, in a last move that's tagged "match" and is never a sw
 - No move is added if both hands are on the finish hold already. A hand counts as on it within 5 cm,
   as when one hold has been dragged onto the other, since no move is that short.
 - The body stays as it is if the hand can reach. Otherwise it leans, and if that's not enough it
-  shifts off the line. The feet stay on their holds.
+  shifts off the line, seldom by more than 20 cm. The feet stay on their holds.
 - If no position is found from which both hands and both feet reach, there's no match, since no limb
-  may stretch. The hold is still labeled, and the page says that the climber can't match it.
+  may stretch. The hold is still labeled, and the page says that the climber can't match it. That
+  happened to none of 47,500 generated routes as they were set, and to about one in 150 whose holds
+  had been dragged and removed at random.
 
 ### Drawing on
 
@@ -132,12 +134,21 @@ tenths of the climber's height, or nine tenths if they go down, and are away fro
 that's shorter, or that curls back, may be climbed in steps. A swing may also go on past the end of
 a short flick, even over a slow part.
 
-In that table, "a route as it's set" leaves out any moves that were kept by drawing on, which
-needn't meet the rules for setting again. The rest of it holds for kept moves too, and across every
-join. For each new move, every kept hold counts as an earlier one.
+In that table, "a route as it's set" leaves out the match, and any moves that were kept by drawing
+on, which needn't meet the rules for setting again. The rest of it holds for those too, and across
+every join. For each new move, every kept hold counts as an earlier one.
 
 It's also proved that:
 
+- The finish adds no hold, changes no move, and adds one move at most. That's a match, which is
+  neither a swing nor delicate, and leaves both hands on the finish hold and the feet where they
+  were. There's a finish hold just when the climber is at the line's end, and it's the higher
+  hand's, or the lower number on a tie.
+- A climb counts as done just when it ends with both hands within 5 cm of its finish hold. It always
+  is done if both can reach that hold as the climber stands. Finding a position when they can't is
+  only tested, against a search of a grid, and can miss one that has under 5 mm to spare. That "It
+  goes!" waits for the drawn hands is tested after every event of every page test. It's only tested
+  that the other moves play as before, and that drawing on leaves the match out.
 - Drawing on keeps the start and every move up to the handle, with the same limb, the same mark, and
   the body and all four limbs in the same places. The holds that they use stay where they are, in
   their order, numbered with no gaps and ahead of the new ones, and no other hold stays. The result
@@ -153,8 +164,9 @@ It's also proved that:
   reading the link and showing the notice.
 - A climb starts with a hand or a foot on a hold that's in reach from the ground. It uses only the
   holds that it was given, and each move starts where the last one ended.
-- On a route as it's set, the body is on the line after every new move. That's the line once it has
-  been smoothed, joined to the ground and kept from the edges, all of which is only tested.
+- On a route as it's set, the body is on the line after every new move but the match. That's the
+  line once it has been smoothed, joined to the ground and kept from the edges, all of which is only
+  tested.
 
 The solver and a link only propose moves. A proved check keeps them in order, and stops only at one
 that breaks a rule. The setter tests each move before it makes it, and ends the route if none
@@ -167,13 +179,14 @@ The proofs are about calls that return, and so don't rule out a panic. That the 
 the right holds and height, that the picked hold is one of the saved route's, and that a link gives
 back the route that it was made from, is only tested, after every event of every page test. Links
 are also tested on generated routes. All that's drawn, listed or put in a link is only tested too.
-That includes finding room for the word "swing", which stays on its arrow if the wall has none.
+That includes finding room for the words "swing" and "finish", which stay by their arrow or hold if
+the wall has none.
 
 ## The code
 
 | In site/src | |
 |-|-|
-| `rules/` | Plain functions on whole millimeters. `figure`, `climb`, `setter`, `sketch` and `motion` have the main claims, and `reuse` has the rule on reuse in their terms. `setter` places the holds, and `solver` and `detour` climb changed ones. `onward` cuts a route at a handle, `kept` has the climb that stays, and `joining` says how a joined line is climbed. `link` reads and writes addresses. |
+| `rules/` | Plain functions on whole millimeters. `figure`, `climb`, `setter`, `sketch` and `motion` have the main claims, and `reuse` has the rule on reuse in their terms. `setter` places the holds, and `solver` and `detour` climb changed ones. `ascent` adds the finish, and `tether` finds where the body can match from. `onward` cuts a route at a handle, `kept` has the climb that stays, and `joining` says how a joined line is climbed. `link` reads and writes addresses. |
 | `studio`, `editor`, `playback`, `gestures`, `keyboard`, `address` | The page's state, and what changes it. |
 | `scene/` and `panels/` | The SVG and the HTML. |
 
