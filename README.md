@@ -58,8 +58,8 @@ other hand then joins it, in a last move that's tagged "match" and is never a sw
   shifts off the line, seldom by more than 20 cm. The feet stay on their holds.
 - If no position is found from which both hands and both feet reach, there's no match, since no limb
   may stretch. The hold is still labeled, and the page says that the climber can't match it. That
-  happened to none of 47,500 generated routes as they were set, and to about one in 150 whose holds
-  had been dragged and removed at random.
+  happened to none of about a million generated new routes, and to about one in 150 whose holds had
+  been dragged and removed at random.
 
 ### Drawing on
 
