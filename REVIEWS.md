@@ -8,20 +8,22 @@ Chromium, with emulated mouse and touch. No real phone was tried.
 
 ### What was tried
 
-- In the page: drawing, drawing on, drags, removals, heights, keys, Undo and reloads, by hand and in
-  350 random steps. Ten window sizes, 17 odd or broken links, links from the first page that landed,
-  and lines of up to 30 m at the extreme heights.
+- In the page: drawing, drawing on, drags, removals, heights, keys, Undo and reloads, in chosen and
+  in 350 random steps. Eleven window sizes, 17 odd or broken links, links from the first page that
+  landed, and lines of up to 30 m at the extreme heights.
+- SPEC.md's three rules, read off the drawn climber on 24 new, changed and joined routes. That was
+  10,751 frames and 560 new holds, and none broke a rule.
 - On the rules: 1,500 seeds of curves, tangles and joins, and over 40,000 single removals and
   nudges.
 
 Nothing panicked, every reload gave its route back, and each new or joined route ended with both
-hands on one hold. Stretched limbs and reuse were left to the project's own tests, which pass.
+hands on one hold.
 
 ### Bugs, worst first
 
 1. **On a small phone, or one held sideways, the hint hides the finish.**
    - Input: open the page with no link in a window of 360 × 640, 375 × 553 or 844 × 390, and go to
-     the last move. Route A does it too at the last two sizes.
+     the last move. Route A's label is hidden too at the last two sizes.
    - Right: the label "finish", both hands on their hold and "It goes!" can be seen, as TICKET.md
      asks.
    - Seen: the hint covers all three, and two to four holds. At 844 × 390 it also covers the ⊕
