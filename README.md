@@ -112,6 +112,10 @@ the routes of 182 lines in each edition to catch that, and another pins about 12
 
 ## The rules, and how far they're proved
 
+Below, "a route as it's set" is one with no drags or removals, climbed at the height that it was set
+for. What's said of it leaves out the match, and any moves that were kept by drawing on. The rest of
+the table holds for every move, and across every join.
+
 | Rule | Proved | Only tested |
 |-|-|-|
 | Outside marked swings, exactly three limbs stay on holds while the fourth moves. | Every move that isn't a swing takes one limb to a hold that's more than 5 cm away. That limb starts on its old hold and ends on its new one, and the other three are right on theirs at every instant. | That the fourth is off both holds on the way and doesn't jump, and that a swing is marked on the wall and in the list. |
@@ -134,53 +138,57 @@ tenths of the climber's height, or nine tenths if they go down, and are away fro
 that's shorter, or that curls back, may be climbed in steps. A swing may also go on past the end of
 a short flick, even over a slow part.
 
-In that table, "a route as it's set" leaves out the match, and any moves that were kept by drawing
-on, which needn't meet the rules for setting again. The rest of it holds for those too, and across
-every join. For each new move, every kept hold counts as an earlier one.
-
 It's also proved that:
 
-- The finish adds no hold, changes no move, and adds one move at most. That's a match, which is
-  neither a swing nor delicate, and leaves both hands on the finish hold and the feet where they
-  were. There's a finish hold just when the climber is at the line's end, and it's the higher
-  hand's, or the lower number on a tie.
-- A climb counts as done just when it ends with both hands within 5 cm of its finish hold. It always
-  is done if both can reach that hold as the climber stands. Finding a position when they can't is
-  only tested, against a search of a grid, and can miss one that has under 5 mm to spare. That "It
-  goes!" waits for the drawn hands is tested after every event of every page test. It's only tested
-  that the other moves play as before, and that drawing on leaves the match out.
-- Drawing on keeps the start and every move up to the handle, with the same limb, the same mark, and
-  the body and all four limbs in the same places. The holds that they use stay where they are, in
-  their order, numbered with no gaps and ahead of the new ones, and no other hold stays. The result
-  has no drags or removals, and is for the same climber. Finding the handle that was pressed,
-  cutting the line, sharing the chalk, refusing a stroke and playing a kept move as before are only
-  tested.
+- A climb starts with a hand or a foot on a hold that's in reach from the ground. It uses only the
+  holds that it was given, and each move starts where the last one ended.
+- On a route as it's set, the body is on the line after every move. That's the line once it has been
+  smoothed, joined to the ground and kept from the edges, all of which is only tested.
 - After changes, a dragged hold is where it was dropped, a removed one is gone, the rest are where
   they were set, and none is added. Changing one hold changes no other, and a change isn't carried
   over to another hold when the height changes.
-- Once a link with no version has been read, it keeps its drags and removals just when both editions
-  of the setter give it the same holds, and is marked as having lost them otherwise. It keeps its
-  line and heights. That the first edition sets holds as the old page did is only tested, and so are
-  reading the link and showing the notice.
-- A climb starts with a hand or a foot on a hold that's in reach from the ground. It uses only the
-  holds that it was given, and each move starts where the last one ended.
-- On a route as it's set, the body is on the line after every new move but the match. That's the
-  line once it has been smoothed, joined to the ground and kept from the edges, all of which is only
-  tested.
+- There's a finish hold just when the climber is counted as being within 30 cm of the line's end.
+  It's the higher hand's, or the lower number on a tie.
+- The finish adds no hold, changes no move, and adds one move at most. That's a match, which is
+  neither a swing nor delicate, and leaves both hands on the finish hold and the feet where they
+  were.
+- A climb counts as done just when it ends with both hands within 5 cm of its finish hold. It always
+  is done if both can reach that hold as the climber stands. Finding a position when they can't is
+  only tested, and can miss one that has under 5 mm to spare.
+- Drawing on keeps the start and every move up to the handle, with the same limb, the same mark, and
+  the body and all four limbs in the same places. The holds that they use stay where they are, in
+  their order, numbered with no gaps and ahead of the new ones, and no other hold stays. Each of
+  them counts for reuse. The result has no drags or removals, and is for the same climber.
+- A link with no version keeps its line and heights. It keeps its drags and removals just when the
+  holds are set the same with finishing swings and without, and is marked as having lost them
+  otherwise. That doesn't protect a link from the very first page, which set some lines in a third
+  way. Its changes can land on other holds with no notice.
 
-The solver and a link only propose moves. A proved check keeps them in order, and stops only at one
-that breaks a rule. The setter tests each move before it makes it, and ends the route if none
-passes. So a climb that stopped short would satisfy every claim. It's only tested, on generated
-lines and heights, that a new route reaches the end of its line with its holds near it, that a
-stroke which draws on is climbed to its end, and that the check refuses none of the solver's moves.
-The solver's search is limited, so "stuck" means that it found no way, and not that there is none.
+**It isn't proved that the whole line is climbed.** Every move is checked against the rules above,
+but a climb that stopped short or skipped a part would keep them all. It's only tested, on generated
+lines and heights, that a new route reaches the end of its line with its holds near it, and that a
+stroke which draws on is climbed to its end.
 
-The proofs are about calls that return, and so don't rule out a panic. That the page hands the rules
-the right holds and height, that the picked hold is one of the saved route's, and that a link gives
-back the route that it was made from, is only tested, after every event of every page test. Links
-are also tested on generated routes. All that's drawn, listed or put in a link is only tested too.
-That includes finding room for the words "swing" and "finish", which stay by their arrow or hold if
-the wall has none.
+Once holds are changed, or kept for another height, nothing proves how far along the line the
+climber really is. They can finish well to one side of its end, or skip a part that doubles back,
+and still say "It goes!". REVIEWS.md has examples. The search for a way is limited, so "stuck" means
+that none was found, and not that there is none. It's only tested that every move it finds passes
+the check.
+
+These are only tested too:
+
+- After every event of every page test: that the rules are given the right holds and height, that
+  the picked hold is one of the saved route's, that a link gives back the route that it was made
+  from, and that "It goes!" waits for both hands.
+- Reading and writing links, the notice of lost changes, and that a route without finishing swings
+  is set as it was just before they came.
+- In drawing on: finding the handle that was pressed, cutting the line, sharing the chalk, refusing
+  a stroke and leaving the match out.
+- That the other moves play as before, once a match is added or a line is drawn on.
+- All that's drawn or listed. That includes finding room for the words "swing" and "finish", which
+  stay by their arrow or hold if the wall has none.
+
+The proofs are about calls that return, and so don't rule out a panic.
 
 ## The code
 
