@@ -70,3 +70,67 @@ hands on one hold.
 - **Is over 2 s for each pointer move bearable on the longest routes?** That's a drag of hold 100 on
   `#v2-05u-03c-0rs05k00a5eg0go00a0rs1mc00a5eg2s000a0rs3xo00a3uw5sc00a-`, which was set for 120 cm
   and is climbed at 210. The slowest single change of height took 4 s.
+
+## 2027-01-09, a second look, of commit e6a50ab
+
+The code is the same as above, so those five bugs stand and aren't repeated. Each bug here was seen
+in the released page in Chromium, with emulated mouse and touch and a pointer event every 16 ms. No
+real phone was tried. Route B is `#v2-04q--33405k019334334019-`, which ends at (4, 4).
+
+### What was tried
+
+- Timing and fingers: rests before flicks, strokes of up to 28 m sent at their real pace, quick
+  taps, shaky taps, a pinch, and presses off a handle's center.
+- The rest of the page: the keys as the focus moves, double clicks on a hold's buttons, Back and
+  Forward, 200 steps of Undo, 25 joins and a reload, and the list's scrolling at five window sizes.
+- On the rules: 3,794 lines between edges and corners, and 2,094 joins set afresh at three heights,
+  all of which went. Each join's link gave it back. The body never jumped in a step, after any of
+  8,195 single removals. Over 11,000 climbs on holds kept for another height didn't panic, nor did
+  25,000 with one or two holds removed.
+- `stet test --js`, which runs the rules' tests as JavaScript, passed.
+
+### Bugs, worst first
+
+1. **A rest before a flick turns the start of the flick into delicate moves.**
+   - Input: on B, press the handle, rest for half a second, and flick to (4, 5.9) at 40 m/s. That's
+     1,900 pixels a second on a phone that's 390 wide.
+   - Right: one swing of 209 cm and the match, as with no rest. README.md says that resting on the
+     handle before a flick doesn't slow the flick.
+   - Seen: seven steps, five of them delicate, and then a swing of 121 cm. At 30 m/s it's right.
+   - A rest in mid-stroke does it at 17 m/s too. Draw from (6, 0.2) to (6, 3) at 4.5 m/s, rest,
+     flick 80 cm up, and go on at 4.5 m/s to (6, 6.5). There are two delicate moves and no swing,
+     where with no rest there's a swing and nothing delicate. A flick that gathered speed smoothly
+     lost less, at most 26 cm.
+2. **Tapping one hold and then its neighbor removes the neighbor.**
+   - Input: on a touch screen of 390 × 844, open A. Tap hold 26, and a quarter of a second later tap
+     hold 28, as when the first tap picked the wrong one.
+   - Right: hold 28 is picked, and nothing changes. Neither hold was tapped twice.
+   - Seen: "Hold 28, removed", so the finish hold is gone, and the address gains `00r7pr000`. Undo
+     brings it back. Holds 12 and 16 do the same, as do 3 and 5. Those pairs are 17 to 20 pixels
+     apart, and one that was 24 apart was safe. Unlike bug 2 above, it happens with the phone
+     upright, and far from the Remove button.
+3. **A stroke in the middle of the wall is refused as "too near the edge".**
+   - Input: on that touch screen, open B. Press at (4, 4.4), which is 19 pixels above the handle and
+     counts as on it, and draw down to (4, 3.7) at 4.5 m/s.
+   - Right: the climb goes on to (4, 3.7). The pen drew 70 cm, and ends 30 cm from the handle and
+     over 3 m from every edge, so neither of README.md's limits applies.
+   - Seen: no change, and "That line is too near the edge for the climber to get anywhere." A stroke
+     from (4, 4.35) got that too.
+4. **A slip on bare rock sends the climber back to the start, and stops the climb.**
+   - Input: on that touch screen, let A play, and tap bare rock with a finger that slides 4 pixels.
+     Or with a mouse, pause A after move 14, and draw 30 cm on bare rock, or cancel a longer stroke
+     there with Escape.
+   - Right: the climber goes back to where they were. README.md says so of a stroke that's refused
+     or interrupted, though it says it under "Drawing on".
+   - Seen: the route is unchanged, but the climber is paused at "0 / 33".
+
+### For the owner to decide
+
+- **Should a pinch replace the route?** On a phone, spreading two fingers on bare rock doesn't zoom.
+  The first finger draws a new line, and only Undo brings the old route back.
+- **Should picking a hold take the arrow keys from Height?** Open A with `0087pr000` added, put the
+  focus on Height, and press N and then Up. Hold 1 is picked but doesn't move. The height becomes
+  171 and the removal is dropped, with the usual notice. A test has sliders keep their arrows.
+- **Should a first stroke that gives nothing to climb be refused?** One from (6.5, 0.1) to
+  (6.5, 0.9) replaces the route with four holds, a match and "It goes!". From a handle, a stroke
+  with under 20 cm to climb is refused.
