@@ -36,7 +36,8 @@ test "the page draws the very holds and moves that the rules give" {
   for seed in 1..=4 {
     climber = Figure { height: 110 + 20 * seed }
     way = Track.of(doodle(seed), climber) else panic("too short")
-    route = Ascent.of(setter.set_route(way, climber), way).climb
+    as_set = setter.set_route(way, climber)
+    route = Ascent.of(as_set, way, as_set).climb
     tab = open_tab("/#{link.write(Sketch { marks: doodle(seed), height: climber.height })}")
     expect hold_places(tab) == route.holds.map(hold => hold.at)
     expect tab.texts(css(".what"))

@@ -70,7 +70,7 @@ pub live outcome: Outcome = match (@way, @ascent) {
   else => if @finish_hold is none { :stuck } else { :unmatched }
 }
 
-fn with_finish(climb: Climb?) -> Ascent? { Ascent.of(try climb, try @way) }
+fn with_finish(climb: Climb?) -> Ascent? { Ascent.of(try climb, try @way, try @as_set) }
 
 fn solved() -> Climb? { solver.solve(try @as_set, try @way, @climber, @holds) }
 

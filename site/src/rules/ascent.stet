@@ -1,6 +1,7 @@
 // A climb with its finish. That's worked out last, so the setter, the solver, a kept climb and a
 // link never see a match.
 import ./climb { Climb, Hold, Move, Stance }
+import ./course
 import ./figure { Figure, Limb, Limbs, Torso }
 import ./guide
 import ./tether
@@ -13,13 +14,19 @@ const all_leans = List.filled_by(101, i => 20 * i - 1000)
 // A climber who's stuck has no finish hold.
 pub type Ascent { pub readonly climb: Climb, pub readonly finish_hold: Hold? }
 
-pub fn Ascent.of(route: Climb, track: Track) -> Ascent {
+// `route` is either the climb `as_set`, or one that was found after a change.
+pub fn Ascent.of(route: Climb, track: Track, as_set: Climb) -> Ascent {
   spec last = route.finish()
   spec now = result.climb
 
   // The finish adds no hold, changes no move, and adds one at most.
   claim now.figure == route.figure and now.holds == route.holds and now.start == route.start
   claim now.moves.starts_with(route.moves) and now.moves.size <= route.moves.size + 1
+
+  // A changed climb has a finish only if the climber has followed the whole line.
+  claim if result.finish_hold is not none and route != as_set {
+    course.follows(route, track, as_set.moves)
+  }
 
   // There's a finish hold just when the climber is within ten stations of the line's end.
   claim (result.finish_hold is not none) == (last.station + 10 >= track.top())

@@ -1,3 +1,4 @@
+import random
 import ./daydream
 import ./figure { Height }
 import ./link
@@ -5,7 +6,8 @@ import ./motion
 import ./onward { Worked }
 import ./point { Point }
 import ./sketch { Sketch }
-import ./strokes { doodle }
+import ./strokes { doodle, stroke }
+import ./line
 
 // It ends with the left hand on hold 28, at (3642, 7535), and the right on 27.
 fn route_a_with_27_at(x: Int, y: Int) -> Worked {
@@ -14,7 +16,7 @@ fn route_a_with_27_at(x: Int, y: Int) -> Worked {
   onward.worked_out(drawing.with_tweak(26, :moved(Point { x, y }))) else panic("there's a start")
 }
 
-fn ascent_of(worked: Worked) -> Ascent { Ascent.of(worked.route, worked.way) }
+fn ascent_of(worked: Worked) -> Ascent { Ascent.of(worked.route, worked.way, worked.as_set) }
 
 test "the higher hold is the finish, and the lower number wins a tie" {
   for (y, id, limb) in [
@@ -122,4 +124,66 @@ test "a swing near the end plays as it did, though the match then shifts the bod
 
 test "the body doesn't jump as it turns at full stretch" {
   for seed in [297, 307, 1011] { expect_good_finishes(seed) }
+}
+
+// Watches the climb frame by frame, and returns the first station that the body doesn't pass in its
+// turn. A swing over a flick is let off the stations between its ends.
+pub fn first_missed(worked: Worked) -> Size? {
+  (way, route) = (worked.way, worked.route)
+  var frames = [(route.start.torso.center, 0, 0)].list()
+  for index, move in route.moves {
+    (from, to) = (Int(move.from.station), Int(move.to.station))
+    is_flicks =
+      move.style == :swing and (to + 1).any_below(it => it > from and way.speed(it) >= 120)
+    for frame in 1..=20 {
+      body = motion.pose_during(route, index, F64(frame) / 20.0).torso.center
+      frames.push((body, from, if is_flicks { to } else { from }))
+    }
+  }
+
+  var now = 0
+  for station in 0..=way.top() {
+    now += frames[now..].find_where(
+      ((body, from, to)) => body.is_within(3 * route.figure.height, way.place(station))
+        or from < station < to
+    ) else return station
+  }
+
+  none
+}
+
+// A line with sharp turns, some of them right back on itself, that has lost or moved a few holds.
+pub fn changed_zigzag(seed: Int) -> Worked? {
+  var rng = random.new(seed)
+  var marks = stroke([(rng.below(8000), 200, 45), (rng.below(8000), rng.between(2000, 5000), 45)])
+  for _ in 0..=rng.below(3) {
+    (last, earlier) = (marks[marks.size - 1].at, marks[marks.size - 2].at)
+    back = earlier.minus(last).with_length(if rng.chance(0.6) { rng.below(2500) } else { 0 })
+    aside = Point { x: rng.between(-100, 100), y: rng.between(-100, 100) }.scaled(rng.below(20), 1)
+    at = line.onto_wall(last.plus(back).plus(aside))
+    marks += stroke([(at.x, at.y, [10, 45, 45, 170][rng.below(4)])])
+  }
+
+  as_set = try onward.worked_out(Sketch { marks, height: 120 + rng.below(91) })
+  onward.meddled(as_set, edit rng)
+}
+
+// Drawing on keeps the line up to the climber, so even one who's stuck mustn't have skipped any.
+fn expect_no_skipping(worked: Worked) {
+  if worked.route == worked.as_set { return }
+  (missed, last) = (first_missed(worked), worked.route.finish())
+  expect missed is none or (missed else 0) >= last.station
+  if ascent_of(worked).finish_hold is none { return }
+  line_end = worked.way.place(worked.way.top())
+  expect missed is none and last.torso.center.is_within(3 * worked.route.figure.height, line_end)
+}
+
+test "a changed climb skips none of its line, and has a finish only at the end of it" (seed: u32) {
+  set_time_limit(120s)
+  if changed_zigzag(seed) is some(worked) { expect_no_skipping(worked) }
+}
+
+test "nor does one that's changed after it was drawn on" (seed: u32) {
+  set_time_limit(120s)
+  for join in onward.joins(seed) { expect_no_skipping(join.before) }
 }

@@ -30,7 +30,7 @@ pub fn Worked.stump(self, done: Size) -> Stump { Stump.of(@drawing, @way, @route
 fn any_height(edit rng: random.Rng) -> Height { 120 + rng.below(91) }
 
 // Drags and removes some holds, and may put another climber on them.
-fn meddled(before: Worked, edit rng: random.Rng) -> Worked {
+pub fn meddled(before: Worked, edit rng: random.Rng) -> Worked {
   var drawing = copy before.drawing
   for _ in 0..rng.below(12) {
     hold = before.as_set.holds[rng.below(before.as_set.holds.size)]

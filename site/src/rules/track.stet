@@ -123,6 +123,15 @@ pub fn Track.flick_end(self, station: Size) -> Size {
   end
 }
 
+// Whether any of the line from one station on to the other is a flick.
+pub fn Track.has_flick(self, from: Size, to: Size) -> Bool {
+  for station in from + 1..=to {
+    if @style(station) == :swing { return true }
+  }
+
+  false
+}
+
 // A move of one limb, which is never a swing, however fast the line was drawn. It's delicate if
 // it's close, and the line is slow where it ends.
 pub fn Track.step(self, figure: Figure, from: Stance, to: Stance, limb: Limb) -> Move {
