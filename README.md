@@ -42,6 +42,19 @@ climbed in steps. The body stops at the line's end, and settles there without sw
 limits on swings and the rule on reuse come first, so a flick that hooks back within about a third
 of the height may still get none. That happened to 2 of 545,000 generated endings.
 
+### Following the line
+
+After drags, removals or another height, a climb has a finish only if the body passes within three
+tenths of the climber's height of every part of the line as it's climbed, in order, and stops that
+near its end. If no such way is found, the climber is stuck, and stops before skipping any of it.
+
+- The line as it's climbed starts at the ground. So a climber who can only get on well above its
+  foot may be stuck there. So may one whose kept moves miss some of a joined line, once a hold is
+  changed.
+- Only a flick's swing may cut a corner by more. That's a swing over a flick, and it's let off just
+  the part of the line between its ends that the route as it's set swings over too.
+- In a step, the body counts where it starts and where it ends. In a swing, it counts all the way.
+
 ### The finish
 
 Once the climber has got to the end of the line, the higher of their hands' two holds is the finish
@@ -94,7 +107,8 @@ any route, the last 30 cm needn't be climbed.
 
 ### Links
 
-A link gives back the very route that it was copied from. It names holds by their numbers, so every
+A link gives back the very route that it was copied from. A changed climb is found again as it opens,
+so an older link may give other moves on the same holds. It names holds by their numbers, so every
 link that the page writes has a version. That's `v2` for a line of one stroke, and `v3` for one that
 has been drawn on. A link never puts a drag or a removal on any hold but the one that it was made
 on. The finish isn't in a link. It's worked out from the climb, so older links get one too.
@@ -147,8 +161,9 @@ It's also proved that:
 - After changes, a dragged hold is where it was dropped, a removed one is gone, the rest are where
   they were set, and none is added. Changing one hold changes no other, and a change isn't carried
   over to another hold when the height changes.
-- There's a finish hold just when the climber is counted as being within 30 cm of the line's end.
-  It's the higher hand's, or the lower number on a tie.
+- A changed climb has a finish hold only if the body, where it's drawn, has followed the whole line
+  as "Following the line" says. That aside, there's one just when the climber is counted as being
+  within 30 cm of the line's end. It's the higher hand's, or the lower number on a tie.
 - The finish adds no hold, changes no move, and adds one move at most. That's a match, which is
   neither a swing nor delicate, and leaves both hands on the finish hold and the feet where they
   were.
@@ -164,16 +179,15 @@ It's also proved that:
   otherwise. That doesn't protect a link from the very first page, which set some lines in a third
   way. Its changes can land on other holds with no notice.
 
-**It isn't proved that the whole line is climbed.** Every move is checked against the rules above,
+**It isn't proved that a route as it's set is climbed to its end.** Every move is checked against the rules above,
 but a climb that stopped short or skipped a part would keep them all. It's only tested, on generated
 lines and heights, that a new route reaches the end of its line with its holds near it, and that a
 stroke which draws on is climbed to its end.
 
-Once holds are changed, or kept for another height, nothing proves how far along the line the
-climber really is. They can finish well to one side of its end, or skip a part that doubles back,
-and still say "It goes!". REVIEWS.md has examples. The search for a way is limited, so "stuck" means
-that none was found, and not that there is none. It's only tested that every move it finds passes
-the check.
+Once holds are changed, or kept for another height, the search for a way is limited. So "stuck"
+means that none was found, and not that there is none. It's only tested that the search usually
+finds one, that every move it finds passes the check, and that a climber who's stuck has skipped
+nothing so far.
 
 These are only tested too:
 
@@ -194,7 +208,7 @@ The proofs are about calls that return, and so don't rule out a panic.
 
 | In site/src | |
 |-|-|
-| `rules/` | Plain functions on whole millimeters. `figure`, `climb`, `setter`, `sketch` and `motion` have the main claims, and `reuse` has the rule on reuse in their terms. `setter` places the holds, and `solver` and `detour` climb changed ones. `ascent` adds the finish, and `tether` finds where the body can match from. `onward` cuts a route at a handle, `kept` has the climb that stays, and `joining` says how a joined line is climbed. `link` reads and writes addresses. |
+| `rules/` | Plain functions on whole millimeters. `figure`, `climb`, `setter`, `sketch` and `motion` have the main claims, and `reuse` has the rule on reuse in their terms. `setter` places the holds, and `solver` and `detour` climb changed ones. `course` says whether such a climb follows its line. `ascent` adds the finish, and `tether` finds where the body can match from. `onward` cuts a route at a handle, `kept` has the climb that stays, and `joining` says how a joined line is climbed. `link` reads and writes addresses. |
 | `studio`, `editor`, `playback`, `gestures`, `keyboard`, `address` | The page's state, and what changes it. |
 | `scene/` and `panels/` | The SVG and the HTML. |
 

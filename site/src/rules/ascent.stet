@@ -28,8 +28,11 @@ pub fn Ascent.of(route: Climb, track: Track, as_set: Climb) -> Ascent {
     course.follows(route, track, as_set.moves)
   }
 
-  // There's a finish hold just when the climber is within ten stations of the line's end.
-  claim (result.finish_hold is not none) == (last.station + 10 >= track.top())
+  // That aside, there's one just when the climber is within ten stations of the line's end.
+  claim if route == as_set or course.follows(route, track, as_set.moves) {
+    (result.finish_hold is not none) == (last.station + 10 >= track.top())
+  }
+
   claim if result.finish_hold is some(hold) { is_highest(hold, last) }
 
   // The added move is a plain step, in which a hand joins the other there and the feet stay.
@@ -49,7 +52,9 @@ pub fn Ascent.of(route: Climb, track: Track, as_set: Climb) -> Ascent {
   }
 
   stance = route.finish()
-  if not guide.is_at_top(stance, track) { return Ascent { climb: route, finish_hold: none } }
+  has_climbed_it = guide.is_at_top(stance, track)
+    and (route == as_set or course.is_followed(route, track, as_set.moves))
+  if not has_climbed_it { return Ascent { climb: route, finish_hold: none } }
 
   (left, right) = (stance.grips.left_hand, stance.grips.right_hand)
   is_left_higher = left.at.y > right.at.y or (left.at.y == right.at.y and left.id < right.id)

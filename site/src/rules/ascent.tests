@@ -128,7 +128,7 @@ test "the body doesn't jump as it turns at full stretch" {
 
 // Watches the climb frame by frame, and returns the first station that the body doesn't pass in its
 // turn. A swing over a flick is let off the stations between its ends.
-pub fn first_missed(worked: Worked) -> Size? {
+fn first_missed(worked: Worked) -> Size? {
   (way, route) = (worked.way, worked.route)
   var frames = [(route.start.torso.center, 0, 0)].list()
   for index, move in route.moves {
@@ -153,7 +153,7 @@ pub fn first_missed(worked: Worked) -> Size? {
 }
 
 // A line with sharp turns, some of them right back on itself, that has lost or moved a few holds.
-pub fn changed_zigzag(seed: Int) -> Worked? {
+fn changed_zigzag(seed: Int) -> Worked? {
   var rng = random.new(seed)
   var marks = stroke([(rng.below(8000), 200, 45), (rng.below(8000), rng.between(2000, 5000), 45)])
   for _ in 0..=rng.below(3) {
@@ -186,4 +186,26 @@ test "a changed climb skips none of its line, and has a finish only at the end o
 test "nor does one that's changed after it was drawn on" (seed: u32) {
   set_time_limit(120s)
   for join in onward.joins(seed) { expect_no_skipping(join.before) }
+}
+
+test "nor do those that once did" {
+  for seed in [12, 34, 100, 140, 156] {
+    expect_no_skipping(changed_zigzag(seed) else panic("there's a start"))
+  }
+
+  for join in onward.joins(1_227_124_950) { expect_no_skipping(join.before) }
+}
+
+test "over nine in ten of those changed zigzags still go" {
+  climbs = List.filled_by(100, seed => changed_zigzag(seed)).filter_map(it => it)
+  expect climbs.count(it => ascent_of(it).goes()) > 90
+}
+
+test "any one of a route's holds can go, from the lowest to the finish" {
+  drawing = route_a_with_27_at(0, 0).drawing.untweaked()
+  for id in 0..28 {
+    worked = onward.worked_out(drawing.with_tweak(id, :removed)) else panic("there's a start")
+    expect ascent_of(worked).goes()
+    expect_no_skipping(worked)
+  }
 }

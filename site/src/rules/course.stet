@@ -42,13 +42,17 @@ fn body_at(route: Climb, frame: Size) -> Point {
   motion.pose_during(route, frame / frames, F64(frame % frames) / F64(frames)).torso.center
 }
 
+fn passes(route: Climb, track: Track, as_set: [Move], station: Size, frame: Size) -> Bool {
+  is_near(track, route.figure, body_at(route, frame), station)
+    or (route.moves.get(frame / frames) is some(move) and may_cut(track, as_set, move, station))
+}
+
 // Whether `times` has a frame for each of the line's first stations, in order, at which the body
 // passes it.
 spec fn passes_at(route: Climb, track: Track, as_set: [Move], times: [Size]) -> Bool {
   (every station in 1..times.size { times[station - 1] <= times[station] })
     and every station, frame in times {
-      is_near(track, route.figure, body_at(route, frame), station)
-        or (route.moves.get(frame / frames) is some(move) and may_cut(track, as_set, move, station))
+      frame <= frames * route.moves.size and passes(route, track, as_set, station, frame)
     }
 }
 
@@ -57,4 +61,34 @@ pub spec fn follows(route: Climb, track: Track, as_set: [Move]) -> Bool {
   is_near(track, route.figure, route.finish().torso.center, track.top()) and any times: List<Size> {
     times.size == track.top() + 1 and passes_at(route, track, as_set, times)
   }
+}
+
+pub fn is_followed(route: Climb, track: Track, as_set: [Move]) -> Bool {
+  claim result == follows(route, track, as_set)
+
+  var times = List<Size>(), frame: Size = 0
+  for station in 0..=track.top() {
+    invariant times.size == station and passes_at(route, track, as_set, times)
+    invariant frame == (times.last() else 0)
+    invariant every other: List<Size> {
+      if other.size > station and passes_at(route, track, as_set, other) { frame <= other[station] }
+    }
+
+    while not passes(route, track, as_set, station, frame) {
+      invariant (times.last() else 0) <= frame <= frames * route.moves.size
+      invariant every other: List<Size> {
+        if other.size > station and passes_at(route, track, as_set, other) {
+          frame <= other[station]
+        }
+      }
+
+      if frame >= frames * route.moves.size { return false }
+      frame += 1
+    }
+
+    times.push(frame)
+  }
+
+  prove times.size == track.top() + 1 and passes_at(route, track, as_set, times)
+  is_near(track, route.figure, route.finish().torso.center, track.top())
 }

@@ -2,7 +2,7 @@
 // whose costs favor the moves that the route already had.
 import ./climb { Hold, Move, Stance, Style }
 import ./figure { Limb, Limbs, each_limb }
-import ./guide { Guide }
+import ./guide { Guide, Headway }
 import ./posture
 
 // The search gives up after trying this many stances, so that dragging a hold stays smooth.
@@ -32,7 +32,7 @@ pub type Ending = rejoined(Size) | topped | further | stuck
 pub data Detour { source: Size, moves: List<Move>, ending: Ending }
 
 // `pointer` is the index of the guide's move that would come next.
-data Node { stance: Stance, cost: Int, pointer: Size, origin: Origin }
+data Node { at: Headway, cost: Int, pointer: Size, origin: Origin }
 type Origin = source(Size) | after(parent: Size, limb: Limb, style: Style)
 
 // An ending that the search could settle for, and the node that it's at.
@@ -53,8 +53,8 @@ type Search {
 
 // Finds a way on from one of `sources`, of which the last is the best to start from. It may rejoin
 // the guide at its stance `first_goal`, or at any later one.
-pub fn find(route: Guide, sources: [Stance], first_goal: Size) -> Detour {
-  base = sources[sources.size - 1].station
+pub fn find(route: Guide, sources: [Headway], first_goal: Size) -> Detour {
+  base = sources[sources.size - 1].stance.station
   var search = Search {
     guide: route,
     base,
@@ -62,10 +62,10 @@ pub fn find(route: Guide, sources: [Stance], first_goal: Size) -> Detour {
     landings: landings_ahead(route, base),
   }
 
-  for i, stance in sources {
+  for i, at in sources {
     given_up = sources.size - 1 - i
     search.add(Node {
-      stance,
+      at,
       cost: given_up * Cost.familiar_move.points,
       pointer: max(first_goal - 1 - given_up, 0),
       origin: :source(i),
@@ -80,7 +80,7 @@ pub fn find(route: Guide, sources: [Stance], first_goal: Size) -> Detour {
 
   if search.best is some(offer) { return search.detour_to(offer.index, offer.ending) }
   high_point = search.high_point()
-  has_gained = search.nodes[high_point].stance.station >= base + least_gain
+  has_gained = search.nodes[high_point].at.stance.station >= base + least_gain
   search.detour_to(high_point, if has_gained { :further } else { :stuck })
 }
 
@@ -103,10 +103,10 @@ fn landings_ahead(route: Guide, base: Size) -> List<Stance> {
 fn Search.expand(edit self, index: Size) {
   node = @nodes[index]
   for limb in Limb.all {
-    joint = @guide.figure.joint(node.stance.torso, limb)
+    joint = @guide.figure.joint(node.at.stance.torso, limb)
     range = @guide.figure.length(limb) + @guide.figure.share(200)
     for hold in @guide.holds {
-      if hold.at.is_within(range, joint) and hold.is_apart_from(node.stance.grips.get(limb)) {
+      if hold.at.is_within(range, joint) and hold.is_apart_from(node.at.stance.grips.get(limb)) {
         @try_step(index, limb, hold)
       }
     }
@@ -117,21 +117,25 @@ fn Search.expand(edit self, index: Size) {
 
 fn Search.try_step(edit self, parent: Size, limb: Limb, hold: Hold) {
   node = @nodes[parent]
-  grips = node.stance.grips.replacing(limb, hold)
+  grips = node.at.stance.grips.replacing(limb, hold)
   upcoming =
     @guide.moves[min(node.pointer, @guide.moves.size)..min(node.pointer + 12, @guide.moves.size)]
   skipped = upcoming.find_where(move => move.limb == limb and move.target().id == hold.id)
   cost = node.cost + step_cost(skipped, grips)
   if not @is_cheaper(grips, cost) { return }
 
-  stance = posture.fit(@guide.figure, @guide.track, grips, node.stance.station) else {
+  stance = posture.fit(@guide.figure, @guide.track, grips, node.at.stance.station) else {
     @cheapest[key_of(grips)] = 0  // These grips don't fit, so they're never tried again.
     return
   }
 
-  style = @guide.track.step(@guide.figure, node.stance, stance, limb).style
+  // A step onto a goal's grips ends in the goal's stance, unless that's on a later pass of the
+  // line.
+  step = @guide.track.step(@guide.figure, node.at.stance, stance, limb)
+  at_goal = @goal_on(grips).map(((_, goal)) => Move { ..step, to: goal })
+  at = @guide.after(node.at, at_goal else step) else @guide.after(node.at, step) else return
   pointer = node.pointer + (skipped.map(count => count + 1) else 0)
-  @add(Node { stance, cost, pointer, origin: :after(parent, limb, style) })
+  @add(Node { at, cost, pointer, origin: :after(parent, limb, step.style) })
 }
 
 // `skipped` is how many of the guide's moves come before this one, if it's one of them at all.
@@ -143,19 +147,20 @@ fn step_cost(skipped: Size?, grips: Limbs<Hold>) -> Int {
 
 fn Search.try_swing(edit self, parent: Size, landing: Stance) {
   node = @nodes[parent]
-  from = node.stance
+  from = node.at.stance
   if landing.station < from.station + least_gain { return }
   if not @is_cheaper(landing.grips, node.cost + Cost.flicked_swing.points) { return }
 
   // A swing onto a goal's grips ends in the goal's stance, so that's the one to measure.
   to = @goal_on(landing.grips)?.1 else landing
   limb: Limb = if to.torso.center.x < from.torso.center.x { :left_hand } else { :right_hand }
-  if not @guide.can_swing(Move { from, to, limb, style: :swing }) { return }
+  swing = Move { from, to, limb, style: :swing }
+  if not @guide.can_swing(swing) { return }
 
   kind: Cost = if @guide.is_flicked(from, to) { :flicked_swing } else { :made_up_swing }
   cost = node.cost + kind.points + (landing.station - from.station)
-  if @is_cheaper(to.grips, cost) {
-    @add(Node { ..node, stance: to, cost, origin: :after(parent, limb, :swing) })
+  if @is_cheaper(to.grips, cost) and @guide.after(node.at, swing) is some(at) {
+    @add(Node { ..node, at, cost, origin: :after(parent, limb, :swing) })
   }
 }
 
@@ -171,22 +176,20 @@ fn Search.goal_on(self, grips: Limbs<Hold>) -> (Size, Stance)? {
   @goals.first_where(((_, goal)) => goal.grips == grips)
 }
 
-fn Search.add(edit self, take node: Node) {
+fn Search.add(edit self, node: Node) {
   index = @nodes.size
-  @cheapest[key_of(node.stance.grips)] = node.cost
-  if @goal_on(node.stance.grips) is some((at, goal)) {
-    // A source has to stay as it is, since the move before it ends there.
-    if node.origin is :after(_, _, _) { node.stance = goal }
+  @cheapest[key_of(node.at.stance.grips)] = node.cost
+  if @goal_on(node.at.stance.grips) is some((at, goal)) and goal.station <= node.at.passed {
     @offer(node.cost + max(at - node.pointer, 0) * Cost.skipped_move.points, index, :rejoined(at))
-  } else if guide.is_at_top(node.stance, @guide.track) {
+  } else if @guide.is_topped(node.at) {
     penalty = if @goals.is_empty() { 0 } else { Cost.not_rejoining.points }
     @offer(node.cost + penalty, index, :topped)
-  } else if node.stance.station >= @base + horizon {
+  } else if node.at.stance.station >= @base + horizon {
     @offer(node.cost + Cost.not_rejoining.points, index, :further)
   }
 
   // Of two nodes that look equally good, the newer is tried first, since it's further on.
-  @queue.push((node.cost + @estimate(node.stance), -index), (a, b) => a < b)
+  @queue.push((node.cost + @estimate(node.at.stance), -index), (a, b) => a < b)
   @nodes.push(node)
 }
 
@@ -210,7 +213,7 @@ fn Search.estimate(self, stance: Stance) -> Int {
 
 // The furthest stance that was reached without a lot of shuffling.
 fn Search.high_point(self) -> Size {
-  scores = @nodes.map(node => 4 * node.stance.station - node.cost)
+  scores = @nodes.map(node => 4 * node.at.stance.station - node.cost)
   scores.find(scores.max() else 0) else panic("there's always a source")
 }
 
@@ -220,7 +223,7 @@ fn Search.detour_to(self, index: Size, ending: Ending) -> Detour {
     match node.origin {
       :source(source) => return Detour { source, moves: moves.reversed(), ending }
       :after(parent, limb, style) => {
-        moves.push(Move { from: @nodes[parent].stance, to: node.stance, limb, style })
+        moves.push(Move { from: @nodes[parent].at.stance, to: node.at.stance, limb, style })
         node = @nodes[parent]
       }
     }

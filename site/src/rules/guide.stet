@@ -1,9 +1,12 @@
 // The route as it was set, seen against the holds that are there now.
 import ./climb { Climb, Hold, Move, Stance }
 import ./comfort
+import ./course
 import ./figure { Figure, Limb, each_limb }
+import ./motion
 import ./posture
 import ./track { Track }
+import ./point { Point }
 
 // `stances` has one entry for each of the original's, which is none if it no longer works.
 pub data Guide {
@@ -56,3 +59,45 @@ pub fn Guide.is_flicked(self, from: Stance, to: Stance) -> Bool {
 
 // The last 30 cm of the line needn't be climbed.
 pub fn is_at_top(stance: Stance, track: Track) -> Bool { stance.station + 10 >= track.top() }
+
+// A stance, and how many of the line's stations the body has `passed` in order on the way there.
+pub data Headway { stance: Stance, passed: Size }
+
+pub fn Guide.starting_at(self, stance: Stance) -> Headway {
+  Headway { stance, passed: @passed_from(0, station => @is_near(stance.torso.center, station)) }
+}
+
+// It's none if the move would leave some of the line behind unclimbed.
+pub fn Guide.after(self, before: Headway, move: Move) -> Headway? {
+  var passed = before.passed
+  if move.style == :swing {
+    for frame in 0..course.frames {
+      // How a swing is made depends on where the climb will end, so both ways have to do.
+      progress = F64(frame) / F64(course.frames)
+      bodies = [false, true].map(it => motion.body_in_swing(@figure, move, progress, it))
+      passed = @passed_from(
+        passed,
+        station => bodies.all(body => @is_near(body, station))
+          or course.may_cut(@track, @moves, move, station),
+      )
+    }
+  }
+
+  passed = @passed_from(passed, station => @is_near(move.to.torso.center, station))
+  if move.to.station > passed { none } else { Headway { stance: move.to, passed } }
+}
+
+pub fn Guide.is_topped(self, headway: Headway) -> Bool {
+  is_at_top(headway.stance, @track)
+    and headway.passed > @track.top()
+    and @is_near(headway.stance.torso.center, @track.top())
+}
+
+fn Guide.is_near(self, body: Point, station: Size) -> Bool {
+  course.is_near(@track, @figure, body, station)
+}
+
+fn Guide.passed_from(self, take passed: Size, passes: fn(Size) -> Bool) -> Size {
+  while passed <= @track.top() and passes(passed) { passed += 1 }
+  passed
+}

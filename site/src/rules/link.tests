@@ -146,7 +146,7 @@ fn fingerprint_of_changes() -> Int {
 }
 
 test "a link's drags and removals go on giving the same moves" {
-  expect fingerprint_of_changes() == 948_225_534
+  expect fingerprint_of_changes() == 353_019_009
 }
 
 test "a route that was drawn on reads back from its link, as it does once it's set afresh" (
@@ -230,7 +230,7 @@ test "the strokes of joined links keep sprouting the same holds" {
     }
   }
 
-  expect mixed(numbers) == 168_780_595
+  expect mixed(numbers) == 959_484_776
 }
 
 test "the links that were shared before lines could be drawn on open as they did" {

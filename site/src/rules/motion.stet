@@ -41,6 +41,13 @@ pub fn pose_at_finish(climb: Climb) -> Pose {
   climb.figure.pose(climb.finish().torso, climb.finish().tips())
 }
 
+// Where the body's center is in a swing, for a caller who doesn't yet have the whole climb.
+pub fn body_in_swing(figure: Figure, move: Move, progress: F64, is_finishing: Bool) -> Point {
+  require move.to.is_in_reach(figure)
+
+  swinging_torso(figure, move, progress, is_finishing).center
+}
+
 fn stepping(figure: Figure, move: Move, progress: F64) -> Pose {
   proved require move.from.is_in_reach(figure), move.to.is_in_reach(figure), move.shifts_one_limb()
   claim result.figure == figure

@@ -3,6 +3,7 @@ import ./comfort
 import ./daydream
 import ./climb { Stance }
 import ./figure { Figure, Height, Limb, Limbs, Torso }
+import ./guide { Guide }
 import ./motion
 import ./point { Point }
 import ./setter
@@ -224,9 +225,26 @@ fn expect_solver_to_follow(joined: Worked) {
   expect solver.solve(route, joined.way, route.figure, route.holds)?.moves == route.moves
 }
 
+// Kept moves can miss some of the joined line, if they were made on holds that were set for another
+// height, or began too far from the ground. A changed climb has to do better.
+fn keeps_to_its_line(joined: Worked) -> Bool {
+  route = Guide.of(joined.as_set, joined.way, joined.as_set.figure, joined.as_set.holds)
+  var headway = route.starting_at(joined.as_set.start)
+  if headway.passed <= headway.stance.station { return false }
+  for move in route.moves { headway = route.after(headway, move) else return false }
+  true
+}
+
 test "with every hold in place, a route that was drawn on is solved as it was set" (seed: u32) {
   set_time_limit(120s)
-  for join in joins(seed) { expect_solver_to_follow(join.after) }
+  for join in joins(seed) {
+    if keeps_to_its_line(join.after) { expect_solver_to_follow(join.after) }
+  }
+}
+
+test "over nine joins in ten keep to their lines, whatever was changed before them" {
+  joined = List.filled_by(60, seed => joins(seed)).flat_map(it => it)
+  expect joined.count(join => keeps_to_its_line(join.after)) > joined.size * 9 / 10
 }
 
 test "a kept step isn't marked delicate because the stroke that starts there is slow" {

@@ -77,11 +77,23 @@ pub fn landing(figure: Figure, track: Track, holds: [Hold], station: Size) -> St
 
 // A stance to take from the ground. A route that was set for someone taller may start too high for
 // that, so the climber looks lower down last.
-pub fn getting_on(figure: Figure, track: Track, holds: [Hold]) -> Stance? {
+pub fn getting_on(
+  figure: Figure,
+  track: Track,
+  holds: [Hold],
+  is_wanted: fn(Stance) -> Bool,
+) -> Stance? {
   on_the_line = [0, 4, 8, 12, 16].filter(it => it <= track.top()).map(it => (it, track.torso(it)))
   low = Torso { center: Point { x: track.place(0).x, y: figure.share(lowest_torso) } }
   for (station, torso) in on_the_line + [(0, low)] {
-    found = stance_near(figure, track, holds, station, torso, it => it.is_near_ground(figure))
+    found = stance_near(
+      figure,
+      track,
+      holds,
+      station,
+      torso,
+      it => it.is_near_ground(figure) and is_wanted(it),
+    )
     if found is not none { return found }
   }
 

@@ -3,7 +3,7 @@
 import ./climb { Climb, Hold, Move, Stance }
 import ./detour { Detour }
 import ./figure { Figure }
-import ./guide { Guide }
+import ./guide { Guide, Headway }
 import ./posture
 import ./track { Track }
 
@@ -19,31 +19,48 @@ pub fn solve(original: Climb, track: Track, figure: Figure, holds: [Hold]) -> Cl
   Climb.of(figure, holds, start, moves_from(start, route))
 }
 
+// A start that's too far from the foot of the line is a last resort, and counts as no way along it.
 fn first_stance(route: Guide) -> Stance? {
-  if route.stances[0] is some(stance) and stance.is_near_ground(route.figure) { return stance }
-  posture.getting_on(route.figure, route.track, route.holds)
+  start_where(route, stance => route.starting_at(stance).passed > stance.station)
+    else Stance { ..try start_where(route, _ => true), station: 0 }
+}
+
+fn start_where(route: Guide, is_wanted: fn(Stance) -> Bool) -> Stance? {
+  if route.stances[0] is some(stance)
+      and stance.is_near_ground(route.figure)
+      and is_wanted(stance) {
+    return stance
+  }
+
+  posture.getting_on(route.figure, route.track, route.holds, is_wanted)
 }
 
 fn moves_from(start: Stance, route: Guide) -> List<Move> {
-  var moves = List<Move>(), next_goal = 0
+  // The trail has the headway at the start, and after each of the moves.
+  var moves = List<Move>(), trail: List<Headway> = [route.starting_at(start)], next_goal = 0
   loop {
-    sources = [start] + moves.map(move => move.to)
     kept = max(moves.size - backtrack, 0)
-    way = detour.find(route, sources[kept..], next_goal)
+    way = detour.find(route, trail[kept..], next_goal)
     moves.truncate(kept + way.source)
-    moves.extend(way.moves)
+    trail.truncate(moves.size + 1)
+    for move in way.moves {
+      trail.push(route.after(trail[moves.size], move) else panic("a detour skips nothing"))
+      moves.push(move)
+    }
 
     match way.ending {
       :topped | :stuck => return moves
       :further => continue
       :rejoined(index) => {
         next_goal = index + 1
-        while route.move(next_goal - 1, moves.last()?.to else start) is some(move) {
+        while route.move(next_goal - 1, trail[moves.size].stance) is some(move)
+            and route.after(trail[moves.size], move) is some(headway) {
+          trail.push(headway)
           moves.push(move)
           next_goal += 1
         }
 
-        if next_goal == route.stances.size { return moves }
+        if next_goal == route.stances.size and route.is_topped(trail[moves.size]) { return moves }
       }
     }
   }
