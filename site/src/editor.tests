@@ -1,4 +1,4 @@
-import test_tabs { css }
+import test_tabs { css, wait }
 import ./rules/point { Point }
 import ./visitor {
   blank_wall, begin_drag, draw_straight_up, hold_count, hold_place, hold_places, pick,
@@ -112,4 +112,25 @@ test "no drag of a hold or a scar removes one, whatever the browser takes it for
       tab.click("Put back")
     }
   }
+}
+
+const route_a = "/#v2-04q--33405k0193342bc0193343h004q3345eg019-"
+
+// A phone reports two quick taps that are near each other as a double click. A test's tab doesn't.
+test "a tap on a hold and then on its neighbor picks the neighbor, and two on one hold remove it" {
+  set_time_limit(120s)
+  tab = visitor.on_phone(route_a)
+  tab.click("Pause")
+  for (first, second) in [(26, 28), (12, 16), (3, 5), (26, 26)] {
+    expect hold_count(tab) == 28 and tab.address() == route_a
+    (here, there) = (hold_place(tab, first), hold_place(tab, second))
+    visitor.tap(tab, here)
+    wait(250ms)
+    visitor.tap(tab, there)
+    tab.fire_event(css(visitor.wall), "dblclick")
+    wait(1s)
+    expect tab.texts(css(".tools strong")) == ["Hold {second}"]
+  }
+
+  expect hold_count(tab) == 27 and tab.count(css("#scar-26")) == 1
 }

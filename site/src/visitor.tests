@@ -1,5 +1,5 @@
 // What a visitor does and sees, for the page tests to share. Places are in the wall's millimeters.
-import test_tabs { BrowserTab, css, open_tab, wait }
+import test_tabs { BrowserTab, css, open_blank_tab, open_tab, wait }
 import ./rules/point { Point }
 
 pub const wall = ".wall"
@@ -11,6 +11,23 @@ pub const in_a_flick = 20
 
 // A first visit has a route on the wall already, so this opens a link to an empty one.
 pub fn blank_wall() -> BrowserTab { open_tab("/#04q---") }
+
+pub fn on_phone(address: Str, width: Int = 390, height: Int = 844) -> BrowserTab {
+  tab = open_blank_tab()
+  tab.add_touch_screen()
+  tab.resize(width, height)
+  tab.visit(address)
+  tab
+}
+
+pub fn touch(tab: BrowserTab, at: Point, finger: Int = 1) {
+  tab.finger_down(css(wall), F64(at.x), F64(-at.y), finger: finger)
+}
+
+pub fn tap(tab: BrowserTab, at: Point) {
+  touch(tab, at)
+  tab.finger_up()
+}
 
 pub fn point_at(tab: BrowserTab, x: Int, y: Int) { tab.point_at(css(wall), F64(x), F64(-y)) }
 
