@@ -1,4 +1,4 @@
-import test_tabs { css, wait }
+import test_tabs { BrowserTab, css, open_tab, wait }
 import ./rules/point { Point }
 import ./visitor {
   blank_wall, begin_drag, draw_straight_up, hold_count, hold_place, hold_places, pick,
@@ -133,4 +133,35 @@ test "a tap on a hold and then on its neighbor picks the neighbor, and two on on
   }
 
   expect hold_count(tab) == 27 and tab.count(css("#scar-26")) == 1
+}
+
+type Target = hold | other_hold | scar | handle | rock | heading | hold_by_key
+
+fn press_on(tab: BrowserTab, target: Target) {
+  match target {
+    :hold => pick(tab, hold_place(tab, 3))
+    :other_hold => pick(tab, hold_place(tab, 4))
+    :scar => pick(tab, visitor.places_in(tab, ".scar", "transform")[0])
+    :handle => pick(tab, visitor.places_in(tab, ".handle.end", "transform")[0])
+    :rock => pick(tab, Point { x: 1000, y: 1000 })
+    :heading => tab.click(css("h1"))
+    :hold_by_key => tab.press("n")
+  }
+}
+
+test "whatever the browser takes for a double click, only two presses on one hold remove it" {
+  set_time_limit(120s)
+  tab = open_tab("{route_a}0087pr000")
+  tab.click("Pause")
+  for first in Target.all {
+    for second in Target.all {
+      // The hold is already picked, so that an older press can't pass for the first of the two.
+      for target in [:hold, first, second] { press_on(tab, target) }
+      tab.fire_event(css(visitor.wall), "dblclick")
+      is_meant = first == second and first is :hold | :other_hold
+      expect hold_count(tab) == if is_meant { 26 } else { 27 }
+      if is_meant { tab.press("ctrl+z") }
+      if tab.is_visible("Pause") { tab.click("Pause") }
+    }
+  }
 }
