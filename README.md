@@ -19,6 +19,8 @@ experimental, and this one has been tried only in Chromium.
   left, and none is added. New and altered moves turn blue, on the wall and in the list, and dropped
   ones are struck out. A swing is altered if any of the holds that it leaves or lands on is. A gap
   may take a swing, and a big one leaves the climber stuck. Unused holds are gray.
+- A double click or tap removes a hold too, but only when both presses are on that same hold. A
+  press that picks a hold never also removes one.
 - **Height** sets the route afresh for a climber of 120 to 210 cm. Turn on **Keep these holds** to
   see how someone of another height gets up the same ones.
 - Pause, step or scrub through the climb, or click a move in the list to see it. A swing's row says

@@ -1,5 +1,6 @@
 import widgets/toasts
 import widgets/tooltips
+import ./gestures
 import ./keyboard
 import ./panels/banner { Banner }
 import ./panels/fitting { Fitting }
@@ -11,7 +12,7 @@ import ./scene/scenery { Scenery }
 import ./scene/wall { Wall }
 
 view Page() {
-  <main class="page" on.keydown={keyboard.press(event)}>
+  <main class="page" on.keydown={keyboard.press(event)} on.pointerdown={gestures.press_anywhere()}>
     <section class="crag" aria-label="The cliff">
       <div class="stage"><Scenery/><Wall/><Banner/></div>
       <Transport/>

@@ -24,8 +24,12 @@ var gesture = Gesture.idle
 // Only the pointer that began a gesture can go on with it.
 var pointer = 0
 
-// Whether the last press has dragged a hold.
-var has_dragged = false
+// A press on a hold that hasn't dragged it. It `is_second` if the press before was one too, on that
+// same hold, and left it picked.
+data Click { id: Size, is_second: Bool }
+
+// It's none if the page's last press was anything else.
+var last_click: Click? = none
 
 // Whether a line has been drawn by hand since the page was loaded.
 pub var has_drawn = false
@@ -41,7 +45,7 @@ pub live is_dragging = @gesture is :dragging(drag) and drag.place is not none
 pub fn press(event: PointerEvent) {
   if event.button != 0 or @gesture is not :idle { return }
   @pointer = event.id
-  @has_dragged = false
+  earlier = @last_click.take()
   place = frame.place_of(event)
   hold = hold_under(event)
   if handle_under(event, hold) is some(handle) and studio.stump_after(handle.done) is some(stump) {
@@ -50,11 +54,19 @@ pub fn press(event: PointerEvent) {
     return
   }
 
+  @last_click = hold.map(
+    it => Click { id: it.id, is_second: earlier?.id == it.id and studio.selected == it.id }
+  )
   studio.select(hold?.id)
   @gesture = match hold {
     some(held) => :dragging(Drag { hold: held, pressed_at: place })
     none => :drawing(Pen(place, time_of(event)))
   }
+}
+
+// This hears every press on the page, and one on the wall after `press` has.
+pub fn press_anywhere() {
+  if @gesture is :idle { @last_click = none }
 }
 
 pub fn move(event: PointerEvent) {
@@ -81,9 +93,11 @@ pub fn release(event: PointerEvent) {
   let_go()
 }
 
-// A browser also reports one after a click that's soon followed by a drag.
+// A browser reports one for any two quick presses that start near each other.
 pub fn double_click() {
-  if not @has_dragged { editor.remove_selected() }
+  if @last_click is some(click) and click.is_second and studio.selected == click.id {
+    editor.remove_selected()
+  }
 }
 
 pub fn interrupt(event: PointerEvent) {
@@ -160,7 +174,7 @@ fn go_on_dragging(drag: Drag, event: PointerEvent) {
   studio.preview(studio.saved.with_tweak(drag.hold.id, :moved(place)))
   playback.seek(editor.moves_to_reach(drag.hold.id))
   @gesture = :dragging(Drag { ..drag, place })
-  @has_dragged = true
+  @last_click = none
 }
 
 fn finish_line(pen: Pen) {
