@@ -1,4 +1,4 @@
-import test_tabs { BrowserTab, css, open_tab }
+import test_tabs { BoundingBox, BrowserTab, css, open_tab }
 import ../visitor { briskly, draw, draw_straight_up, hold_count, hold_place, on_phone, skip_to_end }
 
 with test_tabs
@@ -52,4 +52,50 @@ test "in a small window, the hint hides no hold, and none of the finish" {
     expect_to_hide_none_of(tab, ".hold, .finish, .hand, .thought, .handle")
     tab.close()
   }
+}
+
+// Each thing that the strip can show. A hold that has been moved has the most buttons.
+type Showing = topped | blank | grounded | stuck | unmatched | moved_hold | drawing
+
+fn removals(ids: [Int]) -> Text { ids.map(id => "{id.to_radix(36, width: 3)}7pr000").join("") }
+
+fn bring_up(tab: BrowserTab, showing: Showing) {
+  tab.visit(match showing {
+    :topped => to_the_top
+    :blank | :drawing => "/#v2-04q---"
+    :grounded => route_a + removals(List.filled_by(8, id => id))
+    :stuck => route_a + removals(List.filled_by(10, i => 12 + i))
+    :unmatched => "{route_a}00q3e8668"
+    :moved_hold => "{route_a}0002u01k0"
+  })
+
+  if showing == :moved_hold { tab.press("n") }
+  if showing == :drawing {
+    visitor.begin_line(tab, [(1000, 1000, briskly), (1000, 1400, briskly)])
+  }
+}
+
+test "whatever the strip shows in any window, it's clear of the rock, and the rock stays put" {
+  set_time_limit(120s)
+  windows =
+    small_windows[..] + [(390, 844), (360, 1200), (760, 553), (761, 553), (1280, 720), (2400, 390)]
+  tab = open_tab("/")
+  tab.set_reduced_motion(true)
+  var rocks = Map<Size, BoundingBox>(), words = Set<Text>()
+  for showing in Showing.all {
+    bring_up(tab, showing)
+    words.add(tab.texts(css(".banner"))[0])
+    for i, (width, height) in windows {
+      tab.resize(width, height)
+      (strip, rock) = (tab.bounding_box(css(".hint, .tools")), tab.bounding_box(css(".turf")))
+      expect rocks.get_or_insert(i, rock) == rock
+      expect strip.y >= 0.0 and strip.y + strip.height <= rock.y
+      expect strip.x >= 0.0 and strip.x + strip.width <= F64(width)
+
+      // Nothing is drawn outside the wall's own box, and no press on it can land on a button.
+      expect not strip.overlaps(tab.bounding_box(css(visitor.wall)))
+    }
+  }
+
+  expect words.size == Showing.all.size
 }
