@@ -28,6 +28,8 @@ experimental, and this one has been tried only in Chromium.
 - The address holds the whole route from a fifth of a second after each change, so a reload keeps it
   and **Copy link** shares it. Nothing else is stored or sent. **Undo** goes back up to 200 steps,
   until the page is reloaded.
+- The hint, or the picked hold's buttons, have a strip to themselves above the wall. It's as tall as
+  the longest hint needs, so the wall doesn't shift when it changes.
 - Press `?` for the keys. They can do everything but draw a line.
 
 The wall is 8 m wide and 8.4 m high, and a line can be from 60 cm to 30 m long. A climb always

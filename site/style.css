@@ -23,8 +23,9 @@ body { background: var(--paper) }
 }
 
 .crag { display: flex; flex-direction: column; min-height: 0; background: var(--meadow) }
-.stage { position: relative; flex: 1; overflow: hidden; user-select: none }
-.stage > svg { position: absolute; inset: 0; width: 100%; height: 100% }
+.stage { display: flex; flex: 1; flex-direction: column; overflow: hidden; user-select: none }
+.picture { position: relative; flex: 1 }
+.picture > svg { position: absolute; inset: 0; width: 100%; height: 100% }
 
 .wall { cursor: crosshair; touch-action: none }
 .wall.dragging { cursor: grabbing }
@@ -47,5 +48,6 @@ body { background: var(--paper) }
 
 @media (max-width: 760px) {
   .page { display: block; height: auto }
-  .stage { flex: none; height: min(128vw, 78dvh) }
+  .stage { flex: none; max-height: 78dvh }
+  .picture { flex: 0 1 120vw }
 }

@@ -14,7 +14,7 @@ import ./scene/wall { Wall }
 view Page() {
   <main class="page" on.keydown={keyboard.press(event)} on.pointerdown={gestures.press_anywhere()}>
     <section class="crag" aria-label="The cliff">
-      <div class="stage"><Scenery/><Wall/><Banner/></div>
+      <div class="stage"><Banner/><div class="picture"><Scenery/><Wall/></div></div>
       <Transport/>
     </section>
     <aside class="notebook">

@@ -1,10 +1,11 @@
-// The strip across the sky. It has the buttons for the hold that's picked, or else a hint.
+// The strip above the wall. It has the buttons for the hold that's picked, or else a hint.
 import icons { Icon }
 import ../editor
 import ../gestures
 import ../studio
 
 const handles_hint = "Draw on from the ⊕ handle, or pause for one on the climber."
+const longest_hint = "Draw your own line, or pick a hold to drag or remove. {handles_hint}"
 
 live hint = if gestures.is_drawing {
   "Go slowly for delicate moves. Flick for a swing."
@@ -16,12 +17,12 @@ live hint = if gestures.is_drawing {
     :unmatched => "The other hand can't reach the finish hold. Drag it or a foothold nearer, or draw on from a ⊕ handle."
     :topped if gestures.has_drawn =>
       "Drag a hold to move it, or pick one to remove it. {handles_hint}"
-    :topped => "Draw your own line, or pick a hold to drag or remove. {handles_hint}"
+    :topped => longest_hint
   }
 }
 
 pub view Banner() {
-  <div class="banner">
+  <div class="banner" data-longest={longest_hint}>
     if studio.selected is some(id) and not gestures.is_dragging {
       <HoldTools id={id}/>
     } else {

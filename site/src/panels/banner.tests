@@ -79,7 +79,9 @@ test "whatever the strip shows in any window, it's clear of the rock, and the ro
   set_time_limit(120s)
   windows =
     small_windows[..] + [(390, 844), (360, 1200), (760, 553), (761, 553), (1280, 720), (2400, 390)]
-  tab = open_tab("/")
+
+  // Buttons are larger on a touch screen.
+  tab = on_phone("/")
   tab.set_reduced_motion(true)
   var rocks = Map<Size, BoundingBox>(), words = Set<Text>()
   for showing in Showing.all {

@@ -1,4 +1,5 @@
-.scenery { will-change: transform }
+/* The sky goes on up behind the banner. */
+.scenery { overflow: visible; will-change: transform }
 
 .zenith { stop-color: light-dark(#8cc2d8, #111831) }
 .horizon { stop-color: light-dark(#fbe3c0, #4b3c60) }
