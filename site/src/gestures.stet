@@ -54,9 +54,11 @@ pub fn press(event: PointerEvent) {
     return
   }
 
-  @last_click = hold.map(
-    it => Click { id: it.id, is_second: earlier?.id == it.id and studio.selected == it.id }
-  )
+  @last_click = hold.map(it => Click {
+    id: it.id,
+    is_second: earlier?.id == it.id and studio.selected == it.id,
+  })
+
   studio.select(hold?.id)
   @gesture = match hold {
     some(held) => :dragging(Drag { hold: held, pressed_at: place })

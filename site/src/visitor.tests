@@ -31,14 +31,25 @@ pub fn tap(tab: BrowserTab, at: Point) {
 
 pub fn point_at(tab: BrowserTab, x: Int, y: Int) { tab.point_at(css(wall), F64(x), F64(-y)) }
 
+// Moves the pointer in even steps of up to `interval` milliseconds. The speed is in tenths of a
+// meter a second. A real pointer is reported every 16 or so, but each step is slow to test.
+pub fn glide(tab: BrowserTab, from: Point, to: Point, speed: Int, interval: Int = 96) {
+  time = 10 * from.distance_to(to) / speed
+  steps = max(time.ceil_div(interval), 1)
+  for step in 1..=steps {
+    wait(Duration.from_ms(time * step / steps - time * (step - 1) / steps))
+    at = from.toward(to, step, steps)
+    point_at(tab, at.x, at.y)
+  }
+}
+
 // Presses at the first corner and goes through the others, each at its speed, without letting go.
 pub fn begin_line(tab: BrowserTab, corners: [(Int, Int, Int)]) {
   var at = Point { x: corners[0].0, y: corners[0].1 }
   point_at(tab, at.x, at.y)
   tab.pointer_down()
   for (x, y, speed) in corners[1..] {
-    wait(Duration.from_ms(at.distance_to(Point { x, y }) / speed))
-    point_at(tab, x, y)
+    glide(tab, at, Point { x, y }, 10 * speed)
     at = Point { x, y }
   }
 }

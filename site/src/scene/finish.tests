@@ -121,11 +121,10 @@ test "there's no match if both hands can't reach the finish hold, and the page s
   expect tab.has_text(css(".changes"), "No way to match the finish hold was found.")
 }
 
-fn draw_on_from(tab: BrowserTab, from: Point) {
+fn draw_on_from(tab: BrowserTab, from: Point, to: Point = Point { x: 6000, y: 7000 }) {
   point_at(tab, from.x, from.y)
   tab.pointer_down()
-  wait(Duration.from_ms(10 * from.distance_to(Point { x: 6000, y: 7000 }) / 45))
-  point_at(tab, 6000, 7000)
+  visitor.glide(tab, from, to, 45)
   tab.pointer_up()
 }
 
@@ -276,7 +275,7 @@ test "so is one that was drawn on back down" {
   set_time_limit(120s)
   tab = open_tab(route_a)
   skip_to_end(tab)
-  visitor.draw(tab, [(4000, 7000, 0), (4000, 3000, 4)])
+  draw_on_from(tab, body_place(tab), to: Point { x: 4000, y: 3000 })
   remove_hold(tab, 22)
   expect_to_turn_at_or_stick(tab, 6490, Point { x: 4000, y: 3000 })
 }

@@ -23,8 +23,7 @@ fn swings(tab: BrowserTab) -> Int { tab.count(css(".tag.swing")) }
 fn begin_stroke(tab: BrowserTab, from: Point, x: Int, y: Int, speed: Int = steadily) {
   point_at(tab, from.x, from.y)
   tab.pointer_down()
-  wait(Duration.from_ms(10 * from.distance_to(Point { x, y }) / speed))
-  point_at(tab, x, y)
+  visitor.glide(tab, from, Point { x, y }, speed)
 }
 
 fn draw_from(tab: BrowserTab, from: Point, x: Int, y: Int, speed: Int = steadily) {
