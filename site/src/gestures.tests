@@ -1,4 +1,5 @@
-import test_tabs { css, wait }
+import test_tabs { BrowserTab, css, open_tab, wait }
+import ./rules/point { Point }
 import ./visitor {
   blank_wall, begin_line, briskly, draw, draw_straight_up, hold_count, hold_places, in_a_flick,
   slowly, wall,
@@ -87,4 +88,43 @@ test "only the main button picks a hold" {
   expect tab.count(css(".selection")) == 0
   tab.click(css("#hold-11"))
   expect tab.count(css(".selection")) == 1
+}
+
+// Goes straight up from `y` through each leg, which is a rest, a height and a speed in tenths of a
+// meter a second.
+fn draw_with_rests(tab: BrowserTab, x: Int, take y: Int, legs: [(Duration, Int, Int)]) {
+  visitor.point_at(tab, x, y)
+  tab.pointer_down()
+  for (rest, top, speed) in legs {
+    wait(rest)
+    interval = if speed >= 120 { 16 } else { 96 }
+    visitor.glide(tab, Point { x, y }, Point { x, y: top }, speed, interval: interval)
+    y = top
+  }
+
+  tab.pointer_up()
+}
+
+test "a flick from a handle is the same swing after a rest as without one" {
+  set_time_limit(120s)
+  for rest in [500ms, 0ms] {
+    tab = open_tab("/#v2-04q--33405k019334334019-")
+    tab.click("Pause")
+    draw_with_rests(tab, 4000, 4000, [(rest, 5900, 400)])
+    rows = tab.texts(css(".entry"))
+    expect rows.size == 22 and rows[20].starts_with("21 Right hand to 19 swing 209 cm")
+    expect rows[21].contains("match")
+    tab.close()
+  }
+}
+
+test "a rest in mid-stroke doesn't spoil a flick, but a slow part is still slow" {
+  set_time_limit(120s)
+  for (rest, speed, swings) in [(500ms, 170, 1), (0ms, 170, 1), (0ms, 10, 0)] {
+    tab = blank_wall()
+    draw_with_rests(tab, 6000, 200, [(0ms, 3000, 45), (rest, 3800, speed), (0ms, 6500, 45)])
+    expect tab.count(css(".tag.swing")) == swings
+    expect (tab.count(css(".tag.delicate")) > 0) == (swings == 0)
+    tab.close()
+  }
 }
