@@ -70,3 +70,43 @@ test "a rest on the handle doesn't slow a flick, but a slow start stays slow" {
     expect pen.marks_after(at(0, 0)).map(mark => Int(mark.speed)) == [speed, 175]
   }
 }
+
+// One report of a moving pointer. It may rest first, for that much over a tenth of a second, and
+// tremble as it does.
+data Twitch { x: i8, y: i8, scale: u8, rest: u16?, trembles: Bool }
+
+fn drawn(twitches: [Twitch], interval: Int, has_rests: Bool) -> List<Mark> {
+  var place = at(4000, 4000), time = 0
+  var pen = Pen(place, time)
+  for twitch in twitches {
+    next = onto_wall(place.plus(at(twitch.x, twitch.y).scaled(1 + Int(twitch.scale) % 12, 1)))
+    if next.is_within(10, place) { continue }
+    if has_rests and twitch.rest is some(extra) {
+      for i in 0..if twitch.trembles { 7 } else { 0 } {
+        pen.move_to(place.plus(at(7, 7 - 2 * i)), time + 16 * i)
+      }
+
+      time += 100 + Int(extra)
+    }
+
+    (place, time) = (next, time + interval)
+    pen.move_to(place, time)
+  }
+
+  pen.marks
+}
+
+test "wherever a stroke rests, and for however long, its line is the same" (
+  twitches: List<Twitch>,
+) {
+  expect drawn(twitches, 16, true) == drawn(twitches, 16, false)
+}
+
+test "so it is on a screen that reports more often" (twitches: List<Twitch>, often: u8) {
+  // The pen can tell how often that is once the pointer is on its way.
+  onward = Twitch { x: 30, y: 0, scale: 0, rest: none, trembles: false }
+  runs =
+    twitches.flat_map(it => [Twitch { ..it, y: 30 }, onward, Twitch { ..onward, x: -30 }].list())
+  interval = 1 + Int(often) % 16
+  expect drawn(runs, interval, true) == drawn(runs, interval, false)
+}
