@@ -39,6 +39,12 @@ of the climber's height of the ground, or a foot's within 49%. The body keeps 48
 from the top and the sides, and 62% from the ground, so a line that's drawn nearer an edge is
 climbed further in.
 
+**A rest is a tenth of a second or more in which the pointer stays within 1 cm of where it is,**
+measured on the wall. It never slows the line on either side of it, because its time isn't counted.
+The move that ends it is taken to last 16 ms, or as long as the next move if that's less. A page
+that's too busy to hear the pointer asks the browser for the moves that it missed. In a browser that
+doesn't keep them, such a wait passes for a rest.
+
 A level or rising flick that would be a swing in mid-line is also one at or near the line's end, if
 the body has at least 45% of the climber's height still to go from where the flick starts. That's
 measured on the line as it's climbed, once it's kept from the edges. With less to go, it may be
@@ -100,9 +106,8 @@ a handle and a hold goes to the nearer.
 
 A press is on a handle within 20 cm of it, or 22 pixels for a finger and 14 for a mouse if that's
 more. The 60 cm are what the pen drew. If the body is off the line, the kept line is led across to
-it, which takes chalk too. A stroke needs 60 cm of chalk, and stops where the chalk does. Resting on
-the handle before a flick doesn't slow the flick. After a stroke that's refused or interrupted, the
-climber goes back to where they were.
+it, which takes chalk too. A stroke needs 60 cm of chalk, and stops where the chalk does. After a
+stroke that's refused or interrupted, the climber goes back to where they were.
 
 The climber gets stuck on a new stroke only if no limb that has to move finds a hold that the rules
 allow. That could happen where drags, or holds kept from a shorter climber, have left the body right

@@ -1,5 +1,6 @@
 // What the pointer does on the wall. Nothing is saved until a gesture ends, so one that's
 // interrupted leaves the wall as it was.
+import browser
 import widgets/toasts
 import ./editor
 import ./playback { Bookmark }
@@ -145,8 +146,29 @@ fn handle_under(event: PointerEvent, hold: Hold?) -> Handle? {
   handles.pressed(playback.handles, frame.place_of(event), radius, hold)
 }
 
-fn go_on_drawing(take pen: Pen, event: PointerEvent) {
+// A busy page hears of many moves in one event, and the wait for it mustn't pass for a rest.
+fn lead(edit pen: Pen, event: PointerEvent) {
+  for move in if pen.has_rested(time_of(event)) { moves_in(event) } else { [] } {
+    pen.move_to(frame.place_of(move), time_of(move))
+  }
+
   pen.move_to(frame.place_of(event), time_of(event))
+}
+
+// Some browsers don't keep them.
+fn moves_in(event: PointerEvent) -> List<PointerEvent> {
+  whole = browser.event_of(event.handle)?.as<browser.PointerEvent>() else return []
+  moves = whole.get_coalesced_events() catch _ { return [] }
+  moves.map(move => PointerEvent {
+    ..event,
+    x: event.x + move.client_x - whole.client_x,
+    y: event.y + move.client_y - whole.client_y,
+    time_stamp: event.time_stamp + move.time_stamp - whole.time_stamp,
+  })
+}
+
+fn go_on_drawing(take pen: Pen, event: PointerEvent) {
+  lead(edit pen, event)
   if pen.marks.size > 1 {
     studio.preview(studio.saved.with_line(pen.marks))
     playback.seek(0)
@@ -156,7 +178,7 @@ fn go_on_drawing(take pen: Pen, event: PointerEvent) {
 }
 
 fn go_on_drawing_on(take stroke: Onward, event: PointerEvent) {
-  stroke.pen.move_to(frame.place_of(event), time_of(event))
+  lead(edit stroke.pen, event)
   if stroke.pen.marks.size > 1 {
     stroke.left = stroke.left else playback.bookmark()
     studio.preview(stroke.stump.drawn_on(stroke.pen.marks_after(stroke.handle.at)))

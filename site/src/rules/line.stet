@@ -17,8 +17,13 @@ pub const spacing = 30
 // The pen has to move this far to make another mark.
 pub const least_gap = 80
 
-// How often a moving pointer is reported, at the slowest, in milliseconds.
-const frame_time = 20
+// A pointer rests when it stays within a `tremor` of where it is for that many milliseconds or
+// more.
+const tremor = 10
+const shortest_rest = 100
+
+// How often a moving pointer is reported, on most screens.
+const frame_time = 16
 
 // In tenths of a meter a second, measured on the wall.
 pub const top_speed = 250
@@ -45,31 +50,60 @@ pub fn length_of(marks: [Mark]) -> Int {
   total
 }
 
-// A stroke in progress. Times are in milliseconds. The `tip` may be a little past the last mark.
+// Where the pointer was, and when, in milliseconds.
+data Report { at: Point, time: Int }
+
+// A stroke in progress. Its `reports` leave out tremors. The `tip` may be a little past the last
+// mark.
 pub type Pen {
+  reports: List<Report>,
   pub readonly marks: List<Mark>,
-  marked_at: Int,
   tip: Point,
   pub readonly is_out_of_chalk: Bool = false,
 }
 
 pub fn Pen.new(place: Point, time: Int) -> Pen {
-  Pen { marks: [Mark { at: onto_wall(place), speed: 0 }], marked_at: time, tip: onto_wall(place) }
+  at = onto_wall(place)
+  Pen { reports: [Report { at, time }], marks: [Mark { at, speed: 0 }], tip: at }
+}
+
+// Whether a move at that time would be the end of a rest.
+pub fn Pen.has_rested(self, time: Int) -> Bool {
+  time - @reports[@reports.size - 1].time >= shortest_rest
 }
 
 pub fn Pen.move_to(edit self, place: Point, time: Int) {
-  at = onto_wall(place)
-  gap = @marks[@marks.size - 1].at.distance_to(at)
-  @tip = at
-  if gap < least_gap or @is_out_of_chalk { return }
-  if length_of(@marks) + gap > longest_line {
-    @is_out_of_chalk = true
-    return
+  @tip = onto_wall(place)
+  if @is_out_of_chalk or @tip.is_within(tremor, @reports[@reports.size - 1].at) { return }
+  @reports.push(Report { at: @tip, time })
+
+  // This report may show that the move before it was quicker, so the marks are all made again.
+  marks = marks_for(@reports)
+  if length_of(marks) > longest_line { @is_out_of_chalk = true } else { @marks = marks }
+}
+
+fn marks_for(reports: [Report]) -> List<Mark> {
+  var marks: List<Mark> = [Mark { at: reports[0].at, speed: 0 }], time = 0
+  for i in 1..reports.size {
+    time += time_moving(reports, i)
+    gap = marks[marks.size - 1].at.distance_to(reports[i].at)
+    if gap < least_gap { continue }
+    marks.push(Mark { at: reports[i].at, speed: min(10 * gap / max(time, 1), top_speed) })
+    time = 0
   }
 
-  speed = min(10 * gap / max(time - @marked_at, 1), top_speed)
-  @marks.push(Mark { at, speed })
-  @marked_at = time
+  marks
+}
+
+// How long the move to that report took. After a rest, the pointer set off no more than a frame
+// before it was reported, and the next report shows if this screen's frames are shorter.
+fn time_moving(reports: [Report], index: Size) -> Int {
+  require 1 <= index < reports.size
+
+  time = reports[index].time - reports[index - 1].time
+  if time < shortest_rest { return time }
+  next = reports.get(index + 1) else return frame_time
+  min(next.time - reports[index].time, frame_time)
 }
 
 // The marks, and the last little way that was too short to make one.
@@ -81,14 +115,7 @@ pub fn Pen.whole_stroke(self) -> List<Mark> {
 // The marks that follow on from a handle. The press may have been to one side of it, so those that
 // are no further from it than that are left out.
 pub fn Pen.marks_after(self, handle: Point) -> List<Mark> {
-  var marks = @whole_stroke()
-
-  // A pen can rest on the handle before it sets off. So if its next speed would have taken it to
-  // its first mark within a frame, that's taken to be how fast it went.
-  if marks.size > 2 and length_of(marks[..2]) <= Int(marks[2].speed) * frame_time / 10 {
-    marks[1].speed = max(marks[1].speed, marks[2].speed)
-  }
-
+  marks = @whole_stroke()
   offset = handle.distance_to(marks[0].at)
   marks[(marks.find_where(mark => handle.distance_to(mark.at) > offset) else marks.size)..]
 }

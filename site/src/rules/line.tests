@@ -4,8 +4,9 @@ fn at(x: Int, y: Int) -> Point { Point { x, y } }
 
 test "the pen measures how fast each part was drawn" {
   var pen = Pen(at(1000, 0), 5000)
+  pen.move_to(at(1000, 50), 5050)  // This is too near to be marked.
   pen.move_to(at(1000, 100), 5100)
-  pen.move_to(at(1000, 120), 5110)  // This is too near to be marked.
+  pen.move_to(at(1000, 120), 5110)  // So is this.
   pen.move_to(at(1300, 500), 5200)
   pen.move_to(at(1300, 900), 5200)
   expect pen.marks.map(mark => Int(mark.speed)) == [0, 10, 50, 250]
@@ -51,24 +52,39 @@ test "a downward line's marks are turned round, and each part keeps its speed" {
 
 test "a stroke from a handle goes right to where the pen is" {
   var pen = Pen(at(1000, 1000), 0)
-  pen.move_to(at(1000, 1450), 100)
-  pen.move_to(at(1000, 1525), 117)
+  pen.move_to(at(1000, 1450), 99)
+  pen.move_to(at(1000, 1525), 116)
   expect pen.marks_after(at(1000, 1000)) == stroke([(1000, 1450, 45), (1000, 1525, 45)])
 }
 
 test "a stroke that's begun behind a handle doesn't make the line go back first" {
   var pen = Pen(at(1000, 750), 0)
-  for i in 1..=7 { pen.move_to(at(1000, 750 + 100 * i), 100 * i) }
+  for i in 1..=14 { pen.move_to(at(1000, 750 + 50 * i), 50 * i) }
   expect pen.marks_after(at(1000, 1000)) == stroke([(1000, 1350, 10), (1000, 1450, 10)])
 }
 
 test "a rest on the handle doesn't slow a flick, but a slow start stays slow" {
-  for (first, speed) in [(280, 175), (400, 8)] {
+  for (moves, speed) in [(1, 175), (20, 5)] {
     var pen = Pen(at(0, 0), 0)
-    pen.move_to(at(first, 0), 500)
-    pen.move_to(at(first + 280, 0), 516)
-    expect pen.marks_after(at(0, 0)).map(mark => Int(mark.speed)) == [speed, 175]
+    for i in 1..=moves { pen.move_to(at(280 * i / moves, 0), 500 * i / moves) }
+    pen.move_to(at(560, 0), 516)
+    expect pen.marks_after(at(0, 0))[0].speed == speed
   }
+}
+
+test "a rest is a tenth of a second or more, within a centimeter" {
+  for (wander, time, speed) in [(0, 99, 32), (0, 100, 200), (10, 100, 200), (11, 100, 32)] {
+    var pen = Pen(at(0, 0), 0)
+    pen.move_to(at(wander, 0), 50)
+    pen.move_to(at(320, 0), time)
+    expect pen.marks[1].speed == speed
+  }
+}
+
+test "a line that creeps along is slow, though it's all rests" {
+  var pen = Pen(at(0, 0), 0)
+  for i in 1..=700 { pen.move_to(at(i, 0), 16 * i) }
+  expect pen.marks.size == 8 and pen.marks.all(mark => mark.speed < 10)
 }
 
 // One report of a moving pointer. It may rest first, for that much over a tenth of a second, and
