@@ -1,8 +1,8 @@
 import test_tabs { BrowserTab, css, open_tab, wait }
 import ./rules/point { Point }
 import ./visitor {
-  blank_wall, begin_line, briskly, draw, draw_straight_up, hold_count, hold_places, in_a_flick,
-  slowly, wall,
+  body_place, progress, touch, blank_wall, begin_line, briskly, draw, draw_straight_up, hold_count,
+  hold_places, in_a_flick, slowly, wall,
 }
 
 with test_tabs
@@ -125,6 +125,28 @@ test "a rest in mid-stroke doesn't spoil a flick, but a slow part is still slow"
     draw_with_rests(tab, 6000, 200, [(0ms, 3000, 45), (rest, 3800, speed), (0ms, 6500, 45)])
     expect tab.count(css(".tag.swing")) == swings
     expect (tab.count(css(".tag.delicate")) > 0) == (swings == 0)
+    tab.close()
+  }
+}
+
+const route_a = "/#v2-04q--33405k0193342bc0193343h004q3345eg019-"
+
+test "a pinch on bare rock leaves the route alone, and the climber paused or playing" {
+  set_time_limit(120s)
+  for is_playing in [false, true] {
+    tab = visitor.on_phone(route_a)
+    tab.type("Moves made", "14")
+    if is_playing { tab.click("Play") }
+    holds = hold_places(tab)
+    touch(tab, Point { x: 2000, y: 4000 })
+    touch(tab, Point { x: 2000, y: 3000 }, finger: 2)
+    tab.finger_move(css(wall), 2000.0, -5390.0)
+    tab.finger_move(css(wall), 2000.0, -1610.0, finger: 2)
+    for finger in [1, 2] { tab.finger_up(finger: finger) }
+    wait(300ms)
+    expect tab.address() == route_a and tab.is_disabled("Undo") and hold_places(tab) == holds
+    expect progress(tab).0 == (if is_playing { 15 } else { 14 })
+    expect tab.is_visible("Pause") == is_playing
     tab.close()
   }
 }
