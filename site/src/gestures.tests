@@ -150,3 +150,72 @@ test "a pinch on bare rock leaves the route alone, and the climber paused or pla
     tab.close()
   }
 }
+
+type Beginning = on_rock | on_handle | on_hold
+type Ending = too_short | escape | blur | interrupted | pinch | three_fingers | finger_on_hint
+
+// A finger goes 30 cm, which is enough to show, and the gesture then comes to nothing.
+fn abandon(tab: BrowserTab, from: Point, ending: Ending) {
+  touch(tab, from)
+  tab.finger_move(css(wall), F64(from.x + 300), F64(-from.y))
+  match ending {
+    :too_short => {}
+    :escape => tab.press("escape")
+    :blur => {
+      tab.hide()
+      tab.show()
+    }
+    :interrupted => return tab.cancel_touch()
+    :pinch | :three_fingers => touch(tab, Point { x: 1000, y: 1000 }, finger: 2)
+    :finger_on_hint => tab.finger_down(css(".hint, .tools"), 20.0, 10.0, finger: 2)
+  }
+
+  if ending == :three_fingers {
+    touch(tab, Point { x: 7000, y: 1000 }, finger: 3)
+    tab.finger_move(css(wall), 7000.0, -3000.0, finger: 3)
+    tab.finger_up(finger: 3)
+  }
+
+  if ending != :too_short { tab.finger_move(css(wall), F64(from.x + 1500), F64(-from.y)) }
+  tab.finger_up()
+  if ending is :pinch | :three_fingers | :finger_on_hint { tab.finger_up(finger: 2) }
+}
+
+fn expect_to_leave_no_trace(beginning: Beginning) {
+  tab = visitor.on_phone(route_a)
+  tab.type("Moves made", "5")
+  tab.click("Play")
+  wait(200ms)
+  from = match beginning {
+    :on_rock => Point { x: 2000, y: 4000 }
+    :on_handle => Point { x: 4000, y: 7000 }
+    :on_hold => visitor.hold_place(tab, 20)
+  }
+
+  (body, rows) = (body_place(tab), tab.texts(css(".entry")))
+  for is_playing in [true, false] {
+    if not is_playing { tab.click("Pause") }
+    for ending in Ending.all {
+      // No drag is too short.
+      if beginning == :on_hold and ending == :too_short { continue }
+      abandon(tab, from, ending)
+      expect tab.is_disabled("Undo") and tab.texts(css(".entry")) == rows
+      expect body_place(tab) == body and tab.is_visible("Pause") == is_playing
+    }
+  }
+}
+
+test "however a stroke is refused or canceled, the route and the climber are as they were" {
+  set_time_limit(120s)
+  expect_to_leave_no_trace(:on_rock)
+}
+
+test "so they are after a stroke from a handle" {
+  set_time_limit(120s)
+  expect_to_leave_no_trace(:on_handle)
+}
+
+test "so they are after a drag" {
+  set_time_limit(120s)
+  expect_to_leave_no_trace(:on_hold)
+}
