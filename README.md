@@ -21,6 +21,9 @@ experimental, and this one has been tried only in Chromium.
   may take a swing, and a big one leaves the climber stuck. Unused holds are gray.
 - A double click or tap removes a hold too, but only when both presses are on that same hold. A
   press that picks a hold never also removes one.
+- A second finger, anywhere on the page, cancels a stroke or a drag, as Escape does. After one that's
+  refused or canceled, the route is unchanged, and the climber is where they were, playing or
+  paused as before. The wall doesn't zoom.
 - **Height** sets the route afresh for a climber of 120 to 210 cm. Turn on **Keep these holds** to
   see how someone of another height gets up the same ones.
 - Pause, step or scrub through the climb, or click a move in the list to see it. A swing's row says
@@ -106,8 +109,7 @@ a handle and a hold goes to the nearer.
 
 A press is on a handle within 20 cm of it, or 22 pixels for a finger and 14 for a mouse if that's
 more. The 60 cm are what the pen drew. If the body is off the line, the kept line is led across to
-it, which takes chalk too. A stroke needs 60 cm of chalk, and stops where the chalk does. After a
-stroke that's refused or interrupted, the climber goes back to where they were.
+it, which takes chalk too. A stroke needs 60 cm of chalk, and stops where the chalk does.
 
 The climber gets stuck on a new stroke only if no limb that has to move finds a hold that the rules
 allow. That could happen where drags, or holds kept from a shorter climber, have left the body right

@@ -15,8 +15,8 @@ import ./studio
 // A hold that's under the pointer. It has no `place` until it has been moved on purpose.
 data Drag { hold: Hold, pressed_at: Point, place: Point? = none }
 
-// A stroke from a handle. Once it has called the climber there, `left` is where they were.
-data Onward { pen: Pen, handle: Handle, stump: Stump, left: Bookmark? = none }
+// A stroke from a handle.
+data Onward { pen: Pen, handle: Handle, stump: Stump }
 
 type Gesture = idle | drawing(pen: Pen) | drawing_on(stroke: Onward) | dragging(drag: Drag)
 
@@ -24,6 +24,9 @@ var gesture = Gesture.idle
 
 // Only the pointer that began a gesture can go on with it.
 var pointer = 0
+
+// Where the climber was, once the gesture has called them away.
+var left: Bookmark? = none
 
 // A press on a hold that hasn't dragged it. It `is_second` if the press before was one too, on that
 // same hold, and left it picked.
@@ -44,7 +47,7 @@ pub live is_drawing = match @gesture {
 pub live is_dragging = @gesture is :dragging(drag) and drag.place is not none
 
 pub fn press(event: PointerEvent) {
-  if event.button != 0 or @gesture is not :idle { return }
+  if event.button != 0 or @gesture is not :idle or is_extra_finger(event) { return }
   @pointer = event.id
   earlier = @last_click.take()
   place = frame.place_of(event)
@@ -68,7 +71,8 @@ pub fn press(event: PointerEvent) {
 }
 
 // This hears every press on the page, and one on the wall after `press` has.
-pub fn press_anywhere() {
+pub fn press_anywhere(event: PointerEvent) {
+  if is_extra_finger(event) { cancel() }
   if @gesture is :idle { @last_click = none }
 }
 
@@ -108,13 +112,19 @@ pub fn interrupt(event: PointerEvent) {
 }
 
 pub fn cancel() {
-  if @gesture is :drawing_on(stroke) and stroke.left is some(earlier) { playback.resume(earlier) }
+  if @left is some(earlier) { playback.resume(earlier) }
   let_go()
 }
 
 fn let_go() {
   @gesture = :idle
+  @left = none
   studio.preview(none)
+}
+
+fn call_climber_to(done: Size) {
+  @left = @left else playback.bookmark()
+  playback.seek(done)
 }
 
 // A button that's let go in another window may never be reported.
@@ -157,7 +167,7 @@ fn lead(edit pen: Pen, event: PointerEvent) {
 
 // Some browsers don't keep them.
 fn moves_in(event: PointerEvent) -> List<PointerEvent> {
-  whole = browser.event_of(event.handle)?.as<browser.PointerEvent>() else return []
+  whole = in_full(event) else return []
   moves = whole.get_coalesced_events() catch _ { return [] }
   moves.map(move => PointerEvent {
     ..event,
@@ -171,7 +181,7 @@ fn go_on_drawing(take pen: Pen, event: PointerEvent) {
   lead(edit pen, event)
   if pen.marks.size > 1 {
     studio.preview(studio.saved.with_line(pen.marks))
-    playback.seek(0)
+    call_climber_to(0)
   }
 
   @gesture = :drawing(pen)
@@ -180,9 +190,8 @@ fn go_on_drawing(take pen: Pen, event: PointerEvent) {
 fn go_on_drawing_on(take stroke: Onward, event: PointerEvent) {
   lead(edit stroke.pen, event)
   if stroke.pen.marks.size > 1 {
-    stroke.left = stroke.left else playback.bookmark()
     studio.preview(stroke.stump.drawn_on(stroke.pen.marks_after(stroke.handle.at)))
-    playback.seek(stroke.handle.done)
+    call_climber_to(stroke.handle.done)
   }
 
   @gesture = :drawing_on(stroke)
@@ -196,7 +205,7 @@ fn go_on_dragging(drag: Drag, event: PointerEvent) {
 
   place = line.onto_wall(drag.hold.at.plus(shift))
   studio.preview(studio.saved.with_tweak(drag.hold.id, :moved(place)))
-  playback.seek(editor.moves_to_reach(drag.hold.id))
+  call_climber_to(editor.moves_to_reach(drag.hold.id))
   @gesture = :dragging(Drag { ..drag, place })
   @last_click = none
 }
@@ -207,13 +216,14 @@ fn finish_line(pen: Pen) {
     @has_drawn = true
   } else if pen.marks.size > 1 {
     toasts.show(reason_for(:too_short))
+    cancel()
   }
 
   if pen.is_out_of_chalk { toasts.show(reason_for(:no_chalk)) }
 }
 
 fn finish_onward(stroke: Onward) {
-  Onward { pen, handle, stump, .. } = stroke
+  Onward { pen, handle, stump } = stroke
   if pen.marks.size == 1 { return }
   marks = pen.marks_after(handle.at)
   if stump.refusal(marks, line.length_of(pen.whole_stroke())) is some(refusal) {
@@ -233,6 +243,15 @@ fn reason_for(refusal: Refusal) -> Text {
     :no_chalk => "The chalk ran out. A line can be {line.longest_line / 1000} meters long."
     :no_room => "That line is too near the edge for the climber to get anywhere. Draw another way."
   }
+}
+
+// Whether the finger came down while another was on the screen, as in a pinch.
+fn is_extra_finger(event: PointerEvent) -> Bool {
+  event.touch and in_full(event) is some(whole) and not whole.is_primary
+}
+
+fn in_full(event: PointerEvent) -> browser.PointerEvent? {
+  browser.event_of(event.handle)?.as<browser.PointerEvent>()
 }
 
 fn pixels(count: F64, event: PointerEvent) -> Int {

@@ -67,17 +67,18 @@ test "a line stops when the chalk runs out" {
   expect tab.has_text(css(".toast"), "The chalk ran out") and hold_count(tab) > 0
 }
 
-test "a second finger is ignored, and an interrupted touch leaves the wall as it was" {
+test "a second finger cancels a stroke at once, and doesn't begin another" {
   tab = blank_wall()
   draw_straight_up(tab)
   before = hold_places(tab)
   tab.finger_down(css(wall), 1000.0, -6000.0)
   tab.finger_move(css(wall), 1000.0, -7500.0)
+  expect hold_count(tab) > 0 and hold_places(tab).all(at => at.x < 1800)
   tab.finger_down(css(wall), 4000.0, -7000.0, finger: 2)
+  expect hold_places(tab) == before
   tab.finger_move(css(wall), 5000.0, -7000.0, finger: 2)
   tab.finger_up(finger: 2)
-  expect hold_count(tab) > 0 and hold_places(tab).all(at => at.x < 1800)
-  tab.cancel_touch()
+  tab.finger_up()
   expect hold_places(tab) == before
 }
 
