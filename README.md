@@ -66,7 +66,8 @@ near its end. If no such way is found, the climber is stuck, and stops before sk
   changed.
 - Only a flick's swing may cut a corner by more. That's a swing over a flick, and it's let off just
   the part of the line between its ends that the route as it's set swings over too.
-- In a step, the body counts where it starts and where it ends. In a swing, it counts all the way.
+- In a step, the body counts where it starts and where it ends. In a swing, it counts at 20 points
+  on the way. The match comes afterward, and isn't counted.
 
 ### The finish
 
@@ -172,9 +173,11 @@ It's also proved that:
 - After changes, a dragged hold is where it was dropped, a removed one is gone, the rest are where
   they were set, and none is added. Changing one hold changes no other, and a change isn't carried
   over to another hold when the height changes.
-- A changed climb has a finish hold only if the body, where it's drawn, has followed the whole line
-  as "Following the line" says. That aside, there's one just when the climber is counted as being
-  within 30 cm of the line's end. It's the higher hand's, or the lower number on a tie.
+- A climb that differs from the route as it's set has a finish hold only if the body has followed
+  the whole line, as "Following the line" says. That goes by where the body really is, except that
+  the ends of a flick's swing are where along the line the search counted them to be.
+- That aside, there's a finish hold just when the climber is counted as being within 30 cm of the
+  line's end. It's the higher hand's, or the lower number on a tie.
 - The finish adds no hold, changes no move, and adds one move at most. That's a match, which is
   neither a swing nor delicate, and leaves both hands on the finish hold and the feet where they
   were.
@@ -209,6 +212,10 @@ These are only tested too:
   is set as it was just before they came.
 - In drawing on: finding the handle that was pressed, cutting the line, sharing the chalk, refusing
   a stroke and leaving the match out.
+- That a rest doesn't slow the line, on generated strokes. Asking the browser for the moves that a
+  busy page missed was only tried by hand.
+- That a press which picks a hold doesn't remove one, that an abandoned stroke or drag changes
+  nothing, and that the hint is clear of the wall. Touch was emulated, with no real phone.
 - That the other moves play as before, once a match is added or a line is drawn on.
 - All that's drawn or listed. That includes finding room for the words "swing" and "finish", which
   stay by their arrow or hold if the wall has none.
