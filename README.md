@@ -21,8 +21,8 @@ experimental, and this one has been tried only in Chromium.
   may take a swing, and a big one leaves the climber stuck. Unused holds are gray.
 - A double click or tap removes a hold too, but only when both presses are on that same hold. A
   press that picks a hold never also removes one.
-- A second finger, anywhere on the page, cancels a stroke or a drag, as Escape does. After one that's
-  refused or canceled, the route is unchanged, and the climber is where they were, playing or
+- A second finger, anywhere on the page, cancels a stroke or a drag, as Escape does. After one
+  that's refused or canceled, the route is unchanged, and the climber is where they were, playing or
   paused as before. The wall doesn't zoom.
 - **Height** sets the route afresh for a climber of 120 to 210 cm. Turn on **Keep these holds** to
   see how someone of another height gets up the same ones.
@@ -119,11 +119,11 @@ any route, the last 30 cm needn't be climbed.
 
 ### Links
 
-A link gives back the very route that it was copied from. A changed climb is found again as it opens,
-so an older link may give other moves on the same holds. It names holds by their numbers, so every
+A link gives back the very route that it was copied from. It names holds by their numbers, so every
 link that the page writes has a version. That's `v2` for a line of one stroke, and `v3` for one that
 has been drawn on. A link never puts a drag or a removal on any hold but the one that it was made
-on. The finish isn't in a link. It's worked out from the climb, so older links get one too.
+on. The finish isn't in a link. It's worked out from the climb, so older links get one too. The
+moves of a changed climb are found again too, and may differ from those that an older page found.
 
 - A link with no version is from before finishing swings. If its line still gets the very same
   holds, it opens with its drags and removals. Otherwise it opens with just its line and heights,
@@ -193,10 +193,10 @@ It's also proved that:
   otherwise. That doesn't protect a link from the very first page, which set some lines in a third
   way. Its changes can land on other holds with no notice.
 
-**It isn't proved that a route as it's set is climbed to its end.** Every move is checked against the rules above,
-but a climb that stopped short or skipped a part would keep them all. It's only tested, on generated
-lines and heights, that a new route reaches the end of its line with its holds near it, and that a
-stroke which draws on is climbed to its end.
+**It isn't proved that a route as it's set is climbed to its end.** Every move is checked against
+the rules above, but a climb that stopped short or skipped a part would keep them all. It's only
+tested, on generated lines and heights, that a new route reaches the end of its line with its holds
+near it, and that a stroke which draws on is climbed to its end.
 
 Once holds are changed, or kept for another height, the search for a way is limited. So "stuck"
 means that none was found, and not that there is none. It's only tested that the search usually

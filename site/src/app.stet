@@ -12,7 +12,11 @@ import ./scene/scenery { Scenery }
 import ./scene/wall { Wall }
 
 view Page() {
-  <main class="page" on.keydown={keyboard.press(event)} on.pointerdown={gestures.press_anywhere(event)}>
+  <main
+    class="page"
+    on.keydown={keyboard.press(event)}
+    on.pointerdown={gestures.press_anywhere(event)}
+  >
     <section class="crag" aria-label="The cliff">
       <div class="stage"><Banner/><div class="picture"><Scenery/><Wall/></div></div>
       <Transport/>

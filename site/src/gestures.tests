@@ -1,8 +1,8 @@
 import test_tabs { BrowserTab, css, open_tab, wait }
 import ./rules/point { Point }
 import ./visitor {
-  body_place, progress, touch, blank_wall, begin_line, briskly, draw, draw_straight_up, hold_count,
-  hold_places, in_a_flick, slowly, wall,
+  begin_line, blank_wall, body_place, briskly, draw, draw_straight_up, hold_count, hold_places,
+  in_a_flick, progress, slowly, touch, wall,
 }
 
 with test_tabs

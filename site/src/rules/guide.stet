@@ -4,9 +4,9 @@ import ./comfort
 import ./course
 import ./figure { Figure, Limb, each_limb }
 import ./motion
+import ./point { Point }
 import ./posture
 import ./track { Track }
-import ./point { Point }
 
 // `stances` has one entry for each of the original's, which is none if it no longer works.
 pub data Guide {
