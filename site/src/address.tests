@@ -4,10 +4,11 @@ import ./rules/figure { Figure }
 import ./rules/point { Point }
 import ./rules/setter
 import ./rules/sketch { Sketch }
-import ./rules/strokes { doodle }
 import ./rules/track { Track }
-import ./visitor {
-  blank_wall, begin_drag, draw, draw_straight_up, hold_count, hold_places, remove_hold,
+import ./testing/links { address_of, changes_to_a, older_a }
+import ./testing/strokes { doodle }
+import ./testing/visitor {
+  begin_drag, blank_wall, draw, draw_straight_up, hold_count, hold_places, remove_hold,
 }
 
 with test_tabs
@@ -38,7 +39,7 @@ test "the page draws the very holds and moves that the rules give" {
     way = Track.of(doodle(seed), climber) else panic("too short")
     as_set = setter.set_route(way, climber)
     route = Ascent.of(as_set, way, as_set).climb
-    tab = open_tab("/#{link.write(Sketch { marks: doodle(seed), height: climber.height })}")
+    tab = open_tab(address_of(Sketch { marks: doodle(seed), height: climber.height }))
     expect hold_places(tab) == route.holds.map(hold => hold.at)
     expect tab.texts(css(".what"))
       == route.moves.map(move => "{move.limb.label} to {move.target().id + 1}")
@@ -67,7 +68,7 @@ test "a link whose version isn't known is treated as a broken one" {
 fn figures(tab: BrowserTab) -> List<Text> { tab.texts(css("dl div:not(:nth-child(2)) dd")) }
 
 test "an older link whose holds are set as they were opens with its changes" {
-  tab = open_tab("/#04q--33405k0193342bc0193343h004q3345eg019-0087pr00000j3h04bk")
+  tab = open_tab(older_a + changes_to_a)
   expect figures(tab)[..2] == ["27", "32"] and tab.count(css(".toast")) == 0
   expect tab.texts(css(".changes p")) == ["Moves: 2 new, 6 altered, 3 dropped"]
   expect tab.count(css("#scar-9")) == 1
@@ -109,7 +110,7 @@ test "a link that's opened over a route can be undone" {
   draw_straight_up(tab)
   mine = hold_places(tab)
   wait(300ms)
-  tab.visit("/#{link.write(Sketch { marks: doodle(1) })}")
+  tab.visit(address_of(Sketch { marks: doodle(1) }))
   expect hold_places(tab) != mine
   tab.click("Undo")
   expect hold_places(tab) == mine
@@ -142,7 +143,7 @@ test "a reload keeps a route that a broken link was opened over" {
 
 test "a reload keeps the wall after Back has gone to the address with no route in it" {
   tab = open_tab("/")
-  tab.visit("/#{link.write(Sketch { marks: doodle(1) })}")
+  tab.visit(address_of(Sketch { marks: doodle(1) }))
   wait(300ms)
   tab.back()
   expect_reload_to_keep_wall(tab)
@@ -153,7 +154,7 @@ test "Back and Forward each bring back the route that was at that address" {
   tab.click("Daydream")
   wait(300ms)
   mine = wall_and_height(tab)
-  tab.visit("/#{link.write(Sketch { marks: doodle(1), height: 150 })}")
+  tab.visit(address_of(Sketch { marks: doodle(1), height: 150 }))
   wait(300ms)
   theirs = wall_and_height(tab)
   tab.back()

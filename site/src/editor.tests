@@ -1,7 +1,8 @@
 import test_tabs { BrowserTab, css, open_tab, wait }
 import ./rules/point { Point }
-import ./visitor {
-  blank_wall, begin_drag, draw_straight_up, hold_count, hold_place, hold_places, pick,
+import ./testing/links { removals, route_a }
+import ./testing/visitor {
+  begin_drag, blank_wall, draw_straight_up, hold_count, hold_place, hold_places, pick,
   places_touched, progress, remove_hold, tips,
 }
 
@@ -114,8 +115,6 @@ test "no drag of a hold or a scar removes one, whatever the browser takes it for
   }
 }
 
-const route_a = "/#v2-04q--33405k0193342bc0193343h004q3345eg019-"
-
 // A phone reports two quick taps that are near each other as a double click. A test's tab doesn't.
 test "a tap on a hold and then on its neighbor picks the neighbor, and two on one hold remove it" {
   set_time_limit(120s)
@@ -151,7 +150,7 @@ fn press_on(tab: BrowserTab, target: Target) {
 
 test "whatever the browser takes for a double click, only two presses on one hold remove it" {
   set_time_limit(120s)
-  tab = open_tab("{route_a}0087pr000")
+  tab = open_tab(route_a + removals(9, 9))
   tab.click("Pause")
   for first in Target.all {
     for second in Target.all {

@@ -1,6 +1,7 @@
 import test_tabs { BrowserTab, css, open_tab, wait }
 import ./rules/point { Point }
-import ./visitor {
+import ./testing/links { route_a }
+import ./testing/visitor {
   begin_line, blank_wall, body_place, briskly, draw, draw_straight_up, hold_count, hold_places,
   in_a_flick, progress, slowly, touch, wall,
 }
@@ -129,8 +130,6 @@ test "a rest in mid-stroke doesn't spoil a flick, but a slow part is still slow"
     tab.close()
   }
 }
-
-const route_a = "/#v2-04q--33405k0193342bc0193343h004q3345eg019-"
 
 test "a pinch on bare rock leaves the route alone, and the climber paused or playing" {
   set_time_limit(120s)

@@ -1,6 +1,6 @@
 import test_tabs { BrowserTab, css, open_tab, role, wait }
 import ./rules/point { Point }
-import ./visitor {
+import ./testing/visitor {
   begin_drag, begin_line, blank_wall, draw_straight_up, hold_count, hold_place, hold_places,
   progress,
 }

@@ -1,5 +1,7 @@
 import test_tabs { BrowserTab, becomes_true, css, wait }
-import ./visitor { blank_wall, draw_straight_up, hold_places, limb_places, limbs, progress, tips }
+import ./testing/visitor {
+  blank_wall, draw_straight_up, hold_places, limb_places, limbs, progress, tips,
+}
 
 with test_tabs
 

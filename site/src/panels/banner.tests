@@ -1,5 +1,8 @@
 import test_tabs { BoundingBox, BrowserTab, css, open_tab }
-import ../visitor { briskly, draw, draw_straight_up, hold_count, hold_place, on_phone, skip_to_end }
+import ../testing/links { removals, route_a }
+import ../testing/visitor {
+  briskly, draw, draw_straight_up, hold_count, hold_place, on_phone, skip_to_end,
+}
 
 with test_tabs
 
@@ -25,7 +28,6 @@ test "the hint asks for a line until one has been drawn, and is then about the h
   expect tab.texts(css(".hint")) == ["Draw a line up the cliff."]
 }
 
-const route_a = "/#v2-04q--33405k0193342bc0193343h004q3345eg019-"
 const to_the_top = "/#v2-04q--33405k01948s6ek019-"
 const small_windows = [(360, 640), (375, 553), (844, 390)]
 
@@ -57,14 +59,12 @@ test "in a small window, the hint hides no hold, and none of the finish" {
 // Each thing that the strip can show. A hold that has been moved has the most buttons.
 type Showing = topped | blank | grounded | stuck | unmatched | moved_hold | drawing
 
-fn removals(ids: [Int]) -> Text { ids.map(id => "{id.to_radix(36, width: 3)}7pr000").join("") }
-
 fn bring_up(tab: BrowserTab, showing: Showing) {
   tab.visit(match showing {
     :topped => to_the_top
     :blank | :drawing => "/#v2-04q---"
-    :grounded => route_a + removals(List.filled_by(8, id => id))
-    :stuck => route_a + removals(List.filled_by(10, i => 12 + i))
+    :grounded => route_a + removals(1, 8)
+    :stuck => route_a + removals(13, 22)
     :unmatched => "{route_a}00q3e8668"
     :moved_hold => "{route_a}0002u01k0"
   })

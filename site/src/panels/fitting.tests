@@ -1,9 +1,9 @@
 import test_tabs { BrowserTab, css, open_tab }
-import ../rules/link
 import ../rules/onward
 import ../rules/sketch { Sketch }
-import ../rules/strokes { stroke }
-import ../visitor {
+import ../testing/links { address_of }
+import ../testing/strokes { stroke }
+import ../testing/visitor {
   blank_wall, draw_straight_up, hold_count, hold_places, limb_places, remove_hold,
 }
 
@@ -77,9 +77,7 @@ test "a new height leaves the climber where they were, climbing or paused" {
 fn open_joined_route() -> BrowserTab {
   before = onward.worked_out(Sketch { marks: stroke([(4000, 5000, 45), (4000, 7000, 45)]) })
     else panic("the line is too short")
-  open_tab(
-    "/#{link.write(before.stump(before.route.moves.size).drawn_on(stroke([(6000, 2000, 45)])))}"
-  )
+  open_tab(address_of(before.stump(before.route.moves.size).drawn_on(stroke([(6000, 2000, 45)]))))
 }
 
 test "a joined route's holds can be kept for another climber, until that's turned off" {

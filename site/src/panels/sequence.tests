@@ -1,9 +1,9 @@
 import test_tabs { BrowserTab, css, open_tab, wait }
-import ../rules/link
 import ../rules/sketch { Sketch }
-import ../rules/strokes { flick, straight_up, stroke }
-import ../visitor {
-  blank_wall, begin_drag, briskly, draw, draw_straight_up, hold_place, in_a_flick, progress,
+import ../testing/links { address_of, older_a }
+import ../testing/strokes { flick, straight_up, stroke }
+import ../testing/visitor {
+  begin_drag, blank_wall, briskly, draw, draw_straight_up, hold_place, in_a_flick, progress,
   remove_hold, tips,
 }
 
@@ -114,7 +114,7 @@ test "so is one that finishes the line, and the climber gets to the top" {
 }
 
 test "a swing's row says where the other three limbs land, on a phone too" {
-  tab = open_tab("/#04q--33405k0193342bc0193343h004q3345eg019-")
+  tab = open_tab(older_a)
   expect tab.texts(css("dd"))[0] == "28" and progress(tab).1 == 33
   expect tab.texts(css("li:nth-child(14) button > span:not(.dot)")) == [
     "14",
@@ -137,7 +137,7 @@ test "a swing's row says where the other three limbs land, on a phone too" {
 
 test "the list follows the climber past the taller rows of many swings" {
   zigzag = stroke(List.filled_by(5, i => (500 + 7000 * (i % 2), 1000 + 1500 * i, flick)))
-  tab = open_tab("/#{link.write(Sketch { marks: zigzag })}")
+  tab = open_tab(address_of(Sketch { marks: zigzag }))
   tab.set_reduced_motion(true)
   tab.resize(360, 740)
   tab.type("Moves made", "9")
@@ -162,7 +162,7 @@ test "clicking a row plays just that move, and the list follows the climber" {
 }
 
 test "a swing whose foothold has been moved is shown as changed" {
-  tab = open_tab("/#{link.write(Sketch { marks: straight_up(flick) })}")
+  tab = open_tab(address_of(Sketch { marks: straight_up(flick) }))
   for key in ["p", "left"] { tab.press(key) }
   expect tab.is_visible("Hold 16, foothold")
   expect tab.texts(css(".changes p")) == ["Moves: 1 altered"]

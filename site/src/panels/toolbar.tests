@@ -1,5 +1,5 @@
 import test_tabs { css }
-import ../visitor { blank_wall, begin_drag, draw_straight_up, hold_count, hold_places }
+import ../testing/visitor { begin_drag, blank_wall, draw_straight_up, hold_count, hold_places }
 
 with test_tabs
 

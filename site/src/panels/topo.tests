@@ -1,6 +1,6 @@
 import test_tabs { css, open_tab }
 import ../rules/usage { Use }
-import ../visitor {
+import ../testing/visitor {
   blank_wall, briskly, draw, hold_count, hold_places, in_a_flick, progress, remove_hold,
 }
 

@@ -1,19 +1,17 @@
 import random
+import ../testing/links { route_a, sketch_at }
+import ../testing/strokes { doodle, stroke }
 import ./daydream
 import ./figure { Height }
-import ./link
+import ./line
 import ./motion
 import ./onward { Worked }
 import ./point { Point }
 import ./sketch { Sketch }
-import ./strokes { doodle, stroke }
-import ./line
 
-// It ends with the left hand on hold 28, at (3642, 7535), and the right on 27.
 fn route_a_with_27_at(x: Int, y: Int) -> Worked {
-  drawing = link.open("v2-04q--33405k0193342bc0193343h004q3345eg019-")?.sketch
-    else panic("the link is broken")
-  onward.worked_out(drawing.with_tweak(26, :moved(Point { x, y }))) else panic("there's a start")
+  drawing = sketch_at(route_a).with_tweak(26, :moved(Point { x, y }))
+  onward.worked_out(drawing) else panic("there's a start")
 }
 
 fn ascent_of(worked: Worked) -> Ascent { Ascent.of(worked.route, worked.way, worked.as_set) }
@@ -202,7 +200,7 @@ test "over nine in ten of those changed zigzags still go" {
 }
 
 test "any one of a route's holds can go, from the lowest to the finish" {
-  drawing = route_a_with_27_at(0, 0).drawing.untweaked()
+  drawing = sketch_at(route_a)
   for id in 0..28 {
     worked = onward.worked_out(drawing.with_tweak(id, :removed)) else panic("there's a start")
     expect ascent_of(worked).goes()

@@ -1,6 +1,6 @@
+import ../testing/strokes { brisk, flick, stroke }
 import ./onward { Worked }
 import ./sketch { Sketch }
-import ./strokes { brisk, flick, stroke }
 
 fn set_on(corners: [(Int, Int, Int)]) -> Worked {
   onward.worked_out(Sketch { marks: stroke(corners) }) else panic("the line is too short")

@@ -1,19 +1,9 @@
-import ./figure { Figure }
+import ../testing/links { altered_a, sketch_at }
+import ./onward
 import ./point { Point }
-import ./setter
-import ./sketch { Sketch }
-import ./solver
-import ./strokes { stroke }
-import ./track { Track }
 
-// The ticket's route A, with hold 9 removed and hold 20 dragged.
 fn altered_route() -> Climb {
-  marks = stroke([(4000, 200, 45), (4000, 3000, 45), (4000, 4500, 170), (4000, 7000, 45)])
-  climber = Figure { height: 170 }
-  way = Track.of(marks, climber) else panic("the line is too short")
-  original = setter.set_route(way, climber)
-  drawing = Sketch {}.with_tweak(8, :removed).with_tweak(19, :moved(Point { x: 4500, y: 5600 }))
-  solver.solve(original, way, climber, drawing.holds(original.holds)) else panic("no start")
+  onward.worked_out(sketch_at(altered_a))?.route else panic("there's a start")
 }
 
 test "the holds that the kept moves use are numbered again, and the rest go" {

@@ -1,6 +1,6 @@
+import ../testing/strokes { Corner, doodle, scribble, tangle }
 import ./figure { Figure, Height }
 import ./setter
-import ./strokes { Corner, doodle, scribble, tangle }
 import ./track { Track }
 
 const middle = Point { x: 4000, y: 4000 }

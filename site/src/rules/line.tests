@@ -1,4 +1,4 @@
-import ./strokes { Corner, scribble, stroke }
+import ../testing/strokes { Corner, scribble, stroke }
 
 fn at(x: Int, y: Int) -> Point { Point { x, y } }
 

@@ -1,7 +1,8 @@
+import ../testing/links { altered_a, marks_of_a, removals, route_a, route_with_gap, sketch_at }
+import ../testing/strokes { doodle, stroke }
 import ./daydream
 import ./onward
 import ./solver
-import ./strokes { doodle, stroke }
 
 test "a sketch reads back from its link" (
   seed: u16,
@@ -234,15 +235,17 @@ test "the strokes of joined links keep sprouting the same holds" {
 }
 
 test "the links that were shared before lines could be drawn on open as they did" {
-  a = "33405k0193342bc0193343h004q3345eg019"
-  gap = List.filled_by(8, i => text_of([14 + i, removed_x, 0])).join("")
   var counts = List<(Int, Int)>(), numbers = List<Int>()
-  for code in [
-    "04q--{a}-", "04q--{a}-0087pr00000j3h04bk", "04q--33405k0193345eg019-{gap}", "046-04q-{a}-",
-    "04q--3343uw0193345eg019-", "04q--33405k0193346ek019-",
+  for address in [
+    route_a,
+    altered_a,
+    route_with_gap,
+    "/#v2-046-04q-{marks_of_a}-",
+    "/#v2-04q--3343uw0193345eg019-",
+    "/#v2-04q--33405k0193346ek019-",
   ] {
-    drawing = open("v2-{code}")?.sketch else panic("it's a good link")
-    expect write(drawing) == "v2-{code}"
+    drawing = sketch_at(address)
+    expect "/#{write(drawing)}" == address
     route = onward.worked_out(drawing)?.route else panic("there's a start")
     counts.push((route.holds.size, route.moves.size))
     numbers.extend(route.holds.flat_map(hold => [hold.id, hold.at.x, hold.at.y]))

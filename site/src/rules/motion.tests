@@ -1,6 +1,6 @@
+import ../testing/strokes { doodle, flick, stroke }
 import ./figure { Height }
 import ./setter
-import ./strokes { doodle, flick, stroke }
 import ./track { Track }
 
 fn doodled(seed: Int, height: Height) -> Climb? {

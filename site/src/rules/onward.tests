@@ -1,14 +1,14 @@
 import random
+import ../testing/strokes { doodle, stroke, tangle }
+import ./climb { Stance }
 import ./comfort
 import ./daydream
-import ./climb { Stance }
 import ./figure { Figure, Height, Limb, Limbs, Torso }
 import ./guide { Guide }
 import ./motion
 import ./point { Point }
 import ./setter
 import ./solver
-import ./strokes { doodle, stroke, tangle }
 
 // All that the page works out from a sketch.
 pub data Worked { drawing: Sketch, way: Track, as_set: Climb, route: Climb }

@@ -1,4 +1,4 @@
-import ./strokes { brisk, straight_up }
+import ../testing/strokes { brisk, straight_up }
 
 const climber = Figure { height: 200 }
 

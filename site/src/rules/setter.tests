@@ -1,8 +1,10 @@
 import random
+import ../testing/strokes {
+  Corner, brisk, doodle, flick, scribble, slow, straight_up, stroke, tangle,
+}
 import ./daydream
 import ./figure { Height }
 import ./line { Mark }
-import ./strokes { Corner, brisk, doodle, flick, scribble, slow, straight_up, stroke, tangle }
 
 fn route(marks: [Mark], height: Height = 170) -> Climb {
   climber = Figure { height }

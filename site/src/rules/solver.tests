@@ -1,10 +1,10 @@
+import ../testing/strokes { brisk, doodle, flick, slow, straight_up }
 import ./comfort
 import ./figure { Height }
 import ./line { Mark }
 import ./motion
 import ./point { Point }
 import ./setter
-import ./strokes { brisk, doodle, flick, slow, straight_up }
 
 data Route { way: Track, original: Climb }
 

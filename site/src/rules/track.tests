@@ -1,4 +1,4 @@
-import ./strokes { brisk, flick, slow, stroke }
+import ../testing/strokes { brisk, flick, slow, stroke }
 
 fn track_of(corners: [(Int, Int, Int)]) -> Track {
   Track.of(stroke(corners), Figure { height: 200 }) else panic("the line is too short")

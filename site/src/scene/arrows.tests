@@ -1,9 +1,9 @@
 import test_tabs { BrowserTab, css, open_tab, wait }
 import ../rules/daydream
-import ../rules/link
 import ../rules/sketch { Sketch }
-import ../rules/strokes { doodle, flick, straight_up, stroke, tangle }
-import ../visitor { blank_wall, briskly, draw, in_a_flick, places_in, tips }
+import ../testing/links { address_of }
+import ../testing/strokes { doodle, flick, straight_up, stroke, tangle }
+import ../testing/visitor { blank_wall, briskly, draw, in_a_flick, places_in, tips }
 
 with test_tabs
 
@@ -59,11 +59,11 @@ test "on any line, each word is clear of the holds and the other words, wherever
     tangle(1),
     tangle(7),
   ] {
-    tab.visit("/#{link.write(Sketch { marks })}")
+    tab.visit(address_of(Sketch { marks }))
     expect_words_clear_of_holds(tab)
   }
 
-  tab.visit("/#{link.write(Sketch { marks: daydream.line_for(3) })}")
+  tab.visit(address_of(Sketch { marks: daydream.line_for(3) }))
   for _ in 0..3 {
     word = places_in(tab, ".label:first-child", "transform")[0]
     shift = word.minus(visitor.hold_place(tab, 7))
@@ -78,7 +78,7 @@ test "the word of a finishing swing is clear of the climber who has landed, and 
   tab.set_reduced_motion(true)
   for (x, y) in [(4000, 5800), (5000, 5000), (3000, 5000), (2200, 5300)] {
     marks = stroke([(4000, 200, 45), (4000, 5000, 45), (x, y, flick)])
-    tab.visit("/#{link.write(Sketch { marks })}")
+    tab.visit(address_of(Sketch { marks }))
     visitor.skip_to_end(tab)
     word = tab.bounding_box(css(".label rect"))
     expect not tab.bounding_boxes(css(".shirt, .helmet, .thought rect"))

@@ -1,5 +1,7 @@
 import test_tabs { css }
-import ../visitor { blank_wall, draw_straight_up, hold_place, limb_places, places_in, skip_to_end }
+import ../testing/visitor {
+  blank_wall, draw_straight_up, hold_place, limb_places, places_in, skip_to_end,
+}
 
 with test_tabs
 

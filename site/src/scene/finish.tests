@@ -1,18 +1,15 @@
 // The finish, as a visitor sees it.
 import test_tabs { BrowserTab, becomes_true, css, open_tab, wait }
 import ../rules/daydream
-import ../rules/link
 import ../rules/point { Point }
 import ../rules/sketch { Sketch }
-import ../rules/strokes { doodle, flick, straight_up, stroke, tangle }
-import ../visitor {
+import ../testing/links { address_of, removals, route_a, route_with_gap }
+import ../testing/strokes { doodle, flick, straight_up, stroke, tangle }
+import ../testing/visitor {
   body_place, hold_count, hold_place, places_in, point_at, progress, remove_hold, skip_to_end, tips,
 }
 
 with test_tabs
-
-// Before its match, it has 32 moves, and ends with the left hand on hold 28 and the right on 27.
-const route_a = "/#v2-04q--33405k0193342bc0193343h004q3345eg019-"
 
 // Hold 27 is at (4.8, 7.6), so the body has to leave the line to match it.
 const far_finish = "{route_a}00q3pc5v4"
@@ -97,16 +94,14 @@ test "a match on a slow line isn't delicate" {
 }
 
 test "a climber who's stuck has no match, and no finish hold" {
-  tab = open_tab(
-    "/#v2-04q--33405k0193345eg019-00e7pr00000f7pr00000g7pr00000h7pr00000i7pr00000j7pr00000k7pr00000l7pr000"
-  )
+  tab = open_tab(route_with_gap)
   expect progress(tab).1 == 17 and matches(tab).is_empty() and tab.count(css("del .tag.match")) == 1
   skip_to_end(tab)
   expect thoughts(tab) == ["I'm stuck here!"] and tab.count(css(".finish")) == 0
 }
 
 test "nor has one who can't get on" {
-  tab = open_tab(route_a + List.filled_by(8, id => "00{id}7pr000").join(""))
+  tab = open_tab(route_a + removals(1, 8))
   expect thoughts(tab) == ["Nothing to start on!"]
   expect matches(tab).is_empty() and tab.count(css(".finish")) == 0
 }
@@ -191,7 +186,7 @@ fn open_each_ending(check: fn(BrowserTab)) {
   tab.set_reduced_motion(true)
   corners = [0, 8000].map(x => stroke([(4000, 200, 45), (x, 8400, 45)]))
   for marks in corners + [straight_up(flick), daydream.line_for(2), doodle(5), tangle(2)] {
-    tab.visit("/#{link.write(Sketch { marks })}")
+    tab.visit(address_of(Sketch { marks }))
     skip_to_end(tab)
     check(tab)
   }

@@ -1,19 +1,18 @@
 // Drawing on, as a visitor does it. Strokes are straight, and speeds are in tenths of a meter a
 // second.
 import test_tabs { BrowserTab, css, open_blank_tab, open_tab, wait }
-import ../rules/link
 import ../rules/point { Point }
 import ../rules/sketch { Sketch }
-import ../rules/strokes { stroke }
-import ../visitor { body_place, hold_count, hold_place, hold_places, places_in, point_at, progress }
+import ../testing/links { address_of, altered_a, marks_of_a, removals, route_a, route_with_gap }
+import ../testing/strokes { stroke }
+import ../testing/visitor {
+  body_place, hold_count, hold_place, hold_places, places_in, point_at, progress,
+}
 
 with test_tabs
 
 const steadily = 45
 const in_a_flick = 170
-
-// It goes from (4, 0.2) to (4, 7), with 28 holds, 32 moves and a match. Move 14 is its one swing.
-const route_a = "/#v2-04q--33405k0193342bc0193343h004q3345eg019-"
 
 fn pause_after(tab: BrowserTab, moves: Int) { tab.type("Moves made", "{moves}") }
 fn end_handle(tab: BrowserTab) -> Point { places_in(tab, ".handle.end", "transform")[0] }
@@ -147,8 +146,6 @@ fn draw_on_altered_route(tab: BrowserTab) {
   draw_from(tab, body_place(tab), 2000, 7000)
 }
 
-const altered_a = "{route_a}0087pr00000j3h04bk"
-
 test "drags and removals become part of the route as it's set" {
   set_time_limit(120s)
   tab = open_tab(altered_a)
@@ -177,9 +174,7 @@ test "a stuck climber can be drawn a way on, with a mouse or a finger" {
       tab.resize(390, 800)
     }
 
-    tab.visit(
-      "/#v2-04q--33405k0193345eg019-00e7pr00000f7pr00000g7pr00000h7pr00000i7pr00000j7pr00000k7pr00000l7pr000"
-    )
+    tab.visit(route_with_gap)
     expect tab.has_text(css(".hint"), "draw on from a ⊕ handle") and progress(tab).1 == 17
     (holds, moves, handle) = (numbered_holds(tab), tab.texts(css("button .what")), end_handle(tab))
     expect handle.is_within(100, Point { x: 4000, y: 3600 })
@@ -204,7 +199,7 @@ test "a stuck climber can be drawn a way on, with a mouse or a finger" {
 }
 
 test "in mid-move, on another's holds, the finished moves are kept for the climber on the wall" {
-  tab = open_tab("/#v2-046-04q-33405k0193342bc0193343h004q3345eg019-")
+  tab = open_tab("/#v2-046-04q-{marks_of_a}-")
   holds = hold_places(tab)
   pause_after(tab, 8)
   (moves, resting) = (tab.texts(css("button .what")), body_place(tab))
@@ -273,7 +268,7 @@ test "a route can be drawn on again from before a join, and a reload keeps it" {
 test "a stroke stops where the chalk that the kept line has left runs out" {
   set_time_limit(120s)
   laps = List.filled_by(5, i => (1000 + 6000 * (i % 2), 2000 + 10 * i, in_a_flick))
-  tab = open_tab("/#{link.write(Sketch { marks: stroke(laps + [(1000, 4040, 60)]) })}")
+  tab = open_tab(address_of(Sketch { marks: stroke(laps + [(1000, 4040, 60)]) }))
   draw_from(tab, end_handle(tab), 7000, 4040)
   expect tab.has_text(css(".toast"), "The chalk ran out")
   expect_to_end_at(tab, 5000, 4040)

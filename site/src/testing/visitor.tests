@@ -1,6 +1,6 @@
 // What a visitor does and sees, for the page tests to share. Places are in the wall's millimeters.
 import test_tabs { BrowserTab, css, open_blank_tab, open_tab, wait }
-import ./rules/point { Point }
+import ../rules/point { Point }
 
 pub const wall = ".wall"
 

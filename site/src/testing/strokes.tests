@@ -1,7 +1,7 @@
 // Strokes for the tests to share.
 import random
-import ./line { Mark, Speed }
-import ./point { Point }
+import ../rules/line { Mark, Speed }
+import ../rules/point { Point }
 
 pub const slow = 10
 pub const brisk = 60
