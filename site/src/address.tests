@@ -6,9 +6,9 @@ import ./rules/setter
 import ./rules/sketch { Sketch }
 import ./rules/track { Track }
 import ./testing/links { address_of, changes_to_a, older_a }
-import ./testing/strokes { doodle }
+import ./testing/strokes { at, doodle, light_flick }
 import ./testing/visitor {
-  begin_drag, blank_wall, draw, draw_straight_up, hold_count, hold_places, remove_hold,
+  begin_drag, blank_wall, draw, draw_straight_up, hold_count, hold_places, remove_hold, to,
 }
 
 with test_tabs
@@ -95,7 +95,7 @@ test "an older link whose holds are set differently says that its changes were d
 test "a reload keeps a hold that was removed from a route that finishes with a swing" {
   set_time_limit(120s)
   tab = blank_wall()
-  draw(tab, [(4000, 200, 4), (4000, 6700, 4), (4000, 8300, 17)])
+  draw(tab, at(4000, 200), [to(4000, 6700, 40), to(4000, 8300, light_flick)])
   at = visitor.hold_place(tab, 29)
   remove_hold(tab, 29)
   expect_reload_to_keep_wall(tab)

@@ -1,9 +1,10 @@
 import test_tabs { BrowserTab, css, open_tab, wait }
 import ./rules/point { Point }
 import ./testing/links { removals, route_a }
+import ./testing/strokes { at, brisk }
 import ./testing/visitor {
   begin_drag, blank_wall, draw_straight_up, hold_count, hold_place, hold_places, pick,
-  places_touched, progress, remove_hold, tips,
+  places_touched, progress, remove_hold, tips, to,
 }
 
 with test_tabs
@@ -81,7 +82,7 @@ test "a new line starts with all of its holds" {
   tab = blank_wall()
   draw_straight_up(tab)
   remove_hold(tab, 11)
-  visitor.draw(tab, [(2000, 300, 6), (2000, 5000, 6)])
+  visitor.draw(tab, at(2000, 300), [to(2000, 5000, brisk)])
   expect tab.count(css(".scar")) == 0 and tab.count(css("#hold-11")) == 1
 }
 
@@ -141,7 +142,7 @@ fn press_on(tab: BrowserTab, target: Target) {
     :hold => pick(tab, hold_place(tab, 3))
     :other_hold => pick(tab, hold_place(tab, 4))
     :scar => pick(tab, visitor.places_in(tab, ".scar", "transform")[0])
-    :handle => pick(tab, visitor.places_in(tab, ".handle.end", "transform")[0])
+    :handle => pick(tab, visitor.end_handle(tab))
     :rock => pick(tab, Point { x: 1000, y: 1000 })
     :heading => tab.click(css("h1"))
     :hold_by_key => tab.press("n")

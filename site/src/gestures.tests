@@ -1,16 +1,17 @@
 import test_tabs { BrowserTab, css, open_tab, wait }
 import ./rules/point { Point }
 import ./testing/links { route_a }
+import ./testing/strokes { at, brisk, flick, light_flick, slow, steady }
 import ./testing/visitor {
-  begin_line, blank_wall, body_place, briskly, draw, draw_straight_up, hold_count, hold_places,
-  in_a_flick, progress, slowly, touch, wall,
+  begin_stroke, blank_wall, body_place, draw, draw_straight_up, hold_count, hold_places, progress,
+  to, touch, wall,
 }
 
 with test_tabs
 
 test "holds sprout beside the line while it's still being drawn" {
   tab = blank_wall()
-  begin_line(tab, [(6800, 300, briskly), (6800, 5000, briskly)])
+  begin_stroke(tab, at(6800, 300), [to(6800, 5000, brisk)])
   sprouted = hold_places(tab)
   expect sprouted.size > 12 and sprouted.all(at => 6100 < at.x < 7500 and 0 < at.y < 5900)
   expect sprouted.any(at => at.y > 5000)
@@ -22,7 +23,7 @@ test "the line lies under the pointer, whatever shape the window is" {
   for (width, height) in [(1500, 600), (800, 1100), (390, 800)] {
     tab = blank_wall()
     tab.resize(width, height)
-    draw(tab, [(7000, 500, briskly), (6000, 4500, briskly)])
+    draw(tab, at(7000, 500), [to(6000, 4500, brisk)])
     drawn = visitor.places_in(tab, ".chalk path", "d")
     expect (drawn[0].x - 7000).abs() < 30 and (drawn[0].y - 500).abs() < 30
     expect (drawn[drawn.size - 1].x - 6000).abs() < 30
@@ -32,12 +33,7 @@ test "the line lies under the pointer, whatever shape the window is" {
 
 test "the chalk shows how fast each part was drawn" {
   tab = blank_wall()
-  draw(tab, [
-    (6800, 300, slowly),
-    (6800, 2000, slowly),
-    (6800, 4000, briskly),
-    (6800, 6000, in_a_flick),
-  ])
+  draw(tab, at(6800, 300), [to(6800, 2000, slow), to(6800, 4000, brisk), to(6800, 6000, flick)])
   for (style, start) in [("delicate", 300), ("steady", 2000), ("swing", 4000)] {
     expect (visitor.places_in(tab, ".chalk .{style}", "d")[0].y - start).abs() < 120
   }
@@ -45,7 +41,7 @@ test "the chalk shows how fast each part was drawn" {
 
 test "a line that starts in mid-air is joined to the ground, and climbed from there" {
   tab = blank_wall()
-  draw(tab, [(3000, 4000, briskly), (3000, 6000, briskly)])
+  draw(tab, at(3000, 4000), [to(3000, 6000, brisk)])
   expect visitor.places_in(tab, ".approach", "d").all(at => (at.x - 3000).abs() < 30)
   expect hold_places(tab).any(at => at.y < 600)
   draw_straight_up(tab)
@@ -56,15 +52,15 @@ test "a click or a slip doesn't replace the route" {
   tab = blank_wall()
   draw_straight_up(tab)
   before = hold_places(tab)
-  draw(tab, [(1000, 1000, briskly)])
+  draw(tab, at(1000, 1000), [])
   expect tab.count(css(".toast")) == 0
-  draw(tab, [(1000, 1000, briskly), (1000, 1400, briskly)])
+  draw(tab, at(1000, 1000), [to(1000, 1400, brisk)])
   expect tab.has_text(css(".toast"), "too short") and hold_places(tab) == before
 }
 
 test "a line stops when the chalk runs out" {
   tab = blank_wall()
-  draw(tab, List.filled_by(6, i => (300 + 7000 * (i % 2), 7000 + 100 * i, in_a_flick)))
+  draw(tab, at(300, 7000), List.filled_by(5, i => to(7300 - 7000 * (i % 2), 7100 + 100 * i, flick)))
   expect tab.has_text(css(".toast"), "The chalk ran out") and hold_count(tab) > 0
 }
 
@@ -92,27 +88,12 @@ test "only the main button picks a hold" {
   expect tab.count(css(".selection")) == 1
 }
 
-// Goes straight up from `y` through each leg, which is a rest, a height and a speed in tenths of a
-// meter a second.
-fn draw_with_rests(tab: BrowserTab, x: Int, take y: Int, legs: [(Duration, Int, Int)]) {
-  visitor.point_at(tab, x, y)
-  tab.pointer_down()
-  for (rest, top, speed) in legs {
-    wait(rest)
-    interval = if speed >= 120 { 16 } else { 96 }
-    visitor.glide(tab, Point { x, y }, Point { x, y: top }, speed, interval: interval)
-    y = top
-  }
-
-  tab.pointer_up()
-}
-
 test "a flick from a handle is the same swing after a rest as without one" {
   set_time_limit(120s)
   for rest in [500ms, 0ms] {
     tab = open_tab("/#v2-04q--33405k019334334019-")
     tab.click("Pause")
-    draw_with_rests(tab, 4000, 4000, [(rest, 5900, 400)])
+    draw(tab, at(4000, 4000), [to(4000, 5900, 400, rest: rest, interval: 16)])
     rows = tab.texts(css(".entry"))
     expect rows.size == 22 and rows[20].starts_with("21 Right hand to 19 swing 209 cm")
     expect rows[21].contains("match")
@@ -122,9 +103,10 @@ test "a flick from a handle is the same swing after a rest as without one" {
 
 test "a rest in mid-stroke doesn't spoil a flick, but a slow part is still slow" {
   set_time_limit(120s)
-  for (rest, speed, swings) in [(500ms, 170, 1), (0ms, 170, 1), (0ms, 10, 0)] {
+  for (rest, speed, swings) in [(500ms, light_flick, 1), (0ms, light_flick, 1), (0ms, slow, 0)] {
     tab = blank_wall()
-    draw_with_rests(tab, 6000, 200, [(0ms, 3000, 45), (rest, 3800, speed), (0ms, 6500, 45)])
+    middle = to(6000, 3800, speed, rest: rest, interval: if speed == slow { 96 } else { 16 })
+    draw(tab, at(6000, 200), [to(6000, 3000, steady), middle, to(6000, 6500, steady)])
     expect tab.count(css(".tag.swing")) == swings
     expect (tab.count(css(".tag.delicate")) > 0) == (swings == 0)
     tab.close()

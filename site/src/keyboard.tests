@@ -1,8 +1,9 @@
 import test_tabs { BrowserTab, css, open_tab, role, wait }
 import ./rules/point { Point }
+import ./testing/strokes { at, brisk }
 import ./testing/visitor {
-  begin_drag, begin_line, blank_wall, draw_straight_up, hold_count, hold_place, hold_places,
-  progress,
+  begin_drag, begin_stroke, blank_wall, draw_straight_up, hold_count, hold_place, hold_places,
+  progress, to,
 }
 
 with test_tabs
@@ -47,7 +48,7 @@ test "Escape cancels a stroke, and Undo ends a drag" {
   tab = blank_wall()
   draw_straight_up(tab)
   before = hold_places(tab)
-  begin_line(tab, [(2000, 300, 6), (2000, 4000, 6)])
+  begin_stroke(tab, at(2000, 300), [to(2000, 4000, brisk)])
   tab.press("escape")
   visitor.point_at(tab, 2000, 5000)
   tab.pointer_up()
@@ -65,13 +66,13 @@ test "keys that are pressed during a stroke change no hold of the route before i
   tab = blank_wall()
   draw_straight_up(tab)
   before = hold_places(tab)
-  begin_line(tab, [(1000, 300, 6), (1000, 8000, 6)])
+  begin_stroke(tab, at(1000, 300), [to(1000, 8000, brisk)])
   for key in ["n", "up", "delete", "escape"] { tab.press(key) }
   tab.pointer_up()
   expect hold_places(tab) == before
 
   // This time the hold is picked after the press, but before the line has begun.
-  begin_line(tab, [(1000, 300, 6)])
+  begin_stroke(tab, at(1000, 300), [])
   tab.press("n")
   visitor.point_at(tab, 1000, 8000)
   for key in ["up", "delete", "escape"] { tab.press(key) }

@@ -1,6 +1,7 @@
 import test_tabs { BrowserTab, becomes_true, css, wait }
+import ./testing/strokes { at, brisk, flick }
 import ./testing/visitor {
-  blank_wall, draw_straight_up, hold_places, limb_places, limbs, progress, tips,
+  blank_wall, draw, draw_straight_up, hold_places, limb_places, limbs, progress, tips, to,
 }
 
 with test_tabs
@@ -33,11 +34,7 @@ test "as drawn, three limbs are always on holds, and no limb is longer than it s
 test "as drawn, no limb is too long in a swing either, for a climber on another's holds" {
   tab = blank_wall()
   tab.set_frame_rate(12)
-  visitor.draw(tab, [
-    (5000, 300, visitor.briskly),
-    (5000, 2500, visitor.briskly),
-    (6800, 3400, visitor.in_a_flick),
-  ])
+  draw(tab, at(5000, 300), [to(5000, 2500, brisk), to(6800, 3400, flick)])
   tab.click("Keep these holds, and try other heights")
   tab.type("Height", "160")
   holds = hold_places(tab)

@@ -1,7 +1,8 @@
 import test_tabs { BoundingBox, BrowserTab, css, open_tab }
 import ../testing/links { removals, route_a }
+import ../testing/strokes { at, brisk }
 import ../testing/visitor {
-  briskly, draw, draw_straight_up, hold_count, hold_place, on_phone, skip_to_end,
+  begin_stroke, draw, draw_straight_up, hold_count, hold_place, on_phone, skip_to_end, to,
 }
 
 with test_tabs
@@ -12,7 +13,7 @@ test "the hint asks for a line until one has been drawn, and is then about the h
   set_time_limit(120s)
   tab = open_tab("/")
   tab.click("Clear the wall")
-  draw(tab, [(1000, 1000, briskly), (1000, 1400, briskly)])
+  draw(tab, at(1000, 1000), [to(1000, 1400, brisk)])
   tab.click("Daydream")
   expect tab.texts(css(".hint"))
     == ["Draw your own line, or pick a hold to drag or remove. {on_handles}"]
@@ -70,9 +71,7 @@ fn bring_up(tab: BrowserTab, showing: Showing) {
   })
 
   if showing == :moved_hold { tab.press("n") }
-  if showing == :drawing {
-    visitor.begin_line(tab, [(1000, 1000, briskly), (1000, 1400, briskly)])
-  }
+  if showing == :drawing { begin_stroke(tab, at(1000, 1000), [to(1000, 1400, brisk)]) }
 }
 
 test "whatever the strip shows in any window, it's clear of the rock, and the rock stays put" {

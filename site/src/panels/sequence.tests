@@ -1,10 +1,9 @@
 import test_tabs { BrowserTab, css, open_tab, wait }
 import ../rules/sketch { Sketch }
 import ../testing/links { address_of, older_a }
-import ../testing/strokes { flick, straight_up, stroke }
+import ../testing/strokes { at, brisk, flick, light_flick, slow, straight_up, stroke }
 import ../testing/visitor {
-  begin_drag, blank_wall, briskly, draw, draw_straight_up, hold_place, in_a_flick, progress,
-  remove_hold, tips,
+  begin_drag, blank_wall, draw, draw_straight_up, hold_place, progress, remove_hold, tips, to,
 }
 
 with test_tabs
@@ -93,19 +92,14 @@ test "the rows show the old and new distances while a hold is still being dragge
 
 test "a swing is marked on the wall and in the list" {
   tab = blank_wall()
-  draw(tab, [
-    (5000, 300, briskly),
-    (5000, 2500, briskly),
-    (6800, 3400, in_a_flick),
-    (6800, 5000, briskly),
-  ])
+  draw(tab, at(5000, 300), [to(5000, 2500, brisk), to(6800, 3400, flick), to(6800, 5000, brisk)])
   expect tab.count(css(".arrows .swing")) == 1 and tab.texts(css(".label")) == ["swing"]
   expect tab.texts(css("li:has(.tag.swing) .what"))[0].starts_with("Right hand")
 }
 
 test "so is one that finishes the line, and the climber gets to the top" {
   tab = blank_wall()
-  draw(tab, [(4000, 200, 4), (4000, 6700, 4), (4000, 8300, 17)])
+  draw(tab, at(4000, 200), [to(4000, 6700, 40), to(4000, 8300, light_flick)])
   expect tab.count(css(".arrows .swing")) == 1 and tab.texts(css(".label")) == ["swing"]
   expect tab.count(css(".tag.swing")) == 1
     and tab.count(css("li:nth-last-child(2) .tag.swing")) == 1
@@ -150,7 +144,7 @@ test "the list follows the climber past the taller rows of many swings" {
 
 test "clicking a row plays just that move, and the list follows the climber" {
   tab = blank_wall()
-  draw_straight_up(tab, speed: 1)
+  draw_straight_up(tab, speed: slow)
   tab.click(css("li:nth-child(3) button"))
   wait(1s)
   expect progress(tab).0 == 3 and tab.texts(css("[aria-current] .ordinal")) == ["3"]

@@ -1,20 +1,14 @@
 import test_tabs { css, open_tab }
 import ../rules/usage { Use }
-import ../testing/visitor {
-  blank_wall, briskly, draw, hold_count, hold_places, in_a_flick, progress, remove_hold,
-}
+import ../testing/strokes { at, brisk, flick }
+import ../testing/visitor { blank_wall, draw, hold_count, hold_places, progress, remove_hold, to }
 
 with test_tabs
 
 test "the figures agree with the wall" {
   tab = blank_wall()
   expect tab.texts(css("dd")) == ["0", "0", "0", "0"] and tab.is_visible("A blank cliff")
-  draw(tab, [
-    (3000, 300, briskly),
-    (3000, 3500, briskly),
-    (4800, 4400, in_a_flick),
-    (4800, 5500, briskly),
-  ])
+  draw(tab, at(3000, 300), [to(3000, 3500, brisk), to(4800, 4400, flick), to(4800, 5500, brisk)])
 
   // Four limbs are placed at the start, one in each step, and four in the swing.
   (holds, moves) = (hold_count(tab), progress(tab).1)

@@ -1,6 +1,4 @@
-import ../testing/strokes { Corner, scribble, stroke }
-
-fn at(x: Int, y: Int) -> Point { Point { x, y } }
+import ../testing/strokes { Corner, at, scribble, stroke }
 
 test "the pen measures how fast each part was drawn" {
   var pen = Pen(at(1000, 0), 5000)

@@ -2,19 +2,14 @@ import test_tabs { BrowserTab, css, open_tab, wait }
 import ../rules/daydream
 import ../rules/sketch { Sketch }
 import ../testing/links { address_of }
-import ../testing/strokes { doodle, flick, straight_up, stroke, tangle }
-import ../testing/visitor { blank_wall, briskly, draw, in_a_flick, places_in, tips }
+import ../testing/strokes { at, brisk, doodle, flick, straight_up, stroke, tangle }
+import ../testing/visitor { blank_wall, draw, places_in, tips, to }
 
 with test_tabs
 
 test "a swing's arrow runs from where the catching hand was to the grip that it catches" {
   tab = blank_wall()
-  draw(tab, [
-    (5000, 300, briskly),
-    (5000, 2500, briskly),
-    (3200, 3400, in_a_flick),
-    (3200, 5000, briskly),
-  ])
+  draw(tab, at(5000, 300), [to(5000, 2500, brisk), to(3200, 3400, flick), to(3200, 5000, brisk)])
   number = tab.texts(css("li:has(.tag.swing) .ordinal"))[0].to_int() else panic("no swing")
   tab.type("Moves made", "{number - 1}")
   before = tips(tab)[0]

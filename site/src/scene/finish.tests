@@ -4,19 +4,16 @@ import ../rules/daydream
 import ../rules/point { Point }
 import ../rules/sketch { Sketch }
 import ../testing/links { address_of, removals, route_a, route_with_gap }
-import ../testing/strokes { doodle, flick, straight_up, stroke, tangle }
+import ../testing/strokes { doodle, flick, steady, straight_up, stroke, tangle }
 import ../testing/visitor {
-  body_place, hold_count, hold_place, places_in, point_at, progress, remove_hold, skip_to_end, tips,
+  body_place, draw, end_handle, hold_count, hold_place, matches, places_in, point_at, progress,
+  remove_hold, rows, skip_to_end, thoughts, tips, to,
 }
 
 with test_tabs
 
 // Hold 27 is at (4.8, 7.6), so the body has to leave the line to match it.
 const far_finish = "{route_a}00q3pc5v4"
-
-fn rows(tab: BrowserTab) -> List<Text> { tab.texts(css(".entry")) }
-fn thoughts(tab: BrowserTab) -> List<Text> { tab.texts(css(".thought")) }
-fn matches(tab: BrowserTab) -> List<Text> { tab.texts(css("button.entry:has(.tag.match)")) }
 
 fn expect_label_on(tab: BrowserTab, number: Int) {
   expect tab.texts(css(".finish")) == ["finish"]
@@ -116,20 +113,13 @@ test "there's no match if both hands can't reach the finish hold, and the page s
   expect tab.has_text(css(".changes"), "No way to match the finish hold was found.")
 }
 
-fn draw_on_from(tab: BrowserTab, from: Point, to: Point = Point { x: 6000, y: 7000 }) {
-  point_at(tab, from.x, from.y)
-  tab.pointer_down()
-  visitor.glide(tab, from, to, 45)
-  tab.pointer_up()
-}
-
 test "drawing on from the end leaves the old finish out" {
   set_time_limit(120s)
   tab = open_tab(route_a)
   before = rows(tab)
   tab.set_frame_rate(10)
   expect becomes_true(30s, () => thoughts(tab) == ["It goes!"])
-  draw_on_from(tab, places_in(tab, ".handle.end", "transform")[0])
+  draw(tab, end_handle(tab), [to(6000, 7000, steady)])
   joined = rows(tab)
   expect joined[..32] == before[..32]
     and joined.size > 34
@@ -158,7 +148,7 @@ test "so does drawing on from a body that the match has shifted, or is shifting"
     if tab.is_visible("Pause") { tab.click("Pause") }
     expect body_place(tab).x > resting.x + 100
       and places_in(tab, handle, "transform") == [body_place(tab)]
-    draw_on_from(tab, body_place(tab))
+    draw(tab, body_place(tab), [to(6000, 7000, steady)])
     expect tab.texts(css("button .what"))[..32] == moves[..32] and matches(tab).size == 1
     tab.type("Moves made", "32")
     expect body_place(tab) == resting
@@ -270,7 +260,7 @@ test "so is one that was drawn on back down" {
   set_time_limit(120s)
   tab = open_tab(route_a)
   skip_to_end(tab)
-  draw_on_from(tab, body_place(tab), to: Point { x: 4000, y: 3000 })
+  draw(tab, body_place(tab), [to(4000, 3000, steady)])
   remove_hold(tab, 22)
   expect_to_turn_at_or_stick(tab, 6490, Point { x: 4000, y: 3000 })
 }

@@ -1,34 +1,17 @@
-// Drawing on, as a visitor does it. Strokes are straight, and speeds are in tenths of a meter a
-// second.
+// Drawing on, as a visitor does it.
 import test_tabs { BrowserTab, css, open_blank_tab, open_tab, wait }
 import ../rules/point { Point }
 import ../rules/sketch { Sketch }
 import ../testing/links { address_of, altered_a, marks_of_a, removals, route_a, route_with_gap }
-import ../testing/strokes { stroke }
+import ../testing/strokes { at, light_flick, steady, stroke }
 import ../testing/visitor {
-  body_place, hold_count, hold_place, hold_places, places_in, point_at, progress,
+  begin_stroke, body_place, draw, end_handle, hold_count, hold_place, hold_places, pause_after,
+  places_in, point_at, progress, rows, to,
 }
 
 with test_tabs
 
-const steadily = 45
-const in_a_flick = 170
-
-fn pause_after(tab: BrowserTab, moves: Int) { tab.type("Moves made", "{moves}") }
-fn end_handle(tab: BrowserTab) -> Point { places_in(tab, ".handle.end", "transform")[0] }
-fn rows(tab: BrowserTab) -> List<Text> { tab.texts(css(".entry")) }
 fn swings(tab: BrowserTab) -> Int { tab.count(css(".tag.swing")) }
-
-fn begin_stroke(tab: BrowserTab, from: Point, x: Int, y: Int, speed: Int = steadily) {
-  point_at(tab, from.x, from.y)
-  tab.pointer_down()
-  visitor.glide(tab, from, Point { x, y }, speed)
-}
-
-fn draw_from(tab: BrowserTab, from: Point, x: Int, y: Int, speed: Int = steadily) {
-  begin_stroke(tab, from, x, y, speed: speed)
-  tab.pointer_up()
-}
 
 fn expect_to_end_at(tab: BrowserTab, x: Int, y: Int) {
   visitor.skip_to_end(tab)
@@ -55,7 +38,7 @@ test "a stroke from the paused climber keeps the climb so far, and is one step o
   tab = open_tab(route_a)
   pause_after(tab, 14)
   (holds, moves) = (hold_places(tab), rows(tab))
-  begin_stroke(tab, body_place(tab), 6500, 7000)
+  begin_stroke(tab, body_place(tab), [to(6500, 7000, steady)])
   sprouted = hold_places(tab)
   tab.pointer_up()
   expect 14 <= progress(tab).0 <= 15 and tab.is_visible("Pause")
@@ -76,7 +59,7 @@ test "a stroke from the paused climber keeps the climb so far, and is one step o
 test "a flick from the end is a second swing, while the climber is still near the ground" {
   tab = open_tab(route_a)
   (holds, moves) = (hold_places(tab), rows(tab))
-  draw_from(tab, end_handle(tab), 5500, 7000, speed: in_a_flick)
+  draw(tab, end_handle(tab), [to(5500, 7000, light_flick)])
   expect hold_places(tab)[..28] == holds and rows(tab)[..32] == moves[..32] and swings(tab) == 2
   expect progress(tab).0 >= 32
   expect_to_end_at(tab, 5500, 7000)
@@ -85,7 +68,7 @@ test "a flick from the end is a second swing, while the climber is still near th
 test "a stroke down from the end is climbed down, mostly on the holds that are there" {
   tab = open_tab(route_a)
   (holds, moves) = (hold_places(tab), rows(tab))
-  draw_from(tab, end_handle(tab), 4000, 3000)
+  draw(tab, end_handle(tab), [to(4000, 3000, steady)])
   expect hold_places(tab)[..28] == holds and rows(tab)[..32] == moves[..32]
   expect hold_count(tab) - 28 < (rows(tab).size - 33) / 2
   expect_to_end_at(tab, 4000, 3000)
@@ -95,10 +78,10 @@ test "a stroke that's too short changes nothing, and one from elsewhere starts a
   tab = open_tab(route_a)
   pause_after(tab, 5)
   moves = rows(tab)
-  draw_from(tab, end_handle(tab), 4400, 7000)
+  draw(tab, end_handle(tab), [to(4400, 7000, steady)])
   expect tab.has_text(css(".toast"), "too short") and tab.is_disabled("Undo")
   expect rows(tab) == moves and progress(tab) == (5, 33)
-  draw_from(tab, Point { x: 1000, y: 1000 }, 1000, 4000)
+  draw(tab, at(1000, 1000), [to(1000, 4000, steady)])
   expect hold_places(tab).all(at => at.x < 2000)
 }
 
@@ -106,7 +89,7 @@ test "a stroke that only goes off the top changes nothing, and the page says why
   tab = open_tab("/#v2-04q--33405k0193346ek019-")
   moves = rows(tab)
   expect end_handle(tab) == Point { x: 4000, y: 7584 }
-  draw_from(tab, end_handle(tab), 4000, 8400)
+  draw(tab, end_handle(tab), [to(4000, 8400, steady)])
   expect tab.has_text(css(".toast"), "too near the edge") and tab.is_disabled("Undo")
   expect rows(tab) == moves and progress(tab).0 < 3 and tab.is_visible("Pause")
 }
@@ -116,7 +99,7 @@ test "an interrupted stroke changes nothing, not even where the climber is" {
   wait(1s)
   tab.click("Pause")
   (holds, body) = (hold_places(tab), body_place(tab))
-  begin_stroke(tab, end_handle(tab), 6000, 6000)
+  begin_stroke(tab, end_handle(tab), [to(6000, 6000, steady)])
   expect hold_count(tab) > 28 and body_place(tab) == Point { x: 4000, y: 7000 }
   tab.press("escape")
   tab.pointer_up()
@@ -143,7 +126,7 @@ fn expect_no_changes(tab: BrowserTab) {
 // Route A with hold 9 removed and hold 20 dragged, drawn on after move 20.
 fn draw_on_altered_route(tab: BrowserTab) {
   pause_after(tab, 20)
-  draw_from(tab, body_place(tab), 2000, 7000)
+  draw(tab, body_place(tab), [to(2000, 7000, steady)])
 }
 
 test "drags and removals become part of the route as it's set" {
@@ -188,7 +171,7 @@ test "a stuck climber can be drawn a way on, with a mouse or a finger" {
 
       tab.finger_up()
     } else {
-      draw_from(tab, handle, 4000, 7000)
+      draw(tab, handle, [to(4000, 7000, steady)])
     }
 
     expect numbered_holds(tab)[..14] == holds[..14] and tab.texts(css(".what"))[..17] == moves
@@ -207,7 +190,7 @@ test "in mid-move, on another's holds, the finished moves are kept for the climb
   wait(250ms)
   tab.click("Pause")
   expect progress(tab).0 == 9 and body_place(tab) != resting
-  begin_stroke(tab, body_place(tab), 6000, 5000)
+  begin_stroke(tab, body_place(tab), [to(6000, 5000, steady)])
   expect body_place(tab) == resting and progress(tab).0 == 8
   tab.pointer_up()
 
@@ -221,7 +204,7 @@ test "in mid-move, on another's holds, the finished moves are kept for the climb
 test "a new height sets a joined line afresh, the way that it's climbed" {
   set_time_limit(120s)
   tab = open_tab("/#v2-04q--3343uw0193345eg019-")
-  draw_from(tab, end_handle(tab), 6000, 2000)
+  draw(tab, end_handle(tab), [to(6000, 2000, steady)])
   (holds, moves) = (hold_places(tab), rows(tab))
   tab.type("Height", "150")
   expect hold_places(tab)[0] != holds[0] and tab.has_text(css(".toast"), "set afresh")
@@ -251,8 +234,8 @@ test "a route can be drawn on again from before a join, and a reload keeps it" {
   draw_on_altered_route(tab)
   moves = rows(tab)
   pause_after(tab, 6)
-  draw_from(tab, body_place(tab), 6000, 4000)
-  draw_from(tab, end_handle(tab), 5000, 7000)
+  draw(tab, body_place(tab), [to(6000, 4000, steady)])
+  draw(tab, end_handle(tab), [to(5000, 7000, steady)])
   expect rows(tab)[..6] == moves[..6]
   expect_to_end_at(tab, 5000, 7000)
 
@@ -267,9 +250,9 @@ test "a route can be drawn on again from before a join, and a reload keeps it" {
 
 test "a stroke stops where the chalk that the kept line has left runs out" {
   set_time_limit(120s)
-  laps = List.filled_by(5, i => (1000 + 6000 * (i % 2), 2000 + 10 * i, in_a_flick))
+  laps = List.filled_by(5, i => (1000 + 6000 * (i % 2), 2000 + 10 * i, light_flick))
   tab = open_tab(address_of(Sketch { marks: stroke(laps + [(1000, 4040, 60)]) }))
-  draw_from(tab, end_handle(tab), 7000, 4040)
+  draw(tab, end_handle(tab), [to(7000, 4040, steady)])
   expect tab.has_text(css(".toast"), "The chalk ran out")
   expect_to_end_at(tab, 5000, 4040)
 }

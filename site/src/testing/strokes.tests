@@ -3,9 +3,14 @@ import random
 import ../rules/line { Mark, Speed }
 import ../rules/point { Point }
 
+// Every speed in the tests is in tenths of a meter a second, as a mark's is.
 pub const slow = 10
+pub const steady = 45
 pub const brisk = 60
+pub const light_flick = 170
 pub const flick = 200
+
+pub fn at(x: Int, y: Int) -> Point { Point { x, y } }
 
 // Each corner is an x, a y, and the speed on the way there.
 pub fn stroke(corners: [(Int, Int, Int)]) -> List<Mark> {

@@ -1,13 +1,9 @@
 // What a visitor does and sees, for the page tests to share. Places are in the wall's millimeters.
 import test_tabs { BrowserTab, css, open_blank_tab, open_tab, wait }
 import ../rules/point { Point }
+import ./strokes { brisk }
 
 pub const wall = ".wall"
-
-// These are meters a second.
-pub const slowly = 1
-pub const briskly = 6
-pub const in_a_flick = 20
 
 // A first visit has a route on the wall already, so this opens a link to an empty one.
 pub fn blank_wall() -> BrowserTab { open_tab("/#04q---") }
@@ -31,36 +27,41 @@ pub fn tap(tab: BrowserTab, at: Point) {
 
 pub fn point_at(tab: BrowserTab, x: Int, y: Int) { tab.point_at(css(wall), F64(x), F64(-y)) }
 
-// Moves the pointer in even steps of up to `interval` milliseconds. The speed is in tenths of a
-// meter a second. A real pointer is reported every 16 or so, but each step is slow to test.
-pub fn glide(tab: BrowserTab, from: Point, to: Point, speed: Int, interval: Int = 96) {
-  time = 10 * from.distance_to(to) / speed
-  steps = max(time.ceil_div(interval), 1)
+// One straight part of a stroke. The pointer first waits for `rest`, and is then reported every
+// `interval` milliseconds. A real one is reported every 16 or so, but each report is slow to test.
+pub data Leg { end: Point, speed: Int, rest: Duration, interval: Int }
+
+pub fn to(x: Int, y: Int, speed: Int, rest: Duration = 0ms, interval: Int = 96) -> Leg {
+  Leg { end: Point { x, y }, speed, rest, interval }
+}
+
+// Presses at `start` and goes along each leg, without letting go.
+pub fn begin_stroke(tab: BrowserTab, start: Point, legs: [Leg]) {
+  point_at(tab, start.x, start.y)
+  tab.pointer_down()
+  for i, leg in legs {
+    glide(tab, if i == 0 { start } else { legs[i - 1].end }, leg)
+  }
+}
+
+fn glide(tab: BrowserTab, from: Point, leg: Leg) {
+  wait(leg.rest)
+  time = 10 * from.distance_to(leg.end) / leg.speed
+  steps = max(time.ceil_div(leg.interval), 1)
   for step in 1..=steps {
     wait(Duration.from_ms(time * step / steps - time * (step - 1) / steps))
-    at = from.toward(to, step, steps)
-    point_at(tab, at.x, at.y)
+    place = from.toward(leg.end, step, steps)
+    point_at(tab, place.x, place.y)
   }
 }
 
-// Presses at the first corner and goes through the others, each at its speed, without letting go.
-pub fn begin_line(tab: BrowserTab, corners: [(Int, Int, Int)]) {
-  var at = Point { x: corners[0].0, y: corners[0].1 }
-  point_at(tab, at.x, at.y)
-  tab.pointer_down()
-  for (x, y, speed) in corners[1..] {
-    glide(tab, at, Point { x, y }, 10 * speed)
-    at = Point { x, y }
-  }
-}
-
-pub fn draw(tab: BrowserTab, corners: [(Int, Int, Int)]) {
-  begin_line(tab, corners)
+pub fn draw(tab: BrowserTab, start: Point, legs: [Leg]) {
+  begin_stroke(tab, start, legs)
   tab.pointer_up()
 }
 
-pub fn draw_straight_up(tab: BrowserTab, speed: Int = briskly) {
-  draw(tab, [(6800, 300, speed), (6800, 5000, speed)])
+pub fn draw_straight_up(tab: BrowserTab, speed: Int = brisk) {
+  draw(tab, Point { x: 6800, y: 300 }, [to(6800, 5000, speed)])
 }
 
 // Every place in an attribute such as "M10,-20 30,-40" or "translate(10,-20)".
@@ -106,7 +107,13 @@ pub fn progress(tab: BrowserTab) -> (Int, Int) {
   (at.trim().to_int() else panic("no move"), total?.trim().to_int() else panic("no total"))
 }
 
-pub fn skip_to_end(tab: BrowserTab) { tab.type("Moves made", "{progress(tab).1}") }
+pub fn pause_after(tab: BrowserTab, moves: Int) { tab.type("Moves made", "{moves}") }
+pub fn skip_to_end(tab: BrowserTab) { pause_after(tab, progress(tab).1) }
+
+pub fn rows(tab: BrowserTab) -> List<Text> { tab.texts(css(".entry")) }
+pub fn thoughts(tab: BrowserTab) -> List<Text> { tab.texts(css(".thought")) }
+pub fn matches(tab: BrowserTab) -> List<Text> { tab.texts(css("button.entry:has(.tag.match)")) }
+pub fn end_handle(tab: BrowserTab) -> Point { places_in(tab, ".handle.end", "transform")[0] }
 
 pub fn pick(tab: BrowserTab, at: Point) {
   point_at(tab, at.x, at.y)
@@ -131,7 +138,7 @@ pub fn begin_drag(tab: BrowserTab, number: Int, right: Int, up: Int) {
 pub fn places_touched(tab: BrowserTab) -> List<Point> {
   var touched = List<Point>()
   for done in 0..=progress(tab).1 {
-    tab.type("Moves made", "{done}")
+    pause_after(tab, done)
     touched.extend(tips(tab))
   }
 
