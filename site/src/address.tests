@@ -1,11 +1,8 @@
 import test_tabs { BrowserTab, css, open_tab, wait }
-import ./rules/ascent { Ascent }
-import ./rules/figure { Figure }
 import ./rules/point { Point }
-import ./rules/setter
 import ./rules/sketch { Sketch }
-import ./rules/track { Track }
 import ./testing/links { address_of, changes_to_a, older_a }
+import ./testing/routes { set_on }
 import ./testing/strokes { at, doodle, light_flick }
 import ./testing/visitor {
   begin_drag, blank_wall, draw, draw_straight_up, hold_count, hold_places, remove_hold, to,
@@ -35,11 +32,9 @@ test "a copied link gives a friend the same wall, and so does a reload" {
 
 test "the page draws the very holds and moves that the rules give" {
   for seed in 1..=4 {
-    climber = Figure { height: 110 + 20 * seed }
-    way = Track.of(doodle(seed), climber) else panic("too short")
-    as_set = setter.set_route(way, climber)
-    route = Ascent.of(as_set, way, as_set).climb
-    tab = open_tab(address_of(Sketch { marks: doodle(seed), height: climber.height }))
+    worked = set_on(doodle(seed), 110 + 20 * seed)
+    route = worked.ascent().climb
+    tab = open_tab(address_of(worked.drawing))
     expect hold_places(tab) == route.holds.map(hold => hold.at)
     expect tab.texts(css(".what"))
       == route.moves.map(move => "{move.limb.label} to {move.target().id + 1}")

@@ -1,7 +1,6 @@
 import test_tabs { BrowserTab, css, open_tab }
-import ../rules/onward
-import ../rules/sketch { Sketch }
 import ../testing/links { address_of }
+import ../testing/routes { set_on }
 import ../testing/strokes { stroke }
 import ../testing/visitor {
   blank_wall, draw_straight_up, hold_count, hold_places, limb_places, remove_hold,
@@ -75,8 +74,7 @@ test "a new height leaves the climber where they were, climbing or paused" {
 
 // A line from (4, 5) up to (4, 7), drawn on down to (6, 2).
 fn open_joined_route() -> BrowserTab {
-  before = onward.worked_out(Sketch { marks: stroke([(4000, 5000, 45), (4000, 7000, 45)]) })
-    else panic("the line is too short")
+  before = set_on(stroke([(4000, 5000, 45), (4000, 7000, 45)]))
   open_tab(address_of(before.stump(before.route.moves.size).drawn_on(stroke([(6000, 2000, 45)]))))
 }
 

@@ -1,20 +1,19 @@
 import random
+import ../testing/changes { joins, meddled }
 import ../testing/links { route_a, sketch_at }
+import ../testing/routes { Worked, worked_out }
 import ../testing/strokes { doodle, stroke }
 import ./daydream
 import ./figure { Height }
 import ./line
 import ./motion
-import ./onward { Worked }
 import ./point { Point }
 import ./sketch { Sketch }
 
 fn route_a_with_27_at(x: Int, y: Int) -> Worked {
   drawing = sketch_at(route_a).with_tweak(26, :moved(Point { x, y }))
-  onward.worked_out(drawing) else panic("there's a start")
+  worked_out(drawing) else panic("there's a start")
 }
-
-fn ascent_of(worked: Worked) -> Ascent { Ascent.of(worked.route, worked.way, worked.as_set) }
 
 test "the higher hold is the finish, and the lower number wins a tie" {
   for (y, id, limb) in [
@@ -22,7 +21,7 @@ test "the higher hold is the finish, and the lower number wins a tie" {
     (7535, 26, :left_hand),
     (7536, 26, :left_hand),
   ] {
-    ascent = ascent_of(route_a_with_27_at(4200, y))
+    ascent = route_a_with_27_at(4200, y).ascent()
     expect ascent.finish_hold?.id == id and ascent.climb.moves[32].limb == limb and ascent.goes()
   }
 }
@@ -30,7 +29,7 @@ test "the higher hold is the finish, and the lower number wins a tie" {
 test "the body stays if the hand can reach, and then leans, and only then leaves the line" {
   line_end = Point { x: 4000, y: 7000 }
   [near, further, far] = [4200, 4450, 4800].map(
-    x => ascent_of(route_a_with_27_at(x, 7600)).climb.moves[32].to.torso
+    x => route_a_with_27_at(x, 7600).ascent().climb.moves[32].to.torso
   ) else panic("there are three")
   expect near == Torso { center: line_end }
   expect further.center == line_end and 0 < further.lean <= 300
@@ -39,7 +38,7 @@ test "the body stays if the hand can reach, and then leans, and only then leaves
 
 test "there's no match on a hold that both hands can't reach with the feet on theirs" {
   worked = route_a_with_27_at(4400, 8000)
-  ascent = ascent_of(worked)
+  ascent = worked.ascent()
   expect ascent.finish_hold?.id == 26 and ascent.climb == worked.route and not ascent.goes()
 }
 
@@ -47,8 +46,8 @@ test "a hand that's within 5 cm of the finish hold is on it already" {
   for (gap, added) in [(0, 0), (50, 0), (51, 1)] {
     worked = route_a_with_27_at(3900, 7500)
     drawing = worked.drawing.with_tweak(27, :moved(Point { x: 3900 - gap, y: 7500 }))
-    close = onward.worked_out(drawing) else panic("there's a start")
-    ascent = ascent_of(close)
+    close = worked_out(drawing) else panic("there's a start")
+    ascent = close.ascent()
     expect close.route.finish().grips.left_hand.id != close.route.finish().grips.right_hand.id
     expect ascent.climb.moves.size == close.route.moves.size + added and ascent.goes()
   }
@@ -75,7 +74,7 @@ fn could_match(route: Climb, hold: Hold) -> Bool {
 }
 
 fn expect_good_finish(worked: Worked) {
-  (route, ascent) = (worked.route, ascent_of(worked))
+  (route, ascent) = (worked.route, worked.ascent())
   for index in 0..route.moves.size {
     expect motion.pose_during(ascent.climb, index, 0.7) == motion.pose_during(route, index, 0.7)
   }
@@ -92,14 +91,14 @@ fn expect_good_finish(worked: Worked) {
 
 test "a new route is matched" (seed: u16, height: Height) {
   for marks in [doodle(seed), daydream.line_for(seed)] {
-    worked = onward.worked_out(Sketch { marks, height }) else continue
-    expect ascent_of(worked).goes()
+    worked = worked_out(Sketch { marks, height }) else continue
+    expect worked.ascent().goes()
     expect_good_finish(worked)
   }
 }
 
 fn expect_good_finishes(seed: Int) {
-  for join in onward.joins(seed) {
+  for join in joins(seed) {
     expect_good_finish(join.before)
     expect_good_finish(join.after)
   }
@@ -162,8 +161,8 @@ fn changed_zigzag(seed: Int) -> Worked? {
     marks += stroke([(at.x, at.y, [10, 45, 45, 170][rng.below(4)])])
   }
 
-  as_set = try onward.worked_out(Sketch { marks, height: 120 + rng.below(91) })
-  onward.meddled(as_set, edit rng)
+  as_set = try worked_out(Sketch { marks, height: 120 + rng.below(91) })
+  meddled(as_set, edit rng)
 }
 
 // Drawing on keeps the line up to the climber, so even one who's stuck mustn't have skipped any.
@@ -171,7 +170,7 @@ fn expect_no_skipping(worked: Worked) {
   if worked.route == worked.as_set { return }
   (missed, last) = (first_missed(worked), worked.route.finish())
   expect missed is none or (missed else 0) >= last.station
-  if ascent_of(worked).finish_hold is none { return }
+  if worked.ascent().finish_hold is none { return }
   line_end = worked.way.place(worked.way.top())
   expect missed is none and last.torso.center.is_within(3 * worked.route.figure.height, line_end)
 }
@@ -183,7 +182,7 @@ test "a changed climb skips none of its line, and has a finish only at the end o
 
 test "nor does one that's changed after it was drawn on" (seed: u32) {
   set_time_limit(120s)
-  for join in onward.joins(seed) { expect_no_skipping(join.before) }
+  for join in joins(seed) { expect_no_skipping(join.before) }
 }
 
 test "nor do those that once did" {
@@ -191,19 +190,19 @@ test "nor do those that once did" {
     expect_no_skipping(changed_zigzag(seed) else panic("there's a start"))
   }
 
-  for join in onward.joins(1_227_124_950) { expect_no_skipping(join.before) }
+  for join in joins(1_227_124_950) { expect_no_skipping(join.before) }
 }
 
 test "over nine in ten of those changed zigzags still go" {
   climbs = List.filled_by(100, seed => changed_zigzag(seed)).filter_map(it => it)
-  expect climbs.count(it => ascent_of(it).goes()) > 90
+  expect climbs.count(it => it.ascent().goes()) > 90
 }
 
 test "any one of a route's holds can go, from the lowest to the finish" {
   drawing = sketch_at(route_a)
   for id in 0..28 {
-    worked = onward.worked_out(drawing.with_tweak(id, :removed)) else panic("there's a start")
-    expect ascent_of(worked).goes()
+    worked = worked_out(drawing.with_tweak(id, :removed)) else panic("there's a start")
+    expect worked.ascent().goes()
     expect_no_skipping(worked)
   }
 }

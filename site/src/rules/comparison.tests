@@ -1,10 +1,9 @@
+import ../testing/routes { set_on }
 import ./climb { Hold, Stance }
 import ./daydream
 import ./figure { Figure, Limb, Torso, each_limb }
 import ./point { Point }
-import ./setter
 import ./solver
-import ./track { Track }
 
 fn stance_on(id: Size, y: Int) -> Stance {
   Stance {
@@ -58,13 +57,12 @@ test "whichever hold is changed, a move is called the same only if every limb go
   seed: u16,
   shift: i8?,
 ) {
-  climber = Figure { height: 170 }
-  way = Track.of(daydream.line_for(seed), climber) else panic("a daydream is long enough")
-  original = setter.set_route(way, climber)
+  worked = set_on(daydream.line_for(seed))
+  original = worked.as_set
   for id in Int(seed) % 8..original.holds.size by 8 {
     var holds = copy original.holds
     if shift is some(x) { holds[id].at.x += x } else { _ = holds.remove(id) }
-    present = solver.solve(original, way, climber, holds)?.moves else []
+    present = solver.solve(original, worked.way, original.figure, holds)?.moves else []
     rows = compare(original.moves, present)
 
     expect rows.filter(row => row.index is not none).map(row => row.move) == present

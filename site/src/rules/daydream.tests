@@ -1,16 +1,14 @@
+import ../testing/routes { set_on }
 import ./figure { Figure, Height }
 import ./link
-import ./setter
 import ./sketch { Sketch }
-import ./track { Track }
 
 test "every daydream nears the top, has delicate moves and a swing, and can be shared" (
   seed: u32,
   height: Height,
 ) {
   marks = line_for(seed)
-  route =
-    setter.set_route(Track.of(marks, Figure { height }) else panic("too short"), Figure { height })
+  route = set_on(marks, height).route
   expect route.finish().torso.center.y > 7000
   expect route.moves.any(move => move.style == :delicate)
     and route.moves.any(move => move.style == :swing)

@@ -1,9 +1,9 @@
 import ../testing/links { altered_a, sketch_at }
-import ./onward
+import ../testing/routes { worked_out }
 import ./point { Point }
 
 fn altered_route() -> Climb {
-  onward.worked_out(sketch_at(altered_a))?.route else panic("there's a start")
+  worked_out(sketch_at(altered_a))?.route else panic("there's a start")
 }
 
 test "the holds that the kept moves use are numbered again, and the rest go" {

@@ -1,7 +1,7 @@
+import ../testing/routes { worked_out }
 import ../testing/strokes { Corner, doodle, scribble, tangle }
 import ./figure { Figure, Height }
-import ./setter
-import ./track { Track }
+import ./sketch { Sketch }
 
 const middle = Point { x: 4000, y: 4000 }
 
@@ -19,7 +19,7 @@ test "a label isn't lost on a wall that has no room" {
 
 test "room is found for every swing of a route" (seed: u16, corners: List<Corner>, height: Height) {
   for marks in [doodle(seed), tangle(seed), scribble(corners)] {
-    route = setter.set_route(Track.of(marks, Figure { height }) else continue, Figure { height })
+    route = worked_out(Sketch { marks, height })?.route else continue
     holds = route.holds.map(hold => hold_at(hold.at))
     wishes = route.moves.filter(move => move.style == :swing).map(move => move.target().at)
     labels = place(wishes, holds)

@@ -1,7 +1,8 @@
+import ../testing/changes { awkward_join, joins }
 import ../testing/links { altered_a, marks_of_a, removals, route_a, route_with_gap, sketch_at }
+import ../testing/routes { set_on, track_of, worked_out }
 import ../testing/strokes { doodle, stroke }
 import ./daydream
-import ./onward
 import ./solver
 
 test "a sketch reads back from its link" (
@@ -31,8 +32,7 @@ expect open("04q--00100200a0010rs01o-0057pr000")?.sketch
 test "a link's line keeps sprouting the same holds" {
   marks =
     stroke([(3000, 0, 10), (3600, 2600, 10), (3000, 4000, 60), (4500, 5200, 200), (4500, 6500, 10)])
-  climber = Figure { height: 170 }
-  holds = setter.set_route(Track.of(marks, climber) else panic("too short"), climber).holds
+  holds = set_on(marks).route.holds
   expect holds.size == 43
   expect [5, 15, 25, 42].map(id => (holds[id].at.x, holds[id].at.y))
     == [(2963, 1588), (3106, 1334), (2712, 3263), (4182, 7032)]
@@ -44,7 +44,8 @@ fn fingerprint(edition: Edition) -> Int {
   for seed in 0..=90 {
     climber = Figure { height: 120 + seed }
     for marks in [doodle(seed), daydream.line_for(seed)] {
-      route = setter.set_route(Track.of(marks, climber) else continue, climber, edition: edition)
+      route =
+        setter.set_route(track_of(marks, climber.height) else continue, climber, edition: edition)
       numbers.extend(route.holds.flat_map(hold => [hold.at.x, hold.at.y]))
       numbers.extend(route.moves.flat_map(move => [Int(move.limb), move.target().id]))
     }
@@ -109,7 +110,7 @@ test "an older link keeps its tweaks just where its holds are as they were" (
 ) {
   drawing = Sketch { marks: doodle(seed), height, kept_for }.with_tweak(id % 8, :removed)
   model = Figure { height: kept_for else height }
-  way = Track.of(drawing.marks, model) else return
+  way = track_of(drawing.marks, model.height) else return
   opened = open(write(drawing).replace("v2-", "")) else panic("it's a good link")
   if setter.set_route(way, model).holds == setter.set_route(way, model, edition: :first).holds {
     expect opened == Opened { sketch: drawing }
@@ -130,8 +131,8 @@ fn fingerprint_of_changes() -> Int {
   var numbers = List<Int>()
   for seed in 0..60 {
     model = Figure { height: 120 + seed }
-    way = Track.of(if seed % 3 == 0 { daydream.line_for(seed) } else { doodle(seed) }, model)
-      else continue
+    marks = if seed % 3 == 0 { daydream.line_for(seed) } else { doodle(seed) }
+    way = track_of(marks, model.height) else continue
     original = setter.set_route(way, model)
     var holds = copy original.holds
     holds[seed % holds.size].at.x += 250
@@ -155,7 +156,7 @@ test "a route that was drawn on reads back from its link, as it does once it's s
   height: Height,
 ) {
   set_time_limit(120s)
-  for join in onward.joins(seed) + [onward.awkward_join(seed)].filter_map(it => it) {
+  for join in joins(seed) + [awkward_join(seed)].filter_map(it => it) {
     drawing = join.after.drawing
     for each in [join.before.drawing, drawing, drawing.with_height(height, none)] {
       expect open(write(each)) == Opened { sketch: each }
@@ -165,8 +166,7 @@ test "a route that was drawn on reads back from its link, as it does once it's s
 
 // Two moves up a line from (4, 0.2), and then a stroke to (5, 2).
 fn short_join() -> Text {
-  drawing = Sketch { marks: stroke([(4000, 200, 45), (4000, 7000, 45)]) }
-  before = onward.worked_out(drawing) else panic("the line is too short")
+  before = set_on(stroke([(4000, 200, 45), (4000, 7000, 45)]))
   write(before.stump(2).drawn_on(stroke([(5000, 2000, 45)])))
 }
 
@@ -211,7 +211,7 @@ test "whatever number is changed in a joined link, one that opens can be climbed
   number: u16,
 ) {
   opened = open(tampered(short_join(), 3 + Int(part) % 4, index, Int(number) % 46_656)) else return
-  before = onward.worked_out(opened.sketch) else panic("a kept climb has a start")
+  before = worked_out(opened.sketch) else panic("a kept climb has a start")
   drawing =
     before.stump(Int(index) % (before.route.moves.size + 1)).drawn_on(stroke([(2000, 3000, 45)]))
   expect open(write(drawing)) == Opened { sketch: drawing }
@@ -221,9 +221,8 @@ test "whatever number is changed in a joined link, one that opens can be climbed
 test "the strokes of joined links keep sprouting the same holds" {
   var numbers = List<Int>()
   for seed in 0..40 {
-    for join in onward.joins(seed) {
-      afresh =
-        onward.worked_out(join.after.drawing.with_height(165, none)) else panic("it has marks")
+    for join in joins(seed) {
+      afresh = worked_out(join.after.drawing.with_height(165, none)) else panic("it has marks")
       for route in [join.after.route, afresh.route] {
         numbers.extend(route.holds.flat_map(hold => [hold.at.x, hold.at.y]))
         numbers.extend(route.moves.flat_map(move => [Int(move.limb), move.target().id]))
@@ -246,7 +245,7 @@ test "the links that were shared before lines could be drawn on open as they did
   ] {
     drawing = sketch_at(address)
     expect "/#{write(drawing)}" == address
-    route = onward.worked_out(drawing)?.route else panic("there's a start")
+    route = worked_out(drawing)?.route else panic("there's a start")
     counts.push((route.holds.size, route.moves.size))
     numbers.extend(route.holds.flat_map(hold => [hold.id, hold.at.x, hold.at.y]))
     for move in route.moves {

@@ -1,18 +1,13 @@
+import ../testing/routes { set_on, worked_out }
 import ../testing/strokes { doodle, flick, stroke }
 import ./figure { Height }
-import ./setter
-import ./track { Track }
-
-fn doodled(seed: Int, height: Height) -> Climb? {
-  climber = Figure { height }
-  setter.set_route(try Track.of(doodle(seed), climber), climber)
-}
+import ./sketch { Sketch }
 
 test "a move starts and ends on its holds, and the body never jumps on the way" (
   seed: u16,
   height: Height,
 ) {
-  route = doodled(seed, height) else return
+  route = worked_out(Sketch { marks: doodle(seed), height })?.route else return
   for index, move in route.moves {
     poses = List.filled_by(41, i => pose_during(route, index, F64(i) / 40.0))
     expect poses[0].tips == move.from.tips() and poses[40].tips == move.to.tips()
@@ -28,7 +23,7 @@ test "the fourth limb travels from one hold to the other, and doesn't jump there
   seed: u16,
   height: Height,
 ) {
-  route = doodled(seed, height) else return
+  route = worked_out(Sketch { marks: doodle(seed), height })?.route else return
   for index, move in route.moves {
     if move.style == :swing { continue }
     tips = List.filled_by(21, i => pose_during(route, index, F64(i) / 20.0).tips.get(move.limb))
@@ -37,7 +32,7 @@ test "the fourth limb travels from one hold to the other, and doesn't jump there
 }
 
 test "halfway through a step, the fourth limb is off both its holds" (seed: u16, height: Height) {
-  route = doodled(seed, height) else return
+  route = worked_out(Sketch { marks: doodle(seed), height })?.route else return
   for index, move in route.moves {
     if move.style == :swing { continue }
     tip = pose_during(route, index, 0.5).tips.get(move.limb)
@@ -49,7 +44,7 @@ test "once a swing is caught, that hand stays on the grip while the feet hang fr
   seed: u16,
   height: Height,
 ) {
-  route = doodled(seed, height) else return
+  route = worked_out(Sketch { marks: doodle(seed), height })?.route else return
   for index, move in route.moves {
     if move.style != :swing { continue }
     for percent in 55..=100 {
@@ -78,8 +73,7 @@ test "at no instant of a finishing swing is the body past the line's end" (
   (turn, end) = (start.plus(way.scaled(length, 1000)), start.plus(way.scaled(length + tail, 1000)))
   marks =
     stroke([(4000, 200, 45), (start.x, start.y, 45), (turn.x, turn.y, flick), (end.x, end.y, 45)])
-  climber = Figure { height }
-  route = setter.set_route(Track.of(marks, climber) else panic("too short"), climber)
+  route = set_on(marks, height).route
   index = route.moves.find_last_where(move => move.style == :swing) else panic("there's no swing")
 
   // This leaves 5 mm for rounding.

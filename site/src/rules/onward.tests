@@ -1,119 +1,15 @@
 import random
-import ../testing/strokes { doodle, stroke, tangle }
+import ../testing/changes { Join, awkward_join, joins }
+import ../testing/routes { Worked, set_on }
+import ../testing/setting { expect_close_where_slow, holds_after }
+import ../testing/strokes { doodle, extended, stroke, tangle }
 import ./climb { Stance }
 import ./comfort
-import ./daydream
 import ./figure { Figure, Height, Limb, Limbs, Torso }
 import ./guide { Guide }
 import ./motion
 import ./point { Point }
-import ./setter
 import ./solver
-
-// All that the page works out from a sketch.
-pub data Worked { drawing: Sketch, way: Track, as_set: Climb, route: Climb }
-
-pub fn worked_out(drawing: Sketch) -> Worked? {
-  (model, climber) = (Figure { height: drawing.set_for() }, Figure { height: drawing.height })
-  way = try drawing.joining.track(drawing.marks, model)
-  as_set = drawing.joining.set_route(way, model)
-  route = if model == climber and drawing.tweaks.is_empty() {
-    as_set
-  } else {
-    try solver.solve(as_set, way, climber, drawing.holds(as_set.holds))
-  }
-
-  Worked { drawing, way, as_set, route }
-}
-
-pub fn Worked.stump(self, done: Size) -> Stump { Stump.of(@drawing, @way, @route, done) }
-
-fn any_height(edit rng: random.Rng) -> Height { 120 + rng.below(91) }
-
-// Drags and removes some holds, and may put another climber on them.
-pub fn meddled(before: Worked, edit rng: random.Rng) -> Worked {
-  var drawing = copy before.drawing
-  for _ in 0..rng.below(12) {
-    hold = before.as_set.holds[rng.below(before.as_set.holds.size)]
-    shift = Point { x: rng.between(-500, 500), y: rng.between(-500, 500) }
-    drawing.tweaks[hold.id] = if rng.chance(0.4) {
-      :removed
-    } else {
-      :moved(line.onto_wall(hold.at.plus(shift)))
-    }
-  }
-
-  if rng.chance(0.4) {
-    drawing = drawing.with_height(any_height(edit rng), drawing.set_for())
-  }
-
-  worked_out(drawing) else before
-}
-
-// A few straight parts, each in any direction and at any speed.
-fn any_stroke(from: Point, edit rng: random.Rng) -> List<Mark> {
-  var marks = List<Mark>(), at = from
-  for _ in 0..=rng.below(3) {
-    at = line.onto_wall(at.plus(Point { x: rng.between(-2000, 2000), y: rng.between(-2000, 2000) }))
-    marks.push(Mark { at, speed: [rng.below(28), rng.below(120), rng.below(251)][rng.below(3)] })
-  }
-
-  marks
-}
-
-// A route, as it's climbed before and after it's drawn on from move `done`.
-pub data Join { before: Worked, done: Size, after: Worked }
-
-// Up to three joins in a row, with meddling before each.
-pub fn joins(seed: Int) -> List<Join> {
-  var rng = random.new(seed), found = List<Join>()
-  marks = match seed % 8 {
-    0 => tangle(seed)[..12]
-    1 | 2 => daydream.line_for(seed)
-    else => doodle(seed)
-  }
-
-  var latest = worked_out(Sketch { marks, height: any_height(edit rng) }) else return []
-  for _ in 0..3 {
-    before = meddled(latest, edit rng)
-    done = if rng.chance(0.3) {
-      before.route.moves.size
-    } else {
-      rng.below(before.route.moves.size + 1)
-    }
-
-    drawing =
-      before.stump(done).drawn_on(any_stroke(before.route.stances()[done].torso.center, edit rng))
-    latest = worked_out(drawing) else panic("a kept climb has a start")
-    found.push(Join { before, done, after: latest })
-  }
-
-  found
-}
-
-// The very holds that the climber is on are dragged, on a line that may hug any edge.
-pub fn awkward_join(seed: Int) -> Join? {
-  var rng = random.new(seed)
-  (x, speed) = ([0, 4000, 8000][rng.below(3)], rng.below(120))
-  marks = stroke([(x, 0, speed), (x, 8400, speed), (4000, 8400, speed)])
-  var drawing = Sketch { marks, height: any_height(edit rng) }
-  as_set = (try worked_out(drawing)).as_set
-  stance = as_set.stances()[rng.below(as_set.moves.size + 1)]
-  for limb in Limb.all {
-    hold = stance.grips.get(limb)
-    shift = Point { x: rng.between(-450, 450), y: rng.between(-450, 450) }
-    drawing.tweaks[hold.id] = :moved(line.onto_wall(hold.at.plus(shift)))
-  }
-
-  if rng.chance(0.5) {
-    drawing = drawing.with_height(any_height(edit rng), drawing.height)
-  }
-
-  before = try worked_out(drawing)
-  done = before.route.moves.count(move => move.to.station <= stance.station)
-  onward = any_stroke(before.route.stances()[done].torso.center, edit rng)
-  Join { before, done, after: try worked_out(before.stump(done).drawn_on(onward)) }
-}
 
 fn places(stance: Stance) -> (Torso, Limbs<Point>) { (stance.torso, stance.tips()) }
 
@@ -136,8 +32,8 @@ fn expect_good_join(join: Join) {
   expect line.length_of(marks) <= line.longest_line
   expect now.finish().torso.center == track.inset(marks, now.figure).last()?.at
   expect now.stances().all(stance => comfort.is_bearable(now.figure, stance))
-  expect setter.holds_after(now, now.holds[..staying.size], now.moves[join.done..]) == now.holds
-  setter.expect_close_where_slow(now, way, from: join.done, made: staying.size)
+  expect holds_after(now, now.holds[..staying.size], now.moves[join.done..]) == now.holds
+  expect_close_where_slow(now, way, from: join.done, made: staying.size)
 
   // Each kept stance's station is still at its part of the line, give or take the edges.
   for i, stance in kept {
@@ -170,51 +66,45 @@ test "a level or rising flick from a handle is a swing, whether or not the strok
   Join { before, done, .. } = awkward_join(seed) else return
   (climber, from) = (before.route.figure, before.route.stances()[done].torso.center)
   length = (if is_last { climber.share(450) } else { 300 + climber.share(700) }) + rng.below(1200)
-  flick = setter.extended(
-    [Mark { at: from, speed: 0 }],
-    rng.between(0, 180),
-    length,
-    rng.between(120, 250),
-  )
+  flick =
+    extended([Mark { at: from, speed: 0 }], rng.between(0, 180), length, rng.between(120, 250))
   if track.inset(flick, climber) != line.trace_as_drawn(flick) { return }
 
-  marks = if is_last { flick } else { setter.extended(flick, rng.between(0, 180), 1500, 45) }
-  after = worked_out(before.stump(done).drawn_on(marks[1..])) else panic("a kept climb has a start")
+  marks = if is_last { flick } else { extended(flick, rng.between(0, 180), 1500, 45) }
+  after = before.drawn_on(done, marks[1..])
   expect after.route.moves[done..].any(move => move.style == :swing)
 }
 
-fn set_on(corners: [(Int, Int, Int)]) -> Worked {
-  worked_out(Sketch { marks: stroke(corners) }) else panic("the line is too short")
+fn line_kept_at_end(corners: [(Int, Int, Int)]) -> List<Mark> {
+  before = set_on(stroke(corners))
+  before.stump(before.route.moves.size).line
 }
 
-fn Worked.line_at_end(self) -> List<Mark> { @stump(@route.moves.size).line }
-
 test "the line is kept as far as the body went, in the order that it's climbed" {
-  expect set_on([(4000, 200, 45), (4000, 8300, 45)]).line_at_end()
+  expect line_kept_at_end([(4000, 200, 45), (4000, 8300, 45)])
     == stroke([(4000, 200, 45), (4000, 7550, 45), (4000, 7584, 45)])
-  expect set_on([(4000, 7000, 0), (4000, 5000, 10), (4000, 2000, 60)]).line_at_end()
+  expect line_kept_at_end([(4000, 7000, 0), (4000, 5000, 10), (4000, 2000, 60)])
     == stroke([(4000, 2000, 60), (4000, 5000, 60), (4000, 6980, 10), (4000, 7000, 10)])
 }
 
 test "a finishing swing that's kept still settles without swinging past its landing" {
-  before = set_on([(4000, 200, 45), (4000, 5000, 45), (5200, 5000, 170)])
+  before = set_on(stroke([(4000, 200, 45), (4000, 5000, 45), (5200, 5000, 170)]))
   done = before.route.moves.size
-  after = worked_out(before.stump(done).drawn_on(stroke([(5200, 7000, 45)])))
-    else panic("a kept climb has a start")
+  after = before.drawn_on(done, stroke([(5200, 7000, 45)]))
   expect before.route.moves[done - 1].style == :swing
   expect_good_join(Join { before, done, after })
 }
 
 test "none of it is kept from a handle on the way up from the ground" {
-  high = set_on([(4000, 5000, 10), (4000, 7000, 10)])
+  high = set_on(stroke([(4000, 5000, 10), (4000, 7000, 10)]))
   expect high.stump(6).line.all(mark => mark.at == high.route.moves[5].to.torso.center)
 }
 
 test "the kept line and the stroke share the chalk" {
-  long = set_on([
+  long = set_on(stroke([
     (1000, 2000, 60), (7000, 2000, 60), (1000, 2000, 60), (7000, 2000, 60), (1000, 2000, 60),
     (1000, 4000, 60),
-  ])
+  ]))
   drawing = long.stump(long.route.moves.size).drawn_on(stroke([(7000, 4000, 60)]))
   expect line.length_of(drawing.marks) == 30_000
   expect drawing.marks.last()?.at.is_within(5, Point { x: 5000, y: 4000 }) == true
@@ -248,17 +138,16 @@ test "over nine joins in ten keep to their lines, whatever was changed before th
 }
 
 test "a kept step isn't marked delicate because the stroke that starts there is slow" {
-  before = set_on([(4000, 200, 30), (4000, 4000, 30)])
+  before = set_on(stroke([(4000, 200, 30), (4000, 4000, 30)]))
   done = before.route.moves.size
-  after = worked_out(before.stump(done).drawn_on(stroke([(6000, 4000, 10)])))
-    else panic("a kept climb has a start")
+  after = before.drawn_on(done, stroke([(6000, 4000, 10)]))
   last = after.route.moves[done - 1]
   expect last.style == :steady and last.is_close(after.route.figure)
   expect_solver_to_follow(after)
 }
 
 fn refusal_at_end(corners: [(Int, Int, Int)], x: Int, y: Int) -> Refusal? {
-  before = set_on(corners)
+  before = set_on(stroke(corners))
   drawn = before.route.finish().torso.center.distance_to(Point { x, y })
   before.stump(before.route.moves.size).refusal(stroke([(x, y, 45)]), drawn)
 }

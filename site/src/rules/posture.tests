@@ -1,9 +1,10 @@
+import ../testing/routes { track_of }
 import ../testing/strokes { brisk, straight_up }
 
 const climber = Figure { height: 200 }
 
 fn way() -> Track {
-  Track.of(straight_up(brisk), climber) else panic("the line is too short")
+  track_of(straight_up(brisk), climber.height) else panic("the line is too short")
 }
 
 // Hands and feet that are `span` apart, round the point (x, 3000).

@@ -1,22 +1,19 @@
 import random
+import ../testing/routes { set_on, track_of }
+import ../testing/setting { expect_close_where_slow, holds_after }
 import ../testing/strokes {
-  Corner, brisk, doodle, flick, scribble, slow, straight_up, stroke, tangle,
+  Corner, brisk, doodle, extended, flick, scribble, slow, straight_up, stroke, tangle,
 }
 import ./daydream
 import ./figure { Height }
 import ./line { Mark }
-
-fn route(marks: [Mark], height: Height = 170) -> Climb {
-  climber = Figure { height }
-  set_route(Track.of(marks, climber) else panic("the line is too short"), climber)
-}
 
 fn mean_distance(route: Climb) -> Int {
   route.moves.sum(move => move.distance()) / route.moves.size
 }
 
 test "a slow line gets close, delicate moves" {
-  (delicate, steady) = (route(straight_up(slow)), route(straight_up(brisk)))
+  (delicate, steady) = (set_on(straight_up(slow)).route, set_on(straight_up(brisk)).route)
   expect delicate.moves.all(move => move.style == :delicate)
   expect steady.moves.all(move => move.style == :steady)
   expect mean_distance(delicate) < 380 and mean_distance(steady) > 520
@@ -27,7 +24,7 @@ test "where a curved line is slow, over nine moves in ten are close and delicate
     var steps = List<Move>()
     for seed in 0..40 {
       for marks in [doodle(seed), daydream.line_for(seed)] {
-        way = Track.of(marks, Figure { height }) else continue
+        way = track_of(marks, height) else continue
         moves = set_route(way, Figure { height }).moves
         steps.extend(moves.filter(move => move.style != :swing and way.speed(move.to.station) < 28))
       }
@@ -39,19 +36,16 @@ test "where a curved line is slow, over nine moves in ten are close and delicate
 }
 
 test "a flick becomes a swing to a grip that's out of reach" {
-  flicked =
-    route(stroke([(3000, 0, brisk), (3000, 3000, brisk), (4500, 4200, flick), (4500, 6000, brisk)]))
+  flicked = set_on(stroke([
+    (3000, 0, brisk),
+    (3000, 3000, brisk),
+    (4500, 4200, flick),
+    (4500, 6000, brisk),
+  ])).route
   [swing] =
     flicked.moves.filter(move => move.style == :swing) else panic("there should be one swing")
   expect swing.limb == :right_hand and swing.distance() > 1500
   expect not flicked.figure.reaches(swing.from.torso, swing.limb, swing.target().at)
-}
-
-pub fn extended(marks: [Mark], degrees: Int, length: Int, speed: Int) -> List<Mark> {
-  angle = F64(degrees).to_radians()
-  (x, y) = (F64(length) * angle.cos(), F64(length) * angle.sin())
-  end = marks[marks.size - 1].at.plus(Point { x: x.to_int_clamped(), y: y.to_int_clamped() })
-  marks + [Mark { at: line.onto_wall(end), speed }]
 }
 
 // A line that comes to the middle of the wall, flicks off at that angle, and then goes on.
@@ -77,7 +71,7 @@ test "a straight flick of any direction and speed is crossed by long swings" (
   too_short = 300 + height * if degrees <= 180 { 7 } else { 9 }
   length = too_short + 5 * Int(extra)
   marks = with_flick(degrees, length, speed, pace)
-  swings = route(marks, height).moves.filter(move => move.style == :swing)
+  swings = set_on(marks, height).route.moves.filter(move => move.style == :swing)
   first = swings.first() else panic("there's no swing")
   expect first.from.torso.center.is_within(500, marks[1].at)
   expect swings.sum(move => 30 * (move.to.station - move.from.station)) > length - too_short
@@ -85,13 +79,14 @@ test "a straight flick of any direction and speed is crossed by long swings" (
 }
 
 test "a flick that's followed by a sharp turn is still a swing" {
-  hooked = route(with_flick(270, 1450, flick, brisk))
+  hooked = set_on(with_flick(270, 1450, flick, brisk)).route
   expect hooked.moves.count(move => move.style == :swing) == 1
-  expect route(with_flick(201, 2635, 128, 84), 180).moves.count(move => move.style == :swing) == 2
+  expect set_on(with_flick(201, 2635, 128, 84), 180).route.moves.count(move => move.style == :swing)
+    == 2
 }
 
 test "a long flick becomes a chain of swings" {
-  expect route(straight_up(flick)).moves.map(move => move.style) == [:swing, :swing, :swing]
+  expect set_on(straight_up(flick)).route.moves.map(move => move.style) == [:swing, :swing, :swing]
 }
 
 // A line that goes steadily up from near the ground to `y`, and then through the other corners.
@@ -103,7 +98,7 @@ fn swings(route: Climb) -> Int { route.moves.count(move => move.style == :swing)
 
 test "a flick to the top of the wall is a swing to the end of the line" {
   for (height, start, end) in [(170, 6700, 7584), (210, 6300, 7392)] {
-    flicked = route(steady_to(start, [(4000, 8300, 170)]), height)
+    flicked = set_on(steady_to(start, [(4000, 8300, 170)]), height).route
     expect swings(flicked) == 1 and flicked.moves.last()?.style == :swing
     expect flicked.finish().torso.center == Point { x: 4000, y: end }
   }
@@ -115,13 +110,13 @@ test "a short flick at or near the line's end is a swing that stops there" {
     steady_to(5000, [(4000, 5700, 170), (4000, 5800, 45)]),
     steady_to(5000, [(5000, 5000, 170)]),
   ] {
-    flicked = route(marks)
+    flicked = set_on(marks).route
     expect swings(flicked) == 1 and flicked.finish().torso.center == marks.last()?.at
   }
 }
 
 test "a flick of 30 cm at the line's end is climbed in steps" {
-  flicked = route(steady_to(5000, [(4000, 5300, 170)]))
+  flicked = set_on(steady_to(5000, [(4000, 5300, 170)])).route
   expect (flicked.holds.size, flicked.moves.size, swings(flicked)) == (24, 29, 0)
 }
 
@@ -140,7 +135,7 @@ fn expect_finish_to_swing(seed: Int, height: Height) {
     extended(flicked, rng.below(360), rng.below(800), pace)
   }
 
-  (some(before), some(way)) = (Track.of(lead, climber), Track.of(marks, climber)) else return
+  (some(before), some(way)) = (track_of(lead, height), track_of(marks, height)) else return
   if 30 * (way.top() - before.top()) < height * 45 / 10 { return }
 
   // A swing has to carry the body more than a fifth of its height, and a tight hook has no room.
@@ -152,9 +147,9 @@ fn expect_finish_to_swing(seed: Int, height: Height) {
   }
 
   carried_on = extended(marks, rng.between(0, 180), 2500, pace)
-  if swings(route(carried_on, height)) == 0 { return }
+  if swings(set_on(carried_on, height).route) == 0 { return }
 
-  expect swings(route(marks, height)) > 0
+  expect swings(set_on(marks, height).route) > 0
   expect_good_route(marks, height)
 }
 
@@ -177,7 +172,7 @@ test "a finishing flick that doubles back over the holds before it is still a sw
     ),
     (181, [(4000, 200, 108), (4000, 4000, 108), (3790, 3354, 108), (3790, 4371, 224)]),
   ] {
-    expect swings(route(stroke(corners), height)) == 1
+    expect swings(set_on(stroke(corners), height).route) == 1
     expect_good_route(stroke(corners), height)
   }
 }
@@ -186,7 +181,7 @@ test "one that the edge folds into too tight a hook for any swing is climbed in 
   marks = stroke([
     (1629, 200, 119), (1629, 2928, 119), (1148, 2673, 119), (172, 3067, 153), (151, 2451, 119),
   ])
-  expect swings(route(marks, 204)) == 0
+  expect swings(set_on(marks, 204).route) == 0
   expect_good_route(marks, 204)
 }
 
@@ -196,7 +191,7 @@ test "a route with no flick in its last body length is set as the first edition 
 ) {
   climber = Figure { height }
   for marks in [doodle(seed), daydream.line_for(seed)] {
-    way = Track.of(marks, climber) else continue
+    way = track_of(marks, height) else continue
     if (height / 3).any_below(back => way.speed(way.top() - back) >= 120) { continue }
     (now, then) = (set_route(way, climber), set_route(way, climber, edition: :first))
     expect now.holds == then.holds and now.moves == then.moves
@@ -204,30 +199,15 @@ test "a route with no flick in its last body length is set as the first edition 
 }
 
 test "a taller climber needs fewer holds" {
-  expect route(straight_up(brisk), height: 210).holds.size + 8
-    < route(straight_up(brisk), height: 120).holds.size
+  expect set_on(straight_up(brisk), height: 210).route.holds.size + 8
+    < set_on(straight_up(brisk), height: 120).route.holds.size
 }
 
 test "feet stand on holds that hands have left, as well as on footholds of their own" {
-  moves = route(straight_up(slow)).moves
+  moves = set_on(straight_up(slow)).route.moves
   handholds = moves.filter(move => move.limb.is_hand).map(move => move.target())
   steps = moves.filter(move => not move.limb.is_hand)
   expect steps.size / 2 < steps.count(move => handholds.has(move.target())) < steps.size
-}
-
-// This reads the rule off the finished climb, in floats, and shares no code with the setter's test
-// of it. It leaves 3 mm for rounding.
-fn could_have_taken(route: Climb, move: Move, limb: Limb, hold: Hold) -> Bool {
-  (from, to) = (move.from.grips.get(limb).at, move.to.grips.get(limb).at)
-  joint = route.figure.joint(move.to.torso, limb)
-  (across, up) = (F64((hold.at.x - joint.x) * limb.side), F64(hold.at.y - joint.y))
-  length = F64(route.figure.height) * if limb.is_hand { 3.8 } else { 4.9 }
-
-  Limb.all.all(other => move.to.grips.get(other) != hold)
-    and (hold.at.x - from.x) * (to.x - from.x) + (hold.at.y - from.y) * (to.y - from.y) > 0
-    and 0.3 * length + 3.0 < across.hypot(up) < 0.9 * length - 3.0
-    and across > -0.38 * length + 3.0
-    and if limb.is_hand { up > -0.4 * length + 3.0 } else { up < -0.18 * length - 3.0 }
 }
 
 // Builds the wall up again from nothing. The first four holds are taken from the ground.
@@ -238,36 +218,9 @@ fn expect_reuse(route: Climb) {
   expect holds_after(route, [], [getting_on] + route.moves) == route.holds
 }
 
-// Adds the holds that those moves take, and expects each to have been needed.
-pub fn holds_after(route: Climb, take existing: List<Hold>, moves: [Move]) -> List<Hold> {
-  for move in moves {
-    for limb in Limb.all {
-      taken = move.to.grips.get(limb)
-      if existing.has(taken) { continue }
-      expect not existing.any(hold => could_have_taken(route, move, limb, hold))
-      existing.push(taken)
-    }
-  }
-
-  existing
-}
-
-// Only a hold that's already there can draw a limb further than three tenths of the height.
-pub fn expect_close_where_slow(route: Climb, way: Track, from: Size = 0, take made: Int = 4) {
-  for move in route.moves[from..] {
-    is_slow = move.style != :swing and way.speed(move.to.station) < 28
-    if is_slow and move.style != :delicate {
-      expect move.target().id < made and move.distance() >= 3 * route.figure.height
-    }
-
-    expect move.style != :delicate or is_slow
-    for limb in Limb.all { made = max(made, move.to.grips.get(limb).id + 1) }
-  }
-}
-
 fn expect_good_route(marks: [Mark], height: Height) {
   climber = Figure { height }
-  way = Track.of(marks, climber) else return
+  way = track_of(marks, height) else return
   set = set_route(way, climber)
 
   expect set.finish().station == way.top()

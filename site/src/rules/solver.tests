@@ -1,77 +1,69 @@
+import ../testing/routes { Worked, set_on, worked_out }
 import ../testing/strokes { brisk, doodle, flick, slow, straight_up }
 import ./comfort
 import ./figure { Height }
-import ./line { Mark }
 import ./motion
 import ./point { Point }
-import ./setter
+import ./sketch { Sketch }
 
-data Route { way: Track, original: Climb }
-
-fn route_for(marks: [Mark], height: Height = 170) -> Route {
-  way = Track.of(marks, Figure { height }) else panic("the line is too short")
-  Route { way, original: setter.set_route(way, Figure { height }) }
+fn keeping(worked: Worked, is_kept: fn(Hold) -> Bool) -> Climb? {
+  solve(worked.as_set, worked.way, worked.as_set.figure, worked.as_set.holds.filter(is_kept))
 }
 
-fn Route.keeping(self, is_kept: fn(Hold) -> Bool) -> Climb? {
-  solve(@original, @way, @original.figure, @original.holds.filter(is_kept))
+fn with_gap(worked: Worked, gap: Int) -> Climb? {
+  keeping(worked, hold => not (3000 < hold.at.y < 3000 + gap))
 }
 
-fn Route.with_gap(self, gap: Int) -> Climb? {
-  @keeping(hold => not (3000 < hold.at.y < 3000 + gap))
-}
-
-fn Route.is_topped_by(self, attempt: Climb?) -> Bool {
-  attempt is some(found) and guide.is_at_top(found.finish(), @way)
+fn gets_to_end(attempt: Climb?, way: Track) -> Bool {
+  attempt is some(found) and guide.is_at_top(found.finish(), way)
 }
 
 fn swings(attempt: Climb?) -> Int { attempt?.moves.count(move => move.style == :swing) else 0 }
 
 test "with every hold in place, the sequence is the one that was set" (seed: u16, height: Height) {
-  if Track.of(doodle(seed), Figure { height }) is none { return }
-  route = route_for(doodle(seed), height)
-  expect route.keeping(_ => true)?.moves == route.original.moves
+  worked = worked_out(Sketch { marks: doodle(seed), height }) else return
+  expect keeping(worked, _ => true)?.moves == worked.as_set.moves
 }
 
 test "any one hold can go, and the moves that are far from it stay as they were" {
   for speed in [slow, brisk] {
-    route = route_for(straight_up(speed))
-    for gone in route.original.holds {
-      found = route.keeping(hold => hold != gone)
-      expect route.is_topped_by(found)
+    worked = set_on(straight_up(speed))
+    for gone in worked.as_set.holds {
+      found = keeping(worked, hold => hold != gone)
+      expect gets_to_end(found, worked.way)
       distant =
-        route.original.moves.filter(move => not move.to.torso.center.is_within(1900, gone.at))
+        worked.as_set.moves.filter(move => not move.to.torso.center.is_within(1900, gone.at))
       expect distant.all(move => found?.moves.has(move) == true)
     }
   }
 }
 
 test "a small gap is climbed, a larger one is swung across, and a huge one stops the climber" {
-  route = route_for(straight_up(brisk))
-  (small, large, huge) = (route.with_gap(400), route.with_gap(900), route.with_gap(2400))
-  expect route.is_topped_by(small) and swings(small) == 0
-  expect route.is_topped_by(large) and swings(large) > 0
-  expect not route.is_topped_by(huge) and 2000 < (huge?.finish().torso.center.y else 0) < 3000
+  worked = set_on(straight_up(brisk))
+  (small, large, huge) = (with_gap(worked, 400), with_gap(worked, 900), with_gap(worked, 2400))
+  expect gets_to_end(small, worked.way) and swings(small) == 0
+  expect gets_to_end(large, worked.way) and swings(large) > 0
+  expect not gets_to_end(huge, worked.way) and 2000 < (huge?.finish().torso.center.y else 0) < 3000
 }
 
 test "a swing whose grip has gone is caught on another" {
-  route = route_for(straight_up(flick))
-  found = route.keeping(hold => hold != route.original.moves[0].target())
-  expect route.is_topped_by(found) and swings(found) == 3
+  worked = set_on(straight_up(flick))
+  found = keeping(worked, hold => hold != worked.as_set.moves[0].target())
+  expect gets_to_end(found, worked.way) and swings(found) == 3
 }
 
 test "a swing whose grip has been dragged back to the hand is caught on another" {
-  route = route_for(straight_up(flick))
-  swing = route.original.moves[0]
-  var holds = copy route.original.holds
+  worked = set_on(straight_up(flick))
+  swing = worked.as_set.moves[0]
+  var holds = copy worked.as_set.holds
   holds[swing.target().id].at = swing.source().at
-  found = solve(route.original, route.way, route.original.figure, holds)
-  expect route.is_topped_by(found) and swings(found) == 3
+  found = solve(worked.as_set, worked.way, worked.as_set.figure, holds)
+  expect gets_to_end(found, worked.way) and swings(found) == 3
   expect found?.moves.all(move => move.style != :swing or move.distance() > 1000) == true
 }
 
 fn expect_short_swings(gap: Int, height: Height) {
-  found = route_for(straight_up(brisk), height).with_gap(gap) else panic("there's a way to start")
+  found = with_gap(set_on(straight_up(brisk), height), gap) else panic("there's a way to start")
   for move in found.moves {
     expect move.from.torso.center.distance_to(move.to.torso.center) <= height * 15 / 2
   }
@@ -89,53 +81,53 @@ test "that holds when the swing lands in one of the route's own stances" {
 }
 
 test "with no holds near the ground, there's no climb" {
-  expect route_for(straight_up(brisk)).keeping(hold => hold.at.y > 2000) is none
+  expect keeping(set_on(straight_up(brisk)), hold => hold.at.y > 2000) is none
 }
 
 test "nor is there one when the lowest hold is at chest height" {
-  expect route_for(straight_up(brisk)).keeping(hold => hold.at.y > 1100) is none
+  expect keeping(set_on(straight_up(brisk)), hold => hold.at.y > 1100) is none
 }
 
 test "a climber who can reach a handhold gets on, though the lowest footholds have gone" {
-  route = route_for(straight_up(brisk))
-  expect route.is_topped_by(route.keeping(hold => hold.at.y > 700))
+  worked = set_on(straight_up(brisk))
+  expect gets_to_end(keeping(worked, hold => hold.at.y > 700), worked.way)
 }
 
 test "the shortest climber gets on lower down than the tallest did" {
-  route = route_for(straight_up(slow), height: 210)
-  found = solve(route.original, route.way, Figure { height: 120 }, route.original.holds)
-  expect found is some(attempt) and attempt.start.grips != route.original.start.grips
+  worked = set_on(straight_up(slow), height: 210)
+  found = solve(worked.as_set, worked.way, Figure { height: 120 }, worked.as_set.holds)
+  expect found is some(attempt) and attempt.start.grips != worked.as_set.start.grips
 }
 
 test "a short climber has to find another way on a tall climber's holds" {
-  route = route_for(straight_up(brisk), height: 200)
-  found = solve(route.original, route.way, Figure { height: 140 }, route.original.holds)
-  expect found is some(attempt) and attempt.moves != route.original.moves and attempt.moves.size > 0
+  worked = set_on(straight_up(brisk), height: 200)
+  found = solve(worked.as_set, worked.way, Figure { height: 140 }, worked.as_set.holds)
+  expect found is some(attempt) and attempt.moves != worked.as_set.moves and attempt.moves.size > 0
 }
 
 test "a hold that's dragged onto a limb's last one, or nearly, makes no move that goes nowhere" {
-  route = route_for(straight_up(brisk))
-  for move in route.original.moves {
+  worked = set_on(straight_up(brisk))
+  for move in worked.as_set.moves {
     for offset in [0, 4, 50] {
-      var holds = copy route.original.holds
+      var holds = copy worked.as_set.holds
       holds[move.target().id].at = move.source().at.plus(Point { y: offset })
-      found = solve(route.original, route.way, route.original.figure, holds)
-      expect route.is_topped_by(found)
+      found = solve(worked.as_set, worked.way, worked.as_set.figure, holds)
+      expect gets_to_end(found, worked.way)
       expect found?.moves.all(it => it.distance() >= 50) == true
     }
   }
 }
 
 test "a delicate move that a drag has stretched is still made, but isn't called delicate" {
-  route = route_for(straight_up(slow))
-  index = route.original.moves.find_where(move => move.limb == :left_hand and move.to.station > 40)
+  worked = set_on(straight_up(slow))
+  index = worked.as_set.moves.find_where(move => move.limb == :left_hand and move.to.station > 40)
     else panic("the left hand never moves")
-  move = route.original.moves[index]
-  var holds = copy route.original.holds
+  move = worked.as_set.moves[index]
+  var holds = copy worked.as_set.holds
   holds[move.target().id].at = move.source().at.plus(Point { x: -300, y: 420 })
-  found = solve(route.original, route.way, route.original.figure, holds) else panic("no start")
+  found = solve(worked.as_set, worked.way, worked.as_set.figure, holds) else panic("no start")
   stretched = found.moves[index]
-  expect route.is_topped_by(found) and stretched.target().id == move.target().id
+  expect gets_to_end(found, worked.way) and stretched.target().id == move.target().id
   expect move.style == :delicate and stretched.style == :steady and stretched.distance() == 516
 }
 
@@ -146,9 +138,8 @@ test "whatever is done to the holds, every move that the solver proposes keeps t
   height: Height,
   meddlings: List<Meddling>,
 ) {
-  if Track.of(doodle(seed), Figure { height: 170 }) is none { return }
-  route = route_for(doodle(seed))
-  var holds = copy route.original.holds
+  worked = worked_out(Sketch { marks: doodle(seed) }) else return
+  var holds = copy worked.as_set.holds
   for meddling in meddlings {
     if holds.is_empty() { break }
     at = Int(meddling.hold) % holds.size
@@ -157,8 +148,8 @@ test "whatever is done to the holds, every move that the solver proposes keeps t
   }
 
   climber = Figure { height }
-  found = solve(route.original, route.way, climber, holds) else return
-  expect found.moves == moves_from(found.start, Guide.of(route.original, route.way, climber, holds))
+  found = solve(worked.as_set, worked.way, climber, holds) else return
+  expect found.moves == moves_from(found.start, Guide.of(worked.as_set, worked.way, climber, holds))
   expect found.stances().all(stance => comfort.is_bearable(climber, stance))
   expect_no_jumps(found)
   for index, move in found.moves {
@@ -173,12 +164,11 @@ test "so does every swing that it makes up to cross a bare patch" (
   station: u8,
   radius: u8,
 ) {
-  if Track.of(doodle(seed), Figure { height }) is none { return }
-  route = route_for(doodle(seed), height)
-  center = route.way.place(Int(station) % (route.way.top() + 1))
-  found = route.keeping(hold => not hold.at.is_within(400 + 3 * Int(radius), center)) else return
+  worked = worked_out(Sketch { marks: doodle(seed), height }) else return
+  center = worked.way.place(Int(station) % (worked.way.top() + 1))
+  found = keeping(worked, hold => not hold.at.is_within(400 + 3 * Int(radius), center)) else return
   expect found.moves
-    == moves_from(found.start, Guide.of(route.original, route.way, found.figure, found.holds))
+    == moves_from(found.start, Guide.of(worked.as_set, worked.way, found.figure, found.holds))
 }
 
 // In a tenth of a step, the torso goes no more than a fifth of the way, give or take its sway.

@@ -19,6 +19,14 @@ pub fn stroke(corners: [(Int, Int, Int)]) -> List<Mark> {
 
 pub fn straight_up(speed: Speed) -> List<Mark> { stroke([(4000, 0, speed), (4000, 7000, speed)]) }
 
+// The marks, and then a straight part at that angle from the right.
+pub fn extended(marks: [Mark], degrees: Int, length: Int, speed: Int) -> List<Mark> {
+  angle = F64(degrees).to_radians()
+  (x, y) = (F64(length) * angle.cos(), F64(length) * angle.sin())
+  end = marks[marks.size - 1].at.plus(Point { x: x.to_int_clamped(), y: y.to_int_clamped() })
+  marks + [Mark { at: line.onto_wall(end), speed }]
+}
+
 // A corner of a generated stroke, which can be anywhere on the wall.
 pub data Corner { x: u8, y: u8, speed: u8 }
 
