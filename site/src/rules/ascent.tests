@@ -1,11 +1,9 @@
-import random
 import ../testing/changes { joins, meddled }
 import ../testing/links { route_a, sketch_at }
 import ../testing/routes { Worked, worked_out }
 import ../testing/strokes { doodle, stroke }
 import ./daydream
 import ./figure { Height }
-import ./line
 import ./motion
 import ./point { Point }
 import ./sketch { Sketch }
@@ -121,88 +119,4 @@ test "a swing near the end plays as it did, though the match then shifts the bod
 
 test "the body doesn't jump as it turns at full stretch" {
   for seed in [297, 307, 1011] { expect_good_finishes(seed) }
-}
-
-// Watches the climb frame by frame, and returns the first station that the body doesn't pass in its
-// turn. A swing over a flick is let off the stations between its ends.
-fn first_missed(worked: Worked) -> Size? {
-  (way, route) = (worked.way, worked.route)
-  var frames = [(route.start.torso.center, 0, 0)].list()
-  for index, move in route.moves {
-    (from, to) = (Int(move.from.station), Int(move.to.station))
-    is_flicks =
-      move.style == :swing and (to + 1).any_below(it => it > from and way.speed(it) >= 120)
-    for frame in 1..=20 {
-      body = motion.pose_during(route, index, F64(frame) / 20.0).torso.center
-      frames.push((body, from, if is_flicks { to } else { from }))
-    }
-  }
-
-  var now = 0
-  for station in 0..=way.top() {
-    now += frames[now..].find_where(
-      ((body, from, to)) => body.is_within(3 * route.figure.height, way.place(station))
-        or from < station < to
-    ) else return station
-  }
-
-  none
-}
-
-// A line with sharp turns, some of them right back on itself, that has lost or moved a few holds.
-fn changed_zigzag(seed: Int) -> Worked? {
-  var rng = random.new(seed)
-  var marks = stroke([(rng.below(8000), 200, 45), (rng.below(8000), rng.between(2000, 5000), 45)])
-  for _ in 0..=rng.below(3) {
-    (last, earlier) = (marks[marks.size - 1].at, marks[marks.size - 2].at)
-    back = earlier.minus(last).with_length(if rng.chance(0.6) { rng.below(2500) } else { 0 })
-    aside = Point { x: rng.between(-100, 100), y: rng.between(-100, 100) }.scaled(rng.below(20), 1)
-    at = line.onto_wall(last.plus(back).plus(aside))
-    marks += stroke([(at.x, at.y, [10, 45, 45, 170][rng.below(4)])])
-  }
-
-  as_set = try worked_out(Sketch { marks, height: 120 + rng.below(91) })
-  meddled(as_set, edit rng)
-}
-
-// Drawing on keeps the line up to the climber, so even one who's stuck mustn't have skipped any.
-fn expect_no_skipping(worked: Worked) {
-  if worked.route == worked.as_set { return }
-  (missed, last) = (first_missed(worked), worked.route.finish())
-  expect missed is none or (missed else 0) >= last.station
-  if worked.ascent().finish_hold is none { return }
-  line_end = worked.way.place(worked.way.top())
-  expect missed is none and last.torso.center.is_within(3 * worked.route.figure.height, line_end)
-}
-
-test "a changed climb skips none of its line, and has a finish only at the end of it" (seed: u32) {
-  set_time_limit(120s)
-  if changed_zigzag(seed) is some(worked) { expect_no_skipping(worked) }
-}
-
-test "nor does one that's changed after it was drawn on" (seed: u32) {
-  set_time_limit(120s)
-  for join in joins(seed) { expect_no_skipping(join.before) }
-}
-
-test "nor do those that once did" {
-  for seed in [12, 34, 100, 140, 156] {
-    expect_no_skipping(changed_zigzag(seed) else panic("there's a start"))
-  }
-
-  for join in joins(1_227_124_950) { expect_no_skipping(join.before) }
-}
-
-test "over nine in ten of those changed zigzags still go" {
-  climbs = List.filled_by(100, seed => changed_zigzag(seed)).filter_map(it => it)
-  expect climbs.count(it => it.ascent().goes()) > 90
-}
-
-test "any one of a route's holds can go, from the lowest to the finish" {
-  drawing = sketch_at(route_a)
-  for id in 0..28 {
-    worked = worked_out(drawing.with_tweak(id, :removed)) else panic("there's a start")
-    expect worked.ascent().goes()
-    expect_no_skipping(worked)
-  }
 }

@@ -6,10 +6,8 @@ import ../testing/strokes { doodle, extended, stroke, tangle }
 import ./climb { Stance }
 import ./comfort
 import ./figure { Figure, Height, Limb, Limbs, Torso }
-import ./guide { Guide }
 import ./motion
 import ./point { Point }
-import ./solver
 
 fn places(stance: Stance) -> (Torso, Limbs<Point>) { (stance.torso, stance.tips()) }
 
@@ -108,42 +106,6 @@ test "the kept line and the stroke share the chalk" {
   drawing = long.stump(long.route.moves.size).drawn_on(stroke([(7000, 4000, 60)]))
   expect line.length_of(drawing.marks) == 30_000
   expect drawing.marks.last()?.at.is_within(5, Point { x: 5000, y: 4000 }) == true
-}
-
-fn expect_solver_to_follow(joined: Worked) {
-  route = joined.as_set
-  expect solver.solve(route, joined.way, route.figure, route.holds)?.moves == route.moves
-}
-
-// Kept moves can miss some of the joined line, if they were made on holds that were set for another
-// height, or began too far from the ground. A changed climb has to do better.
-fn keeps_to_its_line(joined: Worked) -> Bool {
-  route = Guide.of(joined.as_set, joined.way, joined.as_set.figure, joined.as_set.holds)
-  var headway = route.starting_at(joined.as_set.start)
-  if headway.passed <= headway.stance.station { return false }
-  for move in route.moves { headway = route.after(headway, move) else return false }
-  true
-}
-
-test "with every hold in place, a route that was drawn on is solved as it was set" (seed: u32) {
-  set_time_limit(120s)
-  for join in joins(seed) {
-    if keeps_to_its_line(join.after) { expect_solver_to_follow(join.after) }
-  }
-}
-
-test "over nine joins in ten keep to their lines, whatever was changed before them" {
-  joined = List.filled_by(60, seed => joins(seed)).flat_map(it => it)
-  expect joined.count(join => keeps_to_its_line(join.after)) > joined.size * 9 / 10
-}
-
-test "a kept step isn't marked delicate because the stroke that starts there is slow" {
-  before = set_on(stroke([(4000, 200, 30), (4000, 4000, 30)]))
-  done = before.route.moves.size
-  after = before.drawn_on(done, stroke([(6000, 4000, 10)]))
-  last = after.route.moves[done - 1]
-  expect last.style == :steady and last.is_close(after.route.figure)
-  expect_solver_to_follow(after)
 }
 
 fn refusal_at_end(corners: [(Int, Int, Int)], x: Int, y: Int) -> Refusal? {

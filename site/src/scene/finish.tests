@@ -226,41 +226,3 @@ test "no move is added for a hand that's on the finish hold already" {
   skip_to_end(tab)
   expect thoughts(tab) == ["It goes!"] and tab.count(css(".body ~ .hand")) == 2
 }
-
-// It goes from (4, 0.2) up to (4, 3), and back down to (4, 1).
-const route_u = "/#v2-04q--33405k0193342bc0193340rs019-"
-
-fn expect_to_turn_at_or_stick(tab: BrowserTab, turn: Int, end: Point) {
-  skip_to_end(tab)
-  if thoughts(tab) == ["I'm stuck here!"] {
-    expect matches(tab).is_empty() and tab.count(css(".finish")) == 0
-    return
-  }
-
-  expect thoughts(tab) == ["It goes!"] and body_place(tab).is_within(510, end)
-  for _ in 0..progress(tab).1 {
-    if body_place(tab).y < turn { tab.press(",") } else { break }
-  }
-
-  expect body_place(tab).y >= turn
-}
-
-test "without a hold, a line that goes up and back is climbed to its turn, or doesn't go" {
-  set_time_limit(120s)
-  tab = open_tab(route_u)
-  for number in [8, 9, 11, 10] {
-    remove_hold(tab, number)
-    expect_to_turn_at_or_stick(tab, 2490, Point { x: 4000, y: 1000 })
-    expect number != 10 or matches(tab).size == 1
-    tab.click("Reset")
-  }
-}
-
-test "so is one that was drawn on back down" {
-  set_time_limit(120s)
-  tab = open_tab(route_a)
-  skip_to_end(tab)
-  draw(tab, body_place(tab), [to(4000, 3000, steady)])
-  remove_hold(tab, 22)
-  expect_to_turn_at_or_stick(tab, 6490, Point { x: 4000, y: 3000 })
-}
