@@ -28,7 +28,7 @@ test "a body of 170 cm may be half a meter to the side of its line, but not over
   expect not is_followed_by(upright(4511, 4000), upright(4000, 4000))
 }
 
-test "it has to stop that near the end, neither short of it nor past it" {
+test "a body of 170 cm has to stop within 51 cm of the line's end, on either side of it" {
   for (top, expected) in [(3489, false), (3490, true), (4510, true), (4511, false)] {
     expect is_followed_by(upright(4000, top), upright(4000, 4000)) == expected
   }
@@ -112,12 +112,12 @@ test "a changed climb skips none of its line, and has a finish only at the end o
   if changed_zigzag(seed) is some(worked) { expect_no_skipping(worked) }
 }
 
-test "nor does one that's changed after it was drawn on" (seed: u32) {
+test "a climb that's changed after it was drawn on skips none of its line" (seed: u32) {
   set_time_limit(120s)
   for join in joins(seed) { expect_no_skipping(join.before) }
 }
 
-test "nor do those that once did" {
+test "the changed climbs that once skipped some of their lines skip none" {
   for seed in [12, 34, 100, 140, 156] {
     expect_no_skipping(changed_zigzag(seed) else panic("there's a start"))
   }
@@ -125,7 +125,7 @@ test "nor do those that once did" {
   for join in joins(1_227_124_950) { expect_no_skipping(join.before) }
 }
 
-test "over nine in ten of those changed zigzags still go" {
+test "over nine in ten changed zigzags still go" {
   climbs = List.filled_by(100, seed => changed_zigzag(seed)).filter_map(it => it)
   expect climbs.count(it => it.ascent().goes()) > 90
 }
@@ -205,7 +205,8 @@ test "without a hold, a line that goes up and back is climbed to its turn, or do
   }
 }
 
-test "so is one that was drawn on back down" with test_tabs {
+test "without a hold, a line that was drawn on back down is climbed to its turn, or doesn't go"
+    with test_tabs {
   set_time_limit(120s)
   tab = open_tab(route_a)
   skip_to_end(tab)

@@ -192,12 +192,12 @@ test "however a stroke is refused or canceled, the route and the climber are as 
   expect_to_leave_no_trace(:on_rock)
 }
 
-test "so they are after a stroke from a handle" {
+test "however a stroke from a handle is abandoned, the route and the climber are as they were" {
   set_time_limit(120s)
   expect_to_leave_no_trace(:on_handle)
 }
 
-test "so they are after a drag" {
+test "however a drag is canceled, the route and the climber are as they were" {
   set_time_limit(120s)
   expect_to_leave_no_trace(:on_hold)
 }

@@ -97,7 +97,7 @@ test "a swing is marked on the wall and in the list" {
   expect tab.texts(css("li:has(.tag.swing) .what"))[0].starts_with("Right hand")
 }
 
-test "so is one that finishes the line, and the climber gets to the top" {
+test "a swing that ends the line is marked on the wall and in the list, and the climb goes" {
   tab = blank_wall()
   draw(tab, at(4000, 200), [to(4000, 6700, 40), to(4000, 8300, light_flick)])
   expect tab.count(css(".arrows .swing")) == 1 and tab.texts(css(".label")) == ["swing"]

@@ -102,12 +102,12 @@ fn expect_good_finishes(seed: Int) {
   }
 }
 
-test "so is a changed or joined one, wherever it can be" (seed: u32) {
+test "a changed or joined route is matched wherever it can be" (seed: u32) {
   set_time_limit(120s)
   expect_good_finishes(seed)
 }
 
-test "so is one whose last hold is dragged to the end of the climber's reach" {
+test "a last hold that's dragged to the end of the climber's reach is matched if it can be" {
   for x in 4300..=4800 by 100 {
     for y in 7600..=8000 by 100 { expect_good_finish(route_a_with_27_at(x, y)) }
   }
@@ -117,6 +117,6 @@ test "a swing near the end plays as it did, though the match then shifts the bod
   for seed in [138, 182] { expect_good_finishes(seed) }
 }
 
-test "the body doesn't jump as it turns at full stretch" {
+test "the body doesn't jump as it turns at full stretch in a match" {
   for seed in [297, 307, 1011] { expect_good_finishes(seed) }
 }

@@ -116,7 +116,10 @@ test "wherever a stroke rests, and for however long, its line is the same" (
   expect drawn(twitches, 16, true) == drawn(twitches, 16, false)
 }
 
-test "so it is on a screen that reports more often" (twitches: List<Twitch>, often: u8) {
+test "a rest doesn't change a line on a screen that reports more often than every 16 ms" (
+  twitches: List<Twitch>,
+  often: u8,
+) {
   // The pen can tell how often that is once the pointer is on its way.
   onward = Twitch { x: 30, y: 0, scale: 0, rest: none, trembles: false }
   runs =

@@ -61,7 +61,7 @@ fn mixed(numbers: [Int]) -> Int {
 }
 
 // If one of these changes, the setter needs a new edition, and links need a new version.
-test "so do the lines of many other links, of either version" {
+test "the lines of 182 links keep sprouting the same holds, in either edition" {
   expect fingerprint(:first) == 886_824_302
   expect fingerprint(:second) == 151_622_235
 }
@@ -97,7 +97,7 @@ test "an older link whose holds have changed keeps just its line and heights" {
 }
 
 // The old setter had room to swing there for someone of 120 cm, but not of 170.
-test "it's the height that the holds were set for that counts" {
+test "whether an older link keeps its tweaks goes by the height that its holds were set for" {
   expect open("04q-03c-{flick_to_the_top}-0057pr000")?.has_lost_tweaks == false
   expect open("03c-04q-{flick_to_the_top}-0057pr000")?.has_lost_tweaks == true
 }

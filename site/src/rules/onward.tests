@@ -46,11 +46,11 @@ test "drawing on keeps the climb so far, and sets the stroke to its end by every
   for join in joins(seed) { expect_good_join(join) }
 }
 
-test "so it does from an awkward stance" (seed: u32) {
+test "drawing on from an awkward stance keeps the climb so far, and every rule" (seed: u32) {
   if awkward_join(seed) is some(join) { expect_good_join(join) }
 }
 
-test "so it does from nearer the top than a line is ever climbed" {
+test "drawing on from nearer the top than a line is ever climbed keeps the climb, and every rule" {
   for seed in [28_506, 29_308, 38_018] {
     expect_good_join(awkward_join(seed) else panic("there's a start"))
   }
@@ -93,7 +93,7 @@ test "a finishing swing that's kept still settles without swinging past its land
   expect_good_join(Join { before, done, after })
 }
 
-test "none of it is kept from a handle on the way up from the ground" {
+test "none of the line is kept from a handle on the way up from the ground" {
   high = set_on(stroke([(4000, 5000, 10), (4000, 7000, 10)]))
   expect high.stump(6).line.all(mark => mark.at == high.route.moves[5].to.torso.center)
 }
@@ -114,7 +114,7 @@ fn refusal_at_end(corners: [(Int, Int, Int)], x: Int, y: Int) -> Refusal? {
   before.stump(before.route.moves.size).refusal(stroke([(x, y, 45)]), drawn)
 }
 
-test "a stroke needs 60 cm, of which 20 cm are clear of the edges" {
+test "a stroke from a handle needs 60 cm, of which 20 cm are clear of the edges" {
   low = stroke_up_to(4000)
   expect refusal_at_end(low, 4000, 4599) == :too_short and refusal_at_end(low, 4000, 4600) is none
 
@@ -125,7 +125,7 @@ test "a stroke needs 60 cm, of which 20 cm are clear of the edges" {
 
 fn stroke_up_to(y: Int) -> List<(Int, Int, Int)> { [(4000, 200, 45), (4000, y, 45)] }
 
-test "it needs 60 cm of chalk too" {
+test "a stroke from a handle needs 60 cm of chalk" {
   laps = List.filled_by(5, i => (1000 + 6000 * (i % 2), 2000, 60))
   expect refusal_at_end(laps + [(1000, 7450, 60)], 3000, 7000) == :no_chalk
   expect refusal_at_end(laps + [(1000, 7350, 60)], 3000, 7000) is none

@@ -177,7 +177,7 @@ test "a finishing flick that doubles back over the holds before it is still a sw
   }
 }
 
-test "one that the edge folds into too tight a hook for any swing is climbed in steps" {
+test "a last flick that the edge folds into too tight a hook for any swing is climbed in steps" {
   marks = stroke([
     (1629, 200, 119), (1629, 2928, 119), (1148, 2673, 119), (172, 3067, 153), (151, 2451, 119),
   ])
@@ -240,11 +240,21 @@ test "any zigzag is set to its end, with holds near it that are reused where the
   expect_good_route(scribble(corners), height)
 }
 
-test "so is any doodle" (seed: u16, height: Height) { expect_good_route(doodle(seed), height) }
+test "any doodle is set to its end, with holds near it that are reused where they can be" (
+  seed: u16,
+  height: Height,
+) {
+  expect_good_route(doodle(seed), height)
+}
 
-test "so is any tangle" (seed: u16, height: Height) { expect_good_route(tangle(seed), height) }
+test "any tangle is set to its end, with holds near it that are reused where they can be" (
+  seed: u16,
+  height: Height,
+) {
+  expect_good_route(tangle(seed), height)
+}
 
-test "so is a slow bend that leaves a hand low across the body" {
+test "a slow bend that leaves a hand low across the body is set to its end by every rule" {
   for marks in [doodle(1333), doodle(2414), daydream.line_for(1353), tangle(2694)] {
     expect_good_route(marks, 210)
   }

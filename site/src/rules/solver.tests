@@ -76,7 +76,7 @@ test "a swing that the line didn't ask for carries the body 3/4 of its height at
   expect_short_swings(500 + 6 * Int(gap), height)
 }
 
-test "that holds when the swing lands in one of the route's own stances" {
+test "a made-up swing that lands in one of the route's own stances keeps to 3/4 of the height" {
   expect_short_swings(770, 146)
 }
 
@@ -84,7 +84,7 @@ test "with no holds near the ground, there's no climb" {
   expect keeping(set_on(straight_up(brisk)), hold => hold.at.y > 2000) is none
 }
 
-test "nor is there one when the lowest hold is at chest height" {
+test "when the lowest hold is at chest height, there's no climb" {
   expect keeping(set_on(straight_up(brisk)), hold => hold.at.y > 1100) is none
 }
 
@@ -158,7 +158,7 @@ test "whatever is done to the holds, every move that the solver proposes keeps t
   }
 }
 
-test "so does every swing that it makes up to cross a bare patch" (
+test "every swing that the solver makes up to cross a bare patch keeps the rules" (
   seed: u16,
   height: Height,
   station: u8,

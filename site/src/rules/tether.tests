@@ -7,7 +7,7 @@ fn grips_at(hands: Point, feet: Point) -> Limbs<Hold> {
   each_limb(limb => Hold { id: Int(limb), at: if limb.is_hand { hands } else { feet } })
 }
 
-test "the body goes no further than it has to" {
+test "the body is drawn in no further than it has to be for its limbs to reach" {
   // The right shoulder is at (190, 280), and the arm is 760 mm long.
   near = grips_at(Point { x: 190, y: 1040 }, Point { y: -900 })
   expect drawn_in(climber, upright, near, [:right_hand]) == upright

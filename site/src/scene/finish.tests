@@ -97,7 +97,7 @@ test "a climber who's stuck has no match, and no finish hold" {
   expect thoughts(tab) == ["I'm stuck here!"] and tab.count(css(".finish")) == 0
 }
 
-test "nor has one who can't get on" {
+test "a climber who can't get on has no match, and no finish hold" {
   tab = open_tab(route_a + removals(1, 8))
   expect thoughts(tab) == ["Nothing to start on!"]
   expect matches(tab).is_empty() and tab.count(css(".finish")) == 0
@@ -135,7 +135,7 @@ test "drawing on from the end leaves the old finish out" {
   expect_to_finish_on(tab, 28)
 }
 
-test "so does drawing on from a body that the match has shifted, or is shifting" {
+test "drawing on from a body that the match has shifted, or is shifting, leaves the match out" {
   set_time_limit(120s)
   for (time, handle) in [(300ms, ".handle:not(.end)"), (600ms, ".handle.end")] {
     tab = open_tab(far_finish)
@@ -182,7 +182,7 @@ fn open_each_ending(check: fn(BrowserTab)) {
   }
 }
 
-test "the label is clear of the holds, the other words, the handle and the climber's cheer" {
+test "the finish label is clear of the holds, the other words, the handle and the climber's cheer" {
   set_time_limit(120s)
   open_each_ending(tab => {
     word = tab.bounding_box(css(".finish rect"))
@@ -191,7 +191,7 @@ test "the label is clear of the holds, the other words, the handle and the climb
   })
 }
 
-test "a hold can be dragged to where the label is, and from there, and the label makes way" {
+test "a hold can be dragged to where the finish label is, and from there, and the label makes way" {
   tab = open_tab(route_a)
   word = places_in(tab, ".finish .word", "transform")[0]
   expect word == hold_place(tab, 28).plus(Point { y: 310 })
