@@ -1,11 +1,12 @@
 import test_tabs { BrowserTab, css, open_tab, wait }
 import ./rules/point { Point }
 import ./rules/sketch { Sketch }
-import ./testing/links { address_of, changes_to_a, older_a }
+import ./testing/links { address_of, changes_to_a, older_a, route_a }
 import ./testing/routes { set_on }
 import ./testing/strokes { at, doodle, light_flick }
 import ./testing/visitor {
-  begin_drag, blank_wall, draw, draw_straight_up, hold_count, hold_places, remove_hold, to,
+  begin_drag, blank_wall, body_place, draw, draw_straight_up, hold_count, hold_places, pause_after,
+  progress, remove_hold, skip_to_end, to,
 }
 
 with test_tabs
@@ -200,4 +201,27 @@ test "wherever a visit starts and whatever is done in it, a reload keeps the wal
   }
 
   expect_reload_to_keep_wall(tab)
+}
+
+test "a line is turned round only if it ends more than 1.2 m below its start" {
+  for (marks, holds, moves, end) in [
+    ("3343uw0193342xk019", 24, 35, at(4000, 3800)),
+    ("3343uw0193342us019", 22, 28, at(4000, 5000)),
+  ] {
+    tab = open_tab("/#v2-04q--{marks}-")
+    expect hold_count(tab) == holds and progress(tab).1 == moves
+
+    // The match may shift the body, so this stops just before it.
+    pause_after(tab, moves - 1)
+    expect body_place(tab) == end
+  }
+}
+
+// A test's tab can't refuse the clipboard. A visitor whose browser does is sent to the address.
+test "Copy link brings an older link's address up to date" {
+  tab = open_tab(older_a)
+  wait(300ms)
+  expect tab.address() == older_a
+  tab.click("Copy link")
+  expect tab.address() == route_a
 }

@@ -4,7 +4,7 @@ import ./testing/links { removals, route_a }
 import ./testing/strokes { at, brisk }
 import ./testing/visitor {
   begin_drag, blank_wall, draw_straight_up, hold_count, hold_place, hold_places, pick,
-  places_touched, progress, remove_hold, tips, to,
+  places_touched, progress, remove_hold, skip_to_end, thoughts, tips, to,
 }
 
 with test_tabs
@@ -164,4 +164,18 @@ test "whatever the browser takes for a double click, only two presses on one hol
       if tab.is_visible("Pause") { tab.click("Pause") }
     }
   }
+}
+
+test "route A goes without its first five holds, and can't be started without the sixth" {
+  tab = open_tab(route_a)
+  for _ in 1..=5 {
+    for key in ["n", "delete"] { tab.press(key) }
+  }
+
+  skip_to_end(tab)
+  expect thoughts(tab) == ["It goes!"] and progress(tab).1 == 25
+  for key in ["n", "delete", "escape"] { tab.press(key) }
+  expect thoughts(tab) == ["Nothing to start on!"] and tab.count(css(".handle")) == 0
+  expect tab.texts(css(".changes p")) == ["Moves: 33 dropped. No way to the top was found."]
+  expect tab.texts(css(".hint")) == ["There's no way off the ground. Drag some holds down."]
 }

@@ -10,7 +10,7 @@ import ./rules/point { Point }
 import ./rules/sketch { Sketch }
 import ./rules/solver
 import ./testing/changes { joins, meddled }
-import ./testing/links { route_a, sketch_at }
+import ./testing/links { removals, route_a, sketch_at }
 import ./testing/routes { Worked, set_on, worked_out }
 import ./testing/strokes { brisk, flick, steady, stroke }
 import ./testing/visitor {
@@ -213,4 +213,9 @@ test "without a hold, a line that was drawn on back down is climbed to its turn,
   draw(tab, body_place(tab), [to(4000, 3000, steady)])
   remove_hold(tab, 22)
   expect_to_turn_at_or_stick(tab, 6490, Point { x: 4000, y: 3000 })
+}
+
+test "a climber who gets on too far above the foot of the line is stuck there" with test_tabs {
+  tab = open_tab("/#v2-05a-04q-33405k019334334019-" + removals(1, 5))
+  expect progress(tab) == (0, 0) and thoughts(tab) == ["I'm stuck here!"]
 }

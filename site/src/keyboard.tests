@@ -1,5 +1,6 @@
 import test_tabs { BrowserTab, css, open_tab, role, wait }
 import ./rules/point { Point }
+import ./testing/links { route_a }
 import ./testing/strokes { at, brisk }
 import ./testing/visitor {
   begin_drag, begin_stroke, blank_wall, draw_straight_up, hold_count, hold_place, hold_places,
@@ -136,4 +137,17 @@ test "the keys are listed, and none of them upsets a blank wall" {
 test "nothing that's done at random makes the page panic" {
   set_time_limit(120s)
   open_tab("/").run_random_steps(60)
+}
+
+test "P picks the last hold, Up stops at the top edge, and N goes round to the first hold" {
+  tab = open_tab(route_a)
+  tab.press("p")
+  expect tab.texts(css(".tools strong")) == ["Hold 28"] and progress(tab) == (32, 33)
+  for _ in 0..20 { tab.press("up") }
+  expect hold_place(tab, 28) == at(3642, 8400) and tab.is_visible("Hold 28, not used")
+  expect tab.texts(css(".changes p")) == ["Moves: 1 new, 2 dropped"]
+  wait(300ms)
+  expect tab.address() == "{route_a}00r2t66hc"
+  tab.press("n")
+  expect tab.texts(css(".tools strong")) == ["Hold 1"]
 }

@@ -1,4 +1,5 @@
-import test_tabs { BrowserTab, becomes_true, css, wait }
+import test_tabs { BrowserTab, becomes_true, css, open_tab, wait }
+import ./testing/links { route_a }
 import ./testing/strokes { at, brisk, flick }
 import ./testing/visitor {
   blank_wall, draw, draw_straight_up, hold_places, limb_places, limbs, progress, tips, to,
@@ -96,4 +97,12 @@ test "with reduced motion, the climber waits to be asked" {
   tab.click("Play")
   wait(600ms)
   expect progress(tab).0 == 2
+}
+
+test "the speed button goes from 1× to 2×, to 4×, and back to 1×" {
+  tab = open_tab(route_a)
+  for (before, after) in [(1, 2), (2, 4), (4, 1)] {
+    tab.click("Speed: {before}×")
+    expect tab.texts(css(".speed")) == ["{after}×"]
+  }
 }

@@ -1,5 +1,5 @@
 import test_tabs { BrowserTab, css, open_tab }
-import ../testing/links { address_of }
+import ../testing/links { address_of, marks_of_a }
 import ../testing/routes { set_on }
 import ../testing/strokes { stroke }
 import ../testing/visitor {
@@ -92,4 +92,10 @@ test "a joined route's holds can be kept for another climber, until that's turne
   expect hold_places(tab) != before and tab.has_text(css(".toast"), "Undo brings your route back")
   tab.click("Undo")
   expect hold_places(tab) == before
+}
+
+test "a climber who's a centimeter taller makes the same moves on kept holds" {
+  tab = open_tab("/#v2-04r-04q-{marks_of_a}-")
+  expect tab.value("Height") == "171" and visitor.progress(tab).1 == 33
+  expect tab.texts(css(".changes p")) == ["The same moves still work"]
 }
