@@ -7,20 +7,21 @@ import ./rules/line { Mark }
 import ./rules/onward { Stump }
 import ./rules/point { Point }
 import ./rules/sketch { Sketch, Tweak }
+import ./rules/stroke { Stroke }
 import ./rules/usage
 import ./studio
 
 // How many moves before a changed hold the replay begins.
 const run_up = 4
 
-pub fn draw(marks: [Mark]) {
-  studio.change(studio.saved.with_line(marks))
-  playback.start_from(0)
+pub fn draw(stroke: Stroke) {
+  studio.change(stroke.drawn_over(studio.saved))
+  playback.start_from(stroke.moves_kept())
 }
 
-pub fn draw_on(stump: Stump, stroke: [Mark]) {
-  studio.change(stump.drawn_on(stroke))
-  playback.start_from(stump.kept.climb.moves.size)
+pub fn clear() {
+  studio.change(studio.saved.with_line([]))
+  playback.start_from(0)
 }
 
 pub fn open(drawing: Sketch) {

@@ -9,16 +9,14 @@ import ./rules/handles { Handle }
 import ./rules/line { Pen }
 import ./rules/onward { Refusal, Stump }
 import ./rules/point { Point }
+import ./rules/stroke { Onward, Stroke }
 import ./scene/frame
 import ./studio
 
 // A hold that's under the pointer. It has no `place` until it has been moved on purpose.
 data Drag { hold: Hold, pressed_at: Point, place: Point? = none }
 
-// A stroke from a handle.
-data Onward { pen: Pen, handle: Handle, stump: Stump }
-
-type Gesture = idle | drawing(pen: Pen) | drawing_on(stroke: Onward) | dragging(drag: Drag)
+type Gesture = idle | drawing(stroke: Stroke) | dragging(drag: Drag)
 
 var gesture = Gesture.idle
 
@@ -38,12 +36,7 @@ var last_click: Click? = none
 // Whether a line has been drawn by hand since the page was loaded.
 pub var has_drawn = false
 
-pub live is_drawing = match @gesture {
-  :drawing(pen) => pen.marks.size > 1
-  :drawing_on(stroke) => stroke.pen.marks.size > 1
-  else => false
-}
-
+pub live is_drawing = @gesture is :drawing(stroke) and stroke.has_begun()
 pub live is_dragging = @gesture is :dragging(drag) and drag.place is not none
 
 pub fn press(event: PointerEvent) {
@@ -54,7 +47,8 @@ pub fn press(event: PointerEvent) {
   hold = hold_under(event)
   if handle_under(event, hold) is some(handle) and studio.stump_after(handle.done) is some(stump) {
     studio.select(none)
-    @gesture = :drawing_on(Onward { pen: Pen(place, time_of(event)), handle, stump })
+    onward = Onward { handle: handle.at, stump }
+    @gesture = :drawing(Stroke { pen: Pen(place, time_of(event)), onward })
     return
   }
 
@@ -66,7 +60,7 @@ pub fn press(event: PointerEvent) {
   studio.select(hold?.id)
   @gesture = match hold {
     some(held) => :dragging(Drag { hold: held, pressed_at: place })
-    none => :drawing(Pen(place, time_of(event)))
+    none => :drawing(Stroke { pen: Pen(place, time_of(event)) })
   }
 }
 
@@ -80,8 +74,7 @@ pub fn move(event: PointerEvent) {
   if event.id != @pointer { return }
   match @gesture {
     :idle => return
-    :drawing(pen) => go_on_drawing(pen, event)
-    :drawing_on(stroke) => go_on_drawing_on(stroke, event)
+    :drawing(stroke) => go_on_drawing(stroke, event)
     :dragging(drag) => go_on_dragging(drag, event)
   }
 }
@@ -90,8 +83,7 @@ pub fn release(event: PointerEvent) {
   if event.id != @pointer { return }
   match @gesture {
     :idle => return
-    :drawing(pen) => finish_line(pen)
-    :drawing_on(stroke) => finish_onward(stroke)
+    :drawing(stroke) => if stroke.has_begun() { end_stroke(stroke) }
     :dragging(drag) => if drag.place is some(place) {
       editor.tweak_hold(drag.hold.id, :moved(place))
     }
@@ -177,24 +169,14 @@ fn moves_in(event: PointerEvent) -> List<PointerEvent> {
   })
 }
 
-fn go_on_drawing(take pen: Pen, event: PointerEvent) {
-  lead(edit pen, event)
-  if pen.marks.size > 1 {
-    studio.preview(studio.saved.with_line(pen.marks))
-    call_climber_to(0)
-  }
-
-  @gesture = :drawing(pen)
-}
-
-fn go_on_drawing_on(take stroke: Onward, event: PointerEvent) {
+fn go_on_drawing(take stroke: Stroke, event: PointerEvent) {
   lead(edit stroke.pen, event)
-  if stroke.pen.marks.size > 1 {
-    studio.preview(stroke.stump.drawn_on(stroke.pen.marks_after(stroke.handle.at)))
-    call_climber_to(stroke.handle.done)
+  if stroke.has_begun() {
+    studio.preview(stroke.drawn_over(studio.saved))
+    call_climber_to(stroke.moves_kept())
   }
 
-  @gesture = :drawing_on(stroke)
+  @gesture = :drawing(stroke)
 }
 
 fn go_on_dragging(drag: Drag, event: PointerEvent) {
@@ -210,31 +192,16 @@ fn go_on_dragging(drag: Drag, event: PointerEvent) {
   @last_click = none
 }
 
-fn finish_line(pen: Pen) {
-  if line.length_of(pen.marks) >= line.shortest_line {
-    editor.draw(pen.marks)
-    @has_drawn = true
-  } else if pen.marks.size > 1 {
-    toasts.show(reason_for(:too_short))
-    cancel()
-  }
-
-  if pen.is_out_of_chalk { toasts.show(reason_for(:no_chalk)) }
-}
-
-fn finish_onward(stroke: Onward) {
-  Onward { pen, handle, stump } = stroke
-  if pen.marks.size == 1 { return }
-  marks = pen.marks_after(handle.at)
-  if stump.refusal(marks, line.length_of(pen.whole_stroke())) is some(refusal) {
+fn end_stroke(stroke: Stroke) {
+  if stroke.refusal() is some(refusal) {
     toasts.show(reason_for(refusal))
     cancel()
     return
   }
 
-  editor.draw_on(stump, marks)
+  editor.draw(stroke)
   @has_drawn = true
-  if pen.is_out_of_chalk or stump.runs_out_of_chalk(marks) { toasts.show(reason_for(:no_chalk)) }
+  if stroke.runs_out_of_chalk() { toasts.show(reason_for(:no_chalk)) }
 }
 
 fn reason_for(refusal: Refusal) -> Text {

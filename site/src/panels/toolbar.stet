@@ -37,7 +37,7 @@ pub view Toolbar() {
       aria-label="Clear the wall"
       data-tip="Clear the wall"
       disabled={studio.outcome == :blank}
-      on.click={editor.draw([])}
+      on.click={editor.clear()}
     >
       <Icon name={icons.eraser}/>
     </button>
