@@ -15,7 +15,7 @@ view Page() {
   <main
     class="page"
     on.keydown={keyboard.press(event)}
-    on.pointerdown={gestures.press_anywhere(event)}
+    on.pointerdown={gestures.press_on_page(event)}
   >
     <section class="crag" aria-label="The cliff">
       <div class="stage"><Banner/><div class="picture"><Scenery/><Wall/></div></div>

@@ -1,17 +1,18 @@
 // What the pointer does on the wall. Nothing is saved until a gesture ends, so one that's
 // interrupted leaves the wall as it was.
-import browser
 import widgets/toasts
+import ./clicks
 import ./editor
 import ./playback { Bookmark }
+import ./pointer
 import ./rules/climb { Hold }
-import ./rules/handles { Handle }
-import ./rules/line { Pen }
-import ./rules/onward { Refusal, Stump }
+import ./rules/line
+import ./rules/onward { Refusal }
 import ./rules/point { Point }
-import ./rules/stroke { Onward, Stroke }
+import ./rules/stroke { Stroke }
 import ./scene/frame
 import ./studio
+import ./targets
 
 // A hold that's under the pointer. It has no `place` until it has been moved on purpose.
 data Drag { hold: Hold, pressed_at: Point, place: Point? = none }
@@ -21,17 +22,10 @@ type Gesture = idle | drawing(stroke: Stroke) | dragging(drag: Drag)
 var gesture = Gesture.idle
 
 // Only the pointer that began a gesture can go on with it.
-var pointer = 0
+var pointer_id = 0
 
-// Where the climber was, once the gesture has called them away.
-var left: Bookmark? = none
-
-// A press on a hold that hasn't dragged it. It `is_second` if the press before was one too, on that
-// same hold, and left it picked.
-data Click { id: Size, is_second: Bool }
-
-// It's none if the page's last press was anything else.
-var last_click: Click? = none
+// Where the climber goes back to if the gesture is canceled. It's none until they're called away.
+var return_point: Bookmark? = none
 
 // Whether a line has been drawn by hand since the page was loaded.
 pub var has_drawn = false
@@ -39,39 +33,40 @@ pub var has_drawn = false
 pub live is_drawing = @gesture is :drawing(stroke) and stroke.has_begun()
 pub live is_dragging = @gesture is :dragging(drag) and drag.place is not none
 
-pub fn press(event: PointerEvent) {
-  if event.button != 0 or @gesture is not :idle or is_extra_finger(event) { return }
-  @pointer = event.id
-  earlier = @last_click.take()
-  place = frame.place_of(event)
-  hold = hold_under(event)
-  if handle_under(event, hold) is some(handle) and studio.stump_after(handle.done) is some(stump) {
-    studio.select(none)
-    onward = Onward { handle: handle.at, stump }
-    @gesture = :drawing(Stroke { pen: Pen(place, time_of(event)), onward })
-    return
-  }
-
-  @last_click = hold.map(it => Click {
-    id: it.id,
-    is_second: earlier?.id == it.id and studio.selected == it.id,
-  })
-
-  studio.select(hold?.id)
-  @gesture = match hold {
-    some(held) => :dragging(Drag { hold: held, pressed_at: place })
-    none => :drawing(Stroke { pen: Pen(place, time_of(event)) })
+pub fn press_on_wall(event: PointerEvent) {
+  if event.button == 0 and @gesture is :idle and not pointer.is_extra_finger(event) {
+    begin(event)
+  } else {
+    hear_stray_press(event)
   }
 }
 
-// This hears every press on the page, and one on the wall after `press` has.
-pub fn press_anywhere(event: PointerEvent) {
-  if is_extra_finger(event) { cancel() }
-  if @gesture is :idle { @last_click = none }
+// The page hears the wall's presses too. It leaves them to the wall, so each is dealt with once.
+pub fn press_on_page(event: PointerEvent) {
+  if not pointer.is_on_wall(event) { hear_stray_press(event) }
+}
+
+fn begin(event: PointerEvent) {
+  target = targets.under(event)
+  id = if target is :hold(hold) { some(hold.id) } else { none }
+  clicks.hear(id)
+  studio.select(id)
+  @pointer_id = event.id
+  @gesture = match take target {
+    :handle(onward) => :drawing(Stroke { pen: pointer.pen_at(event), onward })
+    :hold(hold) => :dragging(Drag { hold, pressed_at: frame.place_of(event) })
+    :rock => :drawing(Stroke { pen: pointer.pen_at(event) })
+  }
+}
+
+// A press that begins no gesture. Unless one is still under way, it comes between two clicks.
+fn hear_stray_press(event: PointerEvent) {
+  if pointer.is_extra_finger(event) { cancel() }
+  if @gesture is :idle { clicks.hear(none) }
 }
 
 pub fn move(event: PointerEvent) {
-  if event.id != @pointer { return }
+  if event.id != @pointer_id { return }
   match @gesture {
     :idle => return
     :drawing(stroke) => go_on_drawing(stroke, event)
@@ -80,7 +75,7 @@ pub fn move(event: PointerEvent) {
 }
 
 pub fn release(event: PointerEvent) {
-  if event.id != @pointer { return }
+  if event.id != @pointer_id { return }
   match @gesture {
     :idle => return
     :drawing(stroke) => if stroke.has_begun() { end_stroke(stroke) }
@@ -92,30 +87,23 @@ pub fn release(event: PointerEvent) {
   let_go()
 }
 
-// A browser reports one for any two quick presses that start near each other.
-pub fn double_click() {
-  if @last_click is some(click) and click.is_second and studio.selected == click.id {
-    editor.remove_selected()
-  }
-}
-
 pub fn interrupt(event: PointerEvent) {
-  if event.id == @pointer { cancel() }
+  if event.id == @pointer_id { cancel() }
 }
 
 pub fn cancel() {
-  if @left is some(earlier) { playback.resume(earlier) }
+  if @return_point is some(earlier) { playback.resume(earlier) }
   let_go()
 }
 
 fn let_go() {
   @gesture = :idle
-  @left = none
+  @return_point = none
   studio.preview(none)
 }
 
 fn call_climber_to(done: Size) {
-  @left = @left else playback.bookmark()
+  @return_point = @return_point else playback.bookmark()
   playback.seek(done)
 }
 
@@ -134,43 +122,8 @@ task cancel_on_change {
   let_go()
 }
 
-// Holds are small, so a press that's merely near one counts. A removed hold can be picked too.
-fn hold_under(event: PointerEvent) -> Hold? {
-  place = frame.place_of(event)
-  radius = max(150, pixels(if event.touch { 16.0 } else { 9.0 }, event))
-  near = (studio.holds + studio.removed_holds).filter(hold => hold.at.is_within(radius, place))
-  near.min_by(hold => hold.at.distance_to(place))
-}
-
-// A finger gets a target that's 44 pixels across.
-fn handle_under(event: PointerEvent, hold: Hold?) -> Handle? {
-  radius = max(200, pixels(if event.touch { 22.0 } else { 14.0 }, event))
-  handles.pressed(playback.handles, frame.place_of(event), radius, hold)
-}
-
-// A busy page hears of many moves in one event, and the wait for it mustn't pass for a rest.
-fn lead(edit pen: Pen, event: PointerEvent) {
-  for move in if pen.has_rested(time_of(event)) { moves_in(event) } else { [] } {
-    pen.move_to(frame.place_of(move), time_of(move))
-  }
-
-  pen.move_to(frame.place_of(event), time_of(event))
-}
-
-// Some browsers don't keep them.
-fn moves_in(event: PointerEvent) -> List<PointerEvent> {
-  whole = in_full(event) else return []
-  moves = whole.get_coalesced_events() catch _ { return [] }
-  moves.map(move => PointerEvent {
-    ..event,
-    x: event.x + move.client_x - whole.client_x,
-    y: event.y + move.client_y - whole.client_y,
-    time_stamp: event.time_stamp + move.time_stamp - whole.time_stamp,
-  })
-}
-
 fn go_on_drawing(take stroke: Stroke, event: PointerEvent) {
-  lead(edit stroke.pen, event)
+  pointer.move_pen(edit stroke.pen, event)
   if stroke.has_begun() {
     studio.preview(stroke.drawn_over(studio.saved))
     call_climber_to(stroke.moves_kept())
@@ -181,15 +134,14 @@ fn go_on_drawing(take stroke: Stroke, event: PointerEvent) {
 
 fn go_on_dragging(drag: Drag, event: PointerEvent) {
   shift = frame.place_of(event).minus(drag.pressed_at)
-  if drag.place is none and shift.length() < pixels(if event.touch { 8.0 } else { 4.0 }, event) {
-    return
-  }
+  shake = pointer.pixels(event, for_mouse: 4.0, for_finger: 8.0)
+  if drag.place is none and shift.length() < shake { return }
 
   place = line.onto_wall(drag.hold.at.plus(shift))
   studio.preview(studio.saved.with_tweak(drag.hold.id, :moved(place)))
   call_climber_to(editor.moves_to_reach(drag.hold.id))
   @gesture = :dragging(Drag { ..drag, place })
-  @last_click = none
+  clicks.hear(none)
 }
 
 fn end_stroke(stroke: Stroke) {
@@ -211,18 +163,3 @@ fn reason_for(refusal: Refusal) -> Text {
     :no_room => "That line is too near the edge for the climber to get anywhere. Draw another way."
   }
 }
-
-// Whether the finger came down while another was on the screen, as in a pinch.
-fn is_extra_finger(event: PointerEvent) -> Bool {
-  event.touch and in_full(event) is some(whole) and not whole.is_primary
-}
-
-fn in_full(event: PointerEvent) -> browser.PointerEvent? {
-  browser.event_of(event.handle)?.as<browser.PointerEvent>()
-}
-
-fn pixels(count: F64, event: PointerEvent) -> Int {
-  frame.whole(count * frame.millimeters_per_pixel(event))
-}
-
-fn time_of(event: PointerEvent) -> Int { event.time_stamp.round().to_int_clamped() }

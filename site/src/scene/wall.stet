@@ -1,4 +1,5 @@
 // Everything on the cliff that changes, and the surface that takes the pointer.
+import ../clicks
 import ../gestures
 import ../playback
 import ../studio
@@ -18,11 +19,11 @@ pub view Wall() {
     viewBox={frame.view_box}
     role="group"
     aria-label="The wall"
-    on.pointerdown={gestures.press(event)}
+    on.pointerdown={gestures.press_on_wall(event)}
     on.pointermove={gestures.move(event)}
     on.pointerup={gestures.release(event)}
     on.pointercancel={gestures.interrupt(event)}
-    on.dblclick={gestures.double_click()}
+    on.dblclick={clicks.double_click()}
   >
     <Chalk marks={studio.marks} joining={studio.joining}/>
     <Arrows/>
