@@ -6,7 +6,7 @@ import ./testing/routes { set_on }
 import ./testing/strokes { at, doodle, light_flick }
 import ./testing/visitor {
   begin_drag, blank_wall, body_place, draw, draw_straight_up, hold_count, hold_places, pause_after,
-  progress, remove_hold, skip_to_end, to,
+  progress, remove_hold, to,
 }
 
 with test_tabs

@@ -3,8 +3,7 @@ import widgets/toasts
 import ./playback
 import ./rules/daydream
 import ./rules/figure { Height }
-import ./rules/line { Mark }
-import ./rules/onward { Stump }
+import ./rules/line
 import ./rules/point { Point }
 import ./rules/sketch { Sketch, Tweak }
 import ./rules/stroke { Stroke }

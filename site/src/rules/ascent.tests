@@ -1,7 +1,7 @@
-import ../testing/changes { joins, meddled }
+import ../testing/changes { joins }
 import ../testing/links { route_a, sketch_at }
 import ../testing/routes { Worked, worked_out }
-import ../testing/strokes { doodle, stroke }
+import ../testing/strokes { doodle }
 import ./daydream
 import ./figure { Height }
 import ./motion

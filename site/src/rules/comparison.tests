@@ -1,7 +1,7 @@
 import ../testing/routes { set_on }
 import ./climb { Hold, Stance }
 import ./daydream
-import ./figure { Figure, Limb, Torso, each_limb }
+import ./figure { Limb, Torso, each_limb }
 import ./point { Point }
 import ./solver
 

@@ -1,5 +1,5 @@
 import ../testing/routes { set_on }
-import ./figure { Figure, Height }
+import ./figure { Height }
 import ./link
 import ./sketch { Sketch }
 

@@ -1,7 +1,7 @@
 // Searches for a way round a place where the route no longer works. It's an A* search over stances,
 // whose costs favor the moves that the route already had.
 import ./climb { Hold, Move, Stance, Style }
-import ./figure { Limb, Limbs, each_limb }
+import ./figure { Limb, Limbs }
 import ./guide { Guide, Headway }
 import ./posture
 

@@ -1,6 +1,6 @@
 import ../testing/routes { worked_out }
 import ../testing/strokes { Corner, doodle, scribble, tangle }
-import ./figure { Figure, Height }
+import ./figure { Height }
 import ./sketch { Sketch }
 
 const middle = Point { x: 4000, y: 4000 }

@@ -11,7 +11,7 @@ import ./kept_numbers
 import ./line { Mark, Speed }
 import ./point { Point }
 import ./setter { Edition }
-import ./sketch { Sketch, Tweak }
+import ./sketch { Sketch }
 import ./track { Track }
 
 // This comes first, so that a link which is cut short can't pass for one that has no version.

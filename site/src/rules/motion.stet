@@ -1,7 +1,7 @@
 // The climber's pose at every instant of a move, and not only at its ends.
 import math { pi }
 import ./climb { Climb, Move }
-import ./figure { Figure, Limb, Limbs, Pose, Torso, each_limb }
+import ./figure { Figure, Limb, Pose, Torso, each_limb }
 import ./point { Point }
 import ./tether
 

@@ -1,11 +1,11 @@
 import random
 import ../testing/changes { Join, awkward_join, joins }
-import ../testing/routes { Worked, set_on }
+import ../testing/routes { set_on }
 import ../testing/setting { expect_close_where_slow, holds_after }
-import ../testing/strokes { doodle, extended, stroke, tangle }
+import ../testing/strokes { extended, stroke }
 import ./climb { Stance }
 import ./comfort
-import ./figure { Figure, Height, Limb, Limbs, Torso }
+import ./figure { Limbs, Torso }
 import ./motion
 import ./point { Point }
 

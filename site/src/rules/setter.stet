@@ -2,7 +2,7 @@
 // limb has been left furthest behind gets a hold ahead of it.
 import ./climb { Climb, Hold, Move, Stance, close_range, least_flight }
 import ./comfort { Ease }
-import ./figure { Figure, Limb, Limbs, Torso, each_limb }
+import ./figure { Figure, Limb, Limbs, each_limb }
 import ./kept { Kept }
 import ./line
 import ./point { Point }

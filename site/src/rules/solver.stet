@@ -1,7 +1,7 @@
 // Climbs a route whose holds have been changed, without adding any. It follows the original
 // sequence for as long as that works, and takes a detour wherever it doesn't.
 import ./climb { Climb, Hold, Move, Stance }
-import ./detour { Detour }
+import ./detour
 import ./figure { Figure }
 import ./guide { Guide, Headway }
 import ./posture

@@ -1,5 +1,5 @@
 // A stroke that's being drawn. One from a handle draws on, and any other starts a new route.
-import ./line { Mark, Pen }
+import ./line { Pen }
 import ./onward { Refusal, Stump }
 import ./point { Point }
 import ./sketch { Sketch }

@@ -6,8 +6,8 @@ import ../rules/sketch { Sketch }
 import ../testing/links { address_of, removals, route_a, route_with_gap }
 import ../testing/strokes { doodle, flick, steady, straight_up, stroke, tangle }
 import ../testing/visitor {
-  body_place, draw, end_handle, hold_count, hold_place, matches, places_in, point_at, progress,
-  remove_hold, rows, skip_to_end, thoughts, tips, to,
+  body_place, draw, end_handle, hold_count, hold_place, matches, places_in, progress, remove_hold,
+  rows, skip_to_end, thoughts, tips, to,
 }
 
 with test_tabs

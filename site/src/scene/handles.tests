@@ -6,7 +6,7 @@ import ../testing/links { address_of, altered_a, marks_of_a, removals, route_a, 
 import ../testing/strokes { at, light_flick, steady, stroke }
 import ../testing/visitor {
   begin_stroke, body_place, draw, end_handle, hold_count, hold_place, hold_places, pause_after,
-  places_in, point_at, progress, rows, to,
+  places_in, progress, rows, to,
 }
 
 with test_tabs
