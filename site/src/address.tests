@@ -88,7 +88,7 @@ test "an older link whose holds are set differently says that its changes were d
   expect tab.count(css(".toast")) == 0
 }
 
-test "a reload keeps a hold that was removed from a route that finishes with a swing" {
+test "a reload keeps a hold that was removed from a route that ends with a swing" {
   set_time_limit(120s)
   tab = blank_wall()
   draw(tab, at(4000, 200), [to(4000, 6700, 40), to(4000, 8300, light_flick)])

@@ -100,7 +100,7 @@ fn changed_zigzag(seed: Int) -> Worked? {
 // Drawing on keeps the line up to the climber, so even one who's stuck mustn't have skipped any.
 fn expect_no_skipping(worked: Worked) {
   if worked.route == worked.as_set { return }
-  (missed, last) = (first_missed(worked), worked.route.finish())
+  (missed, last) = (first_missed(worked), worked.route.last_stance())
   expect missed is none or (missed else 0) >= last.station
   if worked.ascent().finish_hold is none { return }
   line_end = worked.way.place(worked.way.top())
@@ -147,10 +147,10 @@ fn expect_solver_to_follow(joined: Worked) {
 // Kept moves can miss some of the joined line, if they were made on holds that were set for another
 // height, or began too far from the ground. A changed climb has to do better.
 fn keeps_to_its_line(joined: Worked) -> Bool {
-  route = Guide.of(joined.as_set, joined.way, joined.as_set.figure, joined.as_set.holds)
-  var headway = route.starting_at(joined.as_set.start)
+  guide = Guide.of(joined.as_set, joined.way, joined.as_set.figure, joined.as_set.holds)
+  var headway = guide.starting_at(joined.as_set.start)
   if headway.passed <= headway.stance.station { return false }
-  for move in route.moves { headway = route.after(headway, move) else return false }
+  for move in guide.moves { headway = guide.after(headway, move) else return false }
   true
 }
 

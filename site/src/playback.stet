@@ -26,11 +26,11 @@ pub live is_at_end = @position >= @end
 pub live current: Size? = Size.of(min(@position.ceil().to_int_clamped(0), @moves.size) - 1)
 
 // Whether that's the last move of a climb that goes, or there are none.
-pub live is_finishing = studio.outcome == :topped and (@is_at_end or @current == @moves.size - 1)
+pub live is_topping_out = studio.outcome == :topped and (@is_at_end or @current == @moves.size - 1)
 
 pub live pose: Pose = match studio.ascent?.climb {
   none => skeleton.standing(studio.climber, waiting_place)
-  some(route) if @moves_done >= route.moves.size => motion.pose_at_finish(route)
+  some(route) if @moves_done >= route.moves.size => motion.last_pose(route)
   some(route) => motion.pose_during(route, @moves_done, @position - F64(@moves_done))
 }
 
@@ -39,7 +39,7 @@ pub live handles: List<Handle> = match studio.ascent?.climb {
   none => []
   some(route) => {
     done = route.moves.count(move => not move.is_match)
-    at_end = Handle { at: route.finish().torso.center, done }
+    at_end = Handle { at: route.last_stance().torso.center, done }
     on_body = Handle { at: @pose.torso.center, done: @moves_done }
     if @is_playing or @is_at_end or on_body == at_end { [at_end] } else { [on_body, at_end] }
   }

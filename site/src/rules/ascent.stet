@@ -16,7 +16,7 @@ pub type Ascent { pub readonly climb: Climb, pub readonly finish_hold: Hold? }
 
 // `route` is either the climb `as_set`, or one that was found after a change.
 pub fn Ascent.of(route: Climb, track: Track, as_set: Climb) -> Ascent {
-  spec last = route.finish()
+  spec last = route.last_stance()
   spec now = result.climb
 
   // The finish adds no hold, changes no move, and adds one at most.
@@ -48,10 +48,10 @@ pub fn Ascent.of(route: Climb, track: Track, as_set: Climb) -> Ascent {
   claim if result.finish_hold is some(hold)
       and route.figure.reaches(last.torso, :left_hand, hold.at)
       and route.figure.reaches(last.torso, :right_hand, hold.at) {
-    result.goes() and now.finish().torso == last.torso
+    result.goes() and now.last_stance().torso == last.torso
   }
 
-  stance = route.finish()
+  stance = route.last_stance()
   has_climbed_it = guide.is_at_top(stance, track)
     and (route == as_set or course.is_followed(route, track, as_set.moves))
   if not has_climbed_it { return Ascent { climb: route, finish_hold: none } }
@@ -84,14 +84,14 @@ spec fn is_highest(hold: Hold, stance: Stance) -> Bool {
 
 // Whether the climb ends with both hands on the finish hold.
 pub fn Ascent.goes(self) -> Bool {
-  spec tips = @climb.finish().tips()
+  spec tips = @climb.last_stance().tips()
   claim result
     == (@finish_hold is some(goal)
       and tips.left_hand.is_within(50, goal.at)
       and tips.right_hand.is_within(50, goal.at))
 
   hold = @finish_hold else return false
-  grips = @climb.finish().grips
+  grips = @climb.last_stance().grips
   not grips.left_hand.is_apart_from(hold) and not grips.right_hand.is_apart_from(hold)
 }
 

@@ -46,14 +46,15 @@ test "a hand that's within 5 cm of the finish hold is on it already" {
     drawing = worked.drawing.with_tweak(27, :moved(Point { x: 3900 - gap, y: 7500 }))
     close = worked_out(drawing) else panic("there's a start")
     ascent = close.ascent()
-    expect close.route.finish().grips.left_hand.id != close.route.finish().grips.right_hand.id
+    expect close.route.last_stance().grips.left_hand.id
+      != close.route.last_stance().grips.right_hand.id
     expect ascent.climb.moves.size == close.route.moves.size + added and ascent.goes()
   }
 }
 
 // Tries a grid of places and leans for one where every limb has 5 mm to spare.
 fn could_match(route: Climb, hold: Hold) -> Bool {
-  (figure, stance) = (route.figure, route.finish())
+  (figure, stance) = (route.figure, route.last_stance())
   tips = stance.tips().replacing(:left_hand, hold.at).replacing(:right_hand, hold.at)
   for lean in -950..=950 by 50 {
     for x in -600..=600 by 30 {

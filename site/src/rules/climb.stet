@@ -55,14 +55,14 @@ pub fn Stance.is_near_ground(self, figure: Figure) -> Bool {
 pub type Style = delicate | steady | swing
 
 // In a swing, `limb` is the hand that catches. A move that's kept from another climb says whether
-// it `was_finishing` there, since a swing at the end is made differently. The step that brings the
+// it `was_damped` there, since that depends on where the climb ended. The step that brings the
 // second hand to the finish hold `is_match`.
 pub data Move {
   from: Stance,
   to: Stance,
   limb: Limb,
   style: Style,
-  was_finishing: Bool? = none,
+  was_damped: Bool? = none,
   is_match: Bool = false,
 }
 
@@ -196,7 +196,7 @@ pub fn Climb.add(edit self, move: Move) -> Bool {
   claim @moves == if result { old @moves + [move] } else { old @moves }
   claim identical(self, Climb { ..old self, moves: @moves })
 
-  if move.from != @finish() or not move.is_allowed(@figure) or not move.to.is_on(@holds) {
+  if move.from != @last_stance() or not move.is_allowed(@figure) or not move.to.is_on(@holds) {
     return false
   }
 
@@ -206,7 +206,7 @@ pub fn Climb.add(edit self, move: Move) -> Bool {
 
 // Adds a move that's known to keep the rules, on a wall that may have gained holds for it.
 pub fn Climb.extend(edit self, move: Move, holds: [Hold]) {
-  proved require move.from == @finish(), move.is_allowed(@figure)
+  proved require move.from == @last_stance(), move.is_allowed(@figure)
   proved require every hold in @holds { holds.has(hold) }
   proved require every limb: Limb { holds.has(move.to.grips.get(limb)) }
   claim @figure == old @figure and @start == old @start
@@ -216,10 +216,11 @@ pub fn Climb.extend(edit self, move: Move, holds: [Hold]) {
   @moves.push(move)
 }
 
-pub fn Climb.finish(self) -> Stance { @moves.last()?.to else @start }
+// Where the climb stops, whether or not the climber has got to a finish.
+pub fn Climb.last_stance(self) -> Stance { @moves.last()?.to else @start }
 pub fn Climb.stances(self) -> List<Stance> { [@start] + @moves.map(move => move.to) }
 
 // Where the line leaves the climber. A match may then take the body a little way off it.
 pub fn Climb.before_match(self) -> Stance {
-  if @moves.last() is some(last) and last.is_match { last.from } else { @finish() }
+  if @moves.last() is some(last) and last.is_match { last.from } else { @last_stance() }
 }

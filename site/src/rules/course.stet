@@ -37,7 +37,7 @@ fn swings_over(move: Move, station: Size) -> Bool {
 
 // The body goes only a little way in a step, so it's looked at just before and after.
 fn body_at(route: Climb, frame: Size) -> Point {
-  move = route.moves.get(frame / frames) else return route.finish().torso.center
+  move = route.moves.get(frame / frames) else return route.last_stance().torso.center
   if move.style != :swing { return move.from.torso.center }
   motion.pose_during(route, frame / frames, F64(frame % frames) / F64(frames)).torso.center
 }
@@ -58,9 +58,10 @@ spec fn passes_at(route: Climb, track: Track, as_set: [Move], times: [Size]) -> 
 
 // Whether the body passes every station in order, and stops by the last.
 pub spec fn follows(route: Climb, track: Track, as_set: [Move]) -> Bool {
-  is_near(track, route.figure, route.finish().torso.center, track.top()) and any times: List<Size> {
-    times.size == track.top() + 1 and passes_at(route, track, as_set, times)
-  }
+  is_near(track, route.figure, route.last_stance().torso.center, track.top())
+    and any times: List<Size> {
+      times.size == track.top() + 1 and passes_at(route, track, as_set, times)
+    }
 }
 
 pub fn is_followed(route: Climb, track: Track, as_set: [Move]) -> Bool {
@@ -90,5 +91,5 @@ pub fn is_followed(route: Climb, track: Track, as_set: [Move]) -> Bool {
   }
 
   prove times.size == track.top() + 1 and passes_at(route, track, as_set, times)
-  is_near(track, route.figure, route.finish().torso.center, track.top())
+  is_near(track, route.figure, route.last_stance().torso.center, track.top())
 }

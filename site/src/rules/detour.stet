@@ -19,7 +19,7 @@ table Cost      | points: Int {
   familiar_move | 4
   skipped_move  | 5
   new_move      | 13
-  matching      | 8
+  shared_hold   | 8
   flicked_swing | 15
   made_up_swing | 80
   not_rejoining | 40
@@ -53,13 +53,13 @@ type Search {
 
 // Finds a way on from one of `sources`, of which the last is the best to start from. It may rejoin
 // the guide at its stance `first_goal`, or at any later one.
-pub fn find(route: Guide, sources: [Headway], first_goal: Size) -> Detour {
+pub fn find(guide: Guide, sources: [Headway], first_goal: Size) -> Detour {
   base = sources[sources.size - 1].stance.station
   var search = Search {
-    guide: route,
+    guide,
     base,
-    goals: goals_ahead(route, base, first_goal),
-    landings: landings_ahead(route, base),
+    goals: goals_ahead(guide, base, first_goal),
+    landings: landings_ahead(guide, base),
   }
 
   for i, at in sources {
@@ -84,20 +84,20 @@ pub fn find(route: Guide, sources: [Headway], first_goal: Size) -> Detour {
   search.detour_to(high_point, if has_gained { :further } else { :stuck })
 }
 
-fn goals_ahead(route: Guide, base: Size, first: Size) -> List<(Size, Stance)> {
+fn goals_ahead(guide: Guide, base: Size, first: Size) -> List<(Size, Stance)> {
   var goals = List<(Size, Stance)>()
-  for index in first..route.stances.size {
-    stance = route.stances[index] else continue
+  for index in first..guide.stances.size {
+    stance = guide.stances[index] else continue
     if base - 10 <= stance.station <= base + 2 * horizon { goals.push((index, stance)) }
   }
 
   goals
 }
 
-fn landings_ahead(route: Guide, base: Size) -> List<Stance> {
+fn landings_ahead(guide: Guide, base: Size) -> List<Stance> {
   List
-    .filled_by(20, i => min(base + least_gain + 5 * i, route.track.top()))
-    .filter_map(station => posture.landing(route.figure, route.track, route.holds, station))
+    .filled_by(20, i => min(base + least_gain + 5 * i, guide.track.top()))
+    .filter_map(station => posture.landing(guide.figure, guide.track, guide.holds, station))
 }
 
 fn Search.expand(edit self, index: Size) {
@@ -142,7 +142,7 @@ fn Search.try_step(edit self, parent: Size, limb: Limb, hold: Hold) {
 fn step_cost(skipped: Size?, grips: Limbs<Hold>) -> Int {
   plain = skipped.map(count => Cost.familiar_move.points + count * Cost.skipped_move.points)
     else Cost.new_move.points
-  if posture.has_match(grips) { plain + Cost.matching.points } else { plain }
+  if posture.shares_a_hold(grips) { plain + Cost.shared_hold.points } else { plain }
 }
 
 fn Search.try_swing(edit self, parent: Size, landing: Stance) {

@@ -19,7 +19,7 @@ pub fn Joining.track(self, marks: [Mark], figure: Figure) -> Track? {
     :single => Track.of(marks, figure)
     :joined => Track.of_joined(marks, figure)
     :drawn_on(kept, join) => {
-      behind = try Track.up_to(marks[..=join], kept.climb.finish().torso.center, figure)
+      behind = try Track.up_to(marks[..=join], kept.climb.last_stance().torso.center, figure)
       behind.followed_by(marks[join..], figure)
     }
   }

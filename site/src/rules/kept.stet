@@ -57,7 +57,7 @@ pub fn Kept.up_to(route: Climb, done: Size, station_for: fn(Size) -> Size) -> Ke
   start = renumbered(route.start, used, station_for(route.start.station))
   moves = route.moves[..done].map(move => Move {
     ..move,
-    was_finishing: motion.finishes(route, move),
+    was_damped: motion.is_damped(route, move),
     from: renumbered(move.from, used, station_for(move.from.station)),
     to: renumbered(move.to, used, station_for(move.to.station)),
   })

@@ -12,9 +12,9 @@ test "the holds that the kept moves use are numbered again, and the rest go" {
   staying = route.holds.filter(hold => hold.id < 8 or 10 <= hold.id < 22)
   expect kept.holds.map(hold => hold.at) == staying.map(hold => hold.at)
   expect kept.holds[17] == Hold { id: 17, at: Point { x: 4500, y: 5600 } }
-  expect kept.moves.size == 20 and kept.finish().torso == route.moves[19].to.torso
+  expect kept.moves.size == 20 and kept.last_stance().torso == route.moves[19].to.torso
   expect (route.moves[7].target().id, kept.moves[7].target().id) == (11, 9)
-  expect kept.finish().station == route.moves[19].to.station + 1
+  expect kept.last_stance().station == route.moves[19].to.station + 1
 }
 
 test "with no move made, just the start is kept" {

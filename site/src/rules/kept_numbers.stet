@@ -14,7 +14,7 @@ const most_lean = 250
 const most_overhang = 500
 
 // A stance is its body's x, y and lean, its station and its four holds. A move is its limb, its
-// style and whether it was finishing, and then the stance that it ends in.
+// style and whether it was damped, and then the stance that it ends in.
 const stance_size = 8
 const move_size = 3 + stance_size
 
@@ -25,7 +25,7 @@ pub fn moves_of(kept: Kept) -> List<Int> {
 }
 
 fn of_move(move: Move) -> List<Int> {
-  [Int(move.limb), Int(move.style), if move.was_finishing == true { 1 } else { 0 }]
+  [Int(move.limb), Int(move.style), if move.was_damped == true { 1 } else { 0 }]
     + of_stance(move.to)
 }
 
@@ -44,13 +44,13 @@ pub fn read(figure: Figure, hold_numbers: [Int], move_numbers: [Int]) -> Kept? {
   start = try stance_in(move_numbers[..stance_size], holds)
   var moves = List<Move>()
   for numbers in move_numbers[stance_size..].chunks(move_size) {
-    [limb, style, finishing, ..] = numbers else return none
+    [limb, style, damped, ..] = numbers else return none
     moves.push(Move {
       from: moves.last()?.to else start,
       to: try stance_in(numbers[3..], holds),
       limb: try Limb.all.get(limb),
       style: try Style.all.get(style),
-      was_finishing: try [false, true].get(finishing),
+      was_damped: try [false, true].get(damped),
     })
   }
 

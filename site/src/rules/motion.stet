@@ -24,28 +24,29 @@ pub fn pose_during(climb: Climb, index: Size, progress: F64) -> Pose {
 
   current = climb.moves[index]
   if current.style == :swing {
-    swinging(climb.figure, current, progress, finishes(climb, current))
+    swinging(climb.figure, current, progress, is_damped(climb, current))
   } else {
     stepping(climb.figure, current, progress)
   }
 }
 
-pub fn finishes(climb: Climb, move: Move) -> Bool {
+// Whether the move lands so near the line's end that a full pendulum would take the body past it.
+pub fn is_damped(climb: Climb, move: Move) -> Bool {
   room = climb.figure.share(room_to_swing)
-  move.was_finishing else move.to.torso.center.is_within(room, climb.before_match().torso.center)
+  move.was_damped else move.to.torso.center.is_within(room, climb.before_match().torso.center)
 }
 
-pub fn pose_at_finish(climb: Climb) -> Pose {
-  claim result.tips == climb.finish().tips()
+pub fn last_pose(climb: Climb) -> Pose {
+  claim result.tips == climb.last_stance().tips()
 
-  climb.figure.pose(climb.finish().torso, climb.finish().tips())
+  climb.figure.pose(climb.last_stance().torso, climb.last_stance().tips())
 }
 
 // Where the body's center is in a swing, for a caller who doesn't yet have the whole climb.
-pub fn body_in_swing(figure: Figure, move: Move, progress: F64, is_finishing: Bool) -> Point {
+pub fn body_in_swing(figure: Figure, move: Move, progress: F64, damped: Bool) -> Point {
   require move.to.is_in_reach(figure)
 
-  swinging_torso(figure, move, progress, is_finishing).center
+  swinging_torso(figure, move, progress, damped).center
 }
 
 fn stepping(figure: Figure, move: Move, progress: F64) -> Pose {
@@ -116,13 +117,13 @@ const catch_moment = 0.55
 // The pendulum takes the body less than this past its landing, in thousandths of the height.
 const room_to_swing = 200
 
-fn swinging(figure: Figure, move: Move, progress: F64, is_finishing: Bool) -> Pose {
+fn swinging(figure: Figure, move: Move, progress: F64, damped: Bool) -> Pose {
   proved require move.from.is_in_reach(figure), move.to.is_in_reach(figure)
   claim result.figure == figure
   claim if progress == 0.0 { result.tips == move.from.tips() }
   claim if progress == 1.0 { result.tips == move.to.tips() }
 
-  torso = swinging_torso(figure, move, progress, is_finishing)
+  torso = swinging_torso(figure, move, progress, damped)
   figure.pose(torso, each_limb(limb => {
     (from, to) = (move.from.grips.get(limb).at, move.to.grips.get(limb).at)
     if limb == move.limb {
@@ -135,8 +136,8 @@ fn swinging(figure: Figure, move: Move, progress: F64, is_finishing: Bool) -> Po
   }))
 }
 
-// A finishing swing mustn't pass the line's end, so the body just settles in from behind.
-fn swinging_torso(figure: Figure, move: Move, progress: F64, is_finishing: Bool) -> Torso {
+// In a `damped` swing the body just settles in from behind, without passing its landing.
+fn swinging_torso(figure: Figure, move: Move, progress: F64, damped: Bool) -> Torso {
   proved require move.to.is_in_reach(figure)
   claim if progress == 0.0 { result == move.from.torso }
   claim if progress == 1.0 { result == move.to.torso }
@@ -146,8 +147,7 @@ fn swinging_torso(figure: Figure, move: Move, progress: F64, is_finishing: Bool)
 
   // The more sideways the flight, the further the legs trail behind at the catch.
   var trail = move.limb.side * (250 + 250 * flight.x.abs() / max(flight.length(), 1))
-  if is_finishing
-      and hanging(figure, move, trail).center.minus(move.to.torso.center).dot(flight) > 0 {
+  if damped and hanging(figure, move, trail).center.minus(move.to.torso.center).dot(flight) > 0 {
     trail = 0
   }
 
@@ -162,7 +162,7 @@ fn swinging_torso(figure: Figure, move: Move, progress: F64, is_finishing: Bool)
     Torso { ..flying, center: flying.center.plus(dip) }
   } else {
     since = (progress - catch_moment) / (1.0 - catch_moment)
-    turns = if is_finishing { 0.5 } else { 2.5 }
+    turns = if damped { 0.5 } else { 2.5 }
     tilt = (F64(trail) * (turns * pi * since).cos()).to_int_clamped()
     hanging(figure, move, tilt * (1000 - thousandths(progress, catch_moment, 1.0)) / 1000)
   }

@@ -57,7 +57,7 @@ test "once a swing is caught, that hand stays on the grip while the feet hang fr
 
 type Degrees = Int where 0 <= it <= 180
 
-test "at no instant of a finishing swing is the body past the line's end" (
+test "at no instant of a swing that ends the line is the body past its end" (
   degrees: Degrees,
   extra: u8,
   tail: u8,

@@ -28,7 +28,7 @@ fn expect_good_join(join: Join) {
 
   marks = join.after.drawing.marks
   expect line.length_of(marks) <= line.longest_line
-  expect now.finish().torso.center == track.inset(marks, now.figure).last()?.at
+  expect now.last_stance().torso.center == track.inset(marks, now.figure).last()?.at
   expect now.stances().all(stance => comfort.is_bearable(now.figure, stance))
   expect holds_after(now, now.holds[..staying.size], now.moves[join.done..]) == now.holds
   expect_close_where_slow(now, way, from: join.done, made: staying.size)
@@ -85,7 +85,7 @@ test "the line is kept as far as the body went, in the order that it's climbed" 
     == stroke([(4000, 2000, 60), (4000, 5000, 60), (4000, 6980, 10), (4000, 7000, 10)])
 }
 
-test "a finishing swing that's kept still settles without swinging past its landing" {
+test "a damped swing that's kept still settles without swinging past its landing" {
   before = set_on(stroke([(4000, 200, 45), (4000, 5000, 45), (5200, 5000, 170)]))
   done = before.route.moves.size
   after = before.drawn_on(done, stroke([(5200, 7000, 45)]))
@@ -110,7 +110,7 @@ test "the kept line and the stroke share the chalk" {
 
 fn refusal_at_end(corners: [(Int, Int, Int)], x: Int, y: Int) -> Refusal? {
   before = set_on(stroke(corners))
-  drawn = before.route.finish().torso.center.distance_to(Point { x, y })
+  drawn = before.route.last_stance().torso.center.distance_to(Point { x, y })
   before.stump(before.route.moves.size).refusal(stroke([(x, y, 45)]), drawn)
 }
 

@@ -56,14 +56,14 @@ fn settle(edit torso: Torso, figure: Figure, grips: Limbs<Hold>) -> Bool {
   is_settled
 }
 
-// Two hands can match on a hold, and so can two feet, but a foot never stands on a hand.
+// Two hands can share a hold, and so can two feet, but a foot never stands on a hand.
 fn can_share(grips: Limbs<Hold>) -> Bool {
   [grips.left_hand.id, grips.right_hand.id].all(
     id => id != grips.left_foot.id and id != grips.right_foot.id
   )
 }
 
-pub fn has_match(grips: Limbs<Hold>) -> Bool {
+pub fn shares_a_hold(grips: Limbs<Hold>) -> Bool {
   grips.left_hand.id == grips.right_hand.id or grips.left_foot.id == grips.right_foot.id
 }
 
@@ -112,10 +112,10 @@ fn stance_near(
   var choices = combinations(each_limb(limb => candidates(figure, torso, limb, holds)))
     .map(choice => {
       grips = each_limb(limb => choice.get(limb).hold)
-      (has_match(grips), Limb.all.sum(limb => choice.get(limb).strain), grips)
+      (shares_a_hold(grips), Limb.all.sum(limb => choice.get(limb).strain), grips)
     })
 
-  choices.sort_by(((is_matched, total_strain, _)) => (is_matched, total_strain))
+  choices.sort_by(((is_shared, total_strain, _)) => (is_shared, total_strain))
   for (_, _, grips) in choices {
     if fit(figure, track, grips, station) is some(stance) and is_wanted(stance) { return stance }
   }

@@ -29,7 +29,7 @@ test "nobody climbs upside down, folded in half, or far from the line" {
   expect fit(climber, way(), spread(1500, x: 5000), 60) is none
 }
 
-test "a landing uses four holds if it can, and matches if it has to" {
+test "a landing uses four holds if it can, and shares one if it has to" {
   grips = spread(1600)
   holds = Limb.all.map(limb => grips.get(limb))
   expect landing(climber, way(), holds, 60)?.grips == grips

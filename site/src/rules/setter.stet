@@ -22,7 +22,7 @@ const shortest_flick = shortest_swing / 2
 const full_swing = shortest_swing * 3 / 2
 
 // Links name holds by their numbers, so each way that routes have been set is kept. The first
-// edition had no finishing swings.
+// edition had no short swings at the line's end.
 pub type Edition = first | second
 
 // A kept climb can end nearer an edge than a line is ever climbed, where a new hold could miss the
@@ -146,7 +146,7 @@ fn Setter.climb_on(self, so_far: Climb, take rock: Rock) -> Climb {
       suits(@track, @figure, route.moves[i], touched(route.start, route.moves[..i]))
     }
 
-    stance = route.finish()
+    stance = route.last_stance()
     if stance.station >= @track.top() { break }
     next = @swing(rock, stance) else @run_up(rock, stance, route.moves.last()?.limb) else break
     spec earlier = route.moves
@@ -155,7 +155,7 @@ fn Setter.climb_on(self, so_far: Climb, take rock: Rock) -> Climb {
     prove suits(@track, @figure, next.move, before)
     rock = next.rock
     route.extend(next.move, rock.holds)
-    prove touched(route.start, route.moves) == before + held(route.finish())
+    prove touched(route.start, route.moves) == before + held(route.last_stance())
     prove route.moves[..earlier.size] == earlier
     prove every i in 0..earlier.size {
       route.moves[..i] == earlier[..i] and route.moves[i] == earlier[i]
@@ -165,13 +165,13 @@ fn Setter.climb_on(self, so_far: Climb, take rock: Rock) -> Climb {
   route
 }
 
-// The usual step, unless that goes into a finishing flick and leaves no swing, where another would.
+// The usual step, unless that goes into the last flick and leaves no swing, where another would.
 fn Setter.run_up(self, rock: Rock, from: Stance, last_moved: Limb?) -> Attempt? {
   proved require every hold in held(from) { rock.holds.has(hold) }
   claim if result is some(attempt) { attempt.is_sound(@track, @figure, rock.holds, from) }
 
   usual = try @step(rock, from, last_moved)
-  if not @is_finishing(usual.move.to.station) or @can_swing_after(usual) { return usual }
+  if not @is_in_last_flick(usual.move.to.station) or @can_swing_after(usual) { return usual }
   for limb in @by_urgency(from, last_moved) {
     for station in reverse from.station..=@furthest(from, limb) {
       attempt = @step_to(copy rock, from, limb, station) else continue
@@ -296,7 +296,7 @@ fn Setter.swing(self, before: Rock, from: Stance) -> Attempt? {
   claim if result is some(attempt) { attempt.is_sound(@track, @figure, before.holds, from) }
 
   if @track.style(from.station + 1) != :swing { return none }
-  @long_swing(before, from) else @finishing_swing(before, from)
+  @long_swing(before, from) else @short_swing(before, from)
 }
 
 // A long flick becomes several equal swings.
@@ -325,11 +325,11 @@ fn Setter.long_swing(self, before: Rock, from: Stance) -> Attempt? {
 // Where the line's end leaves no room for a long swing, a shorter one goes as far as it can. The
 // leading hand may have to reuse a hold that it could already reach, and then the other one
 // catches.
-fn Setter.finishing_swing(self, before: Rock, from: Stance) -> Attempt? {
+fn Setter.short_swing(self, before: Rock, from: Stance) -> Attempt? {
   proved require @track.speed(from.station + 1) >= 120
   claim if result is some(attempt) { attempt.is_sound(@track, @figure, before.holds, from) }
 
-  if not @is_finishing(from.station) { return none }
+  if not @is_in_last_flick(from.station) { return none }
   for station in reverse from.station..=@track.top() {
     flight = @track.place(station).minus(from.torso.center)
     if flight.length() < @figure.share(least_flight) { continue }
@@ -343,7 +343,7 @@ fn Setter.finishing_swing(self, before: Rock, from: Stance) -> Attempt? {
 
 // Whether the line goes on from here in a flick, and ends before a full swing would. The whole
 // flick counts, with any part that the body has already passed.
-fn Setter.is_finishing(self, station: Size) -> Bool {
+fn Setter.is_in_last_flick(self, station: Size) -> Bool {
   @edition != :first
     and station + @stations(full_swing) >= @track.top()
     and @track.style(station + 1) == :swing

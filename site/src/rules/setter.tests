@@ -100,7 +100,7 @@ test "a flick to the top of the wall is a swing to the end of the line" {
   for (height, start, end) in [(170, 6700, 7584), (210, 6300, 7392)] {
     flicked = set_on(steady_to(start, [(4000, 8300, 170)]), height).route
     expect swings(flicked) == 1 and flicked.moves.last()?.style == :swing
-    expect flicked.finish().torso.center == Point { x: 4000, y: end }
+    expect flicked.last_stance().torso.center == Point { x: 4000, y: end }
   }
 }
 
@@ -111,7 +111,7 @@ test "a short flick at or near the line's end is a swing that stops there" {
     steady_to(5000, [(5000, 5000, 170)]),
   ] {
     flicked = set_on(marks).route
-    expect swings(flicked) == 1 and flicked.finish().torso.center == marks.last()?.at
+    expect swings(flicked) == 1 and flicked.last_stance().torso.center == marks.last()?.at
   }
 }
 
@@ -122,7 +122,7 @@ test "a flick of 30 cm at the line's end is climbed in steps" {
 
 // The flick can be anywhere on the wall, can run into an edge, and can double back over the holds
 // before it. The line ends with it, or up to 80 cm later in any direction.
-fn expect_finish_to_swing(seed: Int, height: Height) {
+fn expect_last_flick_to_swing(seed: Int, height: Height) {
   var rng = random.new(seed)
   (x, pace, climber) = (rng.below(8000), rng.below(120), Figure { height })
   upright = stroke([(x, 200, pace), (x, rng.between(1500, 7500), pace)])
@@ -157,10 +157,10 @@ test "a level or rising flick that swings in mid-line swings at the end, with 45
   seed: u32,
   height: Height,
 ) {
-  for i in 0..8 { expect_finish_to_swing(8 * Int(seed) + i, height) }
+  for i in 0..8 { expect_last_flick_to_swing(8 * Int(seed) + i, height) }
 }
 
-test "a finishing flick that doubles back over the holds before it is still a swing" {
+test "a last flick that doubles back over the holds before it is still a swing" {
   for (height, corners) in [
     (186, [(955, 200, 26), (955, 2451, 26), (0, 1756, 26), (0, 2774, 234), (0, 2436, 26)]),
     (
@@ -223,7 +223,7 @@ fn expect_good_route(marks: [Mark], height: Height) {
   way = track_of(marks, height) else return
   set = set_route(way, climber)
 
-  expect set.finish().station == way.top()
+  expect set.last_stance().station == way.top()
   expect set.stances().all(stance => comfort.is_bearable(climber, stance))
   expect set.holds.all(hold => line.onto_wall(hold.at) == hold.at)
   expect set.holds.all(

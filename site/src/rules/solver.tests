@@ -15,7 +15,7 @@ fn with_gap(worked: Worked, gap: Int) -> Climb? {
 }
 
 fn gets_to_end(attempt: Climb?, way: Track) -> Bool {
-  attempt is some(found) and guide.is_at_top(found.finish(), way)
+  attempt is some(found) and guide.is_at_top(found.last_stance(), way)
 }
 
 fn swings(attempt: Climb?) -> Int { attempt?.moves.count(move => move.style == :swing) else 0 }
@@ -43,7 +43,8 @@ test "a small gap is climbed, a larger one is swung across, and a huge one stops
   (small, large, huge) = (with_gap(worked, 400), with_gap(worked, 900), with_gap(worked, 2400))
   expect gets_to_end(small, worked.way) and swings(small) == 0
   expect gets_to_end(large, worked.way) and swings(large) > 0
-  expect not gets_to_end(huge, worked.way) and 2000 < (huge?.finish().torso.center.y else 0) < 3000
+  expect not gets_to_end(huge, worked.way)
+    and 2000 < (huge?.last_stance().torso.center.y else 0) < 3000
 }
 
 test "a swing whose grip has gone is caught on another" {

@@ -68,7 +68,7 @@ test "on any line, each word is clear of the holds and the other words, wherever
   }
 }
 
-test "the word of a finishing swing is clear of the climber who has landed, and of their cheer" {
+test "the word of a swing that ends the line is clear of the climber, and of their cheer" {
   tab = blank_wall()
   tab.set_reduced_motion(true)
   for (x, y) in [(4000, 5800), (5000, 5000), (3000, 5000), (2200, 5300)] {

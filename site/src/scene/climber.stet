@@ -10,8 +10,8 @@ fn body_transform(pose: Pose) -> Text {
   "{frame.moved_to(pose.torso.center)} rotate({degrees.to_fixed(1)}) scale({F64(pose.figure.height) / 100.0})"
 }
 
-// A climber who `is_finishing` has their hands drawn last and side by side, so that both show.
-pub view Climber(pose: Pose, is_finishing: Bool) {
+// If it `shows_both_hands`, they're drawn last and side by side, so that neither is hidden.
+pub view Climber(pose: Pose, shows_both_hands: Bool) {
   hand_radius = pose.figure.share(30)
   hands = [Limb.left_hand, Limb.right_hand]
 
@@ -20,7 +20,7 @@ pub view Climber(pose: Pose, is_finishing: Bool) {
     <Leg pose={pose} limb={:right_foot}/>
     for limb in hands {
       <Arm pose={pose} limb={limb}/>
-      if not is_finishing { <Hand at={pose.tips.get(limb)} radius={hand_radius}/> }
+      if not shows_both_hands { <Hand at={pose.tips.get(limb)} radius={hand_radius}/> }
     }
     <g class="body" transform={body_transform(pose)}>
       <path class="neck" d="M-22,-215H22V-150H-22Z"/>
@@ -36,7 +36,7 @@ pub view Climber(pose: Pose, is_finishing: Bool) {
       <path class="helmet" d="M-72,-250A72,78 0 0 1 72,-250Q0,-228 -72,-250Z"/>
       <path class="vents" d="M-26,-296v24M0,-302v30M26,-296v24"/>
     </g>
-    for limb in hands if is_finishing {
+    for limb in hands if shows_both_hands {
       <Hand at={skeleton.hand_beside_other(pose, limb, hand_radius)} radius={hand_radius}/>
     }
   </g>

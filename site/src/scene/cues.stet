@@ -63,18 +63,22 @@ fn head_of(torso: Torso, figure: Figure) -> Point { torso.point_at(0, figure.sha
 
 fn body_at_finish(route: Climb) -> Area {
   figure = route.figure
-  Area { center: route.finish().torso.center, across: figure.share(200), up: figure.share(350) }
+  Area {
+    center: route.last_stance().torso.center,
+    across: figure.share(200),
+    up: figure.share(350),
+  }
 }
 
 // Where the climber comes to rest, and where their bubble may then be, on either side.
 pub fn room_at_finish(route: Climb) -> List<Area> {
-  head = head_of(route.finish().torso, route.figure)
+  head = head_of(route.last_stance().torso, route.figure)
   [body_at_finish(route), Area { center: head.plus(Point { y: 290 }), across: 2500, up: 210 }]
 }
 
 // The same, with just the side that the bubble will be on.
 pub fn room_used_at_finish(route: Climb) -> List<Area> {
-  head = head_of(route.finish().torso, route.figure)
+  head = head_of(route.last_stance().torso, route.figure)
   center = head.plus(Point { x: bubble_side(head) * (@half_width + 420), y: 265 })
   [body_at_finish(route), Area { center, across: @half_width + 125, up: 240 }]
 }

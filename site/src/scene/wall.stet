@@ -31,7 +31,7 @@ pub view Wall() {
     <Holds/>
     <MoveCue/>
     <Thought/>
-    <Climber pose={playback.pose} is_finishing={playback.is_finishing}/>
+    <Climber pose={playback.pose} shows_both_hands={playback.is_topping_out}/>
     <SwingLabels/>
     <Handles/>
     <Selection/>
