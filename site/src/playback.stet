@@ -16,6 +16,7 @@ var goal = 0.0
 pub var speed = 1
 
 pub live moves: List<Move> = studio.ascent?.climb.moves else []
+live match_start: Size = studio.ascent?.match_start else 0
 live end = F64(@moves.size)
 pub live is_playing = @position < min(@goal, @end)
 pub live moves_done = min(@position.floor().to_int_clamped(0), @moves.size)
@@ -38,8 +39,7 @@ pub live pose: Pose = match studio.ascent?.climb {
 pub live handles: List<Handle> = match studio.ascent?.climb {
   none => []
   some(route) => {
-    done = route.moves.count(move => not move.is_match)
-    at_end = Handle { at: route.last_stance().torso.center, done }
+    at_end = Handle { at: route.last_stance().torso.center, done: @match_start }
     on_body = Handle { at: @pose.torso.center, done: @moves_done }
     if @is_playing or @is_at_end or on_body == at_end { [at_end] } else { [on_body, at_end] }
   }
@@ -88,10 +88,8 @@ pub fn place() -> Place {
 
 // A match starts at the last station, but isn't ahead of a climber who had finished.
 pub fn return_to(earlier: Place) {
-  ahead = @moves.find_where(
-    move => move.from.station >= earlier.station and not (move.is_match and earlier.is_at_end)
-  )
-  seek(ahead else @moves.size)
+  candidates = @moves[..if earlier.is_at_end { @match_start } else { @moves.size }]
+  seek(candidates.find_where(move => move.from.station >= earlier.station) else @moves.size)
   if earlier.is_playing { @goal = @end }
 }
 

@@ -1,6 +1,6 @@
 // The sketch that's on the wall, and the route that follows from it.
 import extra/undo { History }
-import ./rules/ascent { Ascent }
+import ./rules/ascent { Ascent, split }
 import ./rules/climb { Climb, Hold }
 import ./rules/comparison
 import ./rules/figure { Figure }
@@ -50,8 +50,7 @@ live ascent_as_set: Ascent? = with_finish(@as_set)
 pub live ascent: Ascent? = if @is_altered { with_finish(@route) } else { @ascent_as_set }
 pub live finish_hold: Hold? = @ascent?.finish_hold
 
-pub live rows =
-  comparison.compare(@ascent_as_set?.climb.moves else [], @ascent?.climb.moves else [])
+pub live rows = comparison.compare(split(@ascent_as_set), split(@ascent))
 
 pub live uses = @route.map(it => usage.uses(it)) else Map<Size, Use>()
 

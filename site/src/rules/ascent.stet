@@ -11,8 +11,28 @@ import ./track { Track }
 const easy_leans = List.filled_by(13, i => 50 * i - 300)
 const all_leans = List.filled_by(101, i => 20 * i - 1000)
 
-// A climber who's stuck has no finish hold.
-pub type Ascent { pub readonly climb: Climb, pub readonly finish_hold: Hold? }
+// A climber who's stuck has no finish hold. `match_start` is how many moves come before the match,
+// which is all of them if there's none.
+pub type Ascent {
+  pub readonly climb: Climb,
+  pub readonly finish_hold: Hold?,
+  pub readonly match_start: Size,
+}
+
+// An ascent's moves, split where the match starts.
+pub data Split { before_match: [Move], from_match: [Move] }
+
+// There are no moves for a climber who can't get on.
+pub fn split(ascent: read Ascent?) -> Split {
+  if ascent is some(found) {
+    Split {
+      before_match: found.climb.moves[..found.match_start],
+      from_match: found.climb.moves[found.match_start..],
+    }
+  } else {
+    Split { before_match: [], from_match: [] }
+  }
+}
 
 // `route` is either the climb `as_set`, or one that was found after a change.
 pub fn Ascent.of(route: Climb, track: Track, as_set: Climb) -> Ascent {
@@ -22,6 +42,7 @@ pub fn Ascent.of(route: Climb, track: Track, as_set: Climb) -> Ascent {
   // The finish adds no hold, changes no move, and adds one at most.
   claim now.figure == route.figure and now.holds == route.holds and now.start == route.start
   claim now.moves.starts_with(route.moves) and now.moves.size <= route.moves.size + 1
+  claim result.match_start == route.moves.size
 
   // A changed climb has a finish only if the climber has followed the whole line.
   claim if result.finish_hold is not none and route != as_set {
@@ -51,10 +72,12 @@ pub fn Ascent.of(route: Climb, track: Track, as_set: Climb) -> Ascent {
     result.goes() and now.last_stance().torso == last.torso
   }
 
-  stance = route.last_stance()
+  (stance, match_start) = (route.last_stance(), route.moves.size)
   has_climbed_it = guide.is_at_top(stance, track)
     and (route == as_set or course.is_followed(route, track, as_set.moves))
-  if not has_climbed_it { return Ascent { climb: route, finish_hold: none } }
+  if not has_climbed_it {
+    return Ascent { climb: route, finish_hold: none, match_start }
+  }
 
   (left, right) = (stance.grips.left_hand, stance.grips.right_hand)
   is_left_higher = left.at.y > right.at.y or (left.at.y == right.at.y and left.id < right.id)
@@ -70,7 +93,7 @@ pub fn Ascent.of(route: Climb, track: Track, as_set: Climb) -> Ascent {
     _ = matched.add(move)
   }
 
-  Ascent { climb: matched, finish_hold: hold }
+  Ascent { climb: matched, finish_hold: hold, match_start }
 }
 
 // Whether a hand is on that hold, and neither is on one that's higher, or level with a lower

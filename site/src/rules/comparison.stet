@@ -1,5 +1,6 @@
 // How a climb's sequence differs from the one that was set.
 import diff
+import ./ascent { Split }
 import ./climb { Move }
 
 // An `altered` move takes the same limb to the same hold, but one of its ends is somewhere else.
@@ -11,9 +12,9 @@ pub data Row { move: Move, index: Size?, change: Change }
 
 // Every move of both sequences, in order. The matches are compared by themselves, so that they
 // can't change how the other moves pair up.
-pub fn compare(original: [Move], present: [Move]) -> List<Row> {
-  (was, now) = (original.count(move => not move.is_match), present.count(move => not move.is_match))
-  rows_for(original[..was], present[..now], 0) + rows_for(original[was..], present[now..], now)
+pub fn compare(original: Split, present: Split) -> List<Row> {
+  rows_for(original.before_match, present.before_match, 0)
+    + rows_for(original.from_match, present.from_match, present.before_match.size)
 }
 
 // `first` is the index that `present` starts at in its climb.

@@ -17,12 +17,19 @@ fn go(limb: Limb, id: Size, y: Int = 500) -> Move {
   Move { from: stance_on(0, 0), to: stance_on(id, y), limb, style: :steady }
 }
 
+fn compare_unmatched(original: [Move], present: [Move]) -> List<Row> {
+  compare(
+    Split { before_match: original, from_match: [] },
+    Split { before_match: present, from_match: [] },
+  )
+}
+
 test "each move is found to be the same, altered, dropped or new" {
   original = [
     go(:left_hand, 1), go(:left_foot, 2), go(:right_hand, 3), go(:right_foot, 4), go(:left_hand, 5),
   ]
   present = [go(:left_hand, 1), go(:left_foot, 2, y: 600), go(:left_hand, 3), go(:left_hand, 5)]
-  rows = compare(original, present)
+  rows = compare_unmatched(original, present)
 
   expect rows.map(row => row.change)
     == [:same, :altered(original[1]), :dropped, :dropped, :added, :same]
@@ -32,16 +39,21 @@ test "each move is found to be the same, altered, dropped or new" {
 
 test "a step that becomes a swing is a new move" {
   step = go(:left_hand, 1)
-  expect summary(compare([step], [Move { ..step, style: :swing }])) == "Moves: 1 new, 1 dropped"
-  expect summary(compare([step], [step])) == "The same moves still work"
+  expect summary(compare_unmatched([step], [Move { ..step, style: :swing }]))
+    == "Moves: 1 new, 1 dropped"
+  expect summary(compare_unmatched([step], [step])) == "The same moves still work"
 }
 
 test "a match is compared only with a match, and comes last" {
   (step, matching) = (go(:left_hand, 1), Move { ..go(:left_hand, 1), is_match: true })
-  rows = compare([step, Move { ..go(:right_hand, 1), is_match: true }], [matching])
+  just_match = Split { before_match: [], from_match: [matching] }
+  rows = compare(
+    Split { before_match: [step], from_match: [Move { ..go(:right_hand, 1), is_match: true }] },
+    just_match,
+  )
   expect rows.map(row => (row.change, row.index else -1))
     == [(:dropped, -1), (:dropped, -1), (:added, 0)]
-  expect compare([matching], [go(:left_foot, 2), matching])
+  expect compare(just_match, Split { before_match: [go(:left_foot, 2)], from_match: [matching] })
       .map(row => (row.change, row.index else -1))
     == [(:added, 0), (:same, 1)]
 }
@@ -63,7 +75,7 @@ test "whichever hold is changed, a move is called the same only if every limb go
     var holds = copy original.holds
     if shift is some(x) { holds[id].at.x += x } else { _ = holds.remove(id) }
     present = solver.solve(original, worked.way, original.figure, holds)?.moves else []
-    rows = compare(original.moves, present)
+    rows = compare_unmatched(original.moves, present)
 
     expect rows.filter(row => row.index is not none).map(row => row.move) == present
     for i, row in rows.filter(row => row.change != :added) {
