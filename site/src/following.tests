@@ -4,6 +4,7 @@ import random
 import test_tabs { BrowserTab, css, open_tab }
 import ./rules/course { is_followed }
 import ./rules/guide { Guide }
+import ./rules/headway { Headway }
 import ./rules/line
 import ./rules/motion
 import ./rules/point { Point }
@@ -148,9 +149,9 @@ fn expect_solver_to_follow(joined: Worked) {
 // height, or began too far from the ground. A changed climb has to do better.
 fn keeps_to_its_line(joined: Worked) -> Bool {
   guide = Guide.of(joined.as_set, joined.way, joined.as_set.figure, joined.as_set.holds)
-  var headway = guide.starting_at(joined.as_set.start)
-  if headway.passed <= headway.stance.station { return false }
-  for move in guide.moves { headway = guide.after(headway, move) else return false }
+  if not headway.is_by_foot(guide, joined.as_set.start) { return false }
+  var so_far = Headway.at_start(guide, joined.as_set.start)
+  for move in guide.moves { so_far = so_far.after(move, guide) else return false }
   true
 }
 

@@ -3,7 +3,6 @@
 import ./climb { Climb, Hold, Move, Stance }
 import ./course
 import ./figure { Figure, Limb, Limbs, Torso }
-import ./guide
 import ./tether
 import ./track { Track }
 
@@ -73,7 +72,7 @@ pub fn Ascent.of(route: Climb, track: Track, as_set: Climb) -> Ascent {
   }
 
   (stance, match_start) = (route.last_stance(), route.moves.size)
-  has_climbed_it = guide.is_at_top(stance, track)
+  has_climbed_it = track.is_near_top(stance.station)
     and (route == as_set or course.is_followed(route, track, as_set.moves))
   if not has_climbed_it {
     return Ascent { climb: route, finish_hold: none, match_start }

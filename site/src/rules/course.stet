@@ -1,5 +1,5 @@
 // Whether a climb follows its line. A stance's station only says where the solver took it to be, so
-// this goes by where the body is drawn.
+// this goes by where the body is drawn. It has the last word, and takes nothing from the search.
 import ./climb { Climb, Move }
 import ./figure { Figure }
 import ./motion

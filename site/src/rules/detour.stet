@@ -2,7 +2,8 @@
 // whose costs favor the moves that the route already had.
 import ./climb { Hold, Move, Stance, Style }
 import ./figure { Limb, Limbs }
-import ./guide { Guide, Headway }
+import ./guide { Guide }
+import ./headway { Headway }
 import ./posture
 
 // The search gives up after trying this many stances, so that dragging a hold stays smooth.
@@ -15,18 +16,18 @@ const horizon = 60
 const least_gain = 8
 
 // What the search would rather avoid. The aim is to change as little of the sequence as possible.
-table Cost      | points: Int {
-  familiar_move | 4
-  skipped_move  | 5
-  new_move      | 13
-  shared_hold   | 8
-  flicked_swing | 15
-  made_up_swing | 80
-  not_rejoining | 40
+table Cost       | points: Int {
+  familiar_move  | 4
+  skipped_move   | 5
+  new_move       | 13
+  shared_hold    | 8
+  familiar_swing | 15
+  made_up_swing  | 80
+  not_rejoining  | 40
 }
 
 // `rejoined` has the index of one of the guide's stances.
-pub type Ending = rejoined(Size) | topped | further | stuck
+pub type Ending = rejoined(Size) | complete | further | stuck
 
 // The moves begin at the stance that's at index `source` of those that were offered.
 pub data Detour { source: Size, moves: List<Move>, ending: Ending }
@@ -133,7 +134,7 @@ fn Search.try_step(edit self, parent: Size, limb: Limb, hold: Hold) {
   // line.
   step = @guide.track.step(@guide.figure, node.at.stance, stance, limb)
   at_goal = @goal_on(grips).map(((_, goal)) => Move { ..step, to: goal })
-  at = @guide.after(node.at, at_goal else step) else @guide.after(node.at, step) else return
+  at = node.at.after(at_goal else step, @guide) else node.at.after(step, @guide) else return
   pointer = node.pointer + (skipped.map(count => count + 1) else 0)
   @add(Node { at, cost, pointer, origin: :after(parent, limb, step.style) })
 }
@@ -149,7 +150,7 @@ fn Search.try_swing(edit self, parent: Size, landing: Stance) {
   node = @nodes[parent]
   from = node.at.stance
   if landing.station < from.station + least_gain { return }
-  if not @is_cheaper(landing.grips, node.cost + Cost.flicked_swing.points) { return }
+  if not @is_cheaper(landing.grips, node.cost + Cost.familiar_swing.points) { return }
 
   // A swing onto a goal's grips ends in the goal's stance, so that's the one to measure.
   to = @goal_on(landing.grips)?.1 else landing
@@ -157,9 +158,9 @@ fn Search.try_swing(edit self, parent: Size, landing: Stance) {
   swing = Move { from, to, limb, style: :swing }
   if not @guide.can_swing(swing) { return }
 
-  kind: Cost = if @guide.is_flicked(from, to) { :flicked_swing } else { :made_up_swing }
+  kind: Cost = if @guide.is_familiar_swing(swing) { :familiar_swing } else { :made_up_swing }
   cost = node.cost + kind.points + (landing.station - from.station)
-  if @is_cheaper(to.grips, cost) and @guide.after(node.at, swing) is some(at) {
+  if @is_cheaper(to.grips, cost) and node.at.after(swing, @guide) is some(at) {
     @add(Node { ..node, at, cost, origin: :after(parent, limb, :swing) })
   }
 }
@@ -181,9 +182,9 @@ fn Search.add(edit self, node: Node) {
   @cheapest[key_of(node.at.stance.grips)] = node.cost
   if @goal_on(node.at.stance.grips) is some((at, goal)) and goal.station <= node.at.passed {
     @offer(node.cost + max(at - node.pointer, 0) * Cost.skipped_move.points, index, :rejoined(at))
-  } else if @guide.is_topped(node.at) {
+  } else if node.at.is_complete(@guide) {
     penalty = if @goals.is_empty() { 0 } else { Cost.not_rejoining.points }
-    @offer(node.cost + penalty, index, :topped)
+    @offer(node.cost + penalty, index, :complete)
   } else if node.at.stance.station >= @base + horizon {
     @offer(node.cost + Cost.not_rejoining.points, index, :further)
   }

@@ -1,10 +1,7 @@
 // The route as it was set, seen against the holds that are there now.
 import ./climb { Climb, Hold, Move, Stance }
 import ./comfort
-import ./course
 import ./figure { Figure, Limb, each_limb }
-import ./motion
-import ./point { Point }
 import ./posture
 import ./track { Track }
 
@@ -47,57 +44,15 @@ pub fn Guide.move(self, index: Size, from: Stance) -> Move? {
 // A swing that the line asked for may be far longer than one that's made up to cross a gap.
 pub fn Guide.can_swing(self, move: Move) -> Bool {
   move.is_fair_swing(@figure)
-    and (move.flies_within(@figure.share(750)) or @is_flicked(move.from, move.to))
+    and (move.flies_within(@figure.share(750)) or @is_familiar_swing(move))
 }
 
-pub fn Guide.is_flicked(self, from: Stance, to: Stance) -> Bool {
+// Whether the swing stands in for one of the route's own, by spanning its middle. That settles only
+// how far it may go and what it costs, so it's asked once of the whole swing. Whether it may miss
+// any of the line is for `course.may_cut`, which goes station by station and needs a real flick.
+pub fn Guide.is_familiar_swing(self, swing: Move) -> Bool {
   @moves.any(
     move => move.style == :swing
-      and from.station < (move.from.station + move.to.station) / 2 < to.station
+      and swing.from.station < (move.from.station + move.to.station) / 2 < swing.to.station
   )
-}
-
-// The last 30 cm of the line needn't be climbed.
-pub fn is_at_top(stance: Stance, track: Track) -> Bool { stance.station + 10 >= track.top() }
-
-// A stance, and how many of the line's stations the body has `passed` in order on the way there.
-pub data Headway { stance: Stance, passed: Size }
-
-pub fn Guide.starting_at(self, stance: Stance) -> Headway {
-  Headway { stance, passed: @passed_from(0, station => @is_near(stance.torso.center, station)) }
-}
-
-// It's none if the move would leave some of the line behind unclimbed.
-pub fn Guide.after(self, before: Headway, move: Move) -> Headway? {
-  var passed = before.passed
-  if move.style == :swing {
-    for frame in 0..course.frames {
-      // How a swing is made depends on where the climb will end, so both ways have to do.
-      progress = F64(frame) / F64(course.frames)
-      bodies = [false, true].map(it => motion.body_in_swing(@figure, move, progress, it))
-      passed = @passed_from(
-        passed,
-        station => bodies.all(body => @is_near(body, station))
-          or course.may_cut(@track, @moves, move, station),
-      )
-    }
-  }
-
-  passed = @passed_from(passed, station => @is_near(move.to.torso.center, station))
-  if move.to.station > passed { none } else { Headway { stance: move.to, passed } }
-}
-
-pub fn Guide.is_topped(self, headway: Headway) -> Bool {
-  is_at_top(headway.stance, @track)
-    and headway.passed > @track.top()
-    and @is_near(headway.stance.torso.center, @track.top())
-}
-
-fn Guide.is_near(self, body: Point, station: Size) -> Bool {
-  course.is_near(@track, @figure, body, station)
-}
-
-fn Guide.passed_from(self, take passed: Size, passes: fn(Size) -> Bool) -> Size {
-  while passed <= @track.top() and passes(passed) { passed += 1 }
-  passed
 }

@@ -3,7 +3,8 @@
 import ./climb { Climb, Hold, Move, Stance }
 import ./detour
 import ./figure { Figure }
-import ./guide { Guide, Headway }
+import ./guide { Guide }
+import ./headway { Headway }
 import ./posture
 import ./track { Track }
 
@@ -15,14 +16,13 @@ pub fn solve(original: Climb, track: Track, figure: Figure, holds: [Hold]) -> Cl
   claim if result is some(climb) { climb.holds == holds and climb.figure == figure }
 
   guide = Guide.of(original, track, figure, holds)
-  start = try first_stance(guide)
-  Climb.of(figure, holds, start, moves_from(start, guide))
+  start = Headway.at_start(guide, try first_stance(guide))
+  Climb.of(figure, holds, start.stance, moves_from(start, guide))
 }
 
-// A start that's too far from the foot of the line is a last resort, and counts as no way along it.
+// A start that's too far from the foot of the line is a last resort.
 fn first_stance(guide: Guide) -> Stance? {
-  start_where(guide, stance => guide.starting_at(stance).passed > stance.station)
-    else Stance { ..try start_where(guide, _ => true), station: 0 }
+  start_where(guide, stance => headway.is_by_foot(guide, stance)) else start_where(guide, _ => true)
 }
 
 fn start_where(guide: Guide, is_wanted: fn(Stance) -> Bool) -> Stance? {
@@ -35,32 +35,32 @@ fn start_where(guide: Guide, is_wanted: fn(Stance) -> Bool) -> Stance? {
   posture.getting_on(guide.figure, guide.track, guide.holds, is_wanted)
 }
 
-fn moves_from(start: Stance, guide: Guide) -> List<Move> {
+fn moves_from(start: Headway, guide: Guide) -> List<Move> {
   // The trail has the headway at the start, and after each of the moves.
-  var moves = List<Move>(), trail: List<Headway> = [guide.starting_at(start)], next_goal = 0
+  var moves = List<Move>(), trail: List<Headway> = [start], next_goal = 0
   loop {
     kept = max(moves.size - backtrack, 0)
     way = detour.find(guide, trail[kept..], next_goal)
     moves.truncate(kept + way.source)
     trail.truncate(moves.size + 1)
     for move in way.moves {
-      trail.push(guide.after(trail[moves.size], move) else panic("a detour skips nothing"))
+      trail.push(trail[moves.size].after(move, guide) else panic("a detour skips nothing"))
       moves.push(move)
     }
 
     match way.ending {
-      :topped | :stuck => return moves
+      :complete | :stuck => return moves
       :further => continue
       :rejoined(index) => {
         next_goal = index + 1
         while guide.move(next_goal - 1, trail[moves.size].stance) is some(move)
-            and guide.after(trail[moves.size], move) is some(headway) {
-          trail.push(headway)
+            and trail[moves.size].after(move, guide) is some(next) {
+          trail.push(next)
           moves.push(move)
           next_goal += 1
         }
 
-        if next_goal == guide.stances.size and guide.is_topped(trail[moves.size]) { return moves }
+        if next_goal == guide.stances.size and trail[moves.size].is_complete(guide) { return moves }
       }
     }
   }

@@ -15,7 +15,7 @@ fn with_gap(worked: Worked, gap: Int) -> Climb? {
 }
 
 fn gets_to_end(attempt: Climb?, way: Track) -> Bool {
-  attempt is some(found) and guide.is_at_top(found.last_stance(), way)
+  attempt is some(found) and way.is_near_top(found.last_stance().station)
 }
 
 fn swings(attempt: Climb?) -> Int { attempt?.moves.count(move => move.style == :swing) else 0 }
@@ -132,6 +132,11 @@ test "a delicate move that a drag has stretched is still made, but isn't called 
   expect move.style == :delicate and stretched.style == :steady and stretched.distance() == 516
 }
 
+fn expect_none_refused(found: Climb, worked: Worked) {
+  guide = Guide.of(worked.as_set, worked.way, found.figure, found.holds)
+  expect found.moves == moves_from(Headway.at_start(guide, found.start), guide)
+}
+
 data Meddling { hold: u8, x: i8, y: i8, is_removed: Bool }
 
 test "whatever is done to the holds, every move that the solver proposes keeps the rules" (
@@ -150,7 +155,7 @@ test "whatever is done to the holds, every move that the solver proposes keeps t
 
   climber = Figure { height }
   found = solve(worked.as_set, worked.way, climber, holds) else return
-  expect found.moves == moves_from(found.start, Guide.of(worked.as_set, worked.way, climber, holds))
+  expect_none_refused(found, worked)
   expect found.stances().all(stance => comfort.is_bearable(climber, stance))
   expect_no_jumps(found)
   for index, move in found.moves {
@@ -168,8 +173,7 @@ test "every swing that the solver makes up to cross a bare patch keeps the rules
   worked = worked_out(Sketch { marks: doodle(seed), height }) else return
   center = worked.way.place(Int(station) % (worked.way.top() + 1))
   found = keeping(worked, hold => not hold.at.is_within(400 + 3 * Int(radius), center)) else return
-  expect found.moves
-    == moves_from(found.start, Guide.of(worked.as_set, worked.way, found.figure, found.holds))
+  expect_none_refused(found, worked)
 }
 
 // In a tenth of a step, the torso goes no more than a fifth of the way, give or take its sway.

@@ -11,6 +11,9 @@ const approach_speed = 60
 // How high the torso starts, in thousandths of the climber's height.
 pub const lowest_torso = 620
 
+// The station where every track starts.
+pub const foot = 0
+
 // A station is a position in `points`. For each point of the line's trace, `reached` has the
 // station where the body gets to it.
 pub type Track { points: List<Mark>, reached: List<Size> }
@@ -96,6 +99,9 @@ pub fn Track.station_at(self, along: Int) -> Size {
 }
 
 pub fn Track.top(self) -> Size { @points.size - 1 }
+
+// The last 30 cm of the line needn't be climbed.
+pub fn Track.is_near_top(self, station: Size) -> Bool { station + 10 >= @top() }
 
 // Stations beyond either end count as that end.
 fn Track.point(self, station: Int) -> Mark { @points[station.clamp(0, @top())] }
