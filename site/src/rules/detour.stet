@@ -12,6 +12,9 @@ const patience = 300
 // A detour that hasn't rejoined the route stops after this many stations, and another takes over.
 const horizon = 60
 
+// A step is familiar if it's one of this many of the guide's next moves.
+const lookahead = 12
+
 // A swing, or a search that runs out of patience, has to gain this many stations to be worthwhile.
 const least_gain = 8
 
@@ -39,8 +42,11 @@ type Origin = source(Size) | after(parent: Size, limb: Limb, style: Style)
 // An ending that the search could settle for, and the node that it's at.
 data Offer { cost: Int, index: Size, ending: Ending }
 
+// What's known of a set of grips: the lowest cost yet of getting onto them, or that no body fits.
+type Finding = reached(cost: Int) | unfit
+
 // `base` is the station where the trouble began, and `goals` has the guide's stances beyond it,
-// with their indexes. `cheapest` has the lowest cost yet for each set of grips.
+// with their indexes.
 type Search {
   guide: read Guide,
   base: Size,
@@ -48,7 +54,7 @@ type Search {
   landings: List<Stance>,
   nodes: List<Node> = [],
   queue: Heap<(Int, Int)> = Heap(),
-  cheapest: Map<(Int, Int, Int, Int), Int> = Map(),
+  findings: Map<(Int, Int, Int, Int), Finding> = Map(),
   best: Offer? = none,
 }
 
@@ -118,39 +124,55 @@ fn Search.expand(edit self, index: Size) {
 
 fn Search.try_step(edit self, parent: Size, limb: Limb, hold: Hold) {
   node = @nodes[parent]
-  grips = node.at.stance.grips.replacing(limb, hold)
-  upcoming =
-    @guide.moves[min(node.pointer, @guide.moves.size)..min(node.pointer + 12, @guide.moves.size)]
-  skipped = upcoming.find_where(move => move.limb == limb and move.target().id == hold.id)
+  from = node.at.stance
+  grips = from.grips.replacing(limb, hold)
+  skipped = @moves_skipped(node.pointer, limb, hold)
   cost = node.cost + step_cost(skipped, grips)
-  if not @is_cheaper(grips, cost) { return }
+  if not @is_worth_trying(grips, cost) { return }
 
-  stance = posture.fit(@guide.figure, @guide.track, grips, node.at.stance.station) else {
-    @cheapest[key_of(grips)] = 0  // These grips don't fit, so they're never tried again.
-    return
-  }
-
-  // A step onto a goal's grips ends in the goal's stance, unless that's on a later pass of the
-  // line.
-  step = @guide.track.step(@guide.figure, node.at.stance, stance, limb)
-  at_goal = @goal_on(grips).map(((_, goal)) => Move { ..step, to: goal })
-  at = node.at.after(at_goal else step, @guide) else node.at.after(step, @guide) else return
+  to = @fit(grips, from.station) else return
+  step = @guide.track.step(@guide.figure, from, to, limb)
+  at = @after_step(node.at, step) else return
   pointer = node.pointer + (skipped.map(count => count + 1) else 0)
   @add(Node { at, cost, pointer, origin: :after(parent, limb, step.style) })
 }
 
-// `skipped` is how many of the guide's moves come before this one, if it's one of them at all.
+// How many of the guide's moves from `pointer` on come before this step, if it's one of the next
+// few.
+fn Search.moves_skipped(self, pointer: Size, limb: Limb, hold: Hold) -> Size? {
+  count = @guide.moves.size
+  upcoming = @guide.moves[min(pointer, count)..min(pointer + lookahead, count)]
+  upcoming.find_where(move => move.limb == limb and move.target().id == hold.id)
+}
+
 fn step_cost(skipped: Size?, grips: Limbs<Hold>) -> Int {
   plain = skipped.map(count => Cost.familiar_move.points + count * Cost.skipped_move.points)
     else Cost.new_move.points
   if posture.shares_a_hold(grips) { plain + Cost.shared_hold.points } else { plain }
 }
 
+// Grips that don't fit are never tried again.
+fn Search.fit(edit self, grips: Limbs<Hold>, around: Size) -> Stance? {
+  stance = posture.fit(@guide.figure, @guide.track, grips, around)
+  if stance is none { @findings[key_of(grips)] = :unfit }
+  stance
+}
+
+// A step onto a goal's grips ends in the goal's stance, unless that's on a later pass of the line.
+fn Search.after_step(self, before: Headway, step: Move) -> Headway? {
+  if @goal_on(step.to.grips) is some((_, goal))
+      and before.after(Move { ..step, to: goal }, @guide) is some(at_goal) {
+    return at_goal
+  }
+
+  before.after(step, @guide)
+}
+
 fn Search.try_swing(edit self, parent: Size, landing: Stance) {
   node = @nodes[parent]
   from = node.at.stance
   if landing.station < from.station + least_gain { return }
-  if not @is_cheaper(landing.grips, node.cost + Cost.familiar_swing.points) { return }
+  if not @is_worth_trying(landing.grips, node.cost + Cost.familiar_swing.points) { return }
 
   // A swing onto a goal's grips ends in the goal's stance, so that's the one to measure.
   to = @goal_on(landing.grips)?.1 else landing
@@ -160,7 +182,7 @@ fn Search.try_swing(edit self, parent: Size, landing: Stance) {
 
   kind: Cost = if @guide.is_familiar_swing(swing) { :familiar_swing } else { :made_up_swing }
   cost = node.cost + kind.points + (landing.station - from.station)
-  if @is_cheaper(to.grips, cost) and node.at.after(swing, @guide) is some(at) {
+  if @is_worth_trying(to.grips, cost) and node.at.after(swing, @guide) is some(at) {
     @add(Node { ..node, at, cost, origin: :after(parent, limb, :swing) })
   }
 }
@@ -169,8 +191,12 @@ fn key_of(grips: Limbs<Hold>) -> (Int, Int, Int, Int) {
   (grips.left_hand.id, grips.right_hand.id, grips.left_foot.id, grips.right_foot.id)
 }
 
-fn Search.is_cheaper(self, grips: Limbs<Hold>, cost: Int) -> Bool {
-  cost < (@cheapest.get(key_of(grips)) else Int.max_value())
+fn Search.is_worth_trying(self, grips: Limbs<Hold>, cost: Int) -> Bool {
+  match @findings.get(key_of(grips)) {
+    none => true
+    some(:reached(least)) => cost < least
+    some(:unfit) => false
+  }
 }
 
 fn Search.goal_on(self, grips: Limbs<Hold>) -> (Size, Stance)? {
@@ -179,7 +205,7 @@ fn Search.goal_on(self, grips: Limbs<Hold>) -> (Size, Stance)? {
 
 fn Search.add(edit self, node: Node) {
   index = @nodes.size
-  @cheapest[key_of(node.at.stance.grips)] = node.cost
+  @findings[key_of(node.at.stance.grips)] = :reached(node.cost)
   if @goal_on(node.at.stance.grips) is some((at, goal)) and goal.station <= node.at.passed {
     @offer(node.cost + max(at - node.pointer, 0) * Cost.skipped_move.points, index, :rejoined(at))
   } else if node.at.is_complete(@guide) {
