@@ -3,11 +3,11 @@ import widgets/toasts
 import ./playback
 import ./rules/daydream
 import ./rules/figure { Height }
-import ./rules/line
 import ./rules/point { Point }
 import ./rules/sketch { Sketch, Tweak }
 import ./rules/stroke { Stroke }
 import ./rules/usage
+import ./rules/wall
 import ./studio
 
 // How many moves before a changed hold the replay begins.
@@ -49,7 +49,7 @@ pub fn select_next(step: Int) {
 
 pub fn nudge_selected(shift: Point) {
   hold = studio.holds.first_where(it => it.id == studio.selected) else return
-  place = line.onto_wall(hold.at.plus(shift))
+  place = wall.nearest(hold.at.plus(shift))
   studio.change(studio.saved.with_tweak(hold.id, :moved(place)), burst: :nudge(hold.id))
   playback.seek(moves_to_reach(hold.id))
 }

@@ -10,6 +10,7 @@ import ./rules/motion
 import ./rules/point { Point }
 import ./rules/sketch { Sketch }
 import ./rules/solver
+import ./rules/wall
 import ./testing/changes { joins, meddled }
 import ./testing/links { removals, route_a, sketch_at }
 import ./testing/routes { Worked, set_on, worked_out }
@@ -90,7 +91,7 @@ fn changed_zigzag(seed: Int) -> Worked? {
     (last, earlier) = (marks[marks.size - 1].at, marks[marks.size - 2].at)
     back = earlier.minus(last).with_length(if rng.chance(0.6) { rng.below(2500) } else { 0 })
     aside = Point { x: rng.between(-100, 100), y: rng.between(-100, 100) }.scaled(rng.below(20), 1)
-    at = line.onto_wall(last.plus(back).plus(aside))
+    at = wall.nearest(last.plus(back).plus(aside))
     marks += stroke([(at.x, at.y, [10, 45, 45, 170][rng.below(4)])])
   }
 

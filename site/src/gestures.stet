@@ -10,6 +10,7 @@ import ./rules/line
 import ./rules/onward { Refusal }
 import ./rules/point { Point }
 import ./rules/stroke { Stroke }
+import ./rules/wall
 import ./scene/frame
 import ./studio
 import ./targets
@@ -137,7 +138,7 @@ fn go_on_dragging(drag: Drag, event: PointerEvent) {
   shake = pointer.pixels(event, for_mouse: 4.0, for_finger: 8.0)
   if drag.place is none and shift.length() < shake { return }
 
-  place = line.onto_wall(drag.hold.at.plus(shift))
+  place = wall.nearest(drag.hold.at.plus(shift))
   studio.preview(studio.saved.with_tweak(drag.hold.id, :moved(place)))
   call_climber_to(editor.moves_to_reach(drag.hold.id))
   @gesture = :dragging(Drag { ..drag, place })

@@ -1,6 +1,6 @@
 // Reads the browser's pointer events, in the wall's millimeters.
 import browser
-import ./rules/line { Pen }
+import ./rules/pen { Pen }
 import ./scene/frame
 
 // That many pixels on the screen, with more for a finger than for a mouse.

@@ -1,10 +1,11 @@
 // Lines and names that the page dreams up by itself.
 import random
-import ./line { Mark, Speed, wall_height, wall_width }
+import ./line { Mark, Speed }
 import ./point { Point }
+import ./wall
 
 const step = 120.0
-const top = wall_height - 700
+const top = wall.height - 700
 
 // One part of a line. `slant` is the most that it leans away from straight up, in radians.
 table Passage | speed: Speed | steps: Int | slant: F64 {
@@ -36,7 +37,7 @@ pub fn line_for(seed: Int) -> List<Mark> {
         y: (step * heading.cos()).to_int_clamped(),
       })
 
-      marks.push(Mark { at: line.onto_wall(at), speed: passage.speed })
+      marks.push(Mark { at: wall.nearest(at), speed: passage.speed })
       if at.y >= top { break }
     }
 
@@ -48,7 +49,7 @@ pub fn line_for(seed: Int) -> List<Mark> {
 
 // The further the line is to one side, the likelier it is to head for the other.
 fn heading_for(passage: Passage, at: Point, edit rng: random.Rng) -> F64 {
-  side = if at.x < rng.between(3000, wall_width - 3000) { 1.0 } else { -1.0 }
+  side = if at.x < rng.between(3000, wall.width - 3000) { 1.0 } else { -1.0 }
   side * passage.slant * (0.7 + 0.3 * rng.float())
 }
 

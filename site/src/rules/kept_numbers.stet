@@ -3,8 +3,8 @@
 import ./climb { Climb, Hold, Move, Stance, Style }
 import ./figure { Figure, Limb, Torso, each_limb }
 import ./kept { Kept }
-import ./line
 import ./point { Point }
+import ./wall
 
 // A body can be off the wall's side, and can lean either way, but a link has no negative numbers.
 const shift = Point { x: 5000, y: 5000 }
@@ -63,7 +63,7 @@ fn holds_in(numbers: [Int]) -> List<Hold>? {
   for pair in numbers.chunks(2) {
     [x, y] = pair else return none
     at = Point { x, y }.minus(shift)
-    if not at.is_within(most_overhang, line.onto_wall(at)) { return none }
+    if not at.is_within(most_overhang, wall.nearest(at)) { return none }
     holds.push(Hold { id: holds.size, at })
   }
 

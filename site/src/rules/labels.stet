@@ -1,6 +1,6 @@
 // Finding room on the wall for the words that mark a swing and the finish.
-import ./line { wall_height, wall_width }
 import ./point { Point }
+import ./wall
 
 // A rectangle, which reaches `across` to either side of its center, and `up` above and below it.
 pub data Area { center: Point, across: Int, up: Int }
@@ -11,7 +11,7 @@ fn Area.overlaps(self, other: Area) -> Bool {
 }
 
 fn Area.is_on_wall(self) -> Bool {
-  @across <= @center.x <= wall_width - @across and @up <= @center.y <= wall_height - @up
+  @across <= @center.x <= wall.width - @across and @up <= @center.y <= wall.height - @up
 }
 
 pub fn label_at(center: Point) -> Area { Area { center, across: 290, up: 115 } }
@@ -42,7 +42,7 @@ fn clear_near(wish: Point, taken: [Area]) -> Area? {
     label.is_on_wall() and every area in taken { not area.overlaps(label) }
   }
 
-  for distance in 0..wall_height by 50 {
+  for distance in 0..wall.height by 50 {
     for way in ways {
       label = label_at(wish.plus(way.with_length(distance)))
       if label.is_on_wall() and not taken.any(area => area.overlaps(label)) { return label }

@@ -9,10 +9,12 @@ import ./figure { Figure, Height }
 import ./joining { Joining }
 import ./kept_numbers
 import ./line { Mark, Speed }
+import ./pen
 import ./point { Point }
 import ./setter { Edition }
 import ./sketch { Sketch }
 import ./track { Track }
+import ./wall
 
 // This comes first, so that a link which is cut short can't pass for one that has no version.
 const version = "v2-"
@@ -24,7 +26,7 @@ const digits = 3
 const removed_x = 9999
 
 // The pen makes no more marks than this before its chalk runs out.
-const most_marks = line.longest_line / line.least_gap + 1
+const most_marks = line.longest_line / pen.least_gap + 1
 
 pub fn write(drawing: Sketch) -> Text {
   marks = drawing.marks.flat_map(mark => [mark.at.x, mark.at.y, mark.speed])
@@ -122,7 +124,7 @@ fn sketch_in(heights: Str, kept_for: Str, marks: Str, tweaks: Str) -> Sketch? {
     drawing.tweaks[try Size.of(id)] = if x == removed_x {
       :removed
     } else {
-      :moved(try on_wall(x, y))
+      :moved(try place_in(x, y))
     }
   }
 
@@ -133,14 +135,15 @@ fn marks_in(numbers: [Int]) -> List<Mark>? {
   var marks = List<Mark>()
   for triple in numbers.chunks(3) {
     [x, y, speed] = triple else return none
-    marks.push(Mark { at: try on_wall(x, y), speed: try Speed.of(speed) })
+    marks.push(Mark { at: try place_in(x, y), speed: try Speed.of(speed) })
   }
 
   if line.length_of(marks) <= line.longest_line { marks } else { none }
 }
 
-fn on_wall(x: Int, y: Int) -> Point? {
-  if line.onto_wall(Point { x, y }) == Point { x, y } { Point { x, y } } else { none }
+fn place_in(x: Int, y: Int) -> Point? {
+  place = Point { x, y }
+  if wall.has(place) { place } else { none }
 }
 
 fn text_of(numbers: [Int]) -> Text {

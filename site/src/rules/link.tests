@@ -16,7 +16,7 @@ test "a sketch reads back from its link" (
     drawing.tweaks[id] = if is_removed {
       :removed
     } else {
-      :moved(line.onto_wall(Point { x: at, y: at / 7 }))
+      :moved(wall.nearest(Point { x: at, y: at / 7 }))
     }
   }
 

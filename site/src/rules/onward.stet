@@ -4,6 +4,7 @@ import ./kept { Kept, is_same_move, is_same_stance }
 import ./line { Mark }
 import ./sketch { Sketch }
 import ./track { Track }
+import ./wall
 
 // The body has to have this far to go, once the stroke is kept from the edges.
 const shortest_climb = 200
@@ -23,7 +24,7 @@ pub fn Stump.of(drawing: Sketch, way: Track, route: Climb, done: Size) -> Stump 
   // The cut is just short of the handle, so that the line doesn't overshoot it and hook back. On
   // the way up from the ground, none of the line has been climbed.
   behind = if along < 0 {
-    [Mark { at: line.onto_wall(way.place(handle.station)), speed: way.speed(handle.station) }]
+    [Mark { at: wall.nearest(way.place(handle.station)), speed: way.speed(handle.station) }]
   } else {
     climbed = if drawing.joining is :single {
       line.as_climbed(drawing.marks)
@@ -34,7 +35,7 @@ pub fn Stump.of(drawing: Sketch, way: Track, route: Climb, done: Size) -> Stump 
     line.cut(climbed, max(along - line.spacing, 0))
   }
 
-  marks = behind + [Mark { ..behind[behind.size - 1], at: line.onto_wall(handle.torso.center) }]
+  marks = behind + [Mark { ..behind[behind.size - 1], at: wall.nearest(handle.torso.center) }]
   new_way = Track.up_to(marks, handle.torso.center, route.figure) else panic("there are marks")
   kept = Kept.up_to(route, done, station => if station >= handle.station {
     new_way.top()

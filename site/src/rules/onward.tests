@@ -24,7 +24,7 @@ fn expect_good_join(join: Join) {
 
   staying = was.holds.filter(hold => kept.any(stance => stance.has_hold(hold)))
   expect now.holds[..staying.size].map(hold => hold.at) == staying.map(hold => hold.at)
-  expect now.holds[staying.size..].all(hold => line.is_on_wall(hold.at))
+  expect now.holds[staying.size..].all(hold => wall.has(hold.at))
 
   marks = join.after.drawing.marks
   expect line.length_of(marks) <= line.longest_line

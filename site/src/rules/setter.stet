@@ -10,6 +10,7 @@ import ./reuse { held, reuses_first, touched }
 import ./rock { Reach, Rock }
 import ./spots
 import ./track { Track }
+import ./wall
 
 // These are in thousandths of the climber's height. A stride is how far one limb goes in a move.
 const shortest_stride = 170
@@ -367,7 +368,7 @@ fn Setter.swing_to(self, before: Rock, from: Stance, station: Size, leader: Limb
     style: :swing,
   }
 
-  if @minds_edges and rock.holds[before.holds.size..].any(hold => not line.is_on_wall(hold.at)) {
+  if @minds_edges and rock.holds[before.holds.size..].any(hold => not wall.has(hold.at)) {
     return none
   }
 

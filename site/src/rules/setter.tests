@@ -225,7 +225,7 @@ fn expect_good_route(marks: [Mark], height: Height) {
 
   expect set.last_stance().station == way.top()
   expect set.stances().all(stance => comfort.is_bearable(climber, stance))
-  expect set.holds.all(hold => line.onto_wall(hold.at) == hold.at)
+  expect set.holds.all(hold => wall.has(hold.at))
   expect set.holds.all(
     hold => (way.top() + 1).any_below(i => way.place(i).is_within(6 * height + 100, hold.at))
   )

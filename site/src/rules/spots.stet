@@ -4,6 +4,7 @@ import ./comfort { Ease }
 import ./figure { Figure, Limb, Torso }
 import ./line
 import ./point { Point }
+import ./wall
 
 // Holds that are closer together than this look like one.
 const elbow_room = 190
@@ -39,7 +40,7 @@ pub fn spot_near(
     places = places_between(start, rest).filter(
       place => place.is_within(range, from)
         and Ease.comfortable.allows_from(joint, length, limb, place)
-        and (not minds_edges or line.is_on_wall(place))
+        and (not minds_edges or wall.has(place))
     )
     if best_of(places, aim, neighbors) is some(spot) { return spot }
   }

@@ -1,6 +1,7 @@
 // A stroke that's being drawn. One from a handle draws on, and any other starts a new route.
-import ./line { Pen }
+import ./line
 import ./onward { Refusal, Stump }
+import ./pen { Pen }
 import ./point { Point }
 import ./sketch { Sketch }
 

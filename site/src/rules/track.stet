@@ -4,6 +4,7 @@ import ./climb { Move, Stance, Style }
 import ./figure { Figure, Limb, Torso }
 import ./line { Mark, Speed }
 import ./point { Point }
+import ./wall
 
 // The speed that's given to the part between the ground and a line that starts in mid-air.
 const approach_speed = 60
@@ -64,8 +65,8 @@ pub fn inset(marks: [Mark], figure: Figure) -> List<Mark> {
 fn kept_from_edges(points: [Mark], figure: Figure) -> List<Mark> {
   margin = figure.share(480)
   points.map(point => {
-    x = point.at.x.clamp(margin, line.wall_width - margin)
-    y = point.at.y.clamp(figure.share(lowest_torso), line.wall_height - margin)
+    x = point.at.x.clamp(margin, wall.width - margin)
+    y = point.at.y.clamp(figure.share(lowest_torso), wall.height - margin)
     Mark { ..point, at: Point { x, y } }
   })
 }

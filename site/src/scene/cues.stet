@@ -4,8 +4,8 @@ import ../playback
 import ../rules/climb { Climb }
 import ../rules/figure { Figure, Torso }
 import ../rules/labels { Area }
-import ../rules/line { wall_width }
 import ../rules/point { Point }
+import ../rules/wall
 import ../studio
 import ./frame
 
@@ -56,7 +56,7 @@ fn bubble_side(head: Point) -> Int {
   unreached = studio.rows.find_last_where(row => row.index is not none).map(last => last + 1) else 0
   goal = studio.finish_hold?.at else studio.rows.get(unreached)?.move.target().at else head
   side = if goal.x > head.x { -1 } else { 1 }
-  if 0 <= head.x + side * width <= wall_width { side } else { -side }
+  if 0 <= head.x + side * width <= wall.width { side } else { -side }
 }
 
 fn head_of(torso: Torso, figure: Figure) -> Point { torso.point_at(0, figure.share(260)) }

@@ -1,14 +1,14 @@
 // How the wall's millimeters map onto the SVG, where y runs down, and onto the screen.
-import ../rules/line { wall_height, wall_width }
 import ../rules/point { Point }
+import ../rules/wall
 
 const sky = 900
 const ground = 450
 const side = 100
-const width = wall_width + 2 * side
-const height = sky + wall_height + ground
+const width = wall.width + 2 * side
+const height = sky + wall.height + ground
 
-pub const view_box = "{-side} {-(wall_height + sky)} {width} {height}"
+pub const view_box = "{-side} {-(wall.height + sky)} {width} {height}"
 
 pub fn xy(place: Point) -> Text { "{place.x},{-place.y}" }
 pub fn path_through(places: [Point]) -> Text { "M{places.map(xy).join(" ")}" }
@@ -22,7 +22,7 @@ pub fn millimeters_per_pixel(event: PointerEvent) -> F64 {
 pub fn place_of(event: PointerEvent) -> Point {
   scale = millimeters_per_pixel(event)
   Point {
-    x: wall_width / 2 + whole((event.x - event.width / 2.0) * scale),
+    x: wall.width / 2 + whole((event.x - event.width / 2.0) * scale),
     y: height / 2 - ground - whole((event.y - event.height / 2.0) * scale),
   }
 }

@@ -5,6 +5,7 @@ import ../rules/figure { Height, Limb }
 import ../rules/line { Mark }
 import ../rules/point { Point }
 import ../rules/sketch { Sketch }
+import ../rules/wall
 import ./routes { Worked, worked_out }
 import ./strokes { doodle, stroke, tangle }
 
@@ -19,7 +20,7 @@ pub fn meddled(before: Worked, edit rng: random.Rng) -> Worked {
     drawing.tweaks[hold.id] = if rng.chance(0.4) {
       :removed
     } else {
-      :moved(line.onto_wall(hold.at.plus(shift)))
+      :moved(wall.nearest(hold.at.plus(shift)))
     }
   }
 
@@ -34,7 +35,7 @@ pub fn meddled(before: Worked, edit rng: random.Rng) -> Worked {
 fn any_stroke(from: Point, edit rng: random.Rng) -> List<Mark> {
   var marks = List<Mark>(), at = from
   for _ in 0..=rng.below(3) {
-    at = line.onto_wall(at.plus(Point { x: rng.between(-2000, 2000), y: rng.between(-2000, 2000) }))
+    at = wall.nearest(at.plus(Point { x: rng.between(-2000, 2000), y: rng.between(-2000, 2000) }))
     marks.push(Mark { at, speed: [rng.below(28), rng.below(120), rng.below(251)][rng.below(3)] })
   }
 
@@ -80,7 +81,7 @@ pub fn awkward_join(seed: Int) -> Join? {
   for limb in Limb.all {
     hold = stance.grips.get(limb)
     shift = Point { x: rng.between(-450, 450), y: rng.between(-450, 450) }
-    drawing.tweaks[hold.id] = :moved(line.onto_wall(hold.at.plus(shift)))
+    drawing.tweaks[hold.id] = :moved(wall.nearest(hold.at.plus(shift)))
   }
 
   if rng.chance(0.5) {

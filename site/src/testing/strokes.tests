@@ -2,6 +2,7 @@
 import random
 import ../rules/line { Mark, Speed }
 import ../rules/point { Point }
+import ../rules/wall
 
 // Every speed in the tests is in tenths of a meter a second, as a mark's is.
 pub const slow = 10
@@ -24,7 +25,7 @@ pub fn extended(marks: [Mark], degrees: Int, length: Int, speed: Int) -> List<Ma
   angle = F64(degrees).to_radians()
   (x, y) = (F64(length) * angle.cos(), F64(length) * angle.sin())
   end = marks[marks.size - 1].at.plus(Point { x: x.to_int_clamped(), y: y.to_int_clamped() })
-  marks + [Mark { at: line.onto_wall(end), speed }]
+  marks + [Mark { at: wall.nearest(end), speed }]
 }
 
 // A corner of a generated stroke, which can be anywhere on the wall.
@@ -50,7 +51,7 @@ pub fn doodle(seed: Int) -> List<Mark> {
       y: (120.0 * heading.sin()).to_int_clamped(),
     }
 
-    at = line.onto_wall(at.plus(step))
+    at = wall.nearest(at.plus(step))
     marks.push(Mark { at, speed })
   }
 
