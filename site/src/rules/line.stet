@@ -32,23 +32,16 @@ pub fn length_of(marks: [Mark]) -> Int {
   total
 }
 
-// The stroke as evenly spaced points, with the hand's tremor taken out. One that was drawn downward
-// is turned round, since it's there to be climbed.
-pub fn trace(marks: [Mark]) -> List<Mark> {
-  points = trace_as_drawn(marks)
-  if is_downward(marks) { points.reversed() } else { points }
-}
+// The marks as evenly spaced points, with the hand's tremor taken out.
+pub fn trace(marks: [Mark]) -> List<Mark> { smoothed(resampled(marks)) }
 
-pub fn trace_as_drawn(marks: [Mark]) -> List<Mark> { smoothed(resampled(marks)) }
-
-fn is_downward(marks: [Mark]) -> Bool {
+pub fn is_downward(marks: [Mark]) -> Bool {
   (some(first), some(last)) = (marks.first(), marks.last()) else return false
   last.at.y < first.at.y - least_descent
 }
 
-// The marks in the order of their `trace`. Each part keeps its speed.
-pub fn as_climbed(marks: [Mark]) -> List<Mark> {
-  if not is_downward(marks) { return marks }
+// The same line from its other end. Each part keeps its speed.
+pub fn turned_round(marks: [Mark]) -> List<Mark> {
   last = marks.size - 1
   List.filled_by(marks.size, i => Mark {
     ..marks[last - i],

@@ -13,7 +13,6 @@ import ./pen
 import ./point { Point }
 import ./setter { Edition }
 import ./sketch { Sketch }
-import ./track { Track }
 import ./wall
 
 // This comes first, so that a link which is cut short can't pass for one that has no version.
@@ -81,7 +80,7 @@ fn brought_up_to_date(older: Sketch) -> Opened {
 
 fn holds_set(drawing: Sketch, edition: Edition) -> List<Hold> {
   model = Figure { height: drawing.set_for() }
-  way = Track.of(drawing.marks, model) else return []
+  way = Joining.single.track(drawing.marks, model) else return []
   setter.set_route(way, model, edition: edition).holds
 }
 

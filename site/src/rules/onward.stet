@@ -26,13 +26,7 @@ pub fn Stump.of(drawing: Sketch, way: Track, route: Climb, done: Size) -> Stump 
   behind = if along < 0 {
     [Mark { at: wall.nearest(way.place(handle.station)), speed: way.speed(handle.station) }]
   } else {
-    climbed = if drawing.joining is :single {
-      line.as_climbed(drawing.marks)
-    } else {
-      drawing.marks
-    }
-
-    line.cut(climbed, max(along - line.spacing, 0))
+    line.cut(drawing.joining.as_climbed(drawing.marks), max(along - line.spacing, 0))
   }
 
   marks = behind + [Mark { ..behind[behind.size - 1], at: wall.nearest(handle.torso.center) }]

@@ -66,7 +66,7 @@ test "a level or rising flick from a handle is a swing, whether or not the strok
   length = (if is_last { climber.share(450) } else { 300 + climber.share(700) }) + rng.below(1200)
   flick =
     extended([Mark { at: from, speed: 0 }], rng.between(0, 180), length, rng.between(120, 250))
-  if track.inset(flick, climber) != line.trace_as_drawn(flick) { return }
+  if track.inset(flick, climber) != line.trace(flick) { return }
 
   marks = if is_last { flick } else { extended(flick, rng.between(0, 180), 1500, 45) }
   after = before.drawn_on(done, marks[1..])

@@ -20,17 +20,12 @@ pub const foot = 0
 pub type Track { points: List<Mark>, reached: List<Size> }
   claim @points.size > 0
 
-pub fn Track.of(marks: [Mark], figure: Figure) -> Track? {
-  if line.length_of(marks) < line.shortest_line { return none }
-  Track.from_ground(kept_from_edges(line.trace(marks), figure), figure)
+pub fn Track.of_trace(trace: [Mark], figure: Figure) -> Track? {
+  Track.from_ground(kept_from_edges(trace, figure), figure)
 }
 
-// A line that has been drawn on is climbed in the order of its marks, wherever it ends.
-pub fn Track.of_joined(marks: [Mark], figure: Figure) -> Track? {
-  Track.from_ground(inset(marks, figure), figure)
-}
-
-// The same, but it ends at `body`, even if that's nearer an edge than a line is ever climbed.
+// It follows the marks and ends at `body`, even if that's nearer an edge than a line is ever
+// climbed.
 pub fn Track.up_to(marks: [Mark], body: Point, figure: Figure) -> Track? {
   way = inset(marks, figure)
   Track.from_ground(way + [Mark { ..try way.last(), at: body }], figure)
@@ -59,7 +54,7 @@ pub fn Track.followed_by(self, stroke: [Mark], figure: Figure) -> Track {
 
 // Where the body goes to follow those marks in their order.
 pub fn inset(marks: [Mark], figure: Figure) -> List<Mark> {
-  kept_from_edges(line.trace_as_drawn(marks), figure)
+  kept_from_edges(line.trace(marks), figure)
 }
 
 fn kept_from_edges(points: [Mark], figure: Figure) -> List<Mark> {

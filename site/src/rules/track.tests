@@ -1,5 +1,6 @@
 import ../testing/routes { track_of }
 import ../testing/strokes { brisk, flick, slow, stroke }
+import ./joining { Joining }
 
 fn tall_track(corners: [(Int, Int, Int)]) -> Track {
   track_of(stroke(corners), 200) else panic("the line is too short")
@@ -30,7 +31,7 @@ const tall = Figure { height: 200 }
 
 test "a joined line isn't turned round, though it ends well below its start" {
   marks = stroke([(4000, 5000, brisk), (4000, 7000, brisk), (6000, 2000, brisk)])
-  track = Track.of_joined(marks, tall) else panic("it has marks")
+  track = Joining.joined.track(marks, tall) else panic("it has marks")
   expect track.place(0) == Point { x: 4000, y: 1240 }
   expect track.place(track.top()) == Point { x: 6000, y: 2000 }
 }

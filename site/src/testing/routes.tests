@@ -2,6 +2,7 @@
 import ../rules/ascent { Ascent }
 import ../rules/climb { Climb }
 import ../rules/figure { Figure, Height }
+import ../rules/joining { Joining }
 import ../rules/line { Mark }
 import ../rules/onward { Stump }
 import ../rules/sketch { Sketch }
@@ -30,7 +31,7 @@ pub fn set_on(marks: [Mark], height: Height = 170) -> Worked {
 }
 
 pub fn track_of(marks: [Mark], height: Height = 170) -> Track? {
-  Track.of(marks, Figure { height })
+  Joining.single.track(marks, Figure { height })
 }
 
 pub fn Worked.ascent(self) -> Ascent { Ascent.of(@route, @way, @as_set) }
