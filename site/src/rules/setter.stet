@@ -230,12 +230,8 @@ fn Setter.step_to(self, take rock: Rock, from: Stance, limb: Limb, station: Size
   var torso = @track.torso(station)
   if station == from.station { torso.lean = from.torso.lean }
   source = from.grips.get(limb).at
-  range = if @track.style(station) == :delicate {
-    @figure.share(close_range)
-  } else {
-    line.longest_line
-  }
-
+  is_slow = @track.style(station) == :delicate
+  range = if is_slow { some(@figure.share(close_range)) } else { none }
   spot = try spots.spot_near(
     @wish(limb, station),
     @figure,

@@ -2,7 +2,6 @@
 import ./climb { Hold }
 import ./comfort { Ease }
 import ./figure { Figure, Limb, Torso }
-import ./line
 import ./point { Point }
 import ./wall
 
@@ -15,8 +14,8 @@ const sidesteps: List<Point> = [
   (-160, -160), (220, 0), (-220, 0),
 ].map(((x, y)) => Point { x, y })
 
-// A comfortable place near `wish`, clear of the other holds if there's room. It's within `range` of
-// where the limb comes `from`, and is none if no such place is found.
+// A comfortable place near `wish`, clear of the other holds if there's room. If there's a `range`,
+// it's that near to where the limb comes `from`. It's none if no such place is found.
 pub fn spot_near(
   wish: Point,
   figure: Figure,
@@ -24,21 +23,21 @@ pub fn spot_near(
   limb: Limb,
   holds: [Hold],
   from: Point,
-  range: Int = line.longest_line,
+  range: Int? = none,
   minds_edges: Bool = false,
 ) -> Point? {
-  claim if result is some(spot) { spot.is_within(range, from) }
+  claim if result is some(spot) and range is some(limit) { spot.is_within(limit, from) }
 
   (joint, length) = (figure.joint(torso, limb), figure.length(limb))
-  rest = comfort.rest_place(figure, torso, limb).pulled_within(range, from)
-  aim = wish.plus(scatter(holds.size).scaled(figure.share(38), 100)).pulled_within(range, from)
+  rest = pulled_in(comfort.rest_place(figure, torso, limb), range, from)
+  aim = pulled_in(wish.plus(scatter(holds.size).scaled(figure.share(38), 100)), range, from)
   neighbors = holds.filter(hold => hold.at.is_within(figure.height * 5, rest))
 
   // A hand that's low across the body may have to stop short, before its own shoulder is in the
   // way.
   for start in [aim, from] {
     places = places_between(start, rest).filter(
-      place => place.is_within(range, from)
+      place => (if range is some(limit) { place.is_within(limit, from) } else { true })
         and Ease.comfortable.allows_from(joint, length, limb, place)
         and (not minds_edges or wall.has(place))
     )
@@ -46,6 +45,10 @@ pub fn spot_near(
   }
 
   none
+}
+
+fn pulled_in(place: Point, range: Int?, from: Point) -> Point {
+  if range is some(limit) { place.pulled_within(limit, from) } else { place }
 }
 
 fn places_between(start: Point, rest: Point) -> List<Point> {
