@@ -52,6 +52,10 @@ pub live finish_hold: Hold? = @ascent?.finish_hold
 
 pub live rows = comparison.compare(split(@ascent_as_set), split(@ascent))
 
+// How many rows there are up to the last move that's made. Any others were dropped after it.
+pub live rows_reached: Size =
+  @rows.find_last_where(row => row.index is not none).map(last => last + 1) else 0
+
 pub live uses = @route.map(it => usage.uses(it)) else Map<Size, Use>()
 
 // The climb that's shown is this climber's, on the holds that are shown.

@@ -10,13 +10,11 @@ import ./frame
 const clearance = 110
 
 pub view Arrows() {
-  // A stuck climber drops every later move, and arrows for all of those would hide the holds.
-  live last = studio.rows.find_last_where(row => row.index is not none) else -1
-
   <g class="arrows">
     for i, row in studio.rows key i {
       if row.change == :dropped {
-        if i < @last or studio.finish_hold is not none {
+        // A stuck climber drops every later move, and arrows for all of those would hide the holds.
+        if i < studio.rows_reached or studio.finish_hold is not none {
           <g class="dropped"><Arrow move={row.move}/></g>
         }
       } else if row.move.style == :swing {

@@ -1,11 +1,11 @@
 // What's said on the wall about the climber: the move that they're on, and what they're thinking.
 import ../gestures
 import ../playback
+import ../rules/bubble { Bubble }
 import ../rules/climb { Climb }
 import ../rules/figure { Figure, Torso }
 import ../rules/labels { Area }
 import ../rules/point { Point }
-import ../rules/wall
 import ../studio
 import ./frame
 
@@ -47,18 +47,6 @@ tested claim if @is_thinking and @last_words == "It goes!" {
     and playback.pose.tips.right_hand.is_within(50, hold.at)
 }
 
-live half_width = 150 + 54 * @last_words.char_count()
-
-// The bubble keeps off the finish hold, or the part of the route that a stuck climber can't reach,
-// if there's room.
-fn bubble_side(head: Point) -> Int {
-  width = 2 * @half_width + 540
-  unreached = studio.rows.find_last_where(row => row.index is not none).map(last => last + 1) else 0
-  goal = studio.finish_hold?.at else studio.rows.get(unreached)?.move.target().at else head
-  side = if goal.x > head.x { -1 } else { 1 }
-  if 0 <= head.x + side * width <= wall.width { side } else { -side }
-}
-
 fn head_of(torso: Torso, figure: Figure) -> Point { torso.point_at(0, figure.share(260)) }
 
 fn body_at_finish(route: Climb) -> Area {
@@ -70,31 +58,45 @@ fn body_at_finish(route: Climb) -> Area {
   }
 }
 
+// The bubble keeps off the finish hold, or the part of the route that a stuck climber can't reach.
+fn bubble_at(head: Point) -> Bubble {
+  unreached = studio.rows.get(studio.rows_reached)?.move.target()
+  Bubble.of(@last_words, head, (studio.finish_hold else unreached)?.at else head)
+}
+
 // Where the climber comes to rest, and where their bubble may then be, on either side.
 pub fn room_at_finish(route: Climb) -> List<Area> {
-  head = head_of(route.last_stance().torso, route.figure)
-  [body_at_finish(route), Area { center: head.plus(Point { y: 290 }), across: 2500, up: 210 }]
+  [
+    body_at_finish(route),
+    bubble.room_on_both_sides(head_of(route.last_stance().torso, route.figure)),
+  ]
 }
 
 // The same, with just the side that the bubble will be on.
 pub fn room_used_at_finish(route: Climb) -> List<Area> {
-  head = head_of(route.last_stance().torso, route.figure)
-  center = head.plus(Point { x: bubble_side(head) * (@half_width + 420), y: 265 })
-  [body_at_finish(route), Area { center, across: @half_width + 125, up: 240 }]
+  [body_at_finish(route), bubble_at(head_of(route.last_stance().torso, route.figure)).room()]
 }
 
 pub view Thought() {
   if not @is_thinking { return }
 
-  head = head_of(playback.pose.torso, playback.pose.figure)
-  side = bubble_side(head)
+  shape = bubble_at(head_of(playback.pose.torso, playback.pose.figure))
+  (small, large) = shape.puffs()
+  (step, cloud) = (large.center.minus(small.center), shape.cloud())
 
-  <g transform={frame.moved_to(head.plus(Point { x: side * 330, y: 60 }))}>
+  // It grows out of the small puff, so the rest is placed from there.
+  <g transform={frame.moved_to(small.center)}>
     <g class="thought">
-      <circle r="35"/>
-      <circle cx={side * 130} cy="-60" r="55"/>
-      <g transform="translate({side * (@half_width + 210)} -230)">
-        <rect x={-@half_width} y="-210" width={2 * @half_width} height="420" rx="210"/>
+      <circle r={small.radius}/>
+      <circle cx={step.x} cy={-step.y} r={large.radius}/>
+      <g transform={frame.moved_to(cloud.center.minus(small.center))}>
+        <rect
+          x={-cloud.across}
+          y={-cloud.up}
+          width={2 * cloud.across}
+          height={2 * cloud.up}
+          rx={cloud.up}
+        />
         <text y="72">{@last_words}</text>
       </g>
     </g>
