@@ -1,4 +1,4 @@
-.arrows, .labels { pointer-events: none }
+.arrows { pointer-events: none }
 path { fill: none; stroke: currentColor; stroke-width: 30; stroke-linecap: round; stroke-linejoin: round }
 
 .changed { color: var(--change) }
@@ -6,7 +6,5 @@ path { fill: none; stroke: currentColor; stroke-width: 30; stroke-linecap: round
 .dropped path { stroke-width: 18 }
 .dropped .shaft { stroke-dasharray: 10 50 }
 
-:is(.swing, .label):not(.changed) { color: var(--swing) }
+.swing:not(.changed) { color: var(--swing) }
 .swing .shaft { stroke-dasharray: 70 70 }
-rect { fill: currentColor }
-text { fill: var(--paper); font-size: 160px; font-weight: 600; text-anchor: middle }

@@ -1,9 +1,7 @@
 // Arrows on the wall, which mark each swing, and each move that a change to the holds has affected.
 import ../rules/climb { Move }
-import ../rules/labels
 import ../rules/point { Point }
 import ../studio
-import ./cues
 import ./frame
 
 // An arrow stops this far short of the holds at its ends.
@@ -48,36 +46,6 @@ view Arrow(move: Move) {
   />
 }
 
-fn middle_of(move: Move) -> Point {
+pub fn middle_of(move: Move) -> Point {
   move.source().at.toward(move.target().at, 1, 2).toward(bow_of(move), 1, 2)
-}
-
-live swings = studio.rows.filter(row => row.change != :dropped and row.move.style == :swing)
-live hold_areas = (studio.holds + studio.removed_holds).map(hold => labels.hold_at(hold.at))
-
-// Each word is as near to its arrow's middle as it can be without hiding anything that stays there.
-live areas = labels.place(
-  @swings.map(row => middle_of(row.move)),
-  @hold_areas + (studio.ascent.map(ascent => cues.room_at_finish(ascent.climb)) else []),
-)
-
-// What another label has to keep clear of.
-pub live taken = @hold_areas + @areas
-
-pub view SwingLabels() {
-  <g class="labels">
-    for i, row in @swings key i {
-      area = @areas[i]
-      <g class="label" class.changed={row.change != :same} transform={frame.moved_to(area.center)}>
-        <rect
-          x={-area.across}
-          y={-area.up}
-          width={2 * area.across}
-          height={2 * area.up}
-          rx={area.up}
-        />
-        <text y="46">"swing"</text>
-      </g>
-    }
-  </g>
 }

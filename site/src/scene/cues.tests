@@ -1,7 +1,5 @@
 import test_tabs { css }
-import ../testing/visitor {
-  blank_wall, draw_straight_up, hold_place, limb_places, places_in, skip_to_end,
-}
+import ../testing/visitor { blank_wall, draw_straight_up, hold_place, limb_places, places_in }
 
 with test_tabs
 
@@ -14,14 +12,4 @@ test "the ring is on the hold that the list names, and the circle is that limb's
     and places_in(tab, ".goal", "transform") == [hold_place(tab, 6)]
   expect tab.attribute(css(".reach"), "r") == "646"
   expect places_in(tab, ".reach", "transform")[0] == limb_places(tab, "right_hand")[0]
-}
-
-test "the climber cheers only at the top" {
-  tab = blank_wall()
-  draw_straight_up(tab)
-  expect tab.count(css(".thought")) == 0
-  skip_to_end(tab)
-  expect tab.texts(css(".thought")) == ["It goes!"]
-  tab.click("Clear the wall")
-  expect tab.texts(css(".thought")) == ["I wonder where it goes…"]
 }

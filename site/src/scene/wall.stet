@@ -3,14 +3,14 @@ import ../clicks
 import ../gestures
 import ../playback
 import ../studio
-import ./arrows { Arrows, SwingLabels }
+import ./arrows { Arrows }
 import ./chalk { Chalk }
 import ./climber { Climber }
-import ./cues { MoveCue, Thought }
-import ./finish { FinishLabel }
+import ./cues { MoveCue }
 import ./frame
 import ./handles { Handles }
 import ./holds { Holds, Selection }
+import ./words { FinishLabel, SwingLabels, Thought }
 
 pub view Wall() {
   <svg

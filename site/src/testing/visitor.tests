@@ -115,6 +115,11 @@ pub fn thoughts(tab: BrowserTab) -> List<Text> { tab.texts(css(".thought")) }
 pub fn matches(tab: BrowserTab) -> List<Text> { tab.texts(css("button.entry:has(.tag.match)")) }
 pub fn end_handle(tab: BrowserTab) -> Point { places_in(tab, ".handle.end", "transform")[0] }
 
+pub fn expect_finish_label_on(tab: BrowserTab, number: Int) {
+  expect tab.texts(css(".finish")) == ["finish"]
+    and places_in(tab, ".finish .tape", "d")[0] == hold_place(tab, number)
+}
+
 pub fn pick(tab: BrowserTab, at: Point) {
   point_at(tab, at.x, at.y)
   tab.pointer_down()

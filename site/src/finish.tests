@@ -1,13 +1,10 @@
 // The finish, as a visitor sees it.
 import test_tabs { BrowserTab, becomes_true, css, open_tab, wait }
-import ../rules/daydream
-import ../rules/point { Point }
-import ../rules/sketch { Sketch }
-import ../testing/links { address_of, removals, route_a, route_with_gap }
-import ../testing/strokes { doodle, flick, steady, straight_up, stroke, tangle }
-import ../testing/visitor {
-  body_place, draw, end_handle, hold_count, hold_place, matches, places_in, progress, remove_hold,
-  rows, skip_to_end, thoughts, tips, to,
+import ./testing/links { removals, route_a, route_with_gap }
+import ./testing/strokes { steady }
+import ./testing/visitor {
+  body_place, draw, end_handle, expect_finish_label_on, hold_count, hold_place, matches, places_in,
+  progress, remove_hold, rows, skip_to_end, thoughts, tips, to,
 }
 
 with test_tabs
@@ -15,14 +12,9 @@ with test_tabs
 // Hold 27 is at (4.8, 7.6), so the body has to leave the line to match it.
 const far_finish = "{route_a}00q3pc5v4"
 
-fn expect_label_on(tab: BrowserTab, number: Int) {
-  expect tab.texts(css(".finish")) == ["finish"]
-    and places_in(tab, ".finish .tape", "d")[0] == hold_place(tab, number)
-}
-
 fn expect_to_finish_on(tab: BrowserTab, number: Int) {
   tab.type("Moves made", "0")
-  expect_label_on(tab, number)
+  expect_finish_label_on(tab, number)
   tab.type("Moves made", "{progress(tab).1 - 1}")
   expect thoughts(tab).is_empty()
   skip_to_end(tab)
@@ -106,7 +98,7 @@ test "a climber who can't get on has no match, and no finish hold" {
 test "there's no match if both hands can't reach the finish hold, and the page says so" {
   tab = open_tab("{route_a}00q3e8668")
   expect progress(tab).1 == 32 and matches(tab).is_empty()
-  expect_label_on(tab, 27)
+  expect_finish_label_on(tab, 27)
   skip_to_end(tab)
   expect thoughts(tab) == ["I can't match it!"]
     and tab.has_text(css(".hint"), "Drag it or a foothold")
@@ -168,55 +160,6 @@ test "another climber on kept holds matches too, and stays before the match or a
   tab.click("Previous move")
   tab.click("Undo")
   expect progress(tab) == (32, 33)
-}
-
-// Lines that end in the open, in a crowd of holds, after a swing, and in each top corner.
-fn open_each_ending(check: fn(BrowserTab)) {
-  tab = open_tab(route_a)
-  tab.set_reduced_motion(true)
-  corners = [0, 8000].map(x => stroke([(4000, 200, 45), (x, 8400, 45)]))
-  for marks in corners + [straight_up(flick), daydream.line_for(2), doodle(5), tangle(2)] {
-    tab.visit(address_of(Sketch { marks }))
-    skip_to_end(tab)
-    check(tab)
-  }
-}
-
-test "the finish label is clear of the holds, the other words, the handle and the climber's cheer" {
-  set_time_limit(120s)
-  open_each_ending(tab => {
-    word = tab.bounding_box(css(".finish rect"))
-    others = css(".hold .upper, .label rect, .handle, .helmet, .thought :is(rect, circle)")
-    expect not tab.bounding_boxes(others).any(other => other.overlaps(word))
-  })
-}
-
-test "a hold can be dragged to where the finish label is, and from there, and the label makes way" {
-  tab = open_tab(route_a)
-  word = places_in(tab, ".finish .word", "transform")[0]
-  expect word == hold_place(tab, 28).plus(Point { y: 310 })
-  shift = word.minus(hold_place(tab, 9))
-  visitor.begin_drag(tab, 9, shift.x, shift.y)
-  tab.pointer_up()
-  expect not tab.bounding_box(css(".finish rect")).overlaps(tab.bounding_box(css("#hold-9 .upper")))
-
-  visitor.begin_drag(tab, 28, 100, 0)
-  expect hold_place(tab, 28).x > 3720
-  expect_label_on(tab, 28)
-}
-
-test "both hands show on the finish hold, side by side, and nothing is drawn over them" {
-  set_time_limit(120s)
-  open_each_ending(tab => {
-    [left, right] = tab.bounding_boxes(css(".body ~ .hand")) else panic("there are two hands")
-    expect left.x + 0.8 * left.width < right.x and tab.count(css(".hand")) == 2
-    expect tab.count(css(".climber ~ * .thought")) == 0
-    expect not tab.bounding_boxes(css(".label rect, .handle"))
-      .any(it => it.overlaps(left) or it.overlaps(right))
-    hold = places_in(tab, ".finish .tape", "d")[0]
-    expect places_in(tab, ".hand:last-child", "transform")[0].is_within(51, hold)
-      and places_in(tab, ".body + .hand", "transform")[0].is_within(51, hold)
-  })
 }
 
 test "no move is added for a hand that's on the finish hold already" {
