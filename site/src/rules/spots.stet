@@ -37,7 +37,7 @@ pub fn spot_near(
   // way.
   for start in [aim, from] {
     places = places_between(start, rest).filter(
-      place => (if range is some(limit) { place.is_within(limit, from) } else { true })
+      place => is_in_range(place, range, from)
         and Ease.comfortable.allows_from(joint, length, limb, place)
         and (not minds_edges or wall.has(place))
     )
@@ -45,6 +45,11 @@ pub fn spot_near(
   }
 
   none
+}
+
+fn is_in_range(place: Point, range: Int?, from: Point) -> Bool {
+  limit = range else return true
+  place.is_within(limit, from)
 }
 
 fn pulled_in(place: Point, range: Int?, from: Point) -> Point {
