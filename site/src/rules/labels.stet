@@ -14,7 +14,7 @@ fn Area.is_on_wall(self) -> Bool {
   @across <= @center.x <= wall.width - @across and @up <= @center.y <= wall.height - @up
 }
 
-pub fn label_at(center: Point) -> Area { Area { center, across: 290, up: 115 } }
+fn label_at(center: Point) -> Area { Area { center, across: 290, up: 115 } }
 
 // This takes in the largest hold, with its shadow and the ring that shows it's picked.
 pub fn hold_at(center: Point) -> Area { Area { center, across: 190, up: 190 } }

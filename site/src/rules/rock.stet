@@ -22,7 +22,7 @@ pub spec fn Reach.could_take(self, hold: Hold) -> Bool {
 
 // A hold is within comfortable reach if it's free, it lies the way that the limb is going, and
 // taking it neither stretches nor cramps the climber.
-pub fn Reach.is_comfortable(self, hold: Hold) -> Bool {
+fn Reach.is_comfortable(self, hold: Hold) -> Bool {
   claim result == @could_take(hold)
 
   not @taken.has(hold)

@@ -5,7 +5,7 @@ import ./frame { path_through }
 
 const columns = 11
 const rows = 11
-pub const shades = 6
+const shades = 6
 
 // The corners of the cliff's facets, row by row from the ground. They cover the whole wall.
 const corners = rough_grid()
