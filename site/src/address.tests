@@ -6,7 +6,7 @@ import ./testing/routes { set_on }
 import ./testing/strokes { at, doodle, light_flick }
 import ./testing/visitor {
   begin_drag, blank_wall, body_place, draw, draw_straight_up, hold_count, hold_places, pause_after,
-  progress, remove_hold, to,
+  progress, remove_hold, rows, to,
 }
 
 with test_tabs
@@ -19,16 +19,16 @@ test "a copied link gives a friend the same wall, and so does a reload" {
   tab.pointer_up()
   remove_hold(tab, 11)
   tab.click("Pause")
-  moves = tab.texts(css(".entry"))
+  moves = rows(tab)
   wait(300ms)
   tab.reload()
-  expect tab.texts(css(".entry")) == moves and tab.is_disabled("Undo")
+  expect rows(tab) == moves and tab.is_disabled("Undo")
 
   tab.click("Copy link")
   (site, code) = (tab.copied() else "").cut('#')
   expect site.starts_with("http")
   friend = open_tab("/#{code else ""}", browser: "friend")
-  expect friend.texts(css(".entry")) == moves and friend.value("Height") == "182"
+  expect rows(friend) == moves and friend.value("Height") == "182"
 }
 
 test "the page draws the very holds and moves that the rules give" {
@@ -74,7 +74,7 @@ test "an older link whose holds are set as they were opens with its changes" {
   code = (tab.copied() else "").cut('#').1 else ""
   friend = open_tab("/#{code}", browser: "friend")
   expect code.starts_with("v2-") and friend.count(css(".toast")) == 0
-  expect friend.texts(css(".entry")) == tab.texts(css(".entry"))
+  expect rows(friend) == rows(tab)
 }
 
 test "an older link whose holds are set differently says that its changes were dropped" {

@@ -75,7 +75,7 @@ test "the page says so when too many holds have gone" {
   expect tab.has_text(css(".hint"), "No way on was found")
   expect tab.has_text(css(".changes"), "No way to the top was found")
   expect places_touched(tab).all(at => at.y <= 2200)
-  expect tab.texts(css(".thought")) == ["I'm stuck here!"]
+  expect thoughts(tab) == ["I'm stuck here!"]
 }
 
 test "a new line starts with all of its holds" {

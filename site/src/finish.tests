@@ -3,8 +3,8 @@ import test_tabs { BrowserTab, becomes_true, css, open_tab, wait }
 import ./testing/links { removals, route_a, route_with_gap }
 import ./testing/strokes { steady }
 import ./testing/visitor {
-  body_place, draw, end_handle, expect_finish_label_on, hold_count, hold_place, matches, places_in,
-  progress, remove_hold, rows, skip_to_end, thoughts, tips, to,
+  body_place, draw, end_handle, expect_finish_label_on, hold_count, hold_place, matches,
+  pause_after, places_in, progress, remove_hold, rows, skip_to_end, thoughts, tips, to,
 }
 
 with test_tabs
@@ -13,9 +13,9 @@ with test_tabs
 const far_finish = "{route_a}00q3pc5v4"
 
 fn expect_to_finish_on(tab: BrowserTab, number: Int) {
-  tab.type("Moves made", "0")
+  pause_after(tab, 0)
   expect_finish_label_on(tab, number)
-  tab.type("Moves made", "{progress(tab).1 - 1}")
+  pause_after(tab, progress(tab).1 - 1)
   expect thoughts(tab).is_empty()
   skip_to_end(tab)
   expect thoughts(tab) == ["It goes!"]
@@ -132,7 +132,7 @@ test "drawing on from a body that the match has shifted, or is shifting, leaves 
   for (time, handle) in [(300ms, ".handle:not(.end)"), (600ms, ".handle.end")] {
     tab = open_tab(far_finish)
     moves = tab.texts(css("button .what"))
-    tab.type("Moves made", "32")
+    pause_after(tab, 32)
     resting = body_place(tab)
     expect tab.count(css(".handle")) == 2
     tab.click("Next move")
@@ -142,7 +142,7 @@ test "drawing on from a body that the match has shifted, or is shifting, leaves 
       and places_in(tab, handle, "transform") == [body_place(tab)]
     draw(tab, body_place(tab), [to(6000, 7000, steady)])
     expect tab.texts(css("button .what"))[..32] == moves[..32] and matches(tab).size == 1
-    tab.type("Moves made", "32")
+    pause_after(tab, 32)
     expect body_place(tab) == resting
     tab.close()
   }

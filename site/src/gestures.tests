@@ -3,8 +3,8 @@ import ./rules/point { Point }
 import ./testing/links { route_a }
 import ./testing/strokes { at, brisk, flick, light_flick, slow, steady }
 import ./testing/visitor {
-  begin_stroke, blank_wall, body_place, draw, draw_straight_up, hold_count, hold_places, progress,
-  to, touch, wall,
+  begin_stroke, blank_wall, body_place, draw, draw_straight_up, hold_count, hold_places,
+  pause_after, progress, to, touch, wall,
 }
 
 with test_tabs
@@ -117,7 +117,7 @@ test "a pinch on bare rock leaves the route alone, and the climber paused or pla
   set_time_limit(120s)
   for is_playing in [false, true] {
     tab = visitor.on_phone(route_a)
-    tab.type("Moves made", "14")
+    pause_after(tab, 14)
     if is_playing { tab.click("Play") }
     holds = hold_places(tab)
     touch(tab, Point { x: 2000, y: 4000 })
@@ -165,7 +165,7 @@ fn abandon(tab: BrowserTab, from: Point, ending: Ending) {
 
 fn expect_to_leave_no_trace(beginning: Beginning) {
   tab = visitor.on_phone(route_a)
-  tab.type("Moves made", "5")
+  pause_after(tab, 5)
   tab.click("Play")
   wait(200ms)
   from = match beginning {

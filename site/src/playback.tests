@@ -2,7 +2,8 @@ import test_tabs { BrowserTab, becomes_true, css, open_tab, wait }
 import ./testing/links { route_a }
 import ./testing/strokes { at, brisk, flick }
 import ./testing/visitor {
-  blank_wall, draw, draw_straight_up, hold_places, limb_places, limbs, progress, tips, to,
+  blank_wall, draw, draw_straight_up, hold_places, limb_places, limbs, pause_after, progress, tips,
+  to,
 }
 
 with test_tabs
@@ -73,7 +74,7 @@ test "a pause holds the pose, and the step buttons make and take back one move" 
   wait(500ms)
   expect tips(tab) == paused
 
-  tab.type("Moves made", "5")
+  pause_after(tab, 5)
   before = tips(tab)
   tab.click("Next move")
   wait(1s)

@@ -3,7 +3,8 @@ import ../testing/links { address_of, marks_of_a }
 import ../testing/routes { set_on }
 import ../testing/strokes { stroke }
 import ../testing/visitor {
-  blank_wall, draw_straight_up, hold_count, hold_places, limb_places, remove_hold,
+  blank_wall, draw_straight_up, hold_count, hold_places, limb_places, pause_after, remove_hold,
+  rows,
 }
 
 with test_tabs
@@ -66,7 +67,7 @@ test "a new height leaves the climber where they were, climbing or paused" {
   tab.type("Height", "190")
   expect tab.is_visible("Pause")
 
-  tab.type("Moves made", "12")
+  pause_after(tab, 12)
   hip = limb_places(tab, "left_foot")[0]
   tab.type("Height", "140")
   expect tab.is_visible("Play") and limb_places(tab, "left_foot")[0].is_within(350, hip)
@@ -80,12 +81,12 @@ fn open_joined_route() -> BrowserTab {
 
 test "a joined route's holds can be kept for another climber, until that's turned off" {
   tab = open_joined_route()
-  (before, moves) = (hold_places(tab), tab.texts(css(".entry")))
+  (before, moves) = (hold_places(tab), rows(tab))
   tab.click("Keep these holds, and try other heights")
   tab.type("Height", "160")
   expect hold_places(tab) == before and tab.count(css(".toast")) == 0
   tab.click("Reset")
-  expect tab.texts(css(".entry")) == moves
+  expect rows(tab) == moves
 
   tab.type("Height", "160")
   tab.click("Keep the holds that were set for 170 cm")

@@ -3,7 +3,8 @@ import ../rules/sketch { Sketch }
 import ../testing/links { address_of, older_a }
 import ../testing/strokes { at, brisk, flick, light_flick, slow, straight_up, stroke }
 import ../testing/visitor {
-  begin_drag, blank_wall, draw, draw_straight_up, hold_place, progress, remove_hold, tips, to,
+  begin_drag, blank_wall, draw, draw_straight_up, hold_place, pause_after, progress, remove_hold,
+  thoughts, tips, to,
 }
 
 with test_tabs
@@ -14,10 +15,10 @@ const limb_names: List<Text> = ["Left hand", "Right hand", "Left foot", "Right f
 fn expect_rows_to_match_climber(tab: BrowserTab) {
   (names, distances) = (tab.texts(css("button .what")), tab.texts(css("button .distance")))
   expect names.size == progress(tab).1 and names.size > 0
-  tab.type("Moves made", "0")
+  pause_after(tab, 0)
   var before = tips(tab)
   for i, name in names {
-    tab.type("Moves made", "{i + 1}")
+    pause_after(tab, i + 1)
     after = tips(tab)
     [limb] =
       [0, 1, 2, 3].filter(it => before[it] != after[it]) else panic("just one limb should move")
@@ -104,7 +105,7 @@ test "a swing that ends the line is marked on the wall and in the list, and the 
   expect tab.count(css(".tag.swing")) == 1
     and tab.count(css("li:nth-last-child(2) .tag.swing")) == 1
   visitor.skip_to_end(tab)
-  expect tab.texts(css(".thought")) == ["It goes!"]
+  expect thoughts(tab) == ["It goes!"]
 }
 
 test "a swing's row says where the other three limbs land, on a phone too" {
@@ -118,7 +119,7 @@ test "a swing's row says where the other three limbs land, on a phone too" {
     "left hand to 14, left foot to 13, right foot to 16",
   ]
   expect tab.count(css(".landing")) == 1
-  tab.type("Moves made", "14")
+  pause_after(tab, 14)
   expect tips(tab) == [14, 15, 13, 16].map(number => hold_place(tab, number))
 
   for width in [1280, 360, 320] {
@@ -134,7 +135,7 @@ test "the list follows the climber past the taller rows of many swings" {
   tab = open_tab(address_of(Sketch { marks: zigzag }))
   tab.set_reduced_motion(true)
   tab.resize(360, 740)
-  tab.type("Moves made", "9")
+  pause_after(tab, 9)
   wait(200ms)
   expect tab.count(css(".landing")) > 11
   expect (
@@ -150,7 +151,7 @@ test "clicking a row plays just that move, and the list follows the climber" {
   expect progress(tab).0 == 3 and tab.texts(css("[aria-current] .ordinal")) == ["3"]
 
   tab.set_reduced_motion(true)
-  tab.type("Moves made", "40")
+  pause_after(tab, 40)
   wait(200ms)
   expect tab.bounding_box(css("[aria-current]")).overlaps(tab.bounding_box(css("#moves")))
 }

@@ -1,6 +1,6 @@
 import test_tabs { css }
 import ../testing/strokes { at, brisk, flick }
-import ../testing/visitor { blank_wall, draw, places_in, tips, to }
+import ../testing/visitor { blank_wall, draw, pause_after, places_in, tips, to }
 
 with test_tabs
 
@@ -8,9 +8,9 @@ test "a swing's arrow runs from where the catching hand was to the grip that it 
   tab = blank_wall()
   draw(tab, at(5000, 300), [to(5000, 2500, brisk), to(3200, 3400, flick), to(3200, 5000, brisk)])
   number = tab.texts(css("li:has(.tag.swing) .ordinal"))[0].to_int() else panic("no swing")
-  tab.type("Moves made", "{number - 1}")
+  pause_after(tab, number - 1)
   before = tips(tab)[0]
-  tab.type("Moves made", "{number}")
+  pause_after(tab, number)
   after = tips(tab)[0]
 
   [tail, _, head] = places_in(tab, ".swing .shaft", "d") else panic("a curve has three points")

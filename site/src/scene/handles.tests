@@ -6,7 +6,7 @@ import ../testing/links { address_of, altered_a, marks_of_a, removals, route_a, 
 import ../testing/strokes { at, light_flick, steady, stroke }
 import ../testing/visitor {
   begin_stroke, body_place, draw, end_handle, hold_count, hold_place, hold_places, pause_after,
-  places_in, progress, rows, to,
+  places_in, progress, rows, thoughts, to,
 }
 
 with test_tabs
@@ -15,8 +15,7 @@ fn swings(tab: BrowserTab) -> Int { tab.count(css(".tag.swing")) }
 
 fn expect_to_end_at(tab: BrowserTab, x: Int, y: Int) {
   visitor.skip_to_end(tab)
-  expect body_place(tab).is_within(50, Point { x, y })
-    and tab.texts(css(".thought")) == ["It goes!"]
+  expect body_place(tab).is_within(50, Point { x, y }) and thoughts(tab) == ["It goes!"]
 }
 
 test "there's a handle at the end, and another on a climber who's paused before it" {

@@ -5,6 +5,7 @@ import ../testing/links { address_of, route_a }
 import ../testing/strokes { doodle, flick, straight_up, stroke, tangle }
 import ../testing/visitor {
   blank_wall, draw_straight_up, expect_finish_label_on, hold_place, places_in, skip_to_end,
+  thoughts,
 }
 
 with test_tabs
@@ -14,9 +15,9 @@ test "the climber cheers only at the top" {
   draw_straight_up(tab)
   expect tab.count(css(".thought")) == 0
   skip_to_end(tab)
-  expect tab.texts(css(".thought")) == ["It goes!"]
+  expect thoughts(tab) == ["It goes!"]
   tab.click("Clear the wall")
-  expect tab.texts(css(".thought")) == ["I wonder where it goes…"]
+  expect thoughts(tab) == ["I wonder where it goes…"]
 }
 
 fn expect_words_clear_of_holds(tab: BrowserTab) {
